@@ -1,0 +1,14 @@
+# Notes
+
+## Open questions
+- SPEC.md doesn't say how an object's links are named. Here an object has a fixed number of slots, chosen when it's inserted, and each slot holds one link or none. An object that has to grow is replaced by a larger one.
+- "Whatever can't be reattached is returned at once" is read as: the call that cut the link hands the dead objects' values back to its caller, who does the cleanup. The heap runs no finalizers.
+- "Ordinary edits should touch very few objects" gives no number. It's read as: on lists, queues, rings and trees, the average work for an edit barely grows with the size of the structure. A single edit may still cost more.
+
+## Rules that must always hold
+1. After every operation, the heap holds exactly the objects that its roots can reach. Nothing that I can reach is freed, and no garbage stays, even in a ring.
+2. Each freed value comes back to me once, from the very call that made it unreachable.
+3. No object is ever adopted by its own descendant. Following supporters from any object ends at a root.
+4. Removing a link that isn't a supporting one frees nothing and starts no search.
+5. An ordinary edit touches very few objects, however large the heap is.
+6. A handle to a freed object never finds another object, and a call that's refused changes nothing.
