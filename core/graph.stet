@@ -7,8 +7,24 @@ pub const id_count = 0xffff_ffff
 pub type ObjectId = distinct u32 where it < id_count
 pub type LinkId = distinct u32 where it < id_count
 
-// An object's slots are the `slot_count` links that start at `first_slot`.
-pub data Object { first_slot: u32, slot_count: u32, first_referrer: LinkId? = none }
+// What keeps an object alive. It can only be orphaned or loose during a repair.
+pub type Support =
+  | root
+  | link(LinkId)
+  | orphaned  // It has lost its parent, and still supports its children.
+  | loose     // It has lost its parent, and has given up its children.
+  | freed
+
+// An object's slots are the `slot_count` links that start at `first_slot`. Its rank, support and
+// count of roots belong to the forest, and are kept here so that a visit reads one record.
+pub data Object {
+  first_slot: u32,
+  slot_count: u32,
+  first_referrer: LinkId? = none,
+  root_count: u32 = 0,
+  support: Support = :freed,
+  rank: Int = 0,
+}
 
 // One slot of its owner. While it has a target, `previous` and `next` are its neighbors on that
 // target's list of referrers.

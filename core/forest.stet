@@ -1,0 +1,76 @@
+// Keeps a spanning forest of the live objects in a graph.
+//
+// Each live object is supported by a root, or by one link whose owner is its parent. A parent's
+// rank is always lower than its child's, so a chain of parents can't loop, and has to end at a
+// root. Only the loss of a support can make garbage, and that starts a repair.
+
+part repair
+
+import ./graph { Graph, LinkId, ObjectId }
+
+// The gap that's left between a parent's rank and its child's, for objects that come between them
+// later.
+const spacing = 1 << 24
+
+// Counts what repairs have cost. A step looks at one object or one link.
+pub data Work { searches: Int = 0, steps: Int = 0 }
+
+pub type Forest {
+  pub readonly graph: Graph = Graph.new(),
+  pub readonly work: Work = Work {},
+
+  // The objects that have died and haven't been recycled yet.
+  pub readonly freed: List<ObjectId> = [],
+
+  // The rest are empty between repairs, and are kept only so that their memory is reused.
+  orphans: Heap<Orphan> = Heap(),
+  suspects: List<ObjectId> = [],
+  queue: List<ObjectId> = [],
+}
+
+pub fn Forest.new() -> Forest { Forest {} }
+
+// Adds an object that has one root. Returns none if the ids have run out.
+pub fn Forest.add(edit self, slot_count: u32) -> ObjectId? {
+  id = try @graph.allocate(slot_count)
+  edit object = @graph.object(id)
+  object.root_count = 1
+  object.support = :root
+  object.rank = 0
+  id
+}
+
+// The object keeps the support that it has, so a root that comes and goes costs no repair.
+pub fn Forest.add_root(edit self, id: ObjectId) { @graph.object(id).root_count += 1 }
+
+pub fn Forest.remove_root(edit self, id: ObjectId) {
+  edit object = @graph.object(id)
+  object.root_count -= 1
+  if object.root_count == 0 and object.support is :root { @repair(id) }
+}
+
+// Points a slot at a live object, or empties it. The new link is in place before any repair, so
+// its target survives even if only the old link led there.
+pub fn Forest.set_link(edit self, link: LinkId, target: ObjectId?) {
+  if @graph.link(link).target == target { return }
+  previous = @graph.disconnect(link)
+  if target is some(id) { @graph.connect(link, id) }
+  if previous is some(id) and @supports(link, id) { @repair(id) }
+}
+
+pub fn Forest.supports(self, link: LinkId, id: ObjectId) -> Bool {
+  @graph.object(id).support is :link(support) and support == link
+}
+
+pub fn Forest.parent(self, id: ObjectId) -> ObjectId? {
+  if @graph.object(id).support is :link(link) { @graph.link(link).owner } else { none }
+}
+
+// Empties the list of freed objects. Those that `may_reuse` accepts give their ids to later ones.
+pub fn Forest.recycle_freed(edit self, may_reuse: fn(ObjectId) -> Bool) {
+  for id in @freed {
+    if may_reuse(id) { @graph.recycle(id) }
+  }
+
+  @freed.clear()
+}

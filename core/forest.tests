@@ -1,0 +1,164 @@
+import random
+
+fn Forest.insert(edit self, slot_count: u32) -> ObjectId {
+  @add(slot_count) else panic("a test doesn't run out of ids")
+}
+
+fn Forest.set(edit self, owner: ObjectId, slot: Int, target: ObjectId?) {
+  @set_link(@graph.object(owner).slot(slot), target)
+}
+
+fn Forest.live(self) -> List<ObjectId> {
+  var ids = List<ObjectId>()
+  for at, object in @graph.objects {
+    if object.support is not :freed { ids.push(ObjectId(at)) }
+  }
+
+  ids
+}
+
+// Traces from the roots, without looking at supports or ranks.
+fn reachable(graph: Graph) -> Set<ObjectId> {
+  var seen = Set<ObjectId>(), stack = List<ObjectId>()
+  for at, object in graph.objects {
+    if object.root_count > 0 { stack.push(ObjectId(at)) }
+  }
+
+  while stack.pop() is some(id) {
+    if seen.has(id) { continue }
+    seen.add(id)
+    object = graph.object(id)
+    for index in 0..Int(object.slot_count) {
+      if graph.link(object.slot(index)).target is some(target) { stack.push(target) }
+    }
+  }
+
+  seen
+}
+
+fn expect_sound(forest: Forest) {
+  live = forest.live()
+  expect Set.of(live) == reachable(forest.graph)
+  expect forest.orphans.is_empty() and forest.suspects.is_empty() and forest.queue.is_empty()
+  for id in live {
+    object = forest.graph.object(id)
+    if object.support is :link(link) {
+      parent = forest.graph.object(forest.graph.link(link).owner)
+      expect forest.graph.link(link).target == id
+      expect parent.support is not :freed and parent.rank < object.rank
+    } else {
+      expect object.support is :root and object.root_count > 0
+    }
+  }
+}
+
+// Writes a slot, and checks that exactly the objects that the write stranded are freed. They're
+// traced in a copy of the graph, since a repair that went wrong could also erase the evidence.
+fn Forest.checked_set(edit self, owner: ObjectId, slot: Int, target: ObjectId?) {
+  link = @graph.object(owner).slot(slot)
+  var expected = copy @graph
+  _ = expected.disconnect(link)
+  if target is some(id) { expected.connect(link, id) }
+  @set_link(link, target)
+  @expect_survivors(reachable(expected))
+}
+
+fn Forest.checked_remove_root(edit self, id: ObjectId) {
+  var expected = copy @graph
+  expected.object(id).root_count -= 1
+  @remove_root(id)
+  @expect_survivors(reachable(expected))
+}
+
+fn Forest.expect_survivors(edit self, survivors: Set<ObjectId>) {
+  expect Set.of(@live()) == survivors
+  expect Set.of(@freed).size == @freed.size and not @freed.any(id => survivors.has(id))
+  @recycle_freed(_ => true)
+  expect_sound(self)
+}
+
+// Returns a chain through slot 0, of which only the first object has a root.
+fn Forest.chain(edit self, size: Int) -> List<ObjectId> {
+  ids = List.filled_by(size, _ => @insert(2))
+  for at in 1..size {
+    @set(ids[at - 1], 0, ids[at])
+    @remove_root(ids[at])
+  }
+
+  ids
+}
+
+test "a ring is freed with its last root" {
+  var forest = Forest.new()
+  ids = forest.chain(3)
+  forest.set(ids[2], 0, ids[0])
+  forest.remove_root(ids[0])
+  expect forest.freed.sorted() == ids
+}
+
+test "a referrer of lower rank adopts an object with its subtree" {
+  var forest = Forest.new()
+  ids = forest.chain(100)
+  forest.set(ids[0], 1, ids[2])
+  forest.work = Work {}
+  forest.set(ids[1], 0, none)
+  expect forest.parent(ids[2]) == ids[0] and forest.freed.is_empty()
+  expect forest.work.steps <= 2
+}
+
+test "a descendant doesn't adopt its ancestor until it has another path to a root" {
+  var forest = Forest.new()
+  ids = forest.chain(4)
+  forest.set(ids[3], 0, ids[1])
+  forest.set(ids[0], 1, ids[3])
+  forest.set(ids[0], 0, none)
+  expect ids.map(id => forest.parent(id)) == [none, ids[3], ids[1], ids[0]]
+  expect_sound(forest)
+}
+
+test "an object is kept by a referrer that comes after many useless ones" {
+  var forest = Forest.new()
+  ids = forest.chain(50)
+  keeper = forest.insert(1)
+  forest.set(keeper, 0, ids[0])
+  for id in ids { forest.set(id, 1, ids[0]) }
+  forest.checked_remove_root(ids[0])
+  expect forest.parent(ids[0]) == keeper
+}
+
+// Most edits splice in an object or move a link nearby, so that the forest grows deep, and a cut
+// often leaves a long way round.
+fn Forest.edit_at_random(edit self, edit rng: random.Rng) {
+  live = @live()
+  owner = rng.choice(live) else {
+    _ = @chain(30)
+    return
+  }
+
+  slot = rng.below(@graph.object(owner).slot_count)
+  target = @graph.link(@graph.object(owner).slot(slot)).target
+  match rng.below(20) {
+    0..=6 => if live.size < 60 {
+      id = @insert(u32(rng.between(1, 3)))
+      @checked_set(id, 0, target)
+      @checked_set(owner, slot, id)
+      @checked_remove_root(id)
+    }
+    7..=11 => if target is none { @checked_set(owner, slot, rng.choice(live)) }
+    12..=13 => @checked_set(owner, slot, rng.choice(live))
+    14..=15 => if target is some(next) {
+      @checked_set(owner, slot, @graph.link(@graph.object(next).slot(0)).target)
+    }
+    16..=17 => @checked_set(owner, slot, none)
+    18 => @add_root(owner)
+    else => if rng.choice(live.filter(id => @graph.object(id).root_count > 0)) is some(id) {
+      @checked_remove_root(id)
+    }
+  }
+}
+
+test "the forest stays sound through a long run of edits" (seed: u32) {
+  set_time_limit(120s)
+  var rng = random.new(seed), forest = Forest.new()
+  for _ in 0..200 { forest.edit_at_random(edit rng) }
+}

@@ -1,0 +1,144 @@
+// Mends the forest after an object has lost its support.
+//
+// An object that's cut off is an orphan. Orphans are taken in order of rank, and each is either
+// adopted by a referrer, with its whole subtree, or loosened, which makes orphans of its children.
+// When there are no orphans left, the loose objects that a link still leads to are reattached, and
+// the others are garbage.
+//
+// The lowest rank among the orphans is called the floor. Everything beneath an orphan ranks above
+// the floor, so an object that has a parent and ranks below the floor is sure to lead to a root.
+
+part of forest
+
+// How many referrers an orphan asks before it gives up for now. Without a limit, an object that
+// thousands share could ask them all each time that its parent died.
+const referrers_to_ask = 8
+
+type Orphan { rank: Int, id: ObjectId }
+
+fn ranks_lower(a: Orphan, b: Orphan) -> Bool { a.rank < b.rank }
+
+fn Forest.repair(edit self, cut: ObjectId) {
+  @work.searches += 1
+  @orphan(cut)
+  @loosen_orphans()
+  @reattach_loose()
+  @free_loose()
+  @suspects.clear()
+}
+
+// Deals with an object that has just lost its support. Every orphan is also listed as a suspect.
+fn Forest.orphan(edit self, id: ObjectId) {
+  @work.steps += 1
+  edit object = @graph.object(id)
+  if object.root_count > 0 {
+    object.support = :root
+    return
+  }
+
+  object.support = :orphaned
+  @orphans.push(Orphan { rank: object.rank, id }, ranks_lower)
+  @suspects.push(id)
+}
+
+// Going by rank means that an adopter is never cut off later, so no object is orphaned twice.
+fn Forest.loosen_orphans(edit self) {
+  while @orphans.pop(ranks_lower) is some(lowest) {
+    if not @adopt_by_rank(lowest.id) { @loosen(lowest.id) }
+  }
+}
+
+// Offers the lowest orphan to its first few referrers, and returns true if one adopted it.
+fn Forest.adopt_by_rank(edit self, id: ObjectId) -> Bool {
+  floor = @graph.object(id).rank
+  var next = @graph.object(id).first_referrer
+  for _ in 0..referrers_to_ask {
+    link = next else break
+    @work.steps += 1
+    owner = @graph.link(link).owner
+    if @is_attached(owner) and @graph.object(owner).rank < floor {
+      @graph.object(id).support = :link(link)
+      return true
+    }
+
+    next = @graph.link(link).next
+  }
+
+  false
+}
+
+fn Forest.is_attached(self, id: ObjectId) -> Bool { @graph.object(id).support is :root | :link(_) }
+
+fn Forest.loosen(edit self, id: ObjectId) {
+  @graph.object(id).support = :loose
+  object = @graph.object(id)
+  @work.steps += object.slot_count
+  for index in 0..Int(object.slot_count) {
+    link = object.slot(index)
+    if @graph.link(link).target is some(child) and @supports(link, child) { @orphan(child) }
+  }
+}
+
+// With no orphans left, every attached object leads to a root, so any of them can adopt.
+fn Forest.reattach_loose(edit self) {
+  for at in 0..@suspects.size {
+    id = @suspects[at]
+    if @graph.object(id).support is :loose and @attached_referrer(id) is some(link) {
+      @reattach(link, id)
+    }
+  }
+}
+
+fn Forest.attached_referrer(edit self, id: ObjectId) -> LinkId? {
+  var next = @graph.object(id).first_referrer
+  while next is some(link) {
+    @work.steps += 1
+    if @is_attached(@graph.link(link).owner) { return link }
+    next = @graph.link(link).next
+  }
+
+  none
+}
+
+// Attaches a loose object by a link, and then every loose object that it leads to. They're taken
+// breadth first, which keeps the forest shallow.
+fn Forest.reattach(edit self, first_link: LinkId, first: ObjectId) {
+  @attach_below(first_link, first)
+  @queue.push(first)
+  var at = 0
+  while at < @queue.size {
+    object = @graph.object(@queue[at])
+    at += 1
+    @work.steps += object.slot_count
+    for index in 0..Int(object.slot_count) {
+      link = object.slot(index)
+      target = @graph.link(link).target else continue
+      if @graph.object(target).support is :loose {
+        @attach_below(link, target)
+        @queue.push(target)
+      }
+    }
+  }
+
+  @queue.clear()
+}
+
+// Gives a parent and a new rank to an object that has no children.
+fn Forest.attach_below(edit self, link: LinkId, id: ObjectId) {
+  rank = @graph.object(@graph.link(link).owner).rank + spacing
+  edit object = @graph.object(id)
+  object.support = :link(link)
+  object.rank = rank
+}
+
+// What's still loose supports nothing, so its links can go without any more repair.
+fn Forest.free_loose(edit self) {
+  for id in @suspects {
+    object = @graph.object(id)
+    if object.support is not :loose { continue }
+    @work.steps += object.slot_count
+    for index in 0..Int(object.slot_count) { _ = @graph.disconnect(object.slot(index)) }
+    @graph.object(id).support = :freed
+    @freed.push(id)
+  }
+}
