@@ -1,0 +1,98 @@
+test "a ring's values come back from the call that cuts it off" {
+  var heap = ObjectHeap<Text>.new()
+  app = heap.insert("app", 1)
+  window = heap.insert("window", 1)
+  button = heap.insert("button", 1)
+  _ = heap.link(app, 0, window)
+  _ = heap.link(window, 0, button)
+  _ = heap.link(button, 0, window)
+  expect heap.unroot(window).is_empty() and heap.unroot(button).is_empty()
+  expect heap.unlink(app, 0).sorted() == ["button", "window"]
+  expect heap.size == 1 and not heap.has(window)
+}
+
+test "an object that links only to itself is freed" {
+  var heap = ObjectHeap<Int>.new()
+  object = heap.insert(7, 2)
+  _ = heap.link(object, 0, object)
+  _ = heap.link(object, 1, object)
+  expect heap.unroot(object) == [7]
+}
+
+test "a new link's target survives the loss of the link that it replaces" {
+  var heap = ObjectHeap<Int>.new()
+  objects = List.filled_by(3, n => heap.insert(n, 1))
+  for at in 1..3 {
+    _ = heap.link(objects[at - 1], 0, objects[at])
+    _ = heap.unroot(objects[at])
+  }
+
+  expect heap.link(objects[0], 0, heap.target(objects[1], 0)) == [1]
+  expect heap.target(objects[0], 0) == objects[2]
+}
+
+test "a freed object isn't mistaken for the one that takes its place" {
+  var heap = ObjectHeap<Text>.new()
+  gull = heap.insert("gull", 1)
+  _ = heap.unroot(gull)
+  tern = heap.insert("tern", 1)
+  expect tern.id == gull.id
+  expect heap.get(tern) == "tern" and heap.get(gull) is none
+  expect heap.root(gull) fails :freed
+  expect heap.unroot(gull) fails :freed
+  expect heap.link(gull, 0, tern) fails :freed
+  expect heap.link(tern, 0, gull) fails :freed
+  expect heap.target(gull, 0) fails :freed
+}
+
+test "a refused call leaves the links and roots as they were" {
+  var heap = ObjectHeap<Int>.new()
+  objects = List.filled_by(3, n => heap.insert(n, 1))
+  _ = heap.link(objects[0], 0, objects[1])
+  _ = heap.unroot(objects[1])
+  _ = heap.unroot(objects[2])
+  expect heap.link(objects[0], 0, objects[2]) fails :freed
+  expect heap.unlink(objects[0], each(-1, 1, Int.max_value())) fails :no_such_slot
+  expect heap.unroot(objects[1]) fails :not_rooted
+  expect heap.insert(3, each(0xffff_ffff, 1 << 32)) fails :full
+  expect heap.size == 2 and heap.target(objects[0], 0) == objects[1]
+}
+
+test "a value can be changed in place" {
+  var heap = ObjectHeap<Text>.new()
+  object = heap.insert("draft", 0)
+  if edit heap.get(object) is some(text) { text.add(" two") }
+  expect heap.unroot(object) == ["draft two"]
+}
+
+unique type Ticket { number: Int }
+
+test "a value that can't be copied is handed back" {
+  var heap = ObjectHeap<Ticket>.new()
+  object = heap.insert(Ticket { number: 4 }, 0)
+  expect heap.unroot(object).map(ticket => ticket.number) == [4]
+}
+
+test "a steady turnover of objects needs no more memory" {
+  var heap = ObjectHeap<Int>.new()
+  for n in 0..1000 { expect heap.unroot(heap.insert(n, 2)) == [n] }
+  expect heap.entries.size == 1 and heap.forest.graph.links.size == 2
+}
+
+// No generated test would get this far, so it starts just short of the limit.
+test "an id is retired before its generation can wrap around" {
+  var heap = ObjectHeap<Int>.new()
+  _ = heap.unroot(heap.insert(1, 0))
+  heap.entries[0].generation = last_generation - 1
+  last = heap.insert(2, 0)
+  _ = heap.unroot(last)
+  expect heap.insert(3, 0).id != last.id
+}
+
+data Found { value: Int }
+
+test "each stops at its closure's first failure" {
+  var heap = ObjectHeap<Int>.new()
+  for n in [3, 8, 10] { _ = heap.insert(n, 0) }
+  expect heap.each((_, value) => if value > 5 { fail Found { value } }) fails Found { value: 8 }
+}
