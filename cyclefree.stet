@@ -20,6 +20,9 @@ type Entry<T: Owned> { generation: u32, value: T? }
 // Each object has a value, a fixed number of slots that may link to objects, and a count of roots.
 pub type ObjectHeap<T: Owned> { forest: Forest, entries: List<Entry<T>>, pub readonly size: Size }
 
+// Counts the searches that lost supports have started, and the steps that those took.
+pub type Work = forest.Work
+
 // Why a call was refused. A call that's refused changes nothing.
 pub type Refusal = freed | no_such_slot | not_rooted | full
 
@@ -104,6 +107,21 @@ pub fn ObjectHeap.each<T: Owned, E>(self, visit: fn(Handle<T>, T) fails E) fails
     if entry.value is some(value) { visit(@handle(ObjectId(at)), value) }
   }
 }
+
+// Returns the object's parent in the forest, or none if a root supports it. Following these gives a
+// path that explains why an object is alive.
+pub fn ObjectHeap.supporter(self, object: Handle<T>) -> Handle<T>? fails Refusal {
+  @handle(try @forest.parent(@live_id(object)))
+}
+
+// Says whether a slot holds the one link that supports its target.
+pub fn ObjectHeap.is_supporting(self, owner: Handle<T>, slot: Int) -> Bool fails Refusal {
+  link = @link_id(owner, slot)
+  @forest.graph.link(link).target is some(id) and @forest.supports(link, id)
+}
+
+// Returns the work done since the heap was made. Compare two readings to see what an edit cost.
+pub fn ObjectHeap.work(self) -> Work { @forest.work }
 
 fn ObjectHeap.handle(self, id: ObjectId) -> Handle<T> {
   Handle { id, generation: @entries[Int(id)].generation }

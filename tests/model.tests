@@ -1,0 +1,208 @@
+// Compares the package with a plain heap that traces from its roots after every operation.
+
+import cyclefree { Handle, ObjectHeap }
+import random
+
+// An object's number is its position in the list, and also its value. Numbers aren't reused.
+type PlainObject { targets: List<Int?>, roots: Int = 1, is_live: Bool = true }
+type PlainHeap { objects: List<PlainObject> = [] }
+
+// Frees what the roots can't reach, and returns those objects' numbers in order.
+fn PlainHeap.collect(edit self) -> List<Int> {
+  var is_marked = List.filled(@objects.size, false), stack = List<Int>(), dead = List<Int>()
+  for number, object in @objects {
+    if object.roots > 0 { stack.push(number) }
+  }
+
+  while stack.pop() is some(number) {
+    if replace(edit is_marked[number], true) { continue }
+    stack.append(@objects[number].targets.filter_map(target => target))
+  }
+
+  for number, edit object in @objects {
+    if object.is_live and not is_marked[number] {
+      object.is_live = false
+      dead.push(number)
+    }
+  }
+
+  dead
+}
+
+// Makes each call on both heaps, and expects the same outcome.
+type Pair {
+  heap: ObjectHeap<Int> = ObjectHeap.new(),
+  plain: PlainHeap = PlainHeap {},
+  handles: List<Handle<Int>> = [],
+}
+
+fn Pair.is_live(self, number: Int) -> Bool { @plain.objects[number].is_live }
+
+fn Pair.insert(edit self, slots: Size) {
+  handle = @heap.insert(@handles.size, slots)
+  expect not @handles.has(handle)
+  @handles.push(handle)
+  @plain.objects.push(PlainObject { targets: List<Int?>.filled(slots, none) })
+}
+
+fn Pair.root(edit self, number: Int) {
+  if @is_live(number) {
+    @heap.root(@handles[number])
+    @plain.objects[number].roots += 1
+  } else {
+    expect @heap.root(@handles[number]) fails :freed
+  }
+}
+
+fn Pair.unroot(edit self, number: Int) {
+  if not @is_live(number) {
+    expect @heap.unroot(@handles[number]) fails :freed
+  } else if @plain.objects[number].roots == 0 {
+    expect @heap.unroot(@handles[number]) fails :not_rooted
+  } else {
+    @plain.objects[number].roots -= 1
+    expect @heap.unroot(@handles[number]).sorted() == @plain.collect()
+  }
+}
+
+fn Pair.link(edit self, number: Int, slot: Int, target_number: Int?) {
+  owner = @handles[number]
+  target = target_number.map(other => @handles[other])
+  if not @is_live(number) {
+    expect @heap.link(owner, slot, target) fails :freed
+  } else if slot >= @plain.objects[number].targets.size {
+    expect @heap.link(owner, slot, target) fails :no_such_slot
+  } else if target_number is some(other) and not @is_live(other) {
+    expect @heap.link(owner, slot, target) fails :freed
+  } else {
+    was_supporting = @heap.is_supporting(owner, slot)
+    work = @heap.work()
+    freed = @heap.link(owner, slot, target)
+    @plain.objects[number].targets[slot] = target_number
+    expect freed.sorted() == @plain.collect()
+    if not was_supporting { expect freed.is_empty() and @heap.work() == work }
+  }
+}
+
+fn Pair.expect_agreement(self) {
+  var visited = 0
+  @heap.each((handle, number) => {
+    expect @handles[number] == handle and @is_live(number)
+    visited += 1
+  })
+
+  expect @heap.size == visited and visited == @plain.objects.count(object => object.is_live)
+  var supports = List.filled(@handles.size, 0)
+  for number, object in @plain.objects {
+    handle = @handles[number]
+    expect @heap.get(handle) == if object.is_live { some(number) } else { none }
+    if not object.is_live { continue }
+    expect @heap.root_count(handle) == object.roots
+    expect @heap.slot_count(handle) == object.targets.size
+    for slot, target in object.targets {
+      expect @heap.target(handle, slot) == target.map(other => @handles[other])
+      if @heap.is_supporting(handle, slot) {
+        child = target else panic("an empty slot supports nothing")
+        expect @heap.supporter(@handles[child]) == handle
+        supports[child] += 1
+      }
+    }
+
+    @expect_path_to_root(handle)
+  }
+
+  for number, handle in @handles {
+    if @is_live(number) {
+      expect supports[number] == Int(@heap.supporter(handle) is not none)
+    }
+  }
+}
+
+// A path longer than the heap would have a loop in it, where a descendant adopted its ancestor.
+fn Pair.expect_path_to_root(self, start: Handle<Int>) {
+  var handle = start, length = 0
+  while @heap.supporter(handle) is some(parent) {
+    handle = parent
+    length += 1
+    expect length < @heap.size
+  }
+
+  expect @heap.root_count(handle) > 0
+}
+
+// A pick counts back from the newest object, whether or not that's still alive.
+type Pick = Int where 0 <= it < 6
+type Slot = Int where 0 <= it < 3
+type Step = insert(Slot) | root(Pick) | unroot(Pick) | link(Pick, Slot, Pick?)
+
+fn Pair.picked(self, pick: Pick) -> Int { @handles.size - 1 - pick }
+
+test "any calls have the same outcome as in a plain heap" (steps: List<Step>) {
+  var pair = Pair {}
+  for _ in 0..6 { pair.insert(2) }
+  for step in steps {
+    match step {
+      :insert(slots) => pair.insert(slots)
+      :root(pick) => pair.root(pair.picked(pick))
+      :unroot(pick) => pair.unroot(pair.picked(pick))
+      :link(pick, slot, target) => {
+        pair.link(pair.picked(pick), slot, target.map(other => pair.picked(other)))
+      }
+    }
+
+    pair.expect_agreement()
+  }
+}
+
+test "a random graph comes apart as it does in a plain heap" (seed: u32) {
+  set_time_limit(120s)
+  var rng = random.new(seed), pair = Pair {}
+  size = rng.between(2, 50)
+  for _ in 0..size { pair.insert(3) }
+
+  // A short reach makes long chains with local cycles, and a long one makes a tangle.
+  reach = rng.between(1, size)
+  var cuts = List<(Int, Int?)>()
+  for number in 0..size {
+    cuts.push((number, none))
+    for slot in 0..3 {
+      pair.link(number, slot, (number + rng.between(-reach, reach)).floor_mod(size))
+      cuts.push((number, slot))
+    }
+  }
+
+  // Most roots go first, so that links are what holds the graph together.
+  rng.shuffle(edit cuts)
+  last_rooted = rng.below(min(size, 3))
+  cuts.sort_by(((number, slot)) => slot is not none or number <= last_rooted)
+  for (number, cut) in cuts {
+    if cut is some(slot) { pair.link(number, slot, none) } else { pair.unroot(number) }
+    pair.expect_agreement()
+  }
+
+  expect pair.heap.size == 0
+}
+
+// Each of the six slots is empty or names one of the three objects. By symmetry, one order of
+// unrooting stands for them all.
+test "every graph of three objects with two slots survives every cut correctly" {
+  set_time_limit(120s)
+  for shape in 0..4.pow(6) {
+    var pair = Pair {}
+    for _ in 0..3 { pair.insert(2) }
+    for at in 0..6 {
+      choice = shape / 4.pow(at) % 4
+      if choice < 3 { pair.link(at / 2, at % 2, choice) }
+    }
+
+    pair.unroot(2)
+    pair.unroot(1)
+    for at in 0..6 {
+      var cut = copy pair
+      cut.link(at / 2, at % 2, none)
+      cut.expect_agreement()
+      cut.unroot(0)
+      expect cut.heap.size == 0
+    }
+  }
+}
