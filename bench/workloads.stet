@@ -1,0 +1,236 @@
+// Everyday structures and the edits that programs make to them, for timing and for tests of how
+// much work an edit takes. Every edit leaves the heap with as many objects as it had, or one more.
+
+import cyclefree { Handle, ObjectHeap }
+import random
+
+pub table Workload | title: Str {
+  stack            | "pop two from a stack and push two; all share one object"
+  queue            | "take from a queue and add to it"
+  move_to_front    | "move an item to the front of a doubly linked list"
+  move_anywhere    | "move an item to a random place in that list"
+  crowd            | "keep inserting at one place in that list"
+  round_robin      | "move a ring's only root to the next item"
+  reversal         | "one step of reversing a list in place"
+  rotation         | "rotate a node of a tree with parent links"
+  wide_move        | "give an object with many slots a new owner"
+  rewiring         | "redirect a link in a random graph"
+}
+
+type Node = Handle<Int>
+
+// The slots of a list's node.
+const next = 0
+const previous = 1
+const shared_slot = 1
+
+// A tree's node has its children in slots 0 and 1.
+const parent = 2
+
+// The holder has a root, and links to the structure. `nodes` only names objects for edits to pick.
+pub type Scene {
+  pub readonly heap: ObjectHeap<Int>,
+  workload: Workload,
+  holder: Node,
+  nodes: List<Node> = [],
+  rng: random.Rng = random.new(1),
+}
+
+pub fn Scene.new(workload: Workload, size: Size) -> Scene {
+  require size >= 4
+
+  var heap = ObjectHeap<Int>.new()
+  holder = heap.insert(0, 2)
+  var scene = Scene { heap, workload, holder }
+  scene.build(size)
+  scene
+}
+
+fn Scene.build(edit self, size: Size) {
+  match @workload {
+    :stack => {
+      @nodes = [@add(0)]
+      for _ in 0..size { @push() }
+      @release(@nodes[0])
+    }
+    :queue => {
+      @build_chain(size)
+      @set(@holder, 1, @nodes[size - 1])
+    }
+    :move_to_front | :move_anywhere | :crowd => {
+      @set(@holder, next, @holder)
+      @set(@holder, previous, @holder)
+      for _ in 0..size { @nodes.push(@add_after(@follow(@holder, previous))) }
+    }
+    :round_robin => {
+      @build_chain(size)
+      @set(@nodes[size - 1], next, @nodes[0])
+      @heap.root(@nodes[0])
+      @set(@holder, next, none)
+    }
+    :reversal => @build_chain(size)
+    :rotation => @adopt_tree(@holder, 0, @build_tree(size))
+    :wide_move => {
+      @build_chain(4)
+      wide = @add(size)
+      for slot in 0..size { @hand_over(wide, slot, @add(0)) }
+      @hand_over(@nodes[0], shared_slot, wide)
+    }
+    :rewiring => {
+      @nodes = List.filled_by(size, _ => @add(3))
+      for at, node in copy @nodes {
+        @set(node, 0, @nodes[(at + 1) % size])
+        for slot in 1..3 { @set(node, slot, @pick()) }
+      }
+
+      @set(@holder, 0, @nodes[0])
+      for node in copy @nodes { @release(node) }
+    }
+  }
+}
+
+pub fn Scene.edit_once(edit self) {
+  match @workload {
+    :stack => {
+      for _ in 0..2 { @set(@holder, next, @follow(@follow(@holder, next), next)) }
+      for _ in 0..2 { @push() }
+    }
+    :queue => {
+      @set(@holder, next, @follow(@follow(@holder, next), next))
+      node = @add(2)
+      @set(@follow(@holder, 1), next, node)
+      @hand_over(@holder, 1, node)
+    }
+    :move_to_front => @move_after(@holder, @pick())
+    :move_anywhere => @move_after(@pick(), @pick())
+    :crowd => _ = @add_after(@nodes[@nodes.size / 2])
+    :round_robin => {
+      current = @nodes[0]
+      @nodes[0] = @follow(current, next)
+      @heap.root(@nodes[0])
+      @release(current)
+    }
+    :reversal => @reverse_one()
+    :rotation => @rotate_up(@pick())
+    :wide_move => {
+      owner = @nodes[0]
+      @nodes.swap(0, @rng.between(1, 3))
+      @set(@nodes[0], shared_slot, @follow(owner, shared_slot))
+      @set(owner, shared_slot, none)
+    }
+    :rewiring => @set(@pick(), @rng.between(1, 2), @pick())
+  }
+}
+
+fn Scene.add(edit self, slots: Size) -> Node { @heap.insert(0, slots) }
+
+fn Scene.set(edit self, owner: Node, slot: Int, target: Node?) {
+  _ = @heap.link(owner, slot, target)
+}
+
+fn Scene.release(edit self, node: Node) { _ = @heap.unroot(node) }
+
+// Trades a node's root for a link.
+fn Scene.hand_over(edit self, owner: Node, slot: Int, node: Node) {
+  @set(owner, slot, node)
+  @release(node)
+}
+
+fn Scene.follow(self, owner: Node, slot: Int) -> Node {
+  @heap.target(owner, slot) else panic("the structure has a link here")
+}
+
+fn Scene.pick(edit self) -> Node { @nodes[@rng.below(@nodes.size)] }
+
+fn Scene.build_chain(edit self, size: Size) {
+  for _ in 0..size {
+    node = @add(2)
+    @hand_over(@nodes.last() else @holder, next, node)
+    @nodes.push(node)
+  }
+}
+
+fn Scene.push(edit self) {
+  node = @add(2)
+  @set(node, next, @heap.target(@holder, next))
+  @set(node, shared_slot, @nodes[0])
+  @hand_over(@holder, next, node)
+}
+
+fn Scene.add_after(edit self, before: Node) -> Node {
+  node = @add(2)
+  @splice_after(before, node)
+  node
+}
+
+// Puts a rooted node into the doubly linked list, and removes its root.
+fn Scene.splice_after(edit self, before: Node, node: Node) {
+  after = @follow(before, next)
+  @set(node, previous, before)
+  @set(node, next, after)
+  @set(after, previous, node)
+  @hand_over(before, next, node)
+}
+
+fn Scene.move_after(edit self, before: Node, node: Node) {
+  if before == node { return }
+  @heap.root(node)
+  @set(@follow(node, previous), next, @follow(node, next))
+  @set(@follow(node, next), previous, @follow(node, previous))
+  @splice_after(before, node)
+}
+
+// Moves the first node from the holder's list in slot 0 to the one in slot 1, and starts again on
+// the reversed list when none are left.
+fn Scene.reverse_one(edit self) {
+  if @heap.target(@holder, 0) is none {
+    @set(@holder, 0, @follow(@holder, 1))
+    @set(@holder, 1, none)
+  }
+
+  node = @follow(@holder, 0)
+  @heap.root(node)
+  @set(@holder, 0, @heap.target(node, next))
+  @set(node, next, @heap.target(@holder, 1))
+  @hand_over(@holder, 1, node)
+}
+
+// Builds a balanced tree from the leaves up, and returns its top, which has a root.
+fn Scene.build_tree(edit self, size: Size) -> Node? {
+  if size == 0 { return none }
+  children = [@build_tree(size / 2), @build_tree(size - size / 2 - 1)]
+  node = @add(3)
+  @nodes.push(node)
+  for side, child in children { @adopt_tree(node, side, child) }
+  node
+}
+
+fn Scene.adopt_tree(edit self, owner: Node, side: Int, tree: Node?) {
+  top = tree else return
+  @set(top, parent, owner)
+  @hand_over(owner, side, top)
+}
+
+// Takes no roots, since the links back up the tree keep every node reachable on the way.
+fn Scene.rotate_up(edit self, node: Node) {
+  above = @follow(node, parent)
+  if above == @holder { return }
+  top = @follow(above, parent)
+  side = @side_of(above, node)
+  inner = @heap.target(node, 1 - side)
+  @set(top, @side_of(top, above), node)
+  @set(above, side, inner)
+  if inner is some(child) { @set(child, parent, above) }
+  @set(node, 1 - side, above)
+  @set(above, parent, node)
+  @set(node, parent, top)
+}
+
+fn Scene.side_of(self, owner: Node, child: Node) -> Int { Int(@heap.target(owner, 0) != child) }
+
+// Removes every root, and returns the number of objects that were freed.
+pub fn Scene.drop_all(edit self) -> Int {
+  var freed = @heap.unroot(@holder).size
+  if @workload is :round_robin { freed += @heap.unroot(@nodes[0]).size }
+  freed
+}
