@@ -7,3 +7,16 @@ test "each workload keeps its structure, and gives all of it back at the end" {
   expect scene.heap.size == expected
   expect scene.drop_all() == expected and scene.heap.size == 0
 }
+
+fn mean_steps(workload: Workload, size: Size) -> Int {
+  var scene = Scene.new(workload, size)
+  before = scene.heap.work().steps
+  for _ in 0..2000 { scene.edit_once() }
+  (scene.heap.work().steps - before) / 2000
+}
+
+// An edit is several calls, and one step is one look at an object or a link.
+test "an ordinary edit takes a few dozen steps, in a small heap or a large one" {
+  set_time_limit(120s)
+  expect mean_steps(each(Workload.all), each(100, 10_000)) <= 60
+}

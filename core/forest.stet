@@ -4,13 +4,9 @@
 // rank is always lower than its child's, so a chain of parents can't loop, and has to end at a
 // root. Only the loss of a support can make garbage, and that starts a repair.
 
-part repair
+part repair, rescue, ranks
 
 import ./graph { Graph, LinkId, ObjectId }
-
-// The gap that's left between a parent's rank and its child's, for objects that come between them
-// later.
-const spacing = 1 << 24
 
 // Counts what repairs have cost. A step looks at one object or one link.
 pub data Work { searches: Int = 0, steps: Int = 0 }
@@ -19,6 +15,10 @@ pub type Forest {
   pub readonly graph: Graph = Graph.new(),
   pub readonly work: Work = Work {},
 
+  // The gap to leave between a parent's rank and its child's, for objects that come between them
+  // later. Tests make it small, so that room runs out often.
+  spacing: Int = 1 << 24,
+
   // The objects that have died and haven't been recycled yet.
   pub readonly freed: List<ObjectId> = [],
 
@@ -26,6 +26,7 @@ pub type Forest {
   orphans: Heap<Orphan> = Heap(),
   suspects: List<ObjectId> = [],
   queue: List<ObjectId> = [],
+  loose_count: Int = 0,
 }
 
 pub fn Forest.new() -> Forest { Forest {} }

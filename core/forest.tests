@@ -40,6 +40,7 @@ fn expect_sound(forest: Forest) {
   live = forest.live()
   expect Set.of(live) == reachable(forest.graph)
   expect forest.orphans.is_empty() and forest.suspects.is_empty() and forest.queue.is_empty()
+  expect forest.loose_count == 0
   for id in live {
     object = forest.graph.object(id)
     if object.support is :link(link) {
@@ -159,6 +160,42 @@ fn Forest.edit_at_random(edit self, edit rng: random.Rng) {
 
 test "the forest stays sound through a long run of edits" (seed: u32) {
   set_time_limit(120s)
-  var rng = random.new(seed), forest = Forest.new()
+  var rng = random.new(seed), forest = Forest { spacing: [1, 2, 16, 1 << 24][seed % 4] }
   for _ in 0..200 { forest.edit_at_random(edit rng) }
+}
+
+test "a referrer of higher rank adopts a long chain, which stays as it is" {
+  var forest = Forest.new()
+  short = forest.chain(4)
+  long = forest.chain(1000)
+  forest.set(short[3], 0, long[0])
+  forest.work = Work {}
+  forest.remove_root(long[0])
+  expect forest.parent(long[0]) == short[3] and forest.work.steps < 40
+  expect_sound(forest)
+}
+
+test "a very deep referrer adopts a short chain without a long climb" {
+  var forest = Forest.new()
+  long = forest.chain(1000)
+  short = forest.chain(4)
+  forest.set(long[999], 0, short[0])
+  forest.work = Work {}
+  forest.remove_root(short[0])
+  expect forest.parent(short[0]) == long[999] and forest.work.steps < 100
+  expect_sound(forest)
+}
+
+test "ranks are spread out again when insertions have used up a gap" {
+  var forest = Forest { spacing: 4 }
+  ids = forest.chain(100)
+  for _ in 0..100 {
+    id = forest.insert(1)
+    forest.set(id, 0, forest.graph.link(forest.graph.object(ids[50]).slot(0)).target)
+    forest.set(ids[50], 0, id)
+    forest.remove_root(id)
+    expect_sound(forest)
+  }
+
+  expect forest.live().size == 200
 }

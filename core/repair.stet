@@ -2,8 +2,8 @@
 //
 // An object that's cut off is an orphan. Orphans are taken in order of rank, and each is either
 // adopted by a referrer, with its whole subtree, or loosened, which makes orphans of its children.
-// When there are no orphans left, the loose objects that a link still leads to are reattached, and
-// the others are garbage.
+// That takes turns with rescue.stet's search for adopters of higher rank. When there are no orphans
+// left, the loose objects that a link still leads to are reattached, and the others are garbage.
 //
 // The lowest rank among the orphans is called the floor. Everything beneath an orphan ranks above
 // the floor, so an object that has a parent and ranks below the floor is sure to lead to a root.
@@ -14,6 +14,13 @@ part of forest
 // thousands share could ask them all each time that its parent died.
 const referrers_to_ask = 8
 
+// How many objects and slots the first turn may loosen. Each later turn gets twice as many, so
+// the turns that fail cost no more than the last one.
+const first_budget = 4
+
+// A step of climbing is cheaper than one of loosening, and may save a whole subtree.
+const fuel_per_budget = 4
+
 type Orphan { rank: Int, id: ObjectId }
 
 fn ranks_lower(a: Orphan, b: Orphan) -> Bool { a.rank < b.rank }
@@ -21,7 +28,12 @@ fn ranks_lower(a: Orphan, b: Orphan) -> Bool { a.rank < b.rank }
 fn Forest.repair(edit self, cut: ObjectId) {
   @work.searches += 1
   @orphan(cut)
-  @loosen_orphans()
+  var budget = first_budget
+  while not @loosen_orphans(budget) {
+    @rescue(budget * fuel_per_budget)
+    budget *= 2
+  }
+
   @reattach_loose()
   @free_loose()
   @suspects.clear()
@@ -41,11 +53,28 @@ fn Forest.orphan(edit self, id: ObjectId) {
   @suspects.push(id)
 }
 
-// Going by rank means that an adopter is never cut off later, so no object is orphaned twice.
-fn Forest.loosen_orphans(edit self) {
-  while @orphans.pop(ranks_lower) is some(lowest) {
-    if not @adopt_by_rank(lowest.id) { @loosen(lowest.id) }
+// An orphan that's rescued stays in the queue until it comes to the front.
+fn Forest.lowest_orphan(edit self) -> Orphan? {
+  while @orphans.peek() is some(lowest) {
+    if @graph.object(lowest.id).support is :orphaned { return lowest }
+    @orphans.pop(ranks_lower)
   }
+
+  none
+}
+
+// Returns true if no orphans are left, or false if the next one would overrun the budget. Going by
+// rank means that an adopter is never cut off later, so no object is orphaned twice.
+fn Forest.loosen_orphans(edit self, budget: Int) -> Bool {
+  var left = budget
+  while @lowest_orphan() is some(lowest) {
+    if @adopt_by_rank(lowest.id) { continue }
+    left -= 1 + Int(@graph.object(lowest.id).slot_count)
+    if left < 0 { return false }
+    @loosen(lowest.id)
+  }
+
+  true
 }
 
 // Offers the lowest orphan to its first few referrers, and returns true if one adopted it.
@@ -71,6 +100,7 @@ fn Forest.is_attached(self, id: ObjectId) -> Bool { @graph.object(id).support is
 
 fn Forest.loosen(edit self, id: ObjectId) {
   @graph.object(id).support = :loose
+  @loose_count += 1
   object = @graph.object(id)
   @work.steps += object.slot_count
   for index in 0..Int(object.slot_count) {
@@ -84,7 +114,7 @@ fn Forest.reattach_loose(edit self) {
   for at in 0..@suspects.size {
     id = @suspects[at]
     if @graph.object(id).support is :loose and @attached_referrer(id) is some(link) {
-      @reattach(link, id)
+      @reattach(link, id, @spacing)
     }
   }
 }
@@ -100,10 +130,11 @@ fn Forest.attached_referrer(edit self, id: ObjectId) -> LinkId? {
   none
 }
 
-// Attaches a loose object by a link, and then every loose object that it leads to. They're taken
-// breadth first, which keeps the forest shallow.
-fn Forest.reattach(edit self, first_link: LinkId, first: ObjectId) {
-  @attach_below(first_link, first)
+// Attaches a loose object by a link, and then every loose object and orphan that it leads to.
+// They're taken breadth first, which keeps the forest shallow. Generations that are `gap` apart
+// have to fit below the floor.
+fn Forest.reattach(edit self, first_link: LinkId, first: ObjectId, gap: Int) {
+  @attach_below(first_link, first, gap)
   @queue.push(first)
   var at = 0
   while at < @queue.size {
@@ -114,21 +145,22 @@ fn Forest.reattach(edit self, first_link: LinkId, first: ObjectId) {
       link = object.slot(index)
       target = @graph.link(link).target else continue
       if @graph.object(target).support is :loose {
-        @attach_below(link, target)
+        @attach_below(link, target, gap)
         @queue.push(target)
+      } else if @graph.object(target).support is :orphaned {
+        @graph.object(target).support = :link(link)
       }
     }
   }
 
+  @loose_count -= @queue.size
   @queue.clear()
 }
 
 // Gives a parent and a new rank to an object that has no children.
-fn Forest.attach_below(edit self, link: LinkId, id: ObjectId) {
-  rank = @graph.object(@graph.link(link).owner).rank + spacing
-  edit object = @graph.object(id)
-  object.support = :link(link)
-  object.rank = rank
+fn Forest.attach_below(edit self, link: LinkId, id: ObjectId, gap: Int) {
+  @set_rank(id, @graph.object(@graph.link(link).owner).rank + gap)
+  @graph.object(id).support = :link(link)
 }
 
 // What's still loose supports nothing, so its links can go without any more repair.
@@ -140,5 +172,6 @@ fn Forest.free_loose(edit self) {
     for index in 0..Int(object.slot_count) { _ = @graph.disconnect(object.slot(index)) }
     @graph.object(id).support = :freed
     @freed.push(id)
+    @loose_count -= 1
   }
 }

@@ -1,0 +1,38 @@
+// Makes room among the ranks.
+//
+// Lowering an object's rank never upsets its children, and an object that a root supports has no
+// parent to upset. So room can always be made by lowering a chain of ancestors.
+
+part of forest
+
+// Lowers `bottom` and as many of its ancestors as it takes to fit `reserved` more generations
+// between it and `ceiling`. Returns the gap to leave between those generations.
+//
+// The further it has to climb, the wider the gaps that it insists on, as in Dietz and Sleator's
+// order maintenance. So a long climb leaves room for many edits, and seldom has to be repeated.
+fn Forest.make_room(edit self, bottom: ObjectId, ceiling: Int, reserved: Int) -> Int {
+  var count = 0, next = some(bottom), gap = @spacing
+  while next is some(id) {
+    room = ceiling - @graph.object(id).rank
+    gaps = count + reserved + 1
+    if room >= gaps * min(count + 1, @spacing) {
+      gap = room / gaps
+      break
+    }
+
+    count += 1
+    next = @parent(id)
+  }
+
+  @work.steps += 2 * count
+  next = bottom
+  for height in 1..=count {
+    id = next else panic("these ancestors were just counted")
+    @set_rank(id, ceiling - (reserved + height) * gap)
+    next = @parent(id)
+  }
+
+  gap
+}
+
+fn Forest.set_rank(edit self, id: ObjectId, rank: Int) { @graph.object(id).rank = rank }
