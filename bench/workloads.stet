@@ -9,10 +9,12 @@ pub table Workload | title: Str {
   queue            | "take from a queue and add to it"
   move_to_front    | "move an item to the front of a doubly linked list"
   move_anywhere    | "move an item to a random place in that list"
-  crowd            | "keep inserting at one place in that list"
+  crowd            | "keep inserting at one place in a singly linked list"
+  sorted_crowd     | "keep inserting just after the last insertion there"
   round_robin      | "move a ring's only root to the next item"
   reversal         | "one step of reversing a list in place"
   rotation         | "rotate a node of a tree with parent links"
+  path_copy        | "replace a tree by a copy that shares all but one path"
   wide_move        | "give an object with many slots a new owner"
   rewiring         | "redirect a link in a random graph"
 }
@@ -57,10 +59,15 @@ fn Scene.build(edit self, size: Size) {
       @build_chain(size)
       @set(@holder, 1, @nodes[size - 1])
     }
-    :move_to_front | :move_anywhere | :crowd => {
+    :crowd | :sorted_crowd | :reversal => @build_chain(size)
+    :move_to_front | :move_anywhere => {
       @set(@holder, next, @holder)
       @set(@holder, previous, @holder)
-      for _ in 0..size { @nodes.push(@add_after(@follow(@holder, previous))) }
+      for _ in 0..size {
+        node = @add(2)
+        @splice_after(@follow(@holder, previous), node)
+        @nodes.push(node)
+      }
     }
     :round_robin => {
       @build_chain(size)
@@ -68,8 +75,7 @@ fn Scene.build(edit self, size: Size) {
       @heap.root(@nodes[0])
       @set(@holder, next, none)
     }
-    :reversal => @build_chain(size)
-    :rotation => @adopt_tree(@holder, 0, @build_tree(size))
+    :rotation | :path_copy => @adopt_tree(@holder, 0, @build_tree(size))
     :wide_move => {
       @build_chain(4)
       wide = @add(size)
@@ -103,7 +109,11 @@ pub fn Scene.edit_once(edit self) {
     }
     :move_to_front => @move_after(@holder, @pick())
     :move_anywhere => @move_after(@pick(), @pick())
-    :crowd => _ = @add_after(@nodes[@nodes.size / 2])
+    :crowd => _ = @insert_after(@nodes[@nodes.size / 2])
+    :sorted_crowd => {
+      node = @insert_after(@nodes[@nodes.size / 2])
+      @nodes[@nodes.size / 2] = node
+    }
     :round_robin => {
       current = @nodes[0]
       @nodes[0] = @follow(current, next)
@@ -112,6 +122,7 @@ pub fn Scene.edit_once(edit self) {
     }
     :reversal => @reverse_one()
     :rotation => @rotate_up(@pick())
+    :path_copy => @hand_over(@holder, 0, @copy_path(@follow(@holder, 0)))
     :wide_move => {
       owner = @nodes[0]
       @nodes.swap(0, @rng.between(1, 3))
@@ -157,9 +168,10 @@ fn Scene.push(edit self) {
   @hand_over(@holder, next, node)
 }
 
-fn Scene.add_after(edit self, before: Node) -> Node {
-  node = @add(2)
-  @splice_after(before, node)
+fn Scene.insert_after(edit self, before: Node) -> Node {
+  node = @add(1)
+  @set(node, next, @follow(before, next))
+  @hand_over(before, next, node)
   node
 }
 
@@ -207,8 +219,18 @@ fn Scene.build_tree(edit self, size: Size) -> Node? {
 
 fn Scene.adopt_tree(edit self, owner: Node, side: Int, tree: Node?) {
   top = tree else return
-  @set(top, parent, owner)
+  if @workload is :rotation { @set(top, parent, owner) }
   @hand_over(owner, side, top)
+}
+
+// Copies the nodes on a random path to a leaf, and returns the new top, which has a root.
+fn Scene.copy_path(edit self, original: Node) -> Node {
+  side = @rng.below(2)
+  below = @heap.target(original, side).map(child => @copy_path(child))
+  node = @add(3)
+  @set(node, 1 - side, @heap.target(original, 1 - side))
+  @adopt_tree(node, side, below)
+  node
 }
 
 // Takes no roots, since the links back up the tree keep every node reachable on the way.

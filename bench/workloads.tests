@@ -3,7 +3,7 @@ test "each workload keeps its structure, and gives all of it back at the end" {
   var scene = Scene.new(workload, 50)
   size = scene.heap.size
   for _ in 0..200 { scene.edit_once() }
-  expected = if workload is :crowd { size + 200 } else { size }
+  expected = if workload is :crowd | :sorted_crowd { size + 200 } else { size }
   expect scene.heap.size == expected
   expect scene.drop_all() == expected and scene.heap.size == 0
 }
@@ -18,5 +18,13 @@ fn mean_steps(workload: Workload, size: Size) -> Int {
 // An edit is several calls, and one step is one look at an object or a link.
 test "an ordinary edit takes a few dozen steps, in a small heap or a large one" {
   set_time_limit(120s)
-  expect mean_steps(each(Workload.all), each(100, 10_000)) <= 60
+  workload = each(Workload.all.filter(each => each is not :path_copy))
+  expect mean_steps(workload, each(100, 10_000)) <= 60
+}
+
+// This edit inserts and frees an object on each level of the tree.
+test "copying a path takes a few dozen steps for each level" {
+  set_time_limit(120s)
+  levels = each(7, 14)
+  expect mean_steps(:path_copy, (1 << levels) - 1) <= 30 * levels
 }
