@@ -28,3 +28,14 @@ test "copying a path takes a few dozen steps for each level" {
   levels = each(7, 14)
   expect mean_steps(:path_copy, (1 << levels) - 1) <= 30 * levels
 }
+
+// Making room by lowering ancestors alone would now and then move most of the list.
+test "no insertion into a crowded list moves more than a small part of it" {
+  set_time_limit(120s)
+  var scene = Scene.new(each(:crowd, :sorted_crowd), 1000)
+  for _ in 0..20_000 {
+    before = scene.heap.work().steps
+    scene.edit_once()
+    expect scene.heap.work().steps - before <= 1000
+  }
+}

@@ -6,25 +6,28 @@
 part of forest
 
 // Lowers `bottom` and as many of its ancestors as it takes to fit `reserved` more generations
-// between it and `ceiling`. Returns the gap to leave between those generations.
+// between it and `ceiling`. Returns the gap to leave between those generations. If more than `fuel`
+// objects would have to move, it changes no rank and returns none.
 //
-// The further it has to climb, the wider the gaps that it insists on, as in Dietz and Sleator's
+// The more objects are involved, the wider the gaps that it insists on, as in Dietz and Sleator's
 // order maintenance. So a long climb leaves room for many edits, and seldom has to be repeated.
-fn Forest.make_room(edit self, bottom: ObjectId, ceiling: Int, reserved: Int) -> Int {
+fn Forest.make_room(edit self, bottom: ObjectId, ceiling: Int, reserved: Int, fuel: Int) -> Int? {
   var count = 0, next = some(bottom), gap = @spacing
   while next is some(id) {
     room = ceiling - @graph.object(id).rank
     gaps = count + reserved + 1
-    if room >= gaps * min(count + 1, @spacing) {
+    if room >= gaps * min(gaps, @spacing) {
       gap = room / gaps
       break
     }
 
+    if count >= fuel { return none }
+    @work.steps += 1
     count += 1
     next = @parent(id)
   }
 
-  @work.steps += 2 * count
+  @work.steps += count
   next = bottom
   for height in 1..=count {
     id = next else panic("these ancestors were just counted")

@@ -19,9 +19,8 @@ fn Forest.rescue(edit self, fuel: Int) {
     owner = @graph.link(link).owner
     if @graph.object(id).support is :loose {
       // There's no telling how many loose objects will follow this one, so there's room for all.
-      @reattach(link, id, @make_room(owner, floor, @loose_count))
-    } else {
-      _ = @make_room(owner, @graph.object(id).rank, 0)
+      if @make_room(owner, floor, @loose_count, share) is some(gap) { @reattach(link, id, gap) }
+    } else if @make_room(owner, @graph.object(id).rank, 0, share) is not none {
       @graph.object(id).support = :link(link)
     }
   }
