@@ -199,3 +199,21 @@ test "ranks are spread out again when insertions have used up a gap" {
 
   expect forest.live().size == 200
 }
+
+test "garbage without cycles takes one step for each object and slot" {
+  var forest = Forest.new()
+  ids = forest.chain(1000)
+  forest.work = Work {}
+  forest.remove_root(ids[0])
+  expect forest.freed == ids and forest.work.steps == 3000
+}
+
+test "a new object adopts an old one at once, whatever their ranks" {
+  var forest = Forest.new()
+  ids = forest.chain(100)
+  head = forest.insert(1)
+  forest.set(head, 0, ids[0])
+  forest.work = Work {}
+  forest.checked_remove_root(ids[0])
+  expect forest.parent(ids[0]) == head and forest.work.steps == 2
+}

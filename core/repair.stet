@@ -27,11 +27,20 @@ fn ranks_lower(a: Orphan, b: Orphan) -> Bool { a.rank < b.rank }
 
 fn Forest.repair(edit self, cut: ObjectId) {
   @work.searches += 1
-  @orphan(cut)
+  if @is_unreferenced(cut) {
+    @free_unreferenced(cut)
+  } else if @becomes_orphan(cut) and not @adopt_by_rank(cut) {
+    @enqueue(cut)
+  }
+
+  if not @suspects.is_empty() { @settle_suspects() }
+}
+
+fn Forest.settle_suspects(edit self) {
   var budget = first_budget
   while not @loosen_orphans(budget) {
     @rescue(budget * fuel_per_budget)
-    budget *= 2
+    budget = max(2 * budget, @suspects.size)
   }
 
   @reattach_loose()
@@ -39,17 +48,48 @@ fn Forest.repair(edit self, cut: ObjectId) {
   @suspects.clear()
 }
 
-// Deals with an object that has just lost its support. Every orphan is also listed as a suspect.
-fn Forest.orphan(edit self, id: ObjectId) {
+fn Forest.is_unreferenced(self, id: ObjectId) -> Bool {
+  object = @graph.object(id)
+  object.first_referrer is none and object.root_count == 0
+}
+
+// Frees an object that nothing refers to, and then those that this leaves in the same state, as
+// reference counting would. So garbage without cycles never waits in the queue of orphans.
+fn Forest.free_unreferenced(edit self, first: ObjectId) {
+  var at = @freed.size
+  @free(first)
+  while at < @freed.size {
+    object = @graph.object(@freed[at])
+    at += 1
+    @work.steps += 1 + Int(object.slot_count)
+    for index in 0..Int(object.slot_count) {
+      link = object.slot(index)
+      target = @graph.disconnect(link) else continue
+      if @is_unreferenced(target) {
+        @free(target)
+      } else if @supports(link, target) and @becomes_orphan(target) {
+        @enqueue(target)
+      }
+    }
+  }
+}
+
+fn Forest.free(edit self, id: ObjectId) {
+  @graph.object(id).support = :freed
+  @freed.push(id)
+}
+
+// Takes away an object's support. Returns false if it has a root to fall back on.
+fn Forest.becomes_orphan(edit self, id: ObjectId) -> Bool {
   @work.steps += 1
   edit object = @graph.object(id)
-  if object.root_count > 0 {
-    object.support = :root
-    return
-  }
+  object.support = if object.root_count > 0 { :root } else { :orphaned }
+  object.root_count == 0
+}
 
-  object.support = :orphaned
-  @orphans.push(Orphan { rank: object.rank, id }, ranks_lower)
+// An orphan stays on the list of suspects until the repair ends, whatever becomes of it.
+fn Forest.enqueue(edit self, id: ObjectId) {
+  @orphans.push(Orphan { rank: @graph.object(id).rank, id }, ranks_lower)
   @suspects.push(id)
 }
 
@@ -77,7 +117,8 @@ fn Forest.loosen_orphans(edit self, budget: Int) -> Bool {
   true
 }
 
-// Offers the lowest orphan to its first few referrers, and returns true if one adopted it.
+// Offers the lowest orphan to its first few referrers, and returns true if one adopted it. Those
+// that rank below it can't be its descendants, or any other orphan's.
 fn Forest.adopt_by_rank(edit self, id: ObjectId) -> Bool {
   floor = @graph.object(id).rank
   var next = @graph.object(id).first_referrer
@@ -85,6 +126,13 @@ fn Forest.adopt_by_rank(edit self, id: ObjectId) -> Bool {
     link = next else break
     @work.steps += 1
     owner = @graph.link(link).owner
+
+    // A new object that links to an old one is the commonest adopter. It has no parent yet, so it
+    // can take any rank that it needs.
+    if @graph.object(owner).support is :root and @graph.object(owner).rank >= floor {
+      @set_rank(owner, floor - @spacing)
+    }
+
     if @is_attached(owner) and @graph.object(owner).rank < floor {
       @graph.object(id).support = :link(link)
       return true
@@ -105,7 +153,8 @@ fn Forest.loosen(edit self, id: ObjectId) {
   @work.steps += object.slot_count
   for index in 0..Int(object.slot_count) {
     link = object.slot(index)
-    if @graph.link(link).target is some(child) and @supports(link, child) { @orphan(child) }
+    child = @graph.link(link).target else continue
+    if @supports(link, child) and @becomes_orphan(child) { @enqueue(child) }
   }
 }
 
@@ -165,13 +214,13 @@ fn Forest.attach_below(edit self, link: LinkId, id: ObjectId, gap: Int) {
 
 // What's still loose supports nothing, so its links can go without any more repair.
 fn Forest.free_loose(edit self) {
-  for id in @suspects {
+  for at in 0..@suspects.size {
+    id = @suspects[at]
     object = @graph.object(id)
     if object.support is not :loose { continue }
     @work.steps += object.slot_count
     for index in 0..Int(object.slot_count) { _ = @graph.disconnect(object.slot(index)) }
-    @graph.object(id).support = :freed
-    @freed.push(id)
+    @free(id)
     @loose_count -= 1
   }
 }
