@@ -22,11 +22,12 @@ pub type Forest {
   // The objects that have died and haven't been recycled yet.
   pub readonly freed: List<ObjectId> = [],
 
-  // The rest are empty between repairs, and are kept only so that their memory is reused.
+  // The rest only matter during a repair. The lists are kept so that their memory is reused.
   orphans: Heap<Orphan> = Heap(),
   suspects: List<ObjectId> = [],
   queue: List<ObjectId> = [],
   loose_count: Int = 0,
+  needs_renumbering: Bool = false,
 }
 
 pub fn Forest.new() -> Forest { Forest {} }

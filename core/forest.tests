@@ -40,9 +40,10 @@ fn expect_sound(forest: Forest) {
   live = forest.live()
   expect Set.of(live) == reachable(forest.graph)
   expect forest.orphans.is_empty() and forest.suspects.is_empty() and forest.queue.is_empty()
-  expect forest.loose_count == 0
+  expect forest.loose_count == 0 and not forest.needs_renumbering
   for id in live {
     object = forest.graph.object(id)
+    expect object.rank.abs() <= rank_limit
     if object.support is :link(link) {
       parent = forest.graph.object(forest.graph.link(link).owner)
       expect forest.graph.link(link).target == id
@@ -216,4 +217,32 @@ test "a new object adopts an old one at once, whatever their ranks" {
   forest.work = Work {}
   forest.checked_remove_root(ids[0])
   expect forest.parent(ids[0]) == head and forest.work.steps == 2
+}
+
+// Ranks take many billions of edits to drift this far, so this moves a chain to one of the limits.
+fn Forest.chain_at_limit(edit self, size: Int, is_high: Bool) -> List<ObjectId> {
+  ids = @chain(size)
+  first = if is_high { rank_limit - (size - 1) * @spacing } else { -rank_limit }
+  for at, id in ids { @graph.object(id).rank = first + at * @spacing }
+  ids
+}
+
+test "ranks start afresh when a list grows past the limit at either end" {
+  var forest = Forest.new()
+  is_high = each(true, false)
+  ids = forest.chain_at_limit(3, is_high)
+  id = forest.insert(1)
+  (owner, target) = if is_high { (ids[2], id) } else { (id, ids[0]) }
+  forest.set(owner, 0, target)
+  forest.graph.object(id).rank = if is_high { rank_limit } else { 0 }
+  forest.checked_remove_root(target)
+  expect forest.live().map(live => forest.graph.object(live).rank / forest.spacing).sorted()
+    == [0, 1, 2, 3]
+}
+
+test "the forest stays sound when its ranks start at both limits" (seed: u32) {
+  set_time_limit(120s)
+  var rng = random.new(seed), forest = Forest.new()
+  for is_high in [true, false] { _ = forest.chain_at_limit(15, is_high) }
+  for _ in 0..100 { forest.edit_at_random(edit rng) }
 }

@@ -5,6 +5,11 @@
 
 part of forest
 
+// Ranks drift without end, as in a queue that's always added to at the back. One repair moves a
+// rank by at most two spacings for each object, which is 2^57, so starting afresh once a rank has
+// passed this limit keeps every rank, and every difference between two, inside an Int.
+const rank_limit = 1 << 60
+
 // Lowers `bottom` and as many of its ancestors as it takes to fit `reserved` more generations
 // between it and `ceiling`. Returns the gap to leave between those generations. If more than `fuel`
 // objects would have to move, it changes no rank and returns none.
@@ -38,4 +43,31 @@ fn Forest.make_room(edit self, bottom: ObjectId, ceiling: Int, reserved: Int, fu
   gap
 }
 
-fn Forest.set_rank(edit self, id: ObjectId, rank: Int) { @graph.object(id).rank = rank }
+fn Forest.set_rank(edit self, id: ObjectId, rank: Int) {
+  @graph.object(id).rank = rank
+  if not -rank_limit <= rank <= rank_limit { @needs_renumbering = true }
+}
+
+// Ranks every object by its depth. The forest keeps its shape.
+fn Forest.renumber(edit self) {
+  for at, edit object in @graph.objects {
+    if object.support is :root {
+      object.rank = 0
+      @queue.push(ObjectId(at))
+    }
+  }
+
+  while @queue.pop() is some(id) {
+    object = @graph.object(id)
+    @work.steps += 1 + Int(object.slot_count)
+    for index in 0..Int(object.slot_count) {
+      link = object.slot(index)
+      if @graph.link(link).target is some(child) and @supports(link, child) {
+        @graph.object(child).rank = object.rank + @spacing
+        @queue.push(child)
+      }
+    }
+  }
+
+  @needs_renumbering = false
+}

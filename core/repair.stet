@@ -34,6 +34,7 @@ fn Forest.repair(edit self, cut: ObjectId) {
   }
 
   if not @suspects.is_empty() { @settle_suspects() }
+  if @needs_renumbering { @renumber() }
 }
 
 fn Forest.settle_suspects(edit self) {
