@@ -3,17 +3,16 @@
 import ./workloads { Scene, Workload }
 
 fn measure(workload: Workload, size: Size, edits: Int) {
-  var scene = Scene.new(workload, size), worst = 0
-  steps_before = scene.heap.work().steps
+  var scene = Scene.new(workload, size), total = 0, worst = 0
   start = Clock.monotonic()
   for _ in 0..edits {
-    steps = scene.heap.work().steps
-    scene.edit_once()
-    worst = max(worst, scene.heap.work().steps - steps)
+    steps = scene.edit_once()
+    total += steps
+    worst = max(worst, steps)
   }
 
   edited = Clock.monotonic()
-  mean = F64(scene.heap.work().steps - steps_before) / F64(edits)
+  mean = F64(total) / F64(edits)
   freed = scene.drop_all()
   dropped = Clock.monotonic()
   print_row(

@@ -1,5 +1,5 @@
 // Everyday structures and the edits that programs make to them, for timing and for tests of how
-// much work an edit takes. Every edit leaves the heap with as many objects as it had, or one more.
+// much work an edit takes. Only the crowds grow, by one object an edit.
 
 import cyclefree { Handle, ObjectHeap }
 import random
@@ -95,7 +95,9 @@ fn Scene.build(edit self, size: Size) {
   }
 }
 
-pub fn Scene.edit_once(edit self) {
+// Makes one edit, and returns the number of steps that its repairs took.
+pub fn Scene.edit_once(edit self) -> ignorable Int {
+  before = @heap.work().steps
   match @workload {
     :stack => {
       for _ in 0..2 { @set(@holder, next, @follow(@follow(@holder, next), next)) }
@@ -131,6 +133,8 @@ pub fn Scene.edit_once(edit self) {
     }
     :rewiring => @set(@pick(), @rng.between(1, 2), @pick())
   }
+
+  @heap.work().steps - before
 }
 
 fn Scene.add(edit self, slots: Size) -> Node { @heap.insert(0, slots) }

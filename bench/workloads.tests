@@ -9,10 +9,9 @@ test "each workload keeps its structure, and gives all of it back at the end" {
 }
 
 fn mean_steps(workload: Workload, size: Size) -> Int {
-  var scene = Scene.new(workload, size)
-  before = scene.heap.work().steps
-  for _ in 0..2000 { scene.edit_once() }
-  (scene.heap.work().steps - before) / 2000
+  var scene = Scene.new(workload, size), total = 0
+  for _ in 0..2000 { total += scene.edit_once() }
+  total / 2000
 }
 
 // An edit is several calls, and one step is one look at an object or a link.
@@ -33,9 +32,5 @@ test "copying a path takes a few dozen steps for each level" {
 test "no insertion into a crowded list moves more than a small part of it" {
   set_time_limit(120s)
   var scene = Scene.new(each(:crowd, :sorted_crowd), 1000)
-  for _ in 0..20_000 {
-    before = scene.heap.work().steps
-    scene.edit_once()
-    expect scene.heap.work().steps - before <= 1000
-  }
+  for _ in 0..20_000 { expect scene.edit_once() <= 1000 }
 }
