@@ -19,6 +19,8 @@ type Entry<T: Owned> { generation: u32, value: T? }
 
 // Each object has a value, a fixed number of slots that may link to objects, and a count of roots.
 pub type ObjectHeap<T: Owned> { forest: Forest, entries: List<Entry<T>>, pub readonly size: Size }
+  // No freed value is held over for a later call.
+  claim @forest.freed.is_empty()
 
 // Counts the searches that lost supports have started, and the steps that those took.
 pub type Work = forest.Work
@@ -43,6 +45,8 @@ pub fn ObjectHeap.new() -> ObjectHeap<T> {
 
 // Adds an object with empty slots and one root. Link to it and then unroot it, or it stays alive.
 pub fn ObjectHeap.insert(edit self, take value: T, slots: Size) -> Handle<T> fails Refusal {
+  claim if fails { identical(self, old self) }
+
   slot_count = u32.of(slots) else fail :full
   id = @forest.add(slot_count) else fail :full
   if Int(id) == @entries.size { @entries.push(Entry { generation: 0, value: none }) }
@@ -62,29 +66,47 @@ pub fn ObjectHeap.has(self, object: Handle<T>) -> Bool { @get(object) is not non
 
 // Adds a root. Roots are counted, so each one needs its own unroot.
 pub fn ObjectHeap.root(edit self, object: Handle<T>) fails Refusal {
+  claim if fails { identical(self, old self) }
+
   if @root_count(object) == u32.max_value() { fail :full }
   @forest.add_root(object.id)
 }
 
 // Removes a root, and returns the values of the objects that this freed.
 pub fn ObjectHeap.unroot(edit self, object: Handle<T>) -> List<T> fails Refusal {
+  claim if fails { identical(self, old self) }
+
+  claim if fails { identical(self, old self) }
+
   if @root_count(object) == 0 { fail :not_rooted }
   @forest.remove_root(object.id)
-  @take_freed()
+  take_freed(edit @forest, edit @entries, edit @size)
 }
 
 // Points a slot at a target, or empties it if the target is none. Returns the values of the objects
 // that were freed by the loss of the slot's old link.
 pub fn ObjectHeap.link(edit self, owner: Handle<T>, slot: Int, target: Handle<T>?) -> List<T>
     fails Refusal {
+  claim if fails { identical(self, old self) }
+  claim fails == not ((old self).has_slot(owner, slot) and (old self).has_or_none(target))
+  claim if succeeds and not (old self).holds_support(owner, slot) {
+    result.is_empty() and @size == old @size and @work() == (old self).work()
+  }
+
   link = @link_id(owner, slot)
   if target is some(object) and not @has(object) { fail :freed }
   @forest.set_link(link, target?.id)
-  @take_freed()
+  take_freed(edit @forest, edit @entries, edit @size)
 }
 
 // Empties a slot, and returns the values of the objects that this freed.
 pub fn ObjectHeap.unlink(edit self, owner: Handle<T>, slot: Int) -> List<T> fails Refusal {
+  claim if fails { identical(self, old self) }
+  claim fails == not (old self).has_slot(owner, slot)
+  claim if succeeds and not (old self).holds_support(owner, slot) {
+    result.is_empty() and @size == old @size and @work() == (old self).work()
+  }
+
   @link(owner, slot, none)
 }
 
@@ -116,8 +138,9 @@ pub fn ObjectHeap.supporter(self, object: Handle<T>) -> Handle<T>? fails Refusal
 
 // Says whether a slot holds the one link that supports its target.
 pub fn ObjectHeap.is_supporting(self, owner: Handle<T>, slot: Int) -> Bool fails Refusal {
-  link = @link_id(owner, slot)
-  @forest.graph.link(link).target is some(id) and @forest.supports(link, id)
+  claim if succeeds { result == @holds_support(owner, slot) }
+
+  @forest.is_supporting(@link_id(owner, slot))
 }
 
 // Returns the work done since the heap was made. Compare two readings to see what an edit cost.
@@ -139,17 +162,31 @@ fn ObjectHeap.link_id(self, owner: Handle<T>, slot: Int) -> LinkId fails Refusal
 }
 
 // Takes the values out of the objects that the forest has just freed, and expires their handles.
-fn ObjectHeap.take_freed(edit self) -> List<T> {
+fn take_freed<T: Owned>(edit forest: Forest, edit entries: [Entry<T>], edit size: Size) -> List<T> {
   var values = List<T>()
-  if @forest.freed.is_empty() { return values }
-  values.reserve(@forest.freed.size)
-  @size -= @forest.freed.size
-  @forest.recycle_freed(id => {
-    edit entry = @entries[Int(id)]
+  if forest.freed.is_empty() { return values }
+  values.reserve(forest.freed.size)
+  size -= forest.freed.size
+  forest.recycle_freed(id => {
+    edit entry = entries[Int(id)]
     values.push(entry.value.take() else panic("an object is freed only once"))
     entry.generation += 1
     entry.generation < last_generation
   })
 
   values
+}
+
+// The claims above are written in terms of these definitions, which are never compiled.
+
+spec fn ObjectHeap.has_slot(self, owner: Handle<T>, slot: Int) -> Bool {
+  @has(owner) and 0 <= slot < @forest.graph.object(owner.id).slot_count
+}
+
+spec fn ObjectHeap.has_or_none(self, target: Handle<T>?) -> Bool {
+  if target is some(object) { @has(object) } else { true }
+}
+
+spec fn ObjectHeap.holds_support(self, owner: Handle<T>, slot: Int) -> Bool {
+  @forest.is_support(@forest.graph.object(owner.id).slot(slot))
 }

@@ -213,6 +213,8 @@ fn Scene.reverse_one(edit self) {
 
 // Builds a balanced tree from the leaves up, and returns its top, which has a root.
 fn Scene.build_tree(edit self, size: Size) -> Node? {
+  decreases size
+
   if size == 0 { return none }
   children = [@build_tree(size / 2), @build_tree(size - size / 2 - 1)]
   node = @add(3)
@@ -230,6 +232,8 @@ fn Scene.adopt_tree(edit self, owner: Node, side: Int, tree: Node?) {
 // Copies the nodes on a random path to a leaf, and returns the new top, which has a root.
 fn Scene.copy_path(edit self, original: Node) -> Node {
   side = @rng.below(2)
+
+  // allow(may-not-terminate): the tree is balanced, and its nodes don't link to their parents
   below = @heap.target(original, side).map(child => @copy_path(child))
   node = @add(3)
   @set(node, 1 - side, @heap.target(original, 1 - side))

@@ -54,13 +54,29 @@ pub fn Forest.remove_root(edit self, id: ObjectId) {
 // Points a slot at a live object, or empties it. The new link is in place before any repair, so
 // its target survives even if only the old link led there.
 pub fn Forest.set_link(edit self, link: LinkId, target: ObjectId?) {
+  claim if not (old self).is_support(link) { @work == old @work and @freed == old @freed }
+
   if @graph.link(link).target == target { return }
   previous = @graph.disconnect(link)
   if target is some(id) { @graph.connect(link, id) }
   if previous is some(id) and @supports(link, id) { @repair(id) }
 }
 
-pub fn Forest.supports(self, link: LinkId, id: ObjectId) -> Bool {
+pub fn Forest.is_supporting(self, link: LinkId) -> Bool {
+  claim result == @is_support(link)
+
+  @graph.link(link).target is some(id) and @supports(link, id)
+}
+
+// Whether a link's target names it as its support.
+pub spec fn Forest.is_support(self, link: LinkId) -> Bool {
+  @graph.links.get(Int(link)) is some(found)
+    and found.target is some(id)
+    and @graph.objects.get(Int(id)) is some(target)
+    and target.support == :link(link)
+}
+
+fn Forest.supports(self, link: LinkId, id: ObjectId) -> Bool {
   @graph.object(id).support is :link(support) and support == link
 }
 

@@ -44,6 +44,8 @@ pub type Graph {
 
 // Blocks of up to 8 links have their exact size, and larger ones are rounded up to a power of two.
 fn size_class(slot_count: u32) -> Int {
+  claim block_size(result) >= slot_count
+
   if slot_count <= 8 { slot_count } else { 5 + (slot_count - 1).bit_width() }
 }
 
