@@ -14,6 +14,9 @@ const last_generation: u32 = 0xffff_ffff
 // Nothing ties a handle to one heap, so use it only with the heap that it came from.
 pub type Handle<T> { id: ObjectId, generation: u32 }
 
+// Without this, other packages couldn't compare handles or use them as keys, though this one could.
+pub Handle is Equal
+
 // The generation counts the objects with this id that have been freed.
 type Entry<T: Owned> { generation: u32, value: T? }
 

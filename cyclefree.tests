@@ -58,6 +58,19 @@ test "a refused call leaves the links and roots as they were" {
   expect heap.size == 2 and heap.target(objects[0], 0) == objects[1]
 }
 
+test "a set of handles tells a walk when it has come round a ring" {
+  var heap = ObjectHeap<Ticket>.new()
+  ring = List.filled_by(3, number => heap.insert(Ticket { number }, 1))
+  for at, object in ring { _ = heap.link(object, 0, ring[(at + 1) % 3]) }
+  var seen = Set<Handle<Ticket>>(), next = some(ring[0])
+  while next is some(object) and not seen.has(object) {
+    seen.add(object)
+    next = heap.target(object, 0)
+  }
+
+  expect seen.keys() == ring
+}
+
 test "a value can be changed in place" {
   var heap = ObjectHeap<Text>.new()
   object = heap.insert("draft", 0)
