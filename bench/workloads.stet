@@ -12,6 +12,7 @@ pub table Workload | title: Str {
   crowd            | "keep inserting at one place in a singly linked list"
   sorted_crowd     | "keep inserting just after the last insertion there"
   round_robin      | "move a ring's only root to the next item"
+  rewind           | "move that root back by up to three items"
   reversal         | "one step of reversing a list in place"
   rotation         | "rotate a node of a tree with parent links"
   path_copy        | "replace a tree by a copy that shares all but one path"
@@ -36,6 +37,9 @@ pub type Scene {
   holder: Node,
   nodes: List<Node> = [],
   rng: random.Rng = random.new(1),
+
+  // Which of a ring's nodes has the root.
+  rooted_at: Size = 0,
 }
 
 pub fn Scene.new(workload: Workload, size: Size) -> Scene {
@@ -69,7 +73,7 @@ fn Scene.build(edit self, size: Size) {
         @nodes.push(node)
       }
     }
-    :round_robin => {
+    :round_robin | :rewind => {
       @build_chain(size)
       @set(@nodes[size - 1], next, @nodes[0])
       @heap.root(@nodes[0])
@@ -116,12 +120,8 @@ pub fn Scene.edit_once(edit self) -> ignorable Int {
       node = @insert_after(@nodes[@nodes.size / 2])
       @nodes[@nodes.size / 2] = node
     }
-    :round_robin => {
-      current = @nodes[0]
-      @nodes[0] = @follow(current, next)
-      @heap.root(@nodes[0])
-      @release(current)
-    }
+    :round_robin => @move_root(1)
+    :rewind => @move_root(-@rng.between(1, 3))
     :reversal => @reverse_one()
     :rotation => @rotate_up(@pick())
     :path_copy => @hand_over(@holder, 0, @copy_path(@follow(@holder, 0)))
@@ -196,6 +196,13 @@ fn Scene.move_after(edit self, before: Node, node: Node) {
   @splice_after(before, node)
 }
 
+fn Scene.move_root(edit self, distance: Int) {
+  current = @nodes[@rooted_at]
+  @rooted_at = (@rooted_at + distance).floor_mod(@nodes.size)
+  @heap.root(@nodes[@rooted_at])
+  @release(current)
+}
+
 // Moves the first node from the holder's list in slot 0 to the one in slot 1, and starts again on
 // the reversed list when none are left.
 fn Scene.reverse_one(edit self) {
@@ -261,6 +268,6 @@ fn Scene.side_of(self, owner: Node, child: Node) -> Int { Int(@heap.target(owner
 // Removes every root, and returns the number of objects that were freed.
 pub fn Scene.drop_all(edit self) -> Int {
   var freed = @heap.unroot(@holder).size
-  if @workload is :round_robin { freed += @heap.unroot(@nodes[0]).size }
+  if @workload is :round_robin | :rewind { freed += @heap.unroot(@nodes[@rooted_at]).size }
   freed
 }

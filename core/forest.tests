@@ -219,6 +219,18 @@ test "a new object adopts an old one at once, whatever their ranks" {
   expect forest.parent(ids[0]) == head and forest.work.steps == 2
 }
 
+test "a descendant with a root of its own leaves its parent, so that it can adopt" {
+  var forest = Forest.new()
+  ids = forest.chain(1000)
+  forest.set(ids[999], 0, ids[0])
+  rooted = ids[each(999, 997)]
+  forest.add_root(rooted)
+  forest.work = Work {}
+  forest.checked_remove_root(ids[0])
+  expect forest.parent(ids[0]) == ids[999] and forest.parent(rooted) is none
+  expect forest.work.steps < 40
+}
+
 // Ranks take many billions of edits to drift this far, so this moves a chain to one of the limits.
 fn Forest.chain_at_limit(edit self, size: Int, is_high: Bool) -> List<ObjectId> {
   ids = @chain(size)

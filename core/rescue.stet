@@ -42,7 +42,8 @@ fn Forest.rooted_referrer(edit self, id: ObjectId, floor: Int, fuel: Int) -> Lin
 }
 
 // Returns true if it can show within `fuel` steps that an object leads to a root. A descendant of
-// an orphan never does, since the climb runs into that orphan.
+// an orphan never does, since the climb runs into that orphan. If it meets an object with a root of
+// its own first, that object leaves its parent, and so is no longer a descendant.
 fn Forest.climbs_to_root(edit self, start: ObjectId, floor: Int, fuel: Int) -> Bool {
   var id = start
   for _ in 0..fuel {
@@ -50,6 +51,11 @@ fn Forest.climbs_to_root(edit self, start: ObjectId, floor: Int, fuel: Int) -> B
     object = @graph.object(id)
     :link(link) = object.support else return object.support is :root
     if object.rank < floor { return true }
+    if object.root_count > 0 {
+      @graph.object(id).support = :root
+      return true
+    }
+
     id = @graph.link(link).owner
   }
 
