@@ -49,6 +49,9 @@ pub fn ObjectHeap.new() -> ObjectHeap<T> {
 // Adds an object with empty slots and one root. Link to it and then unroot it, or it stays alive.
 pub fn ObjectHeap.insert(edit self, take value: T, slots: Size) -> Handle<T> fails Refusal {
   claim if fails { identical(self, old self) }
+  claim if succeeds {
+    identical(@get(result), some(old value)) and @roots_of(result) == 1
+  }
 
   slot_count = u32.of(slots) else fail :full
   id = @forest.add(slot_count) else fail :full
@@ -70,6 +73,7 @@ pub fn ObjectHeap.has(self, object: Handle<T>) -> Bool { @get(object) is not non
 // Adds a root. Roots are counted, so each one needs its own unroot.
 pub fn ObjectHeap.root(edit self, object: Handle<T>) fails Refusal {
   claim if fails { identical(self, old self) }
+  claim succeeds == ((old self).has(object) and (old self).roots_of(object) < u32.max_value())
 
   if @root_count(object) == u32.max_value() { fail :full }
   @forest.add_root(object.id)
@@ -78,8 +82,7 @@ pub fn ObjectHeap.root(edit self, object: Handle<T>) fails Refusal {
 // Removes a root, and returns the values of the objects that this freed.
 pub fn ObjectHeap.unroot(edit self, object: Handle<T>) -> List<T> fails Refusal {
   claim if fails { identical(self, old self) }
-
-  claim if fails { identical(self, old self) }
+  claim succeeds == ((old self).has(object) and (old self).roots_of(object) > 0)
 
   if @root_count(object) == 0 { fail :not_rooted }
   @forest.remove_root(object.id)
@@ -93,7 +96,7 @@ pub fn ObjectHeap.link(edit self, owner: Handle<T>, slot: Int, target: Handle<T>
   claim if fails { identical(self, old self) }
   claim fails == not ((old self).has_slot(owner, slot) and (old self).has_or_none(target))
   claim if succeeds and not (old self).holds_support(owner, slot) {
-    result.is_empty() and @size == old @size and @work() == (old self).work()
+    result.is_empty() and @has_same_objects(old self) and @work() == (old self).work()
   }
 
   link = @link_id(owner, slot)
@@ -107,7 +110,7 @@ pub fn ObjectHeap.unlink(edit self, owner: Handle<T>, slot: Int) -> List<T> fail
   claim if fails { identical(self, old self) }
   claim fails == not (old self).has_slot(owner, slot)
   claim if succeeds and not (old self).holds_support(owner, slot) {
-    result.is_empty() and @size == old @size and @work() == (old self).work()
+    result.is_empty() and @has_same_objects(old self) and @work() == (old self).work()
   }
 
   @link(owner, slot, none)
@@ -181,6 +184,14 @@ fn take_freed<T: Owned>(edit forest: Forest, edit entries: [Entry<T>], edit size
 }
 
 // The claims above are written in terms of these definitions, which are never compiled.
+
+spec fn ObjectHeap.roots_of(self, object: Handle<T>) -> Int {
+  @forest.graph.object(object.id).root_count
+}
+
+spec fn ObjectHeap.has_same_objects(self, other: ObjectHeap<T>) -> Bool {
+  @size == other.size and every object: Handle<T> { identical(@get(object), other.get(object)) }
+}
 
 spec fn ObjectHeap.has_slot(self, owner: Handle<T>, slot: Int) -> Bool {
   @has(owner) and 0 <= slot < @forest.graph.object(owner.id).slot_count

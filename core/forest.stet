@@ -54,7 +54,9 @@ pub fn Forest.remove_root(edit self, id: ObjectId) {
 // Points a slot at a live object, or empties it. The new link is in place before any repair, so
 // its target survives even if only the old link led there.
 pub fn Forest.set_link(edit self, link: LinkId, target: ObjectId?) {
-  claim if not (old self).is_support(link) { @work == old @work and @freed == old @freed }
+  claim if not (old self).is_support(link) {
+    @graph.link(link).target == target and @work == old @work and @freed == old @freed
+  }
 
   if @graph.link(link).target == target { return }
   previous = @graph.disconnect(link)
