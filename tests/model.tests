@@ -183,6 +183,39 @@ test "a random graph comes apart as it does in a plain heap" (seed: u32) {
   expect pair.heap.size == 0
 }
 
+// A hub has more slots than a repair's first turn may loosen, and more referrers than an orphan
+// asks. Hubs of different sizes also take over each other's memory.
+test "hubs that come and go have the same outcome as in a plain heap" (seed: u32) {
+  set_time_limit(120s)
+  var rng = random.new(seed), pair = Pair {}, hubs = List<Int>()
+  for _ in 0..8 {
+    hubs.push(pair.insert_hub(edit rng))
+    if hubs.size > 2 { pair.unroot(hubs[hubs.size - 3]) }
+    for _ in 0..4 { pair.link(rng.below(pair.handles.size), rng.below(2), none) }
+    pair.expect_agreement()
+  }
+
+  for hub in hubs.last_items(2) { pair.unroot(hub) }
+  expect pair.heap.size == 0
+}
+
+// Returns a rooted object whose children all link back to it. A few of them also link elsewhere.
+fn Pair.insert_hub(edit self, edit rng: random.Rng) -> Int {
+  hub = @handles.size
+  width = rng.between(7, 20)
+  @insert(width)
+  for slot in 0..width {
+    child = @handles.size
+    @insert(2)
+    @link(hub, slot, child)
+    @link(child, 0, hub)
+    if rng.below(10) == 0 { @link(child, 1, rng.below(child)) }
+    @unroot(child)
+  }
+
+  hub
+}
+
 // Each of the six slots is empty or names one of the three objects. By symmetry, one order of
 // unrooting stands for them all.
 test "every graph of three objects with two slots survives every cut correctly" {
