@@ -12,3 +12,8 @@
 4. Removing a link that isn't a supporting one frees nothing and starts no search.
 5. An ordinary edit touches very few objects, however large the heap is.
 6. A handle to a freed object never finds another object, and a call that's refused changes nothing.
+
+## Other rules
+- The values that one call frees come back in no promised order.
+- Pointing a slot at the object that it already links to does nothing, and so does emptying an empty slot.
+- Which referrer supports an object is the heap's choice, and any repair may change it. An object that has a root may still be supported by a link.
