@@ -22,6 +22,10 @@ const back = 1
 // A document's leaves have height 0, and its other nodes start with three children on average.
 const document_height = 7
 
+// Only low subtrees are added and dropped. A huge one would never die, since some short-lived
+// object would always link to it.
+const max_dropped_height = 2
+
 // An object's value is a serial number, with its kind in the lowest bits.
 type Kind = document | other
 
@@ -220,9 +224,9 @@ fn Session.pick_node(edit self, height: Int) -> Node? {
 }
 
 // Each height is about as likely as its nodes are common.
-fn Session.pick_height(edit self) -> Int {
+fn Session.pick_height(edit self, highest: Int) -> Int {
   var height = 0
-  while height < document_height - 1 and @rng.below(3) == 0 { height += 1 }
+  while height < highest and @rng.below(3) == 0 { height += 1 }
   height
 }
 
@@ -235,7 +239,7 @@ fn Session.pick_place(edit self, height: Int) -> (Node, Node)? {
 
 // A subtree keeps its height, so it's never moved into itself.
 fn Session.move_subtree(edit self) {
-  height = @pick_height()
+  height = @pick_height(document_height - 1)
   (node, _) = @pick_place(height) else return
   (before, above) = @pick_place(height) else return
   if node == before { return }
@@ -246,13 +250,13 @@ fn Session.move_subtree(edit self) {
 }
 
 fn Session.add_subtree(edit self) {
-  height = @pick_height()
+  height = @pick_height(max_dropped_height)
   (before, above) = @pick_place(height) else return
   @attach(@build_subtree(height), above, before)
 }
 
 fn Session.drop_subtree(edit self) {
-  (node, above) = @pick_place(@pick_height()) else return
+  (node, above) = @pick_place(@pick_height(max_dropped_height)) else return
   if @follow(above, first_child) == @follow(above, last_child) { return }
   @detach(node)
   @release(node)
