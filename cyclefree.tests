@@ -89,17 +89,22 @@ test "a value that can't be copied is handed back" {
 test "a steady turnover of objects needs no more memory" {
   var heap = ObjectHeap<Int>.new()
   for n in 0..1000 { expect heap.unroot(heap.insert(n, 2)) == [n] }
-  expect heap.entries.size == 1 and heap.forest.graph.links.size == 2
+  expect heap.forest.graph.cells.size == 2  // The first cell is never used.
 }
 
-// No generated test would get this far, so it starts just short of the limit.
-test "an id is retired before its generation can wrap around" {
+test "an object with many roots lives until the last is removed" {
   var heap = ObjectHeap<Int>.new()
-  _ = heap.unroot(heap.insert(1, 0))
-  heap.entries[0].generation = last_generation - 1
-  last = heap.insert(2, 0)
-  _ = heap.unroot(last)
-  expect heap.insert(3, 0).id != last.id
+  object = heap.insert(7, 0)
+  for count in 2..=600 {
+    heap.root(object)
+    expect heap.root_count(object) == count
+  }
+
+  for count in reverse 1..600 {
+    expect heap.unroot(object).is_empty() and heap.root_count(object) == count
+  }
+
+  expect heap.unroot(object) == [7]
 }
 
 data Found { value: Int }

@@ -81,6 +81,11 @@ pub fn Bags.remove(edit self, bag: BagId, item: u32) -> BagId {
   empty_bag
 }
 
+pub fn Bags.discard(edit self, bag: BagId) {
+  @entries(bag).fill(gap)
+  @release(bag)
+}
+
 // Returns the number of entries that `entry` can read. Few of them are unused.
 pub fn Bags.entry_count(self, bag: BagId) -> Size {
   if @class(bag) < first_hashed_class { @count(bag) } else { capacity(@class(bag)) }

@@ -6,91 +6,84 @@
 
 part repair, rescue, ranks
 
-import ./graph { Graph, LinkId, ObjectId }
+import ./graph { Graph, ObjectId, Referrer, no_referrer, nobody }
 
 // Counts what repairs have cost. A step looks at one object or one link.
 pub data Work { searches: Int = 0, steps: Int = 0 }
 
-pub type Forest {
-  pub readonly graph: Graph = Graph.new(),
+pub type Forest<T: Owned> {
+  pub graph: Graph<T>,
   pub readonly work: Work = Work {},
+
+  // The roots that an object's own small count has no room for.
+  extra_roots: Map<ObjectId, u32> = Map(),
+
+  // No object ranks higher than this.
+  top_rank: Int = 0,
 
   // The gap to leave between a parent's rank and its child's, for objects that come between them
   // later. Tests make it small, so that room runs out often.
   spacing: Int = 1 << 24,
 
-  // The objects that have died and haven't been recycled yet.
-  pub readonly freed: List<ObjectId> = [],
-
   // The rest only matter during a repair. The lists are kept so that their memory is reused.
-  orphans: Heap<Orphan> = Heap(),
   suspects: List<ObjectId> = [],
+  loosened: Size = 0,
+  first_orphan: Size = 0,
   queue: List<ObjectId> = [],
   loose_count: Int = 0,
   needs_renumbering: Bool = false,
 }
 
-pub fn Forest.new() -> Forest { Forest {} }
+pub fn Forest.new() -> Forest<T> { Forest { graph: Graph.new() } }
 
-// Adds an object that has one root. Returns none if the ids have run out.
-pub fn Forest.add(edit self, slot_count: u32) -> ObjectId? {
-  id = try @graph.allocate(slot_count)
-  edit object = @graph.object(id)
-  object.root_count = 1
-  object.support = :root
-  object.rank = 0
-  id
+// Adds an object that has one root. The graph has to have room for it.
+pub inline fn Forest.add(edit self, take value: T, slot_count: Size) -> ObjectId {
+  @graph.add(value, slot_count, rank: 0)
 }
+
+pub inline fn Forest.root_count(self, id: ObjectId) -> Size {
+  roots = @graph.object(id).roots
+  if roots < u8.max_value() { roots } else { Int(roots) + @extra_root_count(id) }
+}
+
+fn Forest.extra_root_count(self, id: ObjectId) -> u32 { @extra_roots.get(id) else 0 }
 
 // The object keeps the support that it has, so a root that comes and goes costs no repair.
-pub fn Forest.add_root(edit self, id: ObjectId) { @graph.object(id).root_count += 1 }
-
-pub fn Forest.remove_root(edit self, id: ObjectId) {
+pub inline fn Forest.add_root(edit self, id: ObjectId) {
   edit object = @graph.object(id)
-  object.root_count -= 1
-  if object.root_count == 0 and object.support is :root { @repair(id) }
+  if object.roots < u8.max_value() { object.roots += 1 } else { @add_extra_root(id) }
 }
 
-// Points a slot at a live object, or empties it. The new link is in place before any repair, so
-// its target survives even if only the old link led there.
-pub fn Forest.set_link(edit self, link: LinkId, target: ObjectId?) {
-  claim if not (old self).is_support(link) {
-    @graph.link(link).target == target and @work == old @work and @freed == old @freed
-  }
+fn Forest.add_extra_root(edit self, id: ObjectId) { @extra_roots.get_or_insert(id, 0) += 1 }
 
-  if @graph.link(link).target == target { return }
-  previous = @graph.disconnect(link)
-  if target is some(id) { @graph.connect(link, id) }
-  if previous is some(id) and @supports(link, id) { @repair(id) }
+// Returns false if the object has none.
+fn Forest.remove_extra_root(edit self, id: ObjectId) -> Bool {
+  edit count = @extra_roots.get(id) else return false
+  count -= 1
+  if count == 0 { @extra_roots.swap_remove(id) }
+  true
 }
 
-pub fn Forest.is_supporting(self, link: LinkId) -> Bool {
-  claim result == @is_support(link)
-
-  @graph.link(link).target is some(id) and @supports(link, id)
+// Returns the values of the objects that this frees.
+pub inline fn Forest.remove_root(edit self, id: ObjectId) -> List<T> {
+  if @graph.object(id).roots == u8.max_value() and @remove_extra_root(id) { return [] }
+  edit object = @graph.object(id)
+  object.roots -= 1
+  if object.roots == 0 and object.support == no_referrer { @repair(id) } else { [] }
 }
 
-// Whether a link's target names it as its support.
-pub spec fn Forest.is_support(self, link: LinkId) -> Bool {
-  @graph.links.get(Int(link)) is some(found)
-    and found.target is some(id)
-    and @graph.objects.get(Int(id)) is some(target)
-    and target.support == :link(link)
+// Points a slot at a live object, or empties it, and returns the values that this frees. The new
+// link is in place before any repair, so its target survives even if only the old link led there.
+pub inline fn Forest.set_link(edit self, owner: ObjectId, slot: Size, target: ObjectId) -> List<T> {
+  if @graph.link(owner, slot).target == target { return [] }
+  previous = @graph.write(owner, slot, target, is_supporting: false)
+  if target != nobody { @graph.list(target, previous.referrer) }
+  if previous.is_supporting { return @repair(previous.target) }
+  if previous.target != nobody { @graph.unlist(previous.target, previous.referrer) }
+  []
 }
 
-fn Forest.supports(self, link: LinkId, id: ObjectId) -> Bool {
-  @graph.object(id).support is :link(support) and support == link
-}
-
-pub fn Forest.parent(self, id: ObjectId) -> ObjectId? {
-  if @graph.object(id).support is :link(link) { @graph.link(link).owner } else { none }
-}
-
-// Empties the list of freed objects. Those that `may_reuse` accepts give their ids to later ones.
-pub fn Forest.recycle_freed(edit self, may_reuse: fn(ObjectId) -> Bool) {
-  for id in @freed {
-    if may_reuse(id) { @graph.recycle(id) }
-  }
-
-  @freed.clear()
+// Returns `nobody` if a root supports the object.
+pub inline fn Forest.parent(self, id: ObjectId) -> ObjectId {
+  @graph.owner(@graph.object(id).support)
 }

@@ -1,111 +1,225 @@
-// Stores objects and the links between them. Every link is also on its target's list of referrers,
-// so the links into an object can be found without a search, and changed in constant time.
+// Stores objects, the links between them, and each object's referrers.
+//
+// A large heap spends its time waiting for memory. So an object's value, slots and latest referrers
+// are in one record, which is one cache line if the value takes 8 bytes, and changing a link only
+// touches the objects at its ends.
 
-// Ids stop short of the largest u32, so that an optional one still takes four bytes.
-pub const id_count = 0xffff_ffff
+part referrers
 
-pub type ObjectId = distinct u32 where it < id_count
-pub type LinkId = distinct u32 where it < id_count
+import ./bags { BagId, Bags, empty_bag }
 
-// What keeps an object alive. It can only be orphaned or loose during a repair.
-pub type Support =
-  | root
-  | link(LinkId)
-  | orphaned  // It has lost its parent, and still supports its children.
-  | loose     // It has lost its parent, and has given up its children.
-  | freed
+// An optional u32 takes 8 bytes, so 0 stands for none here.
+pub type ObjectId = distinct u32
 
-// An object's slots are the `slot_count` links that start at `first_slot`. Its rank, support and
-// count of roots belong to the forest, and are kept here so that a visit reads one record.
+pub const nobody: ObjectId = 0
+
+pub const max_narrow_slots = 5
+
+pub type NarrowSlot = Int where 0 <= it < max_narrow_slots
+
+// A Cell hides its own tag in this one's. With a plain number here, it would be 8 bytes larger.
+pub type Width = narrow(NarrowCount) | wide
+
+pub type NarrowCount = u8 where it <= max_narrow_slots
+
+// A wide object's slots are in the graph's `wide_slots`, and its first two `targets` hold their
+// position and their count instead.
 pub data Object {
-  first_slot: u32,
-  slot_count: u32,
-  first_referrer: LinkId? = none,
-  root_count: u32 = 0,
-  support: Support = :freed,
-  rank: Int = 0,
+  rank: Int,
+  targets: [ObjectId; max_narrow_slots] = [nobody; max_narrow_slots],
+
+  // The link that supports it isn't listed with the others. Of those, the latest are at the front
+  // of `recent`, and the rest are in `older`.
+  support: Referrer = no_referrer,
+  recent: [Referrer; recent_count] = [no_referrer; recent_count],
+  older: BagId = empty_bag,
+
+  roots: u8 = 1,
+
+  // A bit for each of a narrow object's slots that holds a supporting link.
+  supporting: u8 = 0,
+  width: Width,
 }
 
-// One slot of its owner. While it has a target, `previous` and `next` are its neighbors on that
-// target's list of referrers.
-pub data Link {
-  owner: ObjectId,
-  target: ObjectId? = none,
-  previous: LinkId? = none,
-  next: LinkId? = none,
+pub data WideSlot { owner: ObjectId, target: ObjectId = nobody, is_supporting: Bool = false }
+
+// A vacant cell names the next one.
+pub type Cell<T: Owned> = vacant(ObjectId) | occupied(Object, T)
+
+// A stamp counts an id's freed objects, above two bits for its state. Stamps have a list of their
+// own, which is small enough to stay in the cache, so a handle is checked without its object.
+pub type Stamp = distinct u32
+
+const state_bits: Stamp = 3
+const vacant_state: Stamp = 0
+const loose_state: Stamp = 1  // A repair has cut it off, and taken its children away.
+const attached_state: Stamp = 3
+
+// An id that reaches this stamp is never used again, since starting over at 0 would revive its old
+// handles.
+const last_stamp: Stamp = 0xffff_fffc
+
+pub type Graph<T: Owned> {
+  pub readonly cells: List<Cell<T>>,
+  pub readonly stamps: List<Stamp> = [vacant_state],
+  first_vacant: ObjectId = nobody,
+
+  pub readonly wide_slots: List<WideSlot> = [],
+  vacant_blocks: List<List<u32>> = [],  // Where the unused blocks of each size class start.
+
+  bags: Bags = Bags.new(),
+  bag_changes: List<BagChange> = [],
 }
 
-// An id keeps its block of links for good, so it's only reused for an object of its size class.
-pub type Graph {
-  pub objects: List<Object>,
-  pub readonly links: List<Link>,
-  vacant: List<List<ObjectId>>,
+pub fn Graph.new() -> Graph<T> { Graph { cells: [:vacant(nobody)] } }
+
+// Objects
+
+pub inline fn Graph.object(self, id: ObjectId) -> edit Object {
+  :occupied(object, _) = edit @cells[Int(id)] else panic("only a live object's id is followed")
+  object
 }
 
-// Blocks of up to 8 links have their exact size, and larger ones are rounded up to a power of two.
-fn size_class(slot_count: u32) -> Int {
-  claim block_size(result) >= slot_count
-
-  if slot_count <= 8 { slot_count } else { 5 + (slot_count - 1).bit_width() }
+pub inline fn Graph.value(self, id: ObjectId) -> edit T? {
+  edit cell = try @cells.get(Int(id))
+  if edit cell is :occupied(_, value) { value } else { none }
 }
 
-fn block_size(class: Int) -> Int {
-  if class <= 8 { class } else { 1 << (class - 5) }
+pub inline fn Graph.prefetch(self, id: ObjectId) { @cells.prefetch(Int(id)) }
+
+pub inline fn Graph.stamp(self, id: ObjectId) -> Stamp { @stamps[Int(id)] }
+
+// Says whether an id still belongs to the object that had this stamp.
+pub inline fn Graph.has(self, id: ObjectId, stamp: Stamp) -> Bool {
+  Int(id) < @stamps.size and @stamps[Int(id)] == stamp
 }
 
-pub fn Graph.new() -> Graph {
-  class_count = size_class(u32.max_value()) + 1
-  Graph { objects: [], links: [], vacant: List.filled(class_count, List<ObjectId>()) }
+inline fn Graph.state(self, id: ObjectId) -> Stamp { @stamps[Int(id)] & state_bits }
+
+pub inline fn Graph.is_attached(self, id: ObjectId) -> Bool { @state(id) == attached_state }
+
+pub inline fn Graph.is_loose(self, id: ObjectId) -> Bool { @state(id) == loose_state }
+
+pub inline fn Graph.mark_attached(edit self, id: ObjectId) { @stamps[Int(id)] |= attached_state }
+
+pub inline fn Graph.mark_loose(edit self, id: ObjectId) {
+  edit stamp = @stamps[Int(id)]
+  stamp = (stamp & ~state_bits) | loose_state
 }
 
-pub fn Graph.object(self, id: ObjectId) -> edit Object { @objects[Int(id)] }
+// Objects and wide slots take their referrers' numbers from the two ends of one range.
+inline fn Graph.numbers_left(self) -> Int { (1 << 32) - @cells.size - @wide_slots.size }
 
-pub fn Graph.link(self, id: LinkId) -> read Link { @links[Int(id)] }
-
-pub fn Object.slot(self, index: Int) -> LinkId { LinkId(Int(@first_slot) + index) }
-
-// Adds an object whose slots are empty. Returns none if the ids of objects or links have run out.
-pub fn Graph.allocate(edit self, slot_count: u32) -> ObjectId? {
+pub inline fn Graph.has_room_for(self, slot_count: Size) -> Bool {
+  if slot_count <= max_narrow_slots { return @first_vacant != nobody or @numbers_left() > 0 }
   class = size_class(slot_count)
-  id = @vacant[class].pop() else { try @add_block(block_size(class)) }
-  @object(id).slot_count = slot_count
+  has_block = class < @vacant_blocks.size and not @vacant_blocks[class].is_empty()
+  Int(@first_vacant == nobody) + (if has_block { 0 } else { 1 << class }) <= @numbers_left()
+}
+
+// Adds an object with empty slots and one root. There has to be room for it.
+pub inline fn Graph.add(edit self, take value: T, slot_count: Size, rank: Int) -> ObjectId {
+  if @first_vacant == nobody { @add_cell() }
+  id = @first_vacant
+  edit cell = @cells[Int(id)]
+  :vacant(next) = cell else panic("only vacant cells are chained")
+  @first_vacant = next
+  width: Width = if slot_count <= max_narrow_slots { :narrow(u8(slot_count)) } else { :wide }
+  cell = :occupied(Object { rank, width }, value)
+  @mark_attached(id)
+  if slot_count > max_narrow_slots { @give_block(id, slot_count) }
   id
 }
 
-fn Graph.add_block(edit self, size: Int) -> ObjectId? {
-  if @objects.size >= id_count or @links.size + size > id_count { return none }
-  id = ObjectId(@objects.size)
-  @objects.push(Object { first_slot: u32(@links.size), slot_count: 0 })
-  @links.grow_by(size, Link { owner: id })
-  id
+fn Graph.add_cell(edit self) {
+  @first_vacant = ObjectId(@cells.size)
+  @cells.push(:vacant(nobody))
+  @stamps.push(vacant_state)
 }
 
-// Lets an id be used again. No link may lead into or out of its object.
-pub fn Graph.recycle(edit self, id: ObjectId) {
-  @vacant[size_class(@object(id).slot_count)].push(id)
+// Returns an object's value, and expires its handles. No other object may still list its links.
+pub inline fn Graph.remove(edit self, id: ObjectId) -> T {
+  if @object(id).width is :wide { @release_block(id) }
+  if @object(id).older != empty_bag { @bags.discard(@object(id).older) }
+  stamp = (@stamps[Int(id)] | state_bits) + 1
+  @stamps[Int(id)] = stamp
+  next = @first_vacant
+  if stamp != last_stamp { @first_vacant = id }
+  match replace(edit @cells[Int(id)], :vacant(next)) {
+    :occupied(_, value) => value
+    :vacant(_) => panic("an object is freed only once")
+  }
 }
 
-// Points an empty slot at a target.
-pub fn Graph.connect(edit self, id: LinkId, target: ObjectId) {
-  next = replace(edit @object(target).first_referrer, id)
-  if next is some(after) { @links[Int(after)].previous = id }
-  edit link = @links[Int(id)]
-  link.target = target
-  link.previous = none
-  link.next = next
-}
+// Slots
 
-// Empties a slot, and returns what it pointed at.
-pub fn Graph.disconnect(edit self, id: LinkId) -> ObjectId? {
-  link = @links[Int(id)]
-  target = try link.target
-  if link.previous is some(before) {
-    @links[Int(before)].next = link.next
+// A wide object's block of slots is rounded up to a power of two.
+fn size_class(slot_count: Size) -> Int { u64(slot_count - 1).bit_width() }
+
+fn Graph.give_block(edit self, id: ObjectId, slot_count: Size) {
+  class = size_class(slot_count)
+  @vacant_blocks.grow_to(class + 1, List<u32>())
+  var first = @wide_slots.size
+  if @vacant_blocks[class].pop() is some(reused) {
+    first = reused
+    @wide_slots[first..first + slot_count].fill(WideSlot { owner: id })
   } else {
-    @object(target).first_referrer = link.next
+    @wide_slots.grow_by(1 << class, WideSlot { owner: id })
   }
 
-  if link.next is some(after) { @links[Int(after)].previous = link.previous }
-  @links[Int(id)].target = none
-  target
+  edit object = @object(id)
+  object.targets[0] = ObjectId(first)
+  object.targets[1] = ObjectId(slot_count)
+}
+
+fn Graph.release_block(edit self, id: ObjectId) {
+  object = @object(id)
+  @vacant_blocks[size_class(object.slot_count())].push(u32(object.first_wide_slot()))
+}
+
+pub inline fn Object.first_wide_slot(self) -> Size { Int(@targets[0]) }
+
+pub inline fn Object.slot_count(self) -> Size {
+  if @width is :narrow(count) { count } else { Int(@targets[1]) }
+}
+
+// What a slot holds, whatever its owner's width.
+pub data Link { referrer: Referrer, target: ObjectId, is_supporting: Bool }
+
+pub inline fn slot_bit(slot: NarrowSlot) -> u8 { u8(1) << slot }
+
+pub inline fn Graph.link(self, owner: ObjectId, slot: Size) -> Link {
+  object = @object(owner)
+  if object.width is :wide { return @wide_link(object.first_wide_slot() + slot) }
+  Link {
+    referrer: narrow_referrer(owner),
+    target: object.targets[slot],
+    is_supporting: (object.supporting & slot_bit(slot)) != 0,
+  }
+}
+
+inline fn Graph.wide_link(self, at: Size) -> Link {
+  slot = @wide_slots[at]
+  Link { referrer: wide_referrer(at), target: slot.target, is_supporting: slot.is_supporting }
+}
+
+// Writes a slot, and returns what it held. Neither target is told.
+pub inline fn Graph.write(
+  edit self,
+  owner: ObjectId,
+  slot: Size,
+  target: ObjectId,
+  is_supporting: Bool,
+) -> ignorable Link {
+  previous = @link(owner, slot)
+  edit object = @object(owner)
+  if object.width is :wide {
+    at = object.first_wide_slot() + slot
+    @wide_slots[at] = WideSlot { owner, target, is_supporting }
+  } else {
+    object.targets[slot] = target
+    object.supporting = (object.supporting & ~slot_bit(slot)) | (u8(is_supporting) << slot)
+  }
+
+  previous
 }

@@ -1,56 +1,89 @@
-fn Graph.add(edit self, slot_count: u32) -> ObjectId {
-  @allocate(slot_count) else panic("a test doesn't run out of ids")
+fn Graph.referrers(edit self, id: ObjectId) -> List<Referrer> {
+  var found = List<Referrer>(), position: Size = 0
+  loop {
+    referrer = @next_referrer(id, edit position)
+    if referrer == no_referrer { return found.sorted() }
+    found.push(referrer)
+  }
 }
 
-fn Graph.referrers(self, id: ObjectId) -> List<LinkId> {
-  var found = List<LinkId>(), next = @object(id).first_referrer
-  while next is some(link) {
-    found.push(link)
-    next = @link(link).next
+type Pick = Int where 0 <= it < 3
+data Write { owner: Pick, slot: u8, target: Pick?, is_checked: Bool }
+
+// Changes to bags pile up between the writes that are checked.
+test "an object's referrers are the slots that point at it" (writes: List<Write>) {
+  var graph = Graph<Int>.new()
+  widths = [2, 5, 40]
+  ids = widths.map(width => graph.add(0, width, rank: 0))
+  var model = widths.map(width => List.filled(width, ids[0]))
+  for at, id in ids {
+    for slot in 0..widths[at] {
+      graph.list(ids[0], graph.write(id, slot, ids[0], false).referrer)
+    }
   }
 
-  found
-}
-
-type Slot = Int where 0 <= it < 6
-type Target = Int where 0 <= it < 3
-
-test "an object's referrers are the slots that point at it" (writes: List<(Slot, Target?)>) {
-  var graph = Graph.new(), model = List<ObjectId?>.filled(6, none)
-  ids = [graph.add(2), graph.add(2), graph.add(2)]
-  for (slot, choice) in writes {
-    expect graph.disconnect(LinkId(slot)) == model[slot]
-    model[slot] = choice.map(index => ids[index])
-    if model[slot] is some(target) { graph.connect(LinkId(slot), target) }
+  for write in writes {
+    slot = Int(write.slot) % widths[write.owner]
+    target = write.target.map(pick => ids[pick]) else nobody
+    previous = graph.write(ids[write.owner], slot, target, is_supporting: false)
+    expect previous.target == replace(edit model[write.owner][slot], target)
+    expect graph.owner(previous.referrer) == ids[write.owner]
+    if target != nobody { graph.list(target, previous.referrer) }
+    if previous.target != nobody { graph.unlist(previous.target, previous.referrer) }
+    if not write.is_checked { continue }
     for id in ids {
-      expect graph.referrers(id).map(link => Int(link)).sorted()
-        == [0, 1, 2, 3, 4, 5].filter(at => model[at] == id)
+      var expected = List<Referrer>()
+      for at, targets in model {
+        for index, linked in targets {
+          if linked == id { expected.push(graph.link(ids[at], index).referrer) }
+        }
+      }
+
+      expect graph.referrers(id) == expected.sorted()
     }
   }
 }
 
 test "objects never share a slot, even when their blocks are reused" (sizes: List<(u8, Bool)>) {
-  var graph = Graph.new(), kept = List<(ObjectId, u8)>()
+  var graph = Graph<Int>.new(), kept = List<(ObjectId, u8)>()
   for (size, is_kept) in sizes {
-    id = graph.add(size)
-    if is_kept { kept.push((id, size)) } else { graph.recycle(id) }
+    id = graph.add(size, size, rank: 0)
+    for slot in 0..Int(size) {
+      previous = graph.write(id, slot, id, is_supporting: true)
+      expect previous.target == nobody and not previous.is_supporting
+    }
+
+    if is_kept { kept.push((id, size)) } else { expect graph.remove(id) == size }
   }
 
   for (id, size) in kept {
-    expect graph.object(id).slot_count == size
+    expect graph.object(id).slot_count() == size
     expect kept.count(other => other.0 == id) == 1
-    for index in 0..Int(size) { expect graph.link(graph.object(id).slot(index)).owner == id }
+    for slot in 0..Int(size) {
+      link = graph.link(id, slot)
+      expect link.target == id and graph.owner(link.referrer) == id
+    }
   }
 }
 
 test "an object that keeps growing leaves few blocks behind" {
-  var graph = Graph.new()
-  for size in 0..=1024 { graph.recycle(graph.add(u32(size))) }
-  expect graph.objects.size == 16 and graph.links.size < 2100
+  var graph = Graph<Int>.new()
+  for size in 0..=1024 { _ = graph.remove(graph.add(0, size, rank: 0)) }
+  expect graph.cells.size == 2 and graph.wide_slots.size < 2100
 }
 
 test "an object with more slots than there are ids is refused" {
-  var graph = Graph.new()
-  expect graph.allocate(u32.max_value()) is none
-  expect graph.objects.is_empty() and graph.links.is_empty()
+  graph = Graph<Int>.new()
+  expect graph.has_room_for(1 << 31) and not graph.has_room_for(u32.max_value())
+}
+
+// No generated test would get this far, so it starts just short of the limit.
+test "an id is retired before its stamp can wrap around" {
+  var graph = Graph<Int>.new()
+  first = graph.add(1, 0, rank: 0)
+  _ = graph.remove(first)
+  graph.stamps[Int(first)] = last_stamp - 4
+  expect graph.add(2, 0, rank: 0) == first
+  _ = graph.remove(first)
+  expect graph.add(3, 0, rank: 0) != first
 }

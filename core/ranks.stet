@@ -17,8 +17,8 @@ const rank_limit = 1 << 60
 // The more objects are involved, the wider the gaps that it insists on, as in Dietz and Sleator's
 // order maintenance. So a long climb leaves room for many edits, and seldom has to be repeated.
 fn Forest.make_room(edit self, bottom: ObjectId, ceiling: Int, reserved: Int, fuel: Int) -> Int? {
-  var count = 0, next = some(bottom), gap = @spacing
-  while next is some(id) {
+  var count = 0, id = bottom, gap = @spacing
+  while id != nobody {
     room = ceiling - @graph.object(id).rank
     gaps = count + reserved + 1
     if room >= gaps * min(gaps, @spacing) {
@@ -29,15 +29,14 @@ fn Forest.make_room(edit self, bottom: ObjectId, ceiling: Int, reserved: Int, fu
     if count >= fuel { return none }
     @work.steps += 1
     count += 1
-    next = @parent(id)
+    id = @parent(id)
   }
 
   @work.steps += count
-  next = bottom
+  id = bottom
   for height in 1..=count {
-    id = next else panic("these ancestors were just counted")
     @set_rank(id, ceiling - (reserved + height) * gap)
-    next = @parent(id)
+    id = @parent(id)
   }
 
   gap
@@ -45,26 +44,29 @@ fn Forest.make_room(edit self, bottom: ObjectId, ceiling: Int, reserved: Int, fu
 
 fn Forest.set_rank(edit self, id: ObjectId, rank: Int) {
   @graph.object(id).rank = rank
+  @top_rank = max(@top_rank, rank)
   if not -rank_limit <= rank <= rank_limit { @needs_renumbering = true }
 }
 
 // Ranks every object by its depth. The forest keeps its shape.
 fn Forest.renumber(edit self) {
-  for at, edit object in @graph.objects {
-    if object.support is :root {
-      object.rank = 0
-      @queue.push(ObjectId(at))
+  @top_rank = 0
+  for at in 0..@graph.cells.size {
+    id = ObjectId(at)
+    if @graph.is_attached(id) and @parent(id) == nobody {
+      @set_rank(id, 0)
+      @queue.push(id)
     }
   }
 
   while @queue.pop() is some(id) {
-    object = @graph.object(id)
-    @work.steps += 1 + Int(object.slot_count)
-    for index in 0..Int(object.slot_count) {
-      link = object.slot(index)
-      if @graph.link(link).target is some(child) and @supports(link, child) {
-        @graph.object(child).rank = object.rank + @spacing
-        @queue.push(child)
+    (rank, slot_count) = (@graph.object(id).rank, @graph.object(id).slot_count())
+    @work.steps += 1 + slot_count
+    for slot in 0..slot_count {
+      link = @graph.link(id, slot)
+      if link.is_supporting {
+        @set_rank(link.target, rank + @spacing)
+        @queue.push(link.target)
       }
     }
   }

@@ -2,40 +2,63 @@
 //
 // Loosening costs as much as the subtree beneath the cut, and climbing costs as much as the path
 // above the adopter. Either may be huge while the other is tiny, so a repair does them in turns.
+//
+// The lowest rank among the orphans is called the floor. Everything beneath an orphan ranks above
+// the floor, so an object that has a parent and ranks below the floor is sure to lead to a root.
 
 part of forest
 
 // Spends up to `fuel` steps on the suspects that are still cut off. Each may use half of what's
 // left, so that one hopeless case doesn't starve the others.
 fn Forest.rescue(edit self, fuel: Int) {
+  @suspects.remove_range(@loosened, @first_orphan)
+  @first_orphan = @loosened
+  var floor = @top_rank + @spacing
+  for at in @first_orphan..@suspects.size {
+    edit orphan = @graph.object(@suspects[at])
+    orphan.support = no_referrer
+    if orphan.roots == 0 { floor = min(floor, orphan.rank) }
+  }
+
   end = @work.steps + fuel
   for at in 0..@suspects.size {
     id = @suspects[at]
-    if @graph.object(id).support is not :orphaned | :loose { continue }
-    floor = @lowest_orphan()?.rank else return
     share = (end - @work.steps) / 2
-    if share <= 0 { return }
-    link = @rooted_referrer(id, floor, share) else continue
-    owner = @graph.link(link).owner
-    if @graph.object(id).support is :loose {
+    if share <= 0 { break }
+    if not @is_cut_off(id) { continue }
+    referrer = @rooted_referrer(id, floor, share) else continue
+    owner = @graph.owner(referrer)
+    if @graph.is_loose(id) {
       // There's no telling how many loose objects will follow this one, so there's room for all.
-      if @make_room(owner, floor, @loose_count, share) is some(gap) { @reattach(link, id, gap) }
+      if @make_room(owner, floor, @loose_count, share) is some(gap) { @reattach(id, referrer, gap) }
     } else if @make_room(owner, @graph.object(id).rank, 0, share) is not none {
-      @graph.object(id).support = :link(link)
+      @graph.support(id, referrer)
     }
   }
+
+  @forget_rescued_orphans()
+}
+
+fn Forest.forget_rescued_orphans(edit self) {
+  var kept = @first_orphan
+  for at in @first_orphan..@suspects.size {
+    @suspects[kept] = @suspects[at]
+    kept += Int(@is_cut_off(@suspects[at]))
+  }
+
+  @suspects.truncate(kept)
 }
 
 // Returns a link to an object from one that leads to a root, if `fuel` steps are enough to find it.
-fn Forest.rooted_referrer(edit self, id: ObjectId, floor: Int, fuel: Int) -> LinkId? {
+fn Forest.rooted_referrer(edit self, id: ObjectId, floor: Int, fuel: Int) -> Referrer? {
   end = @work.steps + fuel
-  var next = @graph.object(id).first_referrer
-  while next is some(link) and @work.steps < end {
-    if @climbs_to_root(@graph.link(link).owner, floor, (end - @work.steps).ceil_div(2)) {
-      return link
+  var position: Size = 0
+  while @work.steps < end {
+    referrer = @graph.next_referrer(id, edit position)
+    if referrer == no_referrer { break }
+    if @climbs_to_root(@graph.owner(referrer), floor, (end - @work.steps).ceil_div(2)) {
+      return referrer
     }
-
-    next = @graph.link(link).next
   }
 
   none
@@ -49,14 +72,14 @@ fn Forest.climbs_to_root(edit self, start: ObjectId, floor: Int, fuel: Int) -> B
   for _ in 0..fuel {
     @work.steps += 1
     object = @graph.object(id)
-    :link(link) = object.support else return object.support is :root
+    if object.support == no_referrer { return object.roots > 0 }
     if object.rank < floor { return true }
-    if object.root_count > 0 {
-      @graph.object(id).support = :root
+    if object.roots > 0 {
+      @graph.drop_support(id)
       return true
     }
 
-    id = @graph.link(link).owner
+    id = @parent(id)
   }
 
   false
