@@ -4,11 +4,11 @@
 pub module
 
 import ./core/forest { Forest }
-import ./core/graph { ObjectId, Stamp, nobody }
+import ./core/registry { Generation, ObjectId, nobody }
 
 // Names an object, but doesn't keep it alive. Once the object is freed, the handle finds nothing.
 // Nothing ties a handle to one heap, so use it only with the heap that it came from.
-pub type Handle<T> { id: ObjectId, stamp: Stamp }
+pub type Handle<T> { id: ObjectId, generation: Generation }
 
 // Without this, other packages couldn't compare handles or use them as keys, though this one could.
 pub Handle is Equal
@@ -43,9 +43,9 @@ pub fn ObjectHeap.insert(edit self, take value: T, slots: Size) -> Handle<T> fai
   }
 
   if not @forest.graph.has_room_for(slots) { fail :full }
-  id = @forest.add(value, slots)
+  (id, generation) = @forest.add(value, slots)
   @size += 1
-  @handle(id)
+  Handle { id, generation }
 }
 
 // Returns the value itself and not a copy, so "if edit heap.get(handle) is some(value)" can change
@@ -55,7 +55,7 @@ pub fn ObjectHeap.get(self, object: Handle<T>) -> edit T? {
 }
 
 pub fn ObjectHeap.has(self, object: Handle<T>) -> Bool {
-  @forest.graph.has(object.id, object.stamp)
+  @forest.graph.ids.generation(object.id) == object.generation
 }
 
 // Adds a root. Roots are counted, so each one needs its own unroot.
@@ -142,7 +142,7 @@ pub fn ObjectHeap.is_supporting(self, owner: Handle<T>, slot: Int) -> Bool fails
 pub fn ObjectHeap.work(self) -> Work { @forest.work }
 
 fn ObjectHeap.handle(self, id: ObjectId) -> Handle<T> {
-  Handle { id, stamp: @forest.graph.stamp(id) }
+  Handle { id, generation: @forest.graph.ids.generation(id) }
 }
 
 fn ObjectHeap.handle_or_none(self, id: ObjectId) -> Handle<T>? {

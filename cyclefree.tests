@@ -92,6 +92,24 @@ test "a steady turnover of objects needs no more memory" {
   expect heap.forest.graph.cells.size == 2  // The first cell is never used.
 }
 
+// A generation is stored differently once it has outgrown a byte, and while its object is young.
+test "no old handle comes back to life, however often its id is reused" {
+  set_time_limit(120s)
+  var heap = ObjectHeap<Int>.new(), expired = List<Handle<Int>>()
+  holder = heap.insert(0, 1)
+  for n in 0..520 {
+    object = heap.insert(n, 0)
+    expect heap.get(object) == n and not expired.any(handle => heap.has(handle))
+    _ = heap.link(holder, 0, object)
+    _ = heap.unroot(object)
+    expect heap.target(holder, 0) == object and not expired.any(handle => heap.has(handle))
+    expect heap.unlink(holder, 0) == [n] and not heap.has(object)
+    expired.push(object)
+  }
+
+  expect expired.all(handle => handle.id == expired[0].id)
+}
+
 test "an object with many roots lives until the last is removed" {
   var heap = ObjectHeap<Int>.new()
   object = heap.insert(7, 0)

@@ -4,12 +4,19 @@
 // rank is always lower than its child's, so a chain of parents can't loop, and has to end at a
 // root. Only the loss of a support can make garbage, and that starts a repair.
 
-part repair, rescue, ranks
+part nursery, repair, adoption, rescue, ranks
 
-import ./graph { Graph, ObjectId, Referrer, no_referrer, nobody }
+import hint
+import ./graph {
+  Graph, NarrowCount, NarrowSlot, Object, Referrer, max_narrow_slots, narrow_referrer, no_referrer,
+  recent_count, slot_bit,
+}
+import ./registry { Generation, ObjectId, nobody, nursery_size }
 
 // Counts what repairs have cost. A step looks at one object or one link.
 pub data Work { searches: Int = 0, steps: Int = 0 }
+
+type Spacing = Int where 1 <= it <= 1 << 24
 
 pub type Forest<T: Owned> {
   pub graph: Graph<T>,
@@ -23,7 +30,10 @@ pub type Forest<T: Owned> {
 
   // The gap to leave between a parent's rank and its child's, for objects that come between them
   // later. Tests make it small, so that room runs out often.
-  spacing: Int = 1 << 24,
+  spacing: Spacing = 1 << 24,
+
+  // The total of the young objects' roots.
+  young_roots: Int = 0,
 
   // The rest only matter during a repair. The lists are kept so that their memory is reused.
   suspects: List<ObjectId> = [],
@@ -37,8 +47,10 @@ pub type Forest<T: Owned> {
 pub fn Forest.new() -> Forest<T> { Forest { graph: Graph.new() } }
 
 // Adds an object that has one root. The graph has to have room for it.
-pub inline fn Forest.add(edit self, take value: T, slot_count: Size) -> ObjectId {
-  @graph.add(value, slot_count, rank: 0)
+pub inline fn Forest.add(edit self, take value: T, slot_count: Size) -> (ObjectId, Generation) {
+  if slot_count <= max_narrow_slots { return @add_young(value, u8(slot_count)) }
+  id = @graph.add(value, slot_count, @top_rank)
+  (id, @graph.ids.generation(id))
 }
 
 pub inline fn Forest.root_count(self, id: ObjectId) -> Size {
@@ -50,6 +62,7 @@ fn Forest.extra_root_count(self, id: ObjectId) -> u32 { @extra_roots.get(id) els
 
 // The object keeps the support that it has, so a root that comes and goes costs no repair.
 pub inline fn Forest.add_root(edit self, id: ObjectId) {
+  if @graph.ids.is_young(id) { @young_roots += 1 }
   edit object = @graph.object(id)
   if object.roots < u8.max_value() { object.roots += 1 } else { @add_extra_root(id) }
 }
@@ -66,18 +79,45 @@ fn Forest.remove_extra_root(edit self, id: ObjectId) -> Bool {
 
 // Returns the values of the objects that this frees.
 pub inline fn Forest.remove_root(edit self, id: ObjectId) -> List<T> {
+  if @graph.ids.is_young(id) {
+    @young_roots -= 1
+    if @young_roots == 0 { return @free_young() }
+  }
+
   if @graph.object(id).roots == u8.max_value() and @remove_extra_root(id) { return [] }
   edit object = @graph.object(id)
   object.roots -= 1
-  if object.roots == 0 and object.support == no_referrer { @repair(id) } else { [] }
+  if object.roots > 0 or object.support != no_referrer { return [] }
+  @empty_nursery()
+  @repair(id)
 }
 
 // Points a slot at a live object, or empties it, and returns the values that this frees. The new
 // link is in place before any repair, so its target survives even if only the old link led there.
 pub inline fn Forest.set_link(edit self, owner: ObjectId, slot: Size, target: ObjectId) -> List<T> {
-  if @graph.link(owner, slot).target == target { return [] }
-  previous = @graph.write(owner, slot, target, is_supporting: false)
-  if target != nobody { @graph.list(target, previous.referrer) }
+  if @graph.ids.is_young(owner) and @graph.object(owner).targets[slot] == nobody {
+    @link_from_young(owner, slot, target)
+    return []
+  }
+
+  @replace_link(owner, slot, target)
+}
+
+fn Forest.replace_link(edit self, owner: ObjectId, slot: Size, target: ObjectId) -> List<T> {
+  hint.no_inline()
+  previous = @graph.link(owner, slot)
+  if previous.target == target { return [] }
+  @graph.prefetch(previous.target)
+  var is_supporting = false
+  if @graph.ids.is_young(target) {
+    @promote()
+    is_supporting = @takes_support(target, owner, previous.referrer)
+  } else {
+    if previous.is_supporting or @graph.ids.is_young(owner) { @empty_nursery() }
+    if target != nobody { @graph.list(target, previous.referrer) }
+  }
+
+  @graph.write(owner, slot, target, is_supporting)
   if previous.is_supporting { return @repair(previous.target) }
   if previous.target != nobody { @graph.unlist(previous.target, previous.referrer) }
   []

@@ -6,7 +6,7 @@ type Rig { forest: Forest<ObjectId> }
 fn Rig.new(spacing: Int = 1 << 24) -> Rig { Rig { forest: Forest { graph: Graph.new(), spacing } } }
 
 fn Rig.insert(edit self, slot_count: Size) -> ObjectId {
-  id = @forest.add(nobody, slot_count)
+  (id, _) = @forest.add(nobody, slot_count)
   if edit @forest.graph.value(id) is some(value) { value = id }
   id
 }
@@ -53,7 +53,13 @@ fn Rig.expect_sound(self) {
   expect forest.loose_count == 0 and not forest.needs_renumbering
   for id in live {
     object = forest.graph.object(id)
-    expect object.rank.abs() <= rank_limit and object.rank <= forest.top_rank
+    if forest.graph.ids.is_old(id) {
+      expect object.rank.abs() <= rank_limit and object.rank <= forest.top_rank
+      for slot in 0..object.slot_count() {
+        expect not forest.graph.ids.is_young(forest.graph.link(id, slot).target)
+      }
+    }
+
     if object.support == no_referrer {
       expect object.roots > 0
     } else {
@@ -61,12 +67,16 @@ fn Rig.expect_sound(self) {
     }
   }
 
+  young = live.filter(id => forest.graph.ids.is_young(id))
+  expect young.size == forest.graph.ids.young_count
+  expect young.sum(id => forest.root_count(id)) == forest.young_roots
   expect_links_known(forest, live)
 }
 
 // Each link is known to its target exactly once, either as its support or as a listed referrer.
 fn expect_links_known(original: Forest<ObjectId>, live: [ObjectId]) {
   var forest = copy original  // Reading the referrers finishes work that the test should leave.
+  forest.promote()
   var links = List<(ObjectId, Referrer, Bool)>(), known = List<(ObjectId, Referrer, Bool)>()
   for id in live {
     for slot in 0..forest.graph.object(id).slot_count() {
@@ -286,4 +296,35 @@ test "the forest stays sound when its ranks start at both limits" (seed: u32) {
   var rng = random.new(seed), rig = Rig.new()
   for is_high in [true, false] { _ = rig.chain_at_limit(15, is_high) }
   for _ in 0..100 { rig.edit_at_random(edit rng) }
+}
+
+test "a young ring dies without a change to the old objects that it links to" {
+  var rig = Rig.new()
+  elder = rig.insert(1)
+  rig.forest.promote()
+  before = copy rig.forest.graph.object(elder)
+  ring = rig.chain(10)
+  rig.checked_set(ring[9], 0, ring[0])
+  for id in ring { rig.checked_set(id, 1, elder) }
+  expect rig.forest.graph.object(elder) == before
+  rig.checked_remove_root(ring[0])
+  expect rig.live() == [elder] and rig.forest.work == Work { searches: 1, steps: 10 }
+}
+
+test "a young object's unlisted link keeps an old one alive" {
+  var rig = Rig.new()
+  elders = rig.chain(3)
+  rig.forest.promote()
+  keeper = rig.insert(1)
+  rig.checked_set(keeper, 0, elders[1])
+  rig.checked_remove_root(elders[0])
+  expect rig.forest.parent(elders[1]) == keeper
+}
+
+test "a ring is freed whether or not it fits in the nursery" {
+  var rig = Rig.new()
+  ring = rig.chain(nursery_size + each(-1..=1))
+  for id in ring { rig.set(id, 1, ring[0]) }
+  rig.checked_remove_root(ring[0])
+  expect rig.live().is_empty()
 }

@@ -7,11 +7,7 @@
 part referrers
 
 import ./bags { BagId, Bags, empty_bag }
-
-// An optional u32 takes 8 bytes, so 0 stands for none here.
-pub type ObjectId = distinct u32
-
-pub const nobody: ObjectId = 0
+import ./registry { Generation, ObjectId, Registry, nobody }
 
 pub const max_narrow_slots = 5
 
@@ -43,25 +39,16 @@ pub data Object {
 
 pub data WideSlot { owner: ObjectId, target: ObjectId = nobody, is_supporting: Bool = false }
 
-// A vacant cell names the next one.
-pub type Cell<T: Owned> = vacant(ObjectId) | occupied(Object, T)
+// A vacant cell names the next one, and remembers its last object's generation.
+pub type Cell<T: Owned> = vacant(ObjectId, Generation) | occupied(Object, T)
 
-// A stamp counts an id's freed objects, above two bits for its state. Stamps have a list of their
-// own, which is small enough to stay in the cache, so a handle is checked without its object.
-pub type Stamp = distinct u32
-
-const state_bits: Stamp = 3
-const vacant_state: Stamp = 0
-const loose_state: Stamp = 1  // A repair has cut it off, and taken its children away.
-const attached_state: Stamp = 3
-
-// An id that reaches this stamp is never used again, since starting over at 0 would revive its old
+// An id that reaches this generation is never used again, since starting over would revive its old
 // handles.
-const last_stamp: Stamp = 0xffff_fffc
+const last_generation: Generation = 0xffff_ffff
 
 pub type Graph<T: Owned> {
   pub readonly cells: List<Cell<T>>,
-  pub readonly stamps: List<Stamp> = [vacant_state],
+  pub ids: Registry = Registry.new(),
   first_vacant: ObjectId = nobody,
 
   pub readonly wide_slots: List<WideSlot> = [],
@@ -71,7 +58,7 @@ pub type Graph<T: Owned> {
   bag_changes: List<BagChange> = [],
 }
 
-pub fn Graph.new() -> Graph<T> { Graph { cells: [:vacant(nobody)] } }
+pub fn Graph.new() -> Graph<T> { Graph { cells: [:vacant(nobody, 0)] } }
 
 // Objects
 
@@ -87,26 +74,6 @@ pub inline fn Graph.value(self, id: ObjectId) -> edit T? {
 
 pub inline fn Graph.prefetch(self, id: ObjectId) { @cells.prefetch(Int(id)) }
 
-pub inline fn Graph.stamp(self, id: ObjectId) -> Stamp { @stamps[Int(id)] }
-
-// Says whether an id still belongs to the object that had this stamp.
-pub inline fn Graph.has(self, id: ObjectId, stamp: Stamp) -> Bool {
-  Int(id) < @stamps.size and @stamps[Int(id)] == stamp
-}
-
-inline fn Graph.state(self, id: ObjectId) -> Stamp { @stamps[Int(id)] & state_bits }
-
-pub inline fn Graph.is_attached(self, id: ObjectId) -> Bool { @state(id) == attached_state }
-
-pub inline fn Graph.is_loose(self, id: ObjectId) -> Bool { @state(id) == loose_state }
-
-pub inline fn Graph.mark_attached(edit self, id: ObjectId) { @stamps[Int(id)] |= attached_state }
-
-pub inline fn Graph.mark_loose(edit self, id: ObjectId) {
-  edit stamp = @stamps[Int(id)]
-  stamp = (stamp & ~state_bits) | loose_state
-}
-
 // Objects and wide slots take their referrers' numbers from the two ends of one range.
 inline fn Graph.numbers_left(self) -> Int { (1 << 32) - @cells.size - @wide_slots.size }
 
@@ -117,37 +84,44 @@ pub inline fn Graph.has_room_for(self, slot_count: Size) -> Bool {
   Int(@first_vacant == nobody) + (if has_block { 0 } else { 1 << class }) <= @numbers_left()
 }
 
-// Adds an object with empty slots and one root. There has to be room for it.
-pub inline fn Graph.add(edit self, take value: T, slot_count: Size, rank: Int) -> ObjectId {
+// Adds an old object with empty slots and one root. There has to be room for it.
+pub fn Graph.add(edit self, take value: T, slot_count: Size, rank: Int) -> ObjectId {
+  width: Width = if slot_count <= max_narrow_slots { :narrow(u8(slot_count)) } else { :wide }
+  (id, generation) = @occupy(Object { rank, width }, value)
+  @ids.enter_old(id, generation)
+  if width is :wide { @give_block(id, slot_count) }
+  id
+}
+
+// Fills a cell. The caller enters its id in the registry.
+pub inline fn Graph.occupy(edit self, object: Object, take value: T) -> (ObjectId, Generation) {
   if @first_vacant == nobody { @add_cell() }
   id = @first_vacant
   edit cell = @cells[Int(id)]
-  :vacant(next) = cell else panic("only vacant cells are chained")
+  :vacant(next, generation) = cell else panic("only vacant cells are chained")
   @first_vacant = next
-  width: Width = if slot_count <= max_narrow_slots { :narrow(u8(slot_count)) } else { :wide }
-  cell = :occupied(Object { rank, width }, value)
-  @mark_attached(id)
-  if slot_count > max_narrow_slots { @give_block(id, slot_count) }
-  id
+  cell = :occupied(object, value)
+  (id, generation + 1)
 }
 
 fn Graph.add_cell(edit self) {
   @first_vacant = ObjectId(@cells.size)
-  @cells.push(:vacant(nobody))
-  @stamps.push(vacant_state)
+  @cells.push(:vacant(nobody, 0))
+  @ids.add_id()
 }
 
 // Returns an object's value, and expires its handles. No other object may still list its links.
-pub inline fn Graph.remove(edit self, id: ObjectId) -> T {
+pub inline fn Graph.remove(edit self, id: ObjectId) -> T { @vacate(id, @ids.generation(id)) }
+
+pub inline fn Graph.vacate(edit self, id: ObjectId, generation: Generation) -> T {
   if @object(id).width is :wide { @release_block(id) }
-  if @object(id).older != empty_bag { @bags.discard(@object(id).older) }
-  stamp = (@stamps[Int(id)] | state_bits) + 1
-  @stamps[Int(id)] = stamp
+  if @object(id).older != empty_bag { @discard_bag(id) }
+  @ids.remove(id)
   next = @first_vacant
-  if stamp != last_stamp { @first_vacant = id }
-  match replace(edit @cells[Int(id)], :vacant(next)) {
+  if generation != last_generation { @first_vacant = id }
+  match replace(edit @cells[Int(id)], :vacant(next, generation)) {
     :occupied(_, value) => value
-    :vacant(_) => panic("an object is freed only once")
+    :vacant(_, _) => panic("an object is freed only once")
   }
 }
 

@@ -78,11 +78,11 @@ test "an object with more slots than there are ids is refused" {
 }
 
 // No generated test would get this far, so it starts just short of the limit.
-test "an id is retired before its stamp can wrap around" {
+test "an id is retired before its generation can wrap around" {
   var graph = Graph<Int>.new()
   first = graph.add(1, 0, rank: 0)
   _ = graph.remove(first)
-  graph.stamps[Int(first)] = last_stamp - 4
+  graph.cells[Int(first)] = :vacant(nobody, last_generation - 1)
   expect graph.add(2, 0, rank: 0) == first
   _ = graph.remove(first)
   expect graph.add(3, 0, rank: 0) != first

@@ -53,7 +53,7 @@ fn Forest.renumber(edit self) {
   @top_rank = 0
   for at in 0..@graph.cells.size {
     id = ObjectId(at)
-    if @graph.is_attached(id) and @parent(id) == nobody {
+    if @graph.ids.is_live(id) and @parent(id) == nobody {
       @set_rank(id, 0)
       @queue.push(id)
     }

@@ -86,6 +86,11 @@ fn Graph.update_bags(edit self) {
   @bag_changes.clear()
 }
 
+fn Graph.discard_bag(edit self, id: ObjectId) {
+  @update_bags()
+  if @object(id).older != empty_bag { @bags.discard(@object(id).older) }
+}
+
 // Returns an object's listed referrers one at a time, latest first, and then `no_referrer`. The
 // position starts at 0, and is only good until that object's referrers change.
 pub inline fn Graph.next_referrer(edit self, id: ObjectId, edit position: Size) -> Referrer {

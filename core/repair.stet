@@ -20,12 +20,27 @@ const first_budget = 4
 // A step of climbing is cheaper than one of loosening, and may save a whole subtree.
 const fuel_per_budget = 4
 
+// This marks an object as loose, and also keeps it from adopting anything.
+const loose_rank = Int.max_value()
+
+// Returns the values that it frees. No object may be young.
 fn Forest.repair(edit self, cut: ObjectId) -> List<T> {
   @work.searches += 1
-  if not @is_unreferenced(cut) and @finds_support(cut) { return [] }
+  @graph.object(cut).support = no_referrer
+  if @graph.object(cut).roots > 0 { return [] }
+  if @graph.object(cut).may_have_referrers() and @is_adopted(cut) {
+    if @needs_renumbering { @renumber() }
+    return []
+  }
+
+  @search(cut)
+}
+
+fn Forest.search(edit self, cut: ObjectId) -> List<T> {
+  hint.no_inline()
   @suspects.push(cut)
   var values = List<T>(), budget = first_budget
-  while not @loosen_orphans(budget, edit values) {
+  while not @loosen_orphans(cut, budget, edit values) {
     @rescue(budget * fuel_per_budget)
     budget = max(2 * budget, @suspects.size)
   }
@@ -39,14 +54,16 @@ fn Forest.repair(edit self, cut: ObjectId) -> List<T> {
 }
 
 // Returns true if no orphans are left, or false if the next one would overrun the budget.
-fn Forest.loosen_orphans(edit self, budget: Int, edit values: List<T>) -> Bool {
+fn Forest.loosen_orphans(edit self, cut: ObjectId, budget: Int, edit values: List<T>) -> Bool {
   var left = budget
   while @suspects.get(@first_orphan) is some(id) {
-    if @loosened == 0 and @is_unreferenced(id) {
+    if not @is_cut_off(id) {
+      // It has a root, or has been rescued.
+    } else if @loosened == 0 and not @graph.object(id).may_have_referrers() {
       // Nothing is loose, so its parent is dead. Garbage without cycles takes just this one pass.
       @orphan_children(id)
       values.push(@free(id))
-    } else if not @finds_support(id) {
+    } else if id == cut or not @is_adopted(id) {
       left -= 1 + @graph.object(id).slot_count()
       if left < 0 { return false }
       @loosen(id)
@@ -58,43 +75,8 @@ fn Forest.loosen_orphans(edit self, budget: Int, edit values: List<T>) -> Bool {
   true
 }
 
-inline fn Forest.is_unreferenced(self, id: ObjectId) -> Bool {
-  object = @graph.object(id)
-  object.roots == 0 and not object.may_have_referrers()
-}
-
-// Returns true if an orphan has a root to fall back on, or one of its recent referrers adopts it.
-// Those that rank below it can't be its descendants. It doesn't ask the older ones, or an object
-// that thousands share could ask them all each time that its parent died.
-inline fn Forest.finds_support(edit self, id: ObjectId) -> Bool {
-  @work.steps += 1
-  @graph.object(id).support = no_referrer
-  if @graph.object(id).roots > 0 { return true }
-  rank = @graph.object(id).rank
-  for referrer in copy @graph.object(id).recent {
-    if referrer == no_referrer { break }
-    @work.steps += 1
-    owner = @graph.owner(referrer)
-    if @graph.is_loose(owner) { continue }
-
-    // A new object that links to an old one is the commonest adopter. It has no parent yet, so it
-    // can take any rank that it needs.
-    edit adopter = @graph.object(owner)
-    if adopter.roots > 0 and adopter.support == no_referrer and rank - @spacing >= -rank_limit {
-      adopter.rank = min(adopter.rank, rank - @spacing)
-    }
-
-    if adopter.rank < rank {
-      @graph.support(id, referrer)
-      return true
-    }
-  }
-
-  false
-}
-
 fn Forest.loosen(edit self, id: ObjectId) {
-  @graph.mark_loose(id)
+  @graph.object(id).rank = loose_rank
   @suspects[@loosened] = id
   @loosened += 1
   @loose_count += 1
@@ -103,17 +85,31 @@ fn Forest.loosen(edit self, id: ObjectId) {
 }
 
 inline fn Forest.orphan_children(edit self, id: ObjectId) {
+  if @graph.object(id).width is :wide { return @orphan_wide_children(id) }
+  var slots = @graph.object(id).supporting
+  while slots != 0 {
+    @orphan(@graph.object(id).targets[slots.trailing_zeros()])
+    slots &= slots - 1
+  }
+}
+
+fn Forest.orphan_wide_children(edit self, id: ObjectId) {
   for slot in 0..@graph.object(id).slot_count() {
     link = @graph.link(id, slot)
-    if link.is_supporting { @suspects.push(link.target) }
+    if link.is_supporting { @orphan(link.target) }
   }
+}
+
+inline fn Forest.orphan(edit self, id: ObjectId) {
+  @graph.object(id).support = no_referrer
+  @suspects.push(id)
 }
 
 // With no orphans left, every attached object leads to a root, so any of them can adopt.
 fn Forest.reattach_loose(edit self) {
   for at in 0..@loosened {
     id = @suspects[at]
-    if not @graph.is_loose(id) { continue }
+    if not @is_loose(id) { continue }
     referrer = @attached_referrer(id)
     if referrer != no_referrer { @reattach(id, referrer, @spacing) }
   }
@@ -125,7 +121,7 @@ inline fn Forest.attached_referrer(edit self, id: ObjectId) -> Referrer {
     referrer = @graph.next_referrer(id, edit position)
     if referrer == no_referrer { return no_referrer }
     @work.steps += 1
-    if not @graph.is_loose(@graph.owner(referrer)) { return referrer }
+    if not @is_loose(@graph.owner(referrer)) { return referrer }
   }
 }
 
@@ -149,7 +145,7 @@ fn Forest.reattach(edit self, first: ObjectId, referrer: Referrer, gap: Int) {
 
 inline fn Forest.reattach_target(edit self, owner: ObjectId, slot: Size, gap: Int) {
   link = @graph.link(owner, slot)
-  if @graph.is_loose(link.target) {
+  if link.target != nobody and @is_loose(link.target) {
     if not link.is_supporting { @graph.unlist(link.target, link.referrer) }
     @graph.write(owner, slot, link.target, is_supporting: true)
     @graph.object(link.target).support = link.referrer
@@ -165,10 +161,11 @@ inline fn Forest.reattach_target(edit self, owner: ObjectId, slot: Size, gap: In
 
 // Ranks a loose object that has just been given a parent.
 inline fn Forest.rejoin(edit self, id: ObjectId, gap: Int) {
-  @graph.mark_attached(id)
   @set_rank(id, @graph.object(@parent(id)).rank + gap)
   @queue.push(id)
 }
+
+inline fn Forest.is_loose(self, id: ObjectId) -> Bool { @graph.object(id).rank == loose_rank }
 
 inline fn Forest.is_cut_off(self, id: ObjectId) -> Bool {
   object = @graph.object(id)
@@ -179,7 +176,7 @@ inline fn Forest.is_cut_off(self, id: ObjectId) -> Bool {
 fn Forest.free_loose(edit self, edit values: List<T>) {
   values.reserve_exact(@loose_count)
   for at in 0..@loosened {
-    if @graph.is_loose(@suspects[at]) { values.push(@free(@suspects[at])) }
+    if @is_loose(@suspects[at]) { values.push(@free(@suspects[at])) }
   }
 }
 
@@ -188,7 +185,10 @@ inline fn Forest.free(edit self, id: ObjectId) -> T {
   @work.steps += 1 + slot_count
   for slot in 0..slot_count {
     link = @graph.link(id, slot)
-    if not link.is_supporting and link.target != id and @graph.is_attached(link.target) {
+    if not link.is_supporting
+        and link.target != id
+        and @graph.ids.is_live(link.target)
+        and not @is_loose(link.target) {
       @graph.unlist(link.target, link.referrer)
     }
   }

@@ -13,11 +13,9 @@ part of forest
 fn Forest.rescue(edit self, fuel: Int) {
   @suspects.remove_range(@loosened, @first_orphan)
   @first_orphan = @loosened
-  var floor = @top_rank + @spacing
-  for at in @first_orphan..@suspects.size {
-    edit orphan = @graph.object(@suspects[at])
-    orphan.support = no_referrer
-    if orphan.roots == 0 { floor = min(floor, orphan.rank) }
+  var floor = @top_rank
+  for id in @suspects[@first_orphan..] {
+    if @is_cut_off(id) { floor = min(floor, @graph.object(id).rank) }
   }
 
   end = @work.steps + fuel
@@ -28,25 +26,13 @@ fn Forest.rescue(edit self, fuel: Int) {
     if not @is_cut_off(id) { continue }
     referrer = @rooted_referrer(id, floor, share) else continue
     owner = @graph.owner(referrer)
-    if @graph.is_loose(id) {
+    if @is_loose(id) {
       // There's no telling how many loose objects will follow this one, so there's room for all.
       if @make_room(owner, floor, @loose_count, share) is some(gap) { @reattach(id, referrer, gap) }
     } else if @make_room(owner, @graph.object(id).rank, 0, share) is not none {
       @graph.support(id, referrer)
     }
   }
-
-  @forget_rescued_orphans()
-}
-
-fn Forest.forget_rescued_orphans(edit self) {
-  var kept = @first_orphan
-  for at in @first_orphan..@suspects.size {
-    @suspects[kept] = @suspects[at]
-    kept += Int(@is_cut_off(@suspects[at]))
-  }
-
-  @suspects.truncate(kept)
 }
 
 // Returns a link to an object from one that leads to a root, if `fuel` steps are enough to find it.
