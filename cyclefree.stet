@@ -106,7 +106,9 @@ pub fn ObjectHeap.unlink(edit self, owner: Handle<T>, slot: Int) -> List<T> fail
 // Returns the object that a slot links to, or none if the slot is empty.
 pub fn ObjectHeap.target(self, owner: Handle<T>, slot: Int) -> Handle<T>? fails Refusal {
   @check_slot(owner, slot)
-  @handle_or_none(@forest.graph.link(owner.id, slot).target)
+  id = @forest.graph.link(owner.id, slot).target
+  @forest.graph.prefetch(id)  // The caller's next calls are likely to need it.
+  @handle_or_none(id)
 }
 
 pub fn ObjectHeap.slot_count(self, object: Handle<T>) -> Size fails Refusal {

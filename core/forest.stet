@@ -8,8 +8,8 @@ part nursery, repair, adoption, rescue, ranks
 
 import hint
 import ./graph {
-  Graph, NarrowCount, NarrowSlot, Object, Referrer, max_narrow_slots, narrow_referrer, no_referrer,
-  recent_count, slot_bit,
+  Graph, Link, NarrowCount, NarrowSlot, Object, Referrer, max_narrow_slots, narrow_referrer,
+  no_referrer, recent_count, slot_bit,
 }
 import ./registry { Generation, ObjectId, nobody, nursery_size }
 
@@ -48,7 +48,15 @@ pub fn Forest.new() -> Forest<T> { Forest { graph: Graph.new() } }
 
 // Adds an object that has one root. The graph has to have room for it.
 pub inline fn Forest.add(edit self, take value: T, slot_count: Size) -> (ObjectId, Generation) {
-  if slot_count <= max_narrow_slots { return @add_young(value, u8(slot_count)) }
+  if slot_count <= max_narrow_slots {
+    @add_young(value, u8(slot_count))
+  } else {
+    @add_old(value, slot_count)
+  }
+}
+
+fn Forest.add_old(edit self, take value: T, slot_count: Size) -> (ObjectId, Generation) {
+  hint.no_inline()
   id = @graph.add(value, slot_count, @top_rank)
   (id, @graph.ids.generation(id))
 }
@@ -58,7 +66,10 @@ pub inline fn Forest.root_count(self, id: ObjectId) -> Size {
   if roots < u8.max_value() { roots } else { Int(roots) + @extra_root_count(id) }
 }
 
-fn Forest.extra_root_count(self, id: ObjectId) -> u32 { @extra_roots.get(id) else 0 }
+fn Forest.extra_root_count(self, id: ObjectId) -> u32 {
+  hint.no_inline()
+  @extra_roots.get(id) else 0
+}
 
 // The object keeps the support that it has, so a root that comes and goes costs no repair.
 pub inline fn Forest.add_root(edit self, id: ObjectId) {
@@ -67,10 +78,14 @@ pub inline fn Forest.add_root(edit self, id: ObjectId) {
   if object.roots < u8.max_value() { object.roots += 1 } else { @add_extra_root(id) }
 }
 
-fn Forest.add_extra_root(edit self, id: ObjectId) { @extra_roots.get_or_insert(id, 0) += 1 }
+fn Forest.add_extra_root(edit self, id: ObjectId) {
+  hint.no_inline()
+  @extra_roots.get_or_insert(id, 0) += 1
+}
 
 // Returns false if the object has none.
 fn Forest.remove_extra_root(edit self, id: ObjectId) -> Bool {
+  hint.no_inline()
   edit count = @extra_roots.get(id) else return false
   count -= 1
   if count == 0 { @extra_roots.swap_remove(id) }
@@ -87,23 +102,29 @@ pub inline fn Forest.remove_root(edit self, id: ObjectId) -> List<T> {
   if @graph.object(id).roots == u8.max_value() and @remove_extra_root(id) { return [] }
   edit object = @graph.object(id)
   object.roots -= 1
-  if object.roots > 0 or object.support != no_referrer { return [] }
-  @empty_nursery()
-  @repair(id)
+  if object.roots == 0 and object.support == no_referrer { @lose_support(id) } else { [] }
 }
 
 // Points a slot at a live object, or empties it, and returns the values that this frees. The new
 // link is in place before any repair, so its target survives even if only the old link led there.
 pub inline fn Forest.set_link(edit self, owner: ObjectId, slot: Size, target: ObjectId) -> List<T> {
-  if @graph.ids.is_young(owner) and @graph.object(owner).targets[slot] == nobody {
+  object = @graph.object(owner)
+  if object.width is :wide { return @set_any_link(owner, slot, target) }
+  previous = object.targets[slot]
+  if previous == target { return [] }
+  if @graph.ids.is_young(owner) {
+    if previous != nobody { return @set_any_link(owner, slot, target) }
     @link_from_young(owner, slot, target)
     return []
   }
 
-  @replace_link(owner, slot, target)
+  if @graph.ids.is_young(target) { return @set_any_link(owner, slot, target) }
+  lost = @graph.write(owner, slot, target, is_supporting: false)
+  if target != nobody { @graph.list(target, lost.referrer) }
+  @lose_link(lost)
 }
 
-fn Forest.replace_link(edit self, owner: ObjectId, slot: Size, target: ObjectId) -> List<T> {
+fn Forest.set_any_link(edit self, owner: ObjectId, slot: Size, target: ObjectId) -> List<T> {
   hint.no_inline()
   previous = @graph.link(owner, slot)
   if previous.target == target { return [] }
@@ -113,14 +134,25 @@ fn Forest.replace_link(edit self, owner: ObjectId, slot: Size, target: ObjectId)
     @promote()
     is_supporting = @takes_support(target, owner, previous.referrer)
   } else {
-    if previous.is_supporting or @graph.ids.is_young(owner) { @empty_nursery() }
+    if @graph.ids.is_young(owner) { @promote() }
     if target != nobody { @graph.list(target, previous.referrer) }
   }
 
   @graph.write(owner, slot, target, is_supporting)
-  if previous.is_supporting { return @repair(previous.target) }
-  if previous.target != nobody { @graph.unlist(previous.target, previous.referrer) }
+  @lose_link(previous)
+}
+
+inline fn Forest.lose_link(edit self, link: Link) -> List<T> {
+  if link.is_supporting { return @lose_support(link.target) }
+  if link.target != nobody { @graph.unlist_later(link.target, link.referrer) }
   []
+}
+
+inline fn Forest.lose_support(edit self, id: ObjectId) -> List<T> {
+  @work.searches += 1
+  edit object = @graph.object(id)
+  object.support = no_referrer
+  if object.roots > 0 { [] } else { @repair(id) }
 }
 
 // Returns `nobody` if a root supports the object.

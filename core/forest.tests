@@ -77,6 +77,7 @@ fn Rig.expect_sound(self) {
 fn expect_links_known(original: Forest<ObjectId>, live: [ObjectId]) {
   var forest = copy original  // Reading the referrers finishes work that the test should leave.
   forest.promote()
+  forest.graph.finish_unlisting()
   var links = List<(ObjectId, Referrer, Bool)>(), known = List<(ObjectId, Referrer, Bool)>()
   for id in live {
     for slot in 0..forest.graph.object(id).slot_count() {

@@ -6,6 +6,7 @@
 
 part referrers
 
+import hint
 import ./bags { BagId, Bags, empty_bag }
 import ./registry { Generation, ObjectId, Registry, nobody }
 
@@ -54,6 +55,7 @@ pub type Graph<T: Owned> {
   pub readonly wide_slots: List<WideSlot> = [],
   vacant_blocks: List<List<u32>> = [],  // Where the unused blocks of each size class start.
 
+  departures: List<Departure> = [],
   bags: Bags = Bags.new(),
   bag_changes: List<BagChange> = [],
 }
@@ -105,6 +107,7 @@ pub inline fn Graph.occupy(edit self, object: Object, take value: T) -> (ObjectI
 }
 
 fn Graph.add_cell(edit self) {
+  hint.no_inline()
   @first_vacant = ObjectId(@cells.size)
   @cells.push(:vacant(nobody, 0))
   @ids.add_id()
@@ -147,6 +150,7 @@ fn Graph.give_block(edit self, id: ObjectId, slot_count: Size) {
 }
 
 fn Graph.release_block(edit self, id: ObjectId) {
+  hint.no_inline()
   object = @object(id)
   @vacant_blocks[size_class(object.slot_count())].push(u32(object.first_wide_slot()))
 }

@@ -62,10 +62,6 @@ fn Forest.free_young(edit self) -> List<T> {
   values
 }
 
-inline fn Forest.empty_nursery(edit self) {
-  if @graph.ids.young_count > 0 { @promote() }
-}
-
 // Makes every young object old.
 fn Forest.promote(edit self) {
   count = @graph.ids.young_count

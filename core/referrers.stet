@@ -10,6 +10,10 @@ pub const no_referrer: Referrer = 0
 
 pub const recent_count = 4
 
+type Departure { target: ObjectId, referrer: Referrer }
+
+const max_departures = 32
+
 // A bag is seldom in the cache and seldom read, so its changes wait while it's fetched.
 type BagChange { target: ObjectId, referrer: Referrer, is_added: Bool }
 
@@ -59,8 +63,36 @@ pub inline fn Graph.unlist(edit self, target: ObjectId, referrer: Referrer) {
   }
 }
 
+// Unlists a link once its target has had time to be fetched. Call `finish_unlisting` before reading
+// any object's referrers.
+pub inline fn Graph.unlist_later(edit self, target: ObjectId, referrer: Referrer) {
+  @prefetch(target)
+  if @departures.size == max_departures { @unlist_departures() }
+  @departures.push(Departure { target, referrer })
+}
+
+pub inline fn Graph.finish_unlisting(edit self) {
+  if not @departures.is_empty() { @unlist_departures() }
+}
+
+// This has to be called between freeing objects and reusing their ids.
+pub inline fn Graph.forget_freed_targets(edit self) {
+  @departures.retain(departure => @ids.is_live(departure.target))
+}
+
+fn Graph.unlist_departures(edit self) {
+  hint.no_inline()
+  for at in 0..@departures.size {
+    Departure { target, referrer } = copy @departures[at]
+    if @cells[Int(target)] is :occupied(_, _) { @unlist(target, referrer) }
+  }
+
+  @departures.clear()
+}
+
 // An object gets its first bag at once, so one that has no bag has no changes waiting.
 fn Graph.change_bag(edit self, change: BagChange) {
+  hint.no_inline()
   bag = @object(change.target).older
   if bag == empty_bag {
     @apply(change)
@@ -87,6 +119,7 @@ fn Graph.update_bags(edit self) {
 }
 
 fn Graph.discard_bag(edit self, id: ObjectId) {
+  hint.no_inline()
   @update_bags()
   if @object(id).older != empty_bag { @bags.discard(@object(id).older) }
 }
@@ -104,7 +137,8 @@ pub inline fn Graph.next_referrer(edit self, id: ObjectId, edit position: Size) 
 }
 
 fn Graph.next_older_referrer(edit self, id: ObjectId, edit position: Size) -> Referrer {
-  if not @bag_changes.is_empty() { @update_bags() }
+  hint.no_inline()
+  @update_bags()
   bag = @object(id).older
   while position - recent_count < @bags.entry_count(bag) {
     position += 1

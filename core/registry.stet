@@ -3,6 +3,8 @@
 // Every call checks its handles here, so an id gets just a byte, and the list stays in the cache
 // long after the objects have outgrown it. That byte is usually the generation itself.
 
+import hint
+
 // An optional u32 takes 8 bytes, so 0 stands for none here.
 pub type ObjectId = distinct u32
 
@@ -32,6 +34,8 @@ pub fn Registry.new() -> Registry { Registry {} }
 
 pub inline fn Registry.add_id(edit self) { @tags.push(vacant_tag) }
 
+pub inline fn Registry.prefetch(self, id: ObjectId) { @tags.prefetch(Int(id)) }
+
 // Returns 0 if the id isn't in use.
 pub inline fn Registry.generation(self, id: ObjectId) -> Generation {
   tag = @tags.get(Int(id)) else return 0
@@ -58,6 +62,7 @@ pub inline fn Registry.enter_old(edit self, id: ObjectId, generation: Generation
 }
 
 fn Registry.enter_worn(edit self, id: ObjectId, generation: Generation) {
+  hint.no_inline()
   @worn.grow_to(Int(id) + 1, 0)
   @worn[Int(id)] = generation
   @tags[Int(id)] = worn_tag

@@ -15,7 +15,7 @@ part of forest
 
 // How many objects and slots the first turn may loosen. Each later turn gets twice as many, so
 // the turns that fail cost no more than the last one.
-const first_budget = 4
+const first_budget = 16
 
 // A step of climbing is cheaper than one of loosening, and may save a whole subtree.
 const fuel_per_budget = 4
@@ -23,11 +23,11 @@ const fuel_per_budget = 4
 // This marks an object as loose, and also keeps it from adopting anything.
 const loose_rank = Int.max_value()
 
-// Returns the values that it frees. No object may be young.
+// Returns the values that it frees.
 fn Forest.repair(edit self, cut: ObjectId) -> List<T> {
-  @work.searches += 1
-  @graph.object(cut).support = no_referrer
-  if @graph.object(cut).roots > 0 { return [] }
+  hint.no_inline()
+  if @graph.ids.young_count > 0 { @promote() }
+  @graph.finish_unlisting()
   if @graph.object(cut).may_have_referrers() and @is_adopted(cut) {
     if @needs_renumbering { @renumber() }
     return []
@@ -38,15 +38,18 @@ fn Forest.repair(edit self, cut: ObjectId) -> List<T> {
 
 fn Forest.search(edit self, cut: ObjectId) -> List<T> {
   hint.no_inline()
-  @suspects.push(cut)
+  @orphan(cut)
   var values = List<T>(), budget = first_budget
   while not @loosen_orphans(cut, budget, edit values) {
     @rescue(budget * fuel_per_budget)
     budget = max(2 * budget, @suspects.size)
   }
 
-  @reattach_loose()
-  @free_loose(edit values)
+  if @loosened > 0 {
+    @reattach_loose()
+    @free_loose(edit values)
+  }
+
   @suspects.clear()
   (@loosened, @first_orphan, @loose_count) = (0, 0, 0)
   if @needs_renumbering { @renumber() }
@@ -57,6 +60,7 @@ fn Forest.search(edit self, cut: ObjectId) -> List<T> {
 fn Forest.loosen_orphans(edit self, cut: ObjectId, budget: Int, edit values: List<T>) -> Bool {
   var left = budget
   while @suspects.get(@first_orphan) is some(id) {
+    @graph.finish_unlisting()
     if not @is_cut_off(id) {
       // It has a root, or has been rescued.
     } else if @loosened == 0 and not @graph.object(id).may_have_referrers() {
@@ -102,6 +106,7 @@ fn Forest.orphan_wide_children(edit self, id: ObjectId) {
 
 inline fn Forest.orphan(edit self, id: ObjectId) {
   @graph.object(id).support = no_referrer
+  @graph.ids.prefetch(id)
   @suspects.push(id)
 }
 
@@ -178,6 +183,8 @@ fn Forest.free_loose(edit self, edit values: List<T>) {
   for at in 0..@loosened {
     if @is_loose(@suspects[at]) { values.push(@free(@suspects[at])) }
   }
+
+  @graph.forget_freed_targets()
 }
 
 inline fn Forest.free(edit self, id: ObjectId) -> T {
@@ -185,11 +192,8 @@ inline fn Forest.free(edit self, id: ObjectId) -> T {
   @work.steps += 1 + slot_count
   for slot in 0..slot_count {
     link = @graph.link(id, slot)
-    if not link.is_supporting
-        and link.target != id
-        and @graph.ids.is_live(link.target)
-        and not @is_loose(link.target) {
-      @graph.unlist(link.target, link.referrer)
+    if not link.is_supporting and link.target != nobody {
+      @graph.unlist_later(link.target, link.referrer)
     }
   }
 
