@@ -73,7 +73,8 @@ fn Forest.extra_root_count(self, id: ObjectId) -> u32 {
 
 // The object keeps the support that it has, so a root that comes and goes costs no repair.
 pub inline fn Forest.add_root(edit self, id: ObjectId) {
-  if @graph.ids.is_young(id) { @young_roots += 1 }
+  // An old object is often rooted so that it can be moved, which involves its neighbors.
+  if @graph.ids.is_young(id) { @young_roots += 1 } else { @graph.prefetch_targets(id) }
   edit object = @graph.object(id)
   if object.roots < u8.max_value() { object.roots += 1 } else { @add_extra_root(id) }
 }
@@ -121,7 +122,11 @@ pub inline fn Forest.set_link(edit self, owner: ObjectId, slot: Size, target: Ob
   if @graph.ids.is_young(target) { return @set_any_link(owner, slot, target) }
   lost = @graph.write(owner, slot, target, is_supporting: false)
   if target != nobody { @graph.list(target, lost.referrer) }
-  @lose_link(lost)
+  freed = @lose_link(lost)
+
+  // This is how an item is taken off a list, so the next ones are likely to be taken soon.
+  if not freed.is_empty() { @graph.prefetch_targets(target) }
+  freed
 }
 
 fn Forest.set_any_link(edit self, owner: ObjectId, slot: Size, target: ObjectId) -> List<T> {

@@ -76,6 +76,23 @@ pub inline fn Graph.value(self, id: ObjectId) -> edit T? {
 
 pub inline fn Graph.prefetch(self, id: ObjectId) { @cells.prefetch(Int(id)) }
 
+// Fetches the objects that a narrow one links to.
+pub inline fn Graph.prefetch_targets(self, id: ObjectId) {
+  :occupied(object, _) = @cells[Int(id)] else return
+  for target in object.targets {
+    @prefetch(target)
+    @ids.prefetch(target)
+  }
+}
+
+// Keeps a walk along a long list of objects, and their targets, from waiting for each in turn.
+pub inline fn Graph.prefetch_ahead(self, ids: [ObjectId], at: Size) {
+  if at + 16 < ids.size {
+    @prefetch(ids[at + 16])
+    @prefetch_targets(ids[at + 8])
+  }
+}
+
 // Objects and wide slots take their referrers' numbers from the two ends of one range.
 inline fn Graph.numbers_left(self) -> Int { (1 << 32) - @cells.size - @wide_slots.size }
 

@@ -60,6 +60,7 @@ fn Forest.search(edit self, cut: ObjectId) -> List<T> {
 fn Forest.loosen_orphans(edit self, cut: ObjectId, budget: Int, edit values: List<T>) -> Bool {
   var left = budget
   while @suspects.get(@first_orphan) is some(id) {
+    @graph.prefetch_ahead(@suspects, @first_orphan)
     @graph.finish_unlisting()
     if not @is_cut_off(id) {
       // It has a root, or has been rescued.
@@ -113,6 +114,7 @@ inline fn Forest.orphan(edit self, id: ObjectId) {
 // With no orphans left, every attached object leads to a root, so any of them can adopt.
 fn Forest.reattach_loose(edit self) {
   for at in 0..@loosened {
+    @graph.prefetch_ahead(@suspects, at)
     id = @suspects[at]
     if not @is_loose(id) { continue }
     referrer = @attached_referrer(id)
@@ -138,6 +140,7 @@ fn Forest.reattach(edit self, first: ObjectId, referrer: Referrer, gap: Int) {
   @rejoin(first, gap)
   var at = 0
   while @queue.get(at) is some(id) {
+    @graph.prefetch_ahead(@queue, at)
     at += 1
     slot_count = @graph.object(id).slot_count()
     @work.steps += slot_count
@@ -181,6 +184,7 @@ inline fn Forest.is_cut_off(self, id: ObjectId) -> Bool {
 fn Forest.free_loose(edit self, edit values: List<T>) {
   values.reserve_exact(@loose_count)
   for at in 0..@loosened {
+    @graph.prefetch_ahead(@suspects, at)
     if @is_loose(@suspects[at]) { values.push(@free(@suspects[at])) }
   }
 
