@@ -97,7 +97,7 @@ fn Forest.remove_extra_root(edit self, id: ObjectId) -> Bool {
 pub inline fn Forest.remove_root(edit self, id: ObjectId) -> List<T> {
   if @graph.ids.is_young(id) {
     @young_roots -= 1
-    if @young_roots == 0 { return @free_young() }
+    if @young_roots == 0 { return @free_all_young() }
   }
 
   if @graph.object(id).roots == u8.max_value() and @remove_extra_root(id) { return [] }
@@ -109,48 +109,54 @@ pub inline fn Forest.remove_root(edit self, id: ObjectId) -> List<T> {
 // Points a slot at a live object, or empties it, and returns the values that this frees. The new
 // link is in place before any repair, so its target survives even if only the old link led there.
 pub inline fn Forest.set_link(edit self, owner: ObjectId, slot: Size, target: ObjectId) -> List<T> {
-  object = @graph.object(owner)
-  if object.width is :wide { return @set_any_link(owner, slot, target) }
-  previous = object.targets[slot]
-  if previous == target { return [] }
-  if @graph.ids.is_young(owner) {
-    if previous != nobody { return @set_any_link(owner, slot, target) }
-    @link_from_young(owner, slot, target)
+  if @graph.ids.is_young(owner) { return @set_young_link(owner, slot, target) }
+  if @graph.object(owner).width is :wide or @graph.ids.is_young(target) {
+    return @set_rarer_link(owner, slot, target)
+  }
+
+  @set_old_link(owner, slot, target, is_new: false)
+}
+
+// This keeps the commonest edits short, with a copy of the code for them alone.
+fn Forest.set_rarer_link(edit self, owner: ObjectId, slot: Size, target: ObjectId) -> List<T> {
+  hint.no_inline()
+  @graph.prefetch(@graph.link(owner, slot).target)
+  is_new = @graph.ids.is_young(target)
+  if is_new { @promote() }
+  @set_old_link(owner, slot, target, is_new)
+}
+
+inline fn Forest.set_old_link(
+  edit self,
+  owner: ObjectId,
+  slot: Size,
+  target: ObjectId,
+  is_new: Bool,
+) -> List<T> {
+  lost = @graph.link(owner, slot)
+  if lost.target == target { return [] }
+
+  // A slot whose last link supported nothing is likely to point back along a list.
+  is_supporting =
+    is_new and (lost.is_supporting or lost.target == nobody) and @can_support(owner, target)
+  @graph.write(owner, slot, target, is_supporting)
+  if target != nobody { @graph.introduce(target, lost.referrer, is_supporting) }
+  if not lost.is_supporting {
+    if lost.target != nobody { @graph.unlist_later(lost.target, lost.referrer) }
     return []
   }
 
-  if @graph.ids.is_young(target) { return @set_any_link(owner, slot, target) }
-  lost = @graph.write(owner, slot, target, is_supporting: false)
-  if target != nobody { @graph.list(target, lost.referrer) }
-  freed = @lose_link(lost)
+  freed = @lose_support(lost.target)
 
   // This is how an item is taken off a list, so the next ones are likely to be taken soon.
   if not freed.is_empty() { @graph.prefetch_targets(target) }
   freed
 }
 
-fn Forest.set_any_link(edit self, owner: ObjectId, slot: Size, target: ObjectId) -> List<T> {
-  hint.no_inline()
-  previous = @graph.link(owner, slot)
-  if previous.target == target { return [] }
-  @graph.prefetch(previous.target)
-  var is_supporting = false
-  if @graph.ids.is_young(target) {
-    @promote()
-    is_supporting = @takes_support(target, owner, previous.referrer)
-  } else {
-    if @graph.ids.is_young(owner) { @promote() }
-    if target != nobody { @graph.list(target, previous.referrer) }
-  }
-
-  @graph.write(owner, slot, target, is_supporting)
-  @lose_link(previous)
-}
-
-inline fn Forest.lose_link(edit self, link: Link) -> List<T> {
-  if link.is_supporting { return @lose_support(link.target) }
-  if link.target != nobody { @graph.unlist_later(link.target, link.referrer) }
-  []
+// A new object is likely to lose its root soon. If a link supports it by then, that takes no
+// repair.
+inline fn Forest.can_support(self, owner: ObjectId, id: ObjectId) -> Bool {
+  @graph.object(id).support == no_referrer and @graph.object(owner).rank < @graph.object(id).rank
 }
 
 inline fn Forest.lose_support(edit self, id: ObjectId) -> List<T> {

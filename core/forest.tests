@@ -329,3 +329,13 @@ test "a ring is freed whether or not it fits in the nursery" {
   rig.checked_remove_root(ring[0])
   expect rig.live().is_empty()
 }
+
+test "young objects stay young when they adopt each other, or when some of them die" {
+  var rig = Rig.new()
+  ring = List.filled_by(4, _ => rig.insert(2))
+  for at, id in ring { rig.checked_set(id, 0, ring[(at + 1) % 4]) }
+  survivor = rig.insert(1)
+  rig.checked_set(ring[1], 1, survivor)
+  for id in each(copy ring, ring.reversed()) { rig.checked_remove_root(id) }
+  expect rig.live() == [survivor] and rig.forest.graph.ids.is_young(survivor)
+}

@@ -19,36 +19,60 @@ inline fn Forest.add_young(
   (id, generation)
 }
 
-// Fills an empty slot of a young object.
-inline fn Forest.link_from_young(edit self, owner: ObjectId, slot: NarrowSlot, target: ObjectId) {
-  @graph.object(owner).targets[slot] = target
-  if not @graph.ids.is_young(target) { return }
-  if @takes_support(target, owner, narrow_referrer(owner)) {
-    @graph.object(owner).supporting |= slot_bit(slot)
+inline fn Forest.set_young_link(
+  edit self,
+  owner: ObjectId,
+  slot: NarrowSlot,
+  target: ObjectId,
+) -> List<T> {
+  if @graph.object(owner).targets[slot] != nobody {
+    return @replace_young_link(owner, slot, target)
   }
+
+  @fill_young_slot(owner, slot, target)
+  []
 }
 
-// Tells a young object about a new link, and returns true if that becomes its support. It's about
-// to lose its first root, most likely, and this saves the repair.
-inline fn Forest.takes_support(
+inline fn Forest.fill_young_slot(edit self, owner: ObjectId, slot: NarrowSlot, target: ObjectId) {
+  @graph.object(owner).targets[slot] = target
+  if not @graph.ids.is_young(target) { return }
+  is_supporting = @can_support(owner, target)
+  if is_supporting { @graph.object(owner).supporting |= slot_bit(slot) }
+  @graph.introduce(target, narrow_referrer(owner), is_supporting)
+}
+
+fn Forest.replace_young_link(
   edit self,
-  id: ObjectId,
   owner: ObjectId,
-  referrer: Referrer,
-) -> Bool {
-  owner_rank = @graph.object(owner).rank
-  edit object = @graph.object(id)
-  if object.support == no_referrer and owner_rank < object.rank {
-    object.support = referrer
-    return true
+  slot: NarrowSlot,
+  target: ObjectId,
+) -> List<T> {
+  hint.no_inline()
+  if @graph.link(owner, slot).target == target { return [] }
+  lost = @graph.write(owner, slot, nobody, is_supporting: false)
+  @fill_young_slot(owner, slot, target)
+  if lost.is_supporting { return @lose_support(lost.target) }
+  if @graph.ids.is_young(lost.target) { @graph.unlist(lost.target, lost.referrer) }
+  []
+}
+
+// Frees one young object, while others still have roots.
+fn Forest.free_one_young(edit self, id: ObjectId) -> T {
+  hint.no_inline()
+  for slot in 0..@graph.object(id).slot_count() {
+    link = @graph.link(id, slot)
+    if not link.is_supporting and @graph.ids.is_young(link.target) {
+      @graph.unlist(link.target, link.referrer)
+    }
   }
 
-  @graph.list(id, referrer)
-  false
+  generation = @graph.ids.generation(id)
+  @graph.ids.leave_nursery(id)
+  @graph.vacate(id, generation)
 }
 
 // They're freed last first, so that the next ones take their cells in the same order.
-fn Forest.free_young(edit self) -> List<T> {
+fn Forest.free_all_young(edit self) -> List<T> {
   hint.no_inline()
   count = @graph.ids.young_count
   @work.searches += 1

@@ -44,6 +44,16 @@ pub inline fn Graph.list(edit self, target: ObjectId, referrer: Referrer) {
   }
 }
 
+// Tells an object about a new link to it.
+pub inline fn Graph.introduce(
+  edit self,
+  target: ObjectId,
+  referrer: Referrer,
+  is_supporting: Bool,
+) {
+  if is_supporting { @object(target).support = referrer } else { @list(target, referrer) }
+}
+
 // This has no branch on where the referrer is, since that couldn't be predicted.
 pub inline fn Graph.unlist(edit self, target: ObjectId, referrer: Referrer) {
   edit object = @object(target)

@@ -21,6 +21,8 @@ pub type YoungCount = Int where 0 <= it <= nursery_size
 const vacant_tag: u8 = 0
 const worn_tag: u8 = 255 - nursery_size  // The generation is in `worn`.
 
+inline fn young_position(tag: u8) -> Int { Int(tag) - Int(worn_tag) - 1 }
+
 pub data Young { id: ObjectId = nobody, generation: Generation = 0 }
 
 pub type Registry {
@@ -40,7 +42,7 @@ pub inline fn Registry.prefetch(self, id: ObjectId) { @tags.prefetch(Int(id)) }
 pub inline fn Registry.generation(self, id: ObjectId) -> Generation {
   tag = @tags.get(Int(id)) else return 0
   if tag < worn_tag { return tag }
-  if tag > worn_tag { @young[Int(tag) - Int(worn_tag) - 1].generation } else { @worn[Int(id)] }
+  if tag > worn_tag { @young[young_position(tag)].generation } else { @worn[Int(id)] }
 }
 
 pub inline fn Registry.is_live(self, id: ObjectId) -> Bool { @tags[Int(id)] != vacant_tag }
@@ -69,6 +71,15 @@ fn Registry.enter_worn(edit self, id: ObjectId, generation: Generation) {
 }
 
 pub inline fn Registry.remove(edit self, id: ObjectId) { @tags[Int(id)] = vacant_tag }
+
+// Gives a young object's position to the last one. The object has to be removed next.
+pub fn Registry.leave_nursery(edit self, id: ObjectId) {
+  tag = @tags[Int(id)]
+  @young_count -= 1
+  last = copy @young[@young_count]
+  @young[young_position(tag)] = last
+  @tags[Int(last.id)] = tag
+}
 
 // Each young object has to have been removed, or entered as old.
 pub inline fn Registry.clear_nursery(edit self) { @young_count = 0 }

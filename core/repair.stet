@@ -23,10 +23,11 @@ const fuel_per_budget = 4
 // This marks an object as loose, and also keeps it from adopting anything.
 const loose_rank = Int.max_value()
 
-// Returns the values that it frees.
+// Returns the values that it frees. A young object's referrers and children are all young, so its
+// repair stays in the nursery. During any other repair, the nursery is empty.
 fn Forest.repair(edit self, cut: ObjectId) -> List<T> {
   hint.no_inline()
-  if @graph.ids.young_count > 0 { @promote() }
+  if @graph.ids.young_count > 0 and not @graph.ids.is_young(cut) { @promote() }
   @graph.finish_unlisting()
   if @graph.object(cut).may_have_referrers() and @is_adopted(cut) {
     if @needs_renumbering { @renumber() }
@@ -194,6 +195,7 @@ fn Forest.free_loose(edit self, edit values: List<T>) {
 inline fn Forest.free(edit self, id: ObjectId) -> T {
   slot_count = @graph.object(id).slot_count()
   @work.steps += 1 + slot_count
+  if @graph.ids.young_count > 0 { return @free_one_young(id) }
   for slot in 0..slot_count {
     link = @graph.link(id, slot)
     if not link.is_supporting and link.target != nobody {
