@@ -74,7 +74,7 @@ pub fn ObjectHeap.unroot(edit self, object: Handle<T>) -> List<T> fails Refusal 
   tested claim succeeds == ((old self).has(object) and (old self).roots_of(object) > 0)
 
   if @root_count(object) == 0 { fail :not_rooted }
-  @count_freed(@forest.remove_root(object.id))
+  @count_freed(@forest.remove_root(object.id, @size))
 }
 
 // Points a slot at a target, or empties it if the target is none. Returns the values of the objects

@@ -110,6 +110,14 @@ test "no old handle comes back to life, however often its id is reused" {
   expect expired.all(handle => handle.id == expired[0].id)
 }
 
+test "the last root of a heap that was once large is cheap to remove" {
+  var heap = ObjectHeap<Int>.new()
+  for object in List.filled_by(1000, n => heap.insert(n, 0)) { _ = heap.unroot(object) }
+  before = heap.work().steps
+  expect heap.unroot(heap.insert(7, 8)) == [7]
+  expect heap.work().steps - before < 20
+}
+
 test "an object with many roots lives until the last is removed" {
   var heap = ObjectHeap<Int>.new()
   object = heap.insert(7, 0)

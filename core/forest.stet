@@ -32,7 +32,8 @@ pub type Forest<T: Owned> {
   // later. Tests make it small, so that room runs out often.
   spacing: Spacing = 1 << 24,
 
-  // The total of the young objects' roots.
+  // The totals of all the objects' roots, and of the young ones'.
+  all_roots: Int = 0,
   young_roots: Int = 0,
 
   // The rest only matter during a repair. The lists are kept so that their memory is reused.
@@ -48,6 +49,7 @@ pub fn Forest.new() -> Forest<T> { Forest { graph: Graph.new() } }
 
 // Adds an object that has one root. The graph has to have room for it.
 pub inline fn Forest.add(edit self, take value: T, slot_count: Size) -> (ObjectId, Generation) {
+  @all_roots += 1
   if slot_count <= max_narrow_slots {
     @add_young(value, u8(slot_count))
   } else {
@@ -73,6 +75,8 @@ fn Forest.extra_root_count(self, id: ObjectId) -> u32 {
 
 // The object keeps the support that it has, so a root that comes and goes costs no repair.
 pub inline fn Forest.add_root(edit self, id: ObjectId) {
+  @all_roots += 1
+
   // An old object is often rooted so that it can be moved, which involves its neighbors.
   if @graph.ids.is_young(id) { @young_roots += 1 } else { @graph.prefetch_targets(id) }
   edit object = @graph.object(id)
@@ -94,7 +98,12 @@ fn Forest.remove_extra_root(edit self, id: ObjectId) -> Bool {
 }
 
 // Returns the values of the objects that this frees.
-pub inline fn Forest.remove_root(edit self, id: ObjectId) -> List<T> {
+pub inline fn Forest.remove_root(edit self, id: ObjectId, live_count: Size) -> List<T> {
+  @all_roots -= 1
+
+  // With no roots left, everything is garbage. Unless few cells are in use, it's quicker to read
+  // them all in order than to follow the links.
+  if @all_roots == 0 and live_count > @graph.cells.size / 8 { return @free_everything(live_count) }
   if @graph.ids.is_young(id) {
     @young_roots -= 1
     if @young_roots == 0 { return @free_all_young() }
@@ -104,6 +113,14 @@ pub inline fn Forest.remove_root(edit self, id: ObjectId) -> List<T> {
   edit object = @graph.object(id)
   object.roots -= 1
   if object.roots == 0 and object.support == no_referrer { @lose_support(id) } else { [] }
+}
+
+fn Forest.free_everything(edit self, live_count: Size) -> List<T> {
+  hint.no_inline()
+  @work.searches += 1
+  @work.steps += @graph.cells.size - 1
+  @young_roots = 0
+  @graph.remove_all(live_count)
 }
 
 // Points a slot at a live object, or empties it, and returns the values that this frees. The new

@@ -15,6 +15,11 @@ fn Rig.set(edit self, owner: ObjectId, slot: Size, target: ObjectId?) -> ignorab
   @forest.set_link(owner, slot, target else nobody)
 }
 
+// Reporting no live objects turns off the short cut for the last root, so that a repair is tested.
+fn Rig.remove_root(edit self, id: ObjectId) -> List<ObjectId> {
+  @forest.remove_root(id, live_count: 0)
+}
+
 fn Rig.target(self, owner: ObjectId, slot: Size) -> ObjectId? {
   target = @forest.graph.link(owner, slot).target
   if target == nobody { none } else { target }
@@ -70,6 +75,7 @@ fn Rig.expect_sound(self) {
   young = live.filter(id => forest.graph.ids.is_young(id))
   expect young.size == forest.graph.ids.young_count
   expect young.sum(id => forest.root_count(id)) == forest.young_roots
+  expect live.sum(id => forest.root_count(id)) == forest.all_roots
   expect_links_known(forest, live)
 }
 
@@ -111,7 +117,7 @@ fn Rig.checked_remove_root(edit self, id: ObjectId) {
   var expected = copy @forest.graph
   expected.object(id).roots -= 1
   before = @live()
-  freed = @forest.remove_root(id)
+  freed = @remove_root(id)
   @expect_survivors(reachable(expected), before, freed)
 }
 
@@ -126,7 +132,7 @@ fn Rig.chain(edit self, size: Int) -> List<ObjectId> {
   ids = List.filled_by(size, _ => @insert(2))
   for at in 1..size {
     @set(ids[at - 1], 0, ids[at])
-    _ = @forest.remove_root(ids[at])
+    _ = @remove_root(ids[at])
   }
 
   ids
@@ -136,7 +142,7 @@ test "a ring is freed with its last root" {
   var rig = Rig.new()
   ids = rig.chain(3)
   rig.set(ids[2], 0, ids[0])
-  expect rig.forest.remove_root(ids[0]).sorted() == ids
+  expect rig.remove_root(ids[0]).sorted() == ids
 }
 
 test "a referrer of lower rank adopts an object with its subtree" {
@@ -210,7 +216,7 @@ test "a referrer of higher rank adopts a long chain, which stays as it is" {
   long = rig.chain(1000)
   rig.set(short[3], 0, long[0])
   rig.forest.work = Work {}
-  _ = rig.forest.remove_root(long[0])
+  _ = rig.remove_root(long[0])
   expect rig.forest.parent(long[0]) == short[3] and rig.forest.work.steps < 40
   rig.expect_sound()
 }
@@ -221,7 +227,7 @@ test "a very deep referrer adopts a short chain without a long climb" {
   short = rig.chain(4)
   rig.set(long[999], 0, short[0])
   rig.forest.work = Work {}
-  _ = rig.forest.remove_root(short[0])
+  _ = rig.remove_root(short[0])
   expect rig.forest.parent(short[0]) == long[999] and rig.forest.work.steps < 100
   rig.expect_sound()
 }
@@ -233,7 +239,7 @@ test "ranks are spread out again when insertions have used up a gap" {
     id = rig.insert(1)
     rig.set(id, 0, rig.target(ids[50], 0))
     rig.set(ids[50], 0, id)
-    _ = rig.forest.remove_root(id)
+    _ = rig.remove_root(id)
     rig.expect_sound()
   }
 
@@ -244,7 +250,7 @@ test "garbage without cycles takes one step for each object and slot" {
   var rig = Rig.new()
   ids = rig.chain(1000)
   rig.forest.work = Work {}
-  expect rig.forest.remove_root(ids[0]) == ids
+  expect rig.remove_root(ids[0]) == ids
   expect rig.forest.work.steps == 3000
 }
 

@@ -136,13 +136,38 @@ pub inline fn Graph.remove(edit self, id: ObjectId) -> T { @vacate(id, @ids.gene
 pub inline fn Graph.vacate(edit self, id: ObjectId, generation: Generation) -> T {
   if @object(id).width is :wide { @release_block(id) }
   if @object(id).older != empty_bag { @discard_bag(id) }
-  @ids.remove(id)
-  next = @first_vacant
-  if generation != last_generation { @first_vacant = id }
-  match replace(edit @cells[Int(id)], :vacant(next, generation)) {
+  match @recycle(id, generation) {
     :occupied(_, value) => value
     :vacant(_, _) => panic("an object is freed only once")
   }
+}
+
+// Removes every object, last first, so that later ones fill the cells in order again.
+pub fn Graph.remove_all(edit self, count: Size) -> List<T> {
+  var values = List<T>()
+  values.reserve_exact(count)
+  @first_vacant = nobody
+  for at in reverse 1..@cells.size {
+    id = ObjectId(at)
+    generation = if @cells[at] is :vacant(_, last) { last } else { @ids.generation(id) }
+    match @recycle(id, generation) {
+      :occupied(_, value) => values.push(value)
+      :vacant(_, _) => {}
+    }
+  }
+
+  @ids.clear_nursery()
+  (@wide_slots, @vacant_blocks, @departures) = ([], [], [])
+  (@bags, @bag_changes) = (Bags.new(), [])
+  values
+}
+
+// Makes a cell vacant, and returns what it held.
+inline fn Graph.recycle(edit self, id: ObjectId, generation: Generation) -> Cell<T> {
+  @ids.remove(id)
+  next = @first_vacant
+  if generation != last_generation { @first_vacant = id }
+  replace(edit @cells[Int(id)], :vacant(next, generation))
 }
 
 // Slots

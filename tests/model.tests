@@ -216,6 +216,41 @@ fn Pair.insert_hub(edit self, edit rng: random.Rng) -> Int {
   hub
 }
 
+// A phase may end by removing every root, and the next one then reuses the whole heap. Links favor
+// the newest objects and the oldest one, to mix young with old, and to give that one many
+// referrers.
+test "a long session with objects of every width has the same outcome as in a plain heap" (
+  seed: u32,
+) {
+  set_time_limit(120s)
+  var rng = random.new(seed), pair = Pair {}
+  for _ in 0..3 {
+    for _ in 0..150 { pair.edit_at_random(edit rng) }
+    pair.expect_agreement()
+    if rng.below(2) == 0 { continue }
+    for number in reverse 0..pair.handles.size {
+      while pair.plain.objects[number].roots > 0 { pair.unroot(number) }
+    }
+  }
+
+  pair.expect_agreement()
+}
+
+fn Pair.edit_at_random(edit self, edit rng: random.Rng) {
+  live = List.filled_by(@handles.size, number => number).filter(number => @is_live(number))
+  if live.is_empty() or rng.below(7) == 0 { return @insert(rng.below(8)) }
+  nearby = live.last_items([3, 8, 100][rng.below(3)])
+  number = nearby[rng.below(nearby.size)]
+  slot = rng.below(max(@plain.objects[number].targets.size, 1))
+  match rng.below(20) {
+    0..=9 => @link(number, slot, rng.choice(nearby))
+    10..=13 => @link(number, slot, live[0])
+    14 => @link(number, slot, none)
+    15 => @root(number)
+    else => @unroot(rng.choice(nearby.filter(other => @plain.objects[other].roots > 0)) else number)
+  }
+}
+
 // Each of the six slots is empty or names one of the three objects. By symmetry, one order of
 // unrooting stands for them all.
 test "every graph of three objects with two slots survives every cut correctly" {
