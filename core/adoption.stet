@@ -29,17 +29,17 @@ inline fn Forest.is_adopted(edit self, id: ObjectId) -> Bool {
 fn Forest.reorders(edit self, owner: ObjectId, orphan: ObjectId) -> Bool {
   if owner == orphan { return false }
   @work.steps += 1
-  if @graph.object(owner).roots > 0 { return @lowers(owner, @graph.object(orphan).rank) }
-  @raises(orphan, @graph.object(owner).rank) or @lowers(owner, @graph.object(orphan).rank)
+  @lowers(owner, @graph.object(orphan).rank) or @raises(orphan, @graph.object(owner).rank)
 }
 
 // Tries to rank an object between its parent and `ceiling`. One with a root can leave its parent.
 inline fn Forest.lowers(edit self, id: ObjectId, ceiling: Int) -> Bool {
   parent = @parent(id)
   if parent != nobody {
-    room = ceiling - @graph.object(parent).rank
-    if room >= 2 {
-      @graph.object(id).rank = ceiling - min(room / 2, @spacing)
+    floor = @graph.object(parent).rank
+    if ceiling - floor >= 2 {
+      // It stays near its parent, since its own children may have to adopt next.
+      @graph.object(id).rank = floor + min((ceiling - floor) / 2, @spacing)
       return true
     }
 

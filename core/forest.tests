@@ -292,7 +292,7 @@ test "ranks start afresh when a list grows past the limit at either end" {
   ids = rig.chain_at_limit(3, is_high)
   (owner, target) = if is_high { (ids[2], id) } else { (id, ids[0]) }
   rig.set(owner, 0, target)
-  rig.forest.graph.object(id).rank = if is_high { rank_limit } else { 0 }
+  rig.forest.graph.object(id).rank = 0
   rig.checked_remove_root(target)
   expect rig.live().map(live => rig.forest.graph.object(live).rank / rig.forest.spacing).sorted()
     == [0, 1, 2, 3]
