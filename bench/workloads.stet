@@ -267,7 +267,10 @@ fn Scene.side_of(self, owner: Node, child: Node) -> Int { Int(@heap.target(owner
 
 // Removes every root, and returns the number of objects that were freed.
 pub fn Scene.drop_all(edit self) -> Int {
+  // Without this root, the heap would free everything at once, and no repair would be measured.
+  bystander = @add(0)
   var freed = @heap.unroot(@holder).size
   if @workload is :round_robin | :rewind { freed += @heap.unroot(@nodes[@rooted_at]).size }
+  @release(bystander)
   freed
 }

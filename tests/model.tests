@@ -84,6 +84,14 @@ fn Pair.link(edit self, number: Int, slot: Int, target_number: Int?) {
   }
 }
 
+// The heap treats its newest objects differently, until an old object links to one of them. A wide
+// object is old from the start.
+fn Pair.age(edit self) {
+  (wide, newest) = (@heap.insert(-1, 8), @heap.insert(-2, 0))
+  _ = @heap.link(wide, 0, newest)
+  expect @heap.unroot(wide) == [-1] and @heap.unroot(newest) == [-2]
+}
+
 fn Pair.expect_agreement(self) {
   var visited = 0
   @heap.each((handle, number) => {
@@ -133,7 +141,7 @@ fn Pair.expect_path_to_root(self, start: Handle<Int>) {
 // A pick counts back from the newest object, whether or not that's still alive.
 type Pick = Int where 0 <= it < 6
 type Slot = Int where 0 <= it < 3
-type Step = insert(Slot) | root(Pick) | unroot(Pick) | link(Pick, Slot, Pick?)
+type Step = insert(Slot) | root(Pick) | unroot(Pick) | link(Pick, Slot, Pick?) | age
 
 fn Pair.picked(self, pick: Pick) -> Int { @handles.size - 1 - pick }
 
@@ -143,6 +151,7 @@ test "any calls have the same outcome as in a plain heap" (steps: List<Step>) {
   for step in steps {
     match step {
       :insert(slots) => pair.insert(slots)
+      :age => pair.age()
       :root(pick) => pair.root(pair.picked(pick))
       :unroot(pick) => pair.unroot(pair.picked(pick))
       :link(pick, slot, target) => {
@@ -252,12 +261,18 @@ fn Pair.edit_at_random(edit self, edit rng: random.Rng) {
 }
 
 // Each of the six slots is empty or names one of the three objects. By symmetry, one order of
-// unrooting stands for them all.
+// unrooting stands for them all when the objects are all young or all old.
 test "every graph of three objects with two slots survives every cut correctly" {
   set_time_limit(120s)
+  old_count = each(0..=3)
   for shape in 0..4.pow(6) {
     var pair = Pair {}
-    for _ in 0..3 { pair.insert(2) }
+    for number in 0..3 {
+      pair.insert(2)
+      if number < old_count { pair.age() }
+    }
+
+    pair.insert(0)  // This keeps its root until the end, so that every cut needs a repair.
     for at in 0..6 {
       choice = shape / 4.pow(at) % 4
       if choice < 3 { pair.link(at / 2, at % 2, choice) }
@@ -270,6 +285,7 @@ test "every graph of three objects with two slots survives every cut correctly" 
       cut.link(at / 2, at % 2, none)
       cut.expect_agreement()
       cut.unroot(0)
+      cut.unroot(3)
       expect cut.heap.size == 0
     }
   }
