@@ -16,7 +16,9 @@ import ./registry { Generation, ObjectId, nobody, nursery_size }
 // Counts what repairs have cost. A step looks at one object or one link.
 pub data Work { searches: Int = 0, steps: Int = 0 }
 
-type Spacing = Int where 1 <= it <= 1 << 24
+const max_spacing = 1 << 24
+
+type Spacing = Int where 1 <= it <= max_spacing
 
 pub type Forest<T: Owned> {
   pub graph: Graph<T>,
@@ -25,12 +27,12 @@ pub type Forest<T: Owned> {
   // The roots that an object's own small count has no room for.
   extra_roots: Map<ObjectId, u32> = Map(),
 
-  // No object ranks higher than this.
+  // No old object ranks higher than this, and new ones start above it.
   top_rank: Int = 0,
 
   // The gap to leave between a parent's rank and its child's, for objects that come between them
   // later. Tests make it small, so that room runs out often.
-  spacing: Spacing = 1 << 24,
+  spacing: Spacing = max_spacing,
 
   // The totals of all the objects' roots, and of the young ones'.
   all_roots: Int = 0,
@@ -49,6 +51,7 @@ pub fn Forest.new() -> Forest<T> { Forest { graph: Graph.new() } }
 
 // Adds an object that has one root. The graph has to have room for it.
 pub inline fn Forest.add(edit self, take value: T, slot_count: Size) -> (ObjectId, Generation) {
+  if @top_rank > rank_limit - 2 * nursery_size * max_spacing { @renumber() }
   @all_roots += 1
   if slot_count <= max_narrow_slots {
     @add_young(value, u8(slot_count))

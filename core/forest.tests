@@ -277,19 +277,18 @@ test "a descendant with a root of its own leaves its parent, so that it can adop
 }
 
 // Ranks take many billions of edits to drift this far, so this moves a chain to one of the limits.
-fn Rig.chain_at_limit(edit self, size: Int, is_high: Bool) -> List<ObjectId> {
-  ids = @chain(size)
-  first = if is_high { rank_limit - (size - 1) * @forest.spacing } else { -rank_limit }
+fn Rig.move_to_limit(edit self, ids: [ObjectId], is_high: Bool) {
+  first = if is_high { rank_limit - (ids.size - 1) * @forest.spacing } else { -rank_limit }
   for at, id in ids { @forest.graph.object(id).rank = first + at * @forest.spacing }
-  @forest.top_rank = max(@forest.top_rank, first + (size - 1) * @forest.spacing)
-  ids
+  @forest.top_rank = max(@forest.top_rank, first + (ids.size - 1) * @forest.spacing)
 }
 
 test "ranks start afresh when a list grows past the limit at either end" {
   var rig = Rig.new()
   is_high = each(true, false)
   id = rig.insert(1)
-  ids = rig.chain_at_limit(3, is_high)
+  ids = rig.chain(3)
+  rig.move_to_limit(ids, is_high)
   (owner, target) = if is_high { (ids[2], id) } else { (id, ids[0]) }
   rig.set(owner, 0, target)
   rig.forest.graph.object(id).rank = 0
@@ -298,10 +297,24 @@ test "ranks start afresh when a list grows past the limit at either end" {
     == [0, 1, 2, 3]
 }
 
+test "ranks start afresh when new objects would pass the limit, and never for a spare link" {
+  var rig = Rig.new()
+  wide = rig.insert(100)
+  rig.forest.top_rank = rank_limit - 80 * max_spacing
+  for slot in 0..100 {
+    id = rig.insert(0)
+    before = rig.forest.work
+    rig.checked_set(wide, slot, id)
+    expect rig.forest.work == before
+  }
+}
+
 test "the forest stays sound when its ranks start at both limits" (seed: u32) {
   set_time_limit(120s)
   var rng = random.new(seed), rig = Rig.new()
-  for is_high in [true, false] { _ = rig.chain_at_limit(15, is_high) }
+  (high, low) = (rig.chain(15), rig.chain(15))
+  rig.move_to_limit(high, is_high: true)
+  rig.move_to_limit(low, is_high: false)
   for _ in 0..100 { rig.edit_at_random(edit rng) }
 }
 

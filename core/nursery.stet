@@ -109,5 +109,4 @@ fn Forest.promote(edit self) {
   @graph.ids.clear_nursery()
   @young_roots = 0
   @top_rank += count * @spacing
-  if @top_rank > rank_limit { @renumber() }
 }
