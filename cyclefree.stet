@@ -37,8 +37,8 @@ pub fn ObjectHeap.new() -> ObjectHeap<T> { ObjectHeap { forest: Forest.new(), si
 
 // Adds an object with empty slots and one root. Link to it and then unroot it, or it stays alive.
 pub fn ObjectHeap.insert(edit self, take value: T, slots: Size) -> Handle<T> fails Refusal {
-  tested claim if fails { identical(self, old self) }
-  tested claim if succeeds {
+  claim if fails { identical(self, old self) }
+  claim if succeeds {
     identical(@get(result), some(old value)) and @roots_of(result) == 1
   }
 
@@ -60,18 +60,17 @@ pub fn ObjectHeap.has(self, object: Handle<T>) -> Bool {
 
 // Adds a root. Roots are counted, so each one needs its own unroot.
 pub fn ObjectHeap.root(edit self, object: Handle<T>) fails Refusal {
-  tested claim if fails { identical(self, old self) }
-  tested claim succeeds
-    == ((old self).has(object) and (old self).roots_of(object) < u32.max_value())
+  claim if fails { identical(self, old self) }
+  claim succeeds == ((old self).has(object) and (old self).roots_of(object) < u32.max_value())
 
-  if @root_count(object) == u32.max_value() { fail :full }
+  if @root_count(object) >= u32.max_value() { fail :full }
   @forest.add_root(object.id)
 }
 
 // Removes a root, and returns the values of the objects that this freed.
 pub fn ObjectHeap.unroot(edit self, object: Handle<T>) -> List<T> fails Refusal {
-  tested claim if fails { identical(self, old self) }
-  tested claim succeeds == ((old self).has(object) and (old self).roots_of(object) > 0)
+  claim if fails { identical(self, old self) }
+  claim succeeds == ((old self).has(object) and (old self).roots_of(object) > 0)
 
   if @root_count(object) == 0 { fail :not_rooted }
   @count_freed(@forest.remove_root(object.id, @size))
@@ -81,9 +80,9 @@ pub fn ObjectHeap.unroot(edit self, object: Handle<T>) -> List<T> fails Refusal 
 // that were freed by the loss of the slot's old link.
 pub fn ObjectHeap.link(edit self, owner: Handle<T>, slot: Int, target: Handle<T>?) -> List<T>
     fails Refusal {
-  tested claim if fails { identical(self, old self) }
-  tested claim fails == not ((old self).has_slot(owner, slot) and (old self).has_or_none(target))
-  tested claim if succeeds and not (old self).holds_support(owner, slot) {
+  claim if fails { identical(self, old self) }
+  claim fails == not ((old self).has_slot(owner, slot) and (old self).has_or_none(target))
+  claim if succeeds and not (old self).holds_support(owner, slot) {
     result.is_empty() and @has_same_objects(old self) and @work() == (old self).work()
   }
 
@@ -94,9 +93,9 @@ pub fn ObjectHeap.link(edit self, owner: Handle<T>, slot: Int, target: Handle<T>
 
 // Empties a slot, and returns the values of the objects that this freed.
 pub fn ObjectHeap.unlink(edit self, owner: Handle<T>, slot: Int) -> List<T> fails Refusal {
-  tested claim if fails { identical(self, old self) }
-  tested claim fails == not (old self).has_slot(owner, slot)
-  tested claim if succeeds and not (old self).holds_support(owner, slot) {
+  claim if fails { identical(self, old self) }
+  claim fails == not (old self).has_slot(owner, slot)
+  claim if succeeds and not (old self).holds_support(owner, slot) {
     result.is_empty() and @has_same_objects(old self) and @work() == (old self).work()
   }
 
@@ -134,7 +133,7 @@ pub fn ObjectHeap.supporter(self, object: Handle<T>) -> Handle<T>? fails Refusal
 
 // Says whether a slot holds the one link that supports its target.
 pub fn ObjectHeap.is_supporting(self, owner: Handle<T>, slot: Int) -> Bool fails Refusal {
-  tested claim if succeeds { result == @holds_support(owner, slot) }
+  claim if succeeds { result == @holds_support(owner, slot) }
 
   @check_slot(owner, slot)
   @forest.graph.link(owner.id, slot).is_supporting

@@ -134,16 +134,17 @@ pub inline fn Forest.set_link(edit self, owner: ObjectId, slot: Size, target: Ob
     return @set_rarer_link(owner, slot, target)
   }
 
-  @set_old_link(owner, slot, target, is_new: false)
+  @set_old_link(owner, slot, target, @graph.link(owner, slot), is_new: false)
 }
 
 // This keeps the commonest edits short, with a copy of the code for them alone.
 fn Forest.set_rarer_link(edit self, owner: ObjectId, slot: Size, target: ObjectId) -> List<T> {
   hint.no_inline()
-  @graph.prefetch(@graph.link(owner, slot).target)
+  lost = @graph.link(owner, slot)
+  @graph.prefetch(lost.target)
   is_new = @graph.ids.is_young(target)
   if is_new { @promote() }
-  @set_old_link(owner, slot, target, is_new)
+  @set_old_link(owner, slot, target, lost, is_new)
 }
 
 inline fn Forest.set_old_link(
@@ -151,9 +152,9 @@ inline fn Forest.set_old_link(
   owner: ObjectId,
   slot: Size,
   target: ObjectId,
+  lost: Link,
   is_new: Bool,
 ) -> List<T> {
-  lost = @graph.link(owner, slot)
   if lost.target == target { return [] }
 
   // A slot whose last link supported nothing is likely to point back along a list.

@@ -74,6 +74,10 @@ pub inline fn Graph.value(self, id: ObjectId) -> edit T? {
   if edit cell is :occupied(_, value) { value } else { none }
 }
 
+pub spec fn Graph.has_same_values(self, other: Graph<T>) -> Bool {
+  every id: ObjectId { identical(@value(id), other.value(id)) }
+}
+
 pub inline fn Graph.prefetch(self, id: ObjectId) { @cells.prefetch(Int(id)) }
 
 // Fetches the objects that a narrow one links to.

@@ -88,6 +88,8 @@ fn Forest.free_all_young(edit self) -> List<T> {
 
 // Makes every young object old.
 fn Forest.promote(edit self) {
+  claim @graph.has_same_values(old @graph) and @graph.ids.has_same_generations(old @graph.ids)
+
   count = @graph.ids.young_count
   for at in 0..count {
     for target in @graph.object(@graph.ids.young[at].id).targets { @graph.prefetch(target) }
@@ -101,12 +103,7 @@ fn Forest.promote(edit self) {
     }
   }
 
-  for at in 0..count {
-    young = @graph.ids.young[at]
-    @graph.ids.enter_old(young.id, young.generation)
-  }
-
-  @graph.ids.clear_nursery()
+  @graph.ids.age_all()
   @young_roots = 0
   @top_rank += count * @spacing
 }

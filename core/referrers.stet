@@ -91,6 +91,8 @@ pub inline fn Graph.forget_freed_targets(edit self) {
 }
 
 fn Graph.unlist_departures(edit self) {
+  claim @has_same_values(old self)
+
   hint.no_inline()
   for at in 0..@departures.size {
     Departure { target, referrer } = copy @departures[at]
@@ -102,6 +104,8 @@ fn Graph.unlist_departures(edit self) {
 
 // An object gets its first bag at once, so one that has no bag has no changes waiting.
 fn Graph.change_bag(edit self, change: BagChange) {
+  claim @has_same_values(old self)
+
   hint.no_inline()
   bag = @object(change.target).older
   if bag == empty_bag {
@@ -118,12 +122,16 @@ fn Graph.change_bag(edit self, change: BagChange) {
 }
 
 fn Graph.apply(edit self, change: BagChange) {
+  claim @has_same_values(old self)
+
   (bag, item) = (@object(change.target).older, u32(change.referrer))
   changed = if change.is_added { @bags.add(bag, item) } else { @bags.remove(bag, item) }
   @object(change.target).older = changed
 }
 
 fn Graph.update_bags(edit self) {
+  claim @has_same_values(old self)
+
   for at in 0..@bag_changes.size { @apply(@bag_changes[at]) }
   @bag_changes.clear()
 }

@@ -81,5 +81,16 @@ pub fn Registry.leave_nursery(edit self, id: ObjectId) {
   @tags[Int(last.id)] = tag
 }
 
+pub inline fn Registry.age_all(edit self) {
+  claim @has_same_generations(old self)
+
+  for at in 0..@young_count { @enter_old(@young[at].id, @generation(@young[at].id)) }
+  @clear_nursery()
+}
+
+pub spec fn Registry.has_same_generations(self, other: Registry) -> Bool {
+  every id: ObjectId { @generation(id) == other.generation(id) }
+}
+
 // Each young object has to have been removed, or entered as old.
 pub inline fn Registry.clear_nursery(edit self) { @young_count = 0 }
