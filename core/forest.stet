@@ -6,7 +6,6 @@
 
 part nursery, repair, adoption, rescue, ranks
 
-import hint
 import ./graph {
   Graph, Link, NarrowCount, NarrowSlot, Object, Referrer, max_narrow_slots, narrow_referrer,
   no_referrer, recent_count, slot_bit,
@@ -61,7 +60,6 @@ pub inline fn Forest.add(edit self, take value: T, slot_count: Size) -> (ObjectI
 }
 
 fn Forest.add_old(edit self, take value: T, slot_count: Size) -> (ObjectId, Generation) {
-  hint.no_inline()
   id = @graph.add(value, slot_count, @top_rank)
   (id, @graph.ids.generation(id))
 }
@@ -71,10 +69,7 @@ pub inline fn Forest.root_count(self, id: ObjectId) -> Size {
   if roots < u8.max_value() { roots } else { Int(roots) + @extra_root_count(id) }
 }
 
-fn Forest.extra_root_count(self, id: ObjectId) -> u32 {
-  hint.no_inline()
-  @extra_roots.get(id) else 0
-}
+fn Forest.extra_root_count(self, id: ObjectId) -> u32 { @extra_roots.get(id) else 0 }
 
 // The object keeps the support that it has, so a root that comes and goes costs no repair.
 pub inline fn Forest.add_root(edit self, id: ObjectId) {
@@ -86,14 +81,10 @@ pub inline fn Forest.add_root(edit self, id: ObjectId) {
   if object.roots < u8.max_value() { object.roots += 1 } else { @add_extra_root(id) }
 }
 
-fn Forest.add_extra_root(edit self, id: ObjectId) {
-  hint.no_inline()
-  @extra_roots.get_or_insert(id, 0) += 1
-}
+fn Forest.add_extra_root(edit self, id: ObjectId) { @extra_roots.get_or_insert(id, 0) += 1 }
 
 // Returns false if the object has none.
 fn Forest.remove_extra_root(edit self, id: ObjectId) -> Bool {
-  hint.no_inline()
   edit count = @extra_roots.get(id) else return false
   count -= 1
   if count == 0 { @extra_roots.swap_remove(id) }
@@ -119,7 +110,6 @@ pub inline fn Forest.remove_root(edit self, id: ObjectId, live_count: Size) -> L
 }
 
 fn Forest.free_everything(edit self, live_count: Size) -> List<T> {
-  hint.no_inline()
   @work.searches += 1
   @work.steps += @graph.cells.size - 1
   @young_roots = 0
@@ -139,7 +129,6 @@ pub inline fn Forest.set_link(edit self, owner: ObjectId, slot: Size, target: Ob
 
 // This keeps the commonest edits short, with a copy of the code for them alone.
 fn Forest.set_rarer_link(edit self, owner: ObjectId, slot: Size, target: ObjectId) -> List<T> {
-  hint.no_inline()
   lost = @graph.link(owner, slot)
   @graph.prefetch(lost.target)
   is_new = @graph.ids.is_young(target)

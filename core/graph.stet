@@ -6,7 +6,6 @@
 
 part referrers
 
-import hint
 import ./bags { BagId, Bags, empty_bag }
 import ./registry { Generation, ObjectId, Registry, nobody }
 
@@ -128,7 +127,6 @@ pub inline fn Graph.occupy(edit self, object: Object, take value: T) -> (ObjectI
 }
 
 fn Graph.add_cell(edit self) {
-  hint.no_inline()
   @first_vacant = ObjectId(@cells.size)
   @cells.push(:vacant(nobody, 0))
   @ids.add_id()
@@ -196,7 +194,6 @@ fn Graph.give_block(edit self, id: ObjectId, slot_count: Size) {
 }
 
 fn Graph.release_block(edit self, id: ObjectId) {
-  hint.no_inline()
   object = @object(id)
   @vacant_blocks[size_class(object.slot_count())].push(u32(object.first_wide_slot()))
 }

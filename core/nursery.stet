@@ -47,7 +47,6 @@ fn Forest.replace_young_link(
   slot: NarrowSlot,
   target: ObjectId,
 ) -> List<T> {
-  hint.no_inline()
   if @graph.link(owner, slot).target == target { return [] }
   lost = @graph.write(owner, slot, nobody, is_supporting: false)
   @fill_young_slot(owner, slot, target)
@@ -58,7 +57,6 @@ fn Forest.replace_young_link(
 
 // Frees one young object, while others still have roots.
 fn Forest.free_one_young(edit self, id: ObjectId) -> T {
-  hint.no_inline()
   for slot in 0..@graph.object(id).slot_count() {
     link = @graph.link(id, slot)
     if not link.is_supporting and @graph.ids.is_young(link.target) {
@@ -73,7 +71,6 @@ fn Forest.free_one_young(edit self, id: ObjectId) -> T {
 
 // They're freed last first, so that the next ones take their cells in the same order.
 fn Forest.free_all_young(edit self) -> List<T> {
-  hint.no_inline()
   count = @graph.ids.young_count
   @work.searches += 1
   @work.steps += count

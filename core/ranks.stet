@@ -50,7 +50,6 @@ fn Forest.set_rank(edit self, id: ObjectId, rank: Int) {
 
 // Ranks every object by its depth. The forest keeps its shape.
 fn Forest.renumber(edit self) {
-  hint.no_inline()
   @top_rank = 0
   for at in 0..@graph.cells.size {
     id = ObjectId(at)

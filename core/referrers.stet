@@ -93,7 +93,6 @@ pub inline fn Graph.forget_freed_targets(edit self) {
 fn Graph.unlist_departures(edit self) {
   claim @has_same_values(old self)
 
-  hint.no_inline()
   for at in 0..@departures.size {
     Departure { target, referrer } = copy @departures[at]
     if @cells[Int(target)] is :occupied(_, _) { @unlist(target, referrer) }
@@ -106,7 +105,6 @@ fn Graph.unlist_departures(edit self) {
 fn Graph.change_bag(edit self, change: BagChange) {
   claim @has_same_values(old self)
 
-  hint.no_inline()
   bag = @object(change.target).older
   if bag == empty_bag {
     @apply(change)
@@ -137,7 +135,6 @@ fn Graph.update_bags(edit self) {
 }
 
 fn Graph.discard_bag(edit self, id: ObjectId) {
-  hint.no_inline()
   @update_bags()
   if @object(id).older != empty_bag { @bags.discard(@object(id).older) }
 }
@@ -155,7 +152,6 @@ pub inline fn Graph.next_referrer(edit self, id: ObjectId, edit position: Size) 
 }
 
 fn Graph.next_older_referrer(edit self, id: ObjectId, edit position: Size) -> Referrer {
-  hint.no_inline()
   @update_bags()
   bag = @object(id).older
   while position - recent_count < @bags.entry_count(bag) {

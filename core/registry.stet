@@ -3,8 +3,6 @@
 // Every call checks its handles here, so an id gets just a byte, and the list stays in the cache
 // long after the objects have outgrown it. That byte is usually the generation itself.
 
-import hint
-
 // An optional u32 takes 8 bytes, so 0 stands for none here.
 pub type ObjectId = distinct u32
 
@@ -64,7 +62,6 @@ pub inline fn Registry.enter_old(edit self, id: ObjectId, generation: Generation
 }
 
 fn Registry.enter_worn(edit self, id: ObjectId, generation: Generation) {
-  hint.no_inline()
   @worn.grow_to(Int(id) + 1, 0)
   @worn[Int(id)] = generation
   @tags[Int(id)] = worn_tag

@@ -26,7 +26,6 @@ const loose_rank = Int.max_value()
 // Returns the values that it frees. A young object's referrers and children are all young, so its
 // repair stays in the nursery. During any other repair, the nursery is empty.
 fn Forest.repair(edit self, cut: ObjectId) -> List<T> {
-  hint.no_inline()
   if @graph.ids.young_count > 0 and not @graph.ids.is_young(cut) { @promote() }
   @graph.finish_unlisting()
   if @graph.object(cut).may_have_referrers() and @is_adopted(cut) {
@@ -38,7 +37,6 @@ fn Forest.repair(edit self, cut: ObjectId) -> List<T> {
 }
 
 fn Forest.search(edit self, cut: ObjectId) -> List<T> {
-  hint.no_inline()
   @orphan(cut)
   var values = List<T>(), budget = first_budget
   while not @loosen_orphans(cut, budget, edit values) {
