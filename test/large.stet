@@ -14,9 +14,7 @@ fn passes(workload: Workload) -> Bool {
     worst = max(worst, steps)
   }
 
-  // One edit of the random graph cuts off all but 13 objects, and has to search for a way back to
-  // them. That's no ordinary edit, so it only has to be linear in the size of the heap.
-  per_edit = (if workload is :rewiring { total - worst } else { total }) / edits
+  per_edit = total / edits
 
   // Copying a path replaces an object on each of the tree's 20 levels.
   edit_limit = if workload is :path_copy { 30 * 20 } else { 60 }
