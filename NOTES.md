@@ -16,4 +16,5 @@
 ## Other rules
 - The values that one call frees come back in no promised order.
 - Pointing a slot at the object that it already links to does nothing, and so does emptying an empty slot.
-- Which referrer supports an object is the heap's choice, and any repair may change it. An object that has a root may still be supported by a link.
+- Which referrer supports an object is the heap's choice, and any repair may change it. An object that has a root may still be supported by a link, and a new object often is from the moment that it's first linked to.
+- The numbers in `work()` are the heap's own measure, and may differ between versions.

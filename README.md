@@ -37,31 +37,45 @@ An object has a value, a count of roots, and a fixed number of slots, each of wh
 
 - **A handle keeps nothing alive,** even inside another object's value. Only roots and links do. To move an object, make the new link first, or root it until you're done.
 - Use a handle only with the heap that it came from. Another heap may take it for one of its own.
-- A call fails with a `Refusal` if an object was `:freed`, has `:no_such_slot` or is `:not_rooted`, or if the heap is `:full`. Ids are 32 bits, so there's room for about four billion objects, and as many slots.
-- An object with an Int and one slot takes about 70 bytes, and each further slot takes 16. Above 8 slots, the count is rounded up to a power of two. A freed object's memory is kept for another of that size, so the heap never shrinks.
+- A call fails with a `Refusal` if an object was `:freed`, has `:no_such_slot` or is `:not_rooted`, or if the heap is `:full`. Ids are 32 bits, so there's room for about four billion objects. The slots of objects that have more than five count toward that too.
+- An object with an Int and up to five slots takes 65 bytes, and 32 or more extra if over five links lead to it. A wider object takes 12 more for each slot, with their count rounded up to a power of two. Values are stored beside the links, so put a large one in a Box. Freed objects' memory is kept for later ones.
 
 ## How it works
 Each object is supported by a root or by one link, whose owner is its parent. A parent ranks below its child, so a chain of parents can't loop (core/forest.stet). Only the loss of a support starts a repair:
 
-1. A referrer that ranks below the orphan can't be its descendant, and adopts it with its whole subtree.
+1. A referrer that ranks below the orphan can't be its descendant, and adopts it with its whole subtree. Changing one rank is often enough to get one (core/adoption.stet).
 2. Otherwise the orphan is loosened, and its children look for adopters in turn (core/repair.stet).
 3. Between turns of loosening, the repair climbs from referrers of higher rank (core/rescue.stet). One that leads to a root adopts, once the ranks above it have been lowered to make room (core/ranks.stet).
 4. Loose objects that can still be reached from the forest are reattached, and the rest are freed.
 
+A large heap mostly waits for memory, so the rest of the design is about touching less of it:
+
+- An object's value, slots and latest referrers share one cache line (core/graph.stet). Further referrers go in a bag (core/bags.stet).
+- A handle is checked against one byte, in a list that stays in the cache (core/registry.stet).
+- The newest objects don't tell old ones about their links. If they lose their last root while they're young, they all go at once (core/nursery.stet). So does the whole heap, when its last root goes.
+
 ## What it costs
-These are means over a million edits, each of one or more calls. A step is one look at an object or a link during a repair. The times are from one run on a shared machine.
+All times are from a shared machine, where they vary by a quarter or more.
+
+bench/busy/ is the heap of a busy interpreter or editor. It builds a million objects, makes ten million edits of about fifteen calls each, and lets everything go. That takes about 5 s and 95 MB, and a third of the time is the caller's own picking of objects. Run it with `stet build bench/busy/main.stet -o tmp/busy && tmp/busy 1000000 10000000 1`.
+
+These are means over a million edits, each of one or more calls. A step is one look at an object or a link during a repair.
 
 | Edit | Steps, 1,000 objects | Steps, 1,000,000 | ns, 1,000 | ns, 1,000,000 |
 |-|-:|-:|-:|-:|
-| Take from a queue and add to it | 15 | 15 | 170 | 170 |
-| Move a ring's only root to the next item | 9 | 9 | 40 | 40 |
-| Move a random item to the front of a doubly linked list | 7 | 7 | 170 | 1,100 |
-| Rotate a random node of a tree with parent links | 27 | 30 | 260 | 1,600 |
-| Redirect a link in a random graph | 1 | 20 | 40 | 2,300 |
+| Take from a queue and add to it | 4 | 4 | 60 | 60 |
+| Move a ring's only root to the next item | 7 | 7 | 40 | 40 |
+| Move a random item to the front of a doubly linked list | 5 | 5 | 70 | 520 |
+| Rotate a random node of a tree with parent links | 21 | 25 | 140 | 870 |
+| Redirect a link in a random graph | 1 | 3 | 20 | 300 |
 
 For all the workloads, run `stet build bench/main.stet -o tmp/bench && tmp/bench 1000000 1000000`.
 
-**One call can still take a long time.** It visits all that it frees. It can also visit much that survives, if it cuts off a large subtree whose other ways to a root are all far from the cut or very deep. The worst edit of the large random graph took ten million steps.
+**One call can still take a long time.** It visits all that it frees. It can also visit much that survives, if it cuts off a large subtree whose other ways to a root are all far from the cut or very deep. One edit of a random graph of 300,000 objects took half a million steps. Once in about 70 billion insertions, every rank is renumbered.
+
+An id that has been reused over 220 times outgrows its byte, and is slower to check. If every id has, the busy load takes 30% longer, and 4 more bytes for each object.
+
+package.counts tells the compiler which branches are common. After a large change to core/, take it again with `stet build bench/busy/main.stet -o tmp/busy --profile --for-package -- tmp/busy 300000 3000000 1`.
 
 ## What's proved
 - Removing or replacing a link that isn't a supporting one frees nothing: it returns no values, and every handle finds what it did before. It adds no search and no step to `work()`.
@@ -76,7 +90,7 @@ The repair isn't proved, and nor is it proved to end. These rules rest on tests:
 
 | Rule | Tests |
 |-|-|
-| After every call, the heap holds exactly what its roots reach. Each freed value comes back once, from the call that stranded it. | tests/model.tests compares it with a plain tracing heap, on generated calls, random graphs, wide objects, and every graph of three objects with two slots. |
-| No object is adopted by its own descendant. | Those tests follow supporters from every object to a root. core/forest.tests checks every rank after each edit, including when ranks are crowded or near their limits. |
-| Ordinary edits touch few objects. | bench/workloads.tests limits each workload's mean steps. test/large.stet does so on a million objects, with a separate limit for the random graph's worst edit. |
-| A freed object's handle never finds another object. | tests/model.tests keeps trying every old handle, and cyclefree.tests takes an id to its last generation. |
+| After every call, the heap holds exactly what its roots reach. Each freed value comes back once, from the call that stranded it. | tests/model.tests compares it with a plain tracing heap, on generated calls, random graphs, wide objects, long mixed sessions, and every graph of three young or old objects with two slots. test/busy.stet checks which edit frees each value among a million objects. |
+| No object is adopted by its own descendant. | Those tests follow supporters from every object to a root. core/forest.tests checks every rank and every list of referrers after each edit, including when ranks are crowded or near their limits. |
+| Ordinary edits touch few objects. | bench/workloads.tests limits each workload's mean steps. test/large.stet does so on a million objects. |
+| A freed object's handle never finds another object. | tests/model.tests keeps trying every old handle, cyclefree.tests reuses an id until it outgrows its byte, and core/graph.tests takes one to its last generation. |

@@ -2,7 +2,8 @@
 //
 // The newest objects are young. No old object links to one, and their links to old objects aren't
 // listed, and so support nothing. When the young have no roots left, they're all garbage, and can
-// go with no search and no other change. Before anything else needs their links, they're promoted.
+// go with no search and no other change. They're promoted when an old object links to one or needs
+// a repair, or when the nursery is full.
 
 part of forest
 

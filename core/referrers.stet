@@ -10,6 +10,7 @@ pub const no_referrer: Referrer = 0
 
 pub const recent_count = 4
 
+// A link that has been removed, and that its target still lists.
 type Departure { target: ObjectId, referrer: Referrer }
 
 const max_departures = 32

@@ -25,7 +25,7 @@ pub data Young { id: ObjectId = nobody, generation: Generation = 0 }
 
 pub type Registry {
   tags: List<u8> = [vacant_tag],
-  worn: List<Generation> = [],
+  worn: List<Generation> = [],  // It stays empty until some id has outgrown its tag.
   pub readonly young: [Young; nursery_size] = [Young {}; nursery_size],
   pub readonly young_count: YoungCount = 0,
 }
