@@ -87,3 +87,26 @@ test "an id is retired before its generation can wrap around" {
   _ = graph.remove(first)
   expect graph.add(3, 0, rank: 0) != first
 }
+
+test "a freed object's bag is reused" {
+  var graph = Graph<Int>.new(), bags = Set<BagId>()
+  referrer_count = each(5, 100)
+  for _ in 0..50 {
+    id = graph.add(0, 0, rank: 0)
+    for number in 1..=referrer_count { graph.list(id, Referrer(u32(number))) }
+    expect graph.referrers(id).size == referrer_count
+    bags.add(graph.object(id).older)
+    _ = graph.remove(id)
+  }
+
+  expect bags.size == 1 and not bags.has(empty_bag)
+}
+
+test "objects and wide slots use up the same numbers" {
+  var graph = Graph<Int>.new()
+  _ = graph.add(0, 2, rank: 0)
+  _ = graph.add(0, 7, rank: 0)
+
+  // The unused first cell, two objects, and a block of eight slots.
+  expect graph.numbers_left() == (1 << 32) - 1 - 2 - 8
+}
