@@ -4,7 +4,7 @@
 // are in one record, which is one cache line if the value takes 8 bytes, and changing a link only
 // touches the objects at its ends.
 
-part referrers
+part referrers, proofs/view, proofs/cells, proofs/slots, proofs/listings
 
 import ./bags { BagId, Bags, empty_bag }
 import ./registry { Generation, ObjectId, Registry, nobody }
@@ -50,6 +50,7 @@ pub type Graph<T: Owned> {
   pub readonly cells: List<Cell<T>>,
   pub ids: Registry = Registry.new(),
   first_vacant: ObjectId = nobody,
+  vacancies: ProofOnly<List<ObjectId>> = proof_only([]),  // That chain, from its end.
 
   pub readonly wide_slots: List<WideSlot> = [],
   vacant_blocks: List<List<u32>> = [],  // Where the unused blocks of each size class start.
@@ -73,8 +74,33 @@ pub inline fn Graph.value(self, id: ObjectId) -> edit T? {
   if edit cell is :occupied(_, value) { value } else { none }
 }
 
-pub spec fn Graph.has_same_values(self, other: Graph<T>) -> Bool {
-  every id: ObjectId { identical(@value(id), other.value(id)) }
+pub inline fn Graph.set_rank(edit self, id: ObjectId, rank: Int) {
+  spec view = (old self).view()
+  proved require @is_valid()
+  claim view.has(id) and @became(old self, View { ..view, ranks: with_at(view.ranks, id, rank) })
+
+  @object(id).rank = rank
+  proof @edited(old self, id)
+}
+
+pub inline fn Graph.set_roots(edit self, id: ObjectId, roots: u8) {
+  spec view = (old self).view()
+  proved require @is_valid()
+  claim view.has(id) and @became(old self, View { ..view, roots: with_at(view.roots, id, roots) })
+
+  @object(id).roots = roots
+  proof @edited(old self, id)
+}
+
+// The link's owner isn't told.
+pub inline fn Graph.set_support(edit self, id: ObjectId, referrer: Referrer) {
+  spec view = (old self).view()
+  proved require @is_valid()
+  claim view.has(id)
+  claim @became(old self, View { ..view, supports: with_at(view.supports, id, referrer) })
+
+  @object(id).support = referrer
+  proof @edited(old self, id)
 }
 
 pub inline fn Graph.prefetch(self, id: ObjectId) { @cells.prefetch(Int(id)) }

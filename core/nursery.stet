@@ -86,8 +86,6 @@ fn Forest.free_all_young(edit self) -> List<T> {
 
 // Makes every young object old.
 fn Forest.promote(edit self) {
-  claim @graph.has_same_values(old @graph) and @graph.ids.has_same_generations(old @graph.ids)
-
   count = @graph.ids.young_count
   for at in 0..count {
     for target in @graph.object(@graph.ids.young[at].id).targets { @graph.prefetch(target) }

@@ -11,7 +11,7 @@ pub const no_referrer: Referrer = 0
 pub const recent_count = 4
 
 // A link that has been removed, and that its target still lists.
-type Departure { target: ObjectId, referrer: Referrer }
+pub data Departure { target: ObjectId, referrer: Referrer }
 
 const max_departures = 32
 
@@ -92,8 +92,6 @@ pub inline fn Graph.forget_freed_targets(edit self) {
 }
 
 fn Graph.unlist_departures(edit self) {
-  claim @has_same_values(old self)
-
   for at in 0..@departures.size {
     Departure { target, referrer } = copy @departures[at]
     if @cells[Int(target)] is :occupied(_, _) { @unlist(target, referrer) }
@@ -104,8 +102,6 @@ fn Graph.unlist_departures(edit self) {
 
 // An object gets its first bag at once, so one that has no bag has no changes waiting.
 fn Graph.change_bag(edit self, change: BagChange) {
-  claim @has_same_values(old self)
-
   bag = @object(change.target).older
   if bag == empty_bag {
     @apply(change)
@@ -121,16 +117,12 @@ fn Graph.change_bag(edit self, change: BagChange) {
 }
 
 fn Graph.apply(edit self, change: BagChange) {
-  claim @has_same_values(old self)
-
   (bag, item) = (@object(change.target).older, u32(change.referrer))
   changed = if change.is_added { @bags.add(bag, item) } else { @bags.remove(bag, item) }
   @object(change.target).older = changed
 }
 
 fn Graph.update_bags(edit self) {
-  claim @has_same_values(old self)
-
   for at in 0..@bag_changes.size { @apply(@bag_changes[at]) }
   @bag_changes.clear()
 }

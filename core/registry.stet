@@ -30,27 +30,56 @@ pub type Registry {
   pub readonly young_count: YoungCount = 0,
 }
 
-pub fn Registry.new() -> Registry { Registry {} }
+pub fn Registry.new() -> Registry {
+  claim result.is_valid() and result.id_count() == 1 and result.young_count == 0
+  claim every id: ObjectId { not result.has(id) }
 
-pub inline fn Registry.add_id(edit self) { @tags.push(vacant_tag) }
+  Registry {}
+}
+
+pub inline fn Registry.add_id(edit self) {
+  proved require @is_valid()
+  claim @is_valid() and @only_changed(old self, nobody) and not @has(nobody)
+  claim @id_count() == (old self).id_count() + 1
+
+  @tags.push(vacant_tag)
+}
 
 pub inline fn Registry.prefetch(self, id: ObjectId) { @tags.prefetch(Int(id)) }
 
 // Returns 0 if the id isn't in use.
 pub inline fn Registry.generation(self, id: ObjectId) -> Generation {
+  claim result == @generation_of(id)
+
   tag = @tags.get(Int(id)) else return 0
   if tag < worn_tag { return tag }
   if tag > worn_tag { @young[young_position(tag)].generation } else { @worn[Int(id)] }
 }
 
-pub inline fn Registry.is_live(self, id: ObjectId) -> Bool { @tags[Int(id)] != vacant_tag }
+pub inline fn Registry.is_live(self, id: ObjectId) -> Bool {
+  claim result == @has(id)
 
-pub inline fn Registry.is_young(self, id: ObjectId) -> Bool { @tags[Int(id)] > worn_tag }
+  @tags[Int(id)] != vacant_tag
+}
 
-pub inline fn Registry.is_old(self, id: ObjectId) -> Bool { @is_live(id) & (not @is_young(id)) }
+pub inline fn Registry.is_young(self, id: ObjectId) -> Bool {
+  claim result == @has_young(id)
+
+  @tags[Int(id)] > worn_tag
+}
+
+pub inline fn Registry.is_old(self, id: ObjectId) -> Bool {
+  claim result == @has_old(id)
+
+  @is_live(id) & (not @is_young(id))
+}
 
 // The nursery has to have room.
 pub inline fn Registry.enter_young(edit self, id: ObjectId, generation: Generation) {
+  proved require @is_valid() and id != nobody and not @has(id) and generation > 0
+  claim @is_valid() and @only_changed(old self, id) and @id_count() == (old self).id_count()
+  claim @has_young(id) and @generation_of(id) == generation
+
   at = @young_count
   @young[at] = Young { id, generation }
   @young_count = at + 1
@@ -58,6 +87,12 @@ pub inline fn Registry.enter_young(edit self, id: ObjectId, generation: Generati
 }
 
 pub inline fn Registry.enter_old(edit self, id: ObjectId, generation: Generation) {
+  proved require id != nobody and generation > 0 and @has_worn_generations()
+  claim @only_changed(old self, id) and @id_count() == (old self).id_count()
+  claim @has_old(id) and @generation_of(id) == generation and @has_worn_generations()
+  claim every other: ObjectId { other == id or @tag(other) == (old self).tag(other) }
+  claim if (old self).is_valid() and not (old self).has(id) { @is_valid() }
+
   if generation < worn_tag { @tags[Int(id)] = u8(generation) } else { @enter_worn(id, generation) }
 }
 
@@ -79,15 +114,83 @@ pub fn Registry.leave_nursery(edit self, id: ObjectId) {
 }
 
 pub inline fn Registry.age_all(edit self) {
-  claim @has_same_generations(old self)
+  proved require @is_valid()
+  claim @is_valid() and @young_count == 0 and @id_count() == (old self).id_count()
+  claim every id: ObjectId {
+    @has(id) == (old self).has(id) and @generation_of(id) == (old self).generation_of(id)
+  }
 
-  for at in 0..@young_count { @enter_old(@young[at].id, @generation(@young[at].id)) }
+  for at in 0..@young_count {
+    invariant @has_worn_generations() and @id_count() == (old self).id_count()
+    invariant every id: ObjectId { @generation_of(id) == (old self).generation_of(id) }
+    invariant every id: ObjectId {
+      if (old self).has_young(id) and young_position((old self).tag(id)) < at {
+        @has_old(id)
+      } else {
+        @tag(id) == (old self).tag(id)
+      }
+    }
+
+    @enter_old(@young[at].id, @generation(@young[at].id))
+  }
+
   @clear_nursery()
-}
-
-pub spec fn Registry.has_same_generations(self, other: Registry) -> Bool {
-  every id: ObjectId { @generation(id) == other.generation(id) }
 }
 
 // Each young object has to have been removed, or entered as old.
 pub inline fn Registry.clear_nursery(edit self) { @young_count = 0 }
+
+// The claims are written in terms of these definitions, which are never compiled.
+
+pub spec fn Registry.id_count(self) -> Int { @tags.size }
+
+spec fn Registry.tag(self, id: ObjectId) -> u8 { @tags.get(Int(id)) else vacant_tag }
+
+pub spec fn Registry.has(self, id: ObjectId) -> Bool { @tag(id) != vacant_tag }
+
+pub spec fn Registry.has_young(self, id: ObjectId) -> Bool { @tag(id) > worn_tag }
+
+pub spec fn Registry.has_old(self, id: ObjectId) -> Bool { @has(id) and not @has_young(id) }
+
+pub spec fn Registry.generation_of(self, id: ObjectId) -> Generation {
+  tag = @tag(id)
+  if tag < worn_tag { return tag }
+  if tag > worn_tag { @young[young_position(tag)].generation } else { @worn.get(Int(id)) else 0 }
+}
+
+pub spec fn Registry.is_valid(self) -> Bool { @is_valid_with(@young_count) }
+
+// The first `count` entries of `young` are just the young objects.
+pub spec fn Registry.is_valid_with(self, count: Int) -> Bool {
+  opaque
+
+  claim if result { not @has(nobody) and 0 <= count <= nursery_size }
+
+  not @has(nobody)
+    and 0 <= count <= nursery_size
+    and @has_worn_generations()
+    and (every id: ObjectId {
+      if @has_young(id) {
+        young_position(@tag(id)) < count and @young[young_position(@tag(id))].id == id
+      }
+    })
+    and every at in 0..count {
+      young_position(@tag(@young[at].id)) == at and @young[at].generation > 0
+    }
+}
+
+spec fn Registry.has_worn_generations(self) -> Bool {
+  every id: ObjectId {
+    if @tag(id) == worn_tag { @generation_of(id) > 0 }
+  }
+}
+
+pub spec fn Registry.only_changed(self, earlier: Registry, changed: ObjectId) -> Bool {
+  every id: ObjectId {
+    if id != changed {
+      @has(id) == earlier.has(id)
+        and @has_young(id) == earlier.has_young(id)
+        and @generation_of(id) == earlier.generation_of(id)
+    }
+  }
+}
