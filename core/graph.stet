@@ -201,7 +201,14 @@ inline fn Graph.recycle(edit self, id: ObjectId, generation: Generation) -> Cell
 // Slots
 
 // A wide object's block of slots is rounded up to a power of two.
-fn size_class(slot_count: Size) -> Int { u64(slot_count - 1).bit_width() }
+fn size_class(slot_count: Size) -> Int {
+  claim result == class_for(slot_count)
+
+  // A block has room for all of its object's slots, and wastes less than half.
+  claim slot_count <= 1 << result < 2 * slot_count and block_size(result) == 1 << result
+
+  u64(slot_count - 1).bit_width()
+}
 
 fn Graph.give_block(edit self, id: ObjectId, slot_count: Size) {
   class = size_class(slot_count)
@@ -236,7 +243,11 @@ pub data Link { referrer: Referrer, target: ObjectId, is_supporting: Bool }
 pub inline fn slot_bit(slot: NarrowSlot) -> u8 { u8(1) << slot }
 
 pub inline fn Graph.link(self, owner: ObjectId, slot: Size) -> Link {
+  proved require @is_valid() and slot < @view().links.of(owner).size
+  claim result == @view().links.of(owner)[slot]
+
   object = @object(owner)
+  prove @slots().fits(Int(owner))
   if object.width is :wide { return @wide_link(object.first_wide_slot() + slot) }
   Link {
     referrer: narrow_referrer(owner),
@@ -258,15 +269,62 @@ pub inline fn Graph.write(
   target: ObjectId,
   is_supporting: Bool,
 ) -> ignorable Link {
+  proved require @is_valid() and slot < @view().links.of(owner).size
+  claim result == (old self).view().links.of(owner)[slot]
+  claim @wrote(old self, owner, slot, target, is_supporting)
+
   previous = @link(owner, slot)
-  edit object = @object(owner)
+  object = @object(owner)
   if object.width is :wide {
-    at = object.first_wide_slot() + slot
-    @wide_slots[at] = WideSlot { owner, target, is_supporting }
+    prove @slots().fits(Int(owner))
+    @write_wide(owner, object.first_wide_slot() + slot, target, is_supporting)
   } else {
-    object.targets[slot] = target
-    object.supporting = (object.supporting & ~slot_bit(slot)) | (u8(is_supporting) << slot)
+    @write_narrow(owner, slot, target, is_supporting)
   }
 
   previous
+}
+
+inline fn Graph.write_wide(
+  edit self,
+  owner: ObjectId,
+  at: Size,
+  target: ObjectId,
+  is_supporting: Bool,
+) {
+  spec slot = at - Int((old self).object_at(owner).targets[0])
+  proved require @is_valid() and @object_at(owner).width is :wide
+  proved require 0 <= slot < @view().links.of(owner).size
+  claim @wrote(old self, owner, slot, target, is_supporting)
+
+  @wide_slots[at] = WideSlot { owner, target, is_supporting }
+  proof @slots().wrote_wide((old self).slots(), owner, slot, target, is_supporting)
+  proof @rewrote(old self, owner, slot, target, is_supporting)
+}
+
+pub inline fn Graph.write_narrow(
+  edit self,
+  owner: ObjectId,
+  slot: NarrowSlot,
+  target: ObjectId,
+  is_supporting: Bool,
+) {
+  proved require @is_valid() and @object_at(owner).width is not :wide
+  proved require slot < @view().links.of(owner).size
+  claim @wrote(old self, owner, slot, target, is_supporting)
+
+  edit object = @object(owner)
+  object.targets[slot] = target
+  object.supporting = with_bit(object.supporting, slot, is_supporting)
+  proof @edited(old self, owner)
+  proof @slots().wrote_narrow((old self).slots(), owner, slot, target, is_supporting)
+  proof @rewrote(old self, owner, slot, target, is_supporting)
+}
+
+inline fn with_bit(bits: u8, slot: NarrowSlot, is_set: Bool) -> u8 {
+  claim every at in 0..8 {
+    has_bit(result, at) == if at == slot { is_set } else { has_bit(bits, at) }
+  }
+
+  (bits & ~slot_bit(slot)) | (u8(is_set) << slot)
 }

@@ -4,7 +4,7 @@ part of graph
 
 pub spec fn Graph.is_valid(self) -> Bool {
   opaque
-  @is_stored() and @ids.is_valid() and @is_registered() and @lists_its_departures()
+  @is_stored() and @ids.is_valid() and @is_registered() and @view().lists_its_departures()
 }
 
 spec fn Graph.is_stored(self) -> Bool {
@@ -15,14 +15,25 @@ spec fn Graph.is_occupied(self, id: ObjectId) -> Bool {
   Int(id) < @cells.size and @cells[Int(id)] is :occupied(_, _)
 }
 
-spec fn Graph.is_registered(self) -> Bool {
-  @ids.id_count() == @cells.size and every id: ObjectId { @ids.has(id) == @is_occupied(id) }
+pub spec fn Graph.object_at(self, id: ObjectId) -> Object {
+  if Int(id) < @cells.size { object_in(@cells[Int(id)]) } else { no_object }
 }
 
-spec fn Graph.lists_its_departures(self) -> Bool {
+spec fn Graph.is_registered(self) -> Bool { registers(@ids, @gaps(), @slots().shapes) }
+
+// The registry has the ids of the occupied cells, and only narrow objects are young.
+spec fn registers(ids: Registry, gaps: [Gap?], shapes: [Shape]) -> Bool {
+  opaque
+  ids.id_count() == gaps.size and gaps.size == shapes.size and every id: ObjectId {
+    ids.has(id) == (Int(id) < gaps.size and gaps[Int(id)] is none)
+      and (not ids.has_young(id) or shapes[Int(id)].width is not :wide)
+  }
+}
+
+spec fn View.lists_its_departures(self) -> Bool {
   every id: ObjectId {
     every referrer: Referrer {
-      if @is_occupied(id) { @view().listed(id, referrer) >= 0 }
+      if @has(id) { @listed(id, referrer) >= 0 }
     }
   }
 }
@@ -130,4 +141,124 @@ proof fn Graph.edited(self, earlier: Graph<T>, id: ObjectId) {
   claim if shape_of(object) == shape_of(was) { @slots().shapes == earlier.slots().shapes }
   claim if object.recent == was.recent { @listings().recents == earlier.listings().recents }
   claim if object.older == was.older { @listings().bag_ids == earlier.listings().bag_ids }
+}
+
+// One slot has been written, and nothing else has changed.
+pub spec fn Graph.wrote(
+  self,
+  earlier: Graph<T>,
+  owner: ObjectId,
+  slot: Int,
+  target: ObjectId,
+  is_supporting: Bool,
+) -> Bool {
+  view = earlier.view()
+  @is_valid()
+    and @view() == View { ..view, links: view.links.with_link(owner, slot, target, is_supporting) }
+    and identical(@contents(), earlier.contents().with_target(owner, slot, target))
+}
+
+pub spec fn Contents.targets_of(self, id: ObjectId) -> [ObjectId] { @targets.get(Int(id)) else [] }
+
+pub spec fn Contents.with_target(
+  self,
+  owner: ObjectId,
+  slot: Int,
+  target: ObjectId,
+) -> Contents<T> {
+  row = @targets_of(owner)
+  if not 0 <= slot < row.size { return self }
+  Contents { ..self, targets: with_at(@targets, owner, row.with_item_at(slot, target)) }
+}
+
+proof fn Graph.rewrote(
+  self,
+  earlier: Graph<T>,
+  owner: ObjectId,
+  slot: Int,
+  target: ObjectId,
+  is_supporting: Bool,
+) {
+  spec view = earlier.view()
+
+  require earlier.is_valid(), 0 <= slot < view.links.of(owner).size, @slots().is_valid()
+  require @view()
+    == View { ..view, links: view.links.with_link(owner, slot, target, is_supporting) }
+  require @gaps() == earlier.gaps(),
+    @vacancies == earlier.vacancies,
+    @first_vacant == earlier.first_vacant
+  require identical(@contents().values, earlier.contents().values)
+  require every id: ObjectId {
+    @is_occupied(id) == earlier.is_occupied(id)
+      and @object_at(id).width == earlier.object_at(id).width
+  }
+
+  claim @wrote(earlier, owner, slot, target, is_supporting)
+
+  row = view.links.targets()[Int(owner)].with_item_at(slot, target)
+  prove @view().links.targets()[Int(owner)] == row
+  prove every at in 0..view.links.rows.size {
+    at == Int(owner) or @view().links.targets()[at] == view.links.targets()[at]
+  }
+
+  prove @view().links.targets() == with_at(view.links.targets(), owner, row)
+  prove @is_registered()
+  prove @is_stored()
+  prove @is_valid()
+}
+
+// What the forest may assume of a valid graph's view.
+pub spec fn View.is_valid(self) -> Bool {
+  size = @ids.id_count()
+  @ids.is_valid()
+    and @links.is_valid()
+    and @ranks.size == size
+    and @supports.size == size
+    and @roots.size == size
+    and @links.rows.size == size
+    and (every id: ObjectId {
+      if not @has(id) {
+        @links.of(id).is_empty()
+          and @rank(id) == 0
+          and @support(id) == no_referrer
+          and @root_count(id) == 0
+      }
+    })
+    and (every id: ObjectId { 0 <= @root_count(id) <= u8.max_value() })
+    and every id: ObjectId {
+      every referrer: Referrer {
+        if @has(id) { @listed(id, referrer) >= 0 }
+      }
+    }
+}
+
+pub proof fn Graph.has_valid_view(self) {
+  require @is_valid()
+  claim @view().is_valid()
+  claim @contents().targets == @view().links.targets()
+
+  @slots().has_valid_links()
+}
+
+// How an object's record shows in the view.
+pub proof fn Graph.describes(self, id: ObjectId) {
+  require @is_valid()
+
+  spec (object, row) = (@object_at(id), @view().links.of(id))
+  claim @ids.has(id) == (Int(id) < @cells.size and @cells[Int(id)] is :occupied(_, _))
+  claim row.size == if object.width is :narrow(count) { Int(count) } else { Int(object.targets[1]) }
+  claim if object.width is :wide { not @ids.has_young(id) }
+  claim if object.width is not :wide {
+    (every slot in 0..row.size {
+      row[slot] == Link {
+        referrer: Referrer(u32(id)),
+        target: object.targets[slot],
+        is_supporting: has_bit(object.supporting, slot),
+      }
+    }) and every slot in row.size..8 { not has_bit(object.supporting, slot) }
+  }
+
+  claim @view().listings.recent(id) == object.recent and @view().listings.bag(id) == object.older
+
+  if Int(id) < @cells.size { prove @slots().fits(Int(id)) }
 }

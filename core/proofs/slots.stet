@@ -154,3 +154,116 @@ pub spec fn Links.is_valid(self) -> Bool {
       every slot in 0..@of(id).size { @owner(@of(id)[slot].referrer) == id }
     }
 }
+
+pub spec fn Links.with_link(
+  self,
+  owner: ObjectId,
+  slot: Int,
+  target: ObjectId,
+  is_supporting: Bool,
+) -> Links {
+  row = @of(owner)
+  if not 0 <= slot < row.size { return self }
+  @with_row(owner, row.with_item_at(slot, Link { ..row[slot], target, is_supporting }))
+}
+
+proof fn Slots.wrote_wide(
+  self,
+  earlier: Slots,
+  owner: ObjectId,
+  slot: Int,
+  target: ObjectId,
+  is_supporting: Bool,
+) {
+  require earlier.is_valid(), Int(owner) < earlier.shapes.size
+
+  spec shape = earlier.shapes[Int(owner)]
+
+  require shape.width is :wide,
+    0 <= slot < shape.slot_count(),
+    shape.first() + slot < earlier.wide.size
+  require @shapes == earlier.shapes, @vacant == earlier.vacant
+  require @wide
+    == earlier.wide.with_item_at(shape.first() + slot, WideSlot { owner, target, is_supporting })
+
+  claim @is_valid() and @links() == earlier.links().with_link(owner, slot, target, is_supporting)
+
+  prove earlier.fits(Int(owner))
+  prove every at in 0..@shapes.size { at == Int(owner) or @row(at) == earlier.row(at) } by {
+    prove earlier.fits(at)
+  }
+
+  prove @links().wide_owners == earlier.links().wide_owners
+  prove every at in 0..@shapes.size { @fits(at) } by { prove earlier.fits(at) }
+  @has_one_new_link(earlier, owner, slot, target, is_supporting)
+}
+
+proof fn Slots.wrote_narrow(
+  self,
+  earlier: Slots,
+  owner: ObjectId,
+  slot: Int,
+  target: ObjectId,
+  is_supporting: Bool,
+) {
+  require earlier.is_valid(), Int(owner) < earlier.shapes.size == @shapes.size
+
+  spec (was, shape) = (earlier.shapes[Int(owner)], @shapes[Int(owner)])
+
+  require was.width is not :wide, 0 <= slot < was.slot_count(), shape.width == was.width
+  require @shapes == with_at(earlier.shapes, owner, shape),
+    @vacant == earlier.vacant,
+    @wide == earlier.wide
+  require every at in 0..max_narrow_slots {
+    shape.targets[at] == if at == slot { target } else { was.targets[at] }
+  }
+
+  require every at in 0..8 {
+    has_bit(shape.supporting, at)
+      == if at == slot { is_supporting } else { has_bit(was.supporting, at) }
+  }
+
+  claim @is_valid() and @links() == earlier.links().with_link(owner, slot, target, is_supporting)
+
+  prove every at in 0..@shapes.size { at == Int(owner) or @row(at) == earlier.row(at) }
+  prove @links().wide_owners == earlier.links().wide_owners
+  prove every at in 0..@shapes.size { @fits(at) } by { prove earlier.fits(at) }
+  @has_one_new_link(earlier, owner, slot, target, is_supporting)
+}
+
+proof fn Slots.has_one_new_link(
+  self,
+  earlier: Slots,
+  owner: ObjectId,
+  slot: Int,
+  target: ObjectId,
+  is_supporting: Bool,
+) {
+  require Int(owner) < earlier.shapes.size == @shapes.size
+  require 0 <= slot < earlier.row(Int(owner)).size == @row(Int(owner)).size
+  require every at in 0..@shapes.size { at == Int(owner) or @row(at) == earlier.row(at) }
+  require @links().wide_owners == earlier.links().wide_owners
+  require every at in 0..@row(Int(owner)).size {
+    was = earlier.link(Int(owner), at)
+    @link(Int(owner), at) == if at == slot { Link { ..was, target, is_supporting } } else { was }
+  }
+
+  claim @links() == earlier.links().with_link(owner, slot, target, is_supporting)
+
+  row = earlier.row(Int(owner))
+  prove @row(Int(owner)) == row.with_item_at(slot, Link { ..row[slot], target, is_supporting })
+  prove @links().rows == with_at(earlier.links().rows, owner, @row(Int(owner)))
+}
+
+proof fn Slots.has_valid_links(self) {
+  require @is_valid(), @shapes.size > 0, @shapes[0].slot_count() == 0
+  claim @links().is_valid()
+
+  prove every at in 0..@shapes.size {
+    every slot in 0..@shapes[at].slot_count() {
+      Int(@links().owner(@link(at, slot).referrer)) == at
+    }
+  } by {
+    prove @fits(at)
+  }
+}

@@ -61,12 +61,10 @@ pub spec fn with_at<Item: Exact>(items: [Item], id: ObjectId, item: Item) -> [It
 pub spec fn id_at(index: Int) -> ObjectId { ObjectId(u32.of(index) else 0) }
 
 // A vacant cell counts as an object with no slots, roots or referrers.
+const no_object = Object { rank: 0, roots: 0, width: :narrow(0) }
+
 spec fn object_in<T: Owned>(cell: Cell<T>) -> Object {
-  if cell is :occupied(object, _) {
-    object
-  } else {
-    Object { rank: 0, roots: 0, width: :narrow(0) }
-  }
+  if cell is :occupied(object, _) { object } else { no_object }
 }
 
 pub spec fn Graph.view(self) -> View {
