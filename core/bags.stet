@@ -27,8 +27,8 @@ pub type Bags {
   vacant: [BagId; 32] = [empty_bag; 32],
 
   // The blocks that are in use, and those that are in the chains.
-  held: ProofOnly<SpecSet<BagId>> = proof_only(SpecSet<BagId>()),
-  spare: ProofOnly<SpecSet<BagId>> = proof_only(SpecSet<BagId>()),
+  held: ProofOnly<List<BagId>> = proof_only([]),
+  spare: ProofOnly<List<BagId>> = proof_only([]),
 }
 
 pub fn Bags.new() -> Bags {
@@ -167,7 +167,7 @@ inline fn Bags.put(edit self, bag: BagId, item: u32) {
   proved require @is_laid_out() and @is_chained() and @holds(bag) and item != gap
   proved require is_filled(@block(bag)) and @count(bag) < max_count(@class(bag))
   claim @is_laid_out() and @is_chained() and @only_changed(old self, bag, bag)
-  claim identical(@held, old @held)
+  claim @held == old @held
   claim terminates
   claim is_filled(@block(bag)) and @class_of(bag) == (old self).class_of(bag)
   claim @count(bag) == (old self).count(bag) + 1
@@ -262,7 +262,7 @@ fn Bags.resize(edit self, bag: BagId, class: Class) -> BagId {
   spec start = self
   spec items = entries_of(@block(bag))
   for at in 0..capacity(@class(bag)) {
-    invariant @is_laid_out() and @is_chained() and identical(@held, start.held)
+    invariant @is_laid_out() and @is_chained() and @held == start.held
     invariant @class_of(bag) == start.class_of(bag) and @class_of(resized) == class
     invariant every other: BagId {
       if @holds(other) and other != bag and other != resized { @block(other) == start.block(other) }
@@ -303,8 +303,8 @@ fn Bags.allocate(edit self, class: Class) -> BagId {
     @prefetch(@vacant[class])
   }
 
-  @held = proof_only(@held.with_key(bag))
-  @spare = proof_only(@spare.without(bag))
+  @held = proof_only(@held + [bag])
+  @spare = proof_only(@spare.filter(other => other != bag))
   prove every other: BagId {
     if (old self).is_block(other) { @class_of(other) == (old self).class_of(other) }
   }
@@ -331,8 +331,8 @@ fn Bags.release(edit self, bag: BagId) {
 
   class = @class(bag)
   @words[start_of(bag)] = u32(replace(edit @vacant[class], bag))
-  @held = proof_only(@held.without(bag))
-  @spare = proof_only(@spare.with_key(bag))
+  @held = proof_only(@held.filter(other => other != bag))
+  @spare = proof_only(@spare + [bag])
   prove every other: BagId {
     if @is_block(other) { @class_of(other) == (old self).class_of(other) }
   }

@@ -27,6 +27,9 @@ inline fn wide_referrer(at: Size) -> Referrer { Referrer(~u32(at)) }
 inline fn Referrer.wide_position(self) -> Size { ~u32(self) }
 
 pub inline fn Graph.owner(self, referrer: Referrer) -> ObjectId {
+  proved require @is_valid()
+  claim result == @view().links.owner(referrer)
+
   if @wide_slots.get(referrer.wide_position()) is some(slot) { return slot.owner }
   ObjectId(u32(referrer))
 }
@@ -37,9 +40,14 @@ pub inline fn Object.may_have_referrers(self) -> Bool {
 }
 
 pub inline fn Graph.list(edit self, target: ObjectId, referrer: Referrer) {
+  proved require @is_valid() and referrer != no_referrer
+  claim @is_valid() and @relisted(old self, target, referrer, 1)
+
   edit object = @object(target)
   [first, second, third, last] = copy object.recent
   object.recent = [referrer, first, second, third]
+  proof @edited(old self, target)
+  proof @listings().has_new_recents((old self).listings(), target)
   if last != no_referrer {
     @change_bag(BagChange { target, referrer: last, is_added: true })
   }
@@ -52,13 +60,27 @@ pub inline fn Graph.introduce(
   referrer: Referrer,
   is_supporting: Bool,
 ) {
-  if is_supporting { @object(target).support = referrer } else { @list(target, referrer) }
+  spec view = (old self).view()
+  proved require @is_valid() and referrer != no_referrer
+  claim @is_valid()
+  claim if is_supporting {
+    @became(old self, View { ..view, supports: with_at(view.supports, target, referrer) })
+  } else {
+    @relisted(old self, target, referrer, 1)
+  }
+
+  if is_supporting { @set_support(target, referrer) } else { @list(target, referrer) }
 }
 
 // This has no branch on where the referrer is, since that couldn't be predicted.
 pub inline fn Graph.unlist(edit self, target: ObjectId, referrer: Referrer) {
+  proved require @is_stored() and @view().listings.copies(target, referrer) > 0
+  claim @is_stored() and @relisted(old self, target, referrer, -1)
+  claim if (old self).is_valid() and (old self).view().listed(target, referrer) > 0 { @is_valid() }
+
   edit object = @object(target)
   [first, second, third, last] = copy object.recent
+  proof @listings().has_no_null_referrer(target)
   in_one = first == referrer
   in_two = in_one | (second == referrer)
   in_three = in_two | (third == referrer)
@@ -69,6 +91,8 @@ pub inline fn Graph.unlist(edit self, target: ObjectId, referrer: Referrer) {
       if in_three { last } else { third },
       no_referrer,
     ]
+    proof @edited(old self, target)
+    proof @listings().has_new_recents((old self).listings(), target)
   } else {
     @change_bag(BagChange { target, referrer, is_added: false })
   }
@@ -77,33 +101,84 @@ pub inline fn Graph.unlist(edit self, target: ObjectId, referrer: Referrer) {
 // Unlists a link once its target has had time to be fetched. Call `finish_unlisting` before reading
 // any object's referrers.
 pub inline fn Graph.unlist_later(edit self, target: ObjectId, referrer: Referrer) {
+  spec view = (old self).view()
+  proved require @is_valid() and (not view.has(target) or view.listed(target, referrer) > 0)
+  claim @is_valid() and @only_relisted(old self)
+  claim every id: ObjectId {
+    every other: Referrer {
+      if view.has(id) {
+        @view().listed(id, other)
+          == view.listed(id, other) - Int(id == target and other == referrer)
+      }
+    }
+  }
+
+  claim every departure in @view().departures {
+    departure.target == target or view.departures.has(departure)
+  }
+
   @prefetch(target)
   if @departures.size == max_departures { @unlist_departures() }
   @departures.push(Departure { target, referrer })
 }
 
 pub inline fn Graph.finish_unlisting(edit self) {
+  proved require @is_valid()
+  claim @is_valid() and @only_relisted(old self) and @view().departures.is_empty()
+  claim @view().lists_the_same((old self).view())
+
   if not @departures.is_empty() { @unlist_departures() }
 }
 
 // This has to be called between freeing objects and reusing their ids.
 pub inline fn Graph.forget_freed_targets(edit self) {
+  spec view = (old self).view()
+  proved require @is_valid()
+  claim @is_valid() and @only_relisted(old self) and @view().lists_the_same(view)
+  claim every departure in @view().departures {
+    view.has(departure.target) and view.departures.has(departure)
+  }
+
   @departures.retain(departure => @ids.is_live(departure.target))
 }
 
 fn Graph.unlist_departures(edit self) {
+  proved require @is_valid()
+  claim @is_valid() and @only_relisted(old self) and @view().departures.is_empty()
+  claim @view().lists_the_same((old self).view())
+
   for at in 0..@departures.size {
+    invariant @is_stored() and @only_relisted(old self) and @departures == old @departures
+    invariant every id: ObjectId {
+      every other: Referrer {
+        if @ids.has(id) {
+          @listings().copies(id, other)
+              - @departures[at..].count_of(Departure { target: id, referrer: other })
+            == (old self).view().listed(id, other)
+        }
+      }
+    }
+
     Departure { target, referrer } = copy @departures[at]
     if @cells[Int(target)] is :occupied(_, _) { @unlist(target, referrer) }
   }
 
+  spec before = self
   @departures.clear()
+  prove @view() == View { ..before.view(), departures: [] }
 }
 
 // An object gets its first bag at once, so one that has no bag has no changes waiting.
 fn Graph.change_bag(edit self, change: BagChange) {
+  spec delta = if change.is_added { 1 } else { -1 }
+  proved require @is_stored() and change.referrer != no_referrer
+  proved require @listings().older_copies(change.target, change.referrer) + delta >= 0
+  claim @is_stored() and @only_relisted(old self) and @departures == old @departures
+  claim @listings().has_changed_older((old self).listings(), change.target, change.referrer, delta)
+
   bag = @object(change.target).older
   if bag == empty_bag {
+    prove every waiting in @bag_changes { waiting.target != change.target }
     @apply(change)
   } else {
     @bags.prefetch(bag)
@@ -117,13 +192,47 @@ fn Graph.change_bag(edit self, change: BagChange) {
 }
 
 fn Graph.apply(edit self, change: BagChange) {
+  spec was = (old self).listings()
+  spec delta = if change.is_added { 1 } else { -1 }
+  proved require was.owns_its_bags() and change.referrer != no_referrer
+  claim @only_relisted(old self) and @departures == old @departures
+  claim @listings().owns_its_bags() and @listings().recents == was.recents
+  claim every id: ObjectId { id == change.target or @listings().bag(id) == was.bag(id) }
+  claim every id: ObjectId {
+    every referrer: Referrer {
+      @listings().bagged_copies(id, referrer)
+        == was.bagged_copies(id, referrer)
+          + delta * Int(id == change.target and referrer == change.referrer)
+    }
+  }
+
   (bag, item) = (@object(change.target).older, u32(change.referrer))
   changed = if change.is_added { @bags.add(bag, item) } else { @bags.remove(bag, item) }
   @object(change.target).older = changed
+  proof @edited(old self, change.target)
+  proof @listings().has_new_bag(was, change.target)
 }
 
 fn Graph.update_bags(edit self) {
-  for at in 0..@bag_changes.size { @apply(@bag_changes[at]) }
+  spec was = (old self).listings()
+  proved require @is_stored()
+  claim @is_stored() and @only_relisted(old self) and @departures == old @departures
+  claim @bag_changes.is_empty() and @listings().has_changed_older(was, nobody, no_referrer, 0)
+  claim if was.changes.is_empty() { @listings() == was }
+
+  for at in 0..@bag_changes.size {
+    invariant @only_relisted(old self) and (at > 0 or @listings() == was)
+    invariant @listings().owns_its_bags() and @listings().recents == was.recents
+    invariant every id: ObjectId {
+      every referrer: Referrer {
+        @listings().bagged_copies(id, referrer)
+          == was.bagged_copies(id, referrer) + net_change(was.changes[..at], id, referrer)
+      }
+    }
+
+    @apply(@bag_changes[at])
+  }
+
   @bag_changes.clear()
 }
 
@@ -135,6 +244,18 @@ fn Graph.discard_bag(edit self, id: ObjectId) {
 // Returns an object's listed referrers one at a time, latest first, and then `no_referrer`. The
 // position starts at 0, and is only good until that object's referrers change.
 pub inline fn Graph.next_referrer(edit self, id: ObjectId, edit position: Size) -> Referrer {
+  spec view = (old self).view()
+  spec start = old position
+  proved require @is_valid()
+  claim @is_valid() and @relisted(old self, id, no_referrer, 0)
+  claim result == no_referrer or view.listings.copies(id, result) > 0
+  claim every referrer: Referrer {
+    if view.listings.is_unread(id, referrer, start) {
+      result != no_referrer
+        and (result == referrer or @view().listings.is_unread(id, referrer, position))
+    }
+  }
+
   if position < recent_count {
     referrer = @object(id).recent[position]
     position = if referrer == no_referrer { recent_count } else { position + 1 }
@@ -145,9 +266,32 @@ pub inline fn Graph.next_referrer(edit self, id: ObjectId, edit position: Size) 
 }
 
 fn Graph.next_older_referrer(edit self, id: ObjectId, edit position: Size) -> Referrer {
+  spec view = (old self).view()
+  spec start = old position
+  proved require @is_valid() and position >= recent_count
+  claim @is_valid() and @relisted(old self, id, no_referrer, 0)
+  claim result == no_referrer or view.listings.copies(id, result) > 0
+  claim every referrer: Referrer {
+    if view.listings.is_unread(id, referrer, start) {
+      result != no_referrer
+        and (result == referrer or @view().listings.is_unread(id, referrer, position))
+    }
+  }
+
+  claim terminates
+
   @update_bags()
   bag = @object(id).older
+  prove @is_valid()
   while position - recent_count < @bags.entry_count(bag) {
+    invariant position >= recent_count
+    invariant every referrer: Referrer {
+      if view.listings.is_unread(id, referrer, start) {
+        @bags.copies(bag, u32(referrer)) > 0
+          and @bags.index_of(bag, u32(referrer)) >= position - recent_count
+      }
+    }
+
     position += 1
     if @bags.entry(bag, position - 1 - recent_count) is some(item) { return Referrer(item) }
   }

@@ -131,8 +131,8 @@ spec fn is_filled(block: [u32]) -> Bool {
 
 // Nothing has changed but a held block's count and entries.
 spec fn Bags.only_wrote_in(self, earlier: Bags, bag: BagId) -> Bool {
-  identical(@held, earlier.held)
-    and identical(@spare, earlier.spare)
+  @held == earlier.held
+    and @spare == earlier.spare
     and @vacant == earlier.vacant
     and @words.size == earlier.words.size
     and @class_of(bag) == earlier.class_of(bag)

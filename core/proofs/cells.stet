@@ -7,7 +7,7 @@ pub spec fn Graph.is_valid(self) -> Bool {
   @is_stored() and @ids.is_valid() and @is_registered() and @view().lists_its_departures()
 }
 
-spec fn Graph.is_stored(self) -> Bool {
+pub spec fn Graph.is_stored(self) -> Bool {
   @slots().is_valid() and @listings().is_valid() and chains(@vacancies, @first_vacant, @gaps())
 }
 
@@ -112,7 +112,7 @@ pub spec fn Graph.became(self, earlier: Graph<T>, view: View) -> Bool {
 }
 
 // Only its referrers have changed, or how they're stored.
-spec fn Graph.only_relisted(self, earlier: Graph<T>) -> Bool {
+pub spec fn Graph.only_relisted(self, earlier: Graph<T>) -> Bool {
   @slots() == earlier.slots()
     and @gaps() == earlier.gaps()
     and identical(@contents(), earlier.contents())

@@ -100,3 +100,102 @@ spec fn Listings.is_valid(self) -> Bool {
       every referrer: Referrer { @older_copies(id, referrer) >= 0 }
     }
 }
+
+// One object's older referrers have gained `delta` copies of one, and all else is listed as it was.
+spec fn Listings.has_changed_older(
+  self,
+  earlier: Listings,
+  target: ObjectId,
+  changed: Referrer,
+  delta: Int,
+) -> Bool {
+  @recents == earlier.recents and every id: ObjectId {
+    every referrer: Referrer {
+      @older_copies(id, referrer)
+        == earlier.older_copies(id, referrer)
+          + if id == target and referrer == changed { delta } else { 0 }
+    }
+  }
+}
+
+// An object has gained `delta` copies of a referrer, and nothing else has changed.
+pub spec fn Graph.relisted(
+  self,
+  earlier: Graph<T>,
+  target: ObjectId,
+  changed: Referrer,
+  delta: Int,
+) -> Bool {
+  @only_relisted(earlier)
+    and @view().departures == earlier.view().departures
+    and every id: ObjectId {
+      every referrer: Referrer {
+        @view().listings.copies(id, referrer)
+          == earlier.view().listings.copies(id, referrer)
+            + if id == target and referrer == changed { delta } else { 0 }
+      }
+    }
+}
+
+pub spec fn View.lists_the_same(self, earlier: View) -> Bool {
+  every id: ObjectId {
+    every referrer: Referrer {
+      if earlier.has(id) { @listed(id, referrer) == earlier.listed(id, referrer) }
+    }
+  }
+}
+
+proof fn Listings.has_no_null_referrer(self, id: ObjectId) {
+  require @is_valid()
+  claim @copies(id, no_referrer) == 0
+}
+
+proof fn Listings.has_new_recents(self, earlier: Listings, id: ObjectId) {
+  require earlier.is_valid(), is_packed(@recent(id))
+  require self == Listings { ..earlier, recents: with_at(earlier.recents, id, @recent(id)) }
+  claim @is_valid()
+    and every other: ObjectId { other == id or @recent(other) == earlier.recent(other) }
+
+  prove @owns_its_bags()
+}
+
+proof fn Listings.has_new_bag(self, earlier: Listings, id: ObjectId) {
+  require earlier.owns_its_bags(), @bags.is_valid(), Int(id) < earlier.bag_ids.size
+  require @bag_ids == with_at(earlier.bag_ids, id, @bag(id))
+  require @bags.only_changed(earlier.bags, earlier.bag(id), @bag(id))
+  claim @owns_its_bags()
+  claim every other: ObjectId { other == id or @bag(other) == earlier.bag(other) }
+  claim every other: ObjectId {
+    every referrer: Referrer {
+      other == id or @bagged_copies(other, referrer) == earlier.bagged_copies(other, referrer)
+    }
+  }
+
+  prove every other: ObjectId { other == id or @bag(other) == earlier.bag(other) }
+}
+
+// What an object's own record says about its referrers.
+pub proof fn Graph.describes_referrers(self, id: ObjectId) {
+  require @is_valid()
+
+  spec (object, listings) = (@object_at(id), @view().listings)
+  claim listings.copies(id, no_referrer) == 0
+  claim every referrer in object.recent {
+    referrer == no_referrer or listings.copies(id, referrer) > 0
+  }
+
+  claim if object.recent[0] == no_referrer and object.older == empty_bag {
+    every referrer: Referrer { listings.copies(id, referrer) == 0 }
+  }
+
+  claim every referrer: Referrer {
+    if listings.copies(id, referrer) > 0 { listings.is_unread(id, referrer, 0) }
+  }
+
+  @describes(id)
+  listings.has_no_null_referrer(id)
+  prove is_packed(object.recent)
+  prove if object.older == empty_bag {
+    every change in @bag_changes { change.target != id }
+  }
+}
