@@ -215,8 +215,8 @@ fn Graph.apply(edit self, change: BagChange) {
 
 fn Graph.update_bags(edit self) {
   spec was = (old self).listings()
-  proved require @is_stored()
-  claim @is_stored() and @only_relisted(old self) and @departures == old @departures
+  proved require was.is_valid()
+  claim @listings().is_valid() and @only_relisted(old self) and @departures == old @departures
   claim @bag_changes.is_empty() and @listings().has_changed_older(was, nobody, no_referrer, 0)
   claim if was.changes.is_empty() { @listings() == was }
 
@@ -237,8 +237,15 @@ fn Graph.update_bags(edit self) {
 }
 
 fn Graph.discard_bag(edit self, id: ObjectId) {
+  spec was = (old self).listings()
+  proved require was.is_valid()
+  claim @only_relisted(old self) and @departures == old @departures
+  claim @listings().without(id).is_valid() and @listings().without(id).keeps_others(was, id)
+
   @update_bags()
+  spec updated = @listings()
   if @object(id).older != empty_bag { @bags.discard(@object(id).older) }
+  proof @listings().without(id).dropped(updated, id)
 }
 
 // Returns an object's listed referrers one at a time, latest first, and then `no_referrer`. The
@@ -301,30 +308,101 @@ fn Graph.next_older_referrer(edit self, id: ObjectId, edit position: Size) -> Re
 
 // Turns one of an object's listed links into its support. It mustn't have one already.
 pub inline fn Graph.support(edit self, id: ObjectId, referrer: Referrer) {
+  spec view = (old self).view()
+  proved require @is_valid() and view.listed(id, referrer) > 0
+  proved require view.links.copies(referrer, id, false) > 0
+    and view.links.copies(referrer, id, true) == 0
+  claim @changed_support(old self, id, referrer, true)
+
   @unlist(id, referrer)
-  @object(id).support = referrer
+  @set_support(id, referrer)
+  @flag(id, referrer)
+}
+
+inline fn Graph.flag(edit self, id: ObjectId, referrer: Referrer) {
+  spec links = (old self).view().links
+  proved require @is_valid() and id != nobody
+  proved require links.copies(referrer, id, false) > 0 and links.copies(referrer, id, true) == 0
+  claim @flipped(old self, id, referrer, true)
+
+  spec owner_id = links.owner(referrer)
+  spec at = links.slot_of(referrer, id, false)
+  proof @locates(id, referrer, false)
   if edit @wide_slots.get(referrer.wide_position()) is some(slot) {
     slot.is_supporting = true
+    proof @slots().wrote_wide((old self).slots(), owner_id, at, id, true)
   } else {
     edit owner = @object(ObjectId(u32(referrer)))
     slots = owner.slots_that_link_to(id)
-    owner.supporting |= slots & (0 -% slots)
+    prove has_bit(slots, at) and every lower in 0..at { not has_bit(slots, lower) }
+    owner.supporting = with_lowest(owner.supporting, slots)
+    proof @edited(old self, owner_id)
+    proof @slots().wrote_narrow((old self).slots(), owner_id, at, id, true)
   }
+
+  proof @rewrote(old self, owner_id, at, id, true)
+  proof @only_flipped(old self, id, referrer, true)
+}
+
+inline fn with_lowest(bits: u8, others: u8) -> u8 {
+  claim every at in 0..8 {
+    has_bit(result, at)
+      == (has_bit(bits, at)
+        or (has_bit(others, at)
+          and every lower in 0..8 { lower >= at or not has_bit(others, lower) }))
+  }
+
+  bits | (others & (0 -% others))
 }
 
 // Turns an object's support into a listed link.
 pub fn Graph.drop_support(edit self, id: ObjectId) {
-  referrer = replace(edit @object(id).support, no_referrer)
+  spec view = (old self).view()
+  proved require @is_valid() and view.support(id) != no_referrer
+  proved require view.links.copies(view.support(id), id, true) == 1
+  claim @changed_support(old self, id, view.support(id), false)
+
+  referrer = @object(id).support
+  @set_support(id, no_referrer)
   @list(id, referrer)
+  @unflag(id, referrer)
+}
+
+inline fn Graph.unflag(edit self, id: ObjectId, referrer: Referrer) {
+  spec links = (old self).view().links
+  proved require @is_valid() and id != nobody and links.copies(referrer, id, true) == 1
+  claim @flipped(old self, id, referrer, false)
+
+  spec owner_id = links.owner(referrer)
+  spec at = links.slot_of(referrer, id, true)
+  proof @locates(id, referrer, true)
   if edit @wide_slots.get(referrer.wide_position()) is some(slot) {
     slot.is_supporting = false
+    proof @slots().wrote_wide((old self).slots(), owner_id, at, id, false)
   } else {
     edit owner = @object(ObjectId(u32(referrer)))
-    owner.supporting &= ~owner.slots_that_link_to(id)
+    owner.supporting = without_bits(owner.supporting, owner.slots_that_link_to(id))
+    proof @edited(old self, owner_id)
+    proof @slots().wrote_narrow((old self).slots(), owner_id, at, id, false)
   }
+
+  proof @rewrote(old self, owner_id, at, id, false)
+  proof @only_flipped(old self, id, referrer, false)
+}
+
+inline fn without_bits(bits: u8, others: u8) -> u8 {
+  claim every at in 0..8 {
+    has_bit(result, at) == (has_bit(bits, at) and not has_bit(others, at))
+  }
+
+  bits & ~others
 }
 
 inline fn Object.slots_that_link_to(self, id: ObjectId) -> u8 {
+  claim every slot in 0..8 {
+    has_bit(result, slot) == (slot < max_narrow_slots and @targets[slot] == id)
+  }
+
   var slots: u8 = 0
   for slot in 0..max_narrow_slots { slots |= u8(@targets[slot] == id) << slot }
   slots

@@ -262,3 +262,152 @@ pub proof fn Graph.describes(self, id: ObjectId) {
 
   if Int(id) < @cells.size { prove @slots().fits(Int(id)) }
 }
+
+// The first of its owner's slots that holds a link.
+pub spec fn Links.slot_of(self, referrer: Referrer, target: ObjectId, is_supporting: Bool) -> Int {
+  opaque
+  spec row = @of(@owner(referrer))
+  spec link = Link { referrer, target, is_supporting }
+  claim if @copies(referrer, target, is_supporting) > 0 {
+    0 <= result < row.size and row[result] == link and every slot in 0..result { row[slot] != link }
+  }
+
+  @of(@owner(referrer)).find_where(held => held == Link { referrer, target, is_supporting }) else 0
+}
+
+proof fn Graph.locates(self, id: ObjectId, referrer: Referrer, is_supporting: Bool) {
+  spec links = @view().links
+  spec at = links.slot_of(referrer, id, is_supporting)
+  spec object = @object_at(links.owner(referrer))
+
+  require @is_valid(), id != nobody, links.copies(referrer, id, is_supporting) > 0
+
+  claim (object.width is :wide) == (0xffff_ffff - Int(referrer) < @wide_slots.size)
+  claim if object.width is :wide {
+    Int(object.targets[0]) + at == 0xffff_ffff - Int(referrer)
+      and @wide_slots[0xffff_ffff - Int(referrer)]
+        == WideSlot { owner: links.owner(referrer), target: id, is_supporting }
+  } else {
+    at < max_narrow_slots and object.targets[at] == id and every slot in 0..max_narrow_slots {
+      if object.targets[slot] == id {
+        links.copies(referrer, id, has_bit(object.supporting, slot)) > 0
+          and (slot >= at or has_bit(object.supporting, slot) != is_supporting)
+          and (slot == at
+            or has_bit(object.supporting, slot) != is_supporting
+            or links.copies(referrer, id, is_supporting) > 1)
+      }
+    }
+  }
+
+  @describes(links.owner(referrer))
+  prove @slots().fits(Int(links.owner(referrer)))
+  prove links.of(links.owner(referrer))[at] == @slots().link(Int(links.owner(referrer)), at)
+  prove every slot in 0..links.of(links.owner(referrer)).size {
+    slot == at
+      or links.of(links.owner(referrer))[slot] != links.of(links.owner(referrer))[at]
+      or links.copies(referrer, id, is_supporting) > 1
+  }
+}
+
+// How many more copies of a link there are, once one from `referrer` to `id` is flagged or cleared.
+pub spec fn Links.has_flipped(
+  self,
+  earlier: Links,
+  id: ObjectId,
+  referrer: Referrer,
+  is_supporting: Bool,
+) -> Bool {
+  @wide_owners == earlier.wide_owners
+    and (every owner: ObjectId {
+      owner == earlier.owner(referrer) or @of(owner) == earlier.of(owner)
+    })
+    and @has_swapped(
+      earlier,
+      Link { referrer, target: id, is_supporting: not is_supporting },
+      Link { referrer, target: id, is_supporting },
+    )
+}
+
+// There's one copy less of one link, and one more of another.
+pub spec fn Links.has_swapped(self, earlier: Links, lost: Link, gained: Link) -> Bool {
+  every referrer: Referrer {
+    every target: ObjectId {
+      every is_supporting: Bool {
+        link = Link { referrer, target, is_supporting }
+        @copies(referrer, target, is_supporting)
+          == earlier.copies(referrer, target, is_supporting)
+            - Int(link == lost)
+            + Int(link == gained)
+      }
+    }
+  }
+}
+
+pub proof fn Links.swaps(self, owner: ObjectId, slot: Int, target: ObjectId, is_supporting: Bool) {
+  require @is_valid(), 0 <= slot < @of(owner).size
+
+  spec lost = @of(owner)[slot]
+  spec after = @with_link(owner, slot, target, is_supporting)
+  claim after.has_swapped(self, lost, Link { ..lost, target, is_supporting })
+  claim after.wide_owners == @wide_owners
+    and every id: ObjectId { id == owner or after.of(id) == @of(id) }
+  claim after.of(owner) == @of(owner).with_item_at(slot, Link { ..lost, target, is_supporting })
+  claim @owner(lost.referrer) == owner
+    and @copies(lost.referrer, lost.target, lost.is_supporting) > 0
+
+  prove every id: ObjectId { id == owner or after.of(id) == @of(id) }
+  prove after.of(owner) == @of(owner).with_item_at(slot, Link { ..lost, target, is_supporting })
+}
+
+spec fn Graph.flipped(
+  self,
+  earlier: Graph<T>,
+  id: ObjectId,
+  referrer: Referrer,
+  is_supporting: Bool,
+) -> Bool {
+  @became(earlier, View { ..earlier.view(), links: @view().links })
+    and @view().links.has_flipped(earlier.view().links, id, referrer, is_supporting)
+}
+
+proof fn Graph.only_flipped(
+  self,
+  earlier: Graph<T>,
+  id: ObjectId,
+  referrer: Referrer,
+  is_supporting: Bool,
+) {
+  spec links = earlier.view().links
+  spec at = links.slot_of(referrer, id, not is_supporting)
+
+  require earlier.is_valid(), links.copies(referrer, id, not is_supporting) > 0
+  require @wrote(earlier, links.owner(referrer), at, id, is_supporting)
+
+  claim @flipped(earlier, id, referrer, is_supporting)
+
+  earlier.has_valid_view()
+  links.swaps(links.owner(referrer), at, id, is_supporting)
+  earlier.contents().keeps_target(links.owner(referrer), at, id)
+}
+
+pub proof fn Contents.keeps_target(self, owner: ObjectId, slot: Int, target: ObjectId) {
+  require 0 <= slot < @targets_of(owner).size, @targets_of(owner)[slot] == target
+  claim identical(@with_target(owner, slot, target), self)
+
+  prove @targets_of(owner).with_item_at(slot, target) == @targets_of(owner)
+}
+
+// A listed link has become its target's support, or its support has become a listed link.
+pub spec fn Graph.changed_support(
+  self,
+  earlier: Graph<T>,
+  id: ObjectId,
+  referrer: Referrer,
+  is_supporting: Bool,
+) -> Bool {
+  (was, view) = (earlier.view(), @view())
+  supports = with_at(was.supports, id, if is_supporting { referrer } else { no_referrer })
+  @became(earlier, View { ..was, supports, links: view.links, listings: view.listings })
+    and view.links.has_flipped(was.links, id, referrer, is_supporting)
+    and view.listings.has_gained(was.listings, id, referrer, if is_supporting { -1 } else { 1 })
+}

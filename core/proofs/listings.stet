@@ -119,6 +119,22 @@ spec fn Listings.has_changed_older(
 }
 
 // An object has gained `delta` copies of a referrer, and nothing else has changed.
+pub spec fn Listings.has_gained(
+  self,
+  earlier: Listings,
+  target: ObjectId,
+  changed: Referrer,
+  delta: Int,
+) -> Bool {
+  every id: ObjectId {
+    every referrer: Referrer {
+      @copies(id, referrer)
+        == earlier.copies(id, referrer)
+          + if id == target and referrer == changed { delta } else { 0 }
+    }
+  }
+}
+
 pub spec fn Graph.relisted(
   self,
   earlier: Graph<T>,
@@ -128,13 +144,7 @@ pub spec fn Graph.relisted(
 ) -> Bool {
   @only_relisted(earlier)
     and @view().departures == earlier.view().departures
-    and every id: ObjectId {
-      every referrer: Referrer {
-        @view().listings.copies(id, referrer)
-          == earlier.view().listings.copies(id, referrer)
-            + if id == target and referrer == changed { delta } else { 0 }
-      }
-    }
+    and @view().listings.has_gained(earlier.view().listings, target, changed, delta)
 }
 
 pub spec fn View.lists_the_same(self, earlier: View) -> Bool {
@@ -197,5 +207,48 @@ pub proof fn Graph.describes_referrers(self, id: ObjectId) {
   prove is_packed(object.recent)
   prove if object.older == empty_bag {
     every change in @bag_changes { change.target != id }
+  }
+}
+
+spec fn Listings.without(self, id: ObjectId) -> Listings {
+  Listings {
+    ..self,
+    recents: with_at(@recents, id, [no_referrer; recent_count]),
+    bag_ids: with_at(@bag_ids, id, empty_bag),
+  }
+}
+
+// One object lists nothing, and the others list what they did.
+pub spec fn Listings.keeps_others(self, earlier: Listings, blank: ObjectId) -> Bool {
+  every id: ObjectId {
+    every referrer: Referrer {
+      @copies(id, referrer) == if id == blank { 0 } else { earlier.copies(id, referrer) }
+    }
+  }
+}
+
+proof fn Listings.dropped(self, earlier: Listings, id: ObjectId) {
+  require earlier.is_valid(), Int(id) < earlier.bag_ids.size
+  require self == Listings { ..earlier.without(id), bags: @bags }
+  require if earlier.bag(id) == empty_bag {
+    @bags == earlier.bags
+  } else {
+    earlier.changes.is_empty()
+      and @bags.is_valid()
+      and @bags.only_changed(earlier.bags, earlier.bag(id), empty_bag)
+  }
+
+  claim @is_valid() and @keeps_others(earlier, id)
+
+  prove earlier.owns_its_bags()
+
+  @has_new_bag(earlier, id)
+  prove every change in @changes { change.target != id }
+  prove every other: ObjectId { other == id or @recent(other) == earlier.recent(other) }
+  prove every other: ObjectId {
+    every referrer: Referrer {
+      @older_copies(other, referrer)
+        == if other == id { 0 } else { earlier.older_copies(other, referrer) }
+    }
   }
 }
