@@ -4,10 +4,10 @@
 // are in one record, which is one cache line if the value takes 8 bytes, and changing a link only
 // touches the objects at its ends.
 
-part referrers, proofs/view, proofs/cells, proofs/slots, proofs/listings
+part referrers, proofs/view, proofs/cells, proofs/slots, proofs/listings, proofs/lifetimes
 
 import ./bags { BagId, Bags, empty_bag }
-import ./registry { Generation, ObjectId, Registry, nobody }
+import ./registry { Generation, ObjectId, Registry, Young, nobody }
 
 pub const max_narrow_slots = 5
 
@@ -48,7 +48,7 @@ const last_generation: Generation = 0xffff_ffff
 
 pub type Graph<T: Owned> {
   pub readonly cells: List<Cell<T>>,
-  pub ids: Registry = Registry.new(),
+  pub readonly ids: Registry = Registry.new(),
   first_vacant: ObjectId = nobody,
   vacancies: ProofOnly<List<ObjectId>> = proof_only([]),  // That chain, from its end.
 
@@ -60,7 +60,13 @@ pub type Graph<T: Owned> {
   bag_changes: List<BagChange> = [],
 }
 
-pub fn Graph.new() -> Graph<T> { Graph { cells: [:vacant(nobody, 0)] } }
+pub fn Graph.new() -> Graph<T> {
+  claim result.is_valid() and result.is_empty() and result.contents().numbers_used() == 1
+
+  graph = Graph<T> { cells: [:vacant(nobody, 0)] }
+  proof graph.holds_nothing()
+  graph
+}
 
 // Objects
 
@@ -126,6 +132,15 @@ pub inline fn Graph.prefetch_ahead(self, ids: [ObjectId], at: Size) {
 inline fn Graph.numbers_left(self) -> Int { (1 << 32) - @cells.size - @wide_slots.size }
 
 pub inline fn Graph.has_room_for(self, slot_count: Size) -> Bool {
+  proved require @is_valid()
+  spec contents = @contents()
+  claim result or contents.numbers_used() + numbers_needed(slot_count) > 1 << 32
+  claim if not result and slot_count <= max_narrow_slots {
+    every id: ObjectId {
+      if Int(id) < contents.values.size { contents.is_taken(id) }
+    }
+  }
+
   if slot_count <= max_narrow_slots { return @first_vacant != nobody or @numbers_left() > 0 }
   class = size_class(slot_count)
   has_block = class < @vacant_blocks.size and not @vacant_blocks[class].is_empty()
@@ -134,37 +149,170 @@ pub inline fn Graph.has_room_for(self, slot_count: Size) -> Bool {
 
 // Adds an old object with empty slots and one root. There has to be room for it.
 pub fn Graph.add(edit self, take value: T, slot_count: Size, rank: Int) -> ObjectId {
-  width: Width = if slot_count <= max_narrow_slots { :narrow(u8(slot_count)) } else { :wide }
-  (id, generation) = @occupy(Object { rank, width }, value)
+  proved require @is_valid() and @has_room_for(slot_count) and @view().has_live_departures()
+  claim @added(old self, result, old value, slot_count, rank) and @ids.has_old(result)
+
+  is_wide = slot_count > max_narrow_slots
+  object = Object { rank, width: :narrow(if is_wide { 0 } else { u8(slot_count) }) }
+  (id, generation) = @occupy(object, value)
   @ids.enter_old(id, generation)
-  if width is :wide { @give_block(id, slot_count) }
+  proof @entered(old self, id, object, old value)
+  if is_wide { @give_block(id, slot_count) }
   id
 }
 
+// Adds a young object with empty slots and one root. The graph and the nursery have to have room.
+pub inline fn Graph.add_young(
+  edit self,
+  take value: T,
+  slot_count: NarrowCount,
+  rank: Int,
+) -> (ObjectId, Generation) {
+  proved require @is_valid() and @has_room_for(slot_count) and @view().has_live_departures()
+  claim @added(old self, result.0, old value, slot_count, rank) and @ids.has_young(result.0)
+  claim result.1 == @ids.generation_of(result.0)
+
+  object = Object { rank, width: :narrow(slot_count) }
+  (id, generation) = @occupy(object, value)
+  @ids.enter_young(id, generation)
+  proof @entered(old self, id, object, old value)
+  (id, generation)
+}
+
+// Makes every young object old.
+pub inline fn Graph.age_all(edit self) {
+  proved require @is_valid()
+  claim @became(old self, View { ..(old self).view(), ids: @ids }) and @ids.young_count == 0
+  claim every id: ObjectId { @ids.has(id) == (old @ids).has(id) }
+
+  @ids.age_all()
+  proof @reregistered(old self)
+}
+
 // Fills a cell. The caller enters its id in the registry.
-pub inline fn Graph.occupy(edit self, object: Object, take value: T) -> (ObjectId, Generation) {
+inline fn Graph.occupy(edit self, object: Object, take value: T) -> (ObjectId, Generation) {
+  proved require @is_valid()
+    and is_fresh(object)
+    and (@first_vacant != nobody or @numbers_left() > 0)
+  claim @has_filled(old self, result.0, object, old value)
+  claim result.1 == (old self).contents().generation(result.0) + 1
+  claim @ids.is_valid() and @ids.only_changed(old @ids, result.0) and not @ids.has(result.0)
+  claim @ids.id_count() == @cells.size
+
   if @first_vacant == nobody { @add_cell() }
   id = @first_vacant
+  spec before = self
   edit cell = @cells[Int(id)]
   :vacant(next, generation) = cell else panic("only vacant cells are chained")
   @first_vacant = next
   cell = :occupied(object, value)
+  proof pop_vacancy(@vacancies, id, before.gaps())
+  @vacancies = proof_only(@vacancies[..@vacancies.size - 1])
+  prove @gaps() == with_at(before.gaps(), id, none)
+  prove every other: ObjectId {
+    @listings().recent(other) == (old self).listings().recent(other)
+      and @listings().bag(other) == (old self).listings().bag(other)
+  }
+
+  proof @listings().has_new_blank((old self).listings(), id)
+  proof @slots().has_new_blank((old self).slots(), id)
   (id, generation + 1)
 }
 
 fn Graph.add_cell(edit self) {
+  proved require @is_valid() and @first_vacant == nobody
+  claim identical(@cells, old @cells + [:vacant(nobody, 0)])
+    and Int(@first_vacant) == old @cells.size
+  claim chains(@vacancies, @first_vacant, @gaps())
+  claim @ids.is_valid() and @ids.only_changed(old @ids, nobody) and @ids.id_count() == @cells.size
+
   @first_vacant = ObjectId(@cells.size)
   @cells.push(:vacant(nobody, 0))
   @ids.add_id()
+  prove @vacancies.is_empty()
+  @vacancies = proof_only([@first_vacant])
+  prove @gaps() == (old self).gaps() + [some(Gap { next: nobody, generation: 0 })]
 }
 
 // Returns an object's value, and expires its handles. No other object may still list its links.
-pub inline fn Graph.remove(edit self, id: ObjectId) -> T { @vacate(id, @ids.generation(id)) }
+pub inline fn Graph.remove(edit self, id: ObjectId) -> T {
+  proved require @is_valid() and not @ids.has_young(id)
+  claim @is_valid() and @removed(old self, id, result)
 
-pub inline fn Graph.vacate(edit self, id: ObjectId, generation: Generation) -> T {
+  value = @vacate(id, @ids.generation(id))
+  proof @left(old self, id, value)
+  value
+}
+
+pub inline fn Graph.remove_young(edit self, id: ObjectId) -> T {
+  proved require @is_valid() and @ids.has_young(id)
+  claim @is_valid() and @removed(old self, id, result)
+
+  @ids.make_newest(id)
+  proof @reregistered(old self)
+  spec before = self
+  value = @vacate(id, @ids.generation(id))
+  spec vacated = self
+  @ids.keep_young(@ids.young_count - 1)
+  proof @ignores_registry(vacated)
+  proof @left(before, id, value)
+  value
+}
+
+// They're removed last first, so that the next ones take their cells in the same order.
+pub inline fn Graph.remove_all_young(edit self) -> List<T> {
+  proved require @is_valid()
+  claim @is_valid() and @contents().lost((old self).contents(), result)
+  claim @view().keeps_the_old((old self).view()) and @ids.young_count == 0
+
+  var values = List<T>()
+  values.reserve_exact(@ids.young_count)
+  proof @contents().lost_nothing()
+  for at in reverse 0..@ids.young_count {
+    invariant @is_valid_with(at) and @contents().lost((old self).contents(), values)
+    invariant @view().keeps_the_old((old self).view()) and @ids.young == old @ids.young
+
+    Young { id, generation } = copy @ids.young[at]
+    spec before = self
+    prove @ids.has_young(id) and generation == @ids.generation_of(id)
+    value = @vacate(id, generation)
+    proof @left(before, id, value)
+    proof @contents().lost_more(before.contents(), (old self).contents(), values, [value])
+    values.push(value)
+  }
+
+  spec emptied = self
+  @ids.keep_young(0)
+  proof @ignores_registry(emptied)
+  prove @is_registered() and generations(@gaps(), @ids) == generations(emptied.gaps(), emptied.ids)
+  values
+}
+
+inline fn Graph.vacate(edit self, id: ObjectId, generation: Generation) -> T {
+  proved require @is_stored()
+  claim @has_emptied(old self, id, generation, result) and @ids.has_removed(old @ids, id)
+
   if @object(id).width is :wide { @release_block(id) }
-  if @object(id).older != empty_bag { @discard_bag(id) }
-  match @recycle(id, generation) {
+  spec released = self
+  if @object(id).older != empty_bag {
+    @discard_bag(id)
+  } else {
+    proof @listings().without(id).dropped(@listings(), id)
+  }
+
+  spec before = self
+  prove @gaps() == (old self).gaps() and @slots() == released.slots()
+  prove @listings().without(id).is_valid()
+    and @listings().without(id).keeps_others((old self).listings(), id)
+  prove identical(@contents().values, (old self).contents().values)
+  prove @view().ranks == (old self).view().ranks
+    and @view().supports == (old self).view().supports
+    and @view().roots == (old self).view().roots
+  cell = @recycle(id, generation)
+  proof @recycled(before, id, generation)
+  proof push_vacancy(before.vacancies, before.first_vacant, before.gaps(), id, generation)
+  proof @slots().released((old self).slots(), id)
+  match take cell {
     :occupied(_, value) => value
     :vacant(_, _) => panic("an object is freed only once")
   }
@@ -172,13 +320,43 @@ pub inline fn Graph.vacate(edit self, id: ObjectId, generation: Generation) -> T
 
 // Removes every object, last first, so that later ones fill the cells in order again.
 pub fn Graph.remove_all(edit self, count: Size) -> List<T> {
+  proved require @is_valid()
+  claim @is_valid() and @is_empty() and @contents().lost((old self).contents(), result)
+
   var values = List<T>()
   values.reserve_exact(count)
   @first_vacant = nobody
+  @vacancies = proof_only([])
+  spec was = (old self).contents()
   for at in reverse 1..@cells.size {
+    invariant @cells.size == old @cells.size and @ids.id_count() == @cells.size
+    invariant chains_from(at, @vacancies, @first_vacant, @gaps())
+    invariant every done in at..@cells.size {
+      @cells[done] is :vacant(_, last)
+        and last == was.generations[done]
+        and not @ids.has(id_at(done))
+    }
+
+    invariant every left in 0..at {
+      identical(@cells[left], (old @cells)[left])
+        and @ids.generation_of(id_at(left)) == (old @ids).generation_of(id_at(left))
+    }
+
+    invariant not @ids.has(nobody)
+      and values.size == was.values[at..].count(value => value is not none)
+    invariant every value: T {
+      values.count(item => identical(item, value))
+        == was.values[at..].count(held => identical(held, some(value)))
+    }
+
     id = ObjectId(at)
     generation = if @cells[at] is :vacant(_, last) { last } else { @ids.generation(id) }
-    match @recycle(id, generation) {
+    spec before = self
+    prove identical(value_in(@cells[at]), was.values[at]) and generation == was.generations[at]
+    cell = @recycle(id, generation)
+    proof @recycled(before, id, generation)
+    proof push_lower_vacancy(before.vacancies, before.first_vacant, before.gaps(), id, generation)
+    match take cell {
       :occupied(_, value) => values.push(value)
       :vacant(_, _) => {}
     }
@@ -187,6 +365,10 @@ pub fn Graph.remove_all(edit self, count: Size) -> List<T> {
   @ids.clear_nursery()
   (@wide_slots, @vacant_blocks, @departures) = ([], [], [])
   (@bags, @bag_changes) = (Bags.new(), [])
+  prove every at in 0..@cells.size { @cells[at] is :vacant(_, _) }
+  proof @holds_nothing()
+  prove @contents().generations == was.generations and was.values[0] is none
+  prove every value: T { @contents().copies(value) == 0 }
   values
 }
 
@@ -194,7 +376,11 @@ pub fn Graph.remove_all(edit self, count: Size) -> List<T> {
 inline fn Graph.recycle(edit self, id: ObjectId, generation: Generation) -> Cell<T> {
   @ids.remove(id)
   next = @first_vacant
-  if generation != last_generation { @first_vacant = id }
+  if generation != last_generation {
+    @first_vacant = id
+    @vacancies = proof_only(@vacancies + [id])
+  }
+
   replace(edit @cells[Int(id)], :vacant(next, generation))
 }
 
@@ -211,6 +397,62 @@ fn size_class(slot_count: Size) -> Int {
 }
 
 fn Graph.give_block(edit self, id: ObjectId, slot_count: Size) {
+  spec view = (old self).view()
+  spec contents = (old self).contents()
+  proved require @is_valid() and @ids.has_old(id) and slot_count > max_narrow_slots
+  proved require @slots().has_block(class_for(slot_count))
+    or block_size(class_for(slot_count)) <= @numbers_left()
+  claim @is_valid() and @view() == View { ..view, links: @view().links }
+  claim every other: ObjectId {
+    other == id or @view().links.of(other) == view.links.of(other)
+  }
+
+  claim every link in @view().links.of(id) { link.target == nobody and not link.is_supporting }
+  claim identical(@contents().values, contents.values)
+    and @contents().generations == contents.generations
+  claim every other: ObjectId {
+    other == id or @contents().targets_of(other) == contents.targets_of(other)
+  }
+
+  claim @contents().targets_of(id).size == slot_count
+    and every target in @contents().targets_of(id) { target == nobody }
+  claim @contents().wide_slot_count < contents.wide_slot_count + 2 * slot_count
+
+  first = @take_block(id, slot_count)
+  spec before = self
+  edit object = @object(id)
+  object.width = :wide
+  object.targets[0] = ObjectId(first)
+  object.targets[1] = ObjectId(slot_count)
+  proof @edited(before, id)
+  prove @slots().has_separate_vacant_blocks()
+  proof @slots().has_new_block((old self).slots(), id)
+  prove @is_registered()
+  proof @contents().has_targets(@view().links)
+  proof contents.has_targets(view.links)
+}
+
+// Returns where the block starts. Its slots are empty.
+inline fn Graph.take_block(edit self, id: ObjectId, slot_count: Size) -> Size {
+  spec was = (old self).slots()
+  spec size = block_size(class_for(slot_count))
+  proved require was.is_valid() and slot_count > max_narrow_slots
+  claim slot_count <= size < 2 * slot_count and result + size <= @wide_slots.size
+  claim @wide_slots.size
+    == was.wide.size + if was.has_block(class_for(slot_count)) { 0 } else { size }
+  claim was.is_unused(result, result + size)
+  claim every at in 0..was.wide.size {
+    result <= at < result + size or @wide_slots[at] == was.wide[at]
+  }
+
+  claim every at in result..result + slot_count { @wide_slots[at] == WideSlot { owner: id } }
+  claim @slots().has_separate_vacant_blocks()
+  claim every class in 0..@vacant_blocks.size {
+    every first in @vacant_blocks[class] {
+      Int(first) + block_size(class) <= result or result + size <= first
+    }
+  }
+
   class = size_class(slot_count)
   @vacant_blocks.grow_to(class + 1, List<u32>())
   var first = @wide_slots.size
@@ -221,9 +463,16 @@ fn Graph.give_block(edit self, id: ObjectId, slot_count: Size) {
     @wide_slots.grow_by(1 << class, WideSlot { owner: id })
   }
 
-  edit object = @object(id)
-  object.targets[0] = ObjectId(first)
-  object.targets[1] = ObjectId(slot_count)
+  prove every other in 0..@vacant_blocks.size {
+    every at in 0..@vacant_blocks[other].size {
+      other < was.vacant.size
+        and at < was.vacant[other].size - Int(other == class)
+        and @vacant_blocks[other][at] == was.vacant[other][at]
+    }
+  }
+
+  prove every at in 0..was.shapes.size { was.fits(at) }
+  first
 }
 
 fn Graph.release_block(edit self, id: ObjectId) {

@@ -14,10 +14,8 @@ inline fn Forest.add_young(
 ) -> (ObjectId, Generation) {
   if @graph.ids.young_count == nursery_size { @promote() }
   rank = @top_rank + (@graph.ids.young_count + 1) * @spacing
-  (id, generation) = @graph.occupy(Object { rank, width: :narrow(slot_count) }, value)
-  @graph.ids.enter_young(id, generation)
   @young_roots += 1
-  (id, generation)
+  @graph.add_young(value, slot_count, rank)
 }
 
 inline fn Forest.set_young_link(
@@ -65,23 +63,13 @@ fn Forest.free_one_young(edit self, id: ObjectId) -> T {
     }
   }
 
-  generation = @graph.ids.generation(id)
-  @graph.ids.leave_nursery(id)
-  @graph.vacate(id, generation)
+  @graph.remove_young(id)
 }
 
-// They're freed last first, so that the next ones take their cells in the same order.
 fn Forest.free_all_young(edit self) -> List<T> {
-  count = @graph.ids.young_count
   @work.searches += 1
-  @work.steps += count
-  values = List.filled_by(count, at => {
-    young = @graph.ids.young[count - 1 - at]
-    @graph.vacate(young.id, young.generation)
-  })
-
-  @graph.ids.clear_nursery()
-  values
+  @work.steps += @graph.ids.young_count
+  @graph.remove_all_young()
 }
 
 // Makes every young object old.
@@ -99,7 +87,7 @@ fn Forest.promote(edit self) {
     }
   }
 
-  @graph.ids.age_all()
+  @graph.age_all()
   @young_roots = 0
   @top_rank += count * @spacing
 }

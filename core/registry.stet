@@ -102,15 +102,29 @@ fn Registry.enter_worn(edit self, id: ObjectId, generation: Generation) {
   @tags[Int(id)] = worn_tag
 }
 
-pub inline fn Registry.remove(edit self, id: ObjectId) { @tags[Int(id)] = vacant_tag }
+pub inline fn Registry.remove(edit self, id: ObjectId) {
+  claim @has_removed(old self, id)
 
-// Gives a young object's position to the last one. The object has to be removed next.
-pub fn Registry.leave_nursery(edit self, id: ObjectId) {
-  tag = @tags[Int(id)]
-  @young_count -= 1
-  last = copy @young[@young_count]
-  @young[young_position(tag)] = last
-  @tags[Int(last.id)] = tag
+  @tags[Int(id)] = vacant_tag
+}
+
+// Swaps a young object's position with the last one's.
+pub fn Registry.make_newest(edit self, id: ObjectId) {
+  proved require @is_valid() and @has_young(id)
+  claim @is_valid() and @only_changed(old self, nobody) and @id_count() == (old self).id_count()
+  claim @young_count > 0 and @young[@young_count - 1].id == id
+
+  (tag, newest) = (@tags[Int(id)], @young[@young_count - 1].id)
+  @young.swap(young_position(tag), @young_count - 1)
+  @tags[Int(id)] = replace(edit @tags[Int(newest)], tag)
+}
+
+// Each young object past the first `count` has to have been removed.
+pub inline fn Registry.keep_young(edit self, count: YoungCount) {
+  proved require @is_valid_with(count)
+  claim @is_valid() and @only_changed(old self, nobody) and @id_count() == (old self).id_count()
+
+  @young_count = count
 }
 
 pub inline fn Registry.age_all(edit self) {
@@ -134,11 +148,16 @@ pub inline fn Registry.age_all(edit self) {
     @enter_old(@young[at].id, @generation(@young[at].id))
   }
 
-  @clear_nursery()
+  @young_count = 0
 }
 
-// Each young object has to have been removed, or entered as old.
-pub inline fn Registry.clear_nursery(edit self) { @young_count = 0 }
+// For when every id has been removed.
+pub inline fn Registry.clear_nursery(edit self) {
+  proved require every id: ObjectId { not @has(id) }
+  claim @is_valid() and @only_changed(old self, nobody) and @id_count() == (old self).id_count()
+
+  @young_count = 0
+}
 
 // The claims are written in terms of these definitions, which are never compiled.
 
@@ -193,4 +212,17 @@ pub spec fn Registry.only_changed(self, earlier: Registry, changed: ObjectId) ->
         and @generation_of(id) == earlier.generation_of(id)
     }
   }
+}
+
+// An id is no longer in use. If it was young, it has to have been the newest.
+pub spec fn Registry.has_removed(self, earlier: Registry, id: ObjectId) -> Bool {
+  @only_changed(earlier, id)
+    and not @has(id)
+    and @id_count() == earlier.id_count()
+    and @young == earlier.young
+    and @young_count == earlier.young_count
+    and (if earlier.is_valid() and not earlier.has_young(id) { @is_valid() } else { true })
+    and every count in 0..nursery_size {
+      if earlier.is_valid_with(count + 1) and @young[count].id == id { @is_valid_with(count) }
+    }
 }

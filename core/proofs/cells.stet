@@ -53,6 +53,11 @@ spec fn is_reusable(gaps: [Gap?], id: ObjectId) -> Bool {
 
 // The chain from `first` has each cell that can be used again, in the order of `vacancies`.
 spec fn chains(vacancies: [ObjectId], first: ObjectId, gaps: [Gap?]) -> Bool {
+  chains_from(1, vacancies, first, gaps)
+}
+
+// The same, leaving out the cells before `start`.
+spec fn chains_from(start: Int, vacancies: [ObjectId], first: ObjectId, gaps: [Gap?]) -> Bool {
   opaque
 
   claim if result { gaps.size > 0 and gaps[0] is not none }
@@ -60,11 +65,66 @@ spec fn chains(vacancies: [ObjectId], first: ObjectId, gaps: [Gap?]) -> Bool {
   gaps.size > 0
     and gaps[0] is not none
     and first == (vacancies.last() else nobody)
-    and (every id: ObjectId { vacancies.count_of(id) == Int(is_reusable(gaps, id)) })
+    and (every id: ObjectId {
+      vacancies.count_of(id) == Int(Int(id) >= start and is_reusable(gaps, id))
+    })
     and every at in 0..vacancies.size {
       gaps.get(Int(vacancies[at])) is some(some(gap))
         and gap.next == (vacancies.get(at - 1) else nobody)
     }
+}
+
+proof fn pop_vacancy(vacancies: [ObjectId], id: ObjectId, gaps: [Gap?]) {
+  require chains(vacancies, id, gaps), id != nobody
+  claim vacancies.size > 0 and is_reusable(gaps, id)
+  claim gaps[Int(id)] is some(gap)
+    and chains(vacancies[..vacancies.size - 1], gap.next, with_at(gaps, id, none))
+
+  prove every other: ObjectId {
+    vacancies[..vacancies.size - 1].count_of(other) == vacancies.count_of(other) - Int(other == id)
+  }
+
+  prove every at in 0..vacancies.size - 1 { vacancies[at] != id }
+}
+
+// The chain after a cell that wasn't in it has been made vacant.
+spec fn chains_after(
+  start: Int,
+  vacancies: [ObjectId],
+  first: ObjectId,
+  gaps: [Gap?],
+  id: ObjectId,
+  generation: Generation,
+) -> Bool {
+  after = with_at(gaps, id, some(Gap { next: first, generation }))
+  if generation == last_generation { return chains_from(start, vacancies, first, after) }
+  chains_from(start, vacancies + [id], id, after)
+}
+
+proof fn push_vacancy(
+  vacancies: [ObjectId],
+  first: ObjectId,
+  gaps: [Gap?],
+  id: ObjectId,
+  generation: Generation,
+) {
+  require chains(vacancies, first, gaps), Int(id) < gaps.size, gaps[Int(id)] is none
+  claim chains_after(1, vacancies, first, gaps, id, generation)
+
+  prove vacancies.count_of(id) == 0
+}
+
+proof fn push_lower_vacancy(
+  vacancies: [ObjectId],
+  first: ObjectId,
+  gaps: [Gap?],
+  id: ObjectId,
+  generation: Generation,
+) {
+  require chains_from(Int(id) + 1, vacancies, first, gaps), 0 < Int(id) < gaps.size
+  claim chains_after(Int(id), vacancies, first, gaps, id, generation)
+
+  prove vacancies.count_of(id) == 0
 }
 
 spec fn value_in<T: Owned>(cell: Cell<T>) -> T? {

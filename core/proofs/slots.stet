@@ -267,3 +267,7 @@ proof fn Slots.has_valid_links(self) {
     prove @fits(at)
   }
 }
+
+spec fn Slots.has_block(self, class: Int) -> Bool {
+  0 <= class < @vacant.size and not @vacant[class].is_empty()
+}
