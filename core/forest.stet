@@ -4,18 +4,22 @@
 // rank is always lower than its child's, so a chain of parents can't loop, and has to end at a
 // root. Only the loss of a support can make garbage, and that starts a repair.
 
-part nursery, repair, adoption, rescue, ranks
+part nursery, repair, adoption, rescue, ranks, proofs/states
 
 import ./graph {
-  Graph, Link, NarrowCount, NarrowSlot, Object, Referrer, max_narrow_slots, narrow_referrer,
-  no_referrer, recent_count, slot_bit,
+  Contents, Departure, Graph, Link, has_bit, id_at, with_at, NarrowCount, NarrowSlot, Object,
+  Referrer, max_narrow_slots, narrow_referrer, no_referrer, pop_slot, recent_count, slot_bit,
 }
 import ./registry { Generation, ObjectId, nobody, nursery_size }
+import ./view { View }
 
 // Counts what repairs have cost. A step looks at one object or one link.
 pub data Work { searches: Int = 0, steps: Int = 0 }
 
 const max_spacing = 1 << 24
+
+// Renumbering keeps ranks far below this limit, which keeps any from being taken for `loose_rank`.
+type Rank = Int where it <= 1 << 62
 
 type Spacing = Int where 1 <= it <= max_spacing
 
@@ -27,7 +31,7 @@ pub type Forest<T: Owned> {
   extra_roots: Map<ObjectId, u32> = Map(),
 
   // No old object ranks higher than this, and new ones start above it.
-  top_rank: Int = 0,
+  top_rank: Rank = 0,
 
   // The gap to leave between a parent's rank and its child's, for objects that come between them
   // later. Tests make it small, so that room runs out often.
@@ -178,5 +182,9 @@ inline fn Forest.lose_support(edit self, id: ObjectId) -> List<T> {
 
 // Returns `nobody` if a root supports the object.
 pub inline fn Forest.parent(self, id: ObjectId) -> ObjectId {
+  proved require @graph.is_valid()
+  claim @view().has(id) and result == @view().parent(id)
+
+  proof @graph.describes(id)
   @graph.owner(@graph.object(id).support)
 }

@@ -4,10 +4,11 @@
 // are in one record, which is one cache line if the value takes 8 bytes, and changing a link only
 // touches the objects at its ends.
 
-part referrers, proofs/view, proofs/cells, proofs/slots, proofs/listings, proofs/lifetimes
+part referrers, proofs/projections, proofs/cells, proofs/slots, proofs/listings, proofs/lifetimes
 
 import ./bags { BagId, Bags, empty_bag }
 import ./registry { Generation, ObjectId, Registry, Young, nobody }
+import ./view { View }
 
 pub const max_narrow_slots = 5
 
@@ -490,6 +491,19 @@ pub inline fn Object.slot_count(self) -> Size {
 pub data Link { referrer: Referrer, target: ObjectId, is_supporting: Bool }
 
 pub inline fn slot_bit(slot: NarrowSlot) -> u8 { u8(1) << slot }
+
+// Removes the lowest slot from a set of them, and returns it.
+pub inline fn pop_slot(edit slots: u8) -> Size {
+  proved require slots != 0
+  claim has_bit(old slots, result) and slots < old slots
+  claim every slot in 0..8 {
+    has_bit(slots, slot) == (has_bit(old slots, slot) and slot != result)
+  }
+
+  lowest = slots.trailing_zeros()
+  slots &= slots - 1
+  lowest
+}
 
 pub inline fn Graph.link(self, owner: ObjectId, slot: Size) -> Link {
   proved require @is_valid() and slot < @view().links.of(owner).size

@@ -43,7 +43,12 @@ fn Forest.make_room(edit self, bottom: ObjectId, ceiling: Int, reserved: Int, fu
 }
 
 fn Forest.set_rank(edit self, id: ObjectId, rank: Int) {
-  @graph.object(id).rank = rank
+  spec view = (old self).view()
+  proved require @graph.is_valid()
+  claim view.has(id) and rank < loose_rank
+  claim @graph.became(old @graph, View { ..view, ranks: with_at(view.ranks, id, rank) })
+
+  @graph.set_rank(id, rank)
   @top_rank = max(@top_rank, rank)
   if not -rank_limit <= rank <= rank_limit { @needs_renumbering = true }
 }

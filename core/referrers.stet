@@ -114,7 +114,7 @@ pub inline fn Graph.unlist_later(edit self, target: ObjectId, referrer: Referrer
   }
 
   claim every departure in @view().departures {
-    departure.target == target or view.departures.has(departure)
+    departure == Departure { target, referrer } or view.departures.has(departure)
   }
 
   @prefetch(target)

@@ -184,6 +184,10 @@ pub spec fn Registry.is_valid_with(self, count: Int) -> Bool {
   opaque
 
   claim if result { not @has(nobody) and 0 <= count <= nursery_size }
+  claim if result and count > 0 { @has_young(@young[0].id) }
+  claim if result and count == 0 {
+    every id: ObjectId { not @has_young(id) }
+  }
 
   not @has(nobody)
     and 0 <= count <= nursery_size
@@ -225,4 +229,19 @@ pub spec fn Registry.has_removed(self, earlier: Registry, id: ObjectId) -> Bool 
     and every count in 0..nursery_size {
       if earlier.is_valid_with(count + 1) and @young[count].id == id { @is_valid_with(count) }
     }
+}
+
+pub spec fn Registry.position(self, id: ObjectId) -> Int {
+  opaque
+  young_position(@tag(id))
+}
+
+pub proof fn Registry.lists_the_young(self) {
+  require @is_valid()
+  claim every at in 0..@young_count { @has_young(@young[at].id) and @position(@young[at].id) == at }
+  claim every id: ObjectId {
+    if @has_young(id) {
+      0 <= @position(id) < @young_count and @young[@position(id)].id == id
+    }
+  }
 }

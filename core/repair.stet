@@ -21,7 +21,7 @@ const first_budget = 16
 const fuel_per_budget = 4
 
 // This marks an object as loose, and also keeps it from adopting anything.
-const loose_rank = Int.max_value()
+pub const loose_rank = Int.max_value()
 
 // Returns the values that it frees. A young object's referrers and children are all young, so its
 // repair stays in the nursery. During any other repair, the nursery is empty.

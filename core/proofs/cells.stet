@@ -30,14 +30,6 @@ spec fn registers(ids: Registry, gaps: [Gap?], shapes: [Shape]) -> Bool {
   }
 }
 
-spec fn View.lists_its_departures(self) -> Bool {
-  every id: ObjectId {
-    every referrer: Referrer {
-      if @has(id) { @listed(id, referrer) >= 0 }
-    }
-  }
-}
-
 // What a vacant cell holds.
 spec data Gap { next: ObjectId, generation: Generation }
 
@@ -267,35 +259,11 @@ proof fn Graph.rewrote(
   prove @is_valid()
 }
 
-// What the forest may assume of a valid graph's view.
-pub spec fn View.is_valid(self) -> Bool {
-  size = @ids.id_count()
-  @ids.is_valid()
-    and @links.is_valid()
-    and @ranks.size == size
-    and @supports.size == size
-    and @roots.size == size
-    and @links.rows.size == size
-    and (every id: ObjectId {
-      if not @has(id) {
-        @links.of(id).is_empty()
-          and @rank(id) == 0
-          and @support(id) == no_referrer
-          and @root_count(id) == 0
-      }
-    })
-    and (every id: ObjectId { 0 <= @root_count(id) <= u8.max_value() })
-    and every id: ObjectId {
-      every referrer: Referrer {
-        if @has(id) { @listed(id, referrer) >= 0 }
-      }
-    }
-}
-
 pub proof fn Graph.has_valid_view(self) {
   require @is_valid()
+
+  about @is_valid()
   claim @view().is_valid()
-  claim @contents().targets == @view().links.targets()
 
   @slots().has_valid_links()
 }

@@ -92,21 +92,6 @@ pub spec fn numbers_needed(slot_count: Int) -> Int {
   if slot_count <= max_narrow_slots { 1 } else { 2 * slot_count }
 }
 
-// The objects other than this one are as they were.
-pub spec fn View.keeps_others(self, earlier: View, changed: ObjectId) -> Bool {
-  @ids.only_changed(earlier.ids, changed)
-    and @departures == earlier.departures
-    and @listings.keeps_others(earlier.listings, changed)
-    and every id: ObjectId {
-      if id != changed {
-        @rank(id) == earlier.rank(id)
-          and @support(id) == earlier.support(id)
-          and @root_count(id) == earlier.root_count(id)
-          and @links.of(id) == earlier.links.of(id)
-      }
-    }
-}
-
 pub spec fn Graph.added(
   self,
   earlier: Graph<T>,
@@ -353,11 +338,6 @@ proof fn Graph.reregistered(self, earlier: Graph<T>) {
   prove generations(@gaps(), @ids) == generations(earlier.gaps(), earlier.ids)
 }
 
-// An id can only be reused once no departure names it.
-pub spec fn View.has_live_departures(self) -> Bool {
-  every departure in @departures { @has(departure.target) }
-}
-
 pub spec fn Graph.is_empty(self) -> Bool {
   @departures.is_empty()
     and @ids.young_count == 0
@@ -413,28 +393,4 @@ proof fn Graph.ignores_registry(self, earlier: Graph<T>) {
 // The same as `is_valid`, if the nursery had only `count` objects.
 spec fn Graph.is_valid_with(self, count: Int) -> Bool {
   @is_stored() and @ids.is_valid_with(count) and @is_registered() and @view().lists_its_departures()
-}
-
-// The old objects are the same ones, and are as they were.
-pub spec fn View.keeps_the_old(self, earlier: View) -> Bool {
-  @departures == earlier.departures
-    and @links.wide_owners == earlier.links.wide_owners
-    and (every id: ObjectId {
-      if earlier.ids.has_old(id) {
-        @ids.has_old(id)
-          and @rank(id) == earlier.rank(id)
-          and @support(id) == earlier.support(id)
-          and @root_count(id) == earlier.root_count(id)
-          and @links.of(id) == earlier.links.of(id)
-      } else {
-        not @ids.has_old(id)
-      }
-    })
-    and every id: ObjectId {
-      every referrer: Referrer {
-        if earlier.ids.has_old(id) {
-          @listings.copies(id, referrer) == earlier.listings.copies(id, referrer)
-        }
-      }
-    }
 }

@@ -147,14 +147,6 @@ pub spec fn Graph.relisted(
     and @view().listings.has_gained(earlier.view().listings, target, changed, delta)
 }
 
-pub spec fn View.lists_the_same(self, earlier: View) -> Bool {
-  every id: ObjectId {
-    every referrer: Referrer {
-      if earlier.has(id) { @listed(id, referrer) == earlier.listed(id, referrer) }
-    }
-  }
-}
-
 proof fn Listings.has_no_null_referrer(self, id: ObjectId) {
   require @is_valid()
   claim @copies(id, no_referrer) == 0

@@ -1,5 +1,4 @@
-// A plain picture of a graph, with a list for each thing that an object has. The graph's claims say
-// how each call changes it, so that the forest's proofs needn't know how anything is packed.
+// Reads a graph's cells as plain lists.
 
 part of graph
 
@@ -12,32 +11,7 @@ pub spec data Contents<T: Owned> {
   wide_slot_count: Int,
 }
 
-pub spec data View {
-  ids: Registry,
-  ranks: List<Int>,
-  supports: List<Referrer>,
-  roots: List<Int>,
-  links: Links,
-  listings: Listings,
-  departures: List<Departure>,
-}
-
 pub spec data Links { rows: List<List<Link>>, wide_owners: List<ObjectId> }
-
-pub spec fn View.has(self, id: ObjectId) -> Bool { @ids.has(id) }
-
-pub spec fn View.rank(self, id: ObjectId) -> Int { @ranks.get(Int(id)) else 0 }
-
-pub spec fn View.support(self, id: ObjectId) -> Referrer { @supports.get(Int(id)) else no_referrer }
-
-pub spec fn View.root_count(self, id: ObjectId) -> Int { @roots.get(Int(id)) else 0 }
-
-pub spec fn View.parent(self, id: ObjectId) -> ObjectId { @links.owner(@support(id)) }
-
-// How many times an object lists a referrer, once all the waiting changes are made.
-pub spec fn View.listed(self, id: ObjectId, referrer: Referrer) -> Int {
-  @listings.copies(id, referrer) - @departures.count_of(Departure { target: id, referrer })
-}
 
 pub spec fn Links.of(self, id: ObjectId) -> [Link] { @rows.get(Int(id)) else [] }
 

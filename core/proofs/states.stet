@@ -1,0 +1,18 @@
+// What holds of a forest between its calls, and partway through a repair.
+
+part of forest
+
+// Only the objects' ranks and supports, and the ways that their links are stored, have changed.
+spec fn Forest.rearranged(self, earlier: Forest<T>) -> Bool {
+  (view, was) = (@view(), earlier.view())
+  @graph.is_valid()
+    and identical(@graph.contents(), earlier.graph.contents())
+    and view.ids == was.ids
+    and view.roots == was.roots
+    and view.departures == was.departures
+    and view.links.wide_owners == was.links.wide_owners
+}
+
+spec fn Forest.view(self) -> View { @graph.view() }
+
+spec fn Forest.is_forest(self) -> Bool { @graph.is_valid() and @view().is_forest() }
