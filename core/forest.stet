@@ -11,7 +11,7 @@ import ./graph {
   Referrer, max_narrow_slots, narrow_referrer, no_referrer, pop_slot, recent_count, slot_bit,
 }
 import ./registry { Generation, ObjectId, nobody, nursery_size }
-import ./view { View }
+import ./view { View, gives_room, room_needed }
 
 // Counts what repairs have cost. A step looks at one object or one link.
 pub data Work { searches: Int = 0, steps: Int = 0 }
@@ -187,4 +187,12 @@ pub inline fn Forest.parent(self, id: ObjectId) -> ObjectId {
 
   proof @graph.describes(id)
   @graph.owner(@graph.object(id).support)
+}
+
+inline fn Forest.slot_count(self, id: ObjectId) -> Size {
+  proved require @graph.is_valid()
+  claim @view().has(id) and result == @view().links.of(id).size
+
+  proof @graph.describes(id)
+  @graph.object(id).slot_count()
 }

@@ -296,6 +296,7 @@ pub spec fn Links.slot_of(self, referrer: Referrer, target: ObjectId, is_support
   opaque
   spec row = @of(@owner(referrer))
   spec link = Link { referrer, target, is_supporting }
+  claim result >= 0
   claim if @copies(referrer, target, is_supporting) > 0 {
     0 <= result < row.size and row[result] == link and every slot in 0..result { row[slot] != link }
   }

@@ -16,3 +16,5 @@ spec fn Forest.rearranged(self, earlier: Forest<T>) -> Bool {
 spec fn Forest.view(self) -> View { @graph.view() }
 
 spec fn Forest.is_forest(self) -> Bool { @graph.is_valid() and @view().is_forest() }
+
+spec fn Forest.is_spanning(self) -> Bool { @graph.is_valid() and @view().is_spanning() }
