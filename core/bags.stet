@@ -138,7 +138,7 @@ pub fn Bags.entry_count(self, bag: BagId) -> Size {
     if @copies(bag, item) > 0 { 0 <= @index_of(bag, item) < result }
   }
 
-  claim result <= entries_of(@block(bag)).size and (bag != empty_bag or result == 0)
+  claim result <= min(entries_of(@block(bag)).size, 1 << 34) and (bag != empty_bag or result == 0)
 
   if @class(bag) < first_hashed_class { @count(bag) } else { capacity(@class(bag)) }
 }

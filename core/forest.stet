@@ -8,10 +8,11 @@ part nursery, repair, adoption, rescue, ranks, proofs/states
 
 import ./graph {
   Contents, Departure, Graph, Link, has_bit, id_at, with_at, NarrowCount, NarrowSlot, Object,
-  Referrer, max_narrow_slots, narrow_referrer, no_referrer, pop_slot, recent_count, slot_bit,
+  Referrer, max_narrow_slots, max_position, narrow_referrer, no_referrer, pop_slot, recent_count,
+  slot_bit,
 }
 import ./registry { Generation, ObjectId, nobody, nursery_size }
-import ./view { View, gives_room, room_needed }
+import ./view { Reattachment, View, gives_room, room_needed }
 
 // Counts what repairs have cost. A step looks at one object or one link.
 pub data Work { searches: Int = 0, steps: Int = 0 }

@@ -248,6 +248,9 @@ fn Graph.discard_bag(edit self, id: ObjectId) {
   proof @listings().without(id).dropped(updated, id)
 }
 
+// No bag is large enough to be read past this.
+pub const max_position = 1 << 35
+
 // Returns an object's listed referrers one at a time, latest first, and then `no_referrer`. The
 // position starts at 0, and is only good until that object's referrers change.
 pub inline fn Graph.next_referrer(edit self, id: ObjectId, edit position: Size) -> Referrer {
@@ -255,7 +258,8 @@ pub inline fn Graph.next_referrer(edit self, id: ObjectId, edit position: Size) 
   spec start = old position
   proved require @is_valid()
   claim @is_valid() and @relisted(old self, id, no_referrer, 0)
-  claim result == no_referrer or view.listings.copies(id, result) > 0
+  claim result == no_referrer
+    or (view.listings.copies(id, result) > 0 and start < position <= max_position)
   claim every referrer: Referrer {
     if view.listings.is_unread(id, referrer, start) {
       result != no_referrer
@@ -277,7 +281,8 @@ fn Graph.next_older_referrer(edit self, id: ObjectId, edit position: Size) -> Re
   spec start = old position
   proved require @is_valid() and position >= recent_count
   claim @is_valid() and @relisted(old self, id, no_referrer, 0)
-  claim result == no_referrer or view.listings.copies(id, result) > 0
+  claim result == no_referrer
+    or (view.listings.copies(id, result) > 0 and start < position <= max_position)
   claim every referrer: Referrer {
     if view.listings.is_unread(id, referrer, start) {
       result != no_referrer
@@ -291,7 +296,7 @@ fn Graph.next_older_referrer(edit self, id: ObjectId, edit position: Size) -> Re
   bag = @object(id).older
   prove @is_valid()
   while position - recent_count < @bags.entry_count(bag) {
-    invariant position >= recent_count
+    invariant position >= start
     invariant every referrer: Referrer {
       if view.listings.is_unread(id, referrer, start) {
         @bags.copies(bag, u32(referrer)) > 0

@@ -112,18 +112,56 @@ inline fn Forest.orphan(edit self, id: ObjectId) {
 
 // With no orphans left, every attached object leads to a root, so any of them can adopt.
 fn Forest.reattach_loose(edit self) {
+  proved require @is_repairing() and @view().has_no_orphans() and @view().departures.is_empty()
+  proved require @lists_loose(0)
+  claim @is_repairing() and @rearranged(old self) and @view().has_no_orphans() and @lists_loose(0)
+  claim every id: ObjectId { @view().is_sealed(id) }
+
   for at in 0..@loosened {
+    invariant @is_repairing()
+      and @rearranged(old self)
+      and @view().has_no_orphans()
+      and @lists_loose(0)
+    invariant every done in 0..at { @view().is_sealed(@suspects[done]) }
+
     @graph.prefetch_ahead(@suspects, at)
     id = @suspects[at]
     if not @is_loose(id) { continue }
+    spec before = @view()
     referrer = @attached_referrer(id)
+    proof @view().relisted(before)
+    proof before.lists_links_to_loose(id)
+    prove @view().keeps_loose_apart(before) and (referrer != no_referrer or @view().is_sealed(id))
     if referrer != no_referrer { @reattach(id, referrer, @spacing) }
+    prove @view().keeps_loose_apart(before) and @view().is_sealed(id)
   }
 }
 
 inline fn Forest.attached_referrer(edit self, id: ObjectId) -> Referrer {
+  spec view = (old self).view()
+  proved require @graph.is_valid() and view.departures.is_empty()
+  claim @graph.is_valid() and @graph.relisted(old @graph, id, no_referrer, 0)
+  claim if result == no_referrer {
+    every referrer: Referrer {
+      if view.listed(id, referrer) > 0 { view.is_loose(view.links.owner(referrer)) }
+    }
+  } else {
+    view.listed(id, result) > 0 and not view.is_loose(view.links.owner(result))
+  }
+
+  claim terminates
+
   var position: Size = 0
+  proof @graph.describes_referrers(id)
   loop {
+    decreases max(max_position - position, 0)
+    invariant @graph.is_valid() and @graph.relisted(old @graph, id, no_referrer, 0)
+    invariant every other: Referrer {
+      if view.listed(id, other) > 0 {
+        view.is_loose(view.links.owner(other)) or @view().listings.is_unread(id, other, position)
+      }
+    }
+
     referrer = @graph.next_referrer(id, edit position)
     if referrer == no_referrer { return no_referrer }
     @work.steps += 1
@@ -135,30 +173,81 @@ inline fn Forest.attached_referrer(edit self, id: ObjectId) -> Referrer {
 // that were their children. They're taken breadth first, which keeps the forest shallow.
 // Generations that are `gap` apart have to fit below every orphan.
 fn Forest.reattach(edit self, first: ObjectId, referrer: Referrer, gap: Int) {
-  @graph.support(first, referrer)
-  @rejoin(first, gap)
-  var at = 0
-  while @queue.get(at) is some(id) {
-    @graph.prefetch_ahead(@queue, at)
-    at += 1
-    slot_count = @graph.object(id).slot_count()
-    @work.steps += slot_count
-    for slot in 0..slot_count { @reattach_target(id, slot, gap) }
+  spec view = (old self).view()
+  spec base = view.links.owner(referrer)
+  spec limit = view.rank(base) + old @loose_count * gap
+  proved require @is_repairing() and view.is_loose(first) and view.listed(first, referrer) > 0
+  proved require not view.is_loose(base) and gap >= 1
+  proved require every id: ObjectId {
+    if view.is_orphan(id) { view.rank(id) > limit }
   }
 
+  claim @is_repairing() and @rearranged(old self) and @view().has_reattached(view, base)
+  claim not @view().is_loose(first) and @view().keeps_loose_apart(view)
+  claim terminates
+
+  proof view.finds_listed(first, referrer)
+  @graph.support(first, referrer)
+  @rejoin(first, gap)
+  proof @view().starts_reattaching(view, first, referrer, gap, limit)
+  var at = 0
+  while @queue.get(at) is some(id) {
+    decreases @loose_count - at
+    invariant 0 <= at <= @queue.size and @rearranged(old self) and not @view().is_loose(first)
+    invariant @queue.size + @view().loose_count() == @loose_count
+    invariant @view()
+      .is_reattaching(Reattachment { start: view, base, gap, limit }, @queue[at..], nobody, 0)
+
+    @graph.prefetch_ahead(@queue, at)
+    proof @view().takes_waiting(Reattachment { start: view, base, gap, limit }, @queue[at..])
+    at += 1
+    slot_count = @slot_count(id)
+    @work.steps += slot_count
+    for slot in 0..slot_count {
+      invariant at <= @queue.size and @rearranged(old self) and not @view().is_loose(first)
+      invariant @queue.size + @view().loose_count() == @loose_count
+        and @view().links.of(id).size == slot_count
+      invariant @view()
+        .is_reattaching(Reattachment { start: view, base, gap, limit }, @queue[at..], id, slot)
+
+      spec (before, waiting) = (@view(), @queue[at..])
+      @reattach_target(id, slot, gap)
+      proof @view().goes_on_reattaching(
+        before,
+        Reattachment { start: view, base, gap, limit },
+        waiting,
+        @queue[at..],
+        id,
+        slot,
+      )
+    }
+
+    proof @view().finishes_object(Reattachment { start: view, base, gap, limit }, @queue[at..], id)
+  }
+
+  proof @view().finishes_reattaching(Reattachment { start: view, base, gap, limit }, @queue[at..])
   @loose_count -= @queue.size
   @queue.clear()
 }
 
 inline fn Forest.reattach_target(edit self, owner: ObjectId, slot: Size, gap: Int) {
+  spec view = (old self).view()
+  spec target = view.links.of(owner)[slot].target
+  proved require @graph.is_valid() and view.is_linked() and view.has_loose_of_one_age()
+  proved require slot < view.links.of(owner).size and not view.is_loose(owner)
+  claim @rearranged(old self) and @view().reattached_slot(view, owner, slot, gap)
+  claim @queue == if view.is_loose(target) { old @queue + [target] } else { old @queue }
+
   link = @graph.link(owner, slot)
+  proof view.knows_slot(owner, slot)
+  proof @graph.keeps_contents(owner, slot)
   if link.target != nobody and @is_loose(link.target) {
     if not link.is_supporting { @graph.unlist(link.target, link.referrer) }
     @graph.write(owner, slot, link.target, is_supporting: true)
-    @graph.object(link.target).support = link.referrer
+    @graph.set_support(link.target, link.referrer)
     @rejoin(link.target, gap)
   } else if link.is_supporting and @is_cut_off(link.target) {
-    @graph.object(link.target).support = link.referrer
+    @graph.set_support(link.target, link.referrer)
   } else if link.is_supporting {
     // This child has found another support in the meantime.
     @graph.write(owner, slot, link.target, is_supporting: false)
@@ -168,13 +257,29 @@ inline fn Forest.reattach_target(edit self, owner: ObjectId, slot: Size, gap: In
 
 // Ranks a loose object that has just been given a parent.
 inline fn Forest.rejoin(edit self, id: ObjectId, gap: Int) {
+  spec view = (old self).view()
+  spec rank = view.rank(view.parent(id)) + gap
+  proved require @graph.is_valid()
+  claim @graph.became(old @graph, View { ..view, ranks: with_at(view.ranks, id, rank) })
+  claim rank < loose_rank and @queue == old @queue + [id]
+
   @set_rank(id, @graph.object(@parent(id)).rank + gap)
   @queue.push(id)
 }
 
-inline fn Forest.is_loose(self, id: ObjectId) -> Bool { @graph.object(id).rank == loose_rank }
+inline fn Forest.is_loose(self, id: ObjectId) -> Bool {
+  proved require @graph.is_valid()
+  claim @view().has(id) and result == @view().is_loose(id)
+
+  proof @graph.describes(id)
+  @graph.object(id).rank == loose_rank
+}
 
 inline fn Forest.is_cut_off(self, id: ObjectId) -> Bool {
+  proved require @graph.is_valid()
+  claim @view().has(id) and result == @view().is_cut_off(id)
+
+  proof @graph.describes(id)
   object = @graph.object(id)
   object.support == no_referrer and object.roots == 0
 }

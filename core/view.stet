@@ -2,7 +2,7 @@
 // how each call changes it, so that the forest's proofs needn't know how anything is packed.
 // Nothing here is compiled.
 
-part proofs/shape, proofs/ranks
+part proofs/shape, proofs/ranks, proofs/reattaching
 
 import ./forest { loose_rank }
 import ./graph { Departure, Link, Links, Listings, Referrer, no_referrer, with_at }

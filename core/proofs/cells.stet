@@ -440,3 +440,14 @@ pub spec fn Graph.changed_support(
     and view.links.has_flipped(was.links, id, referrer, is_supporting)
     and view.listings.has_gained(was.listings, id, referrer, if is_supporting { -1 } else { 1 })
 }
+
+// Writing the target that a slot already has changes nothing that a user can see.
+pub proof fn Graph.keeps_contents(self, owner: ObjectId, slot: Int) {
+  require 0 <= slot < @view().links.of(owner).size
+  claim identical(
+    @contents().with_target(owner, slot, @view().links.of(owner)[slot].target),
+    @contents(),
+  )
+
+  @contents().keeps_target(owner, slot, @view().links.of(owner)[slot].target)
+}

@@ -340,3 +340,39 @@ pub proof fn View.resupported(
   prove every other: Referrer { @links.owner(other) == earlier.links.owner(other) }
   prove every other: ObjectId { other == id or @support(other) == earlier.support(other) }
 }
+
+// What's known of the link in one slot, and of its target.
+pub proof fn View.knows_slot(self, owner: ObjectId, slot: Int) {
+  require @is_valid(), @is_linked(), 0 <= slot < @links.of(owner).size
+
+  spec link = @links.of(owner)[slot]
+  claim @has(owner) and @links.owner(link.referrer) == owner and link.referrer != no_referrer
+  claim @links.copies(link.referrer, link.target, link.is_supporting) > 0
+  claim @has(link.target) or (link.target == nobody and not link.is_supporting)
+  claim if @ids.has_young(link.target) { @ids.has_young(owner) }
+  claim if link.is_supporting { @tells(owner, link.target) }
+  claim if link.target != nobody and not link.is_supporting and @tells(owner, link.target) {
+    @listed(link.target, link.referrer) > 0
+  }
+
+  claim @links.with_link(owner, slot, link.target, link.is_supporting) == @links
+
+  @holds(owner, slot)
+  prove @links.of(owner).with_item_at(slot, link) == @links.of(owner)
+}
+
+pub spec fn View.loose_count(self) -> Int { @ranks.count_of(loose_rank) }
+
+// While there are young objects, a repair stays among them, and has no departures.
+pub spec fn View.is_of_one_age(self) -> Bool {
+  @ids.young_count == 0
+    or (@departures.is_empty() and every id: ObjectId {
+      if @is_cut_off(id) { @ids.has_young(id) }
+    })
+}
+
+pub spec fn View.has_loose_of_one_age(self) -> Bool {
+  @ids.young_count == 0 or every id: ObjectId {
+    if @is_loose(id) { @ids.has_young(id) }
+  }
+}
