@@ -11,42 +11,106 @@ part of forest
 // Spends up to `fuel` steps on the suspects that are still cut off. Each may use half of what's
 // left, so that one hopeless case doesn't starve the others.
 fn Forest.rescue(edit self, fuel: Int) {
+  proved require @is_searching() and @view().departures.is_empty()
+  claim @is_searching() and @rearranged(old self)
+
   @suspects.remove_range(@loosened, @first_orphan)
   @first_orphan = @loosened
-  var floor = @top_rank
-  for id in @suspects[@first_orphan..] {
+  prove @orphans() == (old self).orphans()
+  prove every at in 0..@loosened { @suspects[at] == (old @suspects)[at] }
+  var floor: Int = @top_rank
+  for at, id in @suspects[@first_orphan..] {
+    invariant floor < loose_rank
+    invariant every seen in @orphans()[..at] {
+      if @view().is_cut_off(seen) { floor <= @view().rank(seen) }
+    }
+
     if @is_cut_off(id) { floor = min(floor, @graph.object(id).rank) }
   }
 
+  proof @view().finds_floor(@orphans(), floor)
   end = @work.steps + fuel
   for at in 0..@suspects.size {
+    invariant @is_searching() and @rearranged(old self) and @view().has_floor(floor)
+
     id = @suspects[at]
     share = (end - @work.steps) / 2
     if share <= 0 { break }
     if not @is_cut_off(id) { continue }
     referrer = @rooted_referrer(id, floor, share) else continue
-    owner = @graph.owner(referrer)
     if @is_loose(id) {
-      // There's no telling how many loose objects will follow this one, so there's room for all.
-      if @make_room(owner, floor, @loose_count, share) is some(gap) { @reattach(id, referrer, gap) }
-    } else if @make_room(owner, @graph.object(id).rank, 0, share) is not none {
-      @graph.support(id, referrer)
+      @rescue_loose(id, referrer, floor, share)
+    } else {
+      @rescue_orphan(id, referrer, share)
     }
   }
 }
 
+inline fn Forest.rescue_loose(edit self, id: ObjectId, referrer: Referrer, floor: Int, fuel: Int) {
+  spec view = (old self).view()
+  proved require @is_searching() and view.has_floor(floor) and view.is_loose(id)
+  proved require view.listed(id, referrer) > 0 and view.is_anchored(view.links.owner(referrer))
+  claim @is_searching() and @rearranged(old self) and @view().has_floor(floor)
+
+  // There's no telling how many loose objects will follow this one, so there's room for all.
+  owner = @graph.owner(referrer)
+  room = @make_room(owner, floor, @loose_count, fuel)
+  proof @made_room(old self)
+  gap = room else return
+  spec before = @view()
+  @reattach(id, referrer, gap)
+  proof @view().tracks_after_reattaching(before, owner, @orphans(), floor)
+}
+
+inline fn Forest.rescue_orphan(edit self, id: ObjectId, referrer: Referrer, fuel: Int) {
+  spec view = (old self).view()
+  proved require @is_searching() and view.is_orphan(id)
+  proved require view.listed(id, referrer) > 0 and view.is_anchored(view.links.owner(referrer))
+  claim @is_searching() and @rearranged(old self)
+  claim every other: ObjectId {
+    if @view().is_cut_off(other) {
+      view.is_cut_off(other) and @view().rank(other) == view.rank(other)
+    }
+  }
+
+  room = @make_room(@graph.owner(referrer), @graph.object(id).rank, 0, fuel)
+  proof @made_room(old self)
+  if room is none { return }
+  spec before = @view()
+  @adopt(id, referrer)
+  proof @view().all_stay_anchored(before)
+  proof @view().anchors_by_parent(id)
+  proof @view().goes_on_tracking(before, @orphans())
+}
+
 // Returns a link to an object from one that leads to a root, if `fuel` steps are enough to find it.
 fn Forest.rooted_referrer(edit self, id: ObjectId, floor: Int, fuel: Int) -> Referrer? {
+  spec view = (old self).view()
+  proved require @is_searching() and view.has_floor(floor) and view.departures.is_empty()
+  claim @is_searching() and @rearranged(old self)
+  claim @view().ranks == view.ranks and @view().keeps_standing(view, nobody)
+  claim if result is some(referrer) {
+    @view().listed(id, referrer) > 0 and @view().is_anchored(view.links.owner(referrer))
+  }
+
+  claim terminates
+
   end = @work.steps + fuel
   var position: Size = 0
   while @work.steps < end {
+    decreases max(max_position - position, 0)
+    invariant @is_forest() and @graph.relisted(old @graph, id, no_referrer, 0)
+
     referrer = @graph.next_referrer(id, edit position)
+    proof @view().relisted(view)
     if referrer == no_referrer { break }
     if @climbs_to_root(@graph.owner(referrer), floor, (end - @work.steps).ceil_div(2)) {
+      proof @kept_standing(old self)
       return referrer
     }
   }
 
+  proof @kept_standing(old self)
   none
 }
 
@@ -54,17 +118,37 @@ fn Forest.rooted_referrer(edit self, id: ObjectId, floor: Int, fuel: Int) -> Ref
 // an orphan never does, since the climb runs into that orphan. If it meets an object with a root of
 // its own first, that object leaves its parent, and so is no longer a descendant.
 fn Forest.climbs_to_root(edit self, start: ObjectId, floor: Int, fuel: Int) -> Bool {
+  spec view = (old self).view()
+  proved require @is_forest() and view.has_floor(floor)
+  claim @is_forest() and @rearranged(old self) and @view().ranks == view.ranks
+  claim @view().keeps_standing(view, nobody) and @view().still_lists(view)
+  claim if result { @view().is_anchored(start) } else { identical(@graph, old @graph) }
+
   var id = start
   for _ in 0..fuel {
+    invariant identical(@graph, old @graph) and view.climbs_through(start, id)
+
     @work.steps += 1
     object = @graph.object(id)
-    if object.support == no_referrer { return object.roots > 0 }
-    if object.rank < floor { return true }
-    if object.roots > 0 {
-      @graph.drop_support(id)
+    proof @graph.describes(id)
+    if object.support == no_referrer {
+      proof if object.roots > 0 { view.anchors_path(view, start, id) }
+      return object.roots > 0
+    }
+
+    if object.rank < floor {
+      proof view.anchors_below(floor, id)
+      proof view.anchors_path(view, start, id)
       return true
     }
 
+    if object.roots > 0 {
+      @leave_parent(id)
+      proof @view().anchors_path(view, start, id)
+      return true
+    }
+
+    proof view.climbs_on(start, id)
     id = @parent(id)
   }
 

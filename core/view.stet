@@ -2,10 +2,10 @@
 // how each call changes it, so that the forest's proofs needn't know how anything is packed.
 // Nothing here is compiled.
 
-part proofs/shape, proofs/ranks, proofs/reattaching
+part proofs/shape, proofs/ranks, proofs/reattaching, proofs/orphans
 
 import ./forest { loose_rank }
-import ./graph { Departure, Link, Links, Listings, Referrer, no_referrer, with_at }
+import ./graph { Departure, Link, Links, Listings, Referrer, id_at, no_referrer, with_at }
 import ./registry { ObjectId, Registry, nobody }
 
 pub spec data View {

@@ -35,3 +35,52 @@ spec fn Forest.lists_loose(self, first: Int) -> Bool {
     }
   }
 }
+
+spec fn Forest.orphans(self) -> [ObjectId] {
+  if @first_orphan <= @suspects.size { @suspects[@first_orphan..] } else { [] }
+}
+
+spec fn Forest.is_searching(self) -> Bool {
+  @is_repairing()
+    and @loosened <= @first_orphan <= @suspects.size
+    and @lists_loose(0)
+    and @view().tracks_orphans(@orphans())
+}
+
+spec fn Forest.has_same_search(self, earlier: Forest<T>) -> Bool {
+  @suspects == earlier.suspects
+    and @queue == earlier.queue
+    and @loosened == earlier.loosened
+    and @first_orphan == earlier.first_orphan
+    and @loose_count == earlier.loose_count
+}
+
+proof fn Forest.kept_standing(self, earlier: Forest<T>) {
+  require earlier.is_searching(), @is_forest(), @rearranged(earlier), @has_same_search(earlier)
+  require @view().keeps_standing(earlier.view(), nobody)
+  claim @is_searching() and @view().keeps_anchors(earlier.view())
+
+  @view().counts_the_same_loose(earlier.view())
+  @view().all_stay_anchored(earlier.view())
+  @view().goes_on_tracking(earlier.view(), @orphans())
+}
+
+proof fn Forest.made_room(self, earlier: Forest<T>) {
+  spec was = earlier.view()
+
+  require earlier.is_searching(), @is_forest(), @has_same_search(earlier)
+  require @graph.became(earlier.graph, View { ..was, ranks: @view().ranks }),
+    @view().lowers_only_anchored(was)
+
+  claim @is_searching() and @rearranged(earlier) and @view().keeps_anchors(was)
+  claim every id: ObjectId { @view().is_loose(id) == was.is_loose(id) }
+  claim every id: ObjectId {
+    if was.is_cut_off(id) { @view().rank(id) == was.rank(id) }
+  }
+
+  claim every id: ObjectId {
+    if was.is_anchored(id) { not was.is_loose(id) }
+  }
+
+  @kept_standing(earlier)
+}

@@ -1,0 +1,129 @@
+// Why a search loses track of no orphan, and why a rescued one is never cut off again.
+
+part of view
+
+// Each orphan is in the list. Any other entry leads to a root, and so will be passed over.
+pub spec fn View.tracks_orphans(self, orphans: [ObjectId]) -> Bool {
+  opaque
+  every id: ObjectId {
+    if orphans.count_of(id) == 0 {
+      not @is_orphan(id)
+    } else {
+      @is_anchored(id) or (@is_orphan(id) and orphans.count_of(id) == 1)
+    }
+  }
+}
+
+pub proof fn View.goes_on_tracking(self, earlier: View, orphans: [ObjectId]) {
+  require earlier.tracks_orphans(orphans), @spares_anchors(earlier)
+  require every id: ObjectId {
+    if earlier.is_orphan(id) { @is_orphan(id) or @is_anchored(id) } else { not @is_orphan(id) }
+  }
+
+  claim @tracks_orphans(orphans)
+
+  @all_stay_anchored(earlier)
+}
+
+pub spec fn View.has_floor(self, floor: Int) -> Bool {
+  every id: ObjectId {
+    if @is_cut_off(id) { @rank(id) >= floor }
+  }
+}
+
+pub proof fn View.finds_floor(self, orphans: [ObjectId], floor: Int) {
+  require @tracks_orphans(orphans), floor < loose_rank
+  require every id in orphans {
+    if @is_cut_off(id) { floor <= @rank(id) }
+  }
+
+  claim @has_floor(floor)
+
+  prove every id: ObjectId {
+    if @is_orphan(id) { orphans.has(id) }
+  }
+}
+
+pub proof fn View.tracks_after_reattaching(
+  self,
+  before: View,
+  base: ObjectId,
+  orphans: [ObjectId],
+  floor: Int,
+) {
+  require @is_valid(),
+    before.is_valid(),
+    @is_ordered(),
+    before.is_ordered(),
+    @has_reattached(before, base)
+  require @ids == before.ids, @roots == before.roots, @links.wide_owners == before.links.wide_owners
+  require before.is_anchored(base), before.tracks_orphans(orphans), before.has_floor(floor)
+  claim @tracks_orphans(orphans) and @has_floor(floor)
+
+  @all_stay_anchored(before)
+  prove every id: ObjectId {
+    if @support(id) != before.support(id) { @is_anchored(id) }
+  } by {
+    @anchors_reattached(before, base, id)
+  }
+
+  @goes_on_tracking(before, orphans)
+}
+
+// Whether `top` is an object's ancestor, or the object itself.
+pub spec fn View.climbs_through(self, id: ObjectId, top: ObjectId) -> Bool {
+  opaque
+
+  decreases max(@rank(id) - Int.min_value(), 0)
+  claim id != top or result
+
+  id == top
+    or (@support(id) != no_referrer
+      and Int.min_value() <= @rank(@parent(id)) < @rank(id)
+      and @climbs_through(@parent(id), top))
+}
+
+pub proof fn View.climbs_on(self, id: ObjectId, top: ObjectId) {
+  require @is_valid(), @is_ordered(), @climbs_through(id, top), @support(top) != no_referrer
+  decreases @rank(id) - Int.min_value()
+  claim @climbs_through(id, @parent(top))
+
+  unfold @climbs_through(id, top)
+  unfold @climbs_through(id, @parent(top))
+  if id != top { @climbs_on(@parent(id), top) }
+}
+
+pub proof fn View.anchors_path(self, earlier: View, id: ObjectId, top: ObjectId) {
+  require @is_valid(), @is_ordered(), earlier.is_valid(), earlier.climbs_through(id, top)
+  require @is_anchored(top) or (@support(top) == no_referrer and @root_count(top) > 0)
+  require @links.wide_owners == earlier.links.wide_owners
+  require every other: ObjectId { other == top or @support(other) == earlier.support(other) }
+  decreases earlier.rank(id) - Int.min_value()
+  claim @is_anchored(id)
+
+  unfold earlier.climbs_through(id, top)
+  @anchors_by_parent(id)
+  if id != top { @anchors_path(earlier, earlier.parent(id), top) }
+}
+
+pub proof fn View.counts_the_same_loose(self, earlier: View) {
+  require @ranks.size == earlier.ranks.size <= 1 << 32,
+    every id: ObjectId { @is_loose(id) == earlier.is_loose(id) }
+  claim @loose_count() == earlier.loose_count()
+
+  prove every at in 0..@ranks.size {
+    (@ranks[at] == loose_rank) == (earlier.ranks[at] == loose_rank)
+  } by {
+    prove @is_loose(id_at(at)) == earlier.is_loose(id_at(at))
+  }
+
+  marks_match(@ranks, earlier.ranks)
+}
+
+pub proof fn marks_match(ranks: [Int], others: [Int]) {
+  require ranks.size == others.size,
+    every at in 0..ranks.size { (ranks[at] == loose_rank) == (others[at] == loose_rank) }
+  claim ranks.count_of(loose_rank) == others.count_of(loose_rank)
+
+  if ranks.size > 0 { marks_match(ranks[1..], others[1..]) }
+}
