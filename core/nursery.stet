@@ -56,14 +56,31 @@ fn Forest.replace_young_link(
 
 // Frees one young object, while others still have roots.
 fn Forest.free_one_young(edit self, id: ObjectId) -> T {
-  for slot in 0..@graph.object(id).slot_count() {
+  spec view = (old self).view()
+  proved require @graph.is_valid() and view.lists_links() and view.keeps_ages_apart()
+  proved require view.ids.has_young(id) and view.departures.is_empty()
+  claim @freed(old self, id, result)
+
+  for slot in 0..@slot_count(id) {
+    invariant @graph.is_valid()
+      and @graph.only_relisted(old @graph)
+      and @view().has_withdrawn(view, id, slot)
+    invariant @view().departures == view.departures
+
     link = @graph.link(id, slot)
+    spec before = @view()
+    proof before.may_withdraw(view, id, slot)
     if not link.is_supporting and @graph.ids.is_young(link.target) {
       @graph.unlist(link.target, link.referrer)
     }
+
+    proof @view().withdrew(before, view, id, slot)
   }
 
-  @graph.remove_young(id)
+  spec withdrawn = @view()
+  value = @graph.remove_young(id)
+  proof @view().forgot(withdrawn, view, id)
+  value
 }
 
 fn Forest.free_all_young(edit self) -> List<T> {

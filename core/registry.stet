@@ -184,6 +184,10 @@ pub spec fn Registry.is_valid_with(self, count: Int) -> Bool {
   opaque
 
   claim if result { not @has(nobody) and 0 <= count <= nursery_size }
+  claim if result {
+    every id: ObjectId { @has(id) == (@generation_of(id) > 0) }
+  }
+
   claim if result and count > 0 { @has_young(@young[0].id) }
   claim if result and count == 0 {
     every id: ObjectId { not @has_young(id) }

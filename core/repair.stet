@@ -37,18 +37,41 @@ fn Forest.repair(edit self, cut: ObjectId) -> List<T> {
 }
 
 fn Forest.search(edit self, cut: ObjectId) -> List<T> {
+  spec view = (old self).view()
+  spec contents = (old @graph).contents()
+  proved require @has_one_orphan(cut) and view.departures.is_empty() and view.is_of_one_age()
+  claim @is_spanning() and @is_idle() and @view().keeps_roots(view)
+  claim @graph.contents().lost(contents, result)
+  claim terminates
+
   @orphan(cut)
+  prove @view() == view and @orphans() == [cut]
+  proof view.starts_tracking(cut)
   var values = List<T>(), budget = first_budget
-  while not @loosen_orphans(cut, budget, edit values) {
+  proof contents.lost_nothing()
+  loop {
+    // A turn succeeds at the latest when its budget covers the whole heap.
+    decreases max(weight_of(contents, []) - budget, 0)
+    invariant @is_searching() and @view().departures.is_empty() and @view().keeps_roots(view)
+    invariant @graph.contents().lost(contents, values) and budget > 0
+
+    spec (before, had) = (@graph.contents(), values)
+    proof weighs_no_more(before, contents, values, @view().ranks)
+    is_done = @loosen_orphans(cut, budget, edit values)
+    proof @graph.contents().lost_in_all(before, contents, had, values)
+    if is_done { break }
     @rescue(budget * fuel_per_budget)
     budget = max(2 * budget, @suspects.size)
   }
 
   if @loosened > 0 {
     @reattach_loose()
+    spec (before, had) = (@graph.contents(), values)
     @free_loose(edit values)
+    proof @graph.contents().lost_in_all(before, contents, had, values)
   }
 
+  prove @is_spanning() and @view().keeps_roots(view)
   @suspects.clear()
   (@loosened, @first_orphan, @loose_count) = (0, 0, 0)
   if @needs_renumbering { @renumber() }
@@ -57,18 +80,39 @@ fn Forest.search(edit self, cut: ObjectId) -> List<T> {
 
 // Returns true if no orphans are left, or false if the next one would overrun the budget.
 fn Forest.loosen_orphans(edit self, cut: ObjectId, budget: Int, edit values: List<T>) -> Bool {
+  spec view = (old self).view()
+  spec contents = (old @graph).contents()
+  proved require @is_searching() and view.departures.is_empty()
+  claim @is_searching() and @view().keeps_roots(view)
+  claim @graph.contents().handed_over(contents, old values, values)
+  claim if result { @view().has_no_orphans() } else { budget < (old self).weight() }
+  claim @view().departures.is_empty() or (result and @loosened == 0)
+  claim terminates
+
   var left = budget
+  proof contents.hands_over_nothing(values)
   while @suspects.get(@first_orphan) is some(id) {
+    decreases (@weight(), @suspects.size - @first_orphan)
+    invariant @is_searching() and @view().keeps_roots(view)
+    invariant @graph.contents().handed_over(contents, old values, values)
+    invariant @view().departures.is_empty() or @loosened == 0
+    invariant budget - left + @weight() <= (old self).weight()
+
     @graph.prefetch_ahead(@suspects, @first_orphan)
-    @graph.finish_unlisting()
+    @settle()
+    proof @view().finds_next(@orphans())
     if not @is_cut_off(id) {
       // It has a root, or has been rescued.
+      proof @passes_over(self)
     } else if @loosened == 0 and not @graph.object(id).may_have_referrers() {
       // Nothing is loose, so its parent is dead. Garbage without cycles takes just this one pass.
-      @orphan_children(id)
-      values.push(@free(id))
-    } else if id == cut or not @is_adopted(id) {
-      left -= 1 + @graph.object(id).slot_count()
+      spec before = @graph.contents()
+      value = @free_orphan(id)
+      proof @graph.contents().hands_over(before, contents, old values, values, [value])
+      values.push(value)
+    } else if id == cut or not @is_next_adopted(id) {
+      left -= 1 + @slot_count(id)
+      proof @weighs(id)
       if left < 0 { return false }
       @loosen(id)
     }
@@ -76,36 +120,143 @@ fn Forest.loosen_orphans(edit self, cut: ObjectId, budget: Int, edit values: Lis
     @first_orphan += 1
   }
 
+  proof @view().runs_out_of_orphans(@orphans())
   true
 }
 
+inline fn Forest.settle(edit self) {
+  proved require @is_searching()
+  claim @is_searching() and @graph.only_relisted(old @graph) and @view().departures.is_empty()
+
+  @graph.finish_unlisting()
+  proof @view().relisted((old self).view())
+  proof @view().goes_on_tracking((old self).view(), @orphans())
+}
+
+inline fn Forest.is_next_adopted(edit self, id: ObjectId) -> Bool {
+  spec view = (old self).view()
+  proved require @is_searching() and view.is_orphan(id) and @suspects.get(@first_orphan) == id
+  proved require view.departures.is_empty()
+  claim @rearranged(old self) and @weight() == (old self).weight()
+  claim if result {
+    @is_searching_from(@first_orphan + 1)
+  } else {
+    @is_searching() and @view().is_orphan(id)
+  }
+
+  is_adopted = @is_adopted(id)
+  proof if is_adopted { @passes_over(old self) } else { @kept_standing(old self) }
+  proof @kept_weight(old self)
+  is_adopted
+}
+
+// Frees an orphan that nothing links to.
+inline fn Forest.free_orphan(edit self, id: ObjectId) -> T {
+  spec view = (old self).view()
+  proved require @is_searching() and view.is_orphan(id) and @suspects.get(@first_orphan) == id
+  proved require @loosened == 0 and view.departures.is_empty()
+  proved require not @graph.object_at(id).may_have_referrers()
+  claim @is_searching_from(@first_orphan + 1) and @view().keeps_roots(view)
+  claim @graph.contents().lost((old @graph).contents(), [result])
+    and 0 <= @weight() < (old self).weight()
+
+  proof @graph.describes_referrers(id)
+  @orphan_children(id)
+  spec orphaned = self
+  proof @view().stays_linked(view)
+  value = @free(id)
+  proof @view().freed_orphan(orphaned.view(), view, id)
+  proof orphaned.queued_children(old self, id)
+  proof @view().tracks_children(view, (old self).orphans(), @suspects[@first_orphan + 1..], id)
+  proof @view().counts_the_same_loose(view)
+  proof @lost_weight(old self, id)
+  value
+}
+
 fn Forest.loosen(edit self, id: ObjectId) {
-  @graph.object(id).rank = loose_rank
+  spec view = (old self).view()
+  proved require @is_searching() and view.is_orphan(id) and @suspects.get(@first_orphan) == id
+  claim @is_searching_from(@first_orphan + 1) and @rearranged(old self)
+  claim @weight() == (old self).weight() - 1 - view.links.of(id).size and @weight() >= 0
+
+  @orphan_children(id)
+  spec orphaned = self
+  @graph.set_rank(id, loose_rank)
   @suspects[@loosened] = id
   @loosened += 1
   @loose_count += 1
-  @work.steps += @graph.object(id).slot_count()
-  @orphan_children(id)
+  @work.steps += @slot_count(id)
+  proof @view().loosened(view, id)
+  prove @suspects[@first_orphan + 1..] == orphaned.suspects[@first_orphan + 1..]
+  proof orphaned.queued_children(old self, id)
+  proof @view().tracks_children(view, (old self).orphans(), @suspects[@first_orphan + 1..], id)
+  prove @suspects[old @loosened] == id
+    and every at in 0..old @loosened { @suspects[at] == (old @suspects)[at] }
+  prove @lists_loose(0)
+  proof @lost_weight(old self, id)
 }
 
 inline fn Forest.orphan_children(edit self, id: ObjectId) {
+  spec view = (old self).view()
+  proved require @is_forest() and view.has(id) and not view.is_loose(id)
+  claim @has_orphaned(old self)
+    and every child: ObjectId { @orphaned(old self, child, view.parent(child) == id) }
+
   if @graph.object(id).width is :wide { return @orphan_wide_children(id) }
   var slots = @graph.object(id).supporting
+  proof @graph.describes(id)
+  proof view.finds_children(id)
   while slots != 0 {
-    @orphan(@graph.object(id).targets[slots.trailing_zeros()])
-    slots &= slots - 1
+    invariant @has_orphaned(old self)
+    invariant every slot in 0..8 {
+      if has_bit(slots, slot) {
+        slot < view.links.of(id).size and view.links.of(id)[slot].is_supporting
+      }
+    }
+
+    invariant every child: ObjectId {
+      @orphaned(
+        old self,
+        child,
+        view.parent(child) == id and not has_bit(slots, view.supporting_slot(child)),
+      )
+    }
+
+    slot = pop_slot(edit slots)
+    proof @graph.describes(id)
+    @orphan(@graph.object(id).targets[slot])
   }
 }
 
 fn Forest.orphan_wide_children(edit self, id: ObjectId) {
-  for slot in 0..@graph.object(id).slot_count() {
+  spec view = (old self).view()
+  proved require @is_forest() and view.has(id) and not view.is_loose(id)
+  claim @has_orphaned(old self)
+    and every child: ObjectId { @orphaned(old self, child, view.parent(child) == id) }
+
+  proof view.finds_children(id)
+  for slot in 0..@slot_count(id) {
+    invariant @has_orphaned(old self)
+    invariant every child: ObjectId {
+      @orphaned(old self, child, view.parent(child) == id and view.supporting_slot(child) < slot)
+    }
+
     link = @graph.link(id, slot)
     if link.is_supporting { @orphan(link.target) }
   }
 }
 
 inline fn Forest.orphan(edit self, id: ObjectId) {
-  @graph.object(id).support = no_referrer
+  spec view = (old self).view()
+  proved require @graph.is_valid()
+  claim @graph.became(old @graph, View {
+    ..view,
+    supports: with_at(view.supports, id, no_referrer),
+  })
+
+  claim view.has(id) and @suspects == old @suspects + [id]
+
+  @graph.set_support(id, no_referrer)
   @graph.ids.prefetch(id)
   @suspects.push(id)
 }
@@ -286,25 +437,68 @@ inline fn Forest.is_cut_off(self, id: ObjectId) -> Bool {
 
 // What's still loose supports nothing, so its links can go without any more repair.
 fn Forest.free_loose(edit self, edit values: List<T>) {
+  spec view = (old self).view()
+  spec contents = (old @graph).contents()
+  proved require @is_repairing() and view.has_no_orphans() and @lists_loose(0)
+  proved require every id: ObjectId { view.is_sealed(id) }
+  claim @is_spanning() and @view().keeps_roots(view)
+  claim @graph.contents().handed_over(contents, old values, values)
+
   values.reserve_exact(@loose_count)
+  proof view.starts_clearing()
+  proof contents.hands_over_nothing(values)
   for at in 0..@loosened {
+    invariant @graph.is_valid()
+      and @view().is_clearing()
+      and @lists_loose(at)
+      and @view().keeps_roots(view)
+    invariant @graph.contents().handed_over(contents, old values, values)
+
     @graph.prefetch_ahead(@suspects, at)
-    if @is_loose(@suspects[at]) { values.push(@free(@suspects[at])) }
+    id = @suspects[at]
+    if not @is_loose(id) { continue }
+    spec before = self
+    prove @view().ids.young_count == 0
+      or (@view().ids.has_young(id) and @view().departures.is_empty())
+    value = @free(id)
+    proof @view().goes_on_clearing(before.view(), id)
+    proof @graph.contents()
+      .hands_over(before.graph.contents(), contents, old values, values, [value])
+    values.push(value)
   }
 
+  spec cleared = @view()
   @graph.forget_freed_targets()
+  proof @view().finishes_clearing(cleared)
 }
 
 inline fn Forest.free(edit self, id: ObjectId) -> T {
-  slot_count = @graph.object(id).slot_count()
+  spec view = (old self).view()
+  proved require @graph.is_valid() and view.lists_links() and view.keeps_ages_apart()
+  proved require view.ids.young_count == 0
+    or (view.ids.has_young(id) and view.departures.is_empty())
+  claim @freed(old self, id, result)
+
+  slot_count = @slot_count(id)
   @work.steps += 1 + slot_count
   if @graph.ids.young_count > 0 { return @free_one_young(id) }
   for slot in 0..slot_count {
+    invariant @graph.is_valid()
+      and @graph.only_relisted(old @graph)
+      and @view().has_withdrawn(view, id, slot)
+
     link = @graph.link(id, slot)
+    spec before = @view()
+    proof before.may_withdraw(view, id, slot)
     if not link.is_supporting and link.target != nobody {
       @graph.unlist_later(link.target, link.referrer)
     }
+
+    proof @view().withdrew(before, view, id, slot)
   }
 
-  @graph.remove(id)
+  spec withdrawn = @view()
+  value = @graph.remove(id)
+  proof @view().forgot(withdrawn, view, id)
+  value
 }

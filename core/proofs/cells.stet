@@ -275,6 +275,7 @@ pub proof fn Graph.describes(self, id: ObjectId) {
   spec (object, row) = (@object_at(id), @view().links.of(id))
   claim @ids.has(id) == (Int(id) < @cells.size and @cells[Int(id)] is :occupied(_, _))
   claim row.size == if object.width is :narrow(count) { Int(count) } else { Int(object.targets[1]) }
+  claim (object.width is :wide) == (row.size > max_narrow_slots)
   claim if object.width is :wide { not @ids.has_young(id) }
   claim if object.width is not :wide {
     (every slot in 0..row.size {

@@ -115,6 +115,7 @@ pub spec fn Graph.added(
 pub spec fn Graph.removed(self, earlier: Graph<T>, id: ObjectId, value: T) -> Bool {
   @contents().lost(earlier.contents(), [value])
     and @view().keeps_others(earlier.view(), id)
+    and @view().ranks.size == earlier.view().ranks.size
     and @view().links.wide_owners == earlier.view().links.wide_owners
     and earlier.view().has(id)
     and not @view().has(id)
@@ -225,6 +226,7 @@ proof fn Slots.has_new_block(self, earlier: Slots, id: ObjectId) {
   spec shape = @shapes[Int(id)]
 
   require @shapes == with_at(earlier.shapes, id, shape), shape.width is :wide
+  require shape.slot_count() > max_narrow_slots
   require earlier.wide.size <= @wide.size, @shapes.size + @wide.size <= 1 << 32
   require shape.first() + shape.slot_count() <= shape.end() <= @wide.size
   require earlier.is_unused(shape.first(), shape.end())
@@ -393,4 +395,65 @@ proof fn Graph.ignores_registry(self, earlier: Graph<T>) {
 // The same as `is_valid`, if the nursery had only `count` objects.
 spec fn Graph.is_valid_with(self, count: Int) -> Bool {
   @is_stored() and @ids.is_valid_with(count) and @is_registered() and @view().lists_its_departures()
+}
+
+// The values of the objects that have gone were added to a list that had `had`.
+pub spec fn Contents.handed_over(self, earlier: Contents<T>, had: [T], values: [T]) -> Bool {
+  opaque
+  had.size <= values.size
+    and identical(values[..had.size], had)
+    and @lost(earlier, values[had.size..])
+}
+
+pub proof fn Contents.hands_over_nothing(self, values: [T]) {
+  claim @handed_over(self, values, values)
+
+  prove identical(values[values.size..], [])
+
+  @lost_nothing()
+}
+
+pub proof fn Contents.hands_over(
+  self,
+  middle: Contents<T>,
+  first: Contents<T>,
+  had: [T],
+  values: [T],
+  more: [T],
+) {
+  require middle.handed_over(first, had, values), @lost(middle, more)
+  claim @handed_over(first, had, values + more)
+
+  @lost_more(middle, first, values[had.size..], more)
+  prove identical((values + more)[had.size..], values[had.size..] + more)
+}
+
+pub proof fn Contents.lost_in_all(
+  self,
+  middle: Contents<T>,
+  first: Contents<T>,
+  had: [T],
+  values: [T],
+) {
+  require middle.lost(first, had), @handed_over(middle, had, values)
+  claim @lost(first, values)
+
+  @lost_more(middle, first, had, values[had.size..])
+  prove identical(had + values[had.size..], values)
+}
+
+// The contents and the view are pictures of the same objects.
+pub proof fn Graph.agrees(self) {
+  require @is_valid()
+
+  spec (contents, view) = (@contents(), @view())
+  claim contents.values.size == view.ranks.size
+  claim every id: ObjectId {
+    contents.has(id) == view.has(id)
+      and contents.targets_of(id) == view.links.of(id).map(link => link.target)
+      and view.ids.generation_of(id) == if view.has(id) { contents.generation(id) } else { 0 }
+      and (not view.has(id) or contents.generation(id) > 0)
+  }
+
+  contents.has_targets(view.links)
 }

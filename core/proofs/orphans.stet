@@ -127,3 +127,116 @@ pub proof fn marks_match(ranks: [Int], others: [Int]) {
 
   if ranks.size > 0 { marks_match(ranks[1..], others[1..]) }
 }
+
+pub proof fn View.starts_tracking(self, cut: ObjectId) {
+  require @is_valid(), @has_no_loose(), every id: ObjectId { @is_cut_off(id) == (id == cut) }
+  claim @tracks_orphans([cut]) and @loose_count() == 0
+
+  prove every id: ObjectId { [cut].count_of(id) == Int(id == cut) }
+  prove every at in 0..@ranks.size { @ranks[at] != loose_rank } by {
+    prove not @is_loose(id_at(at))
+  }
+}
+
+pub proof fn View.finds_next(self, orphans: [ObjectId]) {
+  require @tracks_orphans(orphans), orphans.size > 0
+  claim @is_orphan(orphans[0]) or not @is_cut_off(orphans[0])
+
+  prove orphans.count_of(orphans[0]) > 0
+}
+
+pub proof fn View.runs_out_of_orphans(self, orphans: [ObjectId]) {
+  require @tracks_orphans(orphans), orphans.is_empty()
+  claim @has_no_orphans()
+}
+
+pub proof fn View.tracks_the_rest(self, earlier: View, orphans: [ObjectId]) {
+  require earlier.tracks_orphans(orphans), orphans.size > 0, @spares_anchors(earlier)
+  require every id: ObjectId {
+    @is_orphan(id) == (earlier.is_orphan(id) and id != orphans[0])
+  }
+
+  claim @tracks_orphans(orphans[1..])
+
+  @all_stay_anchored(earlier)
+  prove every id: ObjectId {
+    orphans[1..].count_of(id) == orphans.count_of(id) - Int(id == orphans[0])
+  }
+}
+
+// The supports that an object gave are gone, and no others have changed.
+pub spec fn View.has_orphaned_children(self, earlier: View, parent: ObjectId) -> Bool {
+  every id: ObjectId {
+    @support(id) == if earlier.parent(id) == parent { no_referrer } else { earlier.support(id) }
+  }
+}
+
+pub proof fn View.loosened(self, earlier: View, id: ObjectId) {
+  require earlier.is_valid(), earlier.is_forest(), earlier.is_orphan(id), earlier.is_of_one_age()
+  require self
+    == View { ..earlier, ranks: with_at(earlier.ranks, id, loose_rank), supports: @supports }
+  require @has_orphaned_children(earlier, id)
+  claim @is_forest() and @is_of_one_age() and @loose_count() == earlier.loose_count() + 1
+
+  prove every other: ObjectId {
+    @rank(other) == if other == id { loose_rank } else { earlier.rank(other) }
+  }
+
+  @stays_linked(earlier)
+  earlier.has_children_of_its_age(id)
+  prove @flags_supports()
+  prove @is_ordered()
+}
+
+pub proof fn View.has_children_of_its_age(self, id: ObjectId) {
+  require @is_valid(), @is_forest(), @has(id), not @is_loose(id)
+  claim every child: ObjectId {
+    if @parent(child) == id { @ids.has_young(child) == @ids.has_young(id) }
+  }
+
+  prove every child: ObjectId {
+    if @parent(child) == id { @links.copies(@support(child), child, true) == 1 }
+  }
+}
+
+// The first orphan has been loosened or freed, and its children have taken its place.
+pub proof fn View.tracks_children(
+  self,
+  earlier: View,
+  before: [ObjectId],
+  after: [ObjectId],
+  id: ObjectId,
+) {
+  require @is_valid(),
+    earlier.is_valid(),
+    @is_ordered(),
+    earlier.is_ordered(),
+    earlier.tracks_orphans(before)
+  require before.size > 0, before[0] == id, earlier.is_orphan(id), not @is_orphan(id)
+  require @links.wide_owners == earlier.links.wide_owners, @has_orphaned_children(earlier, id)
+  require every other: ObjectId {
+    @root_count(other) == earlier.root_count(other)
+      and (other == id
+        or (@has(other) == earlier.has(other) and @rank(other) == earlier.rank(other)))
+  }
+
+  require every other: ObjectId {
+    after.count_of(other) == before[1..].count_of(other) + Int(earlier.parent(other) == id)
+  }
+
+  claim @tracks_orphans(after)
+
+  @all_stay_anchored(earlier)
+  prove every other: ObjectId {
+    before[1..].count_of(other) == before.count_of(other) - Int(other == id)
+  }
+
+  prove every other: ObjectId {
+    if earlier.parent(other) == id {
+      before.count_of(other) == 0 and (@is_orphan(other) or @is_anchored(other))
+    }
+  } by {
+    earlier.anchors_by_parent(other)
+    @anchors_by_parent(other)
+  }
+}

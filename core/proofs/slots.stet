@@ -103,7 +103,8 @@ spec fn Slots.fits(self, at: Int) -> Bool {
     }
   }
 
-  shape.first() + shape.slot_count() <= shape.end() <= @wide.size
+  shape.slot_count() > max_narrow_slots
+    and shape.first() + shape.slot_count() <= shape.end() <= @wide.size
     and every position in shape.first()..shape.first() + shape.slot_count() {
       Int(@wide[position].owner) == at
     }

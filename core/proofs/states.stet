@@ -40,11 +40,13 @@ spec fn Forest.orphans(self) -> [ObjectId] {
   if @first_orphan <= @suspects.size { @suspects[@first_orphan..] } else { [] }
 }
 
-spec fn Forest.is_searching(self) -> Bool {
+spec fn Forest.is_searching(self) -> Bool { @is_searching_from(@first_orphan) }
+
+spec fn Forest.is_searching_from(self, first_orphan: Int) -> Bool {
   @is_repairing()
-    and @loosened <= @first_orphan <= @suspects.size
+    and @loosened <= first_orphan <= @suspects.size
     and @lists_loose(0)
-    and @view().tracks_orphans(@orphans())
+    and @view().tracks_orphans(@suspects[first_orphan..])
 }
 
 spec fn Forest.has_same_search(self, earlier: Forest<T>) -> Bool {
@@ -83,4 +85,182 @@ proof fn Forest.made_room(self, earlier: Forest<T>) {
   }
 
   @kept_standing(earlier)
+}
+
+// No search is under way.
+spec fn Forest.is_idle(self) -> Bool {
+  @suspects.is_empty()
+    and @queue.is_empty()
+    and @loosened == 0
+    and @first_orphan == 0
+    and @loose_count == 0
+}
+
+spec fn Forest.has_one_orphan(self, cut: ObjectId) -> Bool {
+  @is_forest()
+    and @is_idle()
+    and @view().has_no_loose()
+    and every id: ObjectId { @view().is_cut_off(id) == (id == cut) }
+}
+
+// Only supports have changed, and the suspects have only been added to.
+spec fn Forest.has_orphaned(self, earlier: Forest<T>) -> Bool {
+  @graph.became(earlier.graph, View { ..earlier.view(), supports: @view().supports })
+    and earlier.suspects.size <= @suspects.size
+    and every at in 0..earlier.suspects.size { @suspects[at] == earlier.suspects[at] }
+}
+
+// Whether an object has lost its support and become a suspect, or else has been left alone.
+spec fn Forest.orphaned(self, earlier: Forest<T>, id: ObjectId, is_orphaned: Bool) -> Bool {
+  @view().support(id) == (if is_orphaned { no_referrer } else { earlier.view().support(id) })
+    and @suspects.count_of(id) == earlier.suspects.count_of(id) + Int(is_orphaned)
+}
+
+proof fn Forest.queued_children(self, earlier: Forest<T>, id: ObjectId) {
+  require @has_orphaned(earlier), earlier.first_orphan < earlier.suspects.size
+  require every child: ObjectId {
+    @orphaned(earlier, child, earlier.view().parent(child) == id)
+  }
+
+  claim every child: ObjectId {
+    @suspects[earlier.first_orphan + 1..].count_of(child)
+      == earlier.orphans()[1..].count_of(child) + Int(earlier.view().parent(child) == id)
+  }
+
+  next = earlier.first_orphan + 1
+  prove @suspects == earlier.suspects[..next] + @suspects[next..]
+  prove earlier.suspects == earlier.suspects[..next] + earlier.orphans()[1..]
+}
+
+// The next suspect isn't cut off, or has just been adopted.
+proof fn Forest.passes_over(self, earlier: Forest<T>) {
+  require earlier.is_searching(), @is_forest(), @rearranged(earlier), @has_same_search(earlier)
+  require @first_orphan < @suspects.size
+
+  spec id = @suspects[@first_orphan]
+
+  require @view().keeps_standing(earlier.view(), id), not @view().is_cut_off(id)
+  require earlier.view().is_orphan(id) or @view().support(id) == earlier.view().support(id)
+
+  claim @is_searching_from(@first_orphan + 1)
+
+  @view().counts_the_same_loose(earlier.view())
+  @view().tracks_the_rest(earlier.view(), @orphans())
+  prove @orphans()[1..] == @suspects[@first_orphan + 1..]
+}
+
+spec fn Forest.freed(self, earlier: Forest<T>, id: ObjectId, value: T) -> Bool {
+  @graph.is_valid()
+    and @graph.contents().lost(earlier.graph.contents(), [value])
+    and @view().has_forgotten(earlier.view(), id)
+}
+
+// The most that loosening every object that isn't yet loose could cost.
+spec fn Forest.weight(self) -> Int { weight_of(@graph.contents(), @view().ranks) }
+
+spec fn weight_at<T: Owned>(contents: Contents<T>, ranks: [Int], id: ObjectId) -> Int {
+  if contents.has(id) and ranks.get(Int(id)) != loose_rank {
+    1 + contents.targets_of(id).size
+  } else {
+    0
+  }
+}
+
+spec fn weights<T: Owned>(contents: Contents<T>, ranks: [Int]) -> [Int] {
+  opaque
+
+  claim result.size == contents.values.size
+  claim every at in 0..result.size { result[at] == weight_at(contents, ranks, id_at(at)) }
+
+  range_list(0, contents.values.size).map(at => weight_at(contents, ranks, id_at(at)))
+}
+
+spec fn weight_of<T: Owned>(contents: Contents<T>, ranks: [Int]) -> Int {
+  opaque
+
+  claim result >= 0
+
+  weights(contents, ranks).sum()
+}
+
+proof fn weighs_no_more<T: Owned>(
+  contents: Contents<T>,
+  start: Contents<T>,
+  freed: [T],
+  ranks: [Int],
+) {
+  require contents.lost(start, freed)
+  claim weight_of(contents, ranks) <= weight_of(start, [])
+
+  sum_is_no_more(weights(contents, ranks), weights(start, []))
+}
+
+proof fn Forest.weighs(self, id: ObjectId) {
+  require @graph.is_valid(), @view().is_orphan(id)
+  claim 1 + @view().links.of(id).size <= @weight()
+
+  @graph.agrees()
+  sum_covers(weights(@graph.contents(), @view().ranks), Int(id))
+}
+
+proof fn Forest.kept_weight(self, earlier: Forest<T>) {
+  require identical(@graph.contents(), earlier.graph.contents())
+  require every id: ObjectId { @view().is_loose(id) == earlier.view().is_loose(id) }
+  claim @weight() == earlier.weight()
+
+  prove weights(@graph.contents(), @view().ranks)
+    == weights(earlier.graph.contents(), earlier.view().ranks)
+}
+
+// An orphan has been loosened or freed.
+proof fn Forest.lost_weight(self, earlier: Forest<T>, id: ObjectId) {
+  spec (view, was) = (@view(), earlier.view())
+
+  require @graph.is_valid(),
+    earlier.graph.is_valid(),
+    was.is_orphan(id),
+    view.is_loose(id) or not view.has(id)
+  require view.ranks.size == was.ranks.size
+  require every other: ObjectId {
+    other == id
+      or (view.has(other) == was.has(other)
+        and view.rank(other) == was.rank(other)
+        and view.links.of(other) == was.links.of(other))
+  }
+
+  claim @weight() == earlier.weight() - 1 - was.links.of(id).size
+
+  @graph.agrees()
+  earlier.graph.agrees()
+  sum_changes(
+    weights(@graph.contents(), view.ranks),
+    weights(earlier.graph.contents(), was.ranks),
+    Int(id),
+  )
+}
+
+proof fn sum_is_no_more(items: [Int], others: [Int]) {
+  require items.size == others.size, every at in 0..items.size { items[at] <= others[at] }
+  claim items.sum() <= others.sum()
+
+  if items.size > 0 { sum_is_no_more(items[1..], others[1..]) }
+}
+
+proof fn sum_covers(items: [Int], at: Int) {
+  require 0 <= at < items.size, every item in items { item >= 0 }
+  claim items[at] <= items.sum()
+}
+
+// Two lists differ in one item. Either may go on with zeros past the other's end.
+proof fn sum_changes(items: [Int], earlier: [Int], changed: Int) {
+  require every at in 0..max(items.size, earlier.size) {
+    at == changed or (items.get(at) else 0) == (earlier.get(at) else 0)
+  }
+
+  decreases items.size + earlier.size
+  claim items.sum() - (items.get(changed) else 0) == earlier.sum() - (earlier.get(changed) else 0)
+
+  if items.size + earlier.size > 0 {
+    sum_changes(items[min(1, items.size)..], earlier[min(1, earlier.size)..], changed - 1)
+  }
 }
