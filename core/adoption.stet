@@ -11,6 +11,7 @@ inline fn Forest.is_adopted(edit self, id: ObjectId) -> Bool {
   proved require @loosened > 0 or view.has_no_loose()
   claim @is_forest() and @rearranged(old self) and @view().keeps_standing(view, id)
   claim result == (@view().support(id) != no_referrer)
+  claim terminates
 
   rank = @graph.object(id).rank
   for at in 0..recent_count {
@@ -117,6 +118,8 @@ inline fn Forest.raises(edit self, id: ObjectId, floor: Int) -> Bool {
   claim if result {
     @view().rank(id) > floor and @view().ranks == with_at(view.ranks, id, @view().rank(id))
   }
+
+  claim terminates
 
   object = @graph.object(id)
   if object.width is :wide { return false }

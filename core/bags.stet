@@ -65,6 +65,8 @@ pub fn Bags.add(edit self, bag: BagId, item: u32) -> BagId {
     @copies(result, other) == (old self).copies(bag, other) + Int(other == item)
   }
 
+  claim terminates
+
   roomy = if bag == empty_bag {
     @allocate(0)
   } else if @count(bag) == max_count(@class(bag)) {
@@ -84,6 +86,8 @@ pub fn Bags.remove(edit self, bag: BagId, item: u32) -> BagId {
   claim every other: u32 {
     @copies(result, other) == (old self).copies(bag, other) - Int(other == item)
   }
+
+  claim terminates
 
   class = @class(bag)
   left = @count(bag) - 1

@@ -490,7 +490,7 @@ pub inline fn Object.slot_count(self) -> Size {
 // What a slot holds, whatever its owner's width.
 pub data Link { referrer: Referrer, target: ObjectId, is_supporting: Bool }
 
-pub inline fn slot_bit(slot: NarrowSlot) -> u8 { u8(1) << slot }
+inline fn slot_bit(slot: NarrowSlot) -> u8 { u8(1) << slot }
 
 // Removes the lowest slot from a set of them, and returns it.
 pub inline fn pop_slot(edit slots: u8) -> Size {

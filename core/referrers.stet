@@ -42,6 +42,7 @@ pub inline fn Object.may_have_referrers(self) -> Bool {
 pub inline fn Graph.list(edit self, target: ObjectId, referrer: Referrer) {
   proved require @is_valid() and referrer != no_referrer
   claim @is_valid() and @relisted(old self, target, referrer, 1)
+  claim terminates
 
   edit object = @object(target)
   [first, second, third, last] = copy object.recent
@@ -77,6 +78,7 @@ pub inline fn Graph.unlist(edit self, target: ObjectId, referrer: Referrer) {
   proved require @is_stored() and @view().listings.copies(target, referrer) > 0
   claim @is_stored() and @relisted(old self, target, referrer, -1)
   claim if (old self).is_valid() and (old self).view().listed(target, referrer) > 0 { @is_valid() }
+  claim terminates
 
   edit object = @object(target)
   [first, second, third, last] = copy object.recent
@@ -146,6 +148,7 @@ fn Graph.unlist_departures(edit self) {
   proved require @is_valid()
   claim @is_valid() and @only_relisted(old self) and @view().departures.is_empty()
   claim @view().lists_the_same((old self).view())
+  claim terminates
 
   for at in 0..@departures.size {
     invariant @is_stored() and @only_relisted(old self) and @departures == old @departures
@@ -219,6 +222,7 @@ fn Graph.update_bags(edit self) {
   claim @listings().is_valid() and @only_relisted(old self) and @departures == old @departures
   claim @bag_changes.is_empty() and @listings().has_changed_older(was, nobody, no_referrer, 0)
   claim if was.changes.is_empty() { @listings() == was }
+  claim terminates
 
   for at in 0..@bag_changes.size {
     invariant @only_relisted(old self) and (at > 0 or @listings() == was)
@@ -318,6 +322,7 @@ pub inline fn Graph.support(edit self, id: ObjectId, referrer: Referrer) {
   proved require view.links.copies(referrer, id, false) > 0
     and view.links.copies(referrer, id, true) == 0
   claim @changed_support(old self, id, referrer, true)
+  claim terminates
 
   @unlist(id, referrer)
   @set_support(id, referrer)
@@ -366,6 +371,7 @@ pub fn Graph.drop_support(edit self, id: ObjectId) {
   proved require @is_valid() and view.support(id) != no_referrer
   proved require view.links.copies(view.support(id), id, true) == 1
   claim @changed_support(old self, id, view.support(id), false)
+  claim terminates
 
   referrer = @object(id).support
   @set_support(id, no_referrer)

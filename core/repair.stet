@@ -26,14 +26,29 @@ pub const loose_rank = Int.max_value()
 // Returns the values that it frees. A young object's referrers and children are all young, so its
 // repair stays in the nursery. During any other repair, the nursery is empty.
 fn Forest.repair(edit self, cut: ObjectId) -> List<T> {
+  proved require @has_one_orphan(cut) and @counts_roots()
+  claim @is_sound() and @has_same_roots(old self)
+  claim @graph.contents().lost((old @graph).contents(), result)
+  claim terminates
+
   if @graph.ids.young_count > 0 and not @graph.ids.is_young(cut) { @promote() }
+  spec before = self
+  prove @has_one_orphan(cut) and @has_same_roots(old self)
   @graph.finish_unlisting()
+  proof @view().relisted(before.view())
+  prove @has_one_orphan(cut)
   if @graph.object(cut).may_have_referrers() and @is_adopted(cut) {
+    prove @is_spanning()
     if @needs_renumbering { @renumber() }
+    proof @graph.contents().lost_nothing()
+    proof @kept_roots(before)
     return []
   }
 
-  @search(cut)
+  prove @has_one_orphan(cut) and @view().is_of_one_age() and @view().keeps_roots(before.view())
+  values = @search(cut)
+  proof @kept_roots(before)
+  values
 }
 
 fn Forest.search(edit self, cut: ObjectId) -> List<T> {
@@ -201,6 +216,7 @@ inline fn Forest.orphan_children(edit self, id: ObjectId) {
   proved require @is_forest() and view.has(id) and not view.is_loose(id)
   claim @has_orphaned(old self)
     and every child: ObjectId { @orphaned(old self, child, view.parent(child) == id) }
+  claim terminates
 
   if @graph.object(id).width is :wide { return @orphan_wide_children(id) }
   var slots = @graph.object(id).supporting
@@ -267,6 +283,7 @@ fn Forest.reattach_loose(edit self) {
   proved require @lists_loose(0)
   claim @is_repairing() and @rearranged(old self) and @view().has_no_orphans() and @lists_loose(0)
   claim every id: ObjectId { @view().is_sealed(id) }
+  claim terminates
 
   for at in 0..@loosened {
     invariant @is_repairing()
@@ -443,6 +460,7 @@ fn Forest.free_loose(edit self, edit values: List<T>) {
   proved require every id: ObjectId { view.is_sealed(id) }
   claim @is_spanning() and @view().keeps_roots(view)
   claim @graph.contents().handed_over(contents, old values, values)
+  claim terminates
 
   values.reserve_exact(@loose_count)
   proof view.starts_clearing()
@@ -478,6 +496,7 @@ inline fn Forest.free(edit self, id: ObjectId) -> T {
   proved require view.ids.young_count == 0
     or (view.ids.has_young(id) and view.departures.is_empty())
   claim @freed(old self, id, result)
+  claim terminates
 
   slot_count = @slot_count(id)
   @work.steps += 1 + slot_count

@@ -13,6 +13,7 @@ part of forest
 fn Forest.rescue(edit self, fuel: Int) {
   proved require @is_searching() and @view().departures.is_empty()
   claim @is_searching() and @rearranged(old self)
+  claim terminates
 
   @suspects.remove_range(@loosened, @first_orphan)
   @first_orphan = @loosened

@@ -2,7 +2,7 @@
 // how each call changes it, so that the forest's proofs needn't know how anything is packed.
 // Nothing here is compiled.
 
-part proofs/shape, proofs/ranks, proofs/reattaching, proofs/orphans, proofs/freeing
+part proofs/shape, proofs/ranks, proofs/reattaching, proofs/orphans, proofs/freeing, proofs/edits
 
 import ./forest { loose_rank }
 import ./graph { Departure, Link, Links, Listings, Referrer, id_at, no_referrer, with_at }

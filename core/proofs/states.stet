@@ -264,3 +264,89 @@ proof fn sum_changes(items: [Int], earlier: [Int], changed: Int) {
     sum_changes(items[min(1, items.size)..], earlier[min(1, earlier.size)..], changed - 1)
   }
 }
+
+// This holds between calls.
+pub spec fn Forest.is_sound(self) -> Bool { @is_spanning() and @is_idle() and @counts_roots() }
+
+proof fn Forest.is_sound_when_empty(self) {
+  require @graph.is_valid(), @graph.is_empty(), @is_idle(), @all_roots == 0, @young_roots == 0
+  require every id: ObjectId { not @extra_roots.has(id) }
+  claim @is_sound()
+
+  @view().spans_nothing()
+  prove every count in root_counts(@view(), @extra_roots, false) { count == 0 }
+  prove every count in root_counts(@view(), @extra_roots, true) { count == 0 }
+}
+
+pub spec fn Forest.added(
+  self,
+  earlier: Forest<T>,
+  made: (ObjectId, Generation),
+  value: T,
+  slot_count: Int,
+) -> Bool {
+  (id, generation) = made
+  @is_sound()
+    and @graph.contents().gained(earlier.graph.contents(), id, value, slot_count)
+    and generation == @graph.ids.generation_of(id)
+    and earlier.roots_of(id) == 0
+    and @has_changed_roots(earlier, id, 1)
+}
+
+// A slot has been written. If it held no support, that's all that has happened.
+pub spec fn Forest.linked(
+  self,
+  earlier: Forest<T>,
+  owner: ObjectId,
+  slot: Int,
+  target: ObjectId,
+  freed: [T],
+) -> Bool {
+  written = earlier.graph.contents().with_target(owner, slot, target)
+  @is_sound()
+    and @has_same_roots(earlier)
+    and @graph.contents().lost(written, freed)
+    and (earlier.view().is_flagged(owner, slot)
+      or (freed.is_empty() and identical(@graph.contents(), written) and @work == earlier.work))
+}
+
+// A slot has been written, and its new target has been told.
+spec fn Forest.has_put(
+  self,
+  earlier: Forest<T>,
+  owner: ObjectId,
+  slot: Int,
+  target: ObjectId,
+) -> Bool {
+  @graph.is_valid()
+    and identical(@graph.contents(), earlier.graph.contents().with_target(owner, slot, target))
+    and @view().has_put(earlier.view(), owner, slot, target)
+}
+
+proof fn Forest.kept_link(self, owner: ObjectId, slot: Int) {
+  require @is_sound(), 0 <= slot < @view().links.of(owner).size
+  claim @linked(self, owner, slot, @view().links.of(owner)[slot].target, [])
+
+  @graph.keeps_contents(owner, slot)
+  @graph.contents().lost_nothing()
+}
+
+proof fn Forest.kept_forest(
+  self,
+  earlier: Forest<T>,
+  owner: ObjectId,
+  slot: Int,
+  target: ObjectId,
+) {
+  require earlier.is_sound(),
+    @is_spanning(),
+    @is_idle(),
+    @work == earlier.work,
+    @has_same_totals(earlier)
+  require @view().keeps_roots(earlier.view())
+  require identical(@graph.contents(), earlier.graph.contents().with_target(owner, slot, target))
+  claim @linked(earlier, owner, slot, target, [])
+
+  @kept_roots(earlier)
+  @graph.contents().lost_nothing()
+}
