@@ -288,7 +288,7 @@ pub inline fn Forest.parent(self, id: ObjectId) -> ObjectId {
   @graph.owner(@graph.object(id).support)
 }
 
-inline fn Forest.slot_count(self, id: ObjectId) -> Size {
+pub inline fn Forest.slot_count(self, id: ObjectId) -> Size {
   proved require @graph.is_valid()
   claim @view().has(id) and result == @view().links.of(id).size
 

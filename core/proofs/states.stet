@@ -13,7 +13,7 @@ spec fn Forest.rearranged(self, earlier: Forest<T>) -> Bool {
     and view.links.wide_owners == was.links.wide_owners
 }
 
-spec fn Forest.view(self) -> View { @graph.view() }
+pub spec fn Forest.view(self) -> View { @graph.view() }
 
 spec fn Forest.is_forest(self) -> Bool { @graph.is_valid() and @view().is_forest() }
 

@@ -1,0 +1,209 @@
+// Turns what's proved about ids into the public claims, which are about handles.
+
+part of cyclefree
+
+spec fn ObjectHeap.contents(self) -> Contents<T> { @forest.graph.contents() }
+
+// What each handle finds.
+proof fn ObjectHeap.finds(self) {
+  claim every object: Handle<T> {
+    @has(object)
+        == (@contents().has(object.id) and @contents().generation(object.id) == object.generation)
+      and identical(@get(object), if @has(object) { @contents().value(object.id) } else { none })
+  }
+
+  claim every id: ObjectId {
+    @contents().has(id) == @view().has(id)
+      and @contents().targets_of(id).size == @view().links.of(id).size
+      and (@view().has(id) or @forest.roots_of(id) == 0)
+  }
+
+  claim every id: ObjectId {
+    every slot in 0..@view().links.of(id).size {
+      target = @view().links.of(id)[slot].target
+      @contents().targets_of(id)[slot] == target and (target == nobody or @contents().has(target))
+    }
+  }
+
+  claim not @contents().has(nobody)
+
+  @forest.graph.agrees()
+  prove every id: ObjectId { identical(@forest.graph.value(id), @contents().value(id)) }
+  prove every id: ObjectId {
+    every slot in 0..@view().links.of(id).size {
+      target = @view().links.of(id)[slot].target
+      target == nobody or @view().has(target)
+    }
+  } by {
+    @view().knows_slot(id, slot)
+  }
+}
+
+// A slot's flag says just whether its target names it.
+proof fn ObjectHeap.finds_support(self, owner: Handle<T>, slot: Int) {
+  require @has_slot(owner, slot)
+
+  spec link = @view().links.of(owner.id)[slot]
+  claim link.is_supporting == @holds_support(owner, slot)
+    and link.is_supporting == @view().is_flagged(owner.id, slot)
+  claim link.target == nobody or @view().has(link.target)
+
+  @view().knows_slot(owner.id, slot)
+  @view().finds_children(owner.id)
+}
+
+proof fn ObjectHeap.inserted(self, earlier: ObjectHeap<T>, new: Handle<T>, value: T, slots: Int) {
+  require @forest.added(earlier.forest, (new.id, new.generation), value, slots)
+  claim identical(@get(new), some(value)) and @roots_of(new) == 1 and @slots_of(new) == slots
+  claim every slot in 0..slots { @links_to(new, slot, none) }
+  claim not earlier.has_issued(new) and @keeps_all_but(earlier, new) and @revives_nothing(earlier)
+
+  @finds()
+  earlier.finds()
+  @forest.graph.agrees()
+  prove @has(new)
+  prove every object: Handle<T> { object == new or @has(object) == earlier.has(object) }
+}
+
+spec fn ObjectHeap.id_or_nobody(self, handle: Handle<T>?) -> ObjectId {
+  if handle is some(object) { object.id } else { nobody }
+}
+
+spec fn ObjectHeap.made_by_id(self, earlier: ObjectHeap<T>, change: Edit<T>, freed: [T]) -> Bool {
+  match change {
+    :root(object) | :unroot(object) => {
+      earlier.has(object)
+        and @forest.has_changed_roots(
+          earlier.forest,
+          object.id,
+          if change is :root(_) { 1 } else { -1 },
+        )
+        and @contents().lost(earlier.contents(), freed)
+    }
+    :link(owner, slot, target) => {
+      earlier.has_slot(owner, slot)
+        and earlier.has_or_none(target)
+        and @forest.has_same_roots(earlier.forest)
+        and @contents().lost(earlier.contents_after(change), freed)
+    }
+  }
+}
+
+spec fn ObjectHeap.contents_after(self, change: Edit<T>) -> Contents<T> {
+  :link(owner, slot, target) = change else return @contents()
+  @contents().with_target(owner.id, slot, @id_or_nobody(target))
+}
+
+proof fn ObjectHeap.changed(self, earlier: ObjectHeap<T>, change: Edit<T>, freed: [T]) {
+  require @made_by_id(earlier, change, freed)
+  claim @made(earlier, change, freed) and @revives_nothing(earlier)
+
+  @finds()
+  earlier.finds()
+  written = earlier.contents_after(change)
+  prove identical(written.values, earlier.contents().values)
+    and written.generations == earlier.contents().generations
+  prove @contents().lost(written, freed)
+  unfold @contents().lost(written, freed)
+  prove every object: Handle<T> {
+    @has(object) == (earlier.has(object) and @contents().has(object.id))
+  }
+
+  prove every object: Handle<T> { @roots_of(object) == earlier.roots_after(change, object) }
+  prove every id: ObjectId {
+    written.targets_of(id).size == earlier.contents().targets_of(id).size
+  }
+
+  prove every object: Handle<T> {
+    if @has(object) { @slots_of(object) == earlier.slots_of(object) }
+  }
+
+  prove every object: Handle<T> {
+    every slot in 0..@slots_of(object) {
+      every target: Handle<T>? {
+        @links_to(object, slot, target) == earlier.links_after(change, object, slot, target)
+      }
+    }
+  } by {
+    prove @view().links.of(object.id)[slot].target == written.targets_of(object.id)[slot]
+    prove @links_to(object, slot, target)
+      == earlier.names(target, written.targets_of(object.id)[slot])
+  }
+}
+
+proof fn ObjectHeap.kept_objects(
+  self,
+  earlier: ObjectHeap<T>,
+  owner: Handle<T>,
+  slot: Int,
+  target: ObjectId,
+) {
+  require identical(@contents(), earlier.contents().with_target(owner.id, slot, target))
+  claim @has_same_objects(earlier)
+
+  @finds()
+  earlier.finds()
+}
+
+// An object's parent is a live object that links to it, and that ranks lower.
+proof fn ObjectHeap.finds_parent(self, object: Handle<T>) {
+  require @has(object)
+
+  spec slot = @view().supporting_slot(object.id)
+  claim @is_supported_by(object, @parent_of(object))
+  claim if @parent_of(object) is some(parent) {
+    @links_to(parent, slot, object)
+      and @holds_support(parent, slot)
+      and Int.min_value() <= @view().rank(parent.id) < @view().rank(object.id)
+  } else {
+    @roots_of(object) > 0
+  }
+
+  prove @view().has(object.id) and not @view().is_cut_off(object.id)
+  if @view().support(object.id) != no_referrer { @view().finds_children(@view().parent(object.id)) }
+}
+
+spec fn ObjectHeap.parent_of(self, object: Handle<T>) -> Handle<T>? {
+  id = @view().parent(object.id)
+  generation = @view().ids.generation_of(id)
+  if generation > 0 { Handle<T> { id, generation } } else { none }
+}
+
+// The path that supports an object doesn't pass through its own slots, so no edit of those frees
+// it.
+proof fn ObjectHeap.keeps_owner(
+  self,
+  earlier: ObjectHeap<T>,
+  owner: Handle<T>,
+  slot: Int,
+  target: Handle<T>?,
+  freed: [T],
+) {
+  require @made(earlier, :link(owner, slot, target), freed), earlier.has_slot(owner, slot)
+  claim @links_to(owner, slot, target)
+
+  @keeps_ancestor(earlier, owner, slot, target, freed, owner)
+}
+
+proof fn ObjectHeap.keeps_ancestor(
+  self,
+  earlier: ObjectHeap<T>,
+  owner: Handle<T>,
+  slot: Int,
+  target: Handle<T>?,
+  freed: [T],
+  object: Handle<T>,
+) {
+  require @made(earlier, :link(owner, slot, target), freed), earlier.has(object)
+  require earlier.view().rank(object.id) <= earlier.view().rank(owner.id)
+  decreases max(earlier.view().rank(object.id) - Int.min_value(), 0)
+  claim @has(object)
+
+  earlier.finds_parent(object)
+  if earlier.parent_of(object) is some(parent) {
+    @keeps_ancestor(earlier, owner, slot, target, freed, parent)
+    prove @links_to(parent, earlier.view().supporting_slot(object.id), object)
+  } else {
+    prove @roots_of(object) > 0
+  }
+}
