@@ -247,11 +247,11 @@ fn ObjectHeap.check_slot(self, owner: Handle<T>, slot: Int) fails Refusal {
 
 spec fn ObjectHeap.view(self) -> View { @forest.view() }
 
-spec fn ObjectHeap.roots_of(self, object: Handle<T>) -> Int {
+internal spec fn ObjectHeap.roots_of(self, object: Handle<T>) -> Int {
   if @has(object) { @forest.roots_of(object.id) } else { 0 }
 }
 
-spec fn ObjectHeap.slots_of(self, object: Handle<T>) -> Int {
+internal spec fn ObjectHeap.slots_of(self, object: Handle<T>) -> Int {
   if @has(object) { @view().links.of(object.id).size } else { 0 }
 }
 
@@ -268,16 +268,21 @@ spec fn ObjectHeap.names(self, handle: Handle<T>?, id: ObjectId) -> Bool {
   if handle is some(object) { @has(object) and object.id == id } else { id == nobody }
 }
 
-spec fn ObjectHeap.links_to(self, owner: Handle<T>, slot: Int, target: Handle<T>?) -> Bool {
+internal spec fn ObjectHeap.links_to(
+  self,
+  owner: Handle<T>,
+  slot: Int,
+  target: Handle<T>?,
+) -> Bool {
   @has_slot(owner, slot) and @names(target, @view().links.of(owner.id)[slot].target)
 }
 
-spec fn ObjectHeap.is_supported_by(self, object: Handle<T>, parent: Handle<T>?) -> Bool {
+internal spec fn ObjectHeap.is_supported_by(self, object: Handle<T>, parent: Handle<T>?) -> Bool {
   @has(object) and @names(parent, @view().parent(object.id))
 }
 
 // Whether a slot holds the link that its target names as its support.
-spec fn ObjectHeap.holds_support(self, owner: Handle<T>, slot: Int) -> Bool {
+internal spec fn ObjectHeap.holds_support(self, owner: Handle<T>, slot: Int) -> Bool {
   if not @has_slot(owner, slot) { return false }
   target = @view().links.of(owner.id)[slot].target
   @view().parent(target) == owner.id and @view().supporting_slot(target) == slot
@@ -288,11 +293,11 @@ spec fn ObjectHeap.has_same_objects(self, other: ObjectHeap<T>) -> Bool {
 }
 
 // Whether a handle is to a live object, or to one that had its id earlier.
-spec fn ObjectHeap.has_issued(self, object: Handle<T>) -> Bool {
+internal spec fn ObjectHeap.has_issued(self, object: Handle<T>) -> Bool {
   object.generation <= @forest.graph.contents().generation(object.id)
 }
 
-spec fn ObjectHeap.revives_nothing(self, earlier: ObjectHeap<T>) -> Bool {
+internal spec fn ObjectHeap.revives_nothing(self, earlier: ObjectHeap<T>) -> Bool {
   every object: Handle<T> {
     if earlier.has_issued(object) {
       @has_issued(object) and (earlier.has(object) or not @has(object))
@@ -326,14 +331,14 @@ spec fn ObjectHeap.keeps_all_but(self, earlier: ObjectHeap<T>, new: Handle<T>) -
   }
 }
 
-spec type Edit<T> = root(Handle<T>) | unroot(Handle<T>) | link(Handle<T>, Int, Handle<T>?)
+internal spec type Edit<T> = root(Handle<T>) | unroot(Handle<T>) | link(Handle<T>, Int, Handle<T>?)
 
 // The roots and links that there would be after an edit, if nothing were freed.
-spec fn ObjectHeap.roots_after(self, change: Edit<T>, object: Handle<T>) -> Int {
+internal spec fn ObjectHeap.roots_after(self, change: Edit<T>, object: Handle<T>) -> Int {
   @roots_of(object) + Int(change == :root(object)) - Int(change == :unroot(object))
 }
 
-spec fn ObjectHeap.links_after(
+internal spec fn ObjectHeap.links_after(
   self,
   change: Edit<T>,
   owner: Handle<T>,
@@ -346,7 +351,12 @@ spec fn ObjectHeap.links_after(
 
 // An edit has been made. Whatever has a root is still there, and so is whatever a survivor links
 // to. The survivors are otherwise as they were, and `freed` has the others' values, once each.
-spec fn ObjectHeap.made(self, earlier: ObjectHeap<T>, change: Edit<T>, freed: [T]) -> Bool {
+internal spec fn ObjectHeap.made(
+  self,
+  earlier: ObjectHeap<T>,
+  change: Edit<T>,
+  freed: [T],
+) -> Bool {
   (every object: Handle<T> { @roots_of(object) == earlier.roots_after(change, object) })
     and (every object: Handle<T> {
       if @has(object) {

@@ -5,7 +5,7 @@ part of cyclefree
 spec fn ObjectHeap.contents(self) -> Contents<T> { @forest.graph.contents() }
 
 // What each handle finds.
-proof fn ObjectHeap.finds(self) {
+internal proof fn ObjectHeap.finds(self) {
   claim every object: Handle<T> {
     @has(object)
         == (@contents().has(object.id) and @contents().generation(object.id) == object.generation)
@@ -40,7 +40,7 @@ proof fn ObjectHeap.finds(self) {
 }
 
 // A slot's flag says just whether its target names it.
-proof fn ObjectHeap.finds_support(self, owner: Handle<T>, slot: Int) {
+internal proof fn ObjectHeap.finds_support(self, owner: Handle<T>, slot: Int) {
   require @has_slot(owner, slot)
 
   spec link = @view().links.of(owner.id)[slot]
@@ -146,15 +146,15 @@ proof fn ObjectHeap.kept_objects(
 }
 
 // An object's parent is a live object that links to it, and that ranks lower.
-proof fn ObjectHeap.finds_parent(self, object: Handle<T>) {
+internal proof fn ObjectHeap.finds_parent(self, object: Handle<T>) {
   require @has(object)
 
-  spec slot = @view().supporting_slot(object.id)
+  spec slot = @supporting_slot(object)
   claim @is_supported_by(object, @parent_of(object))
   claim if @parent_of(object) is some(parent) {
     @links_to(parent, slot, object)
       and @holds_support(parent, slot)
-      and Int.min_value() <= @view().rank(parent.id) < @view().rank(object.id)
+      and 0 <= @height(parent) < @height(object)
   } else {
     @roots_of(object) > 0
   }
@@ -163,10 +163,30 @@ proof fn ObjectHeap.finds_parent(self, object: Handle<T>) {
   if @view().support(object.id) != no_referrer { @view().finds_children(@view().parent(object.id)) }
 }
 
-spec fn ObjectHeap.parent_of(self, object: Handle<T>) -> Handle<T>? {
+internal spec fn ObjectHeap.parent_of(self, object: Handle<T>) -> Handle<T>? {
   id = @view().parent(object.id)
   generation = @view().ids.generation_of(id)
   if generation > 0 { Handle<T> { id, generation } } else { none }
+}
+
+internal spec fn ObjectHeap.supporting_slot(self, object: Handle<T>) -> Int {
+  @view().supporting_slot(object.id)
+}
+
+// An object's rank, counted from the lowest that there could be.
+internal spec fn ObjectHeap.height(self, object: Handle<T>) -> Int {
+  @view().rank(object.id) - Int.min_value()
+}
+
+// An object's supporters from the top down, and then the object.
+internal spec fn ObjectHeap.support_path(self, object: Handle<T>) -> [Handle<T>] {
+  decreases max(@height(object), 0)
+
+  if @parent_of(object) is some(parent) and 0 <= @height(parent) < @height(object) {
+    @support_path(parent) + [object]
+  } else {
+    [object]
+  }
 }
 
 // The path that supports an object doesn't pass through its own slots, so no edit of those frees
@@ -195,14 +215,14 @@ proof fn ObjectHeap.keeps_ancestor(
   object: Handle<T>,
 ) {
   require @made(earlier, :link(owner, slot, target), freed), earlier.has(object)
-  require earlier.view().rank(object.id) <= earlier.view().rank(owner.id)
-  decreases max(earlier.view().rank(object.id) - Int.min_value(), 0)
+  require earlier.height(object) <= earlier.height(owner)
+  decreases max(earlier.height(object), 0)
   claim @has(object)
 
   earlier.finds_parent(object)
   if earlier.parent_of(object) is some(parent) {
     @keeps_ancestor(earlier, owner, slot, target, freed, parent)
-    prove @links_to(parent, earlier.view().supporting_slot(object.id), object)
+    prove @links_to(parent, earlier.supporting_slot(object), object)
   } else {
     prove @roots_of(object) > 0
   }
