@@ -31,7 +31,7 @@ pub type Bags {
   spare: ProofOnly<List<BagId>> = proof_only([]),
 }
 
-pub fn Bags.new() -> Bags {
+internal fn Bags.new() -> Bags {
   claim result.is_valid() and every bag: BagId { not result.holds(bag) }
 
   Bags {}
@@ -54,10 +54,10 @@ inline fn Bags.entries(self, bag: BagId) -> edit [u32] {
   @words[first..first + capacity(@class(bag))]
 }
 
-pub inline fn Bags.prefetch(self, bag: BagId) { @words.prefetch(start_of(bag)) }
+internal inline fn Bags.prefetch(self, bag: BagId) { @words.prefetch(start_of(bag)) }
 
 // Returns the bag's new id.
-pub fn Bags.add(edit self, bag: BagId, item: u32) -> BagId {
+internal fn Bags.add(edit self, bag: BagId, item: u32) -> BagId {
   require item != gap
   proved require @is_valid() and (bag == empty_bag or @holds(bag))
   claim @is_valid() and @only_changed(old self, bag, result)
@@ -80,7 +80,7 @@ pub fn Bags.add(edit self, bag: BagId, item: u32) -> BagId {
 }
 
 // Removes one copy of an item, which has to be there. Returns the bag's new id.
-pub fn Bags.remove(edit self, bag: BagId, item: u32) -> BagId {
+internal fn Bags.remove(edit self, bag: BagId, item: u32) -> BagId {
   proved require @is_valid() and (bag == empty_bag or @holds(bag)) and item != gap
   claim @is_valid() and @only_changed(old self, bag, result)
   claim every other: u32 {
@@ -126,7 +126,7 @@ pub fn Bags.remove(edit self, bag: BagId, item: u32) -> BagId {
   empty_bag
 }
 
-pub fn Bags.discard(edit self, bag: BagId) {
+internal fn Bags.discard(edit self, bag: BagId) {
   proved require @is_valid() and @holds(bag)
   claim @is_valid() and @only_changed(old self, bag, empty_bag)
 
@@ -136,7 +136,7 @@ pub fn Bags.discard(edit self, bag: BagId) {
 }
 
 // Returns the number of entries that `entry` can read. Few of them are unused.
-pub fn Bags.entry_count(self, bag: BagId) -> Size {
+internal fn Bags.entry_count(self, bag: BagId) -> Size {
   proved require @is_valid() and (bag == empty_bag or @holds(bag))
   claim every item: u32 {
     if @copies(bag, item) > 0 { 0 <= @index_of(bag, item) < result }
@@ -149,7 +149,7 @@ pub fn Bags.entry_count(self, bag: BagId) -> Size {
 
 // Returns an item, or none for an unused entry. A large bag is read from a place that changes with
 // its count. Otherwise a caller that kept removing the first item would face an ever longer gap.
-pub fn Bags.entry(self, bag: BagId, index: Size) -> u32? {
+internal fn Bags.entry(self, bag: BagId, index: Size) -> u32? {
   proved require @is_valid() and @holds(bag)
   claim if result is some(item) { @copies(bag, item) > 0 }
   claim every item: u32 {

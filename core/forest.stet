@@ -50,7 +50,7 @@ pub type Forest<T: Owned> {
   needs_renumbering: Bool = false,
 }
 
-pub fn Forest.new() -> Forest<T> {
+internal fn Forest.new() -> Forest<T> {
   claim result.is_sound()
     and result.graph.is_empty()
     and result.graph.contents().numbers_used() == 1
@@ -61,7 +61,11 @@ pub fn Forest.new() -> Forest<T> {
 }
 
 // Adds an object that has one root. The graph has to have room for it.
-pub inline fn Forest.add(edit self, take value: T, slot_count: Size) -> (ObjectId, Generation) {
+internal inline fn Forest.add(
+  edit self,
+  take value: T,
+  slot_count: Size,
+) -> (ObjectId, Generation) {
   proved require @is_sound() and @graph.has_room_for(slot_count)
   claim @added(old self, result, old value, slot_count)
   claim terminates
@@ -86,7 +90,7 @@ fn Forest.add_old(edit self, take value: T, slot_count: Size) -> (ObjectId, Gene
   (id, @graph.ids.generation(id))
 }
 
-pub inline fn Forest.root_count(self, id: ObjectId) -> Size {
+internal inline fn Forest.root_count(self, id: ObjectId) -> Size {
   proved require @is_sound()
   claim result == @roots_of(id)
 
@@ -97,7 +101,7 @@ pub inline fn Forest.root_count(self, id: ObjectId) -> Size {
 fn Forest.extra_root_count(self, id: ObjectId) -> u32 { @extra_roots.get(id) else 0 }
 
 // The object keeps the support that it has, so a root that comes and goes costs no repair.
-pub inline fn Forest.add_root(edit self, id: ObjectId) {
+internal inline fn Forest.add_root(edit self, id: ObjectId) {
   spec view = (old self).view()
   proved require @is_sound()
   claim @is_sound() and @has_changed_roots(old self, id, 1)
@@ -125,7 +129,7 @@ fn Forest.remove_extra_root(edit self, id: ObjectId) -> Bool {
 }
 
 // Returns the values of the objects that this frees.
-pub inline fn Forest.remove_root(edit self, id: ObjectId, live_count: Size) -> List<T> {
+internal inline fn Forest.remove_root(edit self, id: ObjectId, live_count: Size) -> List<T> {
   spec view = (old self).view()
   proved require @is_sound() and @roots_of(id) > 0
   claim @is_sound() and @has_changed_roots(old self, id, -1)
@@ -180,7 +184,12 @@ fn Forest.free_everything(edit self, live_count: Size) -> List<T> {
 
 // Points a slot at a live object, or empties it, and returns the values that this frees. The new
 // link is in place before any repair, so its target survives even if only the old link led there.
-pub inline fn Forest.set_link(edit self, owner: ObjectId, slot: Size, target: ObjectId) -> List<T> {
+internal inline fn Forest.set_link(
+  edit self,
+  owner: ObjectId,
+  slot: Size,
+  target: ObjectId,
+) -> List<T> {
   proved require @is_sound() and @view().has(owner) and slot < @view().links.of(owner).size
   proved require target == nobody or @view().has(target)
   claim @linked(old self, owner, slot, target, result)
@@ -280,7 +289,7 @@ inline fn Forest.lose_support(edit self, id: ObjectId) -> List<T> {
 }
 
 // Returns `nobody` if a root supports the object.
-pub inline fn Forest.parent(self, id: ObjectId) -> ObjectId {
+internal inline fn Forest.parent(self, id: ObjectId) -> ObjectId {
   proved require @graph.is_valid()
   claim @view().has(id) and result == @view().parent(id)
 
@@ -288,7 +297,7 @@ pub inline fn Forest.parent(self, id: ObjectId) -> ObjectId {
   @graph.owner(@graph.object(id).support)
 }
 
-pub inline fn Forest.slot_count(self, id: ObjectId) -> Size {
+internal inline fn Forest.slot_count(self, id: ObjectId) -> Size {
   proved require @graph.is_valid()
   claim @view().has(id) and result == @view().links.of(id).size
 

@@ -61,7 +61,7 @@ pub type Graph<T: Owned> {
   bag_changes: List<BagChange> = [],
 }
 
-pub fn Graph.new() -> Graph<T> {
+internal fn Graph.new() -> Graph<T> {
   claim result.is_valid() and result.is_empty() and result.contents().numbers_used() == 1
 
   graph = Graph<T> { cells: [:vacant(nobody, 0)] }
@@ -71,17 +71,17 @@ pub fn Graph.new() -> Graph<T> {
 
 // Objects
 
-pub inline fn Graph.object(self, id: ObjectId) -> edit Object {
+internal inline fn Graph.object(self, id: ObjectId) -> edit Object {
   :occupied(object, _) = edit @cells[Int(id)] else panic("only a live object's id is followed")
   object
 }
 
-pub inline fn Graph.value(self, id: ObjectId) -> edit T? {
+internal inline fn Graph.value(self, id: ObjectId) -> edit T? {
   edit cell = try @cells.get(Int(id))
   if edit cell is :occupied(_, value) { value } else { none }
 }
 
-pub inline fn Graph.set_rank(edit self, id: ObjectId, rank: Int) {
+internal inline fn Graph.set_rank(edit self, id: ObjectId, rank: Int) {
   spec view = (old self).view()
   proved require @is_valid()
   claim view.has(id) and @became(old self, View { ..view, ranks: with_at(view.ranks, id, rank) })
@@ -90,7 +90,7 @@ pub inline fn Graph.set_rank(edit self, id: ObjectId, rank: Int) {
   proof @edited(old self, id)
 }
 
-pub inline fn Graph.set_roots(edit self, id: ObjectId, roots: u8) {
+internal inline fn Graph.set_roots(edit self, id: ObjectId, roots: u8) {
   spec view = (old self).view()
   proved require @is_valid()
   claim view.has(id) and @became(old self, View { ..view, roots: with_at(view.roots, id, roots) })
@@ -100,7 +100,7 @@ pub inline fn Graph.set_roots(edit self, id: ObjectId, roots: u8) {
 }
 
 // The link's owner isn't told.
-pub inline fn Graph.set_support(edit self, id: ObjectId, referrer: Referrer) {
+internal inline fn Graph.set_support(edit self, id: ObjectId, referrer: Referrer) {
   spec view = (old self).view()
   proved require @is_valid()
   claim view.has(id)
@@ -110,10 +110,10 @@ pub inline fn Graph.set_support(edit self, id: ObjectId, referrer: Referrer) {
   proof @edited(old self, id)
 }
 
-pub inline fn Graph.prefetch(self, id: ObjectId) { @cells.prefetch(Int(id)) }
+internal inline fn Graph.prefetch(self, id: ObjectId) { @cells.prefetch(Int(id)) }
 
 // Fetches the objects that a narrow one links to.
-pub inline fn Graph.prefetch_targets(self, id: ObjectId) {
+internal inline fn Graph.prefetch_targets(self, id: ObjectId) {
   :occupied(object, _) = @cells[Int(id)] else return
   for target in object.targets {
     @prefetch(target)
@@ -122,7 +122,7 @@ pub inline fn Graph.prefetch_targets(self, id: ObjectId) {
 }
 
 // Keeps a walk along a long list of objects, and their targets, from waiting for each in turn.
-pub inline fn Graph.prefetch_ahead(self, ids: [ObjectId], at: Size) {
+internal inline fn Graph.prefetch_ahead(self, ids: [ObjectId], at: Size) {
   if at + 16 < ids.size {
     @prefetch(ids[at + 16])
     @prefetch_targets(ids[at + 8])
@@ -132,7 +132,7 @@ pub inline fn Graph.prefetch_ahead(self, ids: [ObjectId], at: Size) {
 // Objects and wide slots take their referrers' numbers from the two ends of one range.
 inline fn Graph.numbers_left(self) -> Int { (1 << 32) - @cells.size - @wide_slots.size }
 
-pub inline fn Graph.has_room_for(self, slot_count: Size) -> Bool {
+internal inline fn Graph.has_room_for(self, slot_count: Size) -> Bool {
   proved require @is_valid()
   spec contents = @contents()
   claim result or contents.numbers_used() + numbers_needed(slot_count) > 1 << 32
@@ -149,7 +149,7 @@ pub inline fn Graph.has_room_for(self, slot_count: Size) -> Bool {
 }
 
 // Adds an old object with empty slots and one root. There has to be room for it.
-pub fn Graph.add(edit self, take value: T, slot_count: Size, rank: Int) -> ObjectId {
+internal fn Graph.add(edit self, take value: T, slot_count: Size, rank: Int) -> ObjectId {
   proved require @is_valid() and @has_room_for(slot_count) and @view().has_live_departures()
   claim @added(old self, result, old value, slot_count, rank) and @ids.has_old(result)
 
@@ -163,7 +163,7 @@ pub fn Graph.add(edit self, take value: T, slot_count: Size, rank: Int) -> Objec
 }
 
 // Adds a young object with empty slots and one root. The graph and the nursery have to have room.
-pub inline fn Graph.add_young(
+internal inline fn Graph.add_young(
   edit self,
   take value: T,
   slot_count: NarrowCount,
@@ -181,7 +181,7 @@ pub inline fn Graph.add_young(
 }
 
 // Makes every young object old.
-pub inline fn Graph.age_all(edit self) {
+internal inline fn Graph.age_all(edit self) {
   proved require @is_valid()
   claim @became(old self, View { ..(old self).view(), ids: @ids }) and @ids.young_count == 0
   claim every id: ObjectId { @ids.has(id) == (old @ids).has(id) }
@@ -236,7 +236,7 @@ fn Graph.add_cell(edit self) {
 }
 
 // Returns an object's value, and expires its handles. No other object may still list its links.
-pub inline fn Graph.remove(edit self, id: ObjectId) -> T {
+internal inline fn Graph.remove(edit self, id: ObjectId) -> T {
   proved require @is_valid() and not @ids.has_young(id)
   claim @is_valid() and @removed(old self, id, result)
 
@@ -245,7 +245,7 @@ pub inline fn Graph.remove(edit self, id: ObjectId) -> T {
   value
 }
 
-pub inline fn Graph.remove_young(edit self, id: ObjectId) -> T {
+internal inline fn Graph.remove_young(edit self, id: ObjectId) -> T {
   proved require @is_valid() and @ids.has_young(id)
   claim @is_valid() and @removed(old self, id, result)
 
@@ -261,7 +261,7 @@ pub inline fn Graph.remove_young(edit self, id: ObjectId) -> T {
 }
 
 // They're removed last first, so that the next ones take their cells in the same order.
-pub inline fn Graph.remove_all_young(edit self) -> List<T> {
+internal inline fn Graph.remove_all_young(edit self) -> List<T> {
   proved require @is_valid()
   claim @is_valid() and @contents().lost((old self).contents(), result)
   claim @view().keeps_the_old((old self).view()) and @ids.young_count == 0
@@ -320,7 +320,7 @@ inline fn Graph.vacate(edit self, id: ObjectId, generation: Generation) -> T {
 }
 
 // Removes every object, last first, so that later ones fill the cells in order again.
-pub fn Graph.remove_all(edit self, count: Size) -> List<T> {
+internal fn Graph.remove_all(edit self, count: Size) -> List<T> {
   proved require @is_valid()
   claim @is_valid() and @is_empty() and @contents().lost((old self).contents(), result)
 
@@ -481,9 +481,9 @@ fn Graph.release_block(edit self, id: ObjectId) {
   @vacant_blocks[size_class(object.slot_count())].push(u32(object.first_wide_slot()))
 }
 
-pub inline fn Object.first_wide_slot(self) -> Size { Int(@targets[0]) }
+internal inline fn Object.first_wide_slot(self) -> Size { Int(@targets[0]) }
 
-pub inline fn Object.slot_count(self) -> Size {
+internal inline fn Object.slot_count(self) -> Size {
   if @width is :narrow(count) { count } else { Int(@targets[1]) }
 }
 
@@ -493,7 +493,7 @@ pub data Link { referrer: Referrer, target: ObjectId, is_supporting: Bool }
 inline fn slot_bit(slot: NarrowSlot) -> u8 { u8(1) << slot }
 
 // Removes the lowest slot from a set of them, and returns it.
-pub inline fn pop_slot(edit slots: u8) -> Size {
+internal inline fn pop_slot(edit slots: u8) -> Size {
   proved require slots != 0
   claim has_bit(old slots, result) and slots < old slots
   claim every slot in 0..8 {
@@ -505,7 +505,7 @@ pub inline fn pop_slot(edit slots: u8) -> Size {
   lowest
 }
 
-pub inline fn Graph.link(self, owner: ObjectId, slot: Size) -> Link {
+internal inline fn Graph.link(self, owner: ObjectId, slot: Size) -> Link {
   proved require @is_valid() and slot < @view().links.of(owner).size
   claim result == @view().links.of(owner)[slot]
 
@@ -525,7 +525,7 @@ inline fn Graph.wide_link(self, at: Size) -> Link {
 }
 
 // Writes a slot, and returns what it held. Neither target is told.
-pub inline fn Graph.write(
+internal inline fn Graph.write(
   edit self,
   owner: ObjectId,
   slot: Size,
@@ -565,7 +565,7 @@ inline fn Graph.write_wide(
   proof @rewrote(old self, owner, slot, target, is_supporting)
 }
 
-pub inline fn Graph.write_narrow(
+internal inline fn Graph.write_narrow(
   edit self,
   owner: ObjectId,
   slot: NarrowSlot,

@@ -20,13 +20,13 @@ type BagChange { target: ObjectId, referrer: Referrer, is_added: Bool }
 
 const max_bag_changes = 32
 
-pub inline fn narrow_referrer(owner: ObjectId) -> Referrer { Referrer(u32(owner)) }
+internal inline fn narrow_referrer(owner: ObjectId) -> Referrer { Referrer(u32(owner)) }
 
 inline fn wide_referrer(at: Size) -> Referrer { Referrer(~u32(at)) }
 
 inline fn Referrer.wide_position(self) -> Size { ~u32(self) }
 
-pub inline fn Graph.owner(self, referrer: Referrer) -> ObjectId {
+internal inline fn Graph.owner(self, referrer: Referrer) -> ObjectId {
   proved require @is_valid()
   claim result == @view().links.owner(referrer)
 
@@ -35,11 +35,11 @@ pub inline fn Graph.owner(self, referrer: Referrer) -> ObjectId {
 }
 
 // A bag may be empty once its waiting changes are made.
-pub inline fn Object.may_have_referrers(self) -> Bool {
+internal inline fn Object.may_have_referrers(self) -> Bool {
   @recent[0] != no_referrer or @older != empty_bag
 }
 
-pub inline fn Graph.list(edit self, target: ObjectId, referrer: Referrer) {
+internal inline fn Graph.list(edit self, target: ObjectId, referrer: Referrer) {
   proved require @is_valid() and referrer != no_referrer
   claim @is_valid() and @relisted(old self, target, referrer, 1)
   claim terminates
@@ -59,7 +59,7 @@ pub inline fn Graph.list(edit self, target: ObjectId, referrer: Referrer) {
 }
 
 // Tells an object about a new link to it.
-pub inline fn Graph.introduce(
+internal inline fn Graph.introduce(
   edit self,
   target: ObjectId,
   referrer: Referrer,
@@ -78,7 +78,7 @@ pub inline fn Graph.introduce(
 }
 
 // This has no branch on where the referrer is, since that couldn't be predicted.
-pub inline fn Graph.unlist(edit self, target: ObjectId, referrer: Referrer) {
+internal inline fn Graph.unlist(edit self, target: ObjectId, referrer: Referrer) {
   proved require @is_stored() and @view().listings.copies(target, referrer) > 0
   claim @is_stored() and @relisted(old self, target, referrer, -1)
   claim if (old self).is_valid() and (old self).view().listed(target, referrer) > 0 { @is_valid() }
@@ -106,7 +106,7 @@ pub inline fn Graph.unlist(edit self, target: ObjectId, referrer: Referrer) {
 
 // Unlists a link once its target has had time to be fetched. Call `finish_unlisting` before reading
 // any object's referrers.
-pub inline fn Graph.unlist_later(edit self, target: ObjectId, referrer: Referrer) {
+internal inline fn Graph.unlist_later(edit self, target: ObjectId, referrer: Referrer) {
   spec view = (old self).view()
   proved require @is_valid() and (not view.has(target) or view.listed(target, referrer) > 0)
   claim @is_valid() and @only_relisted(old self)
@@ -128,7 +128,7 @@ pub inline fn Graph.unlist_later(edit self, target: ObjectId, referrer: Referrer
   @departures.push(Departure { target, referrer })
 }
 
-pub inline fn Graph.finish_unlisting(edit self) {
+internal inline fn Graph.finish_unlisting(edit self) {
   proved require @is_valid()
   claim @is_valid() and @only_relisted(old self) and @view().departures.is_empty()
   claim @view().lists_the_same((old self).view())
@@ -137,7 +137,7 @@ pub inline fn Graph.finish_unlisting(edit self) {
 }
 
 // This has to be called between freeing objects and reusing their ids.
-pub inline fn Graph.forget_freed_targets(edit self) {
+internal inline fn Graph.forget_freed_targets(edit self) {
   spec view = (old self).view()
   proved require @is_valid()
   claim @is_valid() and @only_relisted(old self) and @view().lists_the_same(view)
@@ -261,7 +261,7 @@ pub const max_position = 1 << 35
 
 // Returns an object's listed referrers one at a time, latest first, and then `no_referrer`. The
 // position starts at 0, and is only good until that object's referrers change.
-pub inline fn Graph.next_referrer(edit self, id: ObjectId, edit position: Size) -> Referrer {
+internal inline fn Graph.next_referrer(edit self, id: ObjectId, edit position: Size) -> Referrer {
   spec view = (old self).view()
   spec start = old position
   proved require @is_valid()
@@ -320,7 +320,7 @@ fn Graph.next_older_referrer(edit self, id: ObjectId, edit position: Size) -> Re
 }
 
 // Turns one of an object's listed links into its support. It mustn't have one already.
-pub inline fn Graph.support(edit self, id: ObjectId, referrer: Referrer) {
+internal inline fn Graph.support(edit self, id: ObjectId, referrer: Referrer) {
   spec view = (old self).view()
   proved require @is_valid() and view.listed(id, referrer) > 0
   proved require view.links.copies(referrer, id, false) > 0
@@ -370,7 +370,7 @@ inline fn with_lowest(bits: u8, others: u8) -> u8 {
 }
 
 // Turns an object's support into a listed link.
-pub fn Graph.drop_support(edit self, id: ObjectId) {
+internal fn Graph.drop_support(edit self, id: ObjectId) {
   spec view = (old self).view()
   proved require @is_valid() and view.support(id) != no_referrer
   proved require view.links.copies(view.support(id), id, true) == 1

@@ -30,14 +30,14 @@ pub type Registry {
   pub readonly young_count: YoungCount = 0,
 }
 
-pub fn Registry.new() -> Registry {
+internal fn Registry.new() -> Registry {
   claim result.is_valid() and result.id_count() == 1 and result.young_count == 0
   claim every id: ObjectId { not result.has(id) }
 
   Registry {}
 }
 
-pub inline fn Registry.add_id(edit self) {
+internal inline fn Registry.add_id(edit self) {
   proved require @is_valid()
   claim @is_valid() and @only_changed(old self, nobody) and not @has(nobody)
   claim @id_count() == (old self).id_count() + 1
@@ -45,10 +45,10 @@ pub inline fn Registry.add_id(edit self) {
   @tags.push(vacant_tag)
 }
 
-pub inline fn Registry.prefetch(self, id: ObjectId) { @tags.prefetch(Int(id)) }
+internal inline fn Registry.prefetch(self, id: ObjectId) { @tags.prefetch(Int(id)) }
 
 // Returns 0 if the id isn't in use.
-pub inline fn Registry.generation(self, id: ObjectId) -> Generation {
+internal inline fn Registry.generation(self, id: ObjectId) -> Generation {
   claim result == @generation_of(id)
 
   tag = @tags.get(Int(id)) else return 0
@@ -56,26 +56,26 @@ pub inline fn Registry.generation(self, id: ObjectId) -> Generation {
   if tag > worn_tag { @young[young_position(tag)].generation } else { @worn[Int(id)] }
 }
 
-pub inline fn Registry.is_live(self, id: ObjectId) -> Bool {
+internal inline fn Registry.is_live(self, id: ObjectId) -> Bool {
   claim result == @has(id)
 
   @tags[Int(id)] != vacant_tag
 }
 
-pub inline fn Registry.is_young(self, id: ObjectId) -> Bool {
+internal inline fn Registry.is_young(self, id: ObjectId) -> Bool {
   claim result == @has_young(id)
 
   @tags[Int(id)] > worn_tag
 }
 
-pub inline fn Registry.is_old(self, id: ObjectId) -> Bool {
+internal inline fn Registry.is_old(self, id: ObjectId) -> Bool {
   claim result == @has_old(id)
 
   @is_live(id) & (not @is_young(id))
 }
 
 // The nursery has to have room.
-pub inline fn Registry.enter_young(edit self, id: ObjectId, generation: Generation) {
+internal inline fn Registry.enter_young(edit self, id: ObjectId, generation: Generation) {
   proved require @is_valid() and id != nobody and not @has(id) and generation > 0
   claim @is_valid() and @only_changed(old self, id) and @id_count() == (old self).id_count()
   claim @has_young(id) and @generation_of(id) == generation
@@ -86,7 +86,7 @@ pub inline fn Registry.enter_young(edit self, id: ObjectId, generation: Generati
   @tags[Int(id)] = worn_tag + u8(at + 1)
 }
 
-pub inline fn Registry.enter_old(edit self, id: ObjectId, generation: Generation) {
+internal inline fn Registry.enter_old(edit self, id: ObjectId, generation: Generation) {
   proved require id != nobody and generation > 0 and @has_worn_generations()
   claim @only_changed(old self, id) and @id_count() == (old self).id_count()
   claim @has_old(id) and @generation_of(id) == generation and @has_worn_generations()
@@ -102,14 +102,14 @@ fn Registry.enter_worn(edit self, id: ObjectId, generation: Generation) {
   @tags[Int(id)] = worn_tag
 }
 
-pub inline fn Registry.remove(edit self, id: ObjectId) {
+internal inline fn Registry.remove(edit self, id: ObjectId) {
   claim @has_removed(old self, id)
 
   @tags[Int(id)] = vacant_tag
 }
 
 // Swaps a young object's position with the last one's.
-pub fn Registry.make_newest(edit self, id: ObjectId) {
+internal fn Registry.make_newest(edit self, id: ObjectId) {
   proved require @is_valid() and @has_young(id)
   claim @is_valid() and @only_changed(old self, nobody) and @id_count() == (old self).id_count()
   claim @young_count > 0 and @young[@young_count - 1].id == id
@@ -120,14 +120,14 @@ pub fn Registry.make_newest(edit self, id: ObjectId) {
 }
 
 // Each young object past the first `count` has to have been removed.
-pub inline fn Registry.keep_young(edit self, count: YoungCount) {
+internal inline fn Registry.keep_young(edit self, count: YoungCount) {
   proved require @is_valid_with(count)
   claim @is_valid() and @only_changed(old self, nobody) and @id_count() == (old self).id_count()
 
   @young_count = count
 }
 
-pub inline fn Registry.age_all(edit self) {
+internal inline fn Registry.age_all(edit self) {
   proved require @is_valid()
   claim @is_valid() and @young_count == 0 and @id_count() == (old self).id_count()
   claim every id: ObjectId {
@@ -152,7 +152,7 @@ pub inline fn Registry.age_all(edit self) {
 }
 
 // For when every id has been removed.
-pub inline fn Registry.clear_nursery(edit self) {
+internal inline fn Registry.clear_nursery(edit self) {
   proved require every id: ObjectId { not @has(id) }
   claim @is_valid() and @only_changed(old self, nobody) and @id_count() == (old self).id_count()
 
@@ -161,26 +161,26 @@ pub inline fn Registry.clear_nursery(edit self) {
 
 // The claims are written in terms of these definitions, which are never compiled.
 
-pub spec fn Registry.id_count(self) -> Int { @tags.size }
+internal spec fn Registry.id_count(self) -> Int { @tags.size }
 
 spec fn Registry.tag(self, id: ObjectId) -> u8 { @tags.get(Int(id)) else vacant_tag }
 
-pub spec fn Registry.has(self, id: ObjectId) -> Bool { @tag(id) != vacant_tag }
+internal spec fn Registry.has(self, id: ObjectId) -> Bool { @tag(id) != vacant_tag }
 
-pub spec fn Registry.has_young(self, id: ObjectId) -> Bool { @tag(id) > worn_tag }
+internal spec fn Registry.has_young(self, id: ObjectId) -> Bool { @tag(id) > worn_tag }
 
-pub spec fn Registry.has_old(self, id: ObjectId) -> Bool { @has(id) and not @has_young(id) }
+internal spec fn Registry.has_old(self, id: ObjectId) -> Bool { @has(id) and not @has_young(id) }
 
-pub spec fn Registry.generation_of(self, id: ObjectId) -> Generation {
+internal spec fn Registry.generation_of(self, id: ObjectId) -> Generation {
   tag = @tag(id)
   if tag < worn_tag { return tag }
   if tag > worn_tag { @young[young_position(tag)].generation } else { @worn.get(Int(id)) else 0 }
 }
 
-pub spec fn Registry.is_valid(self) -> Bool { @is_valid_with(@young_count) }
+internal spec fn Registry.is_valid(self) -> Bool { @is_valid_with(@young_count) }
 
 // The first `count` entries of `young` are just the young objects.
-pub spec fn Registry.is_valid_with(self, count: Int) -> Bool {
+internal spec fn Registry.is_valid_with(self, count: Int) -> Bool {
   opaque
 
   claim if result { not @has(nobody) and 0 <= count <= nursery_size }
@@ -212,7 +212,7 @@ spec fn Registry.has_worn_generations(self) -> Bool {
   }
 }
 
-pub spec fn Registry.only_changed(self, earlier: Registry, changed: ObjectId) -> Bool {
+internal spec fn Registry.only_changed(self, earlier: Registry, changed: ObjectId) -> Bool {
   every id: ObjectId {
     if id != changed {
       @has(id) == earlier.has(id)
@@ -223,7 +223,7 @@ pub spec fn Registry.only_changed(self, earlier: Registry, changed: ObjectId) ->
 }
 
 // An id is no longer in use. If it was young, it has to have been the newest.
-pub spec fn Registry.has_removed(self, earlier: Registry, id: ObjectId) -> Bool {
+internal spec fn Registry.has_removed(self, earlier: Registry, id: ObjectId) -> Bool {
   @only_changed(earlier, id)
     and not @has(id)
     and @id_count() == earlier.id_count()
@@ -235,12 +235,12 @@ pub spec fn Registry.has_removed(self, earlier: Registry, id: ObjectId) -> Bool 
     }
 }
 
-pub spec fn Registry.position(self, id: ObjectId) -> Int {
+internal spec fn Registry.position(self, id: ObjectId) -> Int {
   opaque
   young_position(@tag(id))
 }
 
-pub proof fn Registry.lists_the_young(self) {
+internal proof fn Registry.lists_the_young(self) {
   require @is_valid()
   claim every at in 0..@young_count { @has_young(@young[at].id) and @position(@young[at].id) == at }
   claim every id: ObjectId {

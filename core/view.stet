@@ -18,22 +18,24 @@ pub spec data View {
   departures: List<Departure>,
 }
 
-pub spec fn View.has(self, id: ObjectId) -> Bool { @ids.has(id) }
+internal spec fn View.has(self, id: ObjectId) -> Bool { @ids.has(id) }
 
-pub spec fn View.rank(self, id: ObjectId) -> Int { @ranks.get(Int(id)) else 0 }
+internal spec fn View.rank(self, id: ObjectId) -> Int { @ranks.get(Int(id)) else 0 }
 
-pub spec fn View.support(self, id: ObjectId) -> Referrer { @supports.get(Int(id)) else no_referrer }
+internal spec fn View.support(self, id: ObjectId) -> Referrer {
+  @supports.get(Int(id)) else no_referrer
+}
 
-pub spec fn View.root_count(self, id: ObjectId) -> Int { @roots.get(Int(id)) else 0 }
+internal spec fn View.root_count(self, id: ObjectId) -> Int { @roots.get(Int(id)) else 0 }
 
-pub spec fn View.parent(self, id: ObjectId) -> ObjectId { @links.owner(@support(id)) }
+internal spec fn View.parent(self, id: ObjectId) -> ObjectId { @links.owner(@support(id)) }
 
 // How many times an object lists a referrer, once all the waiting changes are made.
-pub spec fn View.listed(self, id: ObjectId, referrer: Referrer) -> Int {
+internal spec fn View.listed(self, id: ObjectId, referrer: Referrer) -> Int {
   @listings.copies(id, referrer) - @departures.count_of(Departure { target: id, referrer })
 }
 
-pub spec fn View.lists_its_departures(self) -> Bool {
+internal spec fn View.lists_its_departures(self) -> Bool {
   every id: ObjectId {
     every referrer: Referrer {
       if @has(id) { @listed(id, referrer) >= 0 }
@@ -42,7 +44,7 @@ pub spec fn View.lists_its_departures(self) -> Bool {
 }
 
 // What the forest may assume of a valid graph's view.
-pub spec fn View.is_valid(self) -> Bool {
+internal spec fn View.is_valid(self) -> Bool {
   size = @ids.id_count()
   @ids.is_valid()
     and @links.is_valid()
@@ -68,7 +70,7 @@ pub spec fn View.is_valid(self) -> Bool {
     }
 }
 
-pub spec fn View.lists_the_same(self, earlier: View) -> Bool {
+internal spec fn View.lists_the_same(self, earlier: View) -> Bool {
   every id: ObjectId {
     every referrer: Referrer {
       if earlier.has(id) { @listed(id, referrer) == earlier.listed(id, referrer) }
@@ -77,7 +79,7 @@ pub spec fn View.lists_the_same(self, earlier: View) -> Bool {
 }
 
 // The objects other than this one are as they were.
-pub spec fn View.keeps_others(self, earlier: View, changed: ObjectId) -> Bool {
+internal spec fn View.keeps_others(self, earlier: View, changed: ObjectId) -> Bool {
   @ids.only_changed(earlier.ids, changed)
     and @departures == earlier.departures
     and @listings.keeps_others(earlier.listings, changed)
@@ -92,12 +94,12 @@ pub spec fn View.keeps_others(self, earlier: View, changed: ObjectId) -> Bool {
 }
 
 // An id can only be reused once no departure names it.
-pub spec fn View.has_live_departures(self) -> Bool {
+internal spec fn View.has_live_departures(self) -> Bool {
   every departure in @departures { @has(departure.target) }
 }
 
 // The old objects are the same ones, and are as they were.
-pub spec fn View.keeps_the_old(self, earlier: View) -> Bool {
+internal spec fn View.keeps_the_old(self, earlier: View) -> Bool {
   @departures == earlier.departures
     and @links.wide_owners == earlier.links.wide_owners
     and (every id: ObjectId {

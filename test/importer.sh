@@ -1,6 +1,6 @@
 #!/bin/sh
 # Uses the package from another project. Its own tests can compare handles whatever it exports, so
-# only this shows that its users can.
+# only this shows that its users can. It also shows that they don't have to prove its claims again.
 set -e
 package=$PWD
 project=$(mktemp -d)
@@ -18,8 +18,15 @@ fn main() -> u8 {
   names[gull] = "gull"
   names[tern] = "tern"
   _ = heap.link(gull, 0, tern)
+  if edit heap.get(tern) is some(value) { value += 1 }
   linked = heap.target(gull, 0) else return 1
   if linked == tern and linked != gull and names.get(linked) == "tern" { 0 } else { 1 }
 }
 END
 stet run src/main.stet
+stet prove > report
+if grep -q '^Proved' report; then
+  echo "A program with no claims had to prove the package's:"
+  cat report
+  exit 1
+fi

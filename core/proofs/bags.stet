@@ -2,17 +2,17 @@
 
 part of bags
 
-pub spec fn Bags.holds(self, bag: BagId) -> Bool { @held.has(bag) }
+internal spec fn Bags.holds(self, bag: BagId) -> Bool { @held.has(bag) }
 
 // How many times an item is in a bag.
-pub spec fn Bags.copies(self, bag: BagId, item: u32) -> Int {
+internal spec fn Bags.copies(self, bag: BagId, item: u32) -> Int {
   claim result >= 0
 
   if bag == empty_bag or item == gap { 0 } else { entries_of(@block(bag)).count_of(item) }
 }
 
 // An index at which `entry` finds an item, if the bag has it.
-pub spec fn Bags.index_of(self, bag: BagId, item: u32) -> Int {
+internal spec fn Bags.index_of(self, bag: BagId, item: u32) -> Int {
   entries = entries_of(@block(bag))
   at = entries.find_where(entry => entry == item) else 0
   start = if @class_of(bag) < first_hashed_class { 0 } else { @reading_start(bag) }
@@ -24,7 +24,7 @@ spec fn Bags.reading_start(self, bag: BagId) -> Int {
 }
 
 // Holds between calls.
-pub spec fn Bags.is_valid(self) -> Bool {
+internal spec fn Bags.is_valid(self) -> Bool {
   opaque
   @is_laid_out() and @is_chained() and every bag: BagId {
     if @holds(bag) { is_filled(@block(bag)) }
@@ -32,7 +32,7 @@ pub spec fn Bags.is_valid(self) -> Bool {
 }
 
 // The only bag that has changed is `before`, which is now called `after`. Either may be empty.
-pub spec fn Bags.only_changed(self, earlier: Bags, before: BagId, after: BagId) -> Bool {
+internal spec fn Bags.only_changed(self, earlier: Bags, before: BagId, after: BagId) -> Bool {
   not @holds(empty_bag)
     and (after == empty_bag or (@holds(after) and (after == before or not earlier.holds(after))))
     and every bag: BagId {

@@ -2,12 +2,12 @@
 
 part of graph
 
-pub spec fn Graph.is_valid(self) -> Bool {
+internal spec fn Graph.is_valid(self) -> Bool {
   opaque
   @is_stored() and @ids.is_valid() and @is_registered() and @view().lists_its_departures()
 }
 
-pub spec fn Graph.is_stored(self) -> Bool {
+internal spec fn Graph.is_stored(self) -> Bool {
   @slots().is_valid() and @listings().is_valid() and chains(@vacancies, @first_vacant, @gaps())
 }
 
@@ -15,7 +15,7 @@ spec fn Graph.is_occupied(self, id: ObjectId) -> Bool {
   Int(id) < @cells.size and @cells[Int(id)] is :occupied(_, _)
 }
 
-pub spec fn Graph.object_at(self, id: ObjectId) -> Object {
+internal spec fn Graph.object_at(self, id: ObjectId) -> Object {
   if Int(id) < @cells.size { object_in(@cells[Int(id)]) } else { no_object }
 }
 
@@ -123,7 +123,7 @@ spec fn value_in<T: Owned>(cell: Cell<T>) -> T? {
   if cell is :occupied(_, value) { some(value) } else { none }
 }
 
-pub spec fn Links.targets(self) -> [[ObjectId]] {
+internal spec fn Links.targets(self) -> [[ObjectId]] {
   opaque
 
   claim result.size == @rows.size
@@ -135,7 +135,7 @@ pub spec fn Links.targets(self) -> [[ObjectId]] {
   @rows.map(row => row.map(link => link.target))
 }
 
-pub spec fn Graph.contents(self) -> Contents<T> {
+internal spec fn Graph.contents(self) -> Contents<T> {
   opaque
   Contents {
     values: @cells.map(cell => value_in(cell)),
@@ -159,12 +159,12 @@ spec fn generations(gaps: [Gap?], ids: Registry) -> [Generation] {
 }
 
 // The graph is valid and has this view, and a user would see no change in it.
-pub spec fn Graph.became(self, earlier: Graph<T>, view: View) -> Bool {
+internal spec fn Graph.became(self, earlier: Graph<T>, view: View) -> Bool {
   @is_valid() and identical(@contents(), earlier.contents()) and @view() == view
 }
 
 // Only its referrers have changed, or how they're stored.
-pub spec fn Graph.only_relisted(self, earlier: Graph<T>) -> Bool {
+internal spec fn Graph.only_relisted(self, earlier: Graph<T>) -> Bool {
   @slots() == earlier.slots()
     and @gaps() == earlier.gaps()
     and identical(@contents(), earlier.contents())
@@ -196,7 +196,7 @@ proof fn Graph.edited(self, earlier: Graph<T>, id: ObjectId) {
 }
 
 // One slot has been written, and nothing else has changed.
-pub spec fn Graph.wrote(
+internal spec fn Graph.wrote(
   self,
   earlier: Graph<T>,
   owner: ObjectId,
@@ -210,9 +210,11 @@ pub spec fn Graph.wrote(
     and identical(@contents(), earlier.contents().with_target(owner, slot, target))
 }
 
-pub spec fn Contents.targets_of(self, id: ObjectId) -> [ObjectId] { @targets.get(Int(id)) else [] }
+internal spec fn Contents.targets_of(self, id: ObjectId) -> [ObjectId] {
+  @targets.get(Int(id)) else []
+}
 
-pub spec fn Contents.with_target(
+internal spec fn Contents.with_target(
   self,
   owner: ObjectId,
   slot: Int,
@@ -259,7 +261,7 @@ proof fn Graph.rewrote(
   prove @is_valid()
 }
 
-pub proof fn Graph.has_valid_view(self) {
+internal proof fn Graph.has_valid_view(self) {
   require @is_valid()
 
   about @is_valid()
@@ -269,7 +271,7 @@ pub proof fn Graph.has_valid_view(self) {
 }
 
 // How an object's record shows in the view.
-pub proof fn Graph.describes(self, id: ObjectId) {
+internal proof fn Graph.describes(self, id: ObjectId) {
   require @is_valid()
 
   spec (object, row) = (@object_at(id), @view().links.of(id))
@@ -293,7 +295,12 @@ pub proof fn Graph.describes(self, id: ObjectId) {
 }
 
 // The first of its owner's slots that holds a link.
-pub spec fn Links.slot_of(self, referrer: Referrer, target: ObjectId, is_supporting: Bool) -> Int {
+internal spec fn Links.slot_of(
+  self,
+  referrer: Referrer,
+  target: ObjectId,
+  is_supporting: Bool,
+) -> Int {
   opaque
   spec row = @of(@owner(referrer))
   spec link = Link { referrer, target, is_supporting }
@@ -340,7 +347,7 @@ proof fn Graph.locates(self, id: ObjectId, referrer: Referrer, is_supporting: Bo
 }
 
 // How many more copies of a link there are, once one from `referrer` to `id` is flagged or cleared.
-pub spec fn Links.has_flipped(
+internal spec fn Links.has_flipped(
   self,
   earlier: Links,
   id: ObjectId,
@@ -359,7 +366,7 @@ pub spec fn Links.has_flipped(
 }
 
 // There's one copy less of one link, and one more of another.
-pub spec fn Links.has_swapped(self, earlier: Links, lost: Link, gained: Link) -> Bool {
+internal spec fn Links.has_swapped(self, earlier: Links, lost: Link, gained: Link) -> Bool {
   every referrer: Referrer {
     every target: ObjectId {
       every is_supporting: Bool {
@@ -373,7 +380,13 @@ pub spec fn Links.has_swapped(self, earlier: Links, lost: Link, gained: Link) ->
   }
 }
 
-pub proof fn Links.swaps(self, owner: ObjectId, slot: Int, target: ObjectId, is_supporting: Bool) {
+internal proof fn Links.swaps(
+  self,
+  owner: ObjectId,
+  slot: Int,
+  target: ObjectId,
+  is_supporting: Bool,
+) {
   require @is_valid(), 0 <= slot < @of(owner).size
 
   spec lost = @of(owner)[slot]
@@ -420,7 +433,7 @@ proof fn Graph.only_flipped(
   earlier.contents().keeps_target(links.owner(referrer), at, id)
 }
 
-pub proof fn Contents.keeps_target(self, owner: ObjectId, slot: Int, target: ObjectId) {
+internal proof fn Contents.keeps_target(self, owner: ObjectId, slot: Int, target: ObjectId) {
   require 0 <= slot < @targets_of(owner).size, @targets_of(owner)[slot] == target
   claim identical(@with_target(owner, slot, target), self)
 
@@ -428,7 +441,7 @@ pub proof fn Contents.keeps_target(self, owner: ObjectId, slot: Int, target: Obj
 }
 
 // A listed link has become its target's support, or its support has become a listed link.
-pub spec fn Graph.changed_support(
+internal spec fn Graph.changed_support(
   self,
   earlier: Graph<T>,
   id: ObjectId,
@@ -443,7 +456,7 @@ pub spec fn Graph.changed_support(
 }
 
 // Writing the target that a slot already has changes nothing that a user can see.
-pub proof fn Graph.keeps_contents(self, owner: ObjectId, slot: Int) {
+internal proof fn Graph.keeps_contents(self, owner: ObjectId, slot: Int) {
   require 0 <= slot < @view().links.of(owner).size
   claim identical(
     @contents().with_target(owner, slot, @view().links.of(owner)[slot].target),

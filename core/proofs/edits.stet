@@ -2,19 +2,19 @@
 
 part of view
 
-pub spec fn View.is_flagged(self, owner: ObjectId, slot: Int) -> Bool {
+internal spec fn View.is_flagged(self, owner: ObjectId, slot: Int) -> Bool {
   @links.of(owner).get(slot) is some(link) and link.is_supporting
 }
 
-pub spec fn View.without_support(self, id: ObjectId) -> View {
+internal spec fn View.without_support(self, id: ObjectId) -> View {
   View { ..self, supports: with_at(@supports, id, no_referrer) }
 }
 
-pub spec fn View.is_spanning_but_for(self, cut: ObjectId) -> Bool {
+internal spec fn View.is_spanning_but_for(self, cut: ObjectId) -> Bool {
   @is_forest() and @has_no_loose() and every id: ObjectId { id == cut or not @is_cut_off(id) }
 }
 
-pub proof fn View.spans_nothing(self) {
+internal proof fn View.spans_nothing(self) {
   require @is_valid(), @departures.is_empty(), every id: ObjectId { not @has(id) }
   claim @is_spanning()
 
@@ -26,7 +26,7 @@ pub proof fn View.spans_nothing(self) {
 }
 
 // A new object has one root, and nothing links to it.
-pub proof fn View.gained(self, earlier: View, new: ObjectId) {
+internal proof fn View.gained(self, earlier: View, new: ObjectId) {
   require @is_valid(), earlier.is_valid(), earlier.is_spanning(), @keeps_others(earlier, new)
   require @has(new),
     not earlier.has(new),
@@ -70,7 +70,7 @@ pub proof fn View.gained(self, earlier: View, new: ObjectId) {
 }
 
 // A link has the same owner as before, even though a new object may have been given wide slots.
-pub proof fn View.keeps_link(
+internal proof fn View.keeps_link(
   self,
   earlier: View,
   new: ObjectId,
@@ -92,7 +92,7 @@ pub proof fn View.keeps_link(
   }
 }
 
-pub proof fn View.rerooted(self, earlier: View, id: ObjectId) {
+internal proof fn View.rerooted(self, earlier: View, id: ObjectId) {
   require earlier.is_spanning(), self == View { ..earlier, roots: @roots }
   require every other: ObjectId {
     other == id or @root_count(other) == earlier.root_count(other)
@@ -106,7 +106,7 @@ pub proof fn View.rerooted(self, earlier: View, id: ObjectId) {
 }
 
 // A slot has been written, and its new target has been told. Its old target hasn't.
-pub spec fn View.has_put(
+internal spec fn View.has_put(
   self,
   earlier: View,
   owner: ObjectId,
@@ -130,12 +130,12 @@ pub spec fn View.has_put(
     and (not is_supporting or earlier.may_support(owner, target))
 }
 
-pub spec fn View.may_support(self, owner: ObjectId, id: ObjectId) -> Bool {
+internal spec fn View.may_support(self, owner: ObjectId, id: ObjectId) -> Bool {
   @has(id) and @support(id) == no_referrer and @rank(owner) < @rank(id) and @tells(owner, id)
 }
 
 // The old target has now been told too.
-pub proof fn View.relinked(
+internal proof fn View.relinked(
   self,
   filled: View,
   start: View,
@@ -194,7 +194,7 @@ pub proof fn View.relinked(
 }
 
 // No old object links to a young one or is supported by one, so they don't notice the young go.
-pub proof fn View.lost_the_young(self, earlier: View) {
+internal proof fn View.lost_the_young(self, earlier: View) {
   require @is_valid(),
     earlier.is_valid(),
     earlier.is_spanning(),
@@ -233,7 +233,7 @@ pub proof fn View.lost_the_young(self, earlier: View) {
 }
 
 // The old objects list the links in one young object's first `count` slots.
-pub spec fn View.has_told_of_slots(self, start: View, owner: ObjectId, count: Int) -> Bool {
+internal spec fn View.has_told_of_slots(self, start: View, owner: ObjectId, count: Int) -> Bool {
   opaque
 
   claim if @listings == start.listings and count == 0 { result }
@@ -248,7 +248,7 @@ pub spec fn View.has_told_of_slots(self, start: View, owner: ObjectId, count: In
   }
 }
 
-pub proof fn View.told_of_slot(self, before: View, start: View, owner: ObjectId, slot: Int) {
+internal proof fn View.told_of_slot(self, before: View, start: View, owner: ObjectId, slot: Int) {
   require start.is_valid(), start.keeps_ages_apart(), start.ids.has_young(owner)
   require before.has_told_of_slots(start, owner, slot), slot < start.links.of(owner).size
 
@@ -269,7 +269,7 @@ pub proof fn View.told_of_slot(self, before: View, start: View, owner: ObjectId,
 }
 
 // The old objects list the links of the first `count` young ones.
-pub spec fn View.has_told(self, start: View, count: Int) -> Bool {
+internal spec fn View.has_told(self, start: View, count: Int) -> Bool {
   every id: ObjectId {
     every referrer: Referrer {
       owner = start.links.owner(referrer)
@@ -282,7 +282,7 @@ pub spec fn View.has_told(self, start: View, count: Int) -> Bool {
   }
 }
 
-pub proof fn View.told_next(self, before: View, start: View, at: Int) {
+internal proof fn View.told_next(self, before: View, start: View, at: Int) {
   require start.is_valid(), 0 <= at < start.ids.young_count, before.has_told(start, at)
 
   spec owner = start.ids.young[at].id
@@ -303,7 +303,7 @@ pub proof fn View.told_next(self, before: View, start: View, at: Int) {
   }
 }
 
-pub proof fn View.promoted(self, told: View, start: View) {
+internal proof fn View.promoted(self, told: View, start: View) {
   require start.is_valid(), start.is_forest(), told.has_told(start, start.ids.young_count)
   require self == View { ..start, ids: @ids, listings: told.listings }
   require every id: ObjectId { @has(id) == start.has(id) and not @ids.has_young(id) }
@@ -317,7 +317,7 @@ pub proof fn View.promoted(self, told: View, start: View) {
   prove @is_ordered()
 }
 
-pub proof fn View.keeps_ages(self, earlier: View) {
+internal proof fn View.keeps_ages(self, earlier: View) {
   require earlier.keeps_ages_apart(), self == View { ..earlier, listings: @listings }
   claim @keeps_ages_apart()
 }

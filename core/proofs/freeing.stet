@@ -3,7 +3,7 @@
 part of view
 
 // No object has appeared or changed its age, and none that had a root has gone.
-pub spec fn View.keeps_roots(self, earlier: View) -> Bool {
+internal spec fn View.keeps_roots(self, earlier: View) -> Bool {
   every id: ObjectId {
     @root_count(id) == earlier.root_count(id)
       and (not @has(id) or (earlier.has(id) and @ids.has_young(id) == earlier.ids.has_young(id)))
@@ -11,7 +11,7 @@ pub spec fn View.keeps_roots(self, earlier: View) -> Bool {
 }
 
 // The spare links in an object's first `count` slots are no longer listed.
-pub spec fn View.has_withdrawn(self, start: View, owner: ObjectId, count: Int) -> Bool {
+internal spec fn View.has_withdrawn(self, start: View, owner: ObjectId, count: Int) -> Bool {
   opaque
 
   claim if self == start and count == 0 { result }
@@ -35,11 +35,11 @@ pub spec fn View.has_withdrawn(self, start: View, owner: ObjectId, count: Int) -
 }
 
 // Whether the link in a slot is one that its target lists.
-pub spec fn View.is_listed(self, owner: ObjectId, link: Link) -> Bool {
+internal spec fn View.is_listed(self, owner: ObjectId, link: Link) -> Bool {
   not link.is_supporting and @has(link.target) and @tells(owner, link.target)
 }
 
-pub proof fn View.may_withdraw(self, start: View, owner: ObjectId, slot: Int) {
+internal proof fn View.may_withdraw(self, start: View, owner: ObjectId, slot: Int) {
   require start.is_valid(),
     start.lists_links(),
     @has_withdrawn(start, owner, slot),
@@ -52,7 +52,7 @@ pub proof fn View.may_withdraw(self, start: View, owner: ObjectId, slot: Int) {
   prove start.links.of(owner)[..slot].count_of(link) < start.links.of(owner).count_of(link)
 }
 
-pub proof fn View.withdrew(self, before: View, start: View, owner: ObjectId, slot: Int) {
+internal proof fn View.withdrew(self, before: View, start: View, owner: ObjectId, slot: Int) {
   require start.is_valid(),
     before.has_withdrawn(start, owner, slot),
     slot < start.links.of(owner).size
@@ -82,7 +82,7 @@ pub proof fn View.withdrew(self, before: View, start: View, owner: ObjectId, slo
 }
 
 // An object and its links are gone, and nothing else has changed.
-pub spec fn View.has_forgotten(self, start: View, gone: ObjectId) -> Bool {
+internal spec fn View.has_forgotten(self, start: View, gone: ObjectId) -> Bool {
   @lists_links()
     and @keeps_ages_apart()
     and @ids.only_changed(start.ids, gone)
@@ -107,7 +107,7 @@ pub spec fn View.has_forgotten(self, start: View, gone: ObjectId) -> Bool {
     }
 }
 
-pub proof fn View.loses_links(self, start: View, gone: ObjectId) {
+internal proof fn View.loses_links(self, start: View, gone: ObjectId) {
   require @is_valid(), not @has(gone), @links.wide_owners == start.links.wide_owners
   require every id: ObjectId { id == gone or @links.of(id) == start.links.of(id) }
   claim every referrer: Referrer { @links.owner(referrer) == start.links.owner(referrer) }
@@ -125,7 +125,7 @@ pub proof fn View.loses_links(self, start: View, gone: ObjectId) {
   }
 }
 
-pub proof fn View.forgot(self, withdrawn: View, start: View, gone: ObjectId) {
+internal proof fn View.forgot(self, withdrawn: View, start: View, gone: ObjectId) {
   require @is_valid(), start.is_valid(), start.lists_links(), start.keeps_ages_apart()
   require withdrawn
     == View { ..start, listings: withdrawn.listings, departures: withdrawn.departures }
@@ -148,7 +148,7 @@ pub proof fn View.forgot(self, withdrawn: View, start: View, gone: ObjectId) {
   prove @keeps_ages_apart()
 }
 
-pub proof fn View.freed_orphan(self, orphaned: View, start: View, id: ObjectId) {
+internal proof fn View.freed_orphan(self, orphaned: View, start: View, id: ObjectId) {
   require @is_valid(),
     start.is_valid(),
     start.is_forest(),
@@ -177,7 +177,7 @@ pub proof fn View.freed_orphan(self, orphaned: View, start: View, id: ObjectId) 
 }
 
 // The loose objects are being freed. Only they can link to each other, or to those that have gone.
-pub spec fn View.is_clearing(self) -> Bool {
+internal spec fn View.is_clearing(self) -> Bool {
   @lists_links()
     and @keeps_ages_apart()
     and @flags_supports()
@@ -187,7 +187,7 @@ pub spec fn View.is_clearing(self) -> Bool {
     and @has_attached_targets()
 }
 
-pub spec fn View.has_attached_targets(self) -> Bool {
+internal spec fn View.has_attached_targets(self) -> Bool {
   opaque
   every id: ObjectId {
     every referrer: Referrer {
@@ -201,7 +201,7 @@ pub spec fn View.has_attached_targets(self) -> Bool {
   }
 }
 
-pub proof fn View.starts_clearing(self) {
+internal proof fn View.starts_clearing(self) {
   require @is_valid(), @is_forest(), every id: ObjectId { @is_sealed(id) }
   claim @has_attached_targets()
 
@@ -217,7 +217,7 @@ pub proof fn View.starts_clearing(self) {
   }
 }
 
-pub proof fn View.goes_on_clearing(self, before: View, id: ObjectId) {
+internal proof fn View.goes_on_clearing(self, before: View, id: ObjectId) {
   require @is_valid(),
     before.is_valid(),
     before.is_clearing(),
@@ -237,7 +237,7 @@ pub proof fn View.goes_on_clearing(self, before: View, id: ObjectId) {
   prove @has_attached_targets()
 }
 
-pub proof fn View.finishes_clearing(self, before: View) {
+internal proof fn View.finishes_clearing(self, before: View) {
   require before.is_clearing(), before.has_no_loose(), @lists_the_same(before)
   require self == View { ..before, listings: @listings, departures: @departures }
   require every departure in @departures {

@@ -1,6 +1,6 @@
 // Turns what's proved about ids into the public claims, which are about handles.
 
-part of cyclefree
+part of heap
 
 spec fn ObjectHeap.contents(self) -> Contents<T> { @forest.graph.contents() }
 

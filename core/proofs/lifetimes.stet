@@ -2,25 +2,25 @@
 
 part of graph
 
-pub spec fn Contents.value(self, id: ObjectId) -> T? {
+internal spec fn Contents.value(self, id: ObjectId) -> T? {
   if Int(id) < @values.size { @values[Int(id)] } else { none }
 }
 
-pub spec fn Contents.has(self, id: ObjectId) -> Bool { @value(id) is not none }
+internal spec fn Contents.has(self, id: ObjectId) -> Bool { @value(id) is not none }
 
-pub spec fn Contents.generation(self, id: ObjectId) -> Int { @generations.get(Int(id)) else 0 }
+internal spec fn Contents.generation(self, id: ObjectId) -> Int { @generations.get(Int(id)) else 0 }
 
-pub spec fn Contents.object_count(self) -> Int { @values.count(value => value is not none) }
+internal spec fn Contents.object_count(self) -> Int { @values.count(value => value is not none) }
 
-pub spec fn Contents.copies(self, value: T) -> Int {
+internal spec fn Contents.copies(self, value: T) -> Int {
   @values.count(held => identical(held, some(value)))
 }
 
 // How many of the 2^32 numbers have been given to ids and wide slots.
-pub spec fn Contents.numbers_used(self) -> Int { @values.size + @wide_slot_count }
+internal spec fn Contents.numbers_used(self) -> Int { @values.size + @wide_slot_count }
 
 // Whether an id is in use, or has been used so often that it never will be again.
-pub spec fn Contents.is_taken(self, id: ObjectId) -> Bool {
+internal spec fn Contents.is_taken(self, id: ObjectId) -> Bool {
   id == nobody or @has(id) or @generation(id) == last_generation
 }
 
@@ -29,7 +29,7 @@ spec fn Contents.without(self, id: ObjectId) -> Contents<T> {
 }
 
 // Some objects are gone, `freed` has each of their values once, and the others are as they were.
-pub spec fn Contents.lost(self, earlier: Contents<T>, freed: [T]) -> Bool {
+internal spec fn Contents.lost(self, earlier: Contents<T>, freed: [T]) -> Bool {
   opaque
   @generations == earlier.generations
     and @values.size == earlier.values.size
@@ -45,9 +45,9 @@ pub spec fn Contents.lost(self, earlier: Contents<T>, freed: [T]) -> Bool {
     }
 }
 
-pub proof fn Contents.lost_nothing(self) { claim @lost(self, []) }
+internal proof fn Contents.lost_nothing(self) { claim @lost(self, []) }
 
-pub proof fn Contents.lost_more(
+internal proof fn Contents.lost_more(
   self,
   middle: Contents<T>,
   first: Contents<T>,
@@ -64,7 +64,7 @@ proof fn Contents.loses(self, id: ObjectId, value: T) {
 }
 
 // There's one new object, with empty slots and a later generation than its id has had before.
-pub spec fn Contents.gained(
+internal spec fn Contents.gained(
   self,
   earlier: Contents<T>,
   id: ObjectId,
@@ -88,11 +88,11 @@ pub spec fn Contents.gained(
 }
 
 // The most numbers that a new object can take.
-pub spec fn numbers_needed(slot_count: Int) -> Int {
+internal spec fn numbers_needed(slot_count: Int) -> Int {
   if slot_count <= max_narrow_slots { 1 } else { 2 * slot_count }
 }
 
-pub spec fn Graph.added(
+internal spec fn Graph.added(
   self,
   earlier: Graph<T>,
   id: ObjectId,
@@ -112,7 +112,7 @@ pub spec fn Graph.added(
     and every link in view.links.of(id) { link.target == nobody and not link.is_supporting }
 }
 
-pub spec fn Graph.removed(self, earlier: Graph<T>, id: ObjectId, value: T) -> Bool {
+internal spec fn Graph.removed(self, earlier: Graph<T>, id: ObjectId, value: T) -> Bool {
   @contents().lost(earlier.contents(), [value])
     and @view().keeps_others(earlier.view(), id)
     and @view().ranks.size == earlier.view().ranks.size
@@ -214,7 +214,7 @@ proof fn Graph.entered(self, earlier: Graph<T>, id: ObjectId, object: Object, va
   }
 }
 
-pub proof fn Contents.has_targets(self, links: Links) {
+internal proof fn Contents.has_targets(self, links: Links) {
   require @targets == links.targets()
   claim every id: ObjectId { @targets_of(id) == links.of(id).map(link => link.target) }
 }
@@ -340,7 +340,7 @@ proof fn Graph.reregistered(self, earlier: Graph<T>) {
   prove generations(@gaps(), @ids) == generations(earlier.gaps(), earlier.ids)
 }
 
-pub spec fn Graph.is_empty(self) -> Bool {
+internal spec fn Graph.is_empty(self) -> Bool {
   @departures.is_empty()
     and @ids.young_count == 0
     and @contents().object_count() == 0
@@ -398,14 +398,14 @@ spec fn Graph.is_valid_with(self, count: Int) -> Bool {
 }
 
 // The values of the objects that have gone were added to a list that had `had`.
-pub spec fn Contents.handed_over(self, earlier: Contents<T>, had: [T], values: [T]) -> Bool {
+internal spec fn Contents.handed_over(self, earlier: Contents<T>, had: [T], values: [T]) -> Bool {
   opaque
   had.size <= values.size
     and identical(values[..had.size], had)
     and @lost(earlier, values[had.size..])
 }
 
-pub proof fn Contents.hands_over_nothing(self, values: [T]) {
+internal proof fn Contents.hands_over_nothing(self, values: [T]) {
   claim @handed_over(self, values, values)
 
   prove identical(values[values.size..], [])
@@ -413,7 +413,7 @@ pub proof fn Contents.hands_over_nothing(self, values: [T]) {
   @lost_nothing()
 }
 
-pub proof fn Contents.hands_over(
+internal proof fn Contents.hands_over(
   self,
   middle: Contents<T>,
   first: Contents<T>,
@@ -428,7 +428,7 @@ pub proof fn Contents.hands_over(
   prove identical((values + more)[had.size..], values[had.size..] + more)
 }
 
-pub proof fn Contents.lost_in_all(
+internal proof fn Contents.lost_in_all(
   self,
   middle: Contents<T>,
   first: Contents<T>,
@@ -443,7 +443,7 @@ pub proof fn Contents.lost_in_all(
 }
 
 // The contents and the view are pictures of the same objects.
-pub proof fn Graph.agrees(self) {
+internal proof fn Graph.agrees(self) {
   require @is_valid()
 
   spec (contents, view) = (@contents(), @view())

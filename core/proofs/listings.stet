@@ -18,11 +18,11 @@ spec fn Graph.listings(self) -> Listings {
   }
 }
 
-pub spec fn Listings.recent(self, id: ObjectId) -> [Referrer; recent_count] {
+internal spec fn Listings.recent(self, id: ObjectId) -> [Referrer; recent_count] {
   @recents.get(Int(id)) else [no_referrer; recent_count]
 }
 
-pub spec fn Listings.bag(self, id: ObjectId) -> BagId { @bag_ids.get(Int(id)) else empty_bag }
+internal spec fn Listings.bag(self, id: ObjectId) -> BagId { @bag_ids.get(Int(id)) else empty_bag }
 
 spec fn Listings.recent_copies(self, id: ObjectId, referrer: Referrer) -> Int {
   recent = @recent(id)
@@ -46,13 +46,13 @@ spec fn Listings.older_copies(self, id: ObjectId, referrer: Referrer) -> Int {
   @bagged_copies(id, referrer) + net_change(@changes, id, referrer)
 }
 
-pub spec fn Listings.copies(self, id: ObjectId, referrer: Referrer) -> Int {
+internal spec fn Listings.copies(self, id: ObjectId, referrer: Referrer) -> Int {
   opaque
   @recent_copies(id, referrer) + @older_copies(id, referrer)
 }
 
 // Whether `next_referrer` has yet to return a referrer, from this position on.
-pub spec fn Listings.is_unread(self, id: ObjectId, referrer: Referrer, position: Int) -> Bool {
+internal spec fn Listings.is_unread(self, id: ObjectId, referrer: Referrer, position: Int) -> Bool {
   opaque
   if position > recent_count {
     return @changes.is_empty()
@@ -119,7 +119,7 @@ spec fn Listings.has_changed_older(
 }
 
 // An object has gained `delta` copies of a referrer, and nothing else has changed.
-pub spec fn Listings.has_gained(
+internal spec fn Listings.has_gained(
   self,
   earlier: Listings,
   target: ObjectId,
@@ -135,7 +135,7 @@ pub spec fn Listings.has_gained(
   }
 }
 
-pub spec fn Graph.relisted(
+internal spec fn Graph.relisted(
   self,
   earlier: Graph<T>,
   target: ObjectId,
@@ -177,7 +177,7 @@ proof fn Listings.has_new_bag(self, earlier: Listings, id: ObjectId) {
 }
 
 // What an object's own record says about its referrers.
-pub proof fn Graph.describes_referrers(self, id: ObjectId) {
+internal proof fn Graph.describes_referrers(self, id: ObjectId) {
   require @is_valid()
 
   spec (object, listings) = (@object_at(id), @view().listings)
@@ -211,7 +211,7 @@ spec fn Listings.without(self, id: ObjectId) -> Listings {
 }
 
 // One object lists nothing, and the others list what they did.
-pub spec fn Listings.keeps_others(self, earlier: Listings, blank: ObjectId) -> Bool {
+internal spec fn Listings.keeps_others(self, earlier: Listings, blank: ObjectId) -> Bool {
   every id: ObjectId {
     every referrer: Referrer {
       @copies(id, referrer) == if id == blank { 0 } else { earlier.copies(id, referrer) }

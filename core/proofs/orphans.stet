@@ -3,7 +3,7 @@
 part of view
 
 // Each orphan is in the list. Any other entry leads to a root, and so will be passed over.
-pub spec fn View.tracks_orphans(self, orphans: [ObjectId]) -> Bool {
+internal spec fn View.tracks_orphans(self, orphans: [ObjectId]) -> Bool {
   opaque
   every id: ObjectId {
     if orphans.count_of(id) == 0 {
@@ -14,7 +14,7 @@ pub spec fn View.tracks_orphans(self, orphans: [ObjectId]) -> Bool {
   }
 }
 
-pub proof fn View.goes_on_tracking(self, earlier: View, orphans: [ObjectId]) {
+internal proof fn View.goes_on_tracking(self, earlier: View, orphans: [ObjectId]) {
   require earlier.tracks_orphans(orphans), @spares_anchors(earlier)
   require every id: ObjectId {
     if earlier.is_orphan(id) { @is_orphan(id) or @is_anchored(id) } else { not @is_orphan(id) }
@@ -25,13 +25,13 @@ pub proof fn View.goes_on_tracking(self, earlier: View, orphans: [ObjectId]) {
   @all_stay_anchored(earlier)
 }
 
-pub spec fn View.has_floor(self, floor: Int) -> Bool {
+internal spec fn View.has_floor(self, floor: Int) -> Bool {
   every id: ObjectId {
     if @is_cut_off(id) { @rank(id) >= floor }
   }
 }
 
-pub proof fn View.finds_floor(self, orphans: [ObjectId], floor: Int) {
+internal proof fn View.finds_floor(self, orphans: [ObjectId], floor: Int) {
   require @tracks_orphans(orphans), floor < loose_rank
   require every id in orphans {
     if @is_cut_off(id) { floor <= @rank(id) }
@@ -44,7 +44,7 @@ pub proof fn View.finds_floor(self, orphans: [ObjectId], floor: Int) {
   }
 }
 
-pub proof fn View.tracks_after_reattaching(
+internal proof fn View.tracks_after_reattaching(
   self,
   before: View,
   base: ObjectId,
@@ -71,7 +71,7 @@ pub proof fn View.tracks_after_reattaching(
 }
 
 // Whether `top` is an object's ancestor, or the object itself.
-pub spec fn View.climbs_through(self, id: ObjectId, top: ObjectId) -> Bool {
+internal spec fn View.climbs_through(self, id: ObjectId, top: ObjectId) -> Bool {
   opaque
 
   decreases max(@rank(id) - Int.min_value(), 0)
@@ -83,7 +83,7 @@ pub spec fn View.climbs_through(self, id: ObjectId, top: ObjectId) -> Bool {
       and @climbs_through(@parent(id), top))
 }
 
-pub proof fn View.climbs_on(self, id: ObjectId, top: ObjectId) {
+internal proof fn View.climbs_on(self, id: ObjectId, top: ObjectId) {
   require @is_valid(), @is_ordered(), @climbs_through(id, top), @support(top) != no_referrer
   decreases @rank(id) - Int.min_value()
   claim @climbs_through(id, @parent(top))
@@ -93,7 +93,7 @@ pub proof fn View.climbs_on(self, id: ObjectId, top: ObjectId) {
   if id != top { @climbs_on(@parent(id), top) }
 }
 
-pub proof fn View.anchors_path(self, earlier: View, id: ObjectId, top: ObjectId) {
+internal proof fn View.anchors_path(self, earlier: View, id: ObjectId, top: ObjectId) {
   require @is_valid(), @is_ordered(), earlier.is_valid(), earlier.climbs_through(id, top)
   require @is_anchored(top) or (@support(top) == no_referrer and @root_count(top) > 0)
   require @links.wide_owners == earlier.links.wide_owners
@@ -106,7 +106,7 @@ pub proof fn View.anchors_path(self, earlier: View, id: ObjectId, top: ObjectId)
   if id != top { @anchors_path(earlier, earlier.parent(id), top) }
 }
 
-pub proof fn View.counts_the_same_loose(self, earlier: View) {
+internal proof fn View.counts_the_same_loose(self, earlier: View) {
   require @ranks.size == earlier.ranks.size <= 1 << 32,
     every id: ObjectId { @is_loose(id) == earlier.is_loose(id) }
   claim @loose_count() == earlier.loose_count()
@@ -120,7 +120,7 @@ pub proof fn View.counts_the_same_loose(self, earlier: View) {
   marks_match(@ranks, earlier.ranks)
 }
 
-pub proof fn marks_match(ranks: [Int], others: [Int]) {
+internal proof fn marks_match(ranks: [Int], others: [Int]) {
   require ranks.size == others.size,
     every at in 0..ranks.size { (ranks[at] == loose_rank) == (others[at] == loose_rank) }
   claim ranks.count_of(loose_rank) == others.count_of(loose_rank)
@@ -128,7 +128,7 @@ pub proof fn marks_match(ranks: [Int], others: [Int]) {
   if ranks.size > 0 { marks_match(ranks[1..], others[1..]) }
 }
 
-pub proof fn View.starts_tracking(self, cut: ObjectId) {
+internal proof fn View.starts_tracking(self, cut: ObjectId) {
   require @is_valid(), @has_no_loose(), every id: ObjectId { @is_cut_off(id) == (id == cut) }
   claim @tracks_orphans([cut]) and @loose_count() == 0
 
@@ -138,19 +138,19 @@ pub proof fn View.starts_tracking(self, cut: ObjectId) {
   }
 }
 
-pub proof fn View.finds_next(self, orphans: [ObjectId]) {
+internal proof fn View.finds_next(self, orphans: [ObjectId]) {
   require @tracks_orphans(orphans), orphans.size > 0
   claim @is_orphan(orphans[0]) or not @is_cut_off(orphans[0])
 
   prove orphans.count_of(orphans[0]) > 0
 }
 
-pub proof fn View.runs_out_of_orphans(self, orphans: [ObjectId]) {
+internal proof fn View.runs_out_of_orphans(self, orphans: [ObjectId]) {
   require @tracks_orphans(orphans), orphans.is_empty()
   claim @has_no_orphans()
 }
 
-pub proof fn View.tracks_the_rest(self, earlier: View, orphans: [ObjectId]) {
+internal proof fn View.tracks_the_rest(self, earlier: View, orphans: [ObjectId]) {
   require earlier.tracks_orphans(orphans), orphans.size > 0, @spares_anchors(earlier)
   require every id: ObjectId {
     @is_orphan(id) == (earlier.is_orphan(id) and id != orphans[0])
@@ -165,13 +165,13 @@ pub proof fn View.tracks_the_rest(self, earlier: View, orphans: [ObjectId]) {
 }
 
 // The supports that an object gave are gone, and no others have changed.
-pub spec fn View.has_orphaned_children(self, earlier: View, parent: ObjectId) -> Bool {
+internal spec fn View.has_orphaned_children(self, earlier: View, parent: ObjectId) -> Bool {
   every id: ObjectId {
     @support(id) == if earlier.parent(id) == parent { no_referrer } else { earlier.support(id) }
   }
 }
 
-pub proof fn View.loosened(self, earlier: View, id: ObjectId) {
+internal proof fn View.loosened(self, earlier: View, id: ObjectId) {
   require earlier.is_valid(), earlier.is_forest(), earlier.is_orphan(id), earlier.is_of_one_age()
   require self
     == View { ..earlier, ranks: with_at(earlier.ranks, id, loose_rank), supports: @supports }
@@ -188,7 +188,7 @@ pub proof fn View.loosened(self, earlier: View, id: ObjectId) {
   prove @is_ordered()
 }
 
-pub proof fn View.has_children_of_its_age(self, id: ObjectId) {
+internal proof fn View.has_children_of_its_age(self, id: ObjectId) {
   require @is_valid(), @is_forest(), @has(id), not @is_loose(id)
   claim every child: ObjectId {
     if @parent(child) == id { @ids.has_young(child) == @ids.has_young(id) }
@@ -200,7 +200,7 @@ pub proof fn View.has_children_of_its_age(self, id: ObjectId) {
 }
 
 // The first orphan has been loosened or freed, and its children have taken its place.
-pub proof fn View.tracks_children(
+internal proof fn View.tracks_children(
   self,
   earlier: View,
   before: [ObjectId],

@@ -13,26 +13,31 @@ pub spec data Contents<T: Owned> {
 
 pub spec data Links { rows: List<List<Link>>, wide_owners: List<ObjectId> }
 
-pub spec fn Links.of(self, id: ObjectId) -> [Link] { @rows.get(Int(id)) else [] }
+internal spec fn Links.of(self, id: ObjectId) -> [Link] { @rows.get(Int(id)) else [] }
 
-pub spec fn Links.owner(self, referrer: Referrer) -> ObjectId {
+internal spec fn Links.owner(self, referrer: Referrer) -> ObjectId {
   @wide_owners.get(0xffff_ffff - Int(referrer)) else ObjectId(u32(referrer))
 }
 
 // How many slots hold this link. A narrow object's slots all have the same referrer.
-pub spec fn Links.copies(self, referrer: Referrer, target: ObjectId, is_supporting: Bool) -> Int {
+internal spec fn Links.copies(
+  self,
+  referrer: Referrer,
+  target: ObjectId,
+  is_supporting: Bool,
+) -> Int {
   @of(@owner(referrer)).count_of(Link { referrer, target, is_supporting })
 }
 
-pub spec fn Links.with_row(self, id: ObjectId, row: [Link]) -> Links {
+internal spec fn Links.with_row(self, id: ObjectId, row: [Link]) -> Links {
   Links { rows: with_at(@rows, id, row), wide_owners: @wide_owners }
 }
 
-pub spec fn with_at<Item: Exact>(items: [Item], id: ObjectId, item: Item) -> [Item] {
+internal spec fn with_at<Item: Exact>(items: [Item], id: ObjectId, item: Item) -> [Item] {
   if Int(id) < items.size { items.with_item_at(Int(id), item) } else { items }
 }
 
-pub spec fn id_at(index: Int) -> ObjectId { ObjectId(u32.of(index) else 0) }
+internal spec fn id_at(index: Int) -> ObjectId { ObjectId(u32.of(index) else 0) }
 
 // A vacant cell counts as an object with no slots, roots or referrers.
 const no_object = Object { rank: 0, roots: 0, width: :narrow(0) }
@@ -41,7 +46,7 @@ spec fn object_in<T: Owned>(cell: Cell<T>) -> Object {
   if cell is :occupied(object, _) { object } else { no_object }
 }
 
-pub spec fn Graph.view(self) -> View {
+internal spec fn Graph.view(self) -> View {
   opaque
 
   claim result.ids == @ids and result.departures == @departures

@@ -2,14 +2,14 @@
 
 part of view
 
-pub spec fn room_needed(gaps: Int, spacing: Int) -> Int { gaps * min(gaps, spacing) }
+internal spec fn room_needed(gaps: Int, spacing: Int) -> Int { gaps * min(gaps, spacing) }
 
-pub proof fn gives_room(gaps: Int, spacing: Int, gap: Int) {
+internal proof fn gives_room(gaps: Int, spacing: Int, gap: Int) {
   require gaps >= 0, gap >= min(gaps, spacing)
   claim room_needed(gaps, spacing) <= gaps * gap
 }
 
-pub spec fn View.lowers_only_anchored(self, earlier: View) -> Bool {
+internal spec fn View.lowers_only_anchored(self, earlier: View) -> Bool {
   every id: ObjectId {
     @rank(id) == earlier.rank(id)
       or (@rank(id) < earlier.rank(id) < loose_rank and earlier.is_anchored(id))
@@ -17,7 +17,7 @@ pub spec fn View.lowers_only_anchored(self, earlier: View) -> Bool {
 }
 
 // Some of the objects beneath `next` have been lowered, but none of them to less than `least`.
-pub spec fn View.is_lowering(self, start: View, next: ObjectId, least: Int) -> Bool {
+internal spec fn View.is_lowering(self, start: View, next: ObjectId, least: Int) -> Bool {
   opaque
   @lowers_only_anchored(start)
     and (every id: ObjectId {
@@ -30,7 +30,7 @@ pub spec fn View.is_lowering(self, start: View, next: ObjectId, least: Int) -> B
     }
 }
 
-pub proof fn View.lowered(self, before: View, start: View, id: ObjectId, least: Int) {
+internal proof fn View.lowered(self, before: View, start: View, id: ObjectId, least: Int) {
   require start.is_valid(),
     start.is_ordered(),
     start.is_anchored(id),
@@ -45,7 +45,7 @@ pub proof fn View.lowered(self, before: View, start: View, id: ObjectId, least: 
   prove before.rank(id) == start.rank(id) < loose_rank
 }
 
-pub proof fn View.finished_lowering(self, start: View, top: ObjectId, least: Int) {
+internal proof fn View.finished_lowering(self, start: View, top: ObjectId, least: Int) {
   require start.is_valid(), start.is_forest(), self == View { ..start, ranks: @ranks }
   require @is_lowering(start, top, least), top == nobody or start.rank(top) < least
   claim @is_forest() and @lowers_only_anchored(start)
@@ -58,12 +58,12 @@ pub proof fn View.finished_lowering(self, start: View, top: ObjectId, least: Int
 }
 
 // Whether renumbering has yet to come to an object, as it goes through the slots of `current`.
-pub spec fn View.awaits_number(self, id: ObjectId, current: ObjectId, slot: Int) -> Bool {
+internal spec fn View.awaits_number(self, id: ObjectId, current: ObjectId, slot: Int) -> Bool {
   current != nobody and @parent(id) == current and @supporting_slot(id) >= slot
 }
 
 // Only the children of waiting objects can be out of order, and no object waits twice.
-pub spec fn View.is_renumbering(
+internal spec fn View.is_renumbering(
   self,
   waiting: [ObjectId],
   is_done: [Bool],
@@ -88,7 +88,7 @@ pub spec fn View.is_renumbering(
     }
 }
 
-pub proof fn View.numbered(
+internal proof fn View.numbered(
   self,
   before: View,
   waiting: [ObjectId],
@@ -124,7 +124,7 @@ pub proof fn View.numbered(
   }
 }
 
-pub proof fn View.takes_next(self, waiting: [ObjectId], is_done: [Bool]) {
+internal proof fn View.takes_next(self, waiting: [ObjectId], is_done: [Bool]) {
   require @is_valid(), @is_renumbering(waiting, is_done, nobody, 0), waiting.size > 0
 
   spec next = waiting[waiting.size - 1]
@@ -139,7 +139,7 @@ pub proof fn View.takes_next(self, waiting: [ObjectId], is_done: [Bool]) {
   prove @has(next) and is_done.get(Int(next)) == false
 }
 
-pub proof fn View.skips_slot(
+internal proof fn View.skips_slot(
   self,
   waiting: [ObjectId],
   is_done: [Bool],
@@ -154,7 +154,7 @@ pub proof fn View.skips_slot(
   claim @is_renumbering(waiting, is_done, current, slot + 1)
 }
 
-pub proof fn View.finishes_slots(
+internal proof fn View.finishes_slots(
   self,
   waiting: [ObjectId],
   is_done: [Bool],

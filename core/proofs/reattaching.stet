@@ -7,7 +7,7 @@ part of view
 pub spec data Reattachment { start: View, base: ObjectId, gap: Int, limit: Int }
 
 // Some loose objects and orphans have been given supports, and those all lead up to `base`.
-pub spec fn View.has_reattached(self, start: View, base: ObjectId) -> Bool {
+internal spec fn View.has_reattached(self, start: View, base: ObjectId) -> Bool {
   every id: ObjectId {
     (if start.is_loose(id) and not @is_loose(id) {
       @support(id) != no_referrer
@@ -22,12 +22,12 @@ pub spec fn View.has_reattached(self, start: View, base: ObjectId) -> Bool {
   }
 }
 
-pub spec fn View.has_joined(self, start: View, id: ObjectId) -> Bool {
+internal spec fn View.has_joined(self, start: View, id: ObjectId) -> Bool {
   start.is_loose(id) and not @is_loose(id)
 }
 
 // If an object is loose, only loose objects link to it.
-pub spec fn View.is_sealed(self, id: ObjectId) -> Bool {
+internal spec fn View.is_sealed(self, id: ObjectId) -> Bool {
   opaque
 
   claim if not @is_loose(id) { result }
@@ -37,13 +37,13 @@ pub spec fn View.is_sealed(self, id: ObjectId) -> Bool {
   }
 }
 
-pub spec fn View.keeps_loose_apart(self, start: View) -> Bool {
+internal spec fn View.keeps_loose_apart(self, start: View) -> Bool {
   every id: ObjectId {
     if start.is_sealed(id) { @is_sealed(id) }
   }
 }
 
-pub proof fn View.lists_links_to_loose(self, id: ObjectId) {
+internal proof fn View.lists_links_to_loose(self, id: ObjectId) {
   require @is_valid(), @is_forest(), @is_of_one_age(), @is_loose(id)
   claim every referrer: Referrer { @listed(id, referrer) == @links.copies(referrer, id, false) }
 
@@ -51,7 +51,13 @@ pub proof fn View.lists_links_to_loose(self, id: ObjectId) {
 }
 
 // What `reattach_target` does.
-pub spec fn View.reattached_slot(self, before: View, owner: ObjectId, slot: Int, gap: Int) -> Bool {
+internal spec fn View.reattached_slot(
+  self,
+  before: View,
+  owner: ObjectId,
+  slot: Int,
+  gap: Int,
+) -> Bool {
   require 0 <= slot < before.links.of(owner).size
 
   Link { referrer, target, is_supporting } = before.links.of(owner)[slot]
@@ -74,7 +80,7 @@ pub spec fn View.reattached_slot(self, before: View, owner: ObjectId, slot: Int,
 }
 
 // The flags of the waiting objects don't count yet, and nor do those of `current` from `slot` on.
-pub spec fn View.flags_supports_so_far(
+internal spec fn View.flags_supports_so_far(
   self,
   waiting: [ObjectId],
   current: ObjectId,
@@ -99,7 +105,7 @@ pub spec fn View.flags_supports_so_far(
 
 // An object that has joined has no loose targets once its turn is over, and no other has gained
 // one.
-pub spec fn View.follows_links(
+internal spec fn View.follows_links(
   self,
   start: View,
   waiting: [ObjectId],
@@ -124,7 +130,7 @@ pub spec fn View.follows_links(
 }
 
 // Each object that has joined leaves room beneath it for all that are still loose.
-pub spec fn View.leaves_room(self, plan: Reattachment) -> Bool {
+internal spec fn View.leaves_room(self, plan: Reattachment) -> Bool {
   opaque
   plan.gap >= 1
     and (every id: ObjectId {
@@ -135,7 +141,7 @@ pub spec fn View.leaves_room(self, plan: Reattachment) -> Bool {
     }
 }
 
-pub spec fn View.is_reattaching(
+internal spec fn View.is_reattaching(
   self,
   plan: Reattachment,
   waiting: [ObjectId],
@@ -162,7 +168,7 @@ pub spec fn View.is_reattaching(
     }
 }
 
-pub proof fn View.starts_reattaching(
+internal proof fn View.starts_reattaching(
   self,
   start: View,
   first: ObjectId,
@@ -212,7 +218,7 @@ pub proof fn View.starts_reattaching(
   prove @leaves_room(Reattachment { start, base, gap, limit })
 }
 
-pub proof fn View.takes_waiting(self, plan: Reattachment, waiting: [ObjectId]) {
+internal proof fn View.takes_waiting(self, plan: Reattachment, waiting: [ObjectId]) {
   require @is_valid(), @is_reattaching(plan, waiting, nobody, 0), waiting.size > 0
   claim @is_reattaching(plan, waiting[1..], waiting[0], 0)
 
@@ -225,7 +231,7 @@ pub proof fn View.takes_waiting(self, plan: Reattachment, waiting: [ObjectId]) {
   prove @follows_links(plan.start, waiting[1..], waiting[0], 0)
 }
 
-pub proof fn View.finishes_object(
+internal proof fn View.finishes_object(
   self,
   plan: Reattachment,
   waiting: [ObjectId],
@@ -239,7 +245,7 @@ pub proof fn View.finishes_object(
   prove @follows_links(plan.start, waiting, nobody, 0)
 }
 
-pub proof fn View.finishes_reattaching(self, plan: Reattachment, waiting: [ObjectId]) {
+internal proof fn View.finishes_reattaching(self, plan: Reattachment, waiting: [ObjectId]) {
   require @is_valid(), @is_reattaching(plan, waiting, nobody, 0), waiting.is_empty()
   require @links.wide_owners == plan.start.links.wide_owners
   claim @is_forest() and @has_reattached(plan.start, plan.base) and @keeps_loose_apart(plan.start)
@@ -256,7 +262,7 @@ pub proof fn View.finishes_reattaching(self, plan: Reattachment, waiting: [Objec
   }
 }
 
-pub proof fn View.goes_on_reattaching(
+internal proof fn View.goes_on_reattaching(
   self,
   before: View,
   plan: Reattachment,
@@ -325,7 +331,7 @@ pub proof fn View.goes_on_reattaching(
 }
 
 // What has been reattached beneath an object that leads to a root does so too.
-pub proof fn View.anchors_reattached(self, start: View, base: ObjectId, id: ObjectId) {
+internal proof fn View.anchors_reattached(self, start: View, base: ObjectId, id: ObjectId) {
   require @is_valid(),
     @is_ordered(),
     start.is_ordered(),

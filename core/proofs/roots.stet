@@ -2,11 +2,11 @@
 
 part of forest
 
-pub spec fn Forest.roots_of(self, id: ObjectId) -> Int {
+internal spec fn Forest.roots_of(self, id: ObjectId) -> Int {
   @view().root_count(id) + (@extra_roots.get(id) else 0)
 }
 
-pub spec fn Forest.has_changed_roots(
+internal spec fn Forest.has_changed_roots(
   self,
   earlier: Forest<T>,
   changed: ObjectId,
@@ -17,7 +17,7 @@ pub spec fn Forest.has_changed_roots(
   }
 }
 
-pub spec fn Forest.has_same_roots(self, earlier: Forest<T>) -> Bool {
+internal spec fn Forest.has_same_roots(self, earlier: Forest<T>) -> Bool {
   @has_changed_roots(earlier, nobody, 0)
 }
 

@@ -2,21 +2,23 @@
 
 part of view
 
-pub spec fn View.is_loose(self, id: ObjectId) -> Bool { @rank(id) == loose_rank }
+internal spec fn View.is_loose(self, id: ObjectId) -> Bool { @rank(id) == loose_rank }
 
-pub spec fn View.is_cut_off(self, id: ObjectId) -> Bool {
+internal spec fn View.is_cut_off(self, id: ObjectId) -> Bool {
   @has(id) and @support(id) == no_referrer and @root_count(id) == 0
 }
 
-pub spec fn View.is_orphan(self, id: ObjectId) -> Bool { @is_cut_off(id) and not @is_loose(id) }
+internal spec fn View.is_orphan(self, id: ObjectId) -> Bool {
+  @is_cut_off(id) and not @is_loose(id)
+}
 
 // A young object keeps quiet about its links to old ones.
-pub spec fn View.tells(self, owner: ObjectId, target: ObjectId) -> Bool {
+internal spec fn View.tells(self, owner: ObjectId, target: ObjectId) -> Bool {
   @ids.has_young(target) or not @ids.has_young(owner)
 }
 
 // Each object lists exactly the spare links to it that it's told about.
-pub spec fn View.lists_links(self) -> Bool {
+internal spec fn View.lists_links(self) -> Bool {
   opaque
   every id: ObjectId {
     every referrer: Referrer {
@@ -29,7 +31,7 @@ pub spec fn View.lists_links(self) -> Bool {
 }
 
 // No old object links to a young one, and no young object supports an old one.
-pub spec fn View.keeps_ages_apart(self) -> Bool {
+internal spec fn View.keeps_ages_apart(self) -> Bool {
   opaque
   (every departure in @departures { not @ids.has_young(departure.target) }) and every id: ObjectId {
     every referrer: Referrer {
@@ -47,7 +49,7 @@ pub spec fn View.keeps_ages_apart(self) -> Bool {
 }
 
 // Nothing leads to a freed object.
-pub spec fn View.has_live_targets(self) -> Bool {
+internal spec fn View.has_live_targets(self) -> Bool {
   opaque
   @has_live_departures() and every id: ObjectId {
     every referrer: Referrer {
@@ -60,12 +62,12 @@ pub spec fn View.has_live_targets(self) -> Bool {
   }
 }
 
-pub spec fn View.is_linked(self) -> Bool {
+internal spec fn View.is_linked(self) -> Bool {
   @lists_links() and @keeps_ages_apart() and @has_live_targets()
 }
 
 // A slot is flagged just if its target names it as its support. A loose object's flags don't count.
-pub spec fn View.flags_supports(self) -> Bool {
+internal spec fn View.flags_supports(self) -> Bool {
   opaque
   every id: ObjectId {
     every referrer: Referrer {
@@ -78,7 +80,7 @@ pub spec fn View.flags_supports(self) -> Bool {
 }
 
 // A parent ranks below its child, and a loose object has neither a parent nor a root.
-pub spec fn View.is_ordered(self) -> Bool {
+internal spec fn View.is_ordered(self) -> Bool {
   opaque
   every id: ObjectId {
     if @support(id) == no_referrer {
@@ -90,22 +92,24 @@ pub spec fn View.is_ordered(self) -> Bool {
 }
 
 // This holds even during a repair, when some of the trees have no root.
-pub spec fn View.is_forest(self) -> Bool { @is_linked() and @flags_supports() and @is_ordered() }
+internal spec fn View.is_forest(self) -> Bool {
+  @is_linked() and @flags_supports() and @is_ordered()
+}
 
-pub spec fn View.has_no_loose(self) -> Bool {
+internal spec fn View.has_no_loose(self) -> Bool {
   every id: ObjectId { not @is_loose(id) }
 }
 
-pub spec fn View.has_no_orphans(self) -> Bool {
+internal spec fn View.has_no_orphans(self) -> Bool {
   every id: ObjectId { not @is_orphan(id) }
 }
 
-pub spec fn View.is_spanning(self) -> Bool {
+internal spec fn View.is_spanning(self) -> Bool {
   @is_forest() and @has_no_loose() and @has_no_orphans()
 }
 
 // Whether an object's chain of parents ends at a root.
-pub spec fn View.is_anchored(self, id: ObjectId) -> Bool {
+internal spec fn View.is_anchored(self, id: ObjectId) -> Bool {
   opaque
 
   decreases max(@rank(id) - Int.min_value(), 0)
@@ -115,7 +119,7 @@ pub spec fn View.is_anchored(self, id: ObjectId) -> Bool {
   @has(id) and Int.min_value() <= @rank(@parent(id)) < @rank(id) and @is_anchored(@parent(id))
 }
 
-pub proof fn View.anchors_by_parent(self, id: ObjectId) {
+internal proof fn View.anchors_by_parent(self, id: ObjectId) {
   require @is_valid(), @is_ordered()
   claim @is_anchored(id)
     == if @support(id) == no_referrer { @root_count(id) > 0 } else { @is_anchored(@parent(id)) }
@@ -124,7 +128,7 @@ pub proof fn View.anchors_by_parent(self, id: ObjectId) {
 }
 
 // Whatever ranks below every object that's cut off leads to a root.
-pub proof fn View.anchors_below(self, floor: Int, id: ObjectId) {
+internal proof fn View.anchors_below(self, floor: Int, id: ObjectId) {
   require @is_valid(),
     @is_ordered(),
     every other: ObjectId {
@@ -139,19 +143,19 @@ pub proof fn View.anchors_below(self, floor: Int, id: ObjectId) {
   if @support(id) != no_referrer { @anchors_below(floor, @parent(id)) }
 }
 
-pub spec fn View.keeps_anchors(self, earlier: View) -> Bool {
+internal spec fn View.keeps_anchors(self, earlier: View) -> Bool {
   every id: ObjectId {
     if earlier.is_anchored(id) { @is_anchored(id) }
   }
 }
 
 // An object has the support that it had, or has left its parent for a root of its own.
-pub spec fn View.keeps_support(self, earlier: View, id: ObjectId) -> Bool {
+internal spec fn View.keeps_support(self, earlier: View, id: ObjectId) -> Bool {
   @support(id) == earlier.support(id) or (@support(id) == no_referrer and @root_count(id) > 0)
 }
 
 // Supports have only been lost or gained by objects that were cut off, and by their children.
-pub spec fn View.spares_anchors(self, earlier: View) -> Bool {
+internal spec fn View.spares_anchors(self, earlier: View) -> Bool {
   @is_valid()
     and earlier.is_valid()
     and @is_ordered()
@@ -165,7 +169,7 @@ pub spec fn View.spares_anchors(self, earlier: View) -> Bool {
     }
 }
 
-pub proof fn View.stays_anchored(self, earlier: View, id: ObjectId) {
+internal proof fn View.stays_anchored(self, earlier: View, id: ObjectId) {
   require @spares_anchors(earlier), earlier.is_anchored(id)
   decreases earlier.rank(id) - Int.min_value()
   claim @is_anchored(id)
@@ -175,7 +179,7 @@ pub proof fn View.stays_anchored(self, earlier: View, id: ObjectId) {
   if earlier.support(id) != no_referrer { @stays_anchored(earlier, earlier.parent(id)) }
 }
 
-pub proof fn View.all_stay_anchored(self, earlier: View) {
+internal proof fn View.all_stay_anchored(self, earlier: View) {
   require @spares_anchors(earlier)
   claim @keeps_anchors(earlier)
 
@@ -187,12 +191,12 @@ pub proof fn View.all_stay_anchored(self, earlier: View) {
 }
 
 // The slot of an object's parent that supports it.
-pub spec fn View.supporting_slot(self, id: ObjectId) -> Int {
+internal spec fn View.supporting_slot(self, id: ObjectId) -> Int {
   @links.slot_of(@support(id), id, true)
 }
 
 // An object's flagged slots and its children match one for one.
-pub proof fn View.finds_children(self, id: ObjectId) {
+internal proof fn View.finds_children(self, id: ObjectId) {
   require @is_valid(), @is_forest(), @has(id), not @is_loose(id)
 
   spec row = @links.of(id)
@@ -230,7 +234,7 @@ pub proof fn View.finds_children(self, id: ObjectId) {
 }
 
 // What's known of the link in one slot.
-pub proof fn View.holds(self, owner: ObjectId, slot: Int) {
+internal proof fn View.holds(self, owner: ObjectId, slot: Int) {
   require @is_valid(), 0 <= slot < @links.of(owner).size
 
   spec link = @links.of(owner)[slot]
@@ -239,7 +243,7 @@ pub proof fn View.holds(self, owner: ObjectId, slot: Int) {
 }
 
 // A listed link is in a slot of a live object.
-pub proof fn View.finds_listed(self, id: ObjectId, referrer: Referrer) {
+internal proof fn View.finds_listed(self, id: ObjectId, referrer: Referrer) {
   require @is_valid(), @lists_links(), @has(id), @listed(id, referrer) > 0
   claim @links.copies(referrer, id, false) > 0
     and @has(@links.owner(referrer))
@@ -248,7 +252,7 @@ pub proof fn View.finds_listed(self, id: ObjectId, referrer: Referrer) {
 }
 
 // A listed link has become a support, or a support has become a listed link.
-pub proof fn View.flipped(
+internal proof fn View.flipped(
   self,
   earlier: View,
   id: ObjectId,
@@ -268,13 +272,13 @@ pub proof fn View.flipped(
 }
 
 // The same objects are loose, and the same ones are cut off, apart from `adopted`.
-pub spec fn View.keeps_standing(self, earlier: View, adopted: ObjectId) -> Bool {
+internal spec fn View.keeps_standing(self, earlier: View, adopted: ObjectId) -> Bool {
   every id: ObjectId {
     @is_loose(id) == earlier.is_loose(id) and (id == adopted or @keeps_support(earlier, id))
   }
 }
 
-pub spec fn View.still_lists(self, earlier: View) -> Bool {
+internal spec fn View.still_lists(self, earlier: View) -> Bool {
   every id: ObjectId {
     every referrer: Referrer {
       @listings.copies(id, referrer) >= earlier.listings.copies(id, referrer)
@@ -283,7 +287,7 @@ pub spec fn View.still_lists(self, earlier: View) -> Bool {
 }
 
 // Ranks have changed, and no object has become loose or ceased to be.
-pub proof fn View.reranked(self, earlier: View) {
+internal proof fn View.reranked(self, earlier: View) {
   require earlier.is_forest(), self == View { ..earlier, ranks: @ranks }
   require every id: ObjectId { @is_loose(id) == earlier.is_loose(id) }
   require every id: ObjectId {
@@ -296,7 +300,7 @@ pub proof fn View.reranked(self, earlier: View) {
   prove @flags_supports()
 }
 
-pub proof fn View.stays_linked(self, earlier: View) {
+internal proof fn View.stays_linked(self, earlier: View) {
   require earlier.is_linked(),
     @ids == earlier.ids,
     @links == earlier.links,
@@ -310,7 +314,7 @@ pub proof fn View.stays_linked(self, earlier: View) {
 }
 
 // Referrers are stored in another way, and some departures may have been carried out.
-pub proof fn View.relisted(self, earlier: View) {
+internal proof fn View.relisted(self, earlier: View) {
   require earlier.is_forest(),
     self == View { ..earlier, listings: @listings, departures: @departures }
   require @lists_the_same(earlier),
@@ -322,7 +326,7 @@ pub proof fn View.relisted(self, earlier: View) {
 }
 
 // An object has gained or lost its support, and the link's flag has changed to match.
-pub proof fn View.resupported(
+internal proof fn View.resupported(
   self,
   earlier: View,
   id: ObjectId,
@@ -342,7 +346,7 @@ pub proof fn View.resupported(
 }
 
 // What's known of the link in one slot, and of its target.
-pub proof fn View.knows_slot(self, owner: ObjectId, slot: Int) {
+internal proof fn View.knows_slot(self, owner: ObjectId, slot: Int) {
   require @is_valid(), @is_linked(), 0 <= slot < @links.of(owner).size
 
   spec link = @links.of(owner)[slot]
@@ -361,17 +365,17 @@ pub proof fn View.knows_slot(self, owner: ObjectId, slot: Int) {
   prove @links.of(owner).with_item_at(slot, link) == @links.of(owner)
 }
 
-pub spec fn View.loose_count(self) -> Int { @ranks.count_of(loose_rank) }
+internal spec fn View.loose_count(self) -> Int { @ranks.count_of(loose_rank) }
 
 // While there are young objects, a repair stays among them, and has no departures.
-pub spec fn View.is_of_one_age(self) -> Bool {
+internal spec fn View.is_of_one_age(self) -> Bool {
   @ids.young_count == 0
     or (@departures.is_empty() and every id: ObjectId {
       if @is_cut_off(id) { @ids.has_young(id) }
     })
 }
 
-pub spec fn View.has_loose_of_one_age(self) -> Bool {
+internal spec fn View.has_loose_of_one_age(self) -> Bool {
   @ids.young_count == 0 or every id: ObjectId {
     if @is_loose(id) { @ids.has_young(id) }
   }

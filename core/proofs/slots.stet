@@ -18,7 +18,7 @@ spec fn Graph.slots(self) -> Slots {
   }
 }
 
-pub spec fn has_bit(bits: u8, slot: Int) -> Bool { 0 <= slot < 8 and (bits >> slot) & 1 == 1 }
+internal spec fn has_bit(bits: u8, slot: Int) -> Bool { 0 <= slot < 8 and (bits >> slot) & 1 == 1 }
 
 spec fn Shape.first(self) -> Int { Int(@targets[0]) }
 
@@ -147,7 +147,7 @@ spec fn Slots.has_separate_vacant_blocks(self) -> Bool {
 }
 
 // Each link's referrer leads back to its owner.
-pub spec fn Links.is_valid(self) -> Bool {
+internal spec fn Links.is_valid(self) -> Bool {
   @rows.size + @wide_owners.size <= 1 << 32
     and @rows.size > 0
     and @of(nobody).is_empty()
@@ -156,7 +156,7 @@ pub spec fn Links.is_valid(self) -> Bool {
     }
 }
 
-pub spec fn Links.with_link(
+internal spec fn Links.with_link(
   self,
   owner: ObjectId,
   slot: Int,

@@ -13,7 +13,7 @@ spec fn Forest.rearranged(self, earlier: Forest<T>) -> Bool {
     and view.links.wide_owners == was.links.wide_owners
 }
 
-pub spec fn Forest.view(self) -> View { @graph.view() }
+internal spec fn Forest.view(self) -> View { @graph.view() }
 
 spec fn Forest.is_forest(self) -> Bool { @graph.is_valid() and @view().is_forest() }
 
@@ -266,7 +266,7 @@ proof fn sum_changes(items: [Int], earlier: [Int], changed: Int) {
 }
 
 // This holds between calls.
-pub spec fn Forest.is_sound(self) -> Bool { @is_spanning() and @is_idle() and @counts_roots() }
+internal spec fn Forest.is_sound(self) -> Bool { @is_spanning() and @is_idle() and @counts_roots() }
 
 proof fn Forest.is_sound_when_empty(self) {
   require @graph.is_valid(), @graph.is_empty(), @is_idle(), @all_roots == 0, @young_roots == 0
@@ -278,7 +278,7 @@ proof fn Forest.is_sound_when_empty(self) {
   prove every count in root_counts(@view(), @extra_roots, true) { count == 0 }
 }
 
-pub spec fn Forest.added(
+internal spec fn Forest.added(
   self,
   earlier: Forest<T>,
   made: (ObjectId, Generation),
@@ -294,7 +294,7 @@ pub spec fn Forest.added(
 }
 
 // A slot has been written. If it held no support, that's all that has happened.
-pub spec fn Forest.linked(
+internal spec fn Forest.linked(
   self,
   earlier: Forest<T>,
   owner: ObjectId,

@@ -1,6 +1,6 @@
 // The package's rules, for any heap that its calls can make. This file is only here for its proofs.
 
-import ./cyclefree { Edit, Handle, ObjectHeap }
+import ./heap as heaps { Edit, Handle, ObjectHeap }
 
 type IntHeap = ObjectHeap<Int>
 type Object = Handle<Int>
