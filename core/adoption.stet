@@ -27,6 +27,8 @@ inline fn Forest.is_adopted(edit self, id: ObjectId) -> Bool {
     // The latest link is often the one that an edit means to keep the object by. Once something is
     // loose, it's more likely to be garbage.
     if @graph.object(owner).rank < rank or (at == 0 and @loosened == 0 and @reorders(owner, id)) {
+      prove @view().listed(id, referrer) > 0 and @view().links.owner(referrer) == owner
+      prove @view().is_orphan(id) and @view().keeps_standing(view, nobody)
       @adopt(id, referrer)
       return true
     }
@@ -44,7 +46,9 @@ inline fn Forest.adopt(edit self, id: ObjectId, referrer: Referrer) {
   claim @is_forest() and @rearranged(old self) and @view().ranks == view.ranks
   claim @view().supports == with_at(view.supports, id, referrer) and referrer != no_referrer
 
+  proof @graph.has_valid_view()
   proof view.finds_listed(id, referrer)
+  prove view.is_linked() and view.links.copies(referrer, id, true) == 0
   @graph.support(id, referrer)
   proof @view().flipped(view, id, referrer, true)
   proof @view().resupported(view, id, referrer, true)
@@ -57,7 +61,8 @@ inline fn Forest.leave_parent(edit self, id: ObjectId) {
   claim @is_forest() and @rearranged(old self) and @view().ranks == view.ranks
   claim @view().supports == with_at(view.supports, id, no_referrer) and @view().still_lists(view)
 
-  prove view.links.copies(view.support(id), id, true) == 1
+  proof @graph.has_valid_view()
+  proof view.finds_support(id)
   @graph.drop_support(id)
   proof @view().flipped(view, id, view.support(id), false)
   proof @view().resupported(view, id, view.support(id), false)
@@ -88,13 +93,15 @@ inline fn Forest.lowers(edit self, id: ObjectId, ceiling: Int) -> Bool {
     @view().rank(id) < ceiling and @view().ranks == with_at(view.ranks, id, @view().rank(id))
   }
 
+  proof @graph.has_valid_view()
   parent = @parent(id)
+  prove (parent == nobody) == (view.support(id) == no_referrer)
   if parent != nobody {
     floor = @graph.object(parent).rank
     if ceiling - floor >= 2 {
       // It stays near its parent, since its own children may have to adopt next.
       @graph.set_rank(id, floor + min((ceiling - floor) / 2, @spacing))
-      proof @view().reranked(view)
+      proof @view().reranked_one(view, id)
       return true
     }
 
@@ -105,7 +112,7 @@ inline fn Forest.lowers(edit self, id: ObjectId, ceiling: Int) -> Bool {
   // A small step leaves it above the object that it's being inserted after.
   spec before = @view()
   @set_rank(id, ceiling - 1 - @spacing / 256)
-  proof @view().reranked(before)
+  proof @view().reranked_one(before, id)
   true
 }
 
@@ -139,6 +146,6 @@ inline fn Forest.raises(edit self, id: ObjectId, floor: Int) -> Bool {
 
   if room < 2 { return false }
   @set_rank(id, floor + room / 2)
-  proof @view().reranked(view)
+  proof @view().reranked_one(view, id)
   true
 }

@@ -169,12 +169,12 @@ internal fn Bags.entry(self, bag: BagId, index: Size) -> u32? {
 
 inline fn Bags.put(edit self, bag: BagId, item: u32) {
   proved require @is_laid_out() and @is_chained() and @holds(bag) and item != gap
-  proved require is_filled(@block(bag)) and @count(bag) < max_count(@class(bag))
+  proved require is_filled(@block(bag)) and @count_of(bag) < max_count(@class(bag))
   claim @is_laid_out() and @is_chained() and @only_changed(old self, bag, bag)
   claim @held == old @held
   claim terminates
   claim is_filled(@block(bag)) and @class_of(bag) == (old self).class_of(bag)
-  claim @count(bag) == (old self).count(bag) + 1
+  claim @count_of(bag) == (old self).count_of(bag) + 1
   claim every other: u32 {
     @copies(bag, other) == (old self).copies(bag, other) + Int(other == item)
   }
@@ -257,14 +257,17 @@ fn remove_hashed(edit entries: [u32], item: u32) {
 }
 
 fn Bags.resize(edit self, bag: BagId, class: Class) -> BagId {
-  proved require @is_valid() and @holds(bag) and @count(bag) < max_count(class)
+  proved require @is_valid() and @holds(bag) and @count_of(bag) < max_count(class)
   claim @is_valid() and @only_changed(old self, bag, result) and result != empty_bag
-  claim @class_of(result) == class and @count(result) == (old self).count(bag)
+  claim @class_of(result) == class and @count_of(result) == (old self).count_of(bag)
   claim every item: u32 { @copies(result, item) == (old self).copies(bag, item) }
 
   resized = @allocate(class)
   spec start = self
   spec items = entries_of(@block(bag))
+  prove is_filled(@block(resized))
+    and is_filled(@block(bag))
+    and items.size == capacity(@class(bag))
   for at in 0..capacity(@class(bag)) {
     invariant @is_laid_out() and @is_chained() and @held == start.held
     invariant @class_of(bag) == start.class_of(bag) and @class_of(resized) == class
@@ -276,7 +279,7 @@ fn Bags.resize(edit self, bag: BagId, class: Class) -> BagId {
       entries_of(@block(bag))[i] == if i < at { gap } else { items[i] }
     }
 
-    invariant is_filled(@block(resized)) and @count(resized) == at - items[..at].count_of(gap)
+    invariant is_filled(@block(resized)) and @count_of(resized) == at - items[..at].count_of(gap)
     invariant every item: u32 {
       item == gap or @copies(resized, item) == items[..at].count_of(item)
     }
@@ -284,9 +287,15 @@ fn Bags.resize(edit self, bag: BagId, class: Class) -> BagId {
     spec before = self
     item = replace(edit @words[start_of(bag) + header_size + at], gap)
     proof write_stays_inside(before, self, bag)
+    prove item == items[at] and items[..at + 1] == items[..at] + [item]
+    prove @block(resized) == before.block(resized)
+      and @count_of(resized) == before.count_of(resized)
+    prove entries_of(@block(bag)) == entries_of(before.block(bag)).with_item_at(at, gap)
+    prove at - items[..at].count_of(gap) <= items.size - items.count_of(gap)
     if item != gap { @put(resized, item) }
   }
 
+  prove items[..items.size] == items and is_blank(@block(bag))
   @release(bag)
   resized
 }
@@ -294,7 +303,7 @@ fn Bags.resize(edit self, bag: BagId, class: Class) -> BagId {
 fn Bags.allocate(edit self, class: Class) -> BagId {
   proved require @is_valid()
   claim @is_valid() and @only_changed(old self, empty_bag, result) and result != empty_bag
-  claim @class_of(result) == class and @count(result) == 0 and is_blank(@block(result))
+  claim @class_of(result) == class and @count_of(result) == 0 and is_blank(@block(result))
   claim every item: u32 { @copies(result, item) == 0 }
 
   var bag = @vacant[class]

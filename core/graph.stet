@@ -227,10 +227,10 @@ fn Graph.add_cell(edit self) {
   claim chains(@vacancies, @first_vacant, @gaps())
   claim @ids.is_valid() and @ids.only_changed(old @ids, nobody) and @ids.id_count() == @cells.size
 
+  proof is_used_up(@vacancies, @gaps())
   @first_vacant = ObjectId(@cells.size)
   @cells.push(:vacant(nobody, 0))
   @ids.add_id()
-  prove @vacancies.is_empty()
   @vacancies = proof_only([@first_vacant])
   prove @gaps() == (old self).gaps() + [some(Gap { next: nobody, generation: 0 })]
 }

@@ -91,6 +91,7 @@ pub fn ObjectHeap.root(edit self, object: Handle<T>) fails Refusal {
   claim if fails { identical(self, old self) }
   claim succeeds == ((old self).has(object) and (old self).roots_of(object) < u32.max_value())
   claim if succeeds { @made(old self, :root(object), []) }
+  claim terminates
 
   if @root_count(object) >= u32.max_value() { fail :full }
   @forest.add_root(object.id)

@@ -50,12 +50,12 @@ internal inline fn Graph.list(edit self, target: ObjectId, referrer: Referrer) {
   proof @edited(old self, target)
   proof @listings().has_new_recents((old self).listings(), target)
   prove @is_stored() and @only_relisted(old self)
-  prove @listings().has_gained((old self).listings(), target, referrer, 1) or last != no_referrer
+  spec shifted = @listings()
   if last != no_referrer {
     @change_bag(BagChange { target, referrer: last, is_added: true })
   }
 
-  prove @relisted(old self, target, referrer, 1)
+  proof @listings().has_pushed(shifted, (old self).listings(), target, referrer)
 }
 
 // Tells an object about a new link to it.

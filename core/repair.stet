@@ -299,6 +299,7 @@ fn Forest.reattach_loose(edit self) {
     referrer = @attached_referrer(id)
     proof @view().relisted(before)
     proof before.lists_links_to_loose(id)
+    proof @view().stays_sealed(before)
     prove @view().keeps_loose_apart(before) and (referrer != no_referrer or @view().is_sealed(id))
     if referrer != no_referrer { @reattach(id, referrer, @spacing) }
     prove @view().keeps_loose_apart(before) and @view().is_sealed(id)

@@ -45,6 +45,8 @@ internal spec fn Bags.only_changed(self, earlier: Bags, before: BagId, after: Ba
 
 spec fn Bags.word(self, at: Int) -> u32 { @words.get(at) else 0 }
 
+spec fn Bags.count_of(self, bag: BagId) -> Int { @word(Int(bag) * unit_size) }
+
 spec fn Bags.class_of(self, bag: BagId) -> Int { @word(Int(bag) * unit_size + 1) }
 
 spec fn block_size(class: Int) -> Int {

@@ -66,6 +66,13 @@ spec fn chains_from(start: Int, vacancies: [ObjectId], first: ObjectId, gaps: [G
     }
 }
 
+proof fn is_used_up(vacancies: [ObjectId], gaps: [Gap?]) {
+  require chains(vacancies, nobody, gaps)
+  claim vacancies.is_empty() and every id: ObjectId { not is_reusable(gaps, id) }
+
+  prove vacancies.count_of(nobody) == 0
+}
+
 proof fn pop_vacancy(vacancies: [ObjectId], id: ObjectId, gaps: [Gap?]) {
   require chains(vacancies, id, gaps), id != nobody
   claim vacancies.size > 0 and is_reusable(gaps, id)

@@ -148,6 +148,17 @@ internal proof fn View.forgot(self, withdrawn: View, start: View, gone: ObjectId
   prove @keeps_ages_apart()
 }
 
+proof fn View.stays_of_one_age(self, before: View, gone: ObjectId) {
+  require before.is_of_one_age(), @has_forgotten(before, gone)
+  require every id: ObjectId {
+    if @is_cut_off(id) { before.is_cut_off(id) }
+  }
+
+  claim @is_of_one_age()
+
+  if @ids.young_count > 0 and @departures.size > 0 { prove before.departures.has(@departures[0]) }
+}
+
 internal proof fn View.freed_orphan(self, orphaned: View, start: View, id: ObjectId) {
   require @is_valid(),
     start.is_valid(),
@@ -171,6 +182,12 @@ internal proof fn View.freed_orphan(self, orphaned: View, start: View, id: Objec
   prove every referrer: Referrer { start.links.copies(referrer, id, false) == 0 }
   prove every referrer: Referrer { start.links.copies(referrer, id, true) == 0 }
   prove @has_no_loose() and @has_orphaned_children(start, id)
+  prove every other: ObjectId {
+    if @is_cut_off(other) { orphaned.is_cut_off(other) }
+  }
+
+  prove orphaned.is_of_one_age()
+  @stays_of_one_age(orphaned, id)
   prove @has_live_targets()
   prove @flags_supports()
   prove @is_ordered()
@@ -228,6 +245,11 @@ internal proof fn View.goes_on_clearing(self, before: View, id: ObjectId) {
 
   @loses_links(before, id)
   prove before.is_cut_off(id)
+  prove every other: ObjectId {
+    @is_cut_off(other) == (before.is_cut_off(other) and other != id)
+  }
+
+  @stays_of_one_age(before, id)
   prove every other: ObjectId {
     @support(other) == before.support(other) and before.parent(other) != id
   }

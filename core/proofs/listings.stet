@@ -244,3 +244,21 @@ proof fn Listings.dropped(self, earlier: Listings, id: ObjectId) {
     }
   }
 }
+
+// A referrer has joined an object's recent ones, and any that this pushed out has joined its bag.
+proof fn Listings.has_pushed(
+  self,
+  shifted: Listings,
+  start: Listings,
+  id: ObjectId,
+  referrer: Referrer,
+) {
+  spec was = start.recent(id)
+
+  require referrer != no_referrer, shifted == Listings { ..start, recents: shifted.recents }
+  require shifted.recent(id) == [referrer, was[0], was[1], was[2]]
+  require every other: ObjectId { other == id or shifted.recent(other) == start.recent(other) }
+  require @has_changed_older(shifted, id, was[3], Int(was[3] != no_referrer))
+
+  claim @has_gained(start, id, referrer, 1)
+}

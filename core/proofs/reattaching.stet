@@ -43,6 +43,11 @@ internal spec fn View.keeps_loose_apart(self, start: View) -> Bool {
   }
 }
 
+internal proof fn View.stays_sealed(self, earlier: View) {
+  require @ranks == earlier.ranks, @links == earlier.links
+  claim @keeps_loose_apart(earlier)
+}
+
 internal proof fn View.lists_links_to_loose(self, id: ObjectId) {
   require @is_valid(), @is_forest(), @is_of_one_age(), @is_loose(id)
   claim every referrer: Referrer { @listed(id, referrer) == @links.copies(referrer, id, false) }

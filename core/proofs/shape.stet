@@ -300,6 +300,31 @@ internal proof fn View.reranked(self, earlier: View) {
   prove @flags_supports()
 }
 
+// One object's rank has fallen, or has risen and is still below its children's.
+internal proof fn View.reranked_one(self, earlier: View, id: ObjectId) {
+  require earlier.is_forest(),
+    self == View { ..earlier, ranks: with_at(earlier.ranks, id, @rank(id)) }
+  require not earlier.is_loose(id), @rank(id) < loose_rank
+  require earlier.support(id) == no_referrer or earlier.rank(earlier.parent(id)) < @rank(id)
+  require @rank(id) <= earlier.rank(id) or every child: ObjectId {
+    if earlier.parent(child) == id { @rank(id) < earlier.rank(child) }
+  }
+
+  claim @is_forest() and every other: ObjectId { @is_loose(other) == earlier.is_loose(other) }
+
+  prove every other: ObjectId { other == id or @rank(other) == earlier.rank(other) }
+
+  @reranked(earlier)
+}
+
+internal proof fn View.finds_support(self, id: ObjectId) {
+  require @is_valid(), @is_forest(), @support(id) != no_referrer
+  claim @has(id) and @links.copies(@support(id), id, true) == 1
+  claim @tells(@parent(id), id) and not @is_loose(@parent(id))
+
+  prove @links.copies(@support(id), id, true) == 1
+}
+
 internal proof fn View.stays_linked(self, earlier: View) {
   require earlier.is_linked(),
     @ids == earlier.ids,
