@@ -27,7 +27,6 @@ inline fn Forest.is_adopted(edit self, id: ObjectId) -> Bool {
     // The latest link is often the one that an edit means to keep the object by. Once something is
     // loose, it's more likely to be garbage.
     if @graph.object(owner).rank < rank or (at == 0 and @loosened == 0 and @reorders(owner, id)) {
-      prove @view().listed(id, referrer) > 0 and @view().links.owner(referrer) == owner
       prove @view().is_orphan(id) and @view().keeps_standing(view, nobody)
       @adopt(id, referrer)
       return true
@@ -46,7 +45,6 @@ inline fn Forest.adopt(edit self, id: ObjectId, referrer: Referrer) {
   claim @is_forest() and @rearranged(old self) and @view().ranks == view.ranks
   claim @view().supports == with_at(view.supports, id, referrer) and referrer != no_referrer
 
-  proof @graph.has_valid_view()
   proof view.finds_listed(id, referrer)
   prove view.is_linked() and view.links.copies(referrer, id, true) == 0
   @graph.support(id, referrer)
@@ -61,7 +59,6 @@ inline fn Forest.leave_parent(edit self, id: ObjectId) {
   claim @is_forest() and @rearranged(old self) and @view().ranks == view.ranks
   claim @view().supports == with_at(view.supports, id, no_referrer) and @view().still_lists(view)
 
-  proof @graph.has_valid_view()
   proof view.finds_support(id)
   @graph.drop_support(id)
   proof @view().flipped(view, id, view.support(id), false)
@@ -93,7 +90,6 @@ inline fn Forest.lowers(edit self, id: ObjectId, ceiling: Int) -> Bool {
     @view().rank(id) < ceiling and @view().ranks == with_at(view.ranks, id, @view().rank(id))
   }
 
-  proof @graph.has_valid_view()
   parent = @parent(id)
   prove (parent == nobody) == (view.support(id) == no_referrer)
   if parent != nobody {

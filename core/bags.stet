@@ -238,6 +238,8 @@ fn remove_hashed(edit entries: [u32], item: u32) {
   while entries[at] != gap {
     decreases distance(at, unused, entries.size)
     invariant hole < entries.size and hole != unused and entries[unused] == gap
+
+    // Apart from the stale entry in the hole, the table has all that it had but the item.
     invariant every other: u32 {
       entries.count_of(other) - Int(other == entries[hole])
         == (old entries).count_of(other) - Int(other == item)
@@ -318,9 +320,6 @@ fn Bags.allocate(edit self, class: Class) -> BagId {
 
   @held = proof_only(@held + [bag])
   @spare = proof_only(@spare.filter(other => other != bag))
-  prove every other: BagId {
-    if (old self).is_block(other) { @class_of(other) == (old self).class_of(other) }
-  }
 
   prove @is_laid_out()
   prove every other: BagId {

@@ -270,7 +270,6 @@ inline fn Forest.can_support(self, owner: ObjectId, id: ObjectId) -> Bool {
       and @view().rank(owner) < @view().rank(id)
   }
 
-  proof @graph.describes(id)
   @graph.object(id).support == no_referrer and @graph.object(owner).rank < @graph.object(id).rank
 }
 
@@ -284,7 +283,6 @@ inline fn Forest.lose_support(edit self, id: ObjectId) -> List<T> {
   @work.searches += 1
   @graph.set_support(id, no_referrer)
   proof @kept_roots(old self)
-  proof @graph.contents().lost_nothing()
   if @graph.object(id).roots > 0 { [] } else { @repair(id) }
 }
 
@@ -293,7 +291,6 @@ internal inline fn Forest.parent(self, id: ObjectId) -> ObjectId {
   proved require @graph.is_valid()
   claim @view().has(id) and result == @view().parent(id)
 
-  proof @graph.describes(id)
   @graph.owner(@graph.object(id).support)
 }
 
@@ -301,6 +298,5 @@ internal inline fn Forest.slot_count(self, id: ObjectId) -> Size {
   proved require @graph.is_valid()
   claim @view().has(id) and result == @view().links.of(id).size
 
-  proof @graph.describes(id)
   @graph.object(id).slot_count()
 }

@@ -65,7 +65,6 @@ internal fn Graph.new() -> Graph<T> {
   claim result.is_valid() and result.is_empty() and result.contents().numbers_used() == 1
 
   graph = Graph<T> { cells: [:vacant(nobody, 0)] }
-  proof graph.holds_nothing()
   graph
 }
 
@@ -209,11 +208,6 @@ inline fn Graph.occupy(edit self, object: Object, take value: T) -> (ObjectId, G
   cell = :occupied(object, value)
   proof pop_vacancy(@vacancies, id, before.gaps())
   @vacancies = proof_only(@vacancies[..@vacancies.size - 1])
-  prove @gaps() == with_at(before.gaps(), id, none)
-  prove every other: ObjectId {
-    @listings().recent(other) == (old self).listings().recent(other)
-      and @listings().bag(other) == (old self).listings().bag(other)
-  }
 
   proof @listings().has_new_blank((old self).listings(), id)
   proof @slots().has_new_blank((old self).slots(), id)
@@ -227,12 +221,10 @@ fn Graph.add_cell(edit self) {
   claim chains(@vacancies, @first_vacant, @gaps())
   claim @ids.is_valid() and @ids.only_changed(old @ids, nobody) and @ids.id_count() == @cells.size
 
-  proof is_used_up(@vacancies, @gaps())
   @first_vacant = ObjectId(@cells.size)
   @cells.push(:vacant(nobody, 0))
   @ids.add_id()
   @vacancies = proof_only([@first_vacant])
-  prove @gaps() == (old self).gaps() + [some(Gap { next: nobody, generation: 0 })]
 }
 
 // Returns an object's value, and expires its handles. No other object may still list its links.
@@ -268,7 +260,6 @@ internal inline fn Graph.remove_all_young(edit self) -> List<T> {
 
   var values = List<T>()
   values.reserve_exact(@ids.young_count)
-  proof @contents().lost_nothing()
   for at in reverse 0..@ids.young_count {
     invariant @is_valid_with(at) and @contents().lost((old self).contents(), values)
     invariant @view().keeps_the_old((old self).view()) and @ids.young == old @ids.young
@@ -330,7 +321,6 @@ internal fn Graph.remove_all(edit self, count: Size) -> List<T> {
   @vacancies = proof_only([])
   spec was = (old self).contents()
   for at in reverse 1..@cells.size {
-    invariant @cells.size == old @cells.size and @ids.id_count() == @cells.size
     invariant chains_from(at, @vacancies, @first_vacant, @gaps())
     invariant every done in at..@cells.size {
       @cells[done] is :vacant(_, last)
@@ -464,15 +454,6 @@ inline fn Graph.take_block(edit self, id: ObjectId, slot_count: Size) -> Size {
     @wide_slots.grow_by(1 << class, WideSlot { owner: id })
   }
 
-  prove every other in 0..@vacant_blocks.size {
-    every at in 0..@vacant_blocks[other].size {
-      other < was.vacant.size
-        and at < was.vacant[other].size - Int(other == class)
-        and @vacant_blocks[other][at] == was.vacant[other][at]
-    }
-  }
-
-  prove every at in 0..was.shapes.size { was.fits(at) }
   first
 }
 
@@ -539,7 +520,6 @@ internal inline fn Graph.write(
   previous = @link(owner, slot)
   object = @object(owner)
   if object.width is :wide {
-    prove @slots().fits(Int(owner))
     @write_wide(owner, object.first_wide_slot() + slot, target, is_supporting)
   } else {
     @write_narrow(owner, slot, target, is_supporting)

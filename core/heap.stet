@@ -67,11 +67,9 @@ pub fn ObjectHeap.insert(edit self, take value: T, slots: Size) -> Handle<T> fai
 
   claim terminates
 
-  proof @forest.graph.agrees()
   if not @forest.graph.has_room_for(slots) { fail :full }
   (id, generation) = @forest.add(value, slots)
   @size += 1
-  proof @forest.graph.agrees()
   proof @inserted(old self, Handle { id, generation }, old value, slots)
   Handle { id, generation }
 }
@@ -95,7 +93,6 @@ pub fn ObjectHeap.root(edit self, object: Handle<T>) fails Refusal {
 
   if @root_count(object) >= u32.max_value() { fail :full }
   @forest.add_root(object.id)
-  proof @forest.graph.contents().lost_nothing()
   proof @changed(old self, :root(object), [])
 }
 

@@ -14,8 +14,6 @@ pub type Call =
 
 pub proof fn has_says_whether_get_finds(heap: IntHeap, object: Object) {
   claim heap.has(object) == (heap.get(object) is not none)
-
-  heap.finds()
 }
 
 // The path starts at an object with a root, and each object on it links to the next.
@@ -40,7 +38,6 @@ pub proof fn every_object_is_reachable(heap: IntHeap, object: Object) {
   claim is_path(heap, path) and are_supporters(heap, path) and path[path.size - 1] == object
 
   heap.finds_parent(object)
-  unfold heap.support_path(object)
   if heap.parent_of(object) is some(parent) { every_object_is_reachable(heap, parent) }
 }
 
@@ -113,7 +110,6 @@ pub fn a_freed_handle_stays_dead(
   claim result
 
   if not heap.has(object) { return true }
-  proof heap.finds()
   for call in earlier {
     invariant heap.has_issued(object)
 

@@ -82,10 +82,7 @@ fn Forest.replace_young_link(
   claim terminates
 
   lost = @graph.link(owner, slot)
-  if lost.target == target {
-    proof @kept_link(owner, slot)
-    return []
-  }
+  if lost.target == target { return [] }
 
   proof @view().knows_slot(owner, slot)
   @fill_young_slot(owner, slot, target)
@@ -165,7 +162,6 @@ fn Forest.promote(edit self) {
 
     spec before = @view()
     proof before.keeps_ages(view)
-    prove before.ids.has_young(@graph.ids.young[at].id)
     @list_old_targets(@graph.ids.young[at].id)
     proof @view().told_next(before, view, at)
   }

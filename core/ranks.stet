@@ -50,12 +50,10 @@ fn Forest.make_room(edit self, bottom: ObjectId, ceiling: Int, reserved: Int, fu
     if count >= fuel { return none }
     @work.steps += 1
     count += 1
-    proof view.anchors_by_parent(id)
     id = @parent(id)
     spec path = path + [id]
   }
 
-  prove gap >= min(count + reserved + 1, @spacing) and count >= 0
   prove path[count] == nobody or view.rank(path[count]) + (count + reserved + 1) * gap <= ceiling
   @work.steps += count
   id = bottom

@@ -304,7 +304,6 @@ fn Graph.next_older_referrer(edit self, id: ObjectId, edit position: Size) -> Re
   bag = @object(id).older
   prove @is_valid()
   while position - recent_count < @bags.entry_count(bag) {
-    invariant position >= start
     invariant every referrer: Referrer {
       if view.listings.is_unread(id, referrer, start) {
         @bags.copies(bag, u32(referrer)) > 0

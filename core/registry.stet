@@ -135,8 +135,6 @@ internal inline fn Registry.age_all(edit self) {
   }
 
   for at in 0..@young_count {
-    invariant @has_worn_generations() and @id_count() == (old self).id_count()
-    invariant every id: ObjectId { @generation_of(id) == (old self).generation_of(id) }
     invariant every id: ObjectId {
       if (old self).has_young(id) and young_position((old self).tag(id)) < at {
         @has_old(id)

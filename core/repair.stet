@@ -40,14 +40,12 @@ fn Forest.repair(edit self, cut: ObjectId) -> List<T> {
   if @graph.object(cut).may_have_referrers() and @is_adopted(cut) {
     prove @is_spanning()
     if @needs_renumbering { @renumber() }
-    proof @graph.contents().lost_nothing()
     proof @kept_roots(before)
     return []
   }
 
   prove @has_one_orphan(cut) and @view().is_of_one_age() and @view().keeps_roots(before.view())
   values = @search(cut)
-  proof @kept_roots(before)
   values
 }
 
@@ -68,6 +66,8 @@ fn Forest.search(edit self, cut: ObjectId) -> List<T> {
     // A turn succeeds at the latest when its budget covers the whole heap.
     decreases max(weight_of(contents, []) - budget, 0)
     invariant @is_searching() and @view().departures.is_empty() and @view().keeps_roots(view)
+
+    // `values` has the value of each object that has been freed so far.
     invariant @graph.contents().lost(contents, values) and budget > 0
 
     spec (before, had) = (@graph.contents(), values)
@@ -105,12 +105,10 @@ fn Forest.loosen_orphans(edit self, cut: ObjectId, budget: Int, edit values: Lis
   claim terminates
 
   var left = budget
-  proof contents.hands_over_nothing(values)
   while @suspects.get(@first_orphan) is some(id) {
     decreases (@weight(), @suspects.size - @first_orphan)
     invariant @is_searching() and @view().keeps_roots(view)
     invariant @graph.contents().handed_over(contents, old values, values)
-    invariant @view().departures.is_empty() or @loosened == 0
     invariant budget - left + @weight() <= (old self).weight()
 
     @graph.prefetch_ahead(@suspects, @first_orphan)
@@ -205,8 +203,6 @@ fn Forest.loosen(edit self, id: ObjectId) {
   prove @suspects[@first_orphan + 1..] == orphaned.suspects[@first_orphan + 1..]
   proof orphaned.queued_children(old self, id)
   proof @view().tracks_children(view, (old self).orphans(), @suspects[@first_orphan + 1..], id)
-  prove @suspects[old @loosened] == id
-    and every at in 0..old @loosened { @suspects[at] == (old @suspects)[at] }
   prove @lists_loose(0)
   proof @lost_weight(old self, id)
 }
@@ -302,7 +298,6 @@ fn Forest.reattach_loose(edit self) {
     proof @view().stays_sealed(before)
     prove @view().keeps_loose_apart(before) and (referrer != no_referrer or @view().is_sealed(id))
     if referrer != no_referrer { @reattach(id, referrer, @spacing) }
-    prove @view().keeps_loose_apart(before) and @view().is_sealed(id)
   }
 }
 
@@ -321,7 +316,6 @@ inline fn Forest.attached_referrer(edit self, id: ObjectId) -> Referrer {
   claim terminates
 
   var position: Size = 0
-  proof @graph.describes_referrers(id)
   loop {
     decreases max(max_position - position, 0)
     invariant @graph.is_valid() and @graph.relisted(old @graph, id, no_referrer, 0)
@@ -440,7 +434,6 @@ inline fn Forest.is_loose(self, id: ObjectId) -> Bool {
   proved require @graph.is_valid()
   claim @view().has(id) and result == @view().is_loose(id)
 
-  proof @graph.describes(id)
   @graph.object(id).rank == loose_rank
 }
 
@@ -448,7 +441,6 @@ inline fn Forest.is_cut_off(self, id: ObjectId) -> Bool {
   proved require @graph.is_valid()
   claim @view().has(id) and result == @view().is_cut_off(id)
 
-  proof @graph.describes(id)
   object = @graph.object(id)
   object.support == no_referrer and object.roots == 0
 }
@@ -465,13 +457,11 @@ fn Forest.free_loose(edit self, edit values: List<T>) {
 
   values.reserve_exact(@loose_count)
   proof view.starts_clearing()
-  proof contents.hands_over_nothing(values)
   for at in 0..@loosened {
     invariant @graph.is_valid()
       and @view().is_clearing()
       and @lists_loose(at)
       and @view().keeps_roots(view)
-    invariant @graph.contents().handed_over(contents, old values, values)
 
     @graph.prefetch_ahead(@suspects, at)
     id = @suspects[at]

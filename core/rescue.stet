@@ -17,8 +17,6 @@ fn Forest.rescue(edit self, fuel: Int) {
 
   @suspects.remove_range(@loosened, @first_orphan)
   @first_orphan = @loosened
-  prove @orphans() == (old self).orphans()
-  prove every at in 0..@loosened { @suspects[at] == (old @suspects)[at] }
   var floor: Int = @top_rank
   for at, id in @suspects[@first_orphan..] {
     invariant floor < loose_rank
@@ -29,7 +27,6 @@ fn Forest.rescue(edit self, fuel: Int) {
     if @is_cut_off(id) { floor = min(floor, @graph.object(id).rank) }
   }
 
-  proof @view().finds_floor(@orphans(), floor)
   end = @work.steps + fuel
   for at in 0..@suspects.size {
     invariant @is_searching() and @rearranged(old self) and @view().has_floor(floor)
@@ -139,7 +136,6 @@ fn Forest.climbs_to_root(edit self, start: ObjectId, floor: Int, fuel: Int) -> B
 
     if object.rank < floor {
       proof view.anchors_below(floor, id)
-      proof view.anchors_path(view, start, id)
       return true
     }
 

@@ -147,18 +147,6 @@ proof fn write_stays_inside(before: Bags, after: Bags, bag: BagId) {
   require before.is_laid_out(), before.is_chained(), before.holds(bag)
   require after.only_wrote_in(before, bag)
   claim after.is_laid_out() and after.is_chained() and after.only_changed(before, bag, bag)
-
-  prove every other: BagId {
-    if before.is_block(other) { after.class_of(other) == before.class_of(other) }
-  }
-
-  prove every other: BagId {
-    if before.is_block(other) and other != bag { after.block(other) == before.block(other) }
-  }
-
-  prove every other: BagId {
-    if before.spare.has(other) { after.next_spare(other) == before.next_spare(other) }
-  }
 }
 
 // A probe ends, since each step brings it closer to an unused entry.

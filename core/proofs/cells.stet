@@ -66,13 +66,6 @@ spec fn chains_from(start: Int, vacancies: [ObjectId], first: ObjectId, gaps: [G
     }
 }
 
-proof fn is_used_up(vacancies: [ObjectId], gaps: [Gap?]) {
-  require chains(vacancies, nobody, gaps)
-  claim vacancies.is_empty() and every id: ObjectId { not is_reusable(gaps, id) }
-
-  prove vacancies.count_of(nobody) == 0
-}
-
 proof fn pop_vacancy(vacancies: [ObjectId], id: ObjectId, gaps: [Gap?]) {
   require chains(vacancies, id, gaps), id != nobody
   claim vacancies.size > 0 and is_reusable(gaps, id)
@@ -109,8 +102,6 @@ proof fn push_vacancy(
 ) {
   require chains(vacancies, first, gaps), Int(id) < gaps.size, gaps[Int(id)] is none
   claim chains_after(1, vacancies, first, gaps, id, generation)
-
-  prove vacancies.count_of(id) == 0
 }
 
 proof fn push_lower_vacancy(
@@ -122,8 +113,6 @@ proof fn push_lower_vacancy(
 ) {
   require chains_from(Int(id) + 1, vacancies, first, gaps), 0 < Int(id) < gaps.size
   claim chains_after(Int(id), vacancies, first, gaps, id, generation)
-
-  prove vacancies.count_of(id) == 0
 }
 
 spec fn value_in<T: Owned>(cell: Cell<T>) -> T? {
@@ -257,10 +246,6 @@ proof fn Graph.rewrote(
   claim @wrote(earlier, owner, slot, target, is_supporting)
 
   row = view.links.targets()[Int(owner)].with_item_at(slot, target)
-  prove @view().links.targets()[Int(owner)] == row
-  prove every at in 0..view.links.rows.size {
-    at == Int(owner) or @view().links.targets()[at] == view.links.targets()[at]
-  }
 
   prove @view().links.targets() == with_at(view.links.targets(), owner, row)
   prove @is_registered()
@@ -404,9 +389,6 @@ internal proof fn Links.swaps(
   claim after.of(owner) == @of(owner).with_item_at(slot, Link { ..lost, target, is_supporting })
   claim @owner(lost.referrer) == owner
     and @copies(lost.referrer, lost.target, lost.is_supporting) > 0
-
-  prove every id: ObjectId { id == owner or after.of(id) == @of(id) }
-  prove after.of(owner) == @of(owner).with_item_at(slot, Link { ..lost, target, is_supporting })
 }
 
 spec fn Graph.flipped(
@@ -434,17 +416,11 @@ proof fn Graph.only_flipped(
   require @wrote(earlier, links.owner(referrer), at, id, is_supporting)
 
   claim @flipped(earlier, id, referrer, is_supporting)
-
-  earlier.has_valid_view()
-  links.swaps(links.owner(referrer), at, id, is_supporting)
-  earlier.contents().keeps_target(links.owner(referrer), at, id)
 }
 
 internal proof fn Contents.keeps_target(self, owner: ObjectId, slot: Int, target: ObjectId) {
   require 0 <= slot < @targets_of(owner).size, @targets_of(owner)[slot] == target
   claim identical(@with_target(owner, slot, target), self)
-
-  prove @targets_of(owner).with_item_at(slot, target) == @targets_of(owner)
 }
 
 // A listed link has become its target's support, or its support has become a listed link.
@@ -469,6 +445,4 @@ internal proof fn Graph.keeps_contents(self, owner: ObjectId, slot: Int) {
     @contents().with_target(owner, slot, @view().links.of(owner)[slot].target),
     @contents(),
   )
-
-  @contents().keeps_target(owner, slot, @view().links.of(owner)[slot].target)
 }

@@ -17,12 +17,6 @@ internal spec fn View.is_spanning_but_for(self, cut: ObjectId) -> Bool {
 internal proof fn View.spans_nothing(self) {
   require @is_valid(), @departures.is_empty(), every id: ObjectId { not @has(id) }
   claim @is_spanning()
-
-  prove every id: ObjectId { @links.of(id).is_empty() }
-  prove @lists_links()
-  prove @keeps_ages_apart()
-  prove @has_live_targets()
-  prove @flags_supports()
 }
 
 // A new object has one root, and nothing links to it.
@@ -49,8 +43,6 @@ internal proof fn View.gained(self, earlier: View, new: ObjectId) {
         }
       }
     }
-  } by {
-    @keeps_link(earlier, new, referrer, id, is_supporting)
   }
 
   prove @has_no_loose() and every departure in @departures { departure.target != new }
@@ -65,8 +57,6 @@ internal proof fn View.gained(self, earlier: View, new: ObjectId) {
   prove every id: ObjectId {
     if @support(id) != no_referrer { earlier.links.copies(@support(id), id, true) == 1 }
   }
-
-  prove @is_ordered()
 }
 
 // A link has the same owner as before, even though a new object may have been given wide slots.
@@ -84,12 +74,6 @@ internal proof fn View.keeps_link(
   require earlier.links.copies(referrer, id, is_supporting) > 0
     or ((id != nobody or is_supporting) and @links.copies(referrer, id, is_supporting) > 0)
   claim @links.owner(referrer) == earlier.links.owner(referrer) and @links.owner(referrer) != new
-
-  if earlier.links.copies(referrer, id, is_supporting) > 0 {
-    @holds(earlier.links.owner(referrer), earlier.links.slot_of(referrer, id, is_supporting))
-  } else {
-    earlier.holds(@links.owner(referrer), @links.slot_of(referrer, id, is_supporting))
-  }
 }
 
 internal proof fn View.rerooted(self, earlier: View, id: ObjectId) {
@@ -99,10 +83,6 @@ internal proof fn View.rerooted(self, earlier: View, id: ObjectId) {
   }
 
   claim @is_spanning_but_for(id)
-
-  @stays_linked(earlier)
-  prove @flags_supports()
-  prove @is_ordered()
 }
 
 // A slot has been written, and its new target has been told. Its old target hasn't.
@@ -263,9 +243,7 @@ internal proof fn View.told_of_slot(self, before: View, start: View, owner: Obje
 
   claim @has_told_of_slots(start, owner, slot + 1)
 
-  start.holds(owner, slot)
   prove not (link.is_supporting and start.ids.has_old(link.target))
-  prove start.links.of(owner)[..slot + 1] == start.links.of(owner)[..slot] + [link]
 }
 
 // The old objects list the links of the first `count` young ones.
@@ -291,16 +269,6 @@ internal proof fn View.told_next(self, before: View, start: View, at: Int) {
   require @has_told_of_slots(before, owner, start.links.of(owner).size)
 
   claim @has_told(start, at + 1)
-
-  start.ids.lists_the_young()
-  row = start.links.of(owner)
-  prove row[..row.size] == row
-  prove every id: ObjectId {
-    every referrer: Referrer {
-      start.links.owner(referrer) == owner
-        or row.count_of(Link { referrer, target: id, is_supporting: false }) == 0
-    }
-  }
 }
 
 internal proof fn View.promoted(self, told: View, start: View) {
@@ -309,12 +277,7 @@ internal proof fn View.promoted(self, told: View, start: View) {
   require every id: ObjectId { @has(id) == start.has(id) and not @ids.has_young(id) }
   claim @is_forest()
 
-  start.ids.lists_the_young()
   prove @lists_links()
-  prove @keeps_ages_apart()
-  prove @has_live_targets()
-  prove @flags_supports()
-  prove @is_ordered()
 }
 
 internal proof fn View.keeps_ages(self, earlier: View) {

@@ -48,7 +48,6 @@ internal proof fn View.may_withdraw(self, start: View, owner: ObjectId, slot: In
   spec link = start.links.of(owner)[slot]
   claim if start.is_listed(owner, link) { @listed(link.target, link.referrer) > 0 }
 
-  start.holds(owner, slot)
   prove start.links.of(owner)[..slot].count_of(link) < start.links.of(owner).count_of(link)
 }
 
@@ -76,9 +75,6 @@ internal proof fn View.withdrew(self, before: View, start: View, owner: ObjectId
   }
 
   claim @has_withdrawn(start, owner, slot + 1)
-
-  start.holds(owner, slot)
-  prove start.links.of(owner)[..slot + 1] == start.links.of(owner)[..slot] + [link]
 }
 
 // An object and its links are gone, and nothing else has changed.
@@ -136,7 +132,6 @@ internal proof fn View.forgot(self, withdrawn: View, start: View, gone: ObjectId
 
   @loses_links(start, gone)
   row = start.links.of(gone)
-  prove row[..row.size] == row
   prove every id: ObjectId {
     every referrer: Referrer {
       start.links.owner(referrer) == gone
@@ -155,8 +150,6 @@ proof fn View.stays_of_one_age(self, before: View, gone: ObjectId) {
   }
 
   claim @is_of_one_age()
-
-  if @ids.young_count > 0 and @departures.size > 0 { prove before.departures.has(@departures[0]) }
 }
 
 internal proof fn View.freed_orphan(self, orphaned: View, start: View, id: ObjectId) {
@@ -178,19 +171,13 @@ internal proof fn View.freed_orphan(self, orphaned: View, start: View, id: Objec
     and @has_orphaned_children(start, id)
 
   @loses_links(start, id)
-  start.has_children_of_its_age(id)
   prove every referrer: Referrer { start.links.copies(referrer, id, false) == 0 }
   prove every referrer: Referrer { start.links.copies(referrer, id, true) == 0 }
   prove @has_no_loose() and @has_orphaned_children(start, id)
-  prove every other: ObjectId {
-    if @is_cut_off(other) { orphaned.is_cut_off(other) }
-  }
 
-  prove orphaned.is_of_one_age()
   @stays_of_one_age(orphaned, id)
   prove @has_live_targets()
   prove @flags_supports()
-  prove @is_ordered()
 }
 
 // The loose objects are being freed. Only they can link to each other, or to those that have gone.
@@ -221,17 +208,6 @@ internal spec fn View.has_attached_targets(self) -> Bool {
 internal proof fn View.starts_clearing(self) {
   require @is_valid(), @is_forest(), every id: ObjectId { @is_sealed(id) }
   claim @has_attached_targets()
-
-  prove every id: ObjectId { @links.copies(no_referrer, id, true) == 0 }
-  prove every id: ObjectId {
-    every referrer: Referrer {
-      if @is_loose(id) and @links.copies(referrer, id, false) > 0 {
-        @is_loose(@links.owner(referrer))
-      }
-    }
-  } by {
-    unfold @is_sealed(id)
-  }
 }
 
 internal proof fn View.goes_on_clearing(self, before: View, id: ObjectId) {
@@ -244,7 +220,6 @@ internal proof fn View.goes_on_clearing(self, before: View, id: ObjectId) {
   claim every other: ObjectId { @is_loose(other) == (before.is_loose(other) and other != id) }
 
   @loses_links(before, id)
-  prove before.is_cut_off(id)
   prove every other: ObjectId {
     @is_cut_off(other) == (before.is_cut_off(other) and other != id)
   }
@@ -255,7 +230,6 @@ internal proof fn View.goes_on_clearing(self, before: View, id: ObjectId) {
   }
 
   prove @flags_supports()
-  prove @is_ordered()
   prove @has_attached_targets()
 }
 
@@ -267,10 +241,4 @@ internal proof fn View.finishes_clearing(self, before: View) {
   }
 
   claim @is_spanning()
-
-  prove @lists_links()
-  prove @keeps_ages_apart()
-  prove @has_live_targets()
-  prove @flags_supports()
-  prove @is_ordered()
 }

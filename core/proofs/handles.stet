@@ -28,7 +28,6 @@ internal proof fn ObjectHeap.finds(self) {
   claim not @contents().has(nobody)
 
   @forest.graph.agrees()
-  prove every id: ObjectId { identical(@forest.graph.value(id), @contents().value(id)) }
   prove every id: ObjectId {
     every slot in 0..@view().links.of(id).size {
       target = @view().links.of(id)[slot].target
@@ -61,7 +60,6 @@ proof fn ObjectHeap.inserted(self, earlier: ObjectHeap<T>, new: Handle<T>, value
   @finds()
   earlier.finds()
   @forest.graph.agrees()
-  prove @has(new)
   prove every object: Handle<T> { object == new or @has(object) == earlier.has(object) }
 }
 
@@ -110,9 +108,6 @@ proof fn ObjectHeap.changed(self, earlier: ObjectHeap<T>, change: Edit<T>, freed
   }
 
   prove every object: Handle<T> { @roots_of(object) == earlier.roots_after(change, object) }
-  prove every id: ObjectId {
-    written.targets_of(id).size == earlier.contents().targets_of(id).size
-  }
 
   prove every object: Handle<T> {
     if @has(object) { @slots_of(object) == earlier.slots_of(object) }
@@ -126,8 +121,6 @@ proof fn ObjectHeap.changed(self, earlier: ObjectHeap<T>, change: Edit<T>, freed
     }
   } by {
     prove @view().links.of(object.id)[slot].target == written.targets_of(object.id)[slot]
-    prove @links_to(object, slot, target)
-      == earlier.names(target, written.targets_of(object.id)[slot])
   }
 }
 
@@ -159,7 +152,6 @@ internal proof fn ObjectHeap.finds_parent(self, object: Handle<T>) {
     @roots_of(object) > 0
   }
 
-  prove @view().has(object.id) and not @view().is_cut_off(object.id)
   if @view().support(object.id) != no_referrer { @view().finds_children(@view().parent(object.id)) }
 }
 
@@ -222,8 +214,5 @@ proof fn ObjectHeap.keeps_ancestor(
   earlier.finds_parent(object)
   if earlier.parent_of(object) is some(parent) {
     @keeps_ancestor(earlier, owner, slot, target, freed, parent)
-    prove @links_to(parent, earlier.supporting_slot(object), object)
-  } else {
-    prove @roots_of(object) > 0
   }
 }

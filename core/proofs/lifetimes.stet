@@ -166,12 +166,6 @@ proof fn Slots.has_new_blank(self, earlier: Slots, id: ObjectId) {
 
   claim @links().of(id).size == shape.slot_count()
   claim every link in @links().of(id) { link.target == nobody and not link.is_supporting }
-
-  prove every at in 0..@shapes.size { @fits(at) } by {
-    if at != Int(id) { prove earlier.fits(at) }
-  }
-
-  prove every at in 0..earlier.shapes.size { at == Int(id) or @row(at) == earlier.row(at) }
 }
 
 proof fn Listings.has_new_blank(self, earlier: Listings, id: ObjectId) {
@@ -182,9 +176,6 @@ proof fn Listings.has_new_blank(self, earlier: Listings, id: ObjectId) {
 
   require @recent(id) == no_object.recent, @bag(id) == empty_bag
   claim @is_valid() and @keeps_others(earlier, id)
-
-  prove @owns_its_bags()
-  prove every change in @changes { change.target != id }
 }
 
 proof fn Graph.entered(self, earlier: Graph<T>, id: ObjectId, object: Object, value: T) {
@@ -247,11 +238,6 @@ proof fn Slots.has_new_block(self, earlier: Slots, id: ObjectId) {
 
   claim @links().of(id).size == shape.slot_count()
   claim every link in @links().of(id) { link.target == nobody and not link.is_supporting }
-
-  prove every at in 0..@shapes.size { @fits(at) } by { prove earlier.fits(at) }
-  prove every at in 0..@shapes.size { at == Int(id) or @row(at) == earlier.row(at) } by {
-    prove earlier.fits(at)
-  }
 }
 
 // The graph's cells are as they'd be without this object. This ignores the registry.
@@ -318,9 +304,6 @@ proof fn Slots.released(self, earlier: Slots, id: ObjectId) {
 
   claim @is_valid()
 
-  prove earlier.fits(Int(id))
-  prove every at in 0..@shapes.size { @fits(at) } by { prove earlier.fits(at) }
-  prove @has_separate_blocks()
   prove @has_separate_vacant_blocks()
 }
 
@@ -407,10 +390,6 @@ internal spec fn Contents.handed_over(self, earlier: Contents<T>, had: [T], valu
 
 internal proof fn Contents.hands_over_nothing(self, values: [T]) {
   claim @handed_over(self, values, values)
-
-  prove identical(values[values.size..], [])
-
-  @lost_nothing()
 }
 
 internal proof fn Contents.hands_over(
@@ -423,9 +402,6 @@ internal proof fn Contents.hands_over(
 ) {
   require middle.handed_over(first, had, values), @lost(middle, more)
   claim @handed_over(first, had, values + more)
-
-  @lost_more(middle, first, values[had.size..], more)
-  prove identical((values + more)[had.size..], values[had.size..] + more)
 }
 
 internal proof fn Contents.lost_in_all(
@@ -437,9 +413,6 @@ internal proof fn Contents.lost_in_all(
 ) {
   require middle.lost(first, had), @handed_over(middle, had, values)
   claim @lost(first, values)
-
-  @lost_more(middle, first, had, values[had.size..])
-  prove identical(had + values[had.size..], values)
 }
 
 // The contents and the view are pictures of the same objects.
@@ -454,6 +427,4 @@ internal proof fn Graph.agrees(self) {
       and view.ids.generation_of(id) == if view.has(id) { contents.generation(id) } else { 0 }
       and (not view.has(id) or contents.generation(id) > 0)
   }
-
-  contents.has_targets(view.links)
 }

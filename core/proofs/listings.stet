@@ -157,8 +157,6 @@ proof fn Listings.has_new_recents(self, earlier: Listings, id: ObjectId) {
   require self == Listings { ..earlier, recents: with_at(earlier.recents, id, @recent(id)) }
   claim @is_valid()
     and every other: ObjectId { other == id or @recent(other) == earlier.recent(other) }
-
-  prove @owns_its_bags()
 }
 
 proof fn Listings.has_new_bag(self, earlier: Listings, id: ObjectId) {
@@ -194,12 +192,7 @@ internal proof fn Graph.describes_referrers(self, id: ObjectId) {
     if listings.copies(id, referrer) > 0 { listings.is_unread(id, referrer, 0) }
   }
 
-  @describes(id)
   listings.has_no_null_referrer(id)
-  prove is_packed(object.recent)
-  prove if object.older == empty_bag {
-    every change in @bag_changes { change.target != id }
-  }
 }
 
 spec fn Listings.without(self, id: ObjectId) -> Listings {
@@ -232,17 +225,8 @@ proof fn Listings.dropped(self, earlier: Listings, id: ObjectId) {
 
   claim @is_valid() and @keeps_others(earlier, id)
 
-  prove earlier.owns_its_bags()
-
   @has_new_bag(earlier, id)
-  prove every change in @changes { change.target != id }
   prove every other: ObjectId { other == id or @recent(other) == earlier.recent(other) }
-  prove every other: ObjectId {
-    every referrer: Referrer {
-      @older_copies(other, referrer)
-        == if other == id { 0 } else { earlier.older_copies(other, referrer) }
-    }
-  }
 }
 
 // A referrer has joined an object's recent ones, and any that this pushed out has joined its bag.

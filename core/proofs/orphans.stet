@@ -38,10 +38,6 @@ internal proof fn View.finds_floor(self, orphans: [ObjectId], floor: Int) {
   }
 
   claim @has_floor(floor)
-
-  prove every id: ObjectId {
-    if @is_orphan(id) { orphans.has(id) }
-  }
 }
 
 internal proof fn View.tracks_after_reattaching(
@@ -66,8 +62,6 @@ internal proof fn View.tracks_after_reattaching(
   } by {
     @anchors_reattached(before, base, id)
   }
-
-  @goes_on_tracking(before, orphans)
 }
 
 // Whether `top` is an object's ancestor, or the object itself.
@@ -88,8 +82,6 @@ internal proof fn View.climbs_on(self, id: ObjectId, top: ObjectId) {
   decreases @rank(id) - Int.min_value()
   claim @climbs_through(id, @parent(top))
 
-  unfold @climbs_through(id, top)
-  unfold @climbs_through(id, @parent(top))
   if id != top { @climbs_on(@parent(id), top) }
 }
 
@@ -101,8 +93,6 @@ internal proof fn View.anchors_path(self, earlier: View, id: ObjectId, top: Obje
   decreases earlier.rank(id) - Int.min_value()
   claim @is_anchored(id)
 
-  unfold earlier.climbs_through(id, top)
-  @anchors_by_parent(id)
   if id != top { @anchors_path(earlier, earlier.parent(id), top) }
 }
 
@@ -110,14 +100,6 @@ internal proof fn View.counts_the_same_loose(self, earlier: View) {
   require @ranks.size == earlier.ranks.size <= 1 << 32,
     every id: ObjectId { @is_loose(id) == earlier.is_loose(id) }
   claim @loose_count() == earlier.loose_count()
-
-  prove every at in 0..@ranks.size {
-    (@ranks[at] == loose_rank) == (earlier.ranks[at] == loose_rank)
-  } by {
-    prove @is_loose(id_at(at)) == earlier.is_loose(id_at(at))
-  }
-
-  marks_match(@ranks, earlier.ranks)
 }
 
 internal proof fn marks_match(ranks: [Int], others: [Int]) {
@@ -131,18 +113,11 @@ internal proof fn marks_match(ranks: [Int], others: [Int]) {
 internal proof fn View.starts_tracking(self, cut: ObjectId) {
   require @is_valid(), @has_no_loose(), every id: ObjectId { @is_cut_off(id) == (id == cut) }
   claim @tracks_orphans([cut]) and @loose_count() == 0
-
-  prove every id: ObjectId { [cut].count_of(id) == Int(id == cut) }
-  prove every at in 0..@ranks.size { @ranks[at] != loose_rank } by {
-    prove not @is_loose(id_at(at))
-  }
 }
 
 internal proof fn View.finds_next(self, orphans: [ObjectId]) {
   require @tracks_orphans(orphans), orphans.size > 0
   claim @is_orphan(orphans[0]) or not @is_cut_off(orphans[0])
-
-  prove orphans.count_of(orphans[0]) > 0
 }
 
 internal proof fn View.runs_out_of_orphans(self, orphans: [ObjectId]) {
@@ -159,9 +134,6 @@ internal proof fn View.tracks_the_rest(self, earlier: View, orphans: [ObjectId])
   claim @tracks_orphans(orphans[1..])
 
   @all_stay_anchored(earlier)
-  prove every id: ObjectId {
-    orphans[1..].count_of(id) == orphans.count_of(id) - Int(id == orphans[0])
-  }
 }
 
 // The supports that an object gave are gone, and no others have changed.
@@ -178,24 +150,14 @@ internal proof fn View.loosened(self, earlier: View, id: ObjectId) {
   require @has_orphaned_children(earlier, id)
   claim @is_forest() and @is_of_one_age() and @loose_count() == earlier.loose_count() + 1
 
-  prove every other: ObjectId {
-    @rank(other) == if other == id { loose_rank } else { earlier.rank(other) }
-  }
-
   @stays_linked(earlier)
   earlier.has_children_of_its_age(id)
-  prove @flags_supports()
-  prove @is_ordered()
 }
 
 internal proof fn View.has_children_of_its_age(self, id: ObjectId) {
   require @is_valid(), @is_forest(), @has(id), not @is_loose(id)
   claim every child: ObjectId {
     if @parent(child) == id { @ids.has_young(child) == @ids.has_young(id) }
-  }
-
-  prove every child: ObjectId {
-    if @parent(child) == id { @links.copies(@support(child), child, true) == 1 }
   }
 }
 
@@ -227,16 +189,4 @@ internal proof fn View.tracks_children(
   claim @tracks_orphans(after)
 
   @all_stay_anchored(earlier)
-  prove every other: ObjectId {
-    before[1..].count_of(other) == before.count_of(other) - Int(other == id)
-  }
-
-  prove every other: ObjectId {
-    if earlier.parent(other) == id {
-      before.count_of(other) == 0 and (@is_orphan(other) or @is_anchored(other))
-    }
-  } by {
-    earlier.anchors_by_parent(other)
-    @anchors_by_parent(other)
-  }
 }

@@ -40,19 +40,12 @@ internal proof fn View.lowered(self, before: View, start: View, id: ObjectId, le
     @rank(id) < start.rank(id)
   claim @is_lowering(start, start.parent(id), @rank(id))
   claim every other: ObjectId { @rank(other) <= before.rank(other) }
-
-  prove every other: ObjectId { other == id or @rank(other) == before.rank(other) }
-  prove before.rank(id) == start.rank(id) < loose_rank
 }
 
 internal proof fn View.finished_lowering(self, start: View, top: ObjectId, least: Int) {
   require start.is_valid(), start.is_forest(), self == View { ..start, ranks: @ranks }
   require @is_lowering(start, top, least), top == nobody or start.rank(top) < least
   claim @is_forest() and @lowers_only_anchored(start)
-
-  prove every id: ObjectId {
-    if @support(id) != no_referrer { @parent(id) != nobody }
-  }
 
   @reranked(start)
 }
@@ -117,11 +110,6 @@ internal proof fn View.numbered(
     current,
     if current == nobody { slot } else { slot + 1 },
   )
-
-  prove every other: ObjectId { other == id or @rank(other) == before.rank(other) }
-  prove every other: ObjectId {
-    (waiting + [id]).count_of(other) == waiting.count_of(other) + Int(other == id)
-  }
 }
 
 internal proof fn View.takes_next(self, waiting: [ObjectId], is_done: [Bool]) {
@@ -130,13 +118,6 @@ internal proof fn View.takes_next(self, waiting: [ObjectId], is_done: [Bool]) {
   spec next = waiting[waiting.size - 1]
   claim @has(next) and is_done.get(Int(next)) == false
   claim @is_renumbering(waiting[..waiting.size - 1], with_at(is_done, next, true), next, 0)
-
-  prove every id: ObjectId {
-    waiting[..waiting.size - 1].count_of(id) == waiting.count_of(id) - Int(id == next)
-  }
-
-  prove waiting.count_of(next) > 0
-  prove @has(next) and is_done.get(Int(next)) == false
 }
 
 internal proof fn View.skips_slot(

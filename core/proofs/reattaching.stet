@@ -51,8 +51,6 @@ internal proof fn View.stays_sealed(self, earlier: View) {
 internal proof fn View.lists_links_to_loose(self, id: ObjectId) {
   require @is_valid(), @is_forest(), @is_of_one_age(), @is_loose(id)
   claim every referrer: Referrer { @listed(id, referrer) == @links.copies(referrer, id, false) }
-
-  prove @is_cut_off(id)
 }
 
 // What `reattach_target` does.
@@ -217,10 +215,8 @@ internal proof fn View.starts_reattaching(
   prove @loose_count() == start.loose_count() - 1
   prove @is_ordered()
   prove @has_reattached(start, base)
-  prove @links.of(nobody).is_empty()
   prove @flags_supports_so_far([first], nobody, 0)
   prove @follows_links(start, [first], nobody, 0)
-  prove @leaves_room(Reattachment { start, base, gap, limit })
 }
 
 internal proof fn View.takes_waiting(self, plan: Reattachment, waiting: [ObjectId]) {
@@ -230,10 +226,6 @@ internal proof fn View.takes_waiting(self, plan: Reattachment, waiting: [ObjectI
   prove every id: ObjectId {
     waiting[1..].count_of(id) == waiting.count_of(id) - Int(id == waiting[0])
   }
-
-  prove @has_joined(plan.start, waiting[0]) and waiting.count_of(waiting[0]) == 1
-  prove @flags_supports_so_far(waiting[1..], waiting[0], 0)
-  prove @follows_links(plan.start, waiting[1..], waiting[0], 0)
 }
 
 internal proof fn View.finishes_object(
@@ -244,27 +236,12 @@ internal proof fn View.finishes_object(
 ) {
   require @is_valid(), @is_reattaching(plan, waiting, current, @links.of(current).size)
   claim @is_reattaching(plan, waiting, nobody, 0)
-
-  prove @links.of(current)[..@links.of(current).size] == @links.of(current)
-  prove @flags_supports_so_far(waiting, nobody, 0)
-  prove @follows_links(plan.start, waiting, nobody, 0)
 }
 
 internal proof fn View.finishes_reattaching(self, plan: Reattachment, waiting: [ObjectId]) {
   require @is_valid(), @is_reattaching(plan, waiting, nobody, 0), waiting.is_empty()
   require @links.wide_owners == plan.start.links.wide_owners
   claim @is_forest() and @has_reattached(plan.start, plan.base) and @keeps_loose_apart(plan.start)
-
-  prove @flags_supports()
-  prove every id: ObjectId {
-    every referrer: Referrer {
-      if @is_loose(id) and @links.copies(referrer, id, false) > 0 {
-        not @has_joined(plan.start, @links.owner(referrer))
-      }
-    }
-  } by {
-    prove @links.of(@links.owner(referrer))[@links.slot_of(referrer, id, false)].target == id
-  }
 }
 
 internal proof fn View.goes_on_reattaching(
@@ -346,6 +323,5 @@ internal proof fn View.anchors_reattached(self, start: View, base: ObjectId, id:
   decreases @rank(id) - Int.min_value()
   claim @is_anchored(id)
 
-  @anchors_by_parent(id)
   if @parent(id) != base { @anchors_reattached(start, base, @parent(id)) }
 }

@@ -99,12 +99,6 @@ proof fn Forest.recounted_some(self, earlier: Forest<T>, id: ObjectId, is_young_
   claim counts.sum() - counted_roots(view, @extra_roots, is_young_only, id)
     == before.sum() - counted_roots(was, earlier.extra_roots, is_young_only, id)
 
-  prove every at in 0..1 << 32 {
-    (counts.get(at) else 0) == counted_roots(view, @extra_roots, is_young_only, id_at(at))
-      and (before.get(at) else 0)
-        == counted_roots(was, earlier.extra_roots, is_young_only, id_at(at))
-  }
-
   sum_changes(counts, before, Int(id))
 }
 
@@ -141,14 +135,7 @@ proof fn Forest.has_only_root(self, id: ObjectId, is_young_only: Bool) {
     counted_roots(@view(), @extra_roots, is_young_only, other) == Int(other == id)
   }
 
-  prove Int(id) < counts.size and every count in counts { count >= 0 }
   sum_covers(counts, Int(id))
-  rest = counts.with_item_at(Int(id), 0)
-  prove rest.sum() == 0
-  prove every at in 0..rest.size { rest[at] == 0 } by { sum_covers(rest, at) }
-  prove every other: ObjectId {
-    Int(other) >= counts.size or counts[Int(other)] == Int(other == id)
-  }
 }
 
 proof fn Forest.has_last_root(self, id: ObjectId) {
@@ -184,7 +171,6 @@ proof fn Forest.freed_the_young(self, earlier: Forest<T>, id: ObjectId) {
 
   claim @counts_roots() and @has_changed_roots(earlier, id, -1)
 
-  prove every other: ObjectId { view.has(other) == was.ids.has_old(other) }
   prove @has_changed_roots(earlier, id, -1)
   @recounted(earlier, id)
 }

@@ -123,8 +123,6 @@ internal proof fn View.anchors_by_parent(self, id: ObjectId) {
   require @is_valid(), @is_ordered()
   claim @is_anchored(id)
     == if @support(id) == no_referrer { @root_count(id) > 0 } else { @is_anchored(@parent(id)) }
-
-  unfold @is_anchored(id)
 }
 
 // Whatever ranks below every object that's cut off leads to a root.
@@ -139,7 +137,6 @@ internal proof fn View.anchors_below(self, floor: Int, id: ObjectId) {
   decreases @rank(id) - Int.min_value()
   claim @is_anchored(id)
 
-  @anchors_by_parent(id)
   if @support(id) != no_referrer { @anchors_below(floor, @parent(id)) }
 }
 
@@ -174,8 +171,6 @@ internal proof fn View.stays_anchored(self, earlier: View, id: ObjectId) {
   decreases earlier.rank(id) - Int.min_value()
   claim @is_anchored(id)
 
-  earlier.anchors_by_parent(id)
-  @anchors_by_parent(id)
   if earlier.support(id) != no_referrer { @stays_anchored(earlier, earlier.parent(id)) }
 }
 
@@ -215,21 +210,6 @@ internal proof fn View.finds_children(self, id: ObjectId) {
           == Link { referrer: @support(child), target: child, is_supporting: true }
         and @rank(id) < @rank(child)
     }
-  }
-
-  prove every slot in 0..row.size {
-    if row[slot].is_supporting {
-      @support(row[slot].target) == row[slot].referrer
-        and @parent(row[slot].target) == id
-        and @supporting_slot(row[slot].target) == slot
-    }
-  } by {
-    @holds(id, slot)
-    prove @links.copies(row[slot].referrer, row[slot].target, true) == 1
-  }
-
-  prove every child: ObjectId {
-    if @parent(child) == id { @links.copies(@support(child), child, true) == 1 }
   }
 }
 
@@ -295,9 +275,6 @@ internal proof fn View.reranked(self, earlier: View) {
   }
 
   claim @is_forest()
-
-  @stays_linked(earlier)
-  prove @flags_supports()
 }
 
 // One object's rank has fallen, or has risen and is still below its children's.
@@ -311,18 +288,12 @@ internal proof fn View.reranked_one(self, earlier: View, id: ObjectId) {
   }
 
   claim @is_forest() and every other: ObjectId { @is_loose(other) == earlier.is_loose(other) }
-
-  prove every other: ObjectId { other == id or @rank(other) == earlier.rank(other) }
-
-  @reranked(earlier)
 }
 
 internal proof fn View.finds_support(self, id: ObjectId) {
   require @is_valid(), @is_forest(), @support(id) != no_referrer
   claim @has(id) and @links.copies(@support(id), id, true) == 1
   claim @tells(@parent(id), id) and not @is_loose(@parent(id))
-
-  prove @links.copies(@support(id), id, true) == 1
 }
 
 internal proof fn View.stays_linked(self, earlier: View) {
@@ -332,10 +303,6 @@ internal proof fn View.stays_linked(self, earlier: View) {
     @lists_the_same(earlier)
   require every departure in @departures { earlier.departures.has(departure) }
   claim @is_linked()
-
-  prove @lists_links()
-  prove @keeps_ages_apart()
-  prove @has_live_targets()
 }
 
 // Referrers are stored in another way, and some departures may have been carried out.
@@ -345,9 +312,6 @@ internal proof fn View.relisted(self, earlier: View) {
   require @lists_the_same(earlier),
     every departure in @departures { earlier.departures.has(departure) }
   claim @is_forest()
-
-  @stays_linked(earlier)
-  prove @flags_supports()
 }
 
 // An object has gained or lost its support, and the link's flag has changed to match.
@@ -365,9 +329,6 @@ internal proof fn View.resupported(
     == with_at(earlier.supports, id, if is_supporting { referrer } else { no_referrer })
   require @links.has_flipped(earlier.links, id, referrer, is_supporting)
   claim @flags_supports()
-
-  prove every other: Referrer { @links.owner(other) == earlier.links.owner(other) }
-  prove every other: ObjectId { other == id or @support(other) == earlier.support(other) }
 }
 
 // What's known of the link in one slot, and of its target.
@@ -385,9 +346,6 @@ internal proof fn View.knows_slot(self, owner: ObjectId, slot: Int) {
   }
 
   claim @links.with_link(owner, slot, link.target, link.is_supporting) == @links
-
-  @holds(owner, slot)
-  prove @links.of(owner).with_item_at(slot, link) == @links.of(owner)
 }
 
 internal spec fn View.loose_count(self) -> Int { @ranks.count_of(loose_rank) }

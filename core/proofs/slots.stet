@@ -190,13 +190,7 @@ proof fn Slots.wrote_wide(
   claim @is_valid() and @links() == earlier.links().with_link(owner, slot, target, is_supporting)
 
   prove earlier.fits(Int(owner))
-  prove every at in 0..@shapes.size { at == Int(owner) or @row(at) == earlier.row(at) } by {
-    prove earlier.fits(at)
-  }
-
-  prove @links().wide_owners == earlier.links().wide_owners
-  prove every at in 0..@shapes.size { @fits(at) } by { prove earlier.fits(at) }
-  @has_one_new_link(earlier, owner, slot, target, is_supporting)
+  prove every at in 0..@shapes.size { at == Int(owner) or @row(at) == earlier.row(at) }
 }
 
 proof fn Slots.wrote_narrow(
@@ -225,48 +219,11 @@ proof fn Slots.wrote_narrow(
   }
 
   claim @is_valid() and @links() == earlier.links().with_link(owner, slot, target, is_supporting)
-
-  prove every at in 0..@shapes.size { at == Int(owner) or @row(at) == earlier.row(at) }
-  prove @links().wide_owners == earlier.links().wide_owners
-  prove every at in 0..@shapes.size { @fits(at) } by { prove earlier.fits(at) }
-  @has_one_new_link(earlier, owner, slot, target, is_supporting)
-}
-
-proof fn Slots.has_one_new_link(
-  self,
-  earlier: Slots,
-  owner: ObjectId,
-  slot: Int,
-  target: ObjectId,
-  is_supporting: Bool,
-) {
-  require Int(owner) < earlier.shapes.size == @shapes.size
-  require 0 <= slot < earlier.row(Int(owner)).size == @row(Int(owner)).size
-  require every at in 0..@shapes.size { at == Int(owner) or @row(at) == earlier.row(at) }
-  require @links().wide_owners == earlier.links().wide_owners
-  require every at in 0..@row(Int(owner)).size {
-    was = earlier.link(Int(owner), at)
-    @link(Int(owner), at) == if at == slot { Link { ..was, target, is_supporting } } else { was }
-  }
-
-  claim @links() == earlier.links().with_link(owner, slot, target, is_supporting)
-
-  row = earlier.row(Int(owner))
-  prove @row(Int(owner)) == row.with_item_at(slot, Link { ..row[slot], target, is_supporting })
-  prove @links().rows == with_at(earlier.links().rows, owner, @row(Int(owner)))
 }
 
 proof fn Slots.has_valid_links(self) {
   require @is_valid(), @shapes.size > 0, @shapes[0].slot_count() == 0
   claim @links().is_valid()
-
-  prove every at in 0..@shapes.size {
-    every slot in 0..@shapes[at].slot_count() {
-      Int(@links().owner(@link(at, slot).referrer)) == at
-    }
-  } by {
-    prove @fits(at)
-  }
 }
 
 spec fn Slots.has_block(self, class: Int) -> Bool {

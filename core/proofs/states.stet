@@ -129,7 +129,6 @@ proof fn Forest.queued_children(self, earlier: Forest<T>, id: ObjectId) {
 
   next = earlier.first_orphan + 1
   prove @suspects == earlier.suspects[..next] + @suspects[next..]
-  prove earlier.suspects == earlier.suspects[..next] + earlier.orphans()[1..]
 }
 
 // The next suspect isn't cut off, or has just been adopted.
@@ -191,8 +190,6 @@ proof fn weighs_no_more<T: Owned>(
 ) {
   require contents.lost(start, freed)
   claim weight_of(contents, ranks) <= weight_of(start, [])
-
-  sum_is_no_more(weights(contents, ranks), weights(start, []))
 }
 
 proof fn Forest.weighs(self, id: ObjectId) {
@@ -239,13 +236,6 @@ proof fn Forest.lost_weight(self, earlier: Forest<T>, id: ObjectId) {
   )
 }
 
-proof fn sum_is_no_more(items: [Int], others: [Int]) {
-  require items.size == others.size, every at in 0..items.size { items[at] <= others[at] }
-  claim items.sum() <= others.sum()
-
-  if items.size > 0 { sum_is_no_more(items[1..], others[1..]) }
-}
-
 proof fn sum_covers(items: [Int], at: Int) {
   require 0 <= at < items.size, every item in items { item >= 0 }
   claim items[at] <= items.sum()
@@ -275,7 +265,6 @@ proof fn Forest.is_sound_when_empty(self) {
 
   @view().spans_nothing()
   prove every count in root_counts(@view(), @extra_roots, false) { count == 0 }
-  prove every count in root_counts(@view(), @extra_roots, true) { count == 0 }
 }
 
 internal spec fn Forest.added(
@@ -326,9 +315,6 @@ spec fn Forest.has_put(
 proof fn Forest.kept_link(self, owner: ObjectId, slot: Int) {
   require @is_sound(), 0 <= slot < @view().links.of(owner).size
   claim @linked(self, owner, slot, @view().links.of(owner)[slot].target, [])
-
-  @graph.keeps_contents(owner, slot)
-  @graph.contents().lost_nothing()
 }
 
 proof fn Forest.kept_forest(
@@ -348,5 +334,4 @@ proof fn Forest.kept_forest(
   claim @linked(earlier, owner, slot, target, [])
 
   @kept_roots(earlier)
-  @graph.contents().lost_nothing()
 }
