@@ -20,7 +20,7 @@ pub Handle is Equal
 
 // Each object has a value, a fixed number of slots that may link to objects, and a count of roots.
 pub type ObjectHeap<T: Owned> { forest: Forest<T>, pub readonly size: Size }
-  claim @forest.is_sound() and @size == @forest.graph.contents().object_count()
+  claim @forest.is_sound_with(@size)
   claim every pub method except [get] { @revives_nothing(old self) }
 
 // Why a call was refused. A call that's refused changes nothing.

@@ -446,3 +446,26 @@ internal proof fn Graph.keeps_contents(self, owner: ObjectId, slot: Int) {
     @contents(),
   )
 }
+
+// Nothing differs but the values of live objects.
+internal spec fn Graph.only_revalued(self, earlier: Graph<T>) -> Bool {
+  identical(self, Graph { ..earlier, cells: @cells })
+    and @cells.size == earlier.cells.size
+    and every at in 0..@cells.size {
+      object_in(@cells[at]) == object_in(earlier.cells[at])
+        and gap_in(@cells[at]) == gap_in(earlier.cells[at])
+    }
+}
+
+internal proof fn Graph.ignores_values(self, earlier: Graph<T>) {
+  require earlier.is_valid(), @only_revalued(earlier)
+  claim @is_valid() and @view() == earlier.view()
+  claim @contents().object_count() == earlier.contents().object_count()
+
+  prove @gaps() == earlier.gaps()
+    and @slots() == earlier.slots()
+    and @listings() == earlier.listings()
+  prove @view() == earlier.view()
+  prove @contents().object_count() == @gaps().count(gap => gap is none)
+  prove earlier.contents().object_count() == earlier.gaps().count(gap => gap is none)
+}

@@ -335,3 +335,27 @@ proof fn Forest.kept_forest(
 
   @kept_roots(earlier)
 }
+
+// What's claimed of every heap. It's kept whole for the sake of the lemma below.
+internal spec fn Forest.is_sound_with(self, size: Int) -> Bool {
+  opaque
+
+  claim if result { @is_sound() and size == @graph.contents().object_count() }
+
+  @is_sound() and size == @graph.contents().object_count()
+}
+
+// A program that changes a value in place may have to prove that the heap is still sound. It gets
+// this lemma without asking. slow/importer-claims.sh has such a program.
+internal proof fn Forest.ignores_values(self, earlier: Forest<T>, size: Int) {
+  about @is_sound_with(size), earlier.is_sound_with(size)
+  spec is_revalued =
+    identical(self, Forest { ..earlier, graph: @graph }) and @graph.only_revalued(earlier.graph)
+  claim if is_revalued and earlier.is_sound_with(size) { @is_sound_with(size) }
+
+  if identical(self, Forest { ..earlier, graph: @graph })
+      and @graph.only_revalued(earlier.graph)
+      and earlier.is_sound_with(size) {
+    @graph.ignores_values(earlier.graph)
+  }
+}
