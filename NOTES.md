@@ -12,6 +12,8 @@
 4. Removing a link that isn't a supporting one frees nothing and starts no search.
 5. An ordinary edit touches very few objects, however large the heap is.
 6. A handle to a freed object never finds another object, and a call that's refused changes nothing.
+7. A call makes the edit that I asked for, and leaves every other surviving object's value, links and roots alone.
+8. Every call ends, and `insert` is refused only when the heap's 32-bit numbers are running out.
 
 ## Other rules
 - The values that one call frees come back in no promised order.

@@ -78,19 +78,32 @@ An id that has been reused over 220 times outgrows its byte, and is slower to ch
 package.counts tells the compiler which branches are common. After a large change to core/, take it again with `stet build bench/busy/main.stet -o tmp/busy --profile --for-package -- tmp/busy 300000 3000000 1`.
 
 ## What's proved
-- Removing or replacing a link that isn't a supporting one frees nothing: it returns no values, and every handle finds what it did before. It adds no search and no step to `work()`.
-- A call that's refused changes nothing.
-- `link`, `unlink`, `root` and `unroot` are refused exactly when an object is gone, the slot doesn't exist, or the count of roots would leave its range.
-- An `insert` that succeeds returns a handle to its value, with one root.
+These hold for every heap that the calls can make, of any size. The claims are on the calls in core/heap.stet, and core/laws.stet draws the spec's rules from them.
 
-The proofs are checked for heaps of Int, and say nothing of a call that panics or never ends. Indexes and sums that the compiler can't prove safe are checked at run time.
+- **The heap holds exactly what its roots reach.** After every call, a path of links leads from a root to each object. No call frees an object that a root would still reach. That covers the repair, the nursery, and both short cuts that free with no search.
+- **Each freed value comes back once,** from the call that freed it, and `size` falls by that many.
+- **No object is adopted by its own descendant.** Following supporters never loops, and ends at an object with a root. A supporter has exactly one supporting link to its child, and `is_supporting` is true of just those links.
+- **Removing or replacing a link that isn't a supporting one frees nothing.** Every handle finds what it did before, and `work()` gains no search and no step.
+- **A call does what it says, and no more.** After `link` or `unlink`, the slot holds what was asked for. `root` and `unroot` change one count by one. `insert` gives a new object its value, empty slots and one root. Every other object that survives keeps its value, links and roots.
+- **A freed object's handle never finds anything again,** and `insert` never returns the same handle twice. `has` is true just when `get` finds a value.
+- **A call that's refused changes nothing.** `link`, `unlink`, `root` and `unroot` are refused exactly when an object is gone, the slot doesn't exist, or the count of roots would leave its range.
+- **`insert` is refused only when the 2^32 numbers may run out.** A new heap has used one. An object takes at most one more, or twice its count of slots if that's over five, and no other call takes any. One with up to five slots is refused only if no freed object's id can be reused either.
+- **Every call that edits the heap ends,** and so every repair does.
+
+Where the proofs stop:
+
+- They're about calls that return, and a call that panics counts as ending. It isn't proved that none panics. Indexes, sums and ranks that the compiler can't prove safe are checked at run time, and so are a few facts such as that an id is live.
+- They're checked for heaps of Int, and for the calls that the demo makes on a heap of Text.
+- They say nothing of time or memory, or of which `Refusal` a call fails with.
+
+Importing the package costs you no proofs. If a claim of your own rests on one of these, `stet prove` proves them again for your type of value, which takes about a minute the first time.
+
+Inside, bags are proved to be multisets, and the graph to keep each object's slots, referrers and bag apart from the others'. The forest's proofs use only a plain view of the graph (core/view.stet). Lemmas are in core/proofs/, and `stet doc core/repair.stet --code` prints a file without its proofs.
 
 ## What's only tested
-The repair isn't proved, and nor is it proved to end. These rules rest on tests:
-
 | Rule | Tests |
 |-|-|
-| After every call, the heap holds exactly what its roots reach. Each freed value comes back once, from the call that stranded it. | tests/model.tests compares it with a plain tracing heap, on generated calls, random graphs, wide objects, long mixed sessions, and every graph of three young or old objects with two slots. test/busy.stet checks which edit frees each value among a million objects. |
-| No object is adopted by its own descendant. | Those tests follow supporters from every object to a root. core/forest.tests checks every rank and every list of referrers after each edit, including when ranks are crowded or near their limits. |
 | Ordinary edits touch few objects. | bench/workloads.tests limits each workload's mean steps. test/large.stet does so on a million objects. |
-| A freed object's handle never finds another object. | tests/model.tests keeps trying every old handle, cyclefree.tests reuses an id until it outgrows its byte, and core/graph.tests takes one to its last generation. |
+| No call panics, each refusal gives the right reason, and `each` visits every object once. | tests/model.tests compares the heap with a plain tracing one, on generated calls, random graphs, wide objects, long mixed sessions, and every graph of three young or old objects with two slots. core/forest.tests crowds the ranks, and takes them to their limits. test/busy.stet runs a million objects. |
+| Freed objects' cells, slots and bags are reused. | core/heap.tests, core/graph.tests and core/bags.tests. |
+| Another package can compare handles and use them as keys, and has nothing to prove. | test/importer.sh. slow/importer-claims.sh, which is run by hand, tries one that has a claim of its own. |
