@@ -64,8 +64,7 @@ pub type Graph<T: Owned> {
 internal fn Graph.new() -> Graph<T> {
   claim result.is_valid() and result.is_empty() and result.contents().numbers_used() == 1
 
-  graph = Graph<T> { cells: [:vacant(nobody, 0)] }
-  graph
+  Graph { cells: [:vacant(nobody, 0)] }
 }
 
 // Objects
@@ -286,11 +285,8 @@ inline fn Graph.vacate(edit self, id: ObjectId, generation: Generation) -> T {
 
   if @object(id).width is :wide { @release_block(id) }
   spec released = self
-  if @object(id).older != empty_bag {
-    @discard_bag(id)
-  } else {
-    proof @listings().without(id).dropped(@listings(), id)
-  }
+  proof if @object_at(id).older == empty_bag { @listings().without(id).dropped(@listings(), id) }
+  if @object(id).older != empty_bag { @discard_bag(id) }
 
   spec before = self
   prove @gaps() == (old self).gaps() and @slots() == released.slots()

@@ -45,8 +45,7 @@ fn Forest.repair(edit self, cut: ObjectId) -> List<T> {
   }
 
   prove @has_one_orphan(cut) and @view().is_of_one_age() and @view().keeps_roots(before.view())
-  values = @search(cut)
-  values
+  @search(cut)
 }
 
 fn Forest.search(edit self, cut: ObjectId) -> List<T> {
@@ -137,6 +136,7 @@ fn Forest.loosen_orphans(edit self, cut: ObjectId, budget: Int, edit values: Lis
   true
 }
 
+// Brings the lists of referrers up to date.
 inline fn Forest.settle(edit self) {
   proved require @is_searching()
   claim @is_searching() and @graph.only_relisted(old @graph) and @view().departures.is_empty()
@@ -146,6 +146,7 @@ inline fn Forest.settle(edit self) {
   proof @view().goes_on_tracking((old self).view(), @orphans())
 }
 
+// The same as `is_adopted`, with what that means for the list of orphans.
 inline fn Forest.is_next_adopted(edit self, id: ObjectId) -> Bool {
   spec view = (old self).view()
   proved require @is_searching() and view.is_orphan(id) and @suspects.get(@first_orphan) == id
