@@ -13,6 +13,7 @@ pub table Workload | title: Str {
   sorted_crowd     | "keep inserting just after the last insertion there"
   round_robin      | "move a ring's only root to the next item"
   rewind           | "move that root back by up to three items"
+  cursor           | "move the only link into that ring back by one item"
   reversal         | "one step of reversing a list in place"
   rotation         | "rotate a node of a tree with parent links"
   path_copy        | "replace a tree by a copy that shares all but one path"
@@ -38,8 +39,8 @@ pub type Scene {
   nodes: List<Node> = [],
   rng: random.Rng = random.new(1),
 
-  // Which of a ring's nodes has the root.
-  rooted_at: Size = 0,
+  // Which of a ring's nodes has the root, or the holder's link.
+  held_at: Size = 0,
 }
 
 pub fn Scene.new(workload: Workload, size: Size) -> Scene {
@@ -74,11 +75,11 @@ fn Scene.build(edit self, size: Size) {
       }
     }
     :round_robin | :rewind => {
-      @build_chain(size)
-      @set(@nodes[size - 1], next, @nodes[0])
+      @build_ring(size)
       @heap.root(@nodes[0])
       @set(@holder, next, none)
     }
+    :cursor => @build_ring(size)
     :rotation | :path_copy => @adopt_tree(@holder, 0, @build_tree(size))
     :wide_move => {
       @build_chain(4)
@@ -122,6 +123,10 @@ pub fn Scene.edit_once(edit self) -> ignorable Int {
     }
     :round_robin => @move_root(1)
     :rewind => @move_root(-@rng.between(1, 3))
+    :cursor => {
+      @held_at = (@held_at - 1).floor_mod(@nodes.size)
+      @set(@holder, next, @nodes[@held_at])
+    }
     :reversal => @reverse_one()
     :rotation => @rotate_up(@pick())
     :path_copy => @hand_over(@holder, 0, @copy_path(@follow(@holder, 0)))
@@ -165,6 +170,11 @@ fn Scene.build_chain(edit self, size: Size) {
   }
 }
 
+fn Scene.build_ring(edit self, size: Size) {
+  @build_chain(size)
+  @set(@nodes[size - 1], next, @nodes[0])
+}
+
 fn Scene.push(edit self) {
   node = @add(2)
   @set(node, next, @heap.target(@holder, next))
@@ -197,9 +207,9 @@ fn Scene.move_after(edit self, before: Node, node: Node) {
 }
 
 fn Scene.move_root(edit self, distance: Int) {
-  current = @nodes[@rooted_at]
-  @rooted_at = (@rooted_at + distance).floor_mod(@nodes.size)
-  @heap.root(@nodes[@rooted_at])
+  current = @nodes[@held_at]
+  @held_at = (@held_at + distance).floor_mod(@nodes.size)
+  @heap.root(@nodes[@held_at])
   @release(current)
 }
 
@@ -270,7 +280,7 @@ pub fn Scene.drop_all(edit self) -> Int {
   // Without this root, the heap would free everything at once, and no repair would be measured.
   bystander = @add(0)
   var freed = @heap.unroot(@holder).size
-  if @workload is :round_robin | :rewind { freed += @heap.unroot(@nodes[@rooted_at]).size }
+  if @workload is :round_robin | :rewind { freed += @heap.unroot(@nodes[@held_at]).size }
   @release(bystander)
   freed
 }
