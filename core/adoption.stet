@@ -38,12 +38,14 @@ inline fn Forest.is_adopted(edit self, id: ObjectId) -> Bool {
 
 inline fn Forest.adopt(edit self, id: ObjectId, referrer: Referrer) {
   spec view = (old self).view()
-  proved require @is_forest() and view.is_orphan(id) and view.listed(id, referrer) > 0
+  proved require @is_forest() and view.has(id) and not view.is_loose(id)
+  proved require view.support(id) == no_referrer and view.listed(id, referrer) > 0
 
   // No object is adopted by its own descendant, since those all rank above it.
   proved require view.rank(view.links.owner(referrer)) < view.rank(id)
   claim @is_forest() and @rearranged(old self) and @view().ranks == view.ranks
   claim @view().supports == with_at(view.supports, id, referrer) and referrer != no_referrer
+  claim @view().listings.has_gained(view.listings, id, referrer, -1)
 
   proof view.finds_listed(id, referrer)
   prove view.is_linked() and view.links.copies(referrer, id, true) == 0
@@ -52,10 +54,10 @@ inline fn Forest.adopt(edit self, id: ObjectId, referrer: Referrer) {
   proof @view().resupported(view, id, referrer, true)
 }
 
-// Has an object's own root support it, in place of its parent.
+// Takes away an object's support. Unless it has a root, the caller has to find it another.
 inline fn Forest.leave_parent(edit self, id: ObjectId) {
   spec view = (old self).view()
-  proved require @is_forest() and view.support(id) != no_referrer and view.root_count(id) > 0
+  proved require @is_forest() and view.support(id) != no_referrer
   claim @is_forest() and @rearranged(old self) and @view().ranks == view.ranks
   claim @view().supports == with_at(view.supports, id, no_referrer) and @view().still_lists(view)
 

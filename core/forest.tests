@@ -276,6 +276,29 @@ test "a descendant with a root of its own leaves its parent, so that it can adop
   expect rig.forest.work.steps < 40
 }
 
+test "a descendant with a link from outside leaves its parent, so that it can adopt" {
+  var rig = Rig.new()
+  ids = rig.chain(1000)
+  rig.set(ids[999], 0, ids[0])
+  holder = rig.chain(max_detour_length)[each(0..max_detour_length)]
+  linked = ids[each(999, 997)]
+  rig.set(holder, 1, linked)
+  rig.forest.work = Work {}
+  rig.checked_remove_root(ids[0])
+  expect rig.forest.parent(ids[0]) == ids[999] and rig.forest.parent(linked) == holder
+  expect rig.forest.work.steps < 50
+}
+
+test "a climb doesn't move an object beneath its own child, however close that is to a root" {
+  var rig = Rig.new()
+  long = rig.chain(100)
+  short = rig.chain(3)
+  rig.set(short[2], 0, short[1])
+  rig.set(short[1], 1, long[0])
+  rig.checked_remove_root(long[0])
+  expect rig.forest.parent(long[0]) == short[1] and rig.forest.parent(short[1]) == short[0]
+}
+
 // Ranks take many billions of edits to drift this far, so this moves a chain to one of the limits.
 fn Rig.move_to_limit(edit self, ids: [ObjectId], is_high: Bool) {
   first = if is_high { rank_limit - (ids.size - 1) * @forest.spacing } else { -rank_limit }

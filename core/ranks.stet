@@ -23,6 +23,8 @@ fn Forest.make_room(edit self, bottom: ObjectId, ceiling: Int, reserved: Int, fu
   claim @view().lowers_only_anchored(view)
   claim if result is some(gap) {
     gap >= 1 and @view().rank(bottom) + (reserved + 1) * gap <= ceiling
+  } else {
+    identical(@graph, old @graph) and @work.steps >= old @work.steps
   }
 
   claim terminates

@@ -8,6 +8,10 @@
 
 part of forest
 
+// How far to climb from a referrer that a climb passes. It's enough for a cursor that's held by a
+// new object or two.
+const max_detour_length = 3
+
 // Spends up to `fuel` steps on the suspects that are still cut off. Each may use half of what's
 // left, so that one hopeless case doesn't starve the others.
 fn Forest.rescue(edit self, fuel: Int) {
@@ -85,8 +89,8 @@ inline fn Forest.rescue_orphan(edit self, id: ObjectId, referrer: Referrer, fuel
 fn Forest.rooted_referrer(edit self, id: ObjectId, floor: Int, fuel: Int) -> Referrer? {
   spec view = (old self).view()
   proved require @is_searching() and view.has_floor(floor) and view.departures.is_empty()
-  claim @is_searching() and @rearranged(old self)
-  claim @view().ranks == view.ranks and @view().keeps_standing(view, nobody)
+  proved require view.is_cut_off(id)
+  claim @is_searching() and @rearranged(old self) and @view().keeps_the_cut_off(view)
   claim if result is some(referrer) {
     @view().listed(id, referrer) > 0 and @view().is_anchored(view.links.owner(referrer))
   }
@@ -97,33 +101,34 @@ fn Forest.rooted_referrer(edit self, id: ObjectId, floor: Int, fuel: Int) -> Ref
   var position: Size = 0
   while @work.steps < end {
     decreases max(max_position - position, 0)
-    invariant @is_forest() and @graph.relisted(old @graph, id, no_referrer, 0)
+    invariant @is_searching() and @graph.relisted(old @graph, id, no_referrer, 0)
 
     referrer = @graph.next_referrer(id, edit position)
     proof @view().relisted(view)
+    proof @kept_standing(old self)
     if referrer == no_referrer { break }
     if @climbs_to_root(@graph.owner(referrer), floor, (end - @work.steps).ceil_div(2)) {
-      proof @kept_standing(old self)
       return referrer
     }
   }
 
-  proof @kept_standing(old self)
   none
 }
 
-// Returns true if it can show within `fuel` steps that an object leads to a root. A descendant of
-// an orphan never does, since the climb runs into that orphan. If it meets an object with a root of
-// its own first, that object leaves its parent, and so is no longer a descendant.
+// Returns true if it can show in about `fuel` steps that an object leads to a root. A descendant of
+// an orphan never does, since the climb runs into that orphan. If it first meets an object with a
+// root of its own, or another way to one, that object leaves its parent, and so is no longer a
+// descendant.
 fn Forest.climbs_to_root(edit self, start: ObjectId, floor: Int, fuel: Int) -> Bool {
   spec view = (old self).view()
-  proved require @is_forest() and view.has_floor(floor)
-  claim @is_forest() and @rearranged(old self) and @view().ranks == view.ranks
-  claim @view().keeps_standing(view, nobody) and @view().still_lists(view)
+  proved require @is_searching() and view.has_floor(floor) and view.departures.is_empty()
+  claim @is_searching() and @rearranged(old self) and @view().keeps_the_cut_off(view)
   claim if result { @view().is_anchored(start) } else { identical(@graph, old @graph) }
 
+  end = @work.steps + fuel
   var id = start
-  for _ in 0..fuel {
+  while @work.steps < end {
+    decreases max(end - @work.steps, 0)
     invariant identical(@graph, old @graph) and view.climbs_through(start, id)
 
     @work.steps += 1
@@ -136,11 +141,20 @@ fn Forest.climbs_to_root(edit self, start: ObjectId, floor: Int, fuel: Int) -> B
 
     if object.rank < floor {
       proof view.anchors_below(floor, id)
+      proof view.anchors_path(view, start, id)
       return true
     }
 
     if object.roots > 0 {
       @leave_parent(id)
+      proof @kept_standing(old self)
+      proof @view().anchors_path(view, start, id)
+      return true
+    }
+
+    // Half the fuel is kept for plain climbing, which gets several times as far.
+    left = end - @work.steps
+    if left > fuel / 2 and @takes_detour(id, floor, left) {
       proof @view().anchors_path(view, start, id)
       return true
     }
@@ -150,4 +164,95 @@ fn Forest.climbs_to_root(edit self, start: ObjectId, floor: Int, fuel: Int) -> B
   }
 
   false
+}
+
+// Tries to move an object from its parent to a recent referrer that's close to a root. When a
+// cursor steps back round a ring, its new item is at the very bottom of the orphan's subtree, and
+// without this, the whole ring would be loosened to get there.
+fn Forest.takes_detour(edit self, id: ObjectId, floor: Int, fuel: Int) -> Bool {
+  spec view = (old self).view()
+  proved require @is_searching() and view.has_floor(floor) and view.departures.is_empty()
+  proved require view.support(id) != no_referrer
+  claim @is_searching() and @rearranged(old self) and @view().keeps_the_cut_off(view)
+  claim every other: ObjectId { other == id or @view().support(other) == view.support(other) }
+  claim if result { @view().is_anchored(id) } else { identical(@graph, old @graph) }
+  claim result or @work.steps >= old @work.steps
+
+  referrer = @referrer_near_root(id, floor) else return false
+  owner = @graph.owner(referrer)
+  room = @make_room(owner, @graph.object(id).rank, 0, fuel)
+  if room is none { return false }
+  proof @made_room(old self)
+
+  // If the referrer is beneath the object, both were lowered, and both already lead to a root.
+  if @graph.object(owner).rank < @graph.object(id).rank { @change_parent(id, referrer) }
+  true
+}
+
+// Returns a recent link to an object from one that a very short climb shows to lead to a root.
+inline fn Forest.referrer_near_root(edit self, id: ObjectId, floor: Int) -> Referrer? {
+  spec view = (old self).view()
+  proved require @is_forest() and view.has_floor(floor) and view.departures.is_empty()
+  claim if result is some(referrer) {
+    view.listed(id, referrer) > 0 and view.is_anchored(view.links.owner(referrer))
+  }
+
+  claim @work.steps >= old @work.steps
+
+  proof @graph.describes_referrers(id)
+  for at in 0..recent_count {
+    referrer = @graph.object(id).recent[at]
+    if referrer == no_referrer { break }
+    if @is_near_root(@graph.owner(referrer), floor) { return referrer }
+  }
+
+  none
+}
+
+inline fn Forest.is_near_root(edit self, start: ObjectId, floor: Int) -> Bool {
+  spec view = (old self).view()
+  proved require @is_forest() and view.has_floor(floor)
+  claim if result { view.is_anchored(start) }
+  claim @work.steps >= old @work.steps
+
+  var id = start
+  for _ in 0..max_detour_length {
+    invariant view.climbs_through(start, id)
+
+    @work.steps += 1
+    object = @graph.object(id)
+    proof @graph.describes(id)
+    if object.support == no_referrer {
+      proof if object.roots > 0 { view.anchors_path(view, start, id) }
+      return object.roots > 0
+    }
+
+    if object.rank < floor {
+      proof view.anchors_below(floor, id)
+      proof view.anchors_path(view, start, id)
+      return true
+    }
+
+    proof view.climbs_on(start, id)
+    id = @parent(id)
+  }
+
+  false
+}
+
+inline fn Forest.change_parent(edit self, id: ObjectId, referrer: Referrer) {
+  spec view = (old self).view()
+  spec owner = view.links.owner(referrer)
+  proved require @is_searching() and view.support(id) != no_referrer
+  proved require view.listed(id, referrer) > 0
+  proved require view.is_anchored(owner) and view.rank(owner) < view.rank(id)
+  claim @is_searching() and @rearranged(old self) and @view().keeps_the_cut_off(view)
+  claim every other: ObjectId { other == id or @view().support(other) == view.support(other) }
+  claim @view().is_anchored(id)
+
+  @leave_parent(id)
+  @adopt(id, referrer)
+  proof @view().all_stay_anchored(view)
+  proof @view().anchors_by_parent(id)
+  proof @view().goes_on_tracking(view, @orphans())
 }

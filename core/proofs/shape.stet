@@ -151,7 +151,8 @@ internal spec fn View.keeps_support(self, earlier: View, id: ObjectId) -> Bool {
   @support(id) == earlier.support(id) or (@support(id) == no_referrer and @root_count(id) > 0)
 }
 
-// Supports have only been lost or gained by objects that were cut off, and by their children.
+// Supports have only been lost or gained by objects that were cut off, and by their children. Any
+// other object has only moved to a root, or to a parent that led to one.
 internal spec fn View.spares_anchors(self, earlier: View) -> Bool {
   @is_valid()
     and earlier.is_valid()
@@ -162,16 +163,17 @@ internal spec fn View.spares_anchors(self, earlier: View) -> Bool {
       @root_count(id) == earlier.root_count(id)
         and (earlier.is_cut_off(id)
           or earlier.is_cut_off(earlier.parent(id))
-          or @keeps_support(earlier, id))
+          or @keeps_support(earlier, id)
+          or (@support(id) != no_referrer and earlier.is_anchored(@parent(id))))
     }
 }
 
 internal proof fn View.stays_anchored(self, earlier: View, id: ObjectId) {
   require @spares_anchors(earlier), earlier.is_anchored(id)
-  decreases earlier.rank(id) - Int.min_value()
+  decreases @rank(id) - Int.min_value()
   claim @is_anchored(id)
 
-  if earlier.support(id) != no_referrer { @stays_anchored(earlier, earlier.parent(id)) }
+  if @support(id) != no_referrer { @stays_anchored(earlier, @parent(id)) }
 }
 
 internal proof fn View.all_stay_anchored(self, earlier: View) {
@@ -262,6 +264,19 @@ internal spec fn View.still_lists(self, earlier: View) -> Bool {
   every id: ObjectId {
     every referrer: Referrer {
       @listings.copies(id, referrer) >= earlier.listings.copies(id, referrer)
+    }
+  }
+}
+
+// The same objects are cut off, with the same ranks and all the referrers that they had.
+internal spec fn View.keeps_the_cut_off(self, earlier: View) -> Bool {
+  every id: ObjectId {
+    if earlier.is_cut_off(id) {
+      @is_cut_off(id) and @rank(id) == earlier.rank(id) and every referrer: Referrer {
+        @listings.copies(id, referrer) >= earlier.listings.copies(id, referrer)
+      }
+    } else {
+      not @is_cut_off(id)
     }
   }
 }
