@@ -381,3 +381,13 @@ test "young objects stay young when they adopt each other, or when some of them 
   for id in each(copy ring, ring.reversed()) { rig.checked_remove_root(id) }
   expect rig.live() == [survivor] and rig.forest.graph.ids.is_young(survivor)
 }
+
+test "a new object ranks above one that outlived the rest of its nursery" {
+  var rig = Rig.new()
+  ids = List.filled_by(3, _ => rig.insert(1))
+  for id in ids[..2] { _ = rig.remove_root(id) }
+  rig.forest.promote()
+  child = rig.insert(0)
+  rig.set(ids[2], 0, child)
+  expect rig.forest.parent(child) == ids[2]
+}
