@@ -391,3 +391,26 @@ test "a new object ranks above one that outlived the rest of its nursery" {
   rig.set(ids[2], 0, child)
   expect rig.forest.parent(child) == ids[2]
 }
+
+type NurseryStep = insert | remove_root(u8) | link(u8, u8) | promote
+
+test "the forest stays sound whichever young objects live to be promoted" (
+  steps: List<NurseryStep>,
+) {
+  var rig = Rig.new()
+  for step in steps {
+    if rig.live().is_empty() { _ = rig.insert(1) }
+    live = rig.live()
+    rooted = live.filter(id => rig.forest.root_count(id) > 0)
+    match step {
+      :insert => _ = rig.insert(1)
+      :remove_root(pick) => rig.checked_remove_root(picked(rooted, pick))
+      :link(owner, target) => rig.checked_set(picked(live, owner), 0, picked(live, target))
+      :promote => rig.forest.promote()
+    }
+
+    rig.expect_sound()
+  }
+}
+
+fn picked(ids: [ObjectId], pick: Int) -> ObjectId { ids[pick % ids.size] }
