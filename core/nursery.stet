@@ -152,7 +152,9 @@ fn Forest.promote(edit self) {
 
   count = @graph.ids.young_count
   for at in 0..count {
-    for target in @graph.object(@graph.ids.young[at].id).targets { @graph.prefetch(target) }
+    object = @graph.object(@graph.ids.young[at].id)
+    @top_rank = max(@top_rank, object.rank)
+    for target in object.targets { @graph.prefetch(target) }
   }
 
   proof view.ids.lists_the_young()
@@ -169,7 +171,6 @@ fn Forest.promote(edit self) {
   spec told = @view()
   @graph.age_all()
   @young_roots = 0
-  @top_rank += count * @spacing
   proof @view().promoted(told, view)
   proof @lost_young_roots(old self)
 }
