@@ -86,7 +86,7 @@ These hold for every heap that the calls can make, of any size. The claims are o
 - **Removing or replacing a link that isn't a supporting one frees nothing.** Every handle finds what it did before, and `work()` gains no search and no step.
 - **A call does what it says, and no more.** After `link` or `unlink`, the slot holds what was asked for. `root` and `unroot` change one count by one. `insert` gives a new object its value, empty slots and one root. Every other object that survives keeps its value, links and roots.
 - **A freed object's handle never finds anything again,** and `insert` never returns the same handle twice. `has` is true just when `get` finds a value.
-- **A call that's refused changes nothing.** `link`, `unlink`, `root` and `unroot` are refused exactly when an object is gone, the slot doesn't exist, or the count of roots would leave its range.
+- **A call that's refused changes nothing.** `link`, `unlink`, `root` and `unroot` are refused exactly when an object is gone, the slot doesn't exist, or the count of roots would leave its range. Every call's `Refusal` gives a reason that's true.
 - **`insert` is refused only when the 2^32 numbers may run out.** A new heap has used one. An object takes at most one more, or twice its count of slots if that's over five, and no other call takes any. One with up to five slots is refused only if no freed object's id can be reused either.
 - **Every call that edits the heap ends,** and so every repair does.
 
@@ -94,7 +94,7 @@ Where the proofs stop:
 
 - They're about calls that return, and a call that panics counts as ending. It isn't proved that none panics. Indexes, sums and ranks that the compiler can't prove safe are checked at run time, and so are a few facts such as that an id is live.
 - They're checked for heaps of Int, and for the calls that the demo makes on a heap of Text.
-- They say nothing of time or memory, or of which `Refusal` a call fails with.
+- They say nothing of time or memory.
 
 Importing the package costs you no proofs. If a claim of your own rests on one of these, `stet prove` proves them again for your type of value, which takes about a minute the first time.
 
@@ -104,6 +104,6 @@ Inside, bags are proved to be multisets, and the graph to keep each object's slo
 | Rule | Tests |
 |-|-|
 | Ordinary edits touch few objects. | bench/workloads.tests limits each workload's mean steps. test/large.stet does so on a million objects. |
-| No call panics, each refusal gives the right reason, and `each` visits every object once. | tests/model.tests compares the heap with a plain tracing one, on generated calls, random graphs, wide objects, long mixed sessions, and every graph of three young or old objects with two slots. core/forest.tests crowds the ranks, and takes them to their limits. test/busy.stet runs a million objects. |
+| No call panics, and `each` visits every object once. | tests/model.tests compares the heap with a plain tracing one, on generated calls, random graphs, wide objects, long mixed sessions, and every graph of three young or old objects with two slots. core/forest.tests crowds the ranks, and takes them to their limits. test/busy.stet runs a million objects. |
 | Freed objects' cells, slots and bags are reused. | core/heap.tests, core/graph.tests and core/bags.tests. |
 | Another package can compare handles and use them as keys, and has nothing to prove. | test/importer.sh. slow/importer-claims.sh, which is run by hand, tries one that has a claim of its own. |

@@ -46,7 +46,10 @@ pub fn ObjectHeap.new() -> ObjectHeap<T> {
 
 // Adds an object with empty slots and one root. Link to it and then unroot it, or it stays alive.
 pub fn ObjectHeap.insert(edit self, take value: T, slots: Size) -> Handle<T> fails Refusal {
-  claim if fails { identical(self, old self) and @is_full(slots) }
+  claim if fails {
+    fails :full and identical(self, old self) and @is_full(slots)
+  }
+
   claim if succeeds {
     identical(@get(result), some(old value))
       and @roots_of(result) == 1
@@ -88,6 +91,10 @@ pub fn ObjectHeap.has(self, object: Handle<T>) -> Bool {
 pub fn ObjectHeap.root(edit self, object: Handle<T>) fails Refusal {
   claim if fails { identical(self, old self) }
   claim succeeds == ((old self).has(object) and (old self).roots_of(object) < u32.max_value())
+  claim if fails {
+    if (old self).has(object) { fails :full } else { fails :freed }
+  }
+
   claim if succeeds { @made(old self, :root(object), []) }
   claim terminates
 
@@ -100,6 +107,10 @@ pub fn ObjectHeap.root(edit self, object: Handle<T>) fails Refusal {
 pub fn ObjectHeap.unroot(edit self, object: Handle<T>) -> List<T> fails Refusal {
   claim if fails { identical(self, old self) }
   claim succeeds == ((old self).has(object) and (old self).roots_of(object) > 0)
+  claim if fails {
+    if (old self).has(object) { fails :not_rooted } else { fails :freed }
+  }
+
   claim if succeeds { @made(old self, :unroot(object), result) }
   claim terminates
 
@@ -116,6 +127,10 @@ pub fn ObjectHeap.link(edit self, owner: Handle<T>, slot: Int, target: Handle<T>
     fails Refusal {
   claim if fails { identical(self, old self) }
   claim fails == not ((old self).has_slot(owner, slot) and (old self).has_or_none(target))
+  claim if fails {
+    if (old self).lacks_slot(owner, slot) { fails :no_such_slot } else { fails :freed }
+  }
+
   claim if succeeds {
     @links_to(owner, slot, target) and @made(old self, :link(owner, slot, target), result)
   }
@@ -144,6 +159,10 @@ pub fn ObjectHeap.link(edit self, owner: Handle<T>, slot: Int, target: Handle<T>
 pub fn ObjectHeap.unlink(edit self, owner: Handle<T>, slot: Int) -> List<T> fails Refusal {
   claim if fails { identical(self, old self) }
   claim fails == not (old self).has_slot(owner, slot)
+  claim if fails {
+    if (old self).has(owner) { fails :no_such_slot } else { fails :freed }
+  }
+
   claim if succeeds {
     @links_to(owner, slot, none) and @made(old self, :link(owner, slot, none), result)
   }
@@ -160,6 +179,10 @@ pub fn ObjectHeap.unlink(edit self, owner: Handle<T>, slot: Int) -> List<T> fail
 // Returns the object that a slot links to, or none if the slot is empty.
 pub fn ObjectHeap.target(self, owner: Handle<T>, slot: Int) -> Handle<T>? fails Refusal {
   claim succeeds == @has_slot(owner, slot)
+  claim if fails {
+    if @has(owner) { fails :no_such_slot } else { fails :freed }
+  }
+
   claim if succeeds { @links_to(owner, slot, result) }
 
   @check_slot(owner, slot)
@@ -171,6 +194,7 @@ pub fn ObjectHeap.target(self, owner: Handle<T>, slot: Int) -> Handle<T>? fails 
 
 pub fn ObjectHeap.slot_count(self, object: Handle<T>) -> Size fails Refusal {
   claim succeeds == @has(object)
+  claim if fails { fails :freed }
   claim if succeeds { result == @slots_of(object) }
 
   @forest.slot_count(@live_id(object))
@@ -178,6 +202,7 @@ pub fn ObjectHeap.slot_count(self, object: Handle<T>) -> Size fails Refusal {
 
 pub fn ObjectHeap.root_count(self, object: Handle<T>) -> Size fails Refusal {
   claim succeeds == @has(object)
+  claim if fails { fails :freed }
   claim if succeeds { result == @roots_of(object) }
 
   @forest.root_count(@live_id(object))
@@ -195,6 +220,7 @@ pub fn ObjectHeap.each<T: Owned, E>(self, visit: fn(Handle<T>, T) fails E) fails
 // path that explains why an object is alive.
 pub fn ObjectHeap.supporter(self, object: Handle<T>) -> Handle<T>? fails Refusal {
   claim succeeds == @has(object)
+  claim if fails { fails :freed }
   claim if succeeds { @is_supported_by(object, result) }
 
   @handle_or_none(@forest.parent(@live_id(object)))
@@ -203,6 +229,10 @@ pub fn ObjectHeap.supporter(self, object: Handle<T>) -> Handle<T>? fails Refusal
 // Says whether a slot holds the one link that supports its target.
 pub fn ObjectHeap.is_supporting(self, owner: Handle<T>, slot: Int) -> Bool fails Refusal {
   claim succeeds == @has_slot(owner, slot)
+  claim if fails {
+    if @has(owner) { fails :no_such_slot } else { fails :freed }
+  }
+
   claim if succeeds { result == @holds_support(owner, slot) }
 
   @check_slot(owner, slot)
@@ -252,6 +282,10 @@ internal spec fn ObjectHeap.slots_of(self, object: Handle<T>) -> Int {
 
 spec fn ObjectHeap.has_slot(self, owner: Handle<T>, slot: Int) -> Bool {
   0 <= slot < @slots_of(owner)
+}
+
+spec fn ObjectHeap.lacks_slot(self, owner: Handle<T>, slot: Int) -> Bool {
+  @has(owner) and not @has_slot(owner, slot)
 }
 
 spec fn ObjectHeap.has_or_none(self, target: Handle<T>?) -> Bool {
