@@ -83,7 +83,7 @@ These hold for every heap that the calls can make, of any size. The claims are o
 - **The heap holds exactly what its roots reach.** After every call, a path of links leads from a root to each object. No call frees an object that a root would still reach. That covers the repair, the nursery, and both short cuts that free with no search.
 - **Each freed value comes back once,** from the call that freed it, and `size` falls by that many.
 - **No object is adopted by its own descendant.** Following supporters never loops, and ends at an object with a root. A supporter has exactly one supporting link to its child, and `is_supporting` is true of just those links.
-- **Removing or replacing a link that isn't a supporting one frees nothing.** Every handle finds what it did before, and `work()` gains no search and no step.
+- **Removing or replacing a link that isn't a supporting one frees nothing.** Every handle finds what it did before, the repair isn't called, and `work()` gains no search and no step.
 - **A call does what it says, and no more.** After `link` or `unlink`, the slot holds what was asked for. `root` and `unroot` change one count by one. `insert` gives a new object its value, empty slots and one root. Every other object that survives keeps its value, links and roots.
 - **A freed object's handle never finds anything again,** and `insert` never returns the same handle twice. `has` is true just when `get` finds a value.
 - **A call that's refused changes nothing.** `link`, `unlink`, `root` and `unroot` are refused exactly when an object is gone, the slot doesn't exist, or the count of roots would leave its range. Every call's `Refusal` gives a reason that's true.

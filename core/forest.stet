@@ -193,6 +193,7 @@ internal inline fn Forest.set_link(
   proved require @is_sound() and @view().has(owner) and slot < @view().links.of(owner).size
   proved require target == nobody or @view().has(target)
   claim @linked(old self, owner, slot, target, result)
+  claim if not (old self).view().is_flagged(owner, slot) { Forest.repair never called }
   claim terminates
 
   if @graph.ids.is_young(owner) { return @set_young_link(owner, slot, target) }
