@@ -35,8 +35,8 @@
 =Bags_class#9733d354 d8267bdd 4194304 01e580c7c680000001
 =Bags_count#8d5c4941 61117911 2097152 54dc80
 =Bags_discard#dd9711af 9d70243c 65536 9ebd80
-=Bags_entry#99701cd1 d9910aa9 524288 a63f8021e4701b7480f0806d9e658000006e000080
-=Bags_entry_count#cb7df88c aa553acd 1048576 12168006668030fd70
+=Bags_entry#99701cd1 d9910aa9 524288 a63f8021e4701b7480f0806d9e658000006f000080
+=Bags_entry_count#cb7df88c aa553acd 524288 12168006668030fd70
 =Bags_release#31236cfc cad7507a 65536 a11280
 =Bags_remove#5b6ccbd2 15e5a642 262144 3a1b80d8d66e0df80100006e1b74800001801b748310dd83000180bb3481000101000180585b0110dd805de0800000802a327b000001
 =Bags_resize#c376207e 6d479f5a 8192 ba8a801b7486497b8561be85585b77a3b878585b74988c85bb34852a3280
@@ -44,37 +44,38 @@
 =following#9d3aa8a8 e93cf398 2048 46ba8000007693a280b78280000001
 =home#be3b8e00 7f8ad333 4096 fce680b78280000001
 =max_count#6e33c735 72586102 262144 1b74802a32804b7a6d
-=remove_hashed#5635619d ad0e37c1 512 585b80d5818110dd7f000001585b7f585b80a3b8831216821b7482cdcb810001821b747ccdcb7b00017c00028200017f585b82000080
+=remove_hashed#5635619d ad0e37c1 512 585b80d5818110dd7f000001585b7f585b80a3b8831216821b7482cdcb810001821b747ccdcb7b00017c000282000180585b82000080
 =start_of#4c8dc290 58e779a9 8388608 755b80
 @./core/forest
-=Forest_climbs_to_root#8f591c3e 2519b3c8 2097152 0001801b7482e32f8210dd82c7c6801b74800000761b747f2a325ecad97fff837f1b747f00017500017fbb347f000001000001000073
+=Forest_climbs_to_root#8f591c3e 5d30fca1 2097152 81eb801b748173308110dd81c7c6801b747f0000761b747f2a325f75a17f3e807e000074cad97fff837f1b747f00017200017f00017f000001000001000078
 =Forest_free_all_young#74b33b0d bbd4bc24 1048576 495b801b748470178410dd84585b01cad984a3b884585b0128be84585b84647984000184000001000001000001000001000080
-=Forest_free_loose#aca71c1f 7236e355 262144 0001801b7486345085d6ba810001811b74862bdd85000181000165000181e84d8510dd85cad98510dd85c93b85c93b019b5f85585b011b7488cad98810dd882082017b5c88000288a3b886514c85585b77000185bb3488000001909d851b74851b7485c93b851b740156e101403901000101cad98510dd85585b01cad985a3b885585b7b28be85585b85647985000185000185000001000001000001000001000001bb34850000010001801b748428be83bb348310dd8000017dbb347f1b748293c28100017f000080
+=Forest_free_loose#aca71c1f 7236e355 262144 0001801b7486345085d6ba810001811b74862bdd85000181000165000181e84d8510dd85cad98410dd84c93b84c93b019b5f84585b011b7488cad98710dd872082017b5c87000287a3b886514c85585b77000185bb3487000001909d841b74841b7484c93b841b740156e101403901000101cad98410dd84585b01cad984a3b884585b7b28be84585b84647984000184000184000001000001000001000001000001bb34850000010001801b748428be83bb348310dd8000017dbb347f1b748293c28100017f000080
 =Forest_loosen#41e43b69 daaaec8e 2097152 6e578010dd80585b01cad980000180a3b882a27a80e84d809e0e80000001000001000180cad98047c58010dd80c93b80c93b01b2a980000001000001000001000001
-=Forest_loosen_orphans#8d0e7d33 bb00d9ff 1048576 000180cb10841b7484345083d6ba7b00017b1b74802bdd8000017b00010100017b10dd83585b5e6e578310dd83253e8300017a00028310dd83cad980a3b8804e747f000280cad97f10dd7f585b5fcad97f00017fa3b880a27a7ce84d7c9e0e7c00000100000100017fcad97f10dd7fc93b7fc93b5f9b5f7f585b011b7482cad98010dd802082777b5c80000280a3b87f514c7d585b0100017dbb3480000001909d7f1b747f1b747fc93b7f1b740156e101403901000101cad97f10dd7f585b5fcad97fa3b87f585b0128be7f585b7f64797f00017f00017f00000100000100000100000100000100000100000100000110dd82cad9820001821b7483cad98310dd837993811b74810001010001816e57811b748110dd8010dd7f3e806fcad97dc3a07d00027d00027d00027d00017d585b01cad97dff837d1b747d000101cad97d00017d1b74825ada81e8b87d00017d000001000001000001bb3480000001000001000181000282cad98210dd82c93b82c93b01a1c88200007b585b81000182000183000001000001bb348300000100007f
-=Forest_make_room#bdb8be56 1c668b20 65536 000180a3b8836e5783fb96831e7080cb108100000142e881ff83811b748100017d00018000018100000100000181eb801b7483438c81ff83811b748100017d000180bb3481000001000080
+=Forest_loosen_orphans#8d0e7d33 bb00d9ff 1048576 000180cb10841b7484345083d6ba7b00017b1b74802bdd8000017b00010100017b10dd83585b616e578310dd83253e8300017a00028310dd83cad980a3b8804e747f000280cad97f10dd7f585b5fcad97f00017fa3b880a27a7ce84d7c9e0e7c00000100000100017fcad97f10dd7fc93b7fc93b5f9b5f7f585b011b7482cad98010dd802082777b5c80000280a3b87f514c7d585b6700017dbb3480000001909d7f1b747f1b747fc93b7f1b740156e101403901000101cad97f10dd7f585b5fcad97fa3b87f585b0128be7f585b7f64797f00017f00017f00000100000100000100000100000100000100000100000110dd82cad9820001821b7483cad98310dd837993811b748100016c0001816e57811b748110dd8010dd7f3e806fcad97dc3a07d00027d00027d00027d00017d585b01cad97dff837d1b747d00016ccad97d00017d1b74825ada81e8b87d00017d000001000001000001bb3480000001000001000181000282cad98210dd82c93b82c93b01a1c88200007b585b81000182000183000001000001bb348300000100007f
+=Forest_make_room#bdb8be56 1c668b20 131072 000180a3b8836e5783fb96831e7080cb108100000142e881ff83811b748100017d00018000018100000100000181eb801b7483438c81ff83811b748100017d000180bb3481000001000080
 =Forest_orphan_wide_children#652ab6b2 58b1a12c 16 6e578010dd80c93b01c93b800001801b7498cad99810dd982082987b5c010002986e57989e0e98000001bb3498000001000080000001
-=Forest_promote#10713066 3ed8da70 1048576 0001801b74836e57820001821b748725c187bb34820000011b74836e578210dd82c93b82c93b010001821b7486cad985cd64856e5781a3b881585b7a000181000001bb3485000001bb34820000010001801b7483909d821b74821b7482c93b011b748256e1824039010001011b7482fc6e82585b01bb3482405b80
-=Forest_reattach#13c3a30c e41c325f 131072 6e5780c3a080000280000280000280000180585b77cad980ff83801b74800001016e57800001801b74855ada85e8b880cad980ff83801b74800001010001806e5780158380cb10841b7484345084d6ba6d00016d1b74722bdd7200016d00010100016d73308410dd84c93b84c93b0181eb841b7489cad98810dd882082017b5c88a3b8886e578710dd87000283cad97fc3a07f00027f00027f00027f00017f585b7900017fcad98310dd8341a301988c83cad98310dd83278901cad983ebcb83cad983cad983ff83831b74830001010001836e5783158383000001000001000001000001000001000001000001000001000288cad98210dd82253e80000180000282cad980000180000001000001000287cad98010dd80000101000180cad98010dd80278901cad980ebcb80cad980a3b880585b75000180000001000001000001000001000187000188bb3488000001000001871c80000001000001000001000001000001
-=Forest_reattach_loose#b4c66ca9 0a958b09 262144 0001801b7486345085d6ba810001811b74862bdd85000181000101000181e84d8510dd850001851b7486cad98610dd86bb3483a3b886000183000001cad98510dd85000185585b8010dd860001857993841b74840001010001846e578410dd8400017ba3b885585b7b000185000001000001bb3485000001000080
+=Forest_promote#10713066 3d070966 1048576 0001801b74836e57823058821b748725c187bb34820000011b74836e578210dd82c93b82c93b010001821b7486cad985cd64856e5781a3b881585b7a000181000001bb3485000001bb34820000010001801b7483909d821b74821b7482c93b011b748256e1824039010001011b7482fc6e82585b01bb3482000080
+=Forest_reattach#13c3a30c e41c325f 131072 6e5780c3a080000280000280000280000180585b77cad980ff83801b74800001016e57800001801b74855ada85e8b880cad980ff83801b74800001010001806e5780158380cb10841b7484345083d6ba700001701b74752bdd7400017000010100017073308310dd83c93b83c93b0181eb831b7488cad98810dd882082017b5c88a3b8886e578610dd86000282cad97ec3a07e00027e00027e00027e00017e585b7800017ecad98210dd8241a301988c82cad98210dd82278901cad982ebcb82cad982cad982ff83821b74820001010001826e5782158382000001000001000001000001000001000001000001000001000287cad98210dd82253e80000180000282cad980000180000001000001000287cad98010dd80000101000180cad98010dd80278901cad980ebcb80cad980a3b880585b75000180000001000001000001000001000187000187bb3488000001000001871c80000001000001000001000001000001
+=Forest_reattach_loose#b4c66ca9 0a958b09 262144 0001801b7486345085d6ba810001811b74862bdd85000181000101000181e84d8510dd850001851b7486cad98610dd86bb3483a3b886000183000001cad98510dd85000184585b8010dd860001857993841b74840001010001846e578410dd8400017ba3b885585b7b000185000001000001bb3485000001000080
 =Forest_reorders#cdcd3105 96ba1c38 1048576 10dd80000001e32f806e5780ff83801b748000016e000180a3b8806e577e23267eca9678000178000001cad97d10dd7d00017d585b7900000100000197797f000280cad97dcad97d10dd7d00010195b87da3b87fa8ee7ddef77d0000011b747d00017c2cfe7100017d000080000001000001000001000001
-=Forest_repair#55f45c62 aefd4431 2097152 1b74805de078585b0110dd80585b7e6e5780a3b8804e747b000280cad97f00017f1b7480cad98010dd807993801b74800001560001806e57801b748010dd7d10dd7d3e807dcad97fc3a07f00027f00027f00027f00017f585b01cad97fff837f1b747f000156cad97f00017f1b74845ada84e8b87f00017f000001000001000001bb347a00000100000100017900027f00027f585b0100007f0000012a327d000001
+=Forest_repair#55f45c62 aefd4431 2097152 1b74805de078585b0110dd80585b7e6e5780a3b8804e747b000280cad97f00017f1b7480cad98010dd807993801b74800001560001806e57801b748010dd7d10dd7d3e807dcad97fc3a07f00027f00027f00027f00017f585b01cad97fff837f1b747f000156cad97f00017f1b74845ada84e8b87f00017f000001000001000001bb347b00000100000100017900027f00027f585b0100007f0000012a327d000001
 =Forest_replace_young_link#0990e2a8 2174f400 131072 6e578010dd80208201181a8010dd800000015de0806e578010dd80cad980cad9807d9780000001000001000101000180000001cad980d2fc80000280cad980000180000001cad901a3b801585b01000101000180000001000280e32f80cad9801b7480000101585b800000800000010000015de0016e5701c3a001000201000201000201000101585b01000101000001000001000001000001
-=Forest_rescue#c6d323a5 c22994ba 131072 cb1080cb108075698000017a0001801b74846e578310dd83253e83000167000283cad983103083000001bb348300000181eb801b7487a24b866e578610dd86253e86000180000286abc386cad97e10dd7eff837d1b747d00010100017dabc37d585b7d00010100017dff837a1b747a00010100017acad97aabc37a000101cad97ac3a07a00027a00027a00027a00017a585b73cad97aff837a1b747a0001016e577a00017a1b747f5ada7fe8b87a00017a00017a00017e000001000001000001000001000001bb3486000001000080000001000001
-=Forest_rooted_referrer#a5b4f31b 5076bd55 1048576 81eb801b74821b74826e578210dd82bb3480a3b8820001800000016e578110dd8100017f585b7e10dd82ff83811b7481000101000181232681cb1081cb1081baff811b7401a0d001dbd3013e8081000078000001000080
+=Forest_rescue#c6d323a5 c22994ba 131072 cb1080cb108075698000017a0001801b74836e578210dd82253e82000166000282cad982103082000001bb348200000181eb801b7486a24b866e578610dd86253e86000180000286abc386cad97e10dd7eff837d1b747d00010100017dabc37d585b7d00010100017dff83791b747900015c000179cad979abc379000101cad979c3a079000279000279000279000179585b71cad979ff83791b747900015c6e57790001791b747e5ada7de8b87900017900017900017e000001000001000001000001000001bb3486000001000080000001000001
+=Forest_rooted_referrer#a5b4f31b 5076bd55 1048576 81eb801b74821b74826e578210dd82bb3480a3b8820001800000016e578110dd8100017f585b7d10dd82ff83801b7480000156000180232680cb1080cb1080baff801b7401a0d001dbd3013e8080000078000001000080
 =Forest_search#6f9d5355 7626985e 1048576 6e57809e0e803e80811b748043af7d000280585b01000080a6137c000001
 =Forest_set_rank#aead4ef8 6c3b866d 1048576 6e5780b50080cb1080000101000080000001
 =Forest_set_rarer_link#16f731e7 b69aa97f 1048576 6e578010dd80e1267d6ef07d0000017b5c7fffcf80585b8010dd8000010100028000028010dd7f6e577f10dd7fcad97fcad97f7d977f00000100000100010100017f000001cad98010dd8041a37d988c7fcad98010dd8027897dcad97febcb7fa3b880000280cad97f00017f0000016e577ca3b87c585b7400017c000180000001000280e32f7dcad97d1b747d000101585b7d10dd7dcad97d00017d1b74822bdd8100017d00010100017d00017d000001000001a3b87f514c7c585b0100017c00017f000080000001000001000001000001
+=Forest_takes_detour#08d87deb 5a180bea 1048576 0001801b74826e578210dd82ff83801b748000016d0001800001801b7483e32f8310dd837d977e1b7482000172cad982ff83821b7482000175000182bb348200000100000100017e000280000176bb348000000100018010dd80ff83761b747600016d000175cad976abc3760000016e5776cad9761b7476011475c3a075000275000275000275000175585b66cad975ff83751b747500016dcad9750001751b747a5ada7ae8b875000175000001000001000001000076000001000001000001000080
 @./core/graph
 =Graph_add_cell#c42b7b22 1b2db70f 262144 e81c80
 =Graph_apply#22a58b58 53da670c 524288 6e578000028092977f585b7dcad980000080000001000001
 =Graph_change_bag#8277e5b4 6313707e 524288 6e578010dd80585b7b82517f43af7100017f00017f000080000001
 =Graph_discard_bag#a19fc74a fc148b1e 65536 9aed80a3b880cad980585b80000001000080000001
-=Graph_drop_support#c884c877 f7952275 65536 6e5780cad980cad980a3b880585b75ff83801b74800001616e57800001801b74855ada854e8580000080000001000001000001000001
-=Graph_next_older_referrer#acda154e 4cfbbdb4 1048576 9aed80000180af4a8061247f8e3f7f00007f00000100007c000001
+=Graph_drop_support#c884c877 f7952275 65536 6e5780cad980cad980a3b880585b76ff83801b74800001796e57800001801b74855ada844e8580000080000001000001000001000001
+=Graph_next_older_referrer#acda154e 4cfbbdb4 524288 9aed80000180af4a8061247f8e3f7f00007f00000100007c000001
 =Graph_remove_all#5b54fe85 c772dd7e 1 585b801b74a52d0ca50001a4909d9f1b749f1b749fc93b9f1b740156e10140390100010100019f28bea5585ba56479a500019f0001a50000012a3280
 =Graph_unlist_departures#4c311b05 1c3e1b6f 1048576 0001801b74846e5783cad983c3a083000282000282000282000182585b7a000183000001bb3483000080
-=Graph_update_bags#5c7ad85a b4a98213 1048576 0001801b7481c6417e000080
+=Graph_update_bags#5c7ad85a b4a98213 1048576 0001801b7481c6417f000080
 @./core/heap
 =ObjectHeap_check_slot#392a9f41 74fc9ed3 16777216 abc380cb10801b7480000080000001000001
 =ObjectHeap_handle#611556de 33c49520 4194304 909d801b74801b7480c93b801b747756e177403901000101000080
