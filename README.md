@@ -31,12 +31,12 @@ An object has a value, a count of roots, and a fixed number of slots, each of wh
 | `unroot(object)` | Removes one root. Returns the freed values. |
 | `get(object)`, `has(object)` | Find an object's value, which you can change in place, unless it has been freed. |
 | `target(owner, slot)`, `slot_count(object)`, `root_count(object)` | Read the graph. |
-| `size`, `each(visit)` | Count or visit the objects. |
+| `size`, `each(visit)` | Count or visit the objects. `each` takes time for as many as the heap has ever held at once. |
 | `supporter(object)`, `is_supporting(owner, slot)` | Read the forest, to see what keeps an object alive. |
 | `work()` | Counts the searches so far, and their steps. |
 
 - **A handle keeps nothing alive,** even inside another object's value. Only roots and links do. To move an object, make the new link first, or root it until you're done.
-- Use a handle only with the heap that it came from. Another heap may take it for one of its own.
+- Use a handle only with the heap that it came from. Another heap may take it for one of its own, and edit or free the wrong object.
 - A call fails with a `Refusal` if an object was `:freed`, has `:no_such_slot` or is `:not_rooted`, or if the heap is `:full`. Ids are 32 bits, so there's room for about four billion objects. The slots of objects that have more than five count toward that too.
 - An object with an Int and up to five slots takes 65 bytes, and 32 or more extra if over five links lead to it. A wider object takes 12 more for each slot, with their count rounded up to a power of two. Values are stored beside the links, so put a large one in a Box. Freed objects' memory is kept for later ones.
 
@@ -66,12 +66,18 @@ These are means over a million edits, each of one or more calls. A step is one l
 | Take from a queue and add to it | 4 | 4 | 60 | 60 |
 | Move a ring's only root to the next item | 7 | 7 | 40 | 40 |
 | Move a random item to the front of a doubly linked list | 5 | 5 | 70 | 520 |
-| Rotate a random node of a tree with parent links | 21 | 25 | 140 | 870 |
-| Redirect a link in a random graph | 1 | 3 | 20 | 300 |
+| Rotate a random node of a tree with parent links | 22 | 26 | 140 | 870 |
+| Redirect a link in a random graph | 2 | 4 | 20 | 300 |
 
 For all the workloads, run `stet build bench/main.stet -o tmp/bench && tmp/bench 1000000 1000000`.
 
-**One call can still take a long time.** It visits all that it frees. It can also visit much that survives, if it cuts off a large subtree whose other ways to a root are all far from the cut or very deep. One edit of a random graph of 300,000 objects took half a million steps. Once in about 70 billion insertions, every rank is renumbered.
+**One call can still take a long time.** It visits all that it frees. It can also visit much that survives, if it cuts off a large subtree whose other ways to a root are all far from the cut or very deep. One edit of a random graph of 300,000 objects took two million steps. Every rank is renumbered once in about 70 billion insertions, or sooner if repairs move ranks too.
+
+These edits cost about as much as the whole structure, each time that they're made:
+
+- Moving a cursor among the children of a wide object, if only their links back to it keep it alive. The repair has to ask them one by one. Give that object a root, and the moves are cheap.
+- Cutting a long list far from both ends, and joining the parts the other way round.
+- Letting go of one end of a doubly linked list, if that end supported it and only the far end is still held.
 
 An id that has been reused over 220 times outgrows its byte, and is slower to check. If every id has, the busy load takes 30% longer, and 4 more bytes for each object.
 
@@ -103,7 +109,7 @@ Inside, bags are proved to be multisets, and the graph to keep each object's slo
 ## What's only tested
 | Rule | Tests |
 |-|-|
-| Ordinary edits touch few objects. | bench/workloads.tests limits each workload's mean steps. test/large.stet does so on a million objects. |
+| Ordinary edits touch few objects. | bench/workloads.tests limits each workload's mean steps. test/large.stet does so on a million objects. tests/cursors.tests does so for a cursor on generated rings and lists. |
 | No call panics, and `each` visits every object once. | tests/model.tests compares the heap with a plain tracing one, on generated calls, random graphs, wide objects, long mixed sessions, and every graph of three young or old objects with two slots. core/forest.tests crowds the ranks, and takes them to their limits. test/busy.stet runs a million objects. |
 | Freed objects' cells, slots and bags are reused. | core/heap.tests, core/graph.tests and core/bags.tests. |
 | Another package can compare handles and use them as keys, and has nothing to prove. | test/importer.sh. slow/importer-claims.sh, which is run by hand, tries one that has a claim of its own. |

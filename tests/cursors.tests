@@ -110,3 +110,22 @@ test "a short move of a cursor touches a small part of what it holds" (seed: u32
   expect walk.heap.size == objects
   expect (walk.heap.work().steps - before) / moves <= steps_per_move
 }
+
+// README.md gives this advice. Without the root, each move would ask most of the children.
+test "a move among many children is cheap while their parent has a root" {
+  var heap = ObjectHeap<Int>.new()
+  (holder, parent) = (heap.insert(0, 2), heap.insert(0, size))
+  items = List.filled_by(size, _ => heap.insert(0, 1))
+  for slot, item in items {
+    _ = heap.link(item, 0, parent)
+    _ = heap.link(parent, slot, item)
+  }
+
+  var walk = Walk { heap, grip: each(Grip.all), holder, items }
+  walk.move_to(0)
+  for node in items + [parent] { _ = walk.heap.unroot(node) }
+  walk.heap.root(parent)
+  before = walk.heap.work().steps
+  for at in 1..=moves { walk.move_to(at) }
+  expect (walk.heap.work().steps - before) / moves <= 10
+}
