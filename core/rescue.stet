@@ -217,11 +217,11 @@ inline fn Forest.is_near_root(edit self, start: ObjectId, floor: Int) -> Bool {
 
   var id = start
   for _ in 0..max_detour_length {
+    // `id` is above `start`, so if it leads to a root, so does `start`.
     invariant view.climbs_through(start, id)
 
     @work.steps += 1
     object = @graph.object(id)
-    proof @graph.describes(id)
     if object.support == no_referrer {
       proof if object.roots > 0 { view.anchors_path(view, start, id) }
       return object.roots > 0
@@ -229,7 +229,6 @@ inline fn Forest.is_near_root(edit self, start: ObjectId, floor: Int) -> Bool {
 
     if object.rank < floor {
       proof view.anchors_below(floor, id)
-      proof view.anchors_path(view, start, id)
       return true
     }
 
@@ -253,6 +252,5 @@ inline fn Forest.change_parent(edit self, id: ObjectId, referrer: Referrer) {
   @leave_parent(id)
   @adopt(id, referrer)
   proof @view().all_stay_anchored(view)
-  proof @view().anchors_by_parent(id)
   proof @view().goes_on_tracking(view, @orphans())
 }
