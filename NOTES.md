@@ -1,13 +1,11 @@
 # Notes
 
 ## Open questions
-- SPEC.md doesn't say how an object's links are named. Here an object has a fixed number of slots, chosen when it's inserted, and each slot holds one link or none. An object that has to grow is replaced by a larger one.
-- "Whatever can't be reattached is returned at once" is read as: the call that cut the link hands the dead objects' values back to its caller, who does the cleanup. The heap runs no finalizers.
-- "Ordinary edits should touch very few objects" gives no number. It's read as: on lists, queues, rings and trees, the average work for an edit barely grows with the size of the structure. A single edit may still cost more.
-- Are the three costly edits that README.md lists ordinary? They're taken not to be. The likeliest is a cursor among a wide object's children, when nothing else holds that object. To make that cheap, every `link` and `root` would have to leave a hint for the repair.
-- Should a heap refuse another heap's handle? It doesn't, and may edit or free one of its own objects instead. To tell them apart, each handle would have to carry its heap's number, which `new` would take from its caller or from a port.
+None. The owner has decided the earlier ones, which are now the first five of the other rules.
 
 ## Rules that must always hold
+The first eight hold of plain and ordered heaps, and still do after a heap has been emptied.
+
 1. After every operation, the heap holds exactly the objects that its roots can reach. Nothing that I can reach is freed, and no garbage stays, even in a ring.
 2. Each freed value comes back to me once, from the very call that made it unreachable.
 3. No object is ever adopted by its own descendant. Following supporters from any object ends at a root.
@@ -16,9 +14,18 @@
 6. A handle to a freed object never finds another object, and a call that's refused changes nothing.
 7. A call makes the edit that I asked for, and leaves every other surviving object's value, links and roots alone.
 8. Every call ends, and `insert` is refused only when the heap's 32-bit numbers are running out.
+9. An ordered heap never hands an object back before one that links to it, unless each leads to the other. Then they come in the same group, and only then.
 
 ## Other rules
-- The values that one call frees come back in no promised order.
+- Decided: an object has a fixed number of slots, chosen when it's inserted, and each slot holds one link or none. An object that has to grow is replaced by a larger one.
+- Decided: the call that cut the link hands the dead objects' values back to its caller, who does the cleanup. The heap runs no finalizers.
+- Decided: "very few objects" means that on lists, queues, rings and trees, the average work for an edit barely grows with the size of the structure. A single edit may still cost more.
+- Decided: the three costly edits aren't ordinary. README.md has to warn of them.
+- Decided: using another heap's handle is the caller's mistake. A heap doesn't refuse one, and may edit or free one of its own objects instead. README.md has to warn of that.
+- A plain heap returns the values that one call frees in no promised order.
+- An ordered heap returns groups. Of those that rule 9 lets come next, the next is the one with the newest member, and a group's members come newest first. Only inserting an object sets its age.
+- Each member of a group has its latest value and the handle that it had.
+- `clear` empties either kind of heap. It removes every root, returns everything as one freeing, and is never refused.
 - A refused `insert` drops the value that it was given.
 - `:full` is only about the heap's 32-bit numbers. No call is refused for lack of memory.
 - Pointing a slot at the object that it already links to does nothing, and so does emptying an empty slot.
