@@ -29,6 +29,7 @@ An object has a value, a count of roots, and a fixed number of slots, each of wh
 | `unlink(owner, slot)` | Empties a slot. Returns the freed values. |
 | `root(object)` | Adds a root. |
 | `unroot(object)` | Removes one root. Returns the freed values. |
+| `clear()` | Removes every root, and returns all the values. It's never refused. The heap can be used again, and no earlier handle will find anything. |
 | `get(object)`, `has(object)` | Find an object's value, which you can change in place, unless it has been freed. |
 | `target(owner, slot)`, `slot_count(object)`, `root_count(object)` | Read the graph. |
 | `size`, `each(visit)` | Count or visit the objects. `each` takes time for as many as the heap has ever held at once. |

@@ -168,11 +168,21 @@ internal inline fn Forest.remove_root(edit self, id: ObjectId, live_count: Size)
   @lose_support(id)
 }
 
+// Returns every object's value.
+internal fn Forest.remove_all_roots(edit self, live_count: Size) -> List<T> {
+  proved require @is_sound()
+  claim @is_sound() and @graph.contents().lost((old @graph).contents(), result)
+  claim @graph.is_empty()
+
+  (@all_roots, @extra_roots) = (0, Map())
+  @free_everything(live_count)
+}
+
 fn Forest.free_everything(edit self, live_count: Size) -> List<T> {
   proved require @graph.is_valid() and @is_idle() and @all_roots == 0
   proved require every id: ObjectId { not @extra_roots.has(id) }
   claim @is_sound() and @graph.contents().lost((old @graph).contents(), result)
-  claim every id: ObjectId { @roots_of(id) == 0 }
+  claim @graph.is_empty() and every id: ObjectId { @roots_of(id) == 0 }
 
   @work.searches += 1
   @work.steps += @graph.cells.size - 1

@@ -176,6 +176,19 @@ pub fn ObjectHeap.unlink(edit self, owner: Handle<T>, slot: Int) -> List<T> fail
   @link(owner, slot, none)
 }
 
+// Removes every root, and so frees every object and returns all the values. The heap can be used
+// again, and no earlier handle will find anything in it.
+pub fn ObjectHeap.clear(edit self) -> List<T> {
+  claim @size == 0 and every object: Handle<T> { not @has(object) }
+  claim @made(old self, :clear, result)
+  claim terminates
+
+  freed = @forest.remove_all_roots(@size)
+  @size = 0
+  proof @changed(old self, :clear, freed)
+  freed
+}
+
 // Returns the object that a slot links to, or none if the slot is empty.
 pub fn ObjectHeap.target(self, owner: Handle<T>, slot: Int) -> Handle<T>? fails Refusal {
   claim succeeds == @has_slot(owner, slot)
@@ -360,10 +373,15 @@ spec fn ObjectHeap.keeps_all_but(self, earlier: ObjectHeap<T>, new: Handle<T>) -
   }
 }
 
-internal spec type Edit<T> = root(Handle<T>) | unroot(Handle<T>) | link(Handle<T>, Int, Handle<T>?)
+internal spec type Edit<T> =
+  | root(Handle<T>)
+  | unroot(Handle<T>)
+  | link(Handle<T>, Int, Handle<T>?)
+  | clear
 
 // The roots and links that there would be after an edit, if nothing were freed.
 internal spec fn ObjectHeap.roots_after(self, change: Edit<T>, object: Handle<T>) -> Int {
+  if change is :clear { return 0 }
   @roots_of(object) + Int(change == :root(object)) - Int(change == :unroot(object))
 }
 

@@ -140,3 +140,19 @@ test "each stops at its closure's first failure" {
   for n in [3, 8, 10] { _ = heap.insert(n, 0) }
   expect heap.each((_, value) => if value > 5 { fail Found { value } }) fails Found { value: 8 }
 }
+
+test "clearing removes every root, and leaves none for the objects that come later" {
+  var heap = ObjectHeap<Text>.new()
+  earlier = ["writer", "file", "log", "timer"].map(name => heap.insert(name, 1))
+  for at in 0..2 { _ = heap.link(earlier[at], 0, earlier[at + 1]) }
+  for _ in 1..300 { heap.root(earlier[2]) }
+  expect heap.clear().sorted() == ["file", "log", "timer", "writer"] and heap.size == 0
+  expect heap.clear().is_empty()
+
+  for object in List.filled_by(4, _ => heap.insert("later", 1)) {
+    for _ in 0..299 { heap.root(object) }
+    expect heap.root_count(object) == 300
+  }
+
+  expect earlier.all(object => heap.get(object) is none)
+}

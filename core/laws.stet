@@ -11,6 +11,7 @@ pub type Call =
   | root(Object)
   | unroot(Object)
   | link(Object, Int, Object?)
+  | clear
 
 pub proof fn has_says_whether_get_finds(heap: IntHeap, object: Object) {
   claim heap.has(object) == (heap.get(object) is not none)
@@ -135,5 +136,6 @@ fn make(edit heap: IntHeap, call: Call) {
     :root(object) => heap.root(object)
     :unroot(object) => _ = heap.unroot(object)
     :link(owner, slot, target) => _ = heap.link(owner, slot, target)
+    :clear => _ = heap.clear()
   }
 }

@@ -84,6 +84,11 @@ fn Pair.link(edit self, number: Int, slot: Int, target_number: Int?) {
   }
 }
 
+fn Pair.clear(edit self) {
+  for edit object in @plain.objects { object.roots = 0 }
+  expect @heap.clear().sorted() == @plain.collect()
+}
+
 // The heap treats its newest objects differently, until an old object links to one of them. A wide
 // object is old from the start.
 fn Pair.age(edit self) {
@@ -141,7 +146,7 @@ fn Pair.expect_path_to_root(self, start: Handle<Int>) {
 // A pick counts back from the newest object, whether or not that's still alive.
 type Pick = Int where 0 <= it < 6
 type Slot = Int where 0 <= it < 3
-type Step = insert(Slot) | root(Pick) | unroot(Pick) | link(Pick, Slot, Pick?) | age
+type Step = insert(Slot) | root(Pick) | unroot(Pick) | link(Pick, Slot, Pick?) | age | clear
 
 fn Pair.picked(self, pick: Pick) -> Int { @handles.size - 1 - pick }
 
@@ -152,6 +157,7 @@ test "any calls have the same outcome as in a plain heap" (steps: List<Step>) {
     match step {
       :insert(slots) => pair.insert(slots)
       :age => pair.age()
+      :clear => pair.clear()
       :root(pick) => pair.root(pair.picked(pick))
       :unroot(pick) => pair.unroot(pair.picked(pick))
       :link(pick, slot, target) => {
@@ -243,6 +249,20 @@ test "a long session with objects of every width has the same outcome as in a pl
   }
 
   pair.expect_agreement()
+}
+
+// The first phase leaves far more cells than most of the later ones use.
+test "a heap that's cleared now and then has the same outcome as a plain heap" (seed: u32) {
+  set_time_limit(120s)
+  var rng = random.new(seed), pair = Pair {}
+  for _ in 0..rng.below(80) { pair.insert(1) }
+  for _ in 0..6 {
+    for _ in 0..rng.below(4 * pair.heap.size + 1) { pair.unroot(rng.below(pair.handles.size)) }
+    for _ in 0..rng.below(80) { pair.edit_at_random(edit rng) }
+    pair.expect_agreement()
+    pair.clear()
+    pair.expect_agreement()
+  }
 }
 
 fn Pair.edit_at_random(edit self, edit rng: random.Rng) {

@@ -84,6 +84,7 @@ spec fn ObjectHeap.made_by_id(self, earlier: ObjectHeap<T>, change: Edit<T>, fre
         and @forest.has_same_roots(earlier.forest)
         and @contents().lost(earlier.contents_after(change), freed)
     }
+    :clear => @forest.graph.is_empty() and @contents().lost(earlier.contents(), freed)
   }
 }
 
