@@ -141,7 +141,7 @@ internal inline fn Forest.remove_root(edit self, id: ObjectId, live_count: Size)
 
   // With no roots left, everything is garbage. Unless few cells are in use, it's quicker to read
   // them all in order than to follow the links.
-  if @all_roots == 0 and live_count > @graph.cells.size / 8 {
+  if @all_roots == 0 and @graph.is_dense_with(live_count) {
     proof start.has_last_root(id)
     return @free_everything(live_count)
   }
@@ -170,7 +170,7 @@ internal inline fn Forest.remove_root(edit self, id: ObjectId, live_count: Size)
 
 // Returns every object's value.
 internal fn Forest.remove_all_roots(edit self, live_count: Size) -> List<T> {
-  proved require @is_sound()
+  proved require @is_sound_with(live_count)
   claim @is_sound() and @graph.contents().lost((old @graph).contents(), result)
   claim @graph.is_empty()
 
@@ -181,13 +181,13 @@ internal fn Forest.remove_all_roots(edit self, live_count: Size) -> List<T> {
 fn Forest.free_everything(edit self, live_count: Size) -> List<T> {
   proved require @graph.is_valid() and @is_idle() and @all_roots == 0
   proved require every id: ObjectId { not @extra_roots.has(id) }
+  proved require @graph.is_dense_with(live_count) or live_count == @graph.contents().object_count()
   claim @is_sound() and @graph.contents().lost((old @graph).contents(), result)
   claim @graph.is_empty() and every id: ObjectId { @roots_of(id) == 0 }
 
   @work.searches += 1
-  @work.steps += @graph.cells.size - 1
   @young_roots = 0
-  values = @graph.remove_all(live_count)
+  values = @graph.remove_all(live_count, edit @work.steps)
   proof @is_sound_when_empty()
   values
 }

@@ -306,17 +306,21 @@ inline fn Graph.vacate(edit self, id: ObjectId, generation: Generation) -> T {
   }
 }
 
-// Removes every object, last first, so that later ones fill the cells in order again.
-internal fn Graph.remove_all(edit self, count: Size) -> List<T> {
-  proved require @is_valid()
+// Whether there are enough objects to pay for reading every cell.
+internal inline fn Graph.is_dense_with(self, count: Size) -> Bool { count > @cells.size / 8 }
+
+// Removes every object, last first, so that later ones fill the cells in order again. Each cell
+// that it visits is a step.
+internal fn Graph.remove_all(edit self, count: Size, edit steps: Int) -> List<T> {
+  proved require @is_valid() and (@is_dense_with(count) or count == @contents().object_count())
   claim @is_valid() and @is_empty() and @contents().lost((old self).contents(), result)
 
   var values = List<T>()
   values.reserve_exact(count)
-  @first_vacant = nobody
-  @vacancies = proof_only([])
+  end = @unchain_front(count)
+  steps += end - 1
   spec was = (old self).contents()
-  for at in reverse 1..@cells.size {
+  for at in reverse 1..end {
     invariant chains_from(at, @vacancies, @first_vacant, @gaps())
     invariant every done in at..@cells.size {
       @cells[done] is :vacant(_, last)
@@ -357,6 +361,35 @@ internal fn Graph.remove_all(edit self, count: Size) -> List<T> {
   prove @contents().generations == was.generations and was.values[0] is none
   prove every value: T { @contents().copies(value) == 0 }
   values
+}
+
+// Returns a position that's past every object, and takes the cells before it off the chain.
+// Stopping short of the last cell keeps a heap that was once large from being slow to empty ever
+// after.
+fn Graph.unchain_front(edit self, count: Size) -> Size {
+  if @is_dense_with(count) {
+    @first_vacant = nobody
+    @vacancies = proof_only([])
+    return @cells.size
+  }
+
+  // The chain is in no order. But one cell is taken off it for each reusable one that's passed, so
+  // once all that were taken have been passed, they're the same cells.
+  var at = 1, objects_left = count, highest_taken = 0
+  while objects_left > 0 or at <= highest_taken {
+    if @cells[at] is not :vacant(_, generation) {
+      objects_left -= 1
+    } else if generation != last_generation {
+      highest_taken = max(highest_taken, Int(@first_vacant))
+      :vacant(next, _) = @cells[Int(@first_vacant)] else panic("only vacant cells are chained")
+      @first_vacant = next
+      @vacancies = proof_only(@vacancies[..@vacancies.size - 1])
+    }
+
+    at += 1
+  }
+
+  at
 }
 
 // Makes a cell vacant, and returns what it held.

@@ -88,6 +88,28 @@ test "an id is retired before its generation can wrap around" {
   expect graph.add(3, 0, rank: 0) != first
 }
 
+type Fate = kept | freed | retired
+
+// The cells of `spares` make the graph sparse. The others are freed in the order of their turns.
+test "after removing everything, each cell that isn't retired is reused once" (
+  fates: List<(u8, Fate)>,
+) {
+  var graph = Graph<Int>.new()
+  plans = fates.map(((turn, fate)) => (turn, fate, graph.add(0, 0, rank: 0)))
+  spares = List.filled_by(8 * fates.size, _ => graph.add(0, 0, rank: 0))
+  for id in spares { _ = graph.remove(id) }
+  var reusable = copy spares
+  for (_, fate, id) in plans.sorted_by(plan => plan.0) {
+    if fate is :retired { graph.ids.enter_old(id, last_generation) } else { reusable.push(id) }
+    if fate is not :kept { _ = graph.remove(id) }
+  }
+
+  var steps = 0
+  count = fates.count(((_, fate)) => fate is :kept)
+  expect graph.remove_all(count, edit steps).size == count and steps <= fates.size
+  expect reusable.map(_ => graph.add(0, 0, rank: 0)).sorted() == reusable.sorted()
+}
+
 test "a freed object's bag is reused" {
   var graph = Graph<Int>.new(), bags = Set<BagId>()
   referrer_count = each(5, 100)

@@ -156,3 +156,18 @@ test "clearing removes every root, and leaves none for the objects that come lat
 
   expect earlier.all(object => heap.get(object) is none)
 }
+
+test "a heap that was once large is cheap to clear again and again" {
+  var heap = ObjectHeap<Int>.new()
+  objects = List.filled_by(1000, n => heap.insert(n, 0))
+  for object in objects.first_items(each(0, 990, 1000)) { _ = heap.unroot(object) }
+  _ = heap.clear()
+  before = heap.work().steps
+  for n in 0..1000 {
+    _ = heap.insert(n, 0)
+    expect heap.clear() == [n]
+  }
+
+  // One of them may have to put all the cells back in order.
+  expect heap.work().steps - before < 2000
+}
