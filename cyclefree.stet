@@ -1,15 +1,29 @@
 // A heap of linked objects that frees each one the moment that no root can reach it, even if it's
 // part of a cycle. The call that cuts the last path returns the dead objects' values.
 //
-// The calls and their claims are in core/heap.stet.
+// The calls and their claims are in core/heap.stet, and those of an ordered heap are in
+// core/ordered.stet.
 
 pub module
 
 import ./core/forest
 import ./core/heap
+import ./core/ledger
+import ./core/ordered
 
 // Each object has a value, a fixed number of slots that may link to objects, and a count of roots.
 pub type ObjectHeap<T: Owned> = heap.ObjectHeap<T>
+
+// Has the same calls as an ObjectHeap, but returns freed objects as groups, in an order that's safe
+// for cleanup. A group comes after every other that links to it. Of those that could come next, the
+// one with the newest member does.
+pub type OrderedHeap<T: Owned> = ordered.OrderedHeap<T>
+
+// Freed objects that all led to one another, newest first, or else one that was in no ring.
+pub type Group<T: Owned> = ledger.Group<T>
+
+// A freed object's `value`, and the `handle` that it had, which no longer finds anything.
+pub type Freed<T: Owned> = ledger.Freed<T>
 
 // Names an object, but doesn't keep it alive. Once the object is freed, the handle finds nothing.
 // Nothing ties a handle to one heap, so use it only with the heap that it came from.

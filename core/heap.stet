@@ -12,11 +12,14 @@ import ./view { View }
 
 // Names an object, but doesn't keep it alive. Once the object is freed, the handle finds nothing.
 // Nothing ties a handle to one heap, so use it only with the heap that it came from.
-pub type Handle<T> { id: ObjectId, generation: Generation }
+pub type Handle<T> { internal readonly id: ObjectId, generation: Generation }
   claim @generation > 0  // The registry gives 0 for an id that isn't in use.
 
 // Without this, other packages couldn't compare handles or use them as keys, though this one could.
 pub Handle is Equal
+
+// An ordered heap's handles are those of the plain heap inside it, whose values have another type.
+internal fn Handle.retyped<T, U>(self) -> Handle<U> { Handle { id: @id, generation: @generation } }
 
 // Each object has a value, a fixed number of slots that may link to objects, and a count of roots.
 pub type ObjectHeap<T: Owned> { forest: Forest<T>, pub readonly size: Size }
@@ -75,6 +78,13 @@ pub fn ObjectHeap.insert(edit self, take value: T, slots: Size) -> Handle<T> fai
   @size += 1
   proof @inserted(old self, Handle { id, generation }, old value, slots)
   Handle { id, generation }
+}
+
+// Adds an object whose value is its own id, so that the call that frees it will name it.
+internal fn insert_own_id(edit heap: ObjectHeap<Int>, slots: Size) -> Handle<Int> fails Refusal {
+  object = heap.insert(0, slots)
+  if edit heap.get(object) is some(value) { value = Int(object.id) }
+  object
 }
 
 // Returns the value itself and not a copy, so "if edit heap.get(handle) is some(value)" can change

@@ -1,0 +1,134 @@
+// Examples of the order of cleanup.
+
+import cyclefree { Freed, Group, Handle, OrderedHeap }
+
+// An object's value starts as its name.
+type Scene { heap: OrderedHeap<Text> = OrderedHeap.new(), handles: Map<Text, Handle<Text>> = Map() }
+
+// Inserts the objects in order, makes links such as "a>b", and then keeps only the roots named.
+fn Scene.new(names: Str, links: Str, roots: Str, slots: Size = 3) -> Scene {
+  var scene = Scene {}
+  for name in names.words() { scene.insert(name, slots) }
+  scene.link(links)
+  for name in names.words() {
+    if not roots.words().has(name) { expect scene.unroot(name) == "" }
+  }
+
+  scene
+}
+
+fn Scene.at(self, name: Str) -> Handle<Text> { @handles.get(name) else panic("no such name") }
+
+fn Scene.insert(edit self, name: Str, slots: Size) { @handles[name] = @heap.insert(name, slots) }
+
+// Each link goes in its owner's first empty slot.
+fn Scene.link(edit self, links: Str) {
+  for link in links.words() {
+    [owner, target] = link.split('>').map(name => @at(name)) else panic("a link has two ends")
+    var slot = 0
+    while @heap.target(owner, slot) is not none { slot += 1 }
+    expect @heap.link(owner, slot, target).is_empty()
+  }
+}
+
+fn Scene.unroot(edit self, name: Str) -> Text { shown(@heap.unroot(@at(name))) }
+
+fn shown(groups: [Group<Text>]) -> Text {
+  groups.map(group => "[{group.map(member => member.value).join(", ")}]").join(" ")
+}
+
+test "a writer comes before its file, whatever their ages and widths" {
+  var scene = Scene {}
+  writer_slots = each(1, 9)
+  for name in each("writer file", "file writer").words() {
+    scene.insert(name, if name == "writer" { writer_slots } else { 0 })
+  }
+
+  scene.link("writer>file")
+  expect scene.unroot("file") == ""
+  for _ in 0..each(0, 100) { scene.insert("other", 0) }
+  expect scene.unroot("writer") == "[writer] [file]"
+}
+
+test "an object waits for all that link to it" {
+  var scene = Scene.new(
+    "app transaction statement connection",
+    "app>statement statement>connection statement>transaction transaction>connection",
+    roots: "app",
+  )
+
+  expect shown(scene.heap.unlink(scene.at("app"), 0)) == "[statement] [transaction] [connection]"
+  expect scene.heap.size == 1
+}
+
+test "a ring is one group, and a link to itself changes nothing" {
+  names = "dialog window font button"
+  links = "dialog>window window>button button>window button>font font>font"
+  var scene = Scene.new(names, links, roots: "dialog")
+  expect scene.unroot("dialog") == "[dialog] [button, window] [font]"
+
+  scene = Scene.new(names, links, roots: "dialog font")
+  expect scene.unroot("dialog") == "[dialog] [button, window]"
+  expect scene.unroot("font") == "[font]"
+}
+
+test "of the groups that could come next, the one with the newest member does" {
+  var scene = Scene.new("top a b c d e f", "top>b top>c top>d b>e e>b e>a d>f", roots: "top")
+  expect scene.unroot("top") == "[top] [e, b] [d] [f] [c] [a]"
+}
+
+test "a member has its handle and its latest value, and reused memory doesn't make it older" {
+  var scene = Scene.new("x p", "", roots: "x p")
+  expect scene.unroot("x") == "[x]"
+  scene.insert("q", 1)
+  scene.link("p>q q>p")
+  (x, p, q) = (scene.at("x"), scene.at("p"), scene.at("q"))
+  if edit scene.heap.get(p) is some(value) { value = "P" }
+  expect scene.heap.unroot(q).is_empty()
+  expect scene.heap.unroot(q) fails :not_rooted
+  expect scene.heap.unroot(p)
+    == [[Freed { handle: q, value: "q" }, Freed { handle: p, value: "P" }]]
+  expect scene.heap.get(p) is none and scene.heap.get(q) is none and p != x and q != x
+}
+
+test "pointing a slot further down a chain frees what it skips" {
+  var scene = Scene.new("app third second first", "app>first first>second second>third", "app")
+  expect shown(scene.heap.link(scene.at("app"), 0, scene.at("third"))) == "[first] [second]"
+  expect scene.heap.size == 2
+}
+
+test "clearing returns everything in order, and leaves no roots for later objects" {
+  names = "writer file log timer"
+  var scene = Scene.new(names, "writer>file file>log", roots: names)
+  for _ in 1..300 { scene.heap.root(scene.at("log")) }
+  expect shown(scene.heap.clear()) == "[timer] [writer] [file] [log]" and scene.heap.size == 0
+  expect scene.heap.clear().is_empty()
+
+  for object in List.filled_by(4, _ => scene.heap.insert("later", 1)) {
+    for _ in 0..299 { scene.heap.root(object) }
+    expect scene.heap.root_count(object) == 300
+  }
+
+  expect names.words().all(name => scene.heap.get(scene.at(name)) is none)
+}
+
+test "the link that was cut makes no ring of what it held" {
+  var scene = Scene.new("app a b", "app>a a>b b>app", roots: "app")
+  expect shown(scene.heap.unlink(scene.at("app"), 0)) == "[a] [b]"
+}
+
+unique type Ticket { number: Int }
+
+fn Ticket.spend(take self) -> Int { @number }
+
+test "values that can't be copied can be changed in place, and taken from their groups" {
+  var heap = OrderedHeap<Ticket>.new(), spent = List<Int>()
+  tickets = List.filled_by(3, number => heap.insert(Ticket { number }, 0))
+  if edit heap.get(tickets[1]) is some(ticket) { ticket.number = 7 }
+  heap.each((object, ticket) => { expect (ticket.number == 7) == (object == tickets[1]) })
+  for group in take heap.clear() {
+    for member in take group { spent.push(member.value.spend()) }
+  }
+
+  expect spent == [2, 7, 0]
+}
