@@ -1,6 +1,6 @@
-// Compares the package with a plain heap that traces from its roots after every operation.
+// Compares both kinds of heap with a plain heap that traces from its roots after every operation.
 
-import cyclefree { Handle, ObjectHeap }
+import cyclefree { Freed, Group, Handle, ObjectHeap, OrderedHeap }
 import random
 
 // An object's number is its position in the list, and also its value. Numbers aren't reused.
@@ -29,18 +29,63 @@ fn PlainHeap.collect(edit self) -> List<Int> {
   dead
 }
 
-// Makes each call on both heaps, and expects the same outcome.
+// A freed object keeps its links here. No survivor leads back to one.
+fn PlainHeap.freed_from(self, start: Int) -> Set<Int> {
+  var seen = Set<Int>(), stack: List<Int> = [start]
+  while stack.pop() is some(number) {
+    if seen.has(number) or @objects[number].is_live { continue }
+    seen.add(number)
+    stack.append(@objects[number].targets.filter_map(target => target))
+  }
+
+  seen
+}
+
+// Puts what `collect` returned in the order for cleanup.
+fn PlainHeap.in_order(self, dead: [Int]) -> List<List<Int>> {
+  reach = Map.of(dead, number => (number, @freed_from(number)))
+  var left = dead.reversed(), groups = List<List<Int>>()
+  while not left.is_empty() {
+    // An object could come next if it leads back to all that are left and lead to it.
+    newest = left.first_where(number => {
+      left.all(other => leads(reach, number, other) or not leads(reach, other, number))
+    }) else panic("some group has no link to it")
+
+    group = left.filter(other => leads(reach, newest, other) and leads(reach, other, newest))
+    left.retain(number => not group.has(number))
+    groups.push(group)
+  }
+
+  groups
+}
+
+fn leads(reach: Map<Int, Set<Int>>, from: Int, to: Int) -> Bool {
+  reach.get(from) is some(reached) and reached.has(to)
+}
+
+// Makes each call on the model and on both kinds of heap, and expects the same outcome. Given the
+// same calls, the two kinds happen to issue the same handles.
 type Pair {
   heap: ObjectHeap<Int> = ObjectHeap.new(),
+  ordered: OrderedHeap<Int> = OrderedHeap.new(),
   plain: PlainHeap = PlainHeap {},
   handles: List<Handle<Int>> = [],
 }
 
 fn Pair.is_live(self, number: Int) -> Bool { @plain.objects[number].is_live }
 
+fn Pair.expect_freed(edit self, values: [Int], groups: [Group<Int>]) {
+  dead = @plain.collect()
+  expect values.sorted() == dead
+  expect groups == @plain.in_order(dead).map(group => {
+    group.map(number => Freed { handle: @handles[number], value: number })
+  })
+}
+
 fn Pair.insert(edit self, slots: Size) {
   handle = @heap.insert(@handles.size, slots)
   expect not @handles.has(handle)
+  expect @ordered.insert(@handles.size, slots) == handle
   @handles.push(handle)
   @plain.objects.push(PlainObject { targets: List<Int?>.filled(slots, none) })
 }
@@ -48,20 +93,25 @@ fn Pair.insert(edit self, slots: Size) {
 fn Pair.root(edit self, number: Int) {
   if @is_live(number) {
     @heap.root(@handles[number])
+    @ordered.root(@handles[number])
     @plain.objects[number].roots += 1
   } else {
     expect @heap.root(@handles[number]) fails :freed
+    expect @ordered.root(@handles[number]) fails :freed
   }
 }
 
 fn Pair.unroot(edit self, number: Int) {
   if not @is_live(number) {
     expect @heap.unroot(@handles[number]) fails :freed
+    expect @ordered.unroot(@handles[number]) fails :freed
   } else if @plain.objects[number].roots == 0 {
     expect @heap.unroot(@handles[number]) fails :not_rooted
+    expect @ordered.unroot(@handles[number]) fails :not_rooted
   } else {
     @plain.objects[number].roots -= 1
-    expect @heap.unroot(@handles[number]).sorted() == @plain.collect()
+    (values, groups) = (@heap.unroot(@handles[number]), @ordered.unroot(@handles[number]))
+    @expect_freed(values, groups)
   }
 }
 
@@ -70,23 +120,28 @@ fn Pair.link(edit self, number: Int, slot: Int, target_number: Int?) {
   target = target_number.map(other => @handles[other])
   if not @is_live(number) {
     expect @heap.link(owner, slot, target) fails :freed
+    expect @ordered.link(owner, slot, target) fails :freed
   } else if slot >= @plain.objects[number].targets.size {
     expect @heap.link(owner, slot, target) fails :no_such_slot
+    expect @ordered.link(owner, slot, target) fails :no_such_slot
   } else if target_number is some(other) and not @is_live(other) {
     expect @heap.link(owner, slot, target) fails :freed
+    expect @ordered.link(owner, slot, target) fails :freed
   } else {
     was_supporting = @heap.is_supporting(owner, slot)
     work = @heap.work()
     freed = @heap.link(owner, slot, target)
+    groups = @ordered.link(owner, slot, target)
     @plain.objects[number].targets[slot] = target_number
-    expect freed.sorted() == @plain.collect()
+    @expect_freed(freed, groups)
     if not was_supporting { expect freed.is_empty() and @heap.work() == work }
   }
 }
 
 fn Pair.clear(edit self) {
   for edit object in @plain.objects { object.roots = 0 }
-  expect @heap.clear().sorted() == @plain.collect()
+  (values, groups) = (@heap.clear(), @ordered.clear())
+  @expect_freed(values, groups)
 }
 
 // The heap treats its newest objects differently, until an old object links to one of them. A wide
@@ -95,9 +150,32 @@ fn Pair.age(edit self) {
   (wide, newest) = (@heap.insert(-1, 8), @heap.insert(-2, 0))
   _ = @heap.link(wide, 0, newest)
   expect @heap.unroot(wide) == [-1] and @heap.unroot(newest) == [-2]
+  expect @ordered.insert(-1, 8) == wide and @ordered.insert(-2, 0) == newest
+  _ = @ordered.link(wide, 0, newest)
+  expect @ordered.unroot(wide).size == 1 and @ordered.unroot(newest).size == 1
+}
+
+fn Pair.expect_kinds_agree(self) {
+  expect @ordered.size == @heap.size and @ordered.work() == @heap.work()
+  expect @handles.all(handle => @ordered.get(handle) == @heap.get(handle))
+  var visited = 0
+  @ordered.each((handle, number) => {
+    visited += 1
+    expect @heap.get(handle) == number
+    expect @ordered.root_count(handle) == @heap.root_count(handle)
+    expect @ordered.slot_count(handle) == @heap.slot_count(handle)
+    expect @ordered.supporter(handle) == @heap.supporter(handle)
+    for slot in 0..@heap.slot_count(handle) {
+      expect @ordered.target(handle, slot) == @heap.target(handle, slot)
+      expect @ordered.is_supporting(handle, slot) == @heap.is_supporting(handle, slot)
+    }
+  })
+
+  expect visited == @heap.size
 }
 
 fn Pair.expect_agreement(self) {
+  @expect_kinds_agree()
   var visited = 0
   @heap.each((handle, number) => {
     expect @handles[number] == handle and @is_live(number)
@@ -196,6 +274,35 @@ test "a random graph comes apart as it does in a plain heap" (seed: u32) {
   }
 
   expect pair.heap.size == 0
+}
+
+// With about one link for each object, there are many small rings, and many groups to choose from.
+test "a sparse graph in reused cells comes back in the model's order" (seed: u32) {
+  set_time_limit(120s)
+  var rng = random.new(seed), pair = Pair {}
+  size = rng.between(2, 30)
+  var earlier = List.filled_by(size, number => number)
+  rng.shuffle(edit earlier)
+  for _ in earlier { pair.insert(0) }
+  top = pair.handles.size
+  pair.insert(size)
+  for number in earlier { pair.unroot(number) }
+
+  first = pair.handles.size
+  for _ in 0..size { pair.insert(rng.between(2, 7)) }
+  for _ in 0..rng.below(2 * size) {
+    (owner, target) = (first + rng.below(size), first + rng.below(size))
+    pair.link(owner, rng.below(2), target)
+    if rng.below(4) == 0 { pair.link(target, rng.below(2), owner) }
+  }
+
+  for slot in 0..size {
+    pair.link(top, slot, first + slot)
+    if rng.below(10) > 0 { pair.unroot(first + slot) }
+  }
+
+  pair.unroot(top)
+  pair.clear()
 }
 
 // A hub has more slots than a repair's first turn may loosen, and more referrers than an orphan
