@@ -41,6 +41,34 @@ An object has a value, a count of roots, and a fixed number of slots, each of wh
 - A call fails with a `Refusal` if an object was `:freed`, has `:no_such_slot` or is `:not_rooted`, or if the heap is `:full`. Ids are 32 bits, so there's room for about four billion objects. The slots of objects that have more than five count toward that too.
 - An object with an Int and up to five slots takes 65 bytes, and 32 or more extra if over five links lead to it. A wider object takes 12 more for each slot, with their count rounded up to a power of two. Values are stored beside the links, so put a large one in a Box. Freed objects' memory is kept for later ones.
 
+## Ordered cleanup
+An `ObjectHeap` is a plain heap, which returns freed values in no promised order. If the order matters, make an `OrderedHeap`, and link each object to the ones that it needs.
+
+```stet
+import local/cyclefree { OrderedHeap }
+
+fn main() {
+  var heap = OrderedHeap<Text>.new()
+  writer = heap.insert("writer", slots: 1)
+  file = heap.insert("file", slots: 0)
+  _ = heap.link(writer, 0, file)
+  _ = heap.unroot(file)  // This frees nothing, since the writer leads to the file.
+  for group in heap.unroot(writer) {
+    for member in group { Console.print("closing the {member.value}") }  // The writer is first.
+  }
+}
+```
+
+It has the same calls and refusals, and frees the same objects in the same calls. But `link`, `unlink`, `unroot` and `clear` return a list of groups, which is empty if nothing was freed.
+
+1. Freed objects that all lead to one another by links are one group. Any other is a group by itself.
+2. A group comes after every other group that links to it.
+3. Of the groups that could come next, the one with the newest member does. The newest is the one that was inserted last.
+4. A group's members come newest first. No order is safe within a ring, so you may want to flush them all before you close any.
+5. Each member has its `value`, and the `handle` that it had, which you can drop from your own tables.
+
+A `Group<T>` is a `List<Freed<T>>`. To move out values that can't be copied, loop over `take groups` and `take group`. demo/ordered/main.stet also has a ring, and shuts down with `clear`. Try it with `stet run demo/ordered/main.stet`.
+
 ## How it works
 Each object is supported by a root or by one link, whose owner is its parent. A parent ranks below its child, so a chain of parents can't loop (core/forest.stet). Only the loss of a support starts a repair:
 
@@ -54,6 +82,8 @@ A large heap mostly waits for memory, so the rest of the design is about touchin
 - An object's value, slots and latest referrers share one cache line (core/graph.stet). Further referrers go in a bag (core/bags.stet).
 - A handle is checked against one byte, in a list that stays in the cache (core/registry.stet).
 - The newest objects don't tell old ones about their links. If they lose their last root while they're young, they all go at once (core/nursery.stet). So does the whole heap, when its last root goes.
+
+An ordered heap has a plain one inside it, which decides what's freed (core/ordered.stet). A ledger keeps each object's value, its age and a copy of its links (core/ledger.stet). From those it finds the rings among the freed objects (core/rings.stet), and gives each group its turn (core/schedule.stet).
 
 ## What it costs
 All times are from a shared machine, where they vary by a quarter or more.
@@ -80,9 +110,33 @@ These edits cost about as much as the whole structure, each time that they're ma
 - Cutting a long list far from both ends, and joining the parts the other way round.
 - Letting go of one end of a doubly linked list, if that end supported it and only the far end is still held.
 
+`clear` takes time for at most about as many objects as the heap has held at once since it was last cleared.
+
 An id that has been reused over 220 times outgrows its byte, and is slower to check. If every id has, the busy load takes 30% longer, and 4 more bytes for each object.
 
 package.counts tells the compiler which branches are common. After a large change to core/, take it again with `stet build bench/busy/main.stet -o tmp/busy --profile --for-package -- tmp/busy 300000 3000000 1`.
+
+### An ordered heap
+Expect about twice a plain heap's time and memory. With its heap swapped for an ordered one, the busy load took 1.9 times as long, and 240 MB at its peak. A plain heap pays nothing for this.
+
+These are for objects with an Int and two slots, in a heap of a million. Run them with `stet build bench/ordered/main.stet -o tmp/ordered && tmp/ordered`.
+
+| Job | ns, plain | ns, ordered |
+|-|-:|-:|
+| Add an object to a chain | 30 | 60 |
+| Redirect a spare link at random | 130 | 150 |
+| Make and free one object | 16 | 40 |
+| Make and free a writer and its file | 35 | 250 |
+| Free a chain of a million, for each object | 14 | 150 |
+| Free a ring of a million, for each object | 35 | 75 |
+
+| An object with an Int and | Bytes, plain | Bytes, ordered |
+|-|-:|-:|
+| 2 slots | 65 | 135 |
+| 5 slots | 65 | 150 |
+| 16 slots | 210 | 330 |
+
+Ordering n freed objects takes time in proportion to n log n and their slots, however many survive. `work()` doesn't count it. While it runs, it needs about 60 more bytes for each, which includes the groups that it returns, and 40 for each link between them.
 
 ## What's proved
 These hold for every heap that the calls can make, of any size. The claims are on the calls in core/heap.stet, and core/laws.stet draws the spec's rules from them.

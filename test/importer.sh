@@ -10,9 +10,30 @@ stet new . tool empty
 stet add "$package" local/cyclefree
 rm -f src/*.tests
 cat > src/main.stet <<'END'
-import local/cyclefree { Handle, ObjectHeap }
+import local/cyclefree { Handle, ObjectHeap, OrderedHeap }
+
+unique type File { number: Int }
+
+fn File.close(take self) -> Int { @number }
+
+fn cleans_up_in_order() -> Bool {
+  var heap = OrderedHeap<File>.new(), open = Set<Handle<File>>(), closed = List<Int>()
+  files = List.filled_by(3, number => heap.insert(File { number }, 1))
+  open.extend(files)
+  _ = heap.link(files[0], 0, files[2])
+  if edit heap.get(files[1]) is some(file) { file.number = 7 }
+  for group in take heap.clear() {
+    for member in take group {
+      open.swap_remove(member.handle)
+      closed.push(member.value.close())
+    }
+  }
+
+  closed == [7, 0, 2] and open.is_empty() and heap.size == 0
+}
 
 fn main() -> u8 {
+  if not cleans_up_in_order() { return 1 }
   var heap = ObjectHeap<Int>.new(), names = Map<Handle<Int>, Text>()
   (gull, tern) = (heap.insert(1, 1), heap.insert(2, 0))
   names[gull] = "gull"
