@@ -320,6 +320,7 @@ internal fn Graph.remove_all(edit self, count: Size, edit steps: Int) -> List<T>
   end = @unchain_front(count)
   steps += end - 1
   spec was = (old self).contents()
+  prove every value in was.values[end..] { value is none }
   for at in reverse 1..end {
     invariant chains_from(at, @vacancies, @first_vacant, @gaps())
     invariant every done in at..@cells.size {
@@ -367,6 +368,13 @@ internal fn Graph.remove_all(edit self, count: Size, edit steps: Int) -> List<T>
 // Stopping short of the last cell keeps a heap that was once large from being slow to empty ever
 // after.
 fn Graph.unchain_front(edit self, count: Size) -> Size {
+  spec values = (old self).contents().values
+  spec chain = old @vacancies
+  proved require @is_valid() and (@is_dense_with(count) or count == @contents().object_count())
+  claim 1 <= result <= @cells.size and chains_from(result, @vacancies, @first_vacant, @gaps())
+  claim every at in result..@cells.size { @cells[at] is :vacant(_, _) }
+  claim terminates
+
   if @is_dense_with(count) {
     @first_vacant = nobody
     @vacancies = proof_only([])
@@ -377,6 +385,14 @@ fn Graph.unchain_front(edit self, count: Size) -> Size {
   // once all that were taken have been passed, they're the same cells.
   var at = 1, objects_left = count, highest_taken = 0
   while objects_left > 0 or at <= highest_taken {
+    decreases @cells.size - at
+    invariant 1 <= at <= @cells.size
+      and objects_left == values[at..].count(value => value is not none)
+    invariant @vacancies.size == count_from(chain, at) and @vacancies == chain[..@vacancies.size]
+    invariant @first_vacant == (@vacancies.last() else nobody)
+    invariant every taken in @vacancies.size..chain.size { Int(chain[taken]) <= highest_taken }
+
+    proof counts_next(chain, old @first_vacant, @gaps(), at)
     if @cells[at] is not :vacant(_, generation) {
       objects_left -= 1
     } else if generation != last_generation {
@@ -389,6 +405,8 @@ fn Graph.unchain_front(edit self, count: Size) -> Size {
     at += 1
   }
 
+  proof keeps_high_vacancies(chain, old @first_vacant, @gaps(), at)
+  prove every later in at..values.size { values[later] is none }
   at
 }
 

@@ -115,6 +115,43 @@ proof fn push_lower_vacancy(
   claim chains_after(Int(id), vacancies, first, gaps, id, generation)
 }
 
+spec fn count_from(ids: [ObjectId], start: Int) -> Int { ids.count(id => Int(id) >= start) }
+
+proof fn counts_next(vacancies: [ObjectId], first: ObjectId, gaps: [Gap?], at: Int) {
+  require chains(vacancies, first, gaps), at > 0, gaps.size <= 1 << 32
+  claim if at < gaps.size {
+    count_from(vacancies, at) == count_from(vacancies, at + 1) + Int(is_reusable(gaps, id_at(at)))
+  }
+
+  if at < gaps.size { splits_count(vacancies, id_at(at)) }
+}
+
+proof fn splits_count(ids: [ObjectId], id: ObjectId) {
+  claim count_from(ids, Int(id)) == count_from(ids, Int(id) + 1) + ids.count_of(id)
+}
+
+// If only cells before `start` were taken off the chain, and as many as it had, the rest are left.
+proof fn keeps_high_vacancies(vacancies: [ObjectId], first: ObjectId, gaps: [Gap?], start: Int) {
+  spec left = vacancies[..count_from(vacancies, start)]
+
+  require chains(vacancies, first, gaps), start > 0
+  require every taken in left.size..vacancies.size { Int(vacancies[taken]) < start }
+
+  claim chains_from(start, left, left.last() else nobody, gaps)
+
+  taken = vacancies[left.size..]
+  prove vacancies == left + taken and count_from(taken, start) == 0
+  prove count_from(left, start) == left.size
+  prove every id in left { Int(id) >= start }
+  prove every id: ObjectId {
+    vacancies.count_of(id) == left.count_of(id) + taken.count_of(id)
+  }
+
+  prove every id: ObjectId {
+    if Int(id) >= start { taken.count_of(id) == 0 } else { left.count_of(id) == 0 }
+  }
+}
+
 spec fn value_in<T: Owned>(cell: Cell<T>) -> T? {
   if cell is :occupied(_, value) { some(value) } else { none }
 }
