@@ -1,5 +1,3 @@
-import ./digraph { Edge }
-
 const node_count = 7
 
 type Node = Int where 0 <= it < node_count

@@ -8,6 +8,8 @@ const no_turn = -1
 // The groups are numbered in order. Each comes after all the others that have an edge to it, and of
 // those that could come next, the one with the lowest leader does.
 internal fn schedule(graph: Digraph) -> Partition {
+  proved require graph.is_valid()
+
   rings = find_rings(graph)
   between = Digraph {
     size: rings.leaders.size,
