@@ -1,5 +1,7 @@
 // Puts a graph's rings, and its other nodes, in the order for cleanup. This is Kahn's algorithm.
 
+part proofs/turns
+
 import ./digraph { Digraph, Edge, Partition, Walk }
 import ./rings { find_rings }
 
@@ -9,6 +11,8 @@ const no_turn = -1
 // those that could come next, the one with the lowest leader does.
 internal fn schedule(graph: Digraph) -> Partition {
   proved require graph.is_valid()
+  claim is_schedule(result, graph)
+  claim terminates
 
   rings = find_rings(graph)
   between = Digraph {
@@ -19,16 +23,32 @@ internal fn schedule(graph: Digraph) -> Partition {
     }),
   }
 
-  var queue = Queue.new(between, rings.leaders)
+  prove is_between(between, graph, rings) and is_downhill(between, rings)
+  var queue = Queue.new(between, rings)
   var turns = List.filled(between.size, no_turn), leaders = List<Int>()
   while queue.ready.pop(is_lower) is some(leader) {
+    decreases turns.count_of(no_turn)
+    invariant queue.is_sound(between) and queue.follows(rings, turns)
+    invariant are_turns(turns, leaders, rings) and are_in_order(turns, leaders, between, rings)
+
     group = rings.groups[leader]
+    prove queue.offers(rings, turns, leader)
+    prove every other, first in rings.leaders {
+      if queue.waits[other] == 0 and turns[other] == no_turn { leader <= first }
+    } by {
+      prove queue.offers(rings, turns, first)
+    }
+
+    proof queue.gives_turn(between, rings, turns, leaders, group)
     turns[group] = leaders.size
     leaders.push(leader)
-    queue.release(between, rings.leaders, group)
+    queue.release(between, rings, group)
   }
 
-  Partition { groups: rings.groups.map(group => turns[group]), leaders }
+  proof queue.leaves_none(between, rings, turns, 0)
+  order = Partition { groups: rings.groups.map(group => turns[group]), leaders }
+  proof scheduled(order, graph, between, rings, turns)
+  order
 }
 
 // A group waits for each edge from another group that `walk` has yet to take. Once there are none,
@@ -37,25 +57,69 @@ type Queue { walk: Walk, waits: List<Int>, ready: Heap<Int> }
 
 fn is_lower(a: Int, b: Int) -> Bool { a < b }
 
-fn Queue.new(between: Digraph, leaders: [Int]) -> Queue {
+fn Queue.new(between: Digraph, rings: Partition) -> Queue {
+  proved require is_downhill(between, rings)
+  claim result.is_sound(between) and every is_taken in result.walk.is_taken { not is_taken }
+  claim every node: Int {
+    result.ready.items().count_of(node) == Int(is_free(rings, result.waits, node))
+  }
+
   var waits = List.filled(between.size, 0), ready = Heap<Int>()
-  for edge in between.edges {
+  for at, edge in between.edges {
+    invariant every group, count in waits {
+      count == between.edges[..at].count(other => enters(other, group))
+    }
+
     if edge.from != edge.to { waits[edge.to] += 1 }
   }
 
   for group, count in waits {
-    if count == 0 { ready.push(leaders[group], is_lower) }
+    invariant is_heap(ready.items(), is_lower)
+    invariant every node: Int {
+      ready.items().count_of(node)
+        == Int(is_free(rings, waits, node) and rings.groups[node] < group)
+    }
+
+    if count == 0 { ready.push(rings.leaders[group], is_lower) }
   }
 
-  Queue { walk: Walk.new(between), waits, ready }
+  walk = Walk.new(between)
+  proof awaits_all(walk)
+  Queue { walk, waits, ready }
 }
 
 // Takes the edges from a group that has had its turn.
-fn Queue.release(edit self, between: Digraph, leaders: [Int], group: Int) {
+fn Queue.release(edit self, between: Digraph, rings: Partition, group: Int) {
+  proved require is_downhill(between, rings) and @is_sound(between)
+  claim @is_sound(between) and @has_released(old self, rings, group) and @walk.has_finished(group)
+  claim terminates
+
+  spec var before = @walk
   while @walk.next(group) is some(at) {
+    decreases @walk.edges_left()
+    invariant @is_sound(between)
+      and @has_released(old self, rings, group)
+      and identical(before, @walk)
+
+    proof awaits_fewer(@walk, before, at)
+    spec before = @walk
     target = between.edges[at].to
     if target == group { continue }
     @waits[target] -= 1
-    if @waits[target] == 0 { @ready.push(leaders[target], is_lower) }
+    if @waits[target] == 0 { @ready.push(rings.leaders[target], is_lower) }
   }
+}
+
+internal spec fn is_schedule(order: Partition, graph: Digraph) -> Bool {
+  Partition { groups, leaders } = order
+  graph.is_valid()
+    and order.covers(graph.size)
+    and order.has_only_rings(graph)
+    and (every edge in graph.edges { groups[edge.from] <= groups[edge.to] })
+    and every turn in 0..leaders.size {
+      every later in turn + 1..leaders.size {
+        leaders[turn] < leaders[later]
+          or any edge in graph.edges { turn <= groups[edge.from] < groups[edge.to] == later }
+      }
+    }
 }

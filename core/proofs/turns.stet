@@ -1,0 +1,204 @@
+// Why each group gets one turn, and the right one.
+
+part of schedule
+
+spec fn is_between(between: Digraph, graph: Digraph, rings: Partition) -> Bool {
+  between.edges.size == graph.edges.size and every at, edge in graph.edges {
+    rings.groups.get(edge.from) == between.edges[at].from
+      and rings.groups.get(edge.to) == between.edges[at].to
+  }
+}
+
+// No edge leads to a higher group, so groups can't wait for each other in a circle.
+spec fn is_downhill(between: Digraph, rings: Partition) -> Bool {
+  rings.covers(rings.groups.size)
+    and between.size == rings.leaders.size
+    and every edge in between.edges { 0 <= edge.to <= edge.from < between.size }
+}
+
+spec fn enters(edge: Edge, group: Int) -> Bool { edge.to == group and edge.from != group }
+
+spec fn is_awaited(walk: Walk, group: Int, at: Int) -> Bool {
+  0 <= at < walk.is_taken.size and not walk.is_taken[at] and enters(walk.graph.edges[at], group)
+}
+
+spec fn awaited(walk: Walk, group: Int) -> Int {
+  opaque
+
+  claim result >= 0
+
+  range_list(0, walk.is_taken.size).count(at => is_awaited(walk, group, at))
+}
+
+spec fn Queue.is_sound(self, between: Digraph) -> Bool {
+  @walk.graph == between
+    and @waits.size == between.size
+    and is_heap(@ready.items(), is_lower)
+    and every group, count in @waits { count == awaited(@walk, group) }
+}
+
+// Whether a node leads a group that waits for nothing.
+spec fn is_free(rings: Partition, waits: [Int], node: Int) -> Bool {
+  rings.groups.get(node) is some(group)
+    and rings.leaders.get(group) == node
+    and waits.get(group) == 0
+}
+
+spec fn Queue.offers(self, rings: Partition, turns: [Int], node: Int) -> Bool {
+  is_free(rings, @waits, node) and turns.get(rings.groups[node]) == no_turn
+}
+
+// Just the groups that have had their turns have been released.
+spec fn Queue.follows(self, rings: Partition, turns: [Int]) -> Bool {
+  turns.size == @waits.size
+    and (every group, turn in turns { turn == no_turn or @waits[group] == 0 })
+    and (every at, edge in @walk.graph.edges {
+      @walk.is_taken[at] == (turns.get(edge.from) != no_turn)
+    })
+    and every node: Int {
+      @ready.items().count_of(node) == Int(@offers(rings, turns, node))
+    }
+}
+
+spec fn Queue.has_released(self, earlier: Queue, rings: Partition, group: Int) -> Bool {
+  @walk.graph == earlier.walk.graph
+    and @waits.size == earlier.waits.size
+    and (every other, count in @waits { 0 <= count <= earlier.waits[other] })
+    and (every at, edge in @walk.graph.edges {
+      edge.from == group or @walk.is_taken[at] == earlier.walk.is_taken[at]
+    })
+    and every node: Int {
+      @ready.items().count_of(node) - Int(is_free(rings, @waits, node))
+        == earlier.ready.items().count_of(node) - Int(is_free(rings, earlier.waits, node))
+    }
+}
+
+// `leaders` has the leader of the group that had each turn.
+spec fn are_turns(turns: [Int], leaders: [Int], rings: Partition) -> Bool {
+  turns.size == rings.leaders.size
+    and (every group, turn in turns {
+      turn == no_turn or leaders.get(turn) == rings.leaders[group]
+    })
+    and every turn, leader in leaders {
+      rings.groups.get(leader) is some(group) and turns.get(group) == turn
+    }
+}
+
+spec fn was_left(turns: [Int], group: Int, turn: Int) -> Bool {
+  turns.get(group) is some(own) and (own == no_turn or own >= turn)
+}
+
+// No group has gone too early, and any that was passed over for a higher one still had to wait.
+spec fn are_in_order(turns: [Int], leaders: [Int], between: Digraph, rings: Partition) -> Bool {
+  opaque
+  (every edge in between.edges {
+    turns.get(edge.from) is some(from)
+      and turns.get(edge.to) is some(to)
+      and (to == no_turn or 0 <= from <= to)
+  })
+    and every turn, leader in leaders {
+      every group, other in rings.leaders {
+        if other < leader and was_left(turns, group, turn) {
+          any edge in between.edges { enters(edge, group) and was_left(turns, edge.from, turn) }
+        }
+      }
+    }
+}
+
+proof fn awaits_all(walk: Walk) {
+  require every is_taken in walk.is_taken { not is_taken }
+  claim every group: Int {
+    awaited(walk, group) == walk.graph.edges.count(edge => enters(edge, group))
+  } by {
+    awaits_first(walk, group, walk.is_taken.size)
+  }
+}
+
+proof fn awaits_first(walk: Walk, group: Int, count: Int) {
+  require 0 <= count <= walk.is_taken.size, every is_taken in walk.is_taken { not is_taken }
+  decreases count
+  claim range_list(0, count).count(at => is_awaited(walk, group, at))
+    == walk.graph.edges[..count].count(edge => enters(edge, group))
+
+  if count > 0 { awaits_first(walk, group, count - 1) }
+}
+
+proof fn awaits_fewer(walk: Walk, earlier: Walk, taken: Int) {
+  require walk.graph == earlier.graph, earlier.is_taken.get(taken) == false
+  require walk.is_taken == earlier.is_taken.with_item_at(taken, true)
+  claim every group: Int {
+    awaited(walk, group) == awaited(earlier, group) - Int(enters(walk.graph.edges[taken], group))
+  } by {
+    count_differs_at(
+      range_list(0, walk.is_taken.size),
+      taken,
+      at => is_awaited(walk, group, at),
+      at => is_awaited(earlier, group, at),
+    )
+  }
+}
+
+proof fn awaits_none(walk: Walk, group: Int) {
+  claim (awaited(walk, group) == 0)
+    == every at, edge in walk.graph.edges { walk.is_taken[at] or not enters(edge, group) }
+
+  count_range(range_list(0, walk.is_taken.size), at => is_awaited(walk, group, at))
+}
+
+proof fn Queue.gives_turn(
+  self,
+  between: Digraph,
+  rings: Partition,
+  turns: [Int],
+  leaders: [Int],
+  group: Int,
+) {
+  require is_downhill(between, rings), @is_sound(between), are_turns(turns, leaders, rings)
+  require are_in_order(turns, leaders, between, rings)
+  require every at, edge in between.edges { @walk.is_taken[at] == (turns[edge.from] != no_turn) }
+  require turns.get(group) == no_turn, @waits[group] == 0
+  require every other, leader in rings.leaders {
+    if @waits[other] == 0 and turns[other] == no_turn { rings.leaders[group] <= leader }
+  }
+
+  spec new_turns = turns.with_item_at(group, leaders.size)
+  spec new_leaders = leaders + [rings.leaders[group]]
+  claim are_turns(new_turns, new_leaders, rings)
+  claim are_in_order(new_turns, new_leaders, between, rings)
+
+  awaits_none(@walk, group)
+  prove every other, count in @waits {
+    count == 0 or any edge in between.edges { enters(edge, other) and turns[edge.from] == no_turn }
+  } by {
+    awaits_none(@walk, other)
+  }
+}
+
+// Of any groups that were left, the highest would be ready.
+proof fn Queue.leaves_none(self, between: Digraph, rings: Partition, turns: [Int], first: Int) {
+  require is_downhill(between, rings), @is_sound(between), @follows(rings, turns)
+  require @ready.items().is_empty(), 0 <= first <= turns.size
+  decreases turns.size - first
+  claim every group in first..turns.size { turns[group] != no_turn }
+
+  if first < turns.size {
+    @leaves_none(between, rings, turns, first + 1)
+    awaits_none(@walk, first)
+    prove not @offers(rings, turns, rings.leaders[first])
+  }
+}
+
+proof fn scheduled(
+  order: Partition,
+  graph: Digraph,
+  between: Digraph,
+  rings: Partition,
+  turns: [Int],
+) {
+  require graph.is_valid(), rings.covers(graph.size), rings.has_only_rings(graph)
+  require is_between(between, graph, rings), every turn in turns { turn != no_turn }
+  require are_turns(turns, order.leaders, rings), are_in_order(turns, order.leaders, between, rings)
+  require order.groups.size == graph.size
+  require every node, group in order.groups { group == turns[rings.groups[node]] }
+  claim is_schedule(order, graph)
+}
