@@ -1,0 +1,241 @@
+// How the ledger's calls change it, and why a schedule of the freed objects gives the right groups.
+
+part of ledger
+
+internal spec fn Ledger.is_valid(self) -> Bool {
+  @members.size == @records.size
+    and (every id: Int {
+      if @member(id) is some(member) { 0 < id == member.id() and @birth(id) < @births }
+    })
+    and every a: Int {
+      every b: Int {
+        if @has(a) and @has(b) and a != b { @birth(a) != @birth(b) }
+      }
+    }
+}
+
+spec fn Ledger.keeps(self, earlier: Ledger<T>, id: Int) -> Bool {
+  identical(@member(id), earlier.member(id))
+    and @birth(id) == earlier.birth(id)
+    and @targets(id) == earlier.targets(id)
+}
+
+internal spec fn Ledger.has_entered(
+  self,
+  earlier: Ledger<T>,
+  handle: Handle<T>,
+  value: T,
+  slot_count: Int,
+) -> Bool {
+  id = Int(handle.id)
+  identical(@member(id), some(Freed { handle, value }))
+    and @birth(id) == earlier.births
+    and @targets(id).size == slot_count
+    and (every target in @targets(id) { target == nobody })
+    and every other: Int { other == id or @keeps(earlier, other) }
+}
+
+internal spec fn Ledger.has_written(
+  self,
+  earlier: Ledger<T>,
+  owner: Int,
+  slot: Int,
+  target: ObjectId,
+) -> Bool {
+  0 <= slot < earlier.targets(owner).size
+    and @targets(owner) == earlier.targets(owner).with_item_at(slot, target)
+    and identical(@members, earlier.members)
+    and @birth(owner) == earlier.birth(owner)
+    and every other: Int { other == owner or @keeps(earlier, other) }
+}
+
+internal spec fn Ledger.has_each_once(self, ids: [Int]) -> Bool {
+  every id: Int { ids.count_of(id) <= Int(@has(id)) }
+}
+
+internal spec fn Ledger.has_removed(self, earlier: Ledger<T>, ids: [Int]) -> Bool {
+  @members.size == earlier.members.size
+    and @records.size == earlier.records.size
+    and @births == earlier.births
+    and every id: Int {
+      if ids.has(id) { not @has(id) } else { @keeps(earlier, id) }
+    }
+}
+
+spec fn Ledger.are_newest_first(self, ids: [Int]) -> Bool {
+  (every id in ids { @has(id) }) and every a in 0..ids.size {
+    every b in a + 1..ids.size { @birth(ids[a]) > @birth(ids[b]) }
+  }
+}
+
+spec fn Ledger.are_links(self, ids: [Int], edges: [Edge]) -> Bool {
+  every edge in edges {
+    0 <= edge.from < ids.size
+      and 0 <= edge.to < ids.size
+      and any target in @targets(ids[edge.from]) { Int(target) == ids[edge.to] }
+  }
+}
+
+// There's an edge for each link among the ids that comes before this slot of this node.
+spec fn Ledger.lists_links(self, ids: [Int], edges: [Edge], node: Int, slot: Int) -> Bool {
+  every from, owner in ids {
+    every at, target in @targets(owner) {
+      every to, id in ids {
+        if Int(target) == id and (from < node or (from == node and at < slot)) {
+          any edge in edges { edge.from == from and edge.to == to }
+        }
+      }
+    }
+  }
+}
+
+spec fn Ledger.is_graph_of(self, ids: [Int], graph: Digraph) -> Bool {
+  opaque
+
+  claim if result { graph.size == ids.size and graph.is_valid() }
+
+  graph.size == ids.size
+    and @are_links(ids, graph.edges)
+    and @lists_links(ids, graph.edges, ids.size, 0)
+}
+
+spec fn node_of(ids: [Int], id: Int) -> Int {
+  opaque
+
+  claim if ids.has(id) { ids.get(result) == id } else { result == -1 }
+
+  ids.find(id) else -1
+}
+
+// The first `count` nodes are in their groups, in order.
+spec fn Ledger.has_seated(
+  self,
+  ids: [Int],
+  order: Partition,
+  groups: [[Freed<T>]],
+  count: Int,
+) -> Bool {
+  opaque
+  groups.size == order.leaders.size
+    and order.covers(ids.size)
+    and 0 <= count <= ids.size
+    and (every node in 0..count { holds(groups[order.groups[node]], ids[node]) })
+    and every turn, group in groups {
+      every at, member in group {
+        node = node_of(ids, member.id())
+        0 <= node < count
+          and order.groups[node] == turn
+          and identical(@member(member.id()), some(member))
+          and every before in 0..at { node_of(ids, group[before].id()) < node }
+      }
+    }
+}
+
+proof fn seats_next<T: Owned>(
+  ledger: Ledger<T>,
+  ids: [Int],
+  order: Partition,
+  groups: [[Freed<T>]],
+  node: Int,
+  member: Freed<T>,
+) {
+  require ledger.is_valid(),
+    ledger.are_newest_first(ids),
+    ledger.has_seated(ids, order, groups, node)
+  require 0 <= node < ids.size, identical(ledger.member(ids[node]), some(member))
+
+  spec turn = order.groups[node]
+  claim ledger.has_seated(ids, order, groups.with_item_at(turn, groups[turn] + [member]), node + 1)
+
+  prove node_of(ids, member.id()) == node
+}
+
+proof fn Ledger.handed_back_few(self, earlier: Ledger<T>, ids: [Int], groups: [Group<T>]) {
+  require earlier.is_valid(), @has_removed(earlier, ids), groups.size == ids.size <= 1
+  require every at, group in groups {
+    group.size == 1 and identical(earlier.member(ids[at]), some(group[0]))
+  }
+
+  claim @is_valid() and @handed_back(earlier, groups)
+
+  if groups.size > 0 {
+    object = groups[0][0].handle
+    prove @is_trail(earlier, Trail { objects: [object] })
+    prove @led(earlier, object, object)
+  }
+}
+
+proof fn Ledger.handed_back_all(
+  self,
+  earlier: Ledger<T>,
+  ids: [Int],
+  graph: Digraph,
+  order: Partition,
+  groups: [Group<T>],
+) {
+  require earlier.is_valid(), earlier.are_newest_first(ids), @has_removed(earlier, ids)
+  require earlier.is_graph_of(ids, graph), is_schedule(order, graph)
+  require earlier.has_seated(ids, order, groups, ids.size)
+  claim @is_valid() and @handed_back(earlier, groups)
+
+  prove @has_lost_just(earlier, groups)
+  prove every group in groups {
+    every a in group {
+      every b in group { @led(earlier, a.handle, b.handle) }
+    }
+  } by {
+    @follows_route(earlier, ids, graph, a.handle, b.handle)
+  }
+
+  earlier.follow_schedule(ids, graph, order, groups)
+}
+
+proof fn Ledger.follow_schedule(
+  self,
+  ids: [Int],
+  graph: Digraph,
+  order: Partition,
+  groups: [Group<T>],
+) {
+  require @are_newest_first(ids), @is_graph_of(ids, graph), is_schedule(order, graph)
+  require @has_seated(ids, order, groups, ids.size)
+  claim @follow_links(groups) and @follow_ages(groups)
+
+  prove every turn, group in groups { holds(group, ids[order.leaders[turn]]) }
+  prove every turn, group in groups {
+    group.size > 0 and node_of(ids, group[0].id()) == order.leaders[turn]
+  }
+
+  prove every edge in graph.edges {
+    @group_links(groups[order.groups[edge.from]], groups[order.groups[edge.to]])
+  }
+}
+
+proof fn Ledger.follows_route(
+  self,
+  earlier: Ledger<T>,
+  ids: [Int],
+  graph: Digraph,
+  from: Handle<T>,
+  to: Handle<T>,
+) {
+  spec (first, last) = (node_of(ids, Int(from.id)), node_of(ids, Int(to.id)))
+
+  require earlier.is_valid(), @has_removed(earlier, ids), every id in ids { earlier.has(id) }
+  require @has_lost(earlier, from), @has_lost(earlier, to)
+  require earlier.is_graph_of(ids, graph), graph.leads(first, last)
+
+  claim @led(earlier, from, to)
+
+  objects = ids.map(id => earlier.member(id)?.handle else from)
+  prove every node, object in objects { @has_lost(earlier, object) and Int(object.id) == ids[node] }
+  prove every edge in graph.edges { earlier.links(objects[edge.from], objects[edge.to]) }
+  prove every route: Route {
+    if graph.is_route(route, first, last) { @led(earlier, from, to) }
+  } by {
+    prove every node in route.nodes { 0 <= node < ids.size }
+    prove @is_trail(earlier, Trail {
+      objects: route.nodes.map(node => objects.get(node) else from),
+    })
+  }
+}
