@@ -12,7 +12,7 @@ import ./view { View }
 
 // Names an object, but doesn't keep it alive. Once the object is freed, the handle finds nothing.
 // Nothing ties a handle to one heap, so use it only with the heap that it came from.
-pub type Handle<T> { internal readonly id: ObjectId, generation: Generation }
+pub type Handle<T> { internal readonly id: ObjectId, internal readonly generation: Generation }
   claim @generation > 0  // The registry gives 0 for an id that isn't in use.
 
 // Without this, other packages couldn't compare handles or use them as keys, though this one could.
@@ -71,6 +71,10 @@ pub fn ObjectHeap.insert(edit self, take value: T, slots: Size) -> Handle<T> fai
     @size == old @size + 1 and @numbers_used() <= (old self).numbers_used() + numbers_needed(slots)
   }
 
+  claim if succeeds {
+    @contents().gained((old self).contents(), result.id, old value, slots)
+  }
+
   claim terminates
 
   if not @forest.graph.has_room_for(slots) { fail :full }
@@ -82,8 +86,17 @@ pub fn ObjectHeap.insert(edit self, take value: T, slots: Size) -> Handle<T> fai
 
 // Adds an object whose value is its own id, so that the call that frees it will name it.
 internal fn insert_own_id(edit heap: ObjectHeap<Int>, slots: Size) -> Handle<Int> fails Refusal {
+  claim if fails {
+    fails :full and identical(heap, old heap) and heap.is_full(slots)
+  }
+
+  claim if succeeds { heap.has_gained(old heap, result, Int(result.id), slots) }
+  claim terminates
+
   object = heap.insert(0, slots)
+  spec unnamed = heap
   if edit heap.get(object) is some(value) { value = Int(object.id) }
+  proof heap.revalued(unnamed, old heap, object, 0, Int(object.id), slots)
   object
 }
 
@@ -106,6 +119,7 @@ pub fn ObjectHeap.root(edit self, object: Handle<T>) fails Refusal {
   }
 
   claim if succeeds { @made(old self, :root(object), []) }
+  claim if succeeds { @made_by_id(old self, :root(object), []) }
   claim terminates
 
   if @root_count(object) >= u32.max_value() { fail :full }
@@ -122,6 +136,7 @@ pub fn ObjectHeap.unroot(edit self, object: Handle<T>) -> List<T> fails Refusal 
   }
 
   claim if succeeds { @made(old self, :unroot(object), result) }
+  claim if succeeds { @made_by_id(old self, :unroot(object), result) }
   claim terminates
 
   if @root_count(object) == 0 { fail :not_rooted }
@@ -149,6 +164,7 @@ pub fn ObjectHeap.link(edit self, owner: Handle<T>, slot: Int, target: Handle<T>
     result.is_empty() and @has_same_objects(old self) and @work() == (old self).work()
   }
 
+  claim if succeeds { @made_by_id(old self, :link(owner, slot, target), result) }
   claim terminates
 
   @check_slot(owner, slot)
@@ -190,7 +206,7 @@ pub fn ObjectHeap.unlink(edit self, owner: Handle<T>, slot: Int) -> List<T> fail
 // again, and no earlier handle will find anything in it.
 pub fn ObjectHeap.clear(edit self) -> List<T> {
   claim @size == 0 and every object: Handle<T> { not @has(object) }
-  claim @made(old self, :clear, result)
+  claim @made(old self, :clear, result) and @made_by_id(old self, :clear, result)
   claim terminates
 
   freed = @forest.remove_all_roots(@size)
@@ -303,15 +319,15 @@ internal spec fn ObjectHeap.slots_of(self, object: Handle<T>) -> Int {
   if @has(object) { @view().links.of(object.id).size } else { 0 }
 }
 
-spec fn ObjectHeap.has_slot(self, owner: Handle<T>, slot: Int) -> Bool {
+internal spec fn ObjectHeap.has_slot(self, owner: Handle<T>, slot: Int) -> Bool {
   0 <= slot < @slots_of(owner)
 }
 
-spec fn ObjectHeap.lacks_slot(self, owner: Handle<T>, slot: Int) -> Bool {
+internal spec fn ObjectHeap.lacks_slot(self, owner: Handle<T>, slot: Int) -> Bool {
   @has(owner) and not @has_slot(owner, slot)
 }
 
-spec fn ObjectHeap.has_or_none(self, target: Handle<T>?) -> Bool {
+internal spec fn ObjectHeap.has_or_none(self, target: Handle<T>?) -> Bool {
   if target is some(object) { @has(object) } else { true }
 }
 
@@ -358,10 +374,10 @@ internal spec fn ObjectHeap.revives_nothing(self, earlier: ObjectHeap<T>) -> Boo
 }
 
 // Ids and the slots of wide objects share 2^32 numbers. Those of freed objects are kept for reuse.
-spec fn ObjectHeap.numbers_used(self) -> Int { @forest.graph.contents().numbers_used() }
+internal spec fn ObjectHeap.numbers_used(self) -> Int { @forest.graph.contents().numbers_used() }
 
 // An object might not fit in the numbers that are left. If it's narrow, no id can be reused either.
-spec fn ObjectHeap.is_full(self, slots: Int) -> Bool {
+internal spec fn ObjectHeap.is_full(self, slots: Int) -> Bool {
   contents = @forest.graph.contents()
   @numbers_used() + numbers_needed(slots) > 1 << 32
     and (slots > max_narrow_slots

@@ -4,26 +4,49 @@
 // ids, and it has forgotten an object's links by the time that it returns one. So a ledger keeps a
 // copy of them, along with the user's values and their ages.
 
+part proofs/entries
+
 import ./forest { Work }
-import ./heap { Handle, ObjectHeap, Refusal, insert_own_id }
+import ./graph { Contents, id_at }
+import ./heap { Edit, Handle, ObjectHeap, Refusal, insert_own_id }
 import ./ledger { Group, Ledger }
-import ./registry { nobody }
+import ./registry { ObjectId, nobody }
 
 pub type OrderedHeap<T: Owned> {
   plain: ObjectHeap<Int>,
   ledger: Ledger<T>,
   pub readonly size: Size,
 }
+  claim @size == @plain.size and @ledger.is_valid() and agree(@ledger, @plain.contents())
+  claim every pub method except [get] { @revives_nothing(old self) }
 
 pub fn OrderedHeap.new() -> OrderedHeap<T> {
-  OrderedHeap { plain: ObjectHeap.new(), ledger: Ledger.new(), size: 0 }
+  claim result.size == 0 and result.plain.numbers_used() == 1
+  claim every object: Handle<T> { not result.has(object) }
+
+  plain = ObjectHeap<Int>.new()
+  proof plain.finds()
+  OrderedHeap { plain, ledger: Ledger.new(), size: 0 }
 }
 
 // Adds an object with empty slots and one root. It's newer than every other.
 pub fn OrderedHeap.insert(edit self, take value: T, slots: Size) -> Handle<T> fails Refusal {
+  claim if fails {
+    fails :full and identical(self, old self) and @plain.is_full(slots)
+  }
+
+  claim if succeeds {
+    @plain.has_gained(old @plain, inner(result), Int(result.id), slots)
+  }
+
+  claim if succeeds { @has_newest(old self, result, old value) }
+  claim terminates
+
   object = outer<T>(insert_own_id(edit @plain, slots))
   @ledger.enter(object, value, slots)
   @size = @plain.size
+  proof agree_on_entry(@ledger, old @ledger, @plain, old @plain, object, old value, slots)
+  proof @inserted(old self, object, old value, slots)
   object
 }
 
@@ -35,13 +58,40 @@ pub fn OrderedHeap.get(self, object: Handle<T>) -> edit T? {
 pub fn OrderedHeap.has(self, object: Handle<T>) -> Bool { @plain.has(inner(object)) }
 
 // Adds a root. Roots are counted, so each one needs its own unroot.
-pub fn OrderedHeap.root(edit self, object: Handle<T>) fails Refusal { @plain.root(inner(object)) }
+pub fn OrderedHeap.root(edit self, object: Handle<T>) fails Refusal {
+  claim if fails { identical(self, old self) }
+  claim succeeds == ((old self).has(object) and (old self).roots_of(object) < u32.max_value())
+  claim if fails {
+    if (old self).has(object) { fails :full } else { fails :freed }
+  }
+
+  claim if succeeds { @made(old self, :root(inner(object)), []) }
+  claim terminates
+
+  @plain.root(inner(object))
+  proof agree_on_removal(@ledger, @ledger, @plain.contents(), (old @plain).contents(), [])
+  proof @ledger.handed_back_nothing()
+  proof @changed(old self, @ledger, :root(inner(object)), [], [])
+}
 
 // Removes a root, and returns the objects that this freed.
 pub fn OrderedHeap.unroot(edit self, object: Handle<T>) -> List<Group<T>> fails Refusal {
+  claim if fails { identical(self, old self) }
+  claim succeeds == ((old self).has(object) and (old self).roots_of(object) > 0)
+  claim if fails {
+    if (old self).has(object) { fails :not_rooted } else { fails :freed }
+  }
+
+  claim if succeeds { @made(old self, :unroot(inner(object)), result) }
+  claim terminates
+
   freed = @plain.unroot(inner(object))
   @size = @plain.size
-  @ledger.hand_back(freed)
+  proof names_the_freed(old @ledger, @plain.contents(), (old @plain).contents(), freed)
+  groups = @ledger.hand_back(freed)
+  proof agree_on_removal(@ledger, old @ledger, @plain.contents(), (old @plain).contents(), freed)
+  proof @changed(old self, old @ledger, :unroot(inner(object)), freed, groups)
+  groups
 }
 
 // Points a slot at a target, or empties it if the target is none. Returns the objects that were
@@ -52,35 +102,104 @@ pub fn OrderedHeap.link(
   slot: Int,
   target: Handle<T>?,
 ) -> List<Group<T>> fails Refusal {
-  freed = @plain.link(inner(owner), slot, target.map(object => inner(object)))
+  spec change = Edit<Int>.link(inner(owner), slot, inner_or_none(target))
+  claim if fails { identical(self, old self) }
+  claim fails
+    == not ((old self).has_slot(owner, slot) and (old @plain).has_or_none(inner_or_none(target)))
+  claim if fails {
+    if (old @plain).lacks_slot(inner(owner), slot) { fails :no_such_slot } else { fails :freed }
+  }
+
+  claim if succeeds {
+    @links_to(owner, slot, target) and @made(old self, change, result)
+  }
+
+  claim if succeeds and not (old @plain).holds_support(inner(owner), slot) {
+    result.is_empty() and @size == old @size and @work() == (old self).work()
+  }
+
+  claim terminates
+
+  freed = @plain.link(inner(owner), slot, inner_or_none(target))
   @size = @plain.size
   @ledger.write(owner.id, slot, target?.id else nobody)
-  @ledger.hand_back(freed)
+  spec written = @ledger
+  proof agree_on_link(written, old @ledger, old @plain, inner(owner), slot, inner_or_none(target))
+  proof names_the_freed(written, @plain.contents(), (old @plain).contents_after(change), freed)
+  groups = @ledger.hand_back(freed)
+  proof agree_on_removal(
+    @ledger,
+    written,
+    @plain.contents(),
+    (old @plain).contents_after(change),
+    freed,
+  )
+  proof @changed(old self, written, change, freed, groups)
+  groups
 }
 
 // Empties a slot, and returns the objects that this freed.
 pub fn OrderedHeap.unlink(edit self, owner: Handle<T>, slot: Int) -> List<Group<T>> fails Refusal {
+  claim if fails { identical(self, old self) }
+  claim fails == not (old self).has_slot(owner, slot)
+  claim if fails {
+    if (old self).has(owner) { fails :no_such_slot } else { fails :freed }
+  }
+
+  claim if succeeds {
+    @links_to(owner, slot, none) and @made(old self, :link(inner(owner), slot, none), result)
+  }
+
+  claim if succeeds and not (old @plain).holds_support(inner(owner), slot) {
+    result.is_empty() and @size == old @size and @work() == (old self).work()
+  }
+
+  claim terminates
+
   @link(owner, slot, none)
 }
 
 // Removes every root, and returns every object. The heap can be used again, and no earlier handle
 // will find anything in it.
 pub fn OrderedHeap.clear(edit self) -> List<Group<T>> {
+  claim @size == 0 and every object: Handle<T> { not @has(object) }
+  claim @made(old self, :clear, result)
+  claim terminates
+
   freed = @plain.clear()
   @size = @plain.size
-  @ledger.hand_back(freed)
+  proof names_the_freed(old @ledger, @plain.contents(), (old @plain).contents(), freed)
+  groups = @ledger.hand_back(freed)
+  proof agree_on_removal(@ledger, old @ledger, @plain.contents(), (old @plain).contents(), freed)
+  proof @changed(old self, old @ledger, :clear, freed, groups)
+  groups
 }
 
 // Returns the object that a slot links to, or none if the slot is empty.
 pub fn OrderedHeap.target(self, owner: Handle<T>, slot: Int) -> Handle<T>? fails Refusal {
+  claim succeeds == @has_slot(owner, slot)
+  claim if fails {
+    if @has(owner) { fails :no_such_slot } else { fails :freed }
+  }
+
+  claim if succeeds { @links_to(owner, slot, result) }
+
   @plain.target(inner(owner), slot).map(object => outer<T>(object))
 }
 
 pub fn OrderedHeap.slot_count(self, object: Handle<T>) -> Size fails Refusal {
+  claim succeeds == @has(object)
+  claim if fails { fails :freed }
+  claim if succeeds { result == @slots_of(object) }
+
   @plain.slot_count(inner(object))
 }
 
 pub fn OrderedHeap.root_count(self, object: Handle<T>) -> Size fails Refusal {
+  claim succeeds == @has(object)
+  claim if fails { fails :freed }
+  claim if succeeds { result == @roots_of(object) }
+
   @plain.root_count(inner(object))
 }
 
@@ -94,11 +213,22 @@ pub fn OrderedHeap.each<T: Owned, E>(self, visit: fn(Handle<T>, T) fails E) fail
 // Returns the object's parent in the forest, or none if a root supports it. This has no bearing on
 // the order of cleanup.
 pub fn OrderedHeap.supporter(self, object: Handle<T>) -> Handle<T>? fails Refusal {
+  claim succeeds == @has(object)
+  claim if fails { fails :freed }
+  claim if succeeds { @plain.is_supported_by(inner(object), inner_or_none(result)) }
+
   @plain.supporter(inner(object)).map(parent => outer<T>(parent))
 }
 
 // Says whether a slot holds the one link that supports its target.
 pub fn OrderedHeap.is_supporting(self, owner: Handle<T>, slot: Int) -> Bool fails Refusal {
+  claim succeeds == @has_slot(owner, slot)
+  claim if fails {
+    if @has(owner) { fails :no_such_slot } else { fails :freed }
+  }
+
+  claim if succeeds { result == @plain.holds_support(inner(owner), slot) }
+
   @plain.is_supporting(inner(owner), slot)
 }
 
@@ -108,3 +238,59 @@ pub fn OrderedHeap.work(self) -> Work { @plain.work() }
 fn inner<T>(object: Handle<T>) -> Handle<Int> { object.retyped<Int>() }
 
 fn outer<T>(object: Handle<Int>) -> Handle<T> { object.retyped<T>() }
+
+fn inner_or_none<T>(target: Handle<T>?) -> Handle<Int>? { target.map(object => inner(object)) }
+
+// The claims are written in terms of these definitions, which are never compiled. The roots, links
+// and supporters are the plain heap's, so core/laws.stet covers them too.
+
+spec fn OrderedHeap.roots_of(self, object: Handle<T>) -> Int { @plain.roots_of(inner(object)) }
+
+internal spec fn OrderedHeap.slots_of(self, object: Handle<T>) -> Int {
+  @plain.slots_of(inner(object))
+}
+
+spec fn OrderedHeap.has_slot(self, owner: Handle<T>, slot: Int) -> Bool {
+  @plain.has_slot(inner(owner), slot)
+}
+
+internal spec fn OrderedHeap.links_to(
+  self,
+  owner: Handle<T>,
+  slot: Int,
+  target: Handle<T>?,
+) -> Bool {
+  @plain.links_to(inner(owner), slot, inner_or_none(target))
+}
+
+spec fn OrderedHeap.revives_nothing(self, earlier: OrderedHeap<T>) -> Bool {
+  @plain.revives_nothing(earlier.plain)
+}
+
+// An object has the same value and age as it did.
+spec fn OrderedHeap.keeps(self, earlier: OrderedHeap<T>, object: Handle<T>) -> Bool {
+  identical(@get(object), earlier.get(object))
+    and @ledger.birth(Int(object.id)) == earlier.ledger.birth(Int(object.id))
+}
+
+spec fn OrderedHeap.has_newest(self, earlier: OrderedHeap<T>, new: Handle<T>, value: T) -> Bool {
+  identical(@get(new), some(value)) and every object: Handle<T> {
+    if earlier.has(object) { @keeps(earlier, object) and @ledger.is_newer(new, object) }
+  }
+}
+
+// The plain heap has made an edit, the survivors keep their values and ages, and `groups` has all
+// the other objects, in order.
+internal spec fn OrderedHeap.made(
+  self,
+  earlier: OrderedHeap<T>,
+  change: Edit<Int>,
+  groups: [Group<T>],
+) -> Bool {
+  (any ids: List<Int> { @plain.made(earlier.plain, change, ids) })
+    and (every object: Handle<T> {
+      if @has(object) { @keeps(earlier, object) }
+    })
+    and @ledger.handed_back(earlier.ledger, groups)
+    and @size + groups.sum(group => group.size) == earlier.size
+}

@@ -506,3 +506,21 @@ internal proof fn Graph.ignores_values(self, earlier: Graph<T>) {
   prove @contents().object_count() == @gaps().count(gap => gap is none)
   prove earlier.contents().object_count() == earlier.gaps().count(gap => gap is none)
 }
+
+internal spec fn Graph.has_revalued(self, earlier: Graph<T>, id: ObjectId, value: T) -> Bool {
+  @only_revalued(earlier) and Int(id) < @cells.size and every at, cell in @cells {
+    identical(value_in(cell), if at == Int(id) { some(value) } else { value_in(earlier.cells[at]) })
+  }
+}
+
+internal proof fn Graph.revalued(self, earlier: Graph<T>, id: ObjectId, value: T) {
+  require earlier.is_valid(), @has_revalued(earlier, id, value)
+
+  spec was = earlier.contents()
+  claim @view() == earlier.view()
+  claim identical(@contents(), Contents { ..was, values: with_at(was.values, id, some(value)) })
+
+  @ignores_values(earlier)
+  prove @gaps() == earlier.gaps() and @slots() == earlier.slots()
+  prove identical(@contents().values, with_at(was.values, id, some(value)))
+}

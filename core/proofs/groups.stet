@@ -239,3 +239,35 @@ proof fn Ledger.follows_route(
     })
   }
 }
+
+internal proof fn Ledger.handed_back_nothing(self) { claim @handed_back(self, []) }
+
+// A survivor's links have no bearing on the order.
+internal proof fn Ledger.ignores_link(
+  self,
+  written: Ledger<T>,
+  earlier: Ledger<T>,
+  owner: Int,
+  slot: Int,
+  target: ObjectId,
+  groups: [Group<T>],
+) {
+  require written.has_written(earlier, owner, slot, target),
+    @has(owner),
+    @handed_back(written, groups)
+  claim @handed_back(earlier, groups)
+
+  prove every id: Int {
+    identical(written.member(id), earlier.member(id)) and written.birth(id) == earlier.birth(id)
+  }
+
+  prove every trail: Trail<T> {
+    if @is_trail(written, trail) { @is_trail(earlier, trail) }
+  }
+
+  prove @has_lost_just(earlier, groups)
+  prove @are_rings(earlier, groups)
+  prove every a in groups {
+    every b in groups { written.group_links(a, b) == earlier.group_links(a, b) }
+  }
+}

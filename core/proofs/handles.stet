@@ -2,7 +2,7 @@
 
 part of heap
 
-spec fn ObjectHeap.contents(self) -> Contents<T> { @forest.graph.contents() }
+internal spec fn ObjectHeap.contents(self) -> Contents<T> { @forest.graph.contents() }
 
 // What each handle finds.
 internal proof fn ObjectHeap.finds(self) {
@@ -63,11 +63,54 @@ proof fn ObjectHeap.inserted(self, earlier: ObjectHeap<T>, new: Handle<T>, value
   prove every object: Handle<T> { object == new or @has(object) == earlier.has(object) }
 }
 
+// All that `insert` claims of a call that succeeds.
+internal spec fn ObjectHeap.has_gained(
+  self,
+  earlier: ObjectHeap<T>,
+  new: Handle<T>,
+  value: T,
+  slots: Int,
+) -> Bool {
+  identical(@get(new), some(value))
+    and @roots_of(new) == 1
+    and @slots_of(new) == slots
+    and (every slot in 0..slots { @links_to(new, slot, none) })
+    and not earlier.has_issued(new)
+    and @keeps_all_but(earlier, new)
+    and @revives_nothing(earlier)
+    and @size == earlier.size + 1
+    and @contents().gained(earlier.contents(), new.id, value, slots)
+}
+
+// Changing a new object's value is as good as inserting it with that value.
+proof fn ObjectHeap.revalued(
+  self,
+  middle: ObjectHeap<T>,
+  earlier: ObjectHeap<T>,
+  new: Handle<T>,
+  first: T,
+  value: T,
+  slots: Int,
+) {
+  require middle.has_gained(earlier, new, first, slots), @size == middle.size
+  require @forest.has_revalued(middle.forest, new.id, value)
+  claim @has_gained(earlier, new, value, slots)
+
+  @forest.graph.revalued(middle.forest.graph, new.id, value)
+  @finds()
+  middle.finds()
+}
+
 spec fn ObjectHeap.id_or_nobody(self, handle: Handle<T>?) -> ObjectId {
   if handle is some(object) { object.id } else { nobody }
 }
 
-spec fn ObjectHeap.made_by_id(self, earlier: ObjectHeap<T>, change: Edit<T>, freed: [T]) -> Bool {
+internal spec fn ObjectHeap.made_by_id(
+  self,
+  earlier: ObjectHeap<T>,
+  change: Edit<T>,
+  freed: [T],
+) -> Bool {
   match change {
     :root(object) | :unroot(object) => {
       earlier.has(object)
@@ -88,7 +131,7 @@ spec fn ObjectHeap.made_by_id(self, earlier: ObjectHeap<T>, change: Edit<T>, fre
   }
 }
 
-spec fn ObjectHeap.contents_after(self, change: Edit<T>) -> Contents<T> {
+internal spec fn ObjectHeap.contents_after(self, change: Edit<T>) -> Contents<T> {
   :link(owner, slot, target) = change else return @contents()
   @contents().with_target(owner.id, slot, @id_or_nobody(target))
 }

@@ -359,3 +359,8 @@ internal proof fn Forest.ignores_values(self, earlier: Forest<T>, size: Int) {
     @graph.ignores_values(earlier.graph)
   }
 }
+
+internal spec fn Forest.has_revalued(self, earlier: Forest<T>, id: ObjectId, value: T) -> Bool {
+  identical(self, Forest { ..earlier, graph: @graph })
+    and @graph.has_revalued(earlier.graph, id, value)
+}

@@ -1,0 +1,175 @@
+// Why an ordered heap's ledger always agrees with the plain heap inside it.
+
+part of ordered
+
+// They have the same objects, with the same handles and links, and each plain value is its own id.
+spec fn agree<T: Owned>(ledger: Ledger<T>, contents: Contents<Int>) -> Bool {
+  opaque
+  every id: ObjectId {
+    if ledger.member(Int(id)) is some(member) {
+      contents.value(id) == Int(id)
+        and contents.generation(id) == member.handle.generation
+        and contents.targets_of(id) == ledger.targets(Int(id))
+    } else {
+      not contents.has(id)
+    }
+  }
+}
+
+proof fn agree_on_entry<T: Owned>(
+  ledger: Ledger<T>,
+  earlier: Ledger<T>,
+  plain: ObjectHeap<Int>,
+  was: ObjectHeap<Int>,
+  new: Handle<T>,
+  value: T,
+  slots: Int,
+) {
+  require agree(earlier, was.contents()), plain.has_gained(was, inner(new), Int(new.id), slots)
+  require ledger.has_entered(earlier, new, value, slots)
+  claim agree(ledger, plain.contents())
+
+  plain.finds()
+}
+
+proof fn agree_on_link<T: Owned>(
+  ledger: Ledger<T>,
+  earlier: Ledger<T>,
+  was: ObjectHeap<Int>,
+  owner: Handle<Int>,
+  slot: Int,
+  target: Handle<Int>?,
+) {
+  require agree(earlier, was.contents()), was.has(owner)
+  require ledger.has_written(earlier, Int(owner.id), slot, target?.id else nobody)
+  claim agree(ledger, was.contents_after(:link(owner, slot, target)))
+
+  was.finds()
+}
+
+// The plain heap returns the id of each object that it has lost, once.
+proof fn names_the_freed<T: Owned>(
+  ledger: Ledger<T>,
+  contents: Contents<Int>,
+  was: Contents<Int>,
+  freed: [Int],
+) {
+  require ledger.is_valid(),
+    agree(ledger, was),
+    contents.lost(was, freed),
+    was.values.size <= 1 << 32
+  claim ledger.has_each_once(freed)
+  claim every id: ObjectId { freed.has(Int(id)) == (was.has(id) and not contents.has(id)) }
+
+  unfold contents.lost(was, freed)
+  prove every at in 0..was.values.size {
+    identical(was.value(id_at(at)), was.values[at])
+      and identical(contents.value(id_at(at)), contents.values[at])
+  }
+
+  prove are_own_ids(was.values) and are_own_ids(contents.values)
+  prove every id: Int {
+    freed.count_of(id) == Int(is_filled(was.values, id)) - Int(is_filled(contents.values, id))
+  } by {
+    counts_own_id(was.values, id)
+    counts_own_id(contents.values, id)
+    prove contents.copies(id) + freed.count(item => identical(item, id)) == was.copies(id)
+  }
+
+  prove every id in 0..was.values.size { is_filled(was.values, id) == ledger.has(Int(id_at(id))) }
+  prove every id: ObjectId {
+    freed.count_of(Int(id)) == Int(was.has(id) and not contents.has(id))
+  }
+}
+
+spec fn are_own_ids(values: [Int?]) -> Bool {
+  every at, value in values { value is none or value == at }
+}
+
+spec fn is_filled(values: [Int?], at: Int) -> Bool {
+  0 <= at < values.size and values[at] is not none
+}
+
+proof fn counts_own_id(values: [Int?], id: Int) {
+  require are_own_ids(values)
+  decreases values.size
+  claim values.count(held => identical(held, some(id))) == Int(is_filled(values, id))
+
+  if values.size > 0 { counts_own_id(values[..values.size - 1], id) }
+}
+
+proof fn agree_on_removal<T: Owned>(
+  ledger: Ledger<T>,
+  earlier: Ledger<T>,
+  contents: Contents<Int>,
+  was: Contents<Int>,
+  freed: [Int],
+) {
+  require earlier.is_valid(),
+    agree(earlier, was),
+    contents.lost(was, freed),
+    was.values.size <= 1 << 32
+  require ledger.has_removed(earlier, freed)
+  claim agree(ledger, contents)
+
+  names_the_freed(earlier, contents, was, freed)
+}
+
+// What each handle finds.
+proof fn OrderedHeap.finds(self) {
+  claim every object: Handle<T> {
+    member = @ledger.member(Int(object.id))
+    @has(object) == (member?.handle == object)
+      and identical(
+        @get(object),
+        if @has(object) and member is some(found) { some(found.value) } else { none },
+      )
+  }
+
+  @plain.finds()
+}
+
+proof fn OrderedHeap.inserted(self, earlier: OrderedHeap<T>, new: Handle<T>, value: T, slots: Int) {
+  require @ledger.has_entered(earlier.ledger, new, value, slots)
+  require not earlier.plain.contents().has(new.id)
+  claim @has_newest(earlier, new, value)
+
+  @finds()
+  earlier.finds()
+}
+
+// `written` is the ledger once it had any new link, and before it lost anything.
+proof fn OrderedHeap.changed(
+  self,
+  earlier: OrderedHeap<T>,
+  written: Ledger<T>,
+  change: Edit<Int>,
+  freed: [Int],
+  groups: [Group<T>],
+) {
+  require any ids: List<Int> { @plain.made(earlier.plain, change, ids) }
+  require @size + freed.size == earlier.size, groups.sum(group => group.size) == freed.size
+  require @ledger.has_removed(written, freed), @ledger.handed_back(written, groups)
+  require if change is :link(owner, slot, target) {
+    @plain.has(owner)
+      and written.has_written(earlier.ledger, Int(owner.id), slot, target?.id else nobody)
+  } else {
+    identical(written, earlier.ledger)
+  }
+
+  claim @made(earlier, change, groups)
+
+  @finds()
+  earlier.finds()
+  if change is :link(owner, slot, target) {
+    prove @has(outer<T>(owner))
+    @ledger.ignores_link(
+      written,
+      earlier.ledger,
+      Int(owner.id),
+      slot,
+      target?.id else nobody,
+      groups,
+    )
+  }
+}
