@@ -381,6 +381,8 @@ fn Graph.unchain_front(edit self, count: Size) -> Size {
     return @cells.size
   }
 
+  proof counts_all(chain, @first_vacant, @gaps())  // An importer's proofs need this.
+
   // The chain is in no order. But one cell is taken off it for each reusable one that's passed, so
   // once all that were taken have been passed, they're the same cells.
   var at = 1, objects_left = count, highest_taken = 0

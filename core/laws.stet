@@ -51,8 +51,8 @@ spec fn is_path_after(heap: IntHeap, change: Edit<Int>, path: [Object]) -> Bool 
   }
 }
 
-// `root`, `unroot`, `link` and `unlink` each claim `made`, so none of them frees what a root would
-// still reach.
+// `root`, `unroot`, `link`, `unlink` and `clear` each claim `made`, so none of them frees what a
+// root would still reach.
 pub proof fn nothing_reachable_is_freed(
   before: IntHeap,
   after: IntHeap,

@@ -14,7 +14,7 @@ import ./registry { ObjectId, nobody }
 
 pub type OrderedHeap<T: Owned> {
   plain: ObjectHeap<Int>,
-  ledger: Ledger<T>,
+  internal readonly ledger: Ledger<T>,
   pub readonly size: Size,
 }
   claim @size == @plain.size and @ledger.is_valid() and agree(@ledger, @plain.contents())

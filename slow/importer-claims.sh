@@ -10,7 +10,7 @@ stet new . tool empty
 stet add "$package" local/cyclefree
 rm -f src/*.tests
 cat > src/main.stet <<'END'
-import local/cyclefree { Handle, ObjectHeap }
+import local/cyclefree { Handle, ObjectHeap, OrderedHeap }
 
 data Node { name: Text, weight: F64 = 1.0, tags: Map<Text, Int> = Map() }
 
@@ -20,7 +20,20 @@ fn add_node(edit heap: ObjectHeap<Node>, name: Str) -> Handle<Node> {
   heap.insert(Node { name }, 1)
 }
 
+fn shut_down(edit heap: OrderedHeap<Node>) {
+  claim heap.size == 0
+
+  for group in heap.clear() {
+    for member in group { Console.print(member.value.name) }
+  }
+}
+
 fn main() {
+  var ordered = OrderedHeap<Node>.new()
+  heron = ordered.insert(Node { name: "heron" }, 1)
+  if edit ordered.get(heron) is some(node) { node.weight += 1.0 }
+  shut_down(edit ordered)
+
   var heap = ObjectHeap<Node>.new()
   gull = add_node(edit heap, "gull")
   tern = add_node(edit heap, "tern")

@@ -117,6 +117,15 @@ proof fn push_lower_vacancy(
 
 spec fn count_from(ids: [ObjectId], start: Int) -> Int { ids.count(id => Int(id) >= start) }
 
+proof fn counts_all(vacancies: [ObjectId], first: ObjectId, gaps: [Gap?]) {
+  require chains(vacancies, first, gaps)
+  claim count_from(vacancies, 1) == vacancies.size and first == (vacancies.last() else nobody)
+  claim every id in vacancies { is_reusable(gaps, id) }
+
+  prove every id in vacancies { vacancies.count_of(id) > 0 }
+  prove every id in vacancies { is_reusable(gaps, id) }
+}
+
 proof fn counts_next(vacancies: [ObjectId], first: ObjectId, gaps: [Gap?], at: Int) {
   require chains(vacancies, first, gaps), at > 0, gaps.size <= 1 << 32
   claim if at < gaps.size {

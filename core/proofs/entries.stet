@@ -116,7 +116,7 @@ proof fn agree_on_removal<T: Owned>(
 }
 
 // What each handle finds.
-proof fn OrderedHeap.finds(self) {
+internal proof fn OrderedHeap.finds(self) {
   claim every object: Handle<T> {
     member = @ledger.member(Int(object.id))
     @has(object) == (member?.handle == object)
@@ -127,6 +127,17 @@ proof fn OrderedHeap.finds(self) {
   }
 
   @plain.finds()
+}
+
+internal proof fn OrderedHeap.finds_link(self, owner: Handle<T>, target: Handle<T>) {
+  require @has(owner), @has(target)
+  claim @ledger.links(owner, target)
+    == any slot in 0..@slots_of(owner) { @links_to(owner, slot, target) }
+
+  @plain.finds()
+  targets = @ledger.targets(Int(owner.id))
+  prove targets.size == @slots_of(owner)
+  prove every slot, id in targets { @links_to(owner, slot, target) == (id == target.id) }
 }
 
 proof fn OrderedHeap.inserted(self, earlier: OrderedHeap<T>, new: Handle<T>, value: T, slots: Int) {

@@ -201,6 +201,22 @@ proof fn Ledger.follow_schedule(
   require @has_seated(ids, order, groups, ids.size)
   claim @follow_links(groups) and @follow_ages(groups)
 
+  // Each link between members is an edge between their nodes.
+  prove every from_turn, owners in groups {
+    every to_turn, targets in groups {
+      every owner in owners {
+        every target in targets {
+          if @links(owner.handle, target.handle) { from_turn <= to_turn }
+        }
+      }
+    }
+  } by {
+    (from, to) = (node_of(ids, owner.id()), node_of(ids, target.id()))
+    prove ids.get(from) == owner.id() and order.groups[from] == from_turn
+    prove ids.get(to) == target.id() and order.groups[to] == to_turn
+    prove graph.has_edge(from, to)
+  }
+
   prove every turn, group in groups { holds(group, ids[order.leaders[turn]]) }
   prove every turn, group in groups {
     group.size > 0 and node_of(ids, group[0].id()) == order.leaders[turn]
@@ -269,5 +285,24 @@ internal proof fn Ledger.ignores_link(
   prove @are_rings(earlier, groups)
   prove every a in groups {
     every b in groups { written.group_links(a, b) == earlier.group_links(a, b) }
+  }
+}
+
+internal proof fn Ledger.handed_back_once(
+  self,
+  earlier: Ledger<T>,
+  groups: [Group<T>],
+  turn: Int,
+  at: Int,
+) {
+  require @handed_back(earlier, groups), 0 <= turn < groups.size, 0 <= at < groups[turn].size
+  claim every other_turn, group in groups {
+    every other_at, other in group {
+      if other.handle == groups[turn][at].handle { other_turn == turn and other_at == at }
+    }
+  } by {
+    prove holds(groups[turn], other.id()) and holds(group, groups[turn][at].id())
+    prove other_turn <= turn
+    prove other_turn >= turn
   }
 }

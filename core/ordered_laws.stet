@@ -1,0 +1,155 @@
+// An ordered heap's rules, in terms of the calls that read it and not of its ledger. This file is
+// only here for its proofs. `unroot`, `link`, `unlink` and `clear` each claim `made`.
+
+import ./heap as heaps { Edit, Handle }
+import ./ledger { Group, Trail }
+import ./ordered { OrderedHeap }
+
+type IntHeap = OrderedHeap<Int>
+type Object = Handle<Int>
+
+// One call, and what it returned.
+pub spec data Freeing {
+  before: IntHeap,
+  after: IntHeap,
+  change: Edit<Int>,
+  groups: List<Group<Int>>,
+}
+
+spec fn Freeing.happened(self) -> Bool { @after.made(@before, @change, @groups) }
+
+spec fn Freeing.freed(self, object: Object) -> Bool {
+  @before.has(object) and not @after.has(object)
+}
+
+spec fn Freeing.gave(self, object: Object, turn: Int) -> Bool {
+  0 <= turn < @groups.size and any member in @groups[turn] { member.handle == object }
+}
+
+spec fn Freeing.linked(self, owner: Object, target: Object) -> Bool {
+  any slot in 0..@before.slots_of(owner) { @before.links_to(owner, slot, target) }
+}
+
+// No survivor leads to a freed object, so a path between two of them has only freed ones.
+spec fn Freeing.is_path(self, path: [Object], from: Object, to: Object) -> Bool {
+  path.first() == from
+    and path.last() == to
+    and (every object in path { @freed(object) })
+    and every at in 1..path.size { @linked(path[at - 1], path[at]) }
+}
+
+spec fn Freeing.led(self, from: Object, to: Object) -> Bool {
+  any trail: Trail<Int> { @is_path(trail.objects, from, to) }
+}
+
+pub proof fn has_says_whether_get_finds(heap: IntHeap, object: Object) {
+  claim heap.has(object) == (heap.get(object) is not none)
+
+  heap.finds()
+}
+
+pub proof fn just_the_freed_objects_come_back(call: Freeing, object: Object) {
+  require call.happened()
+  claim call.freed(object) == any turn in 0..call.groups.size { call.gave(object, turn) }
+
+  call.before.finds()
+  call.after.finds()
+}
+
+pub proof fn each_comes_back_once_with_its_value(call: Freeing, turn: Int, at: Int) {
+  require call.happened(), 0 <= turn < call.groups.size, 0 <= at < call.groups[turn].size
+
+  spec member = call.groups[turn][at]
+  claim call.before.get(member.handle) == member.value
+  claim every other_turn, group in call.groups {
+    every other_at, other in group {
+      if other.handle == member.handle { other_turn == turn and other_at == at }
+    }
+  }
+
+  call.before.finds()
+  call.after.ledger.handed_back_once(call.before.ledger, call.groups, turn, at)
+}
+
+// Nothing is closed while something that uses it, however indirectly, is still to come.
+pub proof fn nothing_comes_before_what_leads_to_it(
+  call: Freeing,
+  user: Object,
+  user_turn: Int,
+  used: Object,
+  used_turn: Int,
+) {
+  require call.happened(), call.gave(user, user_turn), call.gave(used, used_turn)
+  claim if call.led(user, used) { user_turn <= used_turn }
+
+  prove every trail: Trail<Int> {
+    if call.is_path(trail.objects, user, used) { user_turn <= used_turn }
+  } by {
+    turns_rise_along(call, trail.objects, user, user_turn, used, used_turn)
+  }
+}
+
+pub proof fn a_group_is_just_a_ring(call: Freeing, a: Object, a_turn: Int, b: Object, b_turn: Int) {
+  require call.happened(), call.gave(a, a_turn), call.gave(b, b_turn)
+  claim (a_turn == b_turn) == (call.led(a, b) and call.led(b, a))
+
+  nothing_comes_before_what_leads_to_it(call, a, a_turn, b, b_turn)
+  nothing_comes_before_what_leads_to_it(call, b, b_turn, a, a_turn)
+  if a_turn == b_turn {
+    members_lead(call, a, b, a_turn)
+    members_lead(call, b, a, a_turn)
+  }
+}
+
+proof fn turns_rise_along(
+  call: Freeing,
+  path: [Object],
+  from: Object,
+  first_turn: Int,
+  to: Object,
+  last_turn: Int,
+) {
+  require call.happened(), call.is_path(path, from, to)
+  require call.gave(from, first_turn), call.gave(to, last_turn)
+  decreases path.size
+  claim first_turn <= last_turn
+
+  if path.size > 1 {
+    owner = path[path.size - 2]
+    just_the_freed_objects_come_back(call, owner)
+    call.before.finds_link(owner, to)
+    prove every turn in 0..call.groups.size {
+      if call.gave(owner, turn) { first_turn <= turn <= last_turn }
+    } by {
+      turns_rise_along(call, path[..path.size - 1], from, first_turn, owner, turn)
+    }
+  }
+}
+
+proof fn members_lead(call: Freeing, from: Object, to: Object, turn: Int) {
+  require call.happened(), call.gave(from, turn), call.gave(to, turn)
+  claim call.led(from, to)
+
+  (before, after) = (call.before.ledger, call.after.ledger)
+  prove after.led(before, from, to)
+  prove every object: Object {
+    if after.has_lost(before, object) { call.freed(object) }
+  } by {
+    call.before.finds()
+    call.after.finds()
+  }
+
+  prove every trail: Trail<Int> {
+    if after.is_trail(before, trail)
+        and trail.objects.first() == from
+        and trail.objects.last() == to {
+      call.is_path(trail.objects, from, to)
+    }
+  } by {
+    prove every at in 1..trail.objects.size {
+      call.linked(trail.objects[at - 1], trail.objects[at])
+    } by {
+      call.before.finds_link(trail.objects[at - 1], trail.objects[at])
+    }
+  }
+}
