@@ -29,11 +29,6 @@ internal fn Walk.new(graph: Digraph) -> Walk {
   var firsts = List.filled(graph.size, end), nexts = List.filled(end, end)
   for at, edge in reverse graph.edges {
     invariant every node, first in firsts { at <= first and is_edge_or_end(graph, node, first) }
-    invariant every done in at..end {
-      0 <= graph.edges[done].from < firsts.size
-        and firsts[graph.edges[done].from] <= done
-        and follows(graph, done, nexts[done])
-    }
 
     nexts[at] = replace(edit firsts[edge.from], at)
   }

@@ -211,7 +211,6 @@ pub fn ObjectHeap.clear(edit self) -> List<T> {
 
   freed = @forest.remove_all_roots(@size)
   @size = 0
-  proof @changed(old self, :clear, freed)
   freed
 }
 

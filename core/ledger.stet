@@ -92,10 +92,12 @@ fn Ledger.remove_in_order(edit self, freed: [Int]) -> List<Group<T>> {
   var groups = List.filled_by(order.leaders.size, _ => Group<T>())
   for node, id in ids {
     invariant @has_removed(old self, ids[..node]) and groups.sum(group => group.size) == node
+
+    // The ids come newest first, so each group's members do too.
     invariant (old self).has_seated(ids, order, groups, node)
 
     member = @remove(id)
-    proof seats_next(old self, ids, order, groups, node, member)
+    proof seats_next(old self, ids, order, groups, node, member)  // It's the oldest so far.
     groups[order.groups[node]].push(member)
   }
 
@@ -109,23 +111,12 @@ fn Ledger.newest_first(self, ids: [Int]) -> List<Int> {
   claim every id: Int { result.has(id) == ids.has(id) }
 
   var aged = ids.map(id => (@births - @records[id].birth, id))
-  spec unsorted = aged
-  prove every a in 0..ids.size {
-    every b in a + 1..ids.size { ids[a] != ids[b] }
-  }
 
-  prove every id in ids { @has(id) }
   prove every a in 0..aged.size {
     every b in a + 1..aged.size { aged[a].0 != aged[b].0 }
   }
 
   aged.sort_by_int(((age, _)) => age)
-  prove every a in 0..aged.size {
-    every b in a + 1..aged.size { aged[a].0 < aged[b].0 }
-  }
-
-  prove every pair in aged { @has(pair.1) and pair.0 == @births - @birth(pair.1) }
-  prove every pair in unsorted { aged.has(pair) }
   aged.map(((_, id)) => id)
 }
 

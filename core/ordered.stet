@@ -25,7 +25,6 @@ pub fn OrderedHeap.new() -> OrderedHeap<T> {
   claim every object: Handle<T> { not result.has(object) }
 
   plain = ObjectHeap<Int>.new()
-  proof plain.finds()
   OrderedHeap { plain, ledger: Ledger.new(), size: 0 }
 }
 
@@ -70,8 +69,6 @@ pub fn OrderedHeap.root(edit self, object: Handle<T>) fails Refusal {
 
   @plain.root(inner(object))
   proof agree_on_removal(@ledger, @ledger, @plain.contents(), (old @plain).contents(), [])
-  proof @ledger.handed_back_nothing()
-  proof @changed(old self, @ledger, :root(inner(object)), [], [])
 }
 
 // Removes a root, and returns the objects that this freed.
@@ -89,7 +86,6 @@ pub fn OrderedHeap.unroot(edit self, object: Handle<T>) -> List<Group<T>> fails 
   @size = @plain.size
   proof names_the_freed(old @ledger, @plain.contents(), (old @plain).contents(), freed)
   groups = @ledger.hand_back(freed)
-  proof agree_on_removal(@ledger, old @ledger, @plain.contents(), (old @plain).contents(), freed)
   proof @changed(old self, old @ledger, :unroot(inner(object)), freed, groups)
   groups
 }
@@ -170,8 +166,6 @@ pub fn OrderedHeap.clear(edit self) -> List<Group<T>> {
   @size = @plain.size
   proof names_the_freed(old @ledger, @plain.contents(), (old @plain).contents(), freed)
   groups = @ledger.hand_back(freed)
-  proof agree_on_removal(@ledger, old @ledger, @plain.contents(), (old @plain).contents(), freed)
-  proof @changed(old self, old @ledger, :clear, freed, groups)
   groups
 }
 

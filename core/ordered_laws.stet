@@ -95,10 +95,7 @@ pub proof fn a_group_is_just_a_ring(call: Freeing, a: Object, a_turn: Int, b: Ob
 
   nothing_comes_before_what_leads_to_it(call, a, a_turn, b, b_turn)
   nothing_comes_before_what_leads_to_it(call, b, b_turn, a, a_turn)
-  if a_turn == b_turn {
-    members_lead(call, a, b, a_turn)
-    members_lead(call, b, a, a_turn)
-  }
+  if a_turn == b_turn { members_lead(call, a, b, a_turn) }
 }
 
 proof fn turns_rise_along(

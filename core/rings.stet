@@ -89,12 +89,7 @@ fn Search.join_runs(edit self, place: Int) {
   claim are_runs_up_to(@runs, old @runs, place)
   claim terminates
 
-  while @runs.last() is some(start) and start > place {
-    invariant @runs.is_prefix_of(old @runs)
-    invariant every at in @runs.size..(old @runs).size { (old @runs)[at] > place }
-
-    @runs.pop()
-  }
+  while @runs.last() is some(start) and start > place { @runs.pop() }
 }
 
 // Makes a group of the last run, which has no edges left to take.
@@ -106,10 +101,6 @@ fn Search.close_run(edit self) {
   start = @runs[@runs.size - 1]
   var leader = @open[start]
   for place in start..@open.size {
-    invariant @has_grouped(old self, start, place) and @found.leaders == old @found.leaders
-    invariant (old self).is_open(leader) and @places[leader] >= start
-    invariant every done in start..place { leader <= @open[done] }
-
     @found.groups[@open[place]] = @found.leaders.size
     leader = min(leader, @open[place])
   }

@@ -23,12 +23,13 @@ internal fn schedule(graph: Digraph) -> Partition {
     }),
   }
 
-  prove is_between(between, graph, rings) and is_downhill(between, rings)
   var queue = Queue.new(between, rings)
   var turns = List.filled(between.size, no_turn), leaders = List<Int>()
   while queue.ready.pop(is_lower) is some(leader) {
     decreases turns.count_of(no_turn)
     invariant queue.is_sound(between) and queue.follows(rings, turns)
+
+    // The turns that have been given so far keep to the rules.
     invariant are_turns(turns, leaders, rings) and are_in_order(turns, leaders, between, rings)
 
     group = rings.groups[leader]
@@ -74,7 +75,6 @@ fn Queue.new(between: Digraph, rings: Partition) -> Queue {
   }
 
   for group, count in waits {
-    invariant is_heap(ready.items(), is_lower)
     invariant every node: Int {
       ready.items().count_of(node)
         == Int(is_free(rings, waits, node) and rings.groups[node] < group)

@@ -121,9 +121,6 @@ proof fn counts_all(vacancies: [ObjectId], first: ObjectId, gaps: [Gap?]) {
   require chains(vacancies, first, gaps)
   claim count_from(vacancies, 1) == vacancies.size and first == (vacancies.last() else nobody)
   claim every id in vacancies { is_reusable(gaps, id) }
-
-  prove every id in vacancies { vacancies.count_of(id) > 0 }
-  prove every id in vacancies { is_reusable(gaps, id) }
 }
 
 proof fn counts_next(vacancies: [ObjectId], first: ObjectId, gaps: [Gap?], at: Int) {
@@ -147,18 +144,6 @@ proof fn keeps_high_vacancies(vacancies: [ObjectId], first: ObjectId, gaps: [Gap
   require every taken in left.size..vacancies.size { Int(vacancies[taken]) < start }
 
   claim chains_from(start, left, left.last() else nobody, gaps)
-
-  taken = vacancies[left.size..]
-  prove vacancies == left + taken and count_from(taken, start) == 0
-  prove count_from(left, start) == left.size
-  prove every id in left { Int(id) >= start }
-  prove every id: ObjectId {
-    vacancies.count_of(id) == left.count_of(id) + taken.count_of(id)
-  }
-
-  prove every id: ObjectId {
-    if Int(id) >= start { taken.count_of(id) == 0 } else { left.count_of(id) == 0 }
-  }
 }
 
 spec fn value_in<T: Owned>(cell: Cell<T>) -> T? {
@@ -531,5 +516,4 @@ internal proof fn Graph.revalued(self, earlier: Graph<T>, id: ObjectId, value: T
 
   @ignores_values(earlier)
   prove @gaps() == earlier.gaps() and @slots() == earlier.slots()
-  prove identical(@contents().values, with_at(was.values, id, some(value)))
 }

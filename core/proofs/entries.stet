@@ -43,8 +43,6 @@ proof fn agree_on_link<T: Owned>(
   require agree(earlier, was.contents()), was.has(owner)
   require ledger.has_written(earlier, Int(owner.id), slot, target?.id else nobody)
   claim agree(ledger, was.contents_after(:link(owner, slot, target)))
-
-  was.finds()
 }
 
 // The plain heap returns the id of each object that it has lost, once.
@@ -61,24 +59,9 @@ proof fn names_the_freed<T: Owned>(
   claim ledger.has_each_once(freed)
   claim every id: ObjectId { freed.has(Int(id)) == (was.has(id) and not contents.has(id)) }
 
-  unfold contents.lost(was, freed)
-  prove every at in 0..was.values.size {
-    identical(was.value(id_at(at)), was.values[at])
-      and identical(contents.value(id_at(at)), contents.values[at])
-  }
-
   prove are_own_ids(was.values) and are_own_ids(contents.values)
   prove every id: Int {
     freed.count_of(id) == Int(is_filled(was.values, id)) - Int(is_filled(contents.values, id))
-  } by {
-    counts_own_id(was.values, id)
-    counts_own_id(contents.values, id)
-    prove contents.copies(id) + freed.count(item => identical(item, id)) == was.copies(id)
-  }
-
-  prove every id in 0..was.values.size { is_filled(was.values, id) == ledger.has(Int(id_at(id))) }
-  prove every id: ObjectId {
-    freed.count_of(Int(id)) == Int(was.has(id) and not contents.has(id))
   }
 }
 
@@ -88,14 +71,6 @@ spec fn are_own_ids(values: [Int?]) -> Bool {
 
 spec fn is_filled(values: [Int?], at: Int) -> Bool {
   0 <= at < values.size and values[at] is not none
-}
-
-proof fn counts_own_id(values: [Int?], id: Int) {
-  require are_own_ids(values)
-  decreases values.size
-  claim values.count(held => identical(held, some(id))) == Int(is_filled(values, id))
-
-  if values.size > 0 { counts_own_id(values[..values.size - 1], id) }
 }
 
 proof fn agree_on_removal<T: Owned>(
@@ -135,9 +110,6 @@ internal proof fn OrderedHeap.finds_link(self, owner: Handle<T>, target: Handle<
     == any slot in 0..@slots_of(owner) { @links_to(owner, slot, target) }
 
   @plain.finds()
-  targets = @ledger.targets(Int(owner.id))
-  prove targets.size == @slots_of(owner)
-  prove every slot, id in targets { @links_to(owner, slot, target) == (id == target.id) }
 }
 
 proof fn OrderedHeap.inserted(self, earlier: OrderedHeap<T>, new: Handle<T>, value: T, slots: Int) {
@@ -173,7 +145,6 @@ proof fn OrderedHeap.changed(
   @finds()
   earlier.finds()
   if change is :link(owner, slot, target) {
-    prove @has(outer<T>(owner))
     @ledger.ignores_link(
       written,
       earlier.ledger,

@@ -161,7 +161,6 @@ proof fn Ledger.handed_back_few(self, earlier: Ledger<T>, ids: [Int], groups: [G
   if groups.size > 0 {
     object = groups[0][0].handle
     prove @is_trail(earlier, Trail { objects: [object] })
-    prove @led(earlier, object, object)
   }
 }
 
@@ -212,14 +211,7 @@ proof fn Ledger.follow_schedule(
     }
   } by {
     (from, to) = (node_of(ids, owner.id()), node_of(ids, target.id()))
-    prove ids.get(from) == owner.id() and order.groups[from] == from_turn
-    prove ids.get(to) == target.id() and order.groups[to] == to_turn
     prove graph.has_edge(from, to)
-  }
-
-  prove every turn, group in groups { holds(group, ids[order.leaders[turn]]) }
-  prove every turn, group in groups {
-    group.size > 0 and node_of(ids, group[0].id()) == order.leaders[turn]
   }
 
   prove every edge in graph.edges {
@@ -249,14 +241,11 @@ proof fn Ledger.follows_route(
   prove every route: Route {
     if graph.is_route(route, first, last) { @led(earlier, from, to) }
   } by {
-    prove every node in route.nodes { 0 <= node < ids.size }
     prove @is_trail(earlier, Trail {
       objects: route.nodes.map(node => objects.get(node) else from),
     })
   }
 }
-
-internal proof fn Ledger.handed_back_nothing(self) { claim @handed_back(self, []) }
 
 // A survivor's links have no bearing on the order.
 internal proof fn Ledger.ignores_link(
@@ -273,15 +262,10 @@ internal proof fn Ledger.ignores_link(
     @handed_back(written, groups)
   claim @handed_back(earlier, groups)
 
-  prove every id: Int {
-    identical(written.member(id), earlier.member(id)) and written.birth(id) == earlier.birth(id)
-  }
-
   prove every trail: Trail<T> {
     if @is_trail(written, trail) { @is_trail(earlier, trail) }
   }
 
-  prove @has_lost_just(earlier, groups)
   prove @are_rings(earlier, groups)
   prove every a in groups {
     every b in groups { written.group_links(a, b) == earlier.group_links(a, b) }
@@ -300,9 +284,5 @@ internal proof fn Ledger.handed_back_once(
     every other_at, other in group {
       if other.handle == groups[turn][at].handle { other_turn == turn and other_at == at }
     }
-  } by {
-    prove holds(groups[turn], other.id()) and holds(group, groups[turn][at].id())
-    prove other_turn <= turn
-    prove other_turn >= turn
   }
 }

@@ -169,7 +169,7 @@ proof fn Search.all_lead_to(self, graph: Digraph, place: Int, target: Int) {
 
   graph.leads_by_edge(@open[place], target)
   prove every from in 0..@open.size { graph.leads(@open[from], target) } by {
-    leads_to_last_run(graph, @open, @runs, from, place)
+    leads_to_last_run(graph, @open, @runs, from, place)  // The edge starts in the last run.
     graph.leads_through(@open[from], @open[place], target)
   }
 }
@@ -200,9 +200,6 @@ proof fn Search.joined(self, earlier: Search, graph: Digraph, target: Int) {
   } by {
     graph.leads_through(@open[a], @open[@places[target]], @open[b])
   }
-
-  prove every start in @runs { start <= @places[target] }
-  prove every start in earlier.runs { start > @places[target] or @runs.has(start) }
 }
 
 proof fn Search.closed(self, earlier: Search, graph: Digraph) {
@@ -211,8 +208,6 @@ proof fn Search.closed(self, earlier: Search, graph: Digraph) {
   claim @is_sound(graph)
 
   groups = @found.groups
-  prove every group in earlier.found.groups { unset <= group < earlier.found.leaders.size }
-  prove every place in @unfinished { place < @open.size }
   prove every a in 0..groups.size {
     every b in 0..groups.size {
       if groups[a] == groups[b] == earlier.found.leaders.size { graph.leads(a, b) }

@@ -109,18 +109,7 @@ proof fn awaits_all(walk: Walk) {
   require every is_taken in walk.is_taken { not is_taken }
   claim every group: Int {
     awaited(walk, group) == walk.graph.edges.count(edge => enters(edge, group))
-  } by {
-    awaits_first(walk, group, walk.is_taken.size)
   }
-}
-
-proof fn awaits_first(walk: Walk, group: Int, count: Int) {
-  require 0 <= count <= walk.is_taken.size, every is_taken in walk.is_taken { not is_taken }
-  decreases count
-  claim range_list(0, count).count(at => is_awaited(walk, group, at))
-    == walk.graph.edges[..count].count(edge => enters(edge, group))
-
-  if count > 0 { awaits_first(walk, group, count - 1) }
 }
 
 proof fn awaits_fewer(walk: Walk, earlier: Walk, taken: Int) {
@@ -141,8 +130,6 @@ proof fn awaits_fewer(walk: Walk, earlier: Walk, taken: Int) {
 proof fn awaits_none(walk: Walk, group: Int) {
   claim (awaited(walk, group) == 0)
     == every at, edge in walk.graph.edges { walk.is_taken[at] or not enters(edge, group) }
-
-  count_range(range_list(0, walk.is_taken.size), at => is_awaited(walk, group, at))
 }
 
 proof fn Queue.gives_turn(
@@ -167,11 +154,6 @@ proof fn Queue.gives_turn(
   claim are_in_order(new_turns, new_leaders, between, rings)
 
   awaits_none(@walk, group)
-  prove every other, count in @waits {
-    count == 0 or any edge in between.edges { enters(edge, other) and turns[edge.from] == no_turn }
-  } by {
-    awaits_none(@walk, other)
-  }
 }
 
 // Of any groups that were left, the highest would be ready.
@@ -181,11 +163,7 @@ proof fn Queue.leaves_none(self, between: Digraph, rings: Partition, turns: [Int
   decreases turns.size - first
   claim every group in first..turns.size { turns[group] != no_turn }
 
-  if first < turns.size {
-    @leaves_none(between, rings, turns, first + 1)
-    awaits_none(@walk, first)
-    prove not @offers(rings, turns, rings.leaders[first])
-  }
+  if first < turns.size { @leaves_none(between, rings, turns, first + 1) }
 }
 
 proof fn scheduled(
