@@ -73,7 +73,7 @@
 =Graph_discard_bag#a19fc74a fc148b1e 65536 9aed80a3b880cad980585b80000001000080000001
 =Graph_drop_support#c884c877 f7952275 65536 6e5780cad980cad980a3b880585b76ff83801b74800001796e57800001801b74855ada844e8580000080000001000001000001000001
 =Graph_next_older_referrer#acda154e 4cfbbdb4 524288 9aed80000180af4a8061247f8e3f7f00007f00000100007c000001
-=Graph_remove_all#5b54fe85 c772dd7e 1 585b801b74a52d0ca50001a4909d9f1b749f1b749fc93b9f1b740156e10140390100010100019f28bea5585ba56479a500019f0001a50000012a3280
+=Graph_remove_all#5b54fe85 a7d68dd1 1 b70b801b74a5b7c6a50001a4909d9f1b749f1b749fc93b9f1b740156e10140390100010100019f28bea5585ba56479a500019f0001a50000012a3280
 =Graph_unlist_departures#4c311b05 1c3e1b6f 1048576 0001801b74846e5783cad983c3a083000282000282000282000182585b7a000183000001bb3483000080
 =Graph_update_bags#5c7ad85a b4a98213 1048576 0001801b7481c6417f000080
 @./core/heap
