@@ -132,3 +132,42 @@ test "values that can't be copied can be changed in place, and taken from their 
 
   expect spent == [2, 7, 0]
 }
+
+test "a value of none isn't taken for a freed object" {
+  var heap = OrderedHeap<Int?>.new(), visited = List<Int?>()
+  object = heap.insert(none, 0)
+  heap.each((_, value) => visited.push(value))
+  expect heap.get(object) is some(none) and visited == [none]
+  expect heap.clear() == [[Freed<Int?> { handle: object, value: none }]]
+}
+
+data Found { value: Int }
+
+test "an insert that's refused adds nothing, and each stops at its closure's first failure" {
+  var heap = OrderedHeap<Int>.new()
+  expect heap.insert(9, each(0xffff_ffff, 1 << 40)) fails :full
+  for n in [3, 8, 10] { _ = heap.insert(n, 0) }
+  expect heap.size == 3
+  expect heap.each((_, value) => if value > 5 { fail Found { value } }) fails Found { value: 8 }
+}
+
+port Closer {
+  close(number: Int)
+}
+
+type FakeCloser { closed: List<Int> = [] }
+
+FakeCloser is Closer {
+  fn close(edit self, number: Int) { @closed.push(number) }
+}
+
+unique type File { number: Int } cleanup Closer.close(number)
+
+test "dropping the groups runs their values' own cleanups in order" with Closer = FakeCloser {} {
+  var heap = OrderedHeap<File>.new()
+  files = List.filled_by(3, number => heap.insert(File { number }, 1))
+  _ = heap.link(files[0], 0, files[2])
+  expect Closer.closed.is_empty()
+  _ = heap.clear()
+  expect Closer.closed == [1, 0, 2]
+}
