@@ -67,7 +67,9 @@ It has the same calls and refusals, and frees the same objects in the same calls
 4. A group's members come newest first. No order is safe within a ring, so you may want to flush them all before you close any.
 5. Each member has its `value`, and the `handle` that it had, which you can drop from your own tables.
 
-A `Group<T>` is a `List<Freed<T>>`. To move out values that can't be copied, loop over `take groups` and `take group`. demo/ordered/main.stet also has a ring, and shuts down with `clear`. Try it with `stet run demo/ordered/main.stet`.
+A `Group<T>` is a `List<Freed<T>>`. To move out values that can't be copied, loop over `take groups` and `take group`. If values have their own `cleanup`, dropping the groups runs those in order. Dropping the heap itself promises no order, so `clear` it first.
+
+demo/ordered/main.stet also has a ring, and shuts down with `clear`. Try it with `stet run demo/ordered/main.stet`.
 
 ## How it works
 Each object is supported by a root or by one link, whose owner is its parent. A parent ranks below its child, so a chain of parents can't loop (core/forest.stet). Only the loss of a support starts a repair:
@@ -110,25 +112,25 @@ These edits cost about as much as the whole structure, each time that they're ma
 - Cutting a long list far from both ends, and joining the parts the other way round.
 - Letting go of one end of a doubly linked list, if that end supported it and only the far end is still held.
 
-`clear` takes time for at most about as many objects as the heap has held at once since it was last cleared.
+`clear` may take time for as many objects as the heap has held at once since it was last cleared.
 
 An id that has been reused over 220 times outgrows its byte, and is slower to check. If every id has, the busy load takes 30% longer, and 4 more bytes for each object.
 
 package.counts tells the compiler which branches are common. After a large change to core/, take it again with `stet build bench/busy/main.stet -o tmp/busy --profile --for-package -- tmp/busy 300000 3000000 1`.
 
 ### An ordered heap
-Expect about twice a plain heap's time and memory. With its heap swapped for an ordered one, the busy load took 1.9 times as long, and 240 MB at its peak. A plain heap pays nothing for this.
+On a mixed load, expect about twice a plain heap's time, and two to three times its memory. With its heap swapped for an ordered one, the busy load took twice as long, and 245 MB at its peak. A plain heap pays nothing for this.
 
 These are for objects with an Int and two slots, in a heap of a million. Run them with `stet build bench/ordered/main.stet -o tmp/ordered && tmp/ordered`.
 
 | Job | ns, plain | ns, ordered |
 |-|-:|-:|
-| Add an object to a chain | 30 | 60 |
-| Redirect a spare link at random | 130 | 150 |
+| Add an object to a chain | 35 | 85 |
+| Redirect a spare link at random | 140 | 160 |
 | Make and free one object | 16 | 40 |
 | Make and free a writer and its file | 35 | 250 |
-| Free a chain of a million, for each object | 14 | 150 |
-| Free a ring of a million, for each object | 35 | 75 |
+| Free a chain of a million, for each object | 15 | 170 |
+| Free a ring of a million, for each object | 35 | 90 |
 
 | An object with an Int and | Bytes, plain | Bytes, ordered |
 |-|-:|-:|
@@ -136,25 +138,31 @@ These are for objects with an Int and two slots, in a heap of a million. Run the
 | 5 slots | 65 | 150 |
 | 16 slots | 210 | 330 |
 
-Ordering n freed objects takes time in proportion to n log n and their slots, however many survive. `work()` doesn't count it. While it runs, it needs about 60 more bytes for each, which includes the groups that it returns, and 40 for each link between them.
+Ordering n freed objects takes time in proportion to n log n and their slots, however many survive. `work()` doesn't count it. While it runs, it needs about 65 more bytes for each, which includes the groups that it returns, and 40 for each link between them.
 
 ## What's proved
-These hold for every heap that the calls can make, of any size. The claims are on the calls in core/heap.stet, and core/laws.stet draws the spec's rules from them.
+These hold for every heap that the calls can make, plain or ordered, of any size, and whether or not it has been cleared. The claims are on the calls in core/heap.stet and core/ordered.stet, and core/laws.stet and core/ordered_laws.stet draw the rules from them.
 
 - **The heap holds exactly what its roots reach.** After every call, a path of links leads from a root to each object. No call frees an object that a root would still reach. That covers the repair, the nursery, and both short cuts that free with no search.
 - **Each freed value comes back once,** from the call that freed it, and `size` falls by that many.
 - **No object is adopted by its own descendant.** Following supporters never loops, and ends at an object with a root. A supporter has exactly one supporting link to its child, and `is_supporting` is true of just those links.
 - **Removing or replacing a link that isn't a supporting one frees nothing.** Every handle finds what it did before, the repair isn't called, and `work()` gains no search and no step.
-- **A call does what it says, and no more.** After `link` or `unlink`, the slot holds what was asked for. `root` and `unroot` change one count by one. `insert` gives a new object its value, empty slots and one root. Every other object that survives keeps its value, links and roots.
+- **A call does what it says, and no more.** After `link` or `unlink`, the slot holds what was asked for. `root` and `unroot` change one count by one, and `clear` leaves no object. `insert` gives a new object its value, empty slots and one root. Every other object that survives keeps its value, links and roots.
 - **A freed object's handle never finds anything again,** and `insert` never returns the same handle twice. `has` is true just when `get` finds a value.
 - **A call that's refused changes nothing.** `link`, `unlink`, `root` and `unroot` are refused exactly when an object is gone, the slot doesn't exist, or the count of roots would leave its range. Every call's `Refusal` gives a reason that's true.
 - **`insert` is refused only when the 2^32 numbers may run out.** A new heap has used one. An object takes at most one more, or twice its count of slots if that's over five, and no other call takes any. One with up to five slots is refused only if no freed object's id can be reused either.
 - **Every call that edits the heap ends,** and so every repair does.
 
+Of an ordered heap, these are proved too:
+
+- **No object comes back before one that leads to it, unless each leads to the other.** Then they're in the same group, and only then.
+- **Age settles the rest of the order.** A group's members come newest first, and a group is only ahead of one with a newer member if that one still had to wait for another. A new object is newer than all the others, and no call changes a survivor's age.
+- **The groups have just the objects that the call freed,** once each, with the handle that each had and the value that `get` would have found.
+
 Where the proofs stop:
 
 - They're about calls that return, and a call that panics counts as ending. It isn't proved that none panics. Indexes, sums and ranks that the compiler can't prove safe are checked at run time, and so are a few facts such as that an id is live.
-- They're checked for heaps of Int, and for the calls that the demo makes on a heap of Text.
+- They're checked for heaps of Int, and for the calls that the demos make on heaps of Text.
 - They say nothing of time or memory.
 
 Importing the package costs you no proofs. If a claim of your own rests on one of these, `stet prove` proves them again for your type of value, which takes about a minute the first time.
@@ -165,6 +173,8 @@ Inside, bags are proved to be multisets, and the graph to keep each object's slo
 | Rule | Tests |
 |-|-|
 | Ordinary edits touch few objects. | bench/workloads.tests limits each workload's mean steps. test/large.stet does so on a million objects. tests/cursors.tests does so for a cursor on generated rings and lists. |
-| No call panics, and `each` visits every object once. | tests/model.tests compares the heap with a plain tracing one, on generated calls, random graphs, wide objects, long mixed sessions, and every graph of three young or old objects with two slots. core/forest.tests crowds the ranks, and takes them to their limits. test/busy.stet runs a million objects. |
+| No call panics, and `each` visits every object once. | tests/model.tests compares both kinds of heap with a simple tracing one, on generated calls, random graphs, wide objects, long mixed sessions, and every graph of three young or old objects with two slots. core/forest.tests crowds the ranks, and takes them to their limits. test/busy.stet runs a million objects. |
+| Ordering copes with long chains and rings, and takes no time for survivors. `clear` is cheap in a heap that was once large. | test/ordered.stet times those with a million objects, and core/heap.tests limits `clear`'s steps. |
+| A change that you make in place is in the value that comes back. Values needn't be copyable, and their cleanups run in order. | tests/ordered.tests. |
 | Freed objects' cells, slots and bags are reused. | core/heap.tests, core/graph.tests and core/bags.tests. |
 | Another package can compare handles and use them as keys, and has nothing to prove. | test/importer.sh. slow/importer-claims.sh, which is run by hand, tries one that has a claim of its own. |
