@@ -1,7 +1,11 @@
 # Notes
 
 ## Open questions
-None. The owner has decided the earlier ones, which are now the first five of the other rules.
+**What if a late object leads to an unmarked one,** as a log may to its own file? Late objects are to come back after the others, but rule 9 puts the log before its file, and keeps a ring in one group. The ticket on marks doesn't mention rule 9, so it stands, and marks give way as follows. Is that what you want?
+
+- The log waits for every unmarked object that no late one leads to. Then it comes back, ahead of its file.
+- A ring with both kinds of member waits in the same way, and stays one group, with its late members last.
+- A late object that leads to no unmarked one still comes after all of those. So it also comes after that log, even if it's the newer of the two.
 
 ## Rules that must always hold
 The first eight hold of plain and ordered heaps, and still do after a heap has been emptied.
@@ -15,6 +19,8 @@ The first eight hold of plain and ordered heaps, and still do after a heap has b
 7. A call makes the edit that I asked for, and leaves every other surviving object's value, links and roots alone.
 8. Every call ends, and `insert` is refused only when the heap's 32-bit numbers are running out.
 9. An ordered heap never hands an object back before one that links to it, unless each leads to the other. Then they come in the same group, and only then.
+10. A mark keeps nothing alive. Each call frees the same objects as it would with no marks.
+11. An object's mark changes only when I mark or unmark that object.
 
 ## Other rules
 - Decided: an object has a fixed number of slots, chosen when it's inserted, and each slot holds one link or none. An object that has to grow is replaced by a larger one.
@@ -23,7 +29,9 @@ The first eight hold of plain and ordered heaps, and still do after a heap has b
 - Decided: the three costly edits aren't ordinary. README.md has to warn of them.
 - Decided: using another heap's handle is the caller's mistake. A heap doesn't refuse one, and may edit or free one of its own objects instead. README.md has to warn of that.
 - A plain heap returns the values that one call frees in no promised order.
-- An ordered heap returns groups. Of those that rule 9 lets come next, the next is the one with the newest member, and a group's members come newest first. Only inserting an object sets its age.
+- An ordered heap returns groups. Of those that rule 9 lets come next, one with no late member goes first, or else one that has or leads to an unmarked object that the same call freed. Among equals, it's the one with the newest member. Only inserting an object sets its age.
+- A group's unmarked members come first and then its late ones, each newest first.
+- Only an ordered heap has marks. A new object isn't late, marks aren't counted, and marking or unmarking starts no search. Marking, unmarking or asking about a freed object is refused with `:freed`.
 - Each member of a group has its latest value and the handle that it had.
 - `clear` empties either kind of heap. It removes every root, returns everything as one freeing, and is never refused.
 - A refused `insert` drops the value that it was given.
