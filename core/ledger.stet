@@ -1,5 +1,5 @@
-// Keeps each of an ordered heap's objects' value, age and links, and turns the ids of those that a
-// call has freed into its groups.
+// Keeps each of an ordered heap's objects' value, age, mark and links, and turns the ids of those
+// that a call has freed into its groups.
 
 part proofs/groups
 
@@ -21,6 +21,7 @@ type Record { birth: Int = 0, targets: List<ObjectId> = [] }
 pub type Ledger<T: Owned> {
   members: List<Freed<T>?> = [],
   records: List<Record> = [],
+  marks: List<Bool> = [],  // Whether each is late. In a Record, that would take eight bytes.
   births: Int = 0,
 
   // Where each id came among those that were last freed with it. Nothing ever resets these.
@@ -44,11 +45,13 @@ internal fn Ledger.enter(edit self, handle: Handle<T>, take value: T, slot_count
 
     @members.push(none)
     @records.push(Record {})
+    @marks.push(false)
     @positions.push(0)
   }
 
   @members[id] = Freed { handle, value }
   @records[id] = Record { birth: @births, targets: List.filled(slot_count, nobody) }
+  @marks[id] = false
   @births += 1
 }
 
@@ -62,6 +65,10 @@ internal fn Ledger.write(edit self, owner: ObjectId, slot: Int, target: ObjectId
 
   @records[Int(owner)].targets[slot] = target
 }
+
+internal fn Ledger.mark(self, id: ObjectId) -> Bool { @marks[Int(id)] }
+
+internal fn Ledger.set_mark(edit self, id: ObjectId, is_late: Bool) { @marks[Int(id)] = is_late }
 
 // Most calls free one object or none, and so have nothing to put in order.
 internal inline fn Ledger.hand_back(edit self, ids: [Int]) -> List<Group<T>> {

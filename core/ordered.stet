@@ -2,7 +2,7 @@
 //
 // A plain heap inside it decides what's freed, and when. That heap's values are just the objects'
 // ids, and it has forgotten an object's links by the time that it returns one. So a ledger keeps a
-// copy of them, along with the user's values and their ages.
+// copy of them, along with the user's values, their ages and their marks.
 
 part proofs/entries
 
@@ -169,6 +169,21 @@ pub fn OrderedHeap.clear(edit self) -> List<Group<T>> {
   groups
 }
 
+// Marks an object as late, so that it comes back after the others that are freed with it. It still
+// comes before any that it leads to, or with them if they form a ring. Marks aren't counted.
+pub fn OrderedHeap.mark_late(edit self, object: Handle<T>) fails Refusal {
+  @ledger.set_mark(@live_id(object), true)
+}
+
+// Takes off an object's mark, if it has one.
+pub fn OrderedHeap.unmark_late(edit self, object: Handle<T>) fails Refusal {
+  @ledger.set_mark(@live_id(object), false)
+}
+
+pub fn OrderedHeap.is_late(self, object: Handle<T>) -> Bool fails Refusal {
+  @ledger.mark(@live_id(object))
+}
+
 // Returns the object that a slot links to, or none if the slot is empty.
 pub fn OrderedHeap.target(self, owner: Handle<T>, slot: Int) -> Handle<T>? fails Refusal {
   claim succeeds == @has_slot(owner, slot)
@@ -228,6 +243,11 @@ pub fn OrderedHeap.is_supporting(self, owner: Handle<T>, slot: Int) -> Bool fail
 
 // Returns the work that repairs have done, as a plain heap does. Ordering isn't counted.
 pub fn OrderedHeap.work(self) -> Work { @plain.work() }
+
+fn OrderedHeap.live_id(self, object: Handle<T>) -> ObjectId fails Refusal {
+  if not @has(object) { fail :freed }
+  object.id
+}
 
 fn inner<T>(object: Handle<T>) -> Handle<Int> { object.retyped<Int>() }
 

@@ -4,7 +4,13 @@ import cyclefree { Freed, Group, Handle, ObjectHeap, OrderedHeap }
 import random
 
 // An object's number is its position in the list, and also its value. Numbers aren't reused.
-type PlainObject { targets: List<Int?>, roots: Int = 1, is_live: Bool = true }
+type PlainObject {
+  targets: List<Int?>,
+  roots: Int = 1,
+  is_live: Bool = true,
+  is_late: Bool = false,
+}
+
 type PlainHeap { objects: List<PlainObject> = [] }
 
 // Frees what the roots can't reach, and returns those objects' numbers in order.
@@ -138,6 +144,19 @@ fn Pair.link(edit self, number: Int, slot: Int, target_number: Int?) {
   }
 }
 
+// The plain kind has no marks, and the ordered one still has to match what it frees and its work.
+fn Pair.set_mark(edit self, number: Int, is_late: Bool) {
+  handle = @handles[number]
+  if @is_live(number) {
+    if is_late { @ordered.mark_late(handle) } else { @ordered.unmark_late(handle) }
+    @plain.objects[number].is_late = is_late
+  } else if is_late {
+    expect @ordered.mark_late(handle) fails :freed
+  } else {
+    expect @ordered.unmark_late(handle) fails :freed
+  }
+}
+
 fn Pair.clear(edit self) {
   for edit object in @plain.objects { object.roots = 0 }
   (values, groups) = (@heap.clear(), @ordered.clear())
@@ -187,7 +206,12 @@ fn Pair.expect_agreement(self) {
   for number, object in @plain.objects {
     handle = @handles[number]
     expect @heap.get(handle) == if object.is_live { some(number) } else { none }
-    if not object.is_live { continue }
+    if not object.is_live {
+      expect @ordered.is_late(handle) fails :freed
+      continue
+    }
+
+    expect @ordered.is_late(handle) == object.is_late
     expect @heap.root_count(handle) == object.roots
     expect @heap.slot_count(handle) == object.targets.size
     for slot, target in object.targets {
@@ -224,7 +248,15 @@ fn Pair.expect_path_to_root(self, start: Handle<Int>) {
 // A pick counts back from the newest object, whether or not that's still alive.
 type Pick = Int where 0 <= it < 6
 type Slot = Int where 0 <= it < 3
-type Step = insert(Slot) | root(Pick) | unroot(Pick) | link(Pick, Slot, Pick?) | age | clear
+
+type Step =
+  | insert(Slot)
+  | root(Pick)
+  | unroot(Pick)
+  | link(Pick, Slot, Pick?)
+  | set_mark(Pick, Bool)
+  | age
+  | clear
 
 fn Pair.picked(self, pick: Pick) -> Int { @handles.size - 1 - pick }
 
@@ -236,6 +268,7 @@ test "any calls have the same outcome as in a plain heap" (steps: List<Step>) {
       :insert(slots) => pair.insert(slots)
       :age => pair.age()
       :clear => pair.clear()
+      :set_mark(pick, is_late) => pair.set_mark(pair.picked(pick), is_late)
       :root(pick) => pair.root(pair.picked(pick))
       :unroot(pick) => pair.unroot(pair.picked(pick))
       :link(pick, slot, target) => {

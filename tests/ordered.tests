@@ -33,6 +33,10 @@ fn Scene.link(edit self, links: Str) {
 
 fn Scene.unroot(edit self, name: Str) -> Text { shown(@heap.unroot(@at(name))) }
 
+fn Scene.mark(edit self, names: Str) {
+  for name in names.words() { @heap.mark_late(@at(name)) }
+}
+
 fn shown(groups: [Group<Text>]) -> Text {
   groups.map(group => "[{group.map(member => member.value).join(", ")}]").join(" ")
 }
@@ -115,6 +119,21 @@ test "clearing returns everything in order, and leaves no roots for later object
 test "the link that was cut makes no ring of what it held" {
   var scene = Scene.new("app a b", "app>a a>b b>app", roots: "app")
   expect shown(scene.heap.unlink(scene.at("app"), 0)) == "[a] [b]"
+}
+
+test "a mark keeps nothing alive, and doesn't pass to an object that reuses the memory" {
+  var scene = Scene.new("job log", "", roots: "job log")
+  log = scene.at("log")
+  scene.mark("log")
+  expect scene.unroot("log") == "[log]"
+  is_reused = each(false, true)
+  if is_reused { scene.insert("next", 3) }
+  expect scene.heap.unmark_late(log) fails :freed
+  expect scene.heap.mark_late(log) fails :freed
+  expect scene.heap.is_late(log) fails :freed
+  if not is_reused { scene.insert("next", 3) }
+  expect not scene.heap.is_late(scene.at("next"))
+  expect shown(scene.heap.clear()) == "[next] [job]"
 }
 
 unique type Ticket { number: Int }
