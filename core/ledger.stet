@@ -95,21 +95,28 @@ fn Ledger.remove_in_order(edit self, freed: [Int]) -> List<Group<T>> {
 
   ids = @newest_first(freed)
   graph = @links_among(ids)
-  order = schedule(graph)
+  order = schedule(graph, ids.map(id => @marks[id]))
   var groups = List.filled_by(order.leaders.size, _ => Group<T>())
-  for node, id in ids {
-    invariant @has_removed(old self, ids[..node]) and groups.sum(group => group.size) == node
-
-    // The ids come newest first, so each group's members do too.
-    invariant (old self).has_seated(ids, order, groups, node)
-
-    member = @remove(id)
-    proof seats_next(old self, ids, order, groups, node, member)  // It's the oldest so far.
-    groups[order.groups[node]].push(member)
-  }
-
+  @seat(ids, order, edit groups, is_late: false)
+  @seat(ids, order, edit groups, is_late: true)
   proof @handed_back_all(old self, ids, graph, order, groups)
   groups
+}
+
+// Moves the late objects, or else the unmarked ones, to the ends of their groups. The ids come
+// newest first, so those members do too.
+fn Ledger.seat(
+  edit self,
+  ids: [Int],
+  order: Partition,
+  edit groups: List<Group<T>>,
+  is_late: Bool,
+) {
+  for node, id in ids {
+    if @marks[id] != is_late { continue }
+    member = @remove(id)
+    groups[order.groups[node]].push(member)
+  }
 }
 
 fn Ledger.newest_first(self, ids: [Int]) -> List<Int> {

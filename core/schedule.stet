@@ -4,12 +4,15 @@ part proofs/turns
 
 import ./digraph { Digraph, Edge, Partition, Walk }
 import ./rings { find_rings }
+import ./stages as staging { Stage, find_stages }
 
 const no_turn = -1
+const stage_span = 1 << 56  // No node's number is this high.
 
 // The groups are numbered in order. Each comes after all the others that have an edge to it, and of
-// those that could come next, the one with the lowest leader does.
-internal fn schedule(graph: Digraph) -> Partition {
+// those that could come next, the one in the earliest stage does, and then the one with the lowest
+// leader.
+internal fn schedule(graph: Digraph, is_late: [Bool]) -> Partition {
   proved require graph.is_valid()
   claim is_schedule(result, graph)
   claim terminates
@@ -23,15 +26,16 @@ internal fn schedule(graph: Digraph) -> Partition {
     }),
   }
 
-  var queue = Queue.new(between, rings)
+  var queue = Queue.new(between, rings, find_stages(between, rings, is_late))
   var turns = List.filled(between.size, no_turn), leaders = List<Int>()
-  while queue.ready.pop(is_lower) is some(leader) {
+  while queue.ready.pop(is_lower) is some(priority) {
     decreases turns.count_of(no_turn)
     invariant queue.is_sound(between) and queue.follows(rings, turns)
 
     // The turns that have been given so far keep to the rules.
     invariant are_turns(turns, leaders, rings) and are_in_order(turns, leaders, between, rings)
 
+    leader = priority % stage_span
     group = rings.groups[leader]
     prove queue.offers(rings, turns, leader)
     prove every other, first in rings.leaders {
@@ -53,12 +57,15 @@ internal fn schedule(graph: Digraph) -> Partition {
 }
 
 // A group waits for each edge from another group that `walk` has yet to take. Once there are none,
-// its leader is ready.
-type Queue { walk: Walk, waits: List<Int>, ready: Heap<Int> }
+// its priority goes in `ready`.
+type Queue { walk: Walk, stages: List<Stage>, waits: List<Int>, ready: Heap<Int> }
+
+// The lowest goes first.
+fn priority_of(stage: Stage, leader: Int) -> Int { Int(stage) * stage_span + leader }
 
 fn is_lower(a: Int, b: Int) -> Bool { a < b }
 
-fn Queue.new(between: Digraph, rings: Partition) -> Queue {
+fn Queue.new(between: Digraph, rings: Partition, take stages: List<Stage>) -> Queue {
   proved require is_downhill(between, rings)
   claim result.is_sound(between) and every is_taken in result.walk.is_taken { not is_taken }
   claim every node: Int {
@@ -80,12 +87,14 @@ fn Queue.new(between: Digraph, rings: Partition) -> Queue {
         == Int(is_free(rings, waits, node) and rings.groups[node] < group)
     }
 
-    if count == 0 { ready.push(rings.leaders[group], is_lower) }
+    if count == 0 {
+      ready.push(priority_of(stages[group], rings.leaders[group]), is_lower)
+    }
   }
 
   walk = Walk.new(between)
   proof awaits_all(walk)
-  Queue { walk, waits, ready }
+  Queue { walk, stages, waits, ready }
 }
 
 // Takes the edges from a group that has had its turn.
@@ -106,7 +115,9 @@ fn Queue.release(edit self, between: Digraph, rings: Partition, group: Int) {
     target = between.edges[at].to
     if target == group { continue }
     @waits[target] -= 1
-    if @waits[target] == 0 { @ready.push(rings.leaders[target], is_lower) }
+    if @waits[target] == 0 {
+      @ready.push(priority_of(@stages[target], rings.leaders[target]), is_lower)
+    }
   }
 }
 

@@ -50,16 +50,21 @@ fn PlainHeap.freed_from(self, start: Int) -> Set<Int> {
 // Puts what `collect` returned in the order for cleanup.
 fn PlainHeap.in_order(self, dead: [Int]) -> List<List<Int>> {
   reach = Map.of(dead, number => (number, @freed_from(number)))
+  unmarked = dead.filter(number => not @objects[number].is_late)
   var left = dead.reversed(), groups = List<List<Int>>()
   while not left.is_empty() {
     // An object could come next if it leads back to all that are left and lead to it.
-    newest = left.first_where(number => {
+    ready = left.filter(number => {
       left.all(other => leads(reach, number, other) or not leads(reach, other, number))
-    }) else panic("some group has no link to it")
+    })
 
-    group = left.filter(other => leads(reach, newest, other) and leads(reach, other, newest))
+    rings = ready.map(number => left.filter(other => leads(reach, other, number)))
+    group = rings.first_where(ring => ring.all(number => unmarked.has(number)))
+      else rings.first_where(ring => unmarked.any(other => leads(reach, ring[0], other)))
+      else rings[0]
+
     left.retain(number => not group.has(number))
-    groups.push(group)
+    groups.push(group.sorted_by(number => @objects[number].is_late))
   }
 
   groups
@@ -329,7 +334,9 @@ test "a sparse graph in reused cells comes back in the model's order" (seed: u32
     if rng.below(4) == 0 { pair.link(target, rng.below(2), owner) }
   }
 
+  late_quarters = each(0, 1, 3)
   for slot in 0..size {
+    if rng.below(4) < late_quarters { pair.set_mark(first + slot, true) }
     pair.link(top, slot, first + slot)
     if rng.below(10) > 0 { pair.unroot(first + slot) }
   }
@@ -411,6 +418,7 @@ fn Pair.edit_at_random(edit self, edit rng: random.Rng) {
   nearby = live.last_items([3, 8, 100][rng.below(3)])
   number = nearby[rng.below(nearby.size)]
   slot = rng.below(max(@plain.objects[number].targets.size, 1))
+  if rng.below(10) == 0 { @set_mark(number, rng.below(3) > 0) }
   match rng.below(20) {
     0..=9 => @link(number, slot, rng.choice(nearby))
     10..=13 => @link(number, slot, live[0])
@@ -448,5 +456,22 @@ test "every graph of three objects with two slots survives every cut correctly" 
       cut.unroot(3)
       expect cut.heap.size == 0
     }
+  }
+}
+
+test "every graph of three objects comes back in the model's order, whichever are late" {
+  late_bits = each(0..8)
+  for link_bits in 0..512 {
+    var pair = Pair {}
+    for number in 0..3 {
+      pair.insert(3)
+      pair.set_mark(number, ((late_bits >> number) & 1) == 1)
+    }
+
+    for at in 0..9 {
+      if ((link_bits >> at) & 1) == 1 { pair.link(at / 3, at % 3, at % 3) }
+    }
+
+    pair.clear()
   }
 }

@@ -37,6 +37,10 @@ fn Scene.mark(edit self, names: Str) {
   for name in names.words() { @heap.mark_late(@at(name)) }
 }
 
+fn Scene.late_names(self) -> Text {
+  @handles.keys().filter(name => @heap.is_late(@at(name))).join(" ")
+}
+
 fn shown(groups: [Group<Text>]) -> Text {
   groups.map(group => "[{group.map(member => member.value).join(", ")}]").join(" ")
 }
@@ -121,6 +125,49 @@ test "the link that was cut makes no ring of what it held" {
   expect shown(scene.heap.unlink(scene.at("app"), 0)) == "[a] [b]"
 }
 
+test "a late log comes back last, though it's the newest" {
+  var scene = Scene.new("writer file log", "writer>file", roots: "writer log")
+  var unmarked = copy scene
+  scene.mark("log")
+  expect shown(scene.heap.clear()) == "[writer] [file] [log]"
+  expect shown(unmarked.heap.clear()) == "[log] [writer] [file]"
+}
+
+test "late objects come newest first, whichever was marked first" {
+  links = "app>cache app>metrics app>socket app>log"
+  var scene = Scene.new("app cache metrics socket log", links, roots: "app", slots: 4)
+  scene.mark(each("log metrics", "metrics log"))
+  expect scene.unroot("app") == "[app] [socket] [cache] [log] [metrics]"
+}
+
+test "marks count when a slot is emptied or pointed elsewhere" {
+  var scene = Scene.new("app session cache log", "app>session session>cache session>log", "app")
+  scene.mark("log")
+  app = scene.at("app")
+  groups = if each(false, true) { scene.heap.link(app, 0, app) } else { scene.heap.unlink(app, 0) }
+  expect shown(groups) == "[session] [cache] [log]" and scene.heap.size == 1
+}
+
+test "links and rings among late objects count as they do among others" {
+  var scene = Scene.new("job audit log", "audit>log", roots: "job audit")
+  scene.mark("audit log")
+  var ringed = copy scene
+  ringed.link("log>audit")
+  expect shown(scene.heap.clear()) == "[job] [audit] [log]"
+  expect shown(ringed.heap.clear()) == "[job] [log, audit]"
+}
+
+test "marks aren't counted, and don't change an object's age" {
+  var scene = Scene.new("a b c", "", roots: "a b c")
+  scene.mark("b b")
+  scene.heap.unmark_late(scene.at("c"))
+  var undone = copy scene
+  undone.heap.unmark_late(undone.at("b"))
+  expect scene.late_names() == "b" and undone.late_names() == ""
+  expect shown(scene.heap.clear()) == "[c] [a] [b]"
+  expect shown(undone.heap.clear()) == "[c] [b] [a]"
+}
+
 test "a mark keeps nothing alive, and doesn't pass to an object that reuses the memory" {
   var scene = Scene.new("job log", "", roots: "job log")
   log = scene.at("log")
@@ -134,6 +181,39 @@ test "a mark keeps nothing alive, and doesn't pass to an object that reuses the 
   if not is_reused { scene.insert("next", 3) }
   expect not scene.heap.is_late(scene.at("next"))
   expect shown(scene.heap.clear()) == "[next] [job]"
+}
+
+fn cleared(names: Str, links: Str, late: Str) -> Text {
+  var scene = Scene.new(names, links, roots: names)
+  scene.mark(late)
+  shown(scene.heap.clear())
+}
+
+test "a late object still comes before what it leads to, but after everything else" {
+  names = each("job file log", "log file job", "file job log")
+  expect cleared(names, "log>file", late: "log") == "[job] [log] [file]"
+}
+
+test "a ring with a late member stays one group, which waits, and has that member last" {
+  expect cleared("job a log b audit", "a>log log>b b>audit audit>a", late: "log audit")
+    == "[job] [b, a, audit, log]"
+}
+
+test "a late object that leads to no unmarked one comes after them all" {
+  expect cleared("file audit log", "audit>file", late: "audit log") == "[audit] [file] [log]"
+  expect cleared("file a b log", "b>a a>file", late: "a b log") == "[b] [a] [file] [log]"
+  expect cleared("job audit log", "job>audit audit>job", late: "audit log") == "[job, audit] [log]"
+}
+
+test "of late objects that lead to unmarked ones, the newest goes first" {
+  expect cleared("x y a b", "a>y b>x", late: "a b") == "[b] [x] [a] [y]"
+  expect cleared("x y a b", "a>y y>a b>x x>b", late: "a b") == "[x, b] [y, a]"
+}
+
+test "a survivor's mark, or a link to a survivor, has no bearing on the order" {
+  var scene = Scene.new("file top audit log", "top>audit top>log audit>file", roots: "top file")
+  scene.mark(each("audit log", "audit log file"))
+  expect scene.unroot("top") == "[top] [log] [audit]"
 }
 
 unique type Ticket { number: Int }
