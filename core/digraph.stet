@@ -99,6 +99,20 @@ internal spec fn Partition.has_only_rings(self, graph: Digraph) -> Bool {
   }
 }
 
+internal spec fn is_between(between: Digraph, graph: Digraph, rings: Partition) -> Bool {
+  between.edges.size == graph.edges.size and every at, edge in graph.edges {
+    rings.groups.get(edge.from) == between.edges[at].from
+      and rings.groups.get(edge.to) == between.edges[at].to
+  }
+}
+
+// No edge leads to a higher group, so groups can't wait for each other in a circle.
+internal spec fn is_downhill(between: Digraph, rings: Partition) -> Bool {
+  rings.covers(rings.groups.size)
+    and between.size == rings.leaders.size
+    and every edge in between.edges { 0 <= edge.to <= edge.from < between.size }
+}
+
 internal spec fn Walk.has_finished(self, node: Int) -> Bool {
   every at, edge in @graph.edges {
     if edge.from == node { @is_taken[at] }

@@ -7,6 +7,7 @@ import ./digraph { Digraph, Edge, Partition, Route }
 import ./heap { Handle }
 import ./registry { ObjectId, nobody }
 import ./schedule as schedules { is_schedule, schedule }
+import ./stages as staging { Stage, are_stages, has_mark }
 
 // The handle is the one that the object had, and no longer finds anything.
 pub data Freed<T: Owned> { handle: Handle<T>, value: T }
@@ -41,7 +42,8 @@ internal fn Ledger.enter(edit self, handle: Handle<T>, take value: T, slot_count
 
   id = Int(handle.id)
   while @members.size <= id {
-    invariant @members.size == @records.size and every other: Int { @keeps(old self, other) }
+    invariant @members.size == @records.size == @marks.size
+    invariant every other: Int { @keeps(old self, other) }
 
     @members.push(none)
     @records.push(Record {})
@@ -95,28 +97,33 @@ fn Ledger.remove_in_order(edit self, freed: [Int]) -> List<Group<T>> {
 
   ids = @newest_first(freed)
   graph = @links_among(ids)
-  order = schedule(graph, ids.map(id => @marks[id]))
+  is_late = ids.map(id => @marks[id])
+  order = schedule(graph, is_late)
   var groups = List.filled_by(order.leaders.size, _ => Group<T>())
-  @seat(ids, order, edit groups, is_late: false)
-  @seat(ids, order, edit groups, is_late: true)
-  proof @handed_back_all(old self, ids, graph, order, groups)
-  groups
-}
 
-// Moves the late objects, or else the unmarked ones, to the ends of their groups. The ids come
-// newest first, so those members do too.
-fn Ledger.seat(
-  edit self,
-  ids: [Int],
-  order: Partition,
-  edit groups: List<Group<T>>,
-  is_late: Bool,
-) {
-  for node, id in ids {
-    if @marks[id] != is_late { continue }
-    member = @remove(id)
-    groups[order.groups[node]].push(member)
+  // The unmarked members are seated first. The ids come newest first, so each kind does too.
+  for pass, mark in [false, true] {
+    invariant @has_taken(old self, ids, pass, 0)
+      and (old self).has_seated(ids, order, groups, pass, 0)
+    invariant groups.sum(group => group.size) == seated_before(is_late, pass)
+
+    for node, id in ids {
+      invariant @has_taken(old self, ids, pass, node)
+        and (old self).has_seated(ids, order, groups, pass, node)
+      invariant groups.sum(group => group.size)
+        == seated_before(is_late, pass) + is_late[..node].count_of(mark)
+
+      proof seats_next(old self, ids, order, groups, pass, node)
+      if is_late[node] != mark { continue }
+      member = @remove(id)
+      groups[order.groups[node]].push(member)
+    }
+
+    proof ends_pass(old self, ids, order, groups, pass)
   }
+
+  proof @handed_back_all(old self, ids, graph, is_late, order, groups)
+  groups
 }
 
 fn Ledger.newest_first(self, ids: [Int]) -> List<Int> {
@@ -180,6 +187,8 @@ internal spec fn Ledger.has(self, id: Int) -> Bool { @member(id) is not none }
 
 internal spec fn Ledger.birth(self, id: Int) -> Int { @records.get(id)?.birth else 0 }
 
+internal spec fn Ledger.is_late(self, id: Int) -> Bool { @marks.get(id) == true }
+
 internal spec fn Ledger.targets(self, id: Int) -> [ObjectId] {
   if 0 <= id < @records.size { @records[id].targets } else { [] }
 }
@@ -219,7 +228,10 @@ internal spec fn Ledger.handed_back(self, earlier: Ledger<T>, groups: [Group<T>]
   @has_lost_just(earlier, groups)
     and @are_rings(earlier, groups)
     and earlier.follow_links(groups)
-    and earlier.follow_ages(groups)
+    and earlier.are_sorted(groups)
+    and any stages: List<Stage> {
+      earlier.have_stages(groups, stages) and earlier.follow_stages(groups, stages)
+    }
 }
 
 // Each object that was lost is in one group, with its handle and its value, and nothing else is.
@@ -257,20 +269,57 @@ spec fn Ledger.follow_links(self, groups: [Group<T>]) -> Bool {
   }
 }
 
-// Members come newest first. A group is only ahead of one with a newer member if that one couldn't
-// have come yet.
-spec fn Ledger.follow_ages(self, groups: [Group<T>]) -> Bool {
-  (every group in groups {
+// A group's unmarked members come first and then its late ones, each newest first.
+spec fn Ledger.are_sorted(self, groups: [Group<T>]) -> Bool {
+  every group in groups {
     group.size > 0 and every a in 0..group.size {
-      every b in a + 1..group.size { @is_newer(group[a].handle, group[b].handle) }
+      every b in a + 1..group.size { @sorts_before(group[a], group[b]) }
     }
-  })
-    and every turn, group in groups {
-      every later in turn + 1..groups.size {
-        @is_newer(group[0].handle, groups[later][0].handle)
-          or any between in turn..later { @group_links(groups[between], groups[later]) }
-      }
+  }
+}
+
+spec fn Ledger.sorts_before(self, a: Freed<T>, b: Freed<T>) -> Bool {
+  if @is_late(a.id()) == @is_late(b.id()) {
+    @is_newer(a.handle, b.handle)
+  } else {
+    @is_late(b.id())
+  }
+}
+
+// A group is early unless it has a late member. It's last unless it has an unmarked one, or links
+// to a group that isn't last.
+internal spec fn Ledger.have_stages(self, groups: [Group<T>], stages: [Stage]) -> Bool {
+  opaque
+  stages.size == groups.size and every turn, group in groups {
+    (stages[turn] != :early) == @holds_mark(group, true)
+      and (stages[turn] != :last)
+        == (@holds_mark(group, false) or any later in turn + 1..groups.size {
+          @group_links(group, groups[later]) and stages[later] != :last
+        })
+  }
+}
+
+// A group is only ahead of one in an earlier stage, or of one in its own that has a newer member,
+// if that one couldn't have come yet.
+internal spec fn Ledger.follow_stages(self, groups: [Group<T>], stages: [Stage]) -> Bool {
+  opaque
+  stages.size == groups.size and every turn, group in groups {
+    every later in turn + 1..groups.size {
+      Int(stages[turn]) < Int(stages[later])
+        or (stages[turn] == stages[later] and @holds_newest(group, groups[later]))
+        or any between in turn..later { @group_links(groups[between], groups[later]) }
     }
+  }
+}
+
+spec fn Ledger.holds_mark(self, group: [Freed<T>], mark: Bool) -> Bool {
+  any member in group { @is_late(member.id()) == mark }
+}
+
+spec fn Ledger.holds_newest(self, group: [Freed<T>], others: [Freed<T>]) -> Bool {
+  any member in group {
+    every other in others { @is_newer(member.handle, other.handle) }
+  }
 }
 
 spec fn Ledger.group_links(self, owners: [Freed<T>], targets: [Freed<T>]) -> Bool {

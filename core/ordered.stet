@@ -172,15 +172,33 @@ pub fn OrderedHeap.clear(edit self) -> List<Group<T>> {
 // Marks an object as late, so that it comes back after the others that are freed with it. It still
 // comes before any that it leads to, or with them if they form a ring. Marks aren't counted.
 pub fn OrderedHeap.mark_late(edit self, object: Handle<T>) fails Refusal {
+  claim succeeds == (old self).has(object)
+  claim if fails { fails :freed and identical(self, old self) }
+  claim if succeeds { @has_marked(old self, object, true) }
+  claim terminates
+
   @ledger.set_mark(@live_id(object), true)
+  proof agree_on_mark(@ledger, old @ledger, @plain.contents(), Int(object.id), true)
+  proof @marked(old self, object, true)
 }
 
 // Takes off an object's mark, if it has one.
 pub fn OrderedHeap.unmark_late(edit self, object: Handle<T>) fails Refusal {
+  claim succeeds == (old self).has(object)
+  claim if fails { fails :freed and identical(self, old self) }
+  claim if succeeds { @has_marked(old self, object, false) }
+  claim terminates
+
   @ledger.set_mark(@live_id(object), false)
+  proof agree_on_mark(@ledger, old @ledger, @plain.contents(), Int(object.id), false)
+  proof @marked(old self, object, false)
 }
 
 pub fn OrderedHeap.is_late(self, object: Handle<T>) -> Bool fails Refusal {
+  claim succeeds == @has(object)
+  claim if fails { fails :freed }
+  claim if succeeds { result == @mark_of(object) }
+
   @ledger.mark(@live_id(object))
 }
 
@@ -264,6 +282,10 @@ internal spec fn OrderedHeap.slots_of(self, object: Handle<T>) -> Int {
   @plain.slots_of(inner(object))
 }
 
+internal spec fn OrderedHeap.mark_of(self, object: Handle<T>) -> Bool {
+  @ledger.is_late(Int(object.id))
+}
+
 spec fn OrderedHeap.has_slot(self, owner: Handle<T>, slot: Int) -> Bool {
   @plain.has_slot(inner(owner), slot)
 }
@@ -281,20 +303,40 @@ spec fn OrderedHeap.revives_nothing(self, earlier: OrderedHeap<T>) -> Bool {
   @plain.revives_nothing(earlier.plain)
 }
 
-// An object has the same value and age as it did.
+// An object has the same value, age and mark as it did.
 spec fn OrderedHeap.keeps(self, earlier: OrderedHeap<T>, object: Handle<T>) -> Bool {
+  @keeps_value_and_age(earlier, object) and @mark_of(object) == earlier.mark_of(object)
+}
+
+spec fn OrderedHeap.keeps_value_and_age(self, earlier: OrderedHeap<T>, object: Handle<T>) -> Bool {
   identical(@get(object), earlier.get(object))
     and @ledger.birth(Int(object.id)) == earlier.ledger.birth(Int(object.id))
 }
 
 spec fn OrderedHeap.has_newest(self, earlier: OrderedHeap<T>, new: Handle<T>, value: T) -> Bool {
-  identical(@get(new), some(value)) and every object: Handle<T> {
+  identical(@get(new), some(value)) and not @mark_of(new) and every object: Handle<T> {
     if earlier.has(object) { @keeps(earlier, object) and @ledger.is_newer(new, object) }
   }
 }
 
-// The plain heap has made an edit, the survivors keep their values and ages, and `groups` has all
-// the other objects, in order.
+// One object has the given mark, and nothing else has changed. The plain heap, which decides what's
+// freed and counts the searches, knows nothing of it.
+spec fn OrderedHeap.has_marked(
+  self,
+  earlier: OrderedHeap<T>,
+  marked: Handle<T>,
+  mark: Bool,
+) -> Bool {
+  identical(@plain, earlier.plain) and every object: Handle<T> {
+    if @has(object) {
+      @keeps_value_and_age(earlier, object)
+        and @mark_of(object) == if object == marked { mark } else { earlier.mark_of(object) }
+    }
+  }
+}
+
+// The plain heap has made an edit, the survivors keep their values, ages and marks, and `groups`
+// has all the other objects, in order.
 internal spec fn OrderedHeap.made(
   self,
   earlier: OrderedHeap<T>,

@@ -2,9 +2,9 @@
 
 part proofs/turns
 
-import ./digraph { Digraph, Edge, Partition, Walk }
+import ./digraph { Digraph, Edge, Partition, Walk, is_between, is_downhill }
 import ./rings { find_rings }
-import ./stages as staging { Stage, find_stages }
+import ./stages as staging { Stage, are_stages, find_stages, has_mark }
 
 const no_turn = -1
 const stage_span = 1 << 56  // No node's number is this high.
@@ -13,8 +13,8 @@ const stage_span = 1 << 56  // No node's number is this high.
 // those that could come next, the one in the earliest stage does, and then the one with the lowest
 // leader.
 internal fn schedule(graph: Digraph, is_late: [Bool]) -> Partition {
-  proved require graph.is_valid()
-  claim is_schedule(result, graph)
+  proved require graph.is_valid() and is_late.size == graph.size
+  claim any stages: List<Stage> { is_schedule(result, stages, graph, is_late) }
   claim terminates
 
   rings = find_rings(graph)
@@ -27,21 +27,26 @@ internal fn schedule(graph: Digraph, is_late: [Bool]) -> Partition {
   }
 
   var queue = Queue.new(between, rings, find_stages(between, rings, is_late))
+  spec stages = queue.stages
   var turns = List.filled(between.size, no_turn), leaders = List<Int>()
   while queue.ready.pop(is_lower) is some(priority) {
     decreases turns.count_of(no_turn)
-    invariant queue.is_sound(between) and queue.follows(rings, turns)
+    invariant queue.is_sound(between) and queue.follows(rings, turns) and queue.stages == stages
 
     // The turns that have been given so far keep to the rules.
-    invariant are_turns(turns, leaders, rings) and are_in_order(turns, leaders, between, rings)
+    invariant are_turns(turns, leaders, rings) and are_in_order(turns, stages, between, rings)
 
     leader = priority % stage_span
     group = rings.groups[leader]
-    prove queue.offers(rings, turns, leader)
-    prove every other, first in rings.leaders {
-      if queue.waits[other] == 0 and turns[other] == no_turn { leader <= first }
+    prove queue.offers(rings, turns, priority)
+    prove leader == rings.leaders[group]
+    prove every other in 0..turns.size {
+      if queue.waits[other] == 0 and turns[other] == no_turn {
+        priority <= priority_at(rings, stages, other)
+      }
     } by {
-      prove queue.offers(rings, turns, first)
+      prove group_at(rings, priority_at(rings, stages, other)) == other
+      prove queue.offers(rings, turns, priority_at(rings, stages, other))
     }
 
     proof queue.gives_turn(between, rings, turns, leaders, group)
@@ -52,7 +57,7 @@ internal fn schedule(graph: Digraph, is_late: [Bool]) -> Partition {
 
   proof queue.leaves_none(between, rings, turns, 0)
   order = Partition { groups: rings.groups.map(group => turns[group]), leaders }
-  proof scheduled(order, graph, between, rings, turns)
+  proof scheduled(order, graph, between, rings, turns, stages, is_late)
   order
 }
 
@@ -66,10 +71,12 @@ fn priority_of(stage: Stage, leader: Int) -> Int { Int(stage) * stage_span + lea
 fn is_lower(a: Int, b: Int) -> Bool { a < b }
 
 fn Queue.new(between: Digraph, rings: Partition, take stages: List<Stage>) -> Queue {
-  proved require is_downhill(between, rings)
+  proved require is_downhill(between, rings) and stages.size == between.size
+  claim result.stages == old stages
   claim result.is_sound(between) and every is_taken in result.walk.is_taken { not is_taken }
-  claim every node: Int {
-    result.ready.items().count_of(node) == Int(is_free(rings, result.waits, node))
+  claim every priority: Int {
+    result.ready.items().count_of(priority)
+      == Int(is_free(rings, result.stages, result.waits, priority))
   }
 
   var waits = List.filled(between.size, 0), ready = Heap<Int>()
@@ -82,9 +89,9 @@ fn Queue.new(between: Digraph, rings: Partition, take stages: List<Stage>) -> Qu
   }
 
   for group, count in waits {
-    invariant every node: Int {
-      ready.items().count_of(node)
-        == Int(is_free(rings, waits, node) and rings.groups[node] < group)
+    invariant every priority: Int {
+      ready.items().count_of(priority)
+        == Int(is_free(rings, stages, waits, priority) and group_at(rings, priority) < group)
     }
 
     if count == 0 {
@@ -121,15 +128,23 @@ fn Queue.release(edit self, between: Digraph, rings: Partition, group: Int) {
   }
 }
 
-internal spec fn is_schedule(order: Partition, graph: Digraph) -> Bool {
+internal spec fn is_schedule(
+  order: Partition,
+  stages: [Stage],
+  graph: Digraph,
+  is_late: [Bool],
+) -> Bool {
   Partition { groups, leaders } = order
   graph.is_valid()
     and order.covers(graph.size)
     and order.has_only_rings(graph)
+    and stages.size == leaders.size
+    and are_stages(stages, graph, order, is_late)
     and (every edge in graph.edges { groups[edge.from] <= groups[edge.to] })
     and every turn in 0..leaders.size {
       every later in turn + 1..leaders.size {
-        leaders[turn] < leaders[later]
+        Int(stages[turn]) < Int(stages[later])
+          or (stages[turn] == stages[later] and leaders[turn] < leaders[later])
           or any edge in graph.edges { turn <= groups[edge.from] < groups[edge.to] == later }
       }
     }

@@ -2,20 +2,6 @@
 
 part of schedule
 
-spec fn is_between(between: Digraph, graph: Digraph, rings: Partition) -> Bool {
-  between.edges.size == graph.edges.size and every at, edge in graph.edges {
-    rings.groups.get(edge.from) == between.edges[at].from
-      and rings.groups.get(edge.to) == between.edges[at].to
-  }
-}
-
-// No edge leads to a higher group, so groups can't wait for each other in a circle.
-spec fn is_downhill(between: Digraph, rings: Partition) -> Bool {
-  rings.covers(rings.groups.size)
-    and between.size == rings.leaders.size
-    and every edge in between.edges { 0 <= edge.to <= edge.from < between.size }
-}
-
 spec fn enters(edge: Edge, group: Int) -> Bool { edge.to == group and edge.from != group }
 
 spec fn is_awaited(walk: Walk, group: Int, at: Int) -> Bool {
@@ -33,19 +19,27 @@ spec fn awaited(walk: Walk, group: Int) -> Int {
 spec fn Queue.is_sound(self, between: Digraph) -> Bool {
   @walk.graph == between
     and @waits.size == between.size
+    and @stages.size == between.size
     and is_heap(@ready.items(), is_lower)
     and every group, count in @waits { count == awaited(@walk, group) }
 }
 
-// Whether a node leads a group that waits for nothing.
-spec fn is_free(rings: Partition, waits: [Int], node: Int) -> Bool {
-  rings.groups.get(node) is some(group)
-    and rings.leaders.get(group) == node
-    and waits.get(group) == 0
+spec fn priority_at(rings: Partition, stages: [Stage], group: Int) -> Int {
+  Int(stages.get(group) else :early) * stage_span + (rings.leaders.get(group) else 0)
 }
 
-spec fn Queue.offers(self, rings: Partition, turns: [Int], node: Int) -> Bool {
-  is_free(rings, @waits, node) and turns.get(rings.groups[node]) == no_turn
+spec fn group_at(rings: Partition, priority: Int) -> Int {
+  rings.groups.get(priority % stage_span) else -1
+}
+
+// Whether this is the priority of a group that waits for nothing.
+spec fn is_free(rings: Partition, stages: [Stage], waits: [Int], priority: Int) -> Bool {
+  group = group_at(rings, priority)
+  priority_at(rings, stages, group) == priority and waits.get(group) == 0
+}
+
+spec fn Queue.offers(self, rings: Partition, turns: [Int], priority: Int) -> Bool {
+  is_free(rings, @stages, @waits, priority) and turns.get(group_at(rings, priority)) == no_turn
 }
 
 // Just the groups that have had their turns have been released.
@@ -55,21 +49,23 @@ spec fn Queue.follows(self, rings: Partition, turns: [Int]) -> Bool {
     and (every at, edge in @walk.graph.edges {
       @walk.is_taken[at] == (turns.get(edge.from) != no_turn)
     })
-    and every node: Int {
-      @ready.items().count_of(node) == Int(@offers(rings, turns, node))
+    and every priority: Int {
+      @ready.items().count_of(priority) == Int(@offers(rings, turns, priority))
     }
 }
 
 spec fn Queue.has_released(self, earlier: Queue, rings: Partition, group: Int) -> Bool {
   @walk.graph == earlier.walk.graph
+    and @stages == earlier.stages
     and @waits.size == earlier.waits.size
     and (every other, count in @waits { 0 <= count <= earlier.waits[other] })
     and (every at, edge in @walk.graph.edges {
       edge.from == group or @walk.is_taken[at] == earlier.walk.is_taken[at]
     })
-    and every node: Int {
-      @ready.items().count_of(node) - Int(is_free(rings, @waits, node))
-        == earlier.ready.items().count_of(node) - Int(is_free(rings, earlier.waits, node))
+    and every priority: Int {
+      @ready.items().count_of(priority) - Int(is_free(rings, @stages, @waits, priority))
+        == earlier.ready.items().count_of(priority)
+          - Int(is_free(rings, @stages, earlier.waits, priority))
     }
 }
 
@@ -89,16 +85,18 @@ spec fn was_left(turns: [Int], group: Int, turn: Int) -> Bool {
 }
 
 // No group has gone too early, and any that was passed over for a higher one still had to wait.
-spec fn are_in_order(turns: [Int], leaders: [Int], between: Digraph, rings: Partition) -> Bool {
+spec fn are_in_order(turns: [Int], stages: [Stage], between: Digraph, rings: Partition) -> Bool {
   opaque
   (every edge in between.edges {
     turns.get(edge.from) is some(from)
       and turns.get(edge.to) is some(to)
       and (to == no_turn or 0 <= from <= to)
   })
-    and every turn, leader in leaders {
-      every group, other in rings.leaders {
-        if other < leader and was_left(turns, group, turn) {
+    and every chosen, turn in turns {
+      every group in 0..turns.size {
+        if turn != no_turn
+            and priority_at(rings, stages, group) < priority_at(rings, stages, chosen)
+            and was_left(turns, group, turn) {
           any edge in between.edges { enters(edge, group) and was_left(turns, edge.from, turn) }
         }
       }
@@ -141,17 +139,19 @@ proof fn Queue.gives_turn(
   group: Int,
 ) {
   require is_downhill(between, rings), @is_sound(between), are_turns(turns, leaders, rings)
-  require are_in_order(turns, leaders, between, rings)
+  require are_in_order(turns, @stages, between, rings)
   require every at, edge in between.edges { @walk.is_taken[at] == (turns[edge.from] != no_turn) }
   require turns.get(group) == no_turn, @waits[group] == 0
-  require every other, leader in rings.leaders {
-    if @waits[other] == 0 and turns[other] == no_turn { rings.leaders[group] <= leader }
+  require every other in 0..turns.size {
+    if @waits[other] == 0 and turns[other] == no_turn {
+      priority_at(rings, @stages, group) <= priority_at(rings, @stages, other)
+    }
   }
 
   spec new_turns = turns.with_item_at(group, leaders.size)
   spec new_leaders = leaders + [rings.leaders[group]]
   claim are_turns(new_turns, new_leaders, rings)
-  claim are_in_order(new_turns, new_leaders, between, rings)
+  claim are_in_order(new_turns, @stages, between, rings)
 
   awaits_none(@walk, group)
 }
@@ -163,7 +163,11 @@ proof fn Queue.leaves_none(self, between: Digraph, rings: Partition, turns: [Int
   decreases turns.size - first
   claim every group in first..turns.size { turns[group] != no_turn }
 
-  if first < turns.size { @leaves_none(between, rings, turns, first + 1) }
+  if first < turns.size {
+    @leaves_none(between, rings, turns, first + 1)
+    priority = priority_at(rings, @stages, first)
+    prove group_at(rings, priority) == first and not @offers(rings, turns, priority)
+  }
 }
 
 proof fn scheduled(
@@ -172,11 +176,25 @@ proof fn scheduled(
   between: Digraph,
   rings: Partition,
   turns: [Int],
+  stages: [Stage],
+  is_late: [Bool],
 ) {
+  require stages.size == turns.size, are_stages(stages, graph, rings, is_late)
   require graph.is_valid(), rings.covers(graph.size), rings.has_only_rings(graph)
   require is_between(between, graph, rings), every turn in turns { turn != no_turn }
-  require are_turns(turns, order.leaders, rings), are_in_order(turns, order.leaders, between, rings)
+  require are_turns(turns, order.leaders, rings), are_in_order(turns, stages, between, rings)
   require order.groups.size == graph.size
   require every node, group in order.groups { group == turns[rings.groups[node]] }
-  claim is_schedule(order, graph)
+  claim any by_turn: List<Stage> { is_schedule(order, by_turn, graph, is_late) }
+
+  by_turn = order.leaders.map(leader => stages.get(rings.groups.get(leader) else -1) else :early)
+  prove every group, turn in turns { by_turn[turn] == stages[group] }
+  prove every group, turn in turns {
+    every mark: Bool {
+      has_mark(order, is_late, turn, mark) == has_mark(rings, is_late, group, mark)
+    }
+  }
+
+  prove are_stages(by_turn, graph, order, is_late)
+  prove is_schedule(order, by_turn, graph, is_late)
 }
