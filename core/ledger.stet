@@ -270,7 +270,7 @@ spec fn Ledger.follow_links(self, groups: [Group<T>]) -> Bool {
 }
 
 // A group's unmarked members come first and then its late ones, each newest first.
-spec fn Ledger.are_sorted(self, groups: [Group<T>]) -> Bool {
+internal spec fn Ledger.are_sorted(self, groups: [Group<T>]) -> Bool {
   every group in groups {
     group.size > 0 and every a in 0..group.size {
       every b in a + 1..group.size { @sorts_before(group[a], group[b]) }
@@ -312,7 +312,7 @@ internal spec fn Ledger.follow_stages(self, groups: [Group<T>], stages: [Stage])
   }
 }
 
-spec fn Ledger.holds_mark(self, group: [Freed<T>], mark: Bool) -> Bool {
+internal spec fn Ledger.holds_mark(self, group: [Freed<T>], mark: Bool) -> Bool {
   any member in group { @is_late(member.id()) == mark }
 }
 
@@ -322,7 +322,7 @@ spec fn Ledger.holds_newest(self, group: [Freed<T>], others: [Freed<T>]) -> Bool
   }
 }
 
-spec fn Ledger.group_links(self, owners: [Freed<T>], targets: [Freed<T>]) -> Bool {
+internal spec fn Ledger.group_links(self, owners: [Freed<T>], targets: [Freed<T>]) -> Bool {
   any owner in owners {
     any target in targets { @links(owner.handle, target.handle) }
   }

@@ -1,9 +1,12 @@
 // An ordered heap's rules, in terms of the calls that read it and not of its ledger. This file is
 // only here for its proofs. `unroot`, `link`, `unlink` and `clear` each claim `made`.
 
+part proofs/lateness
+
 import ./heap as heaps { Edit, Handle }
 import ./ledger { Group, Trail }
 import ./ordered { OrderedHeap }
+import ./stages as staging { Stage }
 
 type IntHeap = OrderedHeap<Int>
 type Object = Handle<Int>
@@ -40,6 +43,16 @@ spec fn Freeing.is_path(self, path: [Object], from: Object, to: Object) -> Bool 
 
 spec fn Freeing.led(self, from: Object, to: Object) -> Bool {
   any trail: Trail<Int> { @is_path(trail.objects, from, to) }
+}
+
+spec fn Freeing.was_late(self, object: Object) -> Bool { @before.mark_of(object) }
+
+spec fn Freeing.led_to_unmarked(self, from: Object) -> Bool {
+  any to: Object { @led(from, to) and not @was_late(to) }
+}
+
+spec fn Freeing.late_led_to(self, to: Object) -> Bool {
+  any from: Object { @led(from, to) and @was_late(from) }
 }
 
 pub proof fn has_says_whether_get_finds(heap: IntHeap, object: Object) {
@@ -96,6 +109,52 @@ pub proof fn a_group_is_just_a_ring(call: Freeing, a: Object, a_turn: Int, b: Ob
   nothing_comes_before_what_leads_to_it(call, a, a_turn, b, b_turn)
   nothing_comes_before_what_leads_to_it(call, b, b_turn, a, a_turn)
   if a_turn == b_turn { members_lead(call, a, b, a_turn) }
+}
+
+// A late object is only ahead of an unmarked one, or in its group, if links hold up both of them.
+// So a log that leads to no unmarked object is still open for all of their cleanups.
+pub proof fn late_objects_come_after_the_others(
+  call: Freeing,
+  late: Object,
+  late_turn: Int,
+  other: Object,
+  other_turn: Int,
+) {
+  require call.happened(), call.gave(late, late_turn), call.gave(other, other_turn)
+  require call.was_late(late), not call.was_late(other)
+  claim other_turn < late_turn or (call.led_to_unmarked(late) and call.late_led_to(other))
+
+  prove any stages: List<Stage> { call.had_stages(stages) }
+  prove every stages: List<Stage> {
+    if call.had_stages(stages) and late_turn <= other_turn {
+      call.led_to_unmarked(late) and call.late_led_to(other)
+    }
+  } by {
+    nothing_follows_the_last_stage(call, stages, late_turn, other_turn)
+    prove stages[late_turn] == :middle
+    leads_to_unmarked(call, stages, late, late_turn)
+    waited_for_late(call, stages, late_turn, other, other_turn)
+  }
+}
+
+// Age alone settles the order within a group that has no late member, and between two of them.
+pub proof fn unmarked_groups_go_by_age(call: Freeing, turn: Int, later: Int) {
+  spec (groups, ledger) = (call.groups, call.before.ledger)
+
+  require call.happened(), 0 <= turn <= later < groups.size
+  require not ledger.holds_mark(groups[turn], true), not ledger.holds_mark(groups[later], true)
+
+  claim every at, member in groups[turn] {
+    every next in at + 1..groups[turn].size {
+      ledger.is_newer(member.handle, groups[turn][next].handle)
+    }
+  }
+
+  claim turn == later
+    or ledger.is_newer(groups[turn][0].handle, groups[later][0].handle)
+    or any between in turn..later { ledger.group_links(groups[between], groups[later]) }
+
+  prove ledger.are_sorted(groups)
 }
 
 proof fn turns_rise_along(
