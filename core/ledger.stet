@@ -42,7 +42,6 @@ internal fn Ledger.enter(edit self, handle: Handle<T>, take value: T, slot_count
 
   id = Int(handle.id)
   while @members.size <= id {
-    invariant @members.size == @records.size == @marks.size
     invariant every other: Int { @keeps(old self, other) }
 
     @members.push(none)

@@ -178,8 +178,6 @@ pub fn OrderedHeap.mark_late(edit self, object: Handle<T>) fails Refusal {
   claim terminates
 
   @ledger.set_mark(@live_id(object), true)
-  proof agree_on_mark(@ledger, old @ledger, @plain.contents(), Int(object.id), true)
-  proof @marked(old self, object, true)
 }
 
 // Takes off an object's mark, if it has one.
@@ -190,8 +188,6 @@ pub fn OrderedHeap.unmark_late(edit self, object: Handle<T>) fails Refusal {
   claim terminates
 
   @ledger.set_mark(@live_id(object), false)
-  proof agree_on_mark(@ledger, old @ledger, @plain.contents(), Int(object.id), false)
-  proof @marked(old self, object, false)
 }
 
 pub fn OrderedHeap.is_late(self, object: Handle<T>) -> Bool fails Refusal {

@@ -131,7 +131,7 @@ pub proof fn late_objects_come_after_the_others(
     }
   } by {
     nothing_follows_the_last_stage(call, stages, late_turn, other_turn)
-    prove stages[late_turn] == :middle
+    prove stages[late_turn] == :middle  // It has a late member, and an unmarked object is left.
     leads_to_unmarked(call, stages, late, late_turn)
     waited_for_late(call, stages, late_turn, other, other_turn)
   }
@@ -153,8 +153,6 @@ pub proof fn unmarked_groups_go_by_age(call: Freeing, turn: Int, later: Int) {
   claim turn == later
     or ledger.is_newer(groups[turn][0].handle, groups[later][0].handle)
     or any between in turn..later { ledger.group_links(groups[between], groups[later]) }
-
-  prove ledger.are_sorted(groups)
 }
 
 proof fn turns_rise_along(

@@ -42,10 +42,6 @@ fn groups_with(rings: Partition, is_late: [Bool], mark: Bool) -> List<Bool> {
 
   var found = List.filled(rings.leaders.size, false)
   for node, group in rings.groups {
-    invariant every other, is_found in found {
-      is_found == any done in 0..node { rings.groups[done] == other and is_late.get(done) == mark }
-    }
-
     if is_late[node] == mark { found[group] = true }
   }
 
@@ -61,9 +57,6 @@ fn spread_back(between: Digraph, take flags: List<Bool>) -> List<Bool> {
 
   var walk = Walk.new(between)
   for group in 0..between.size {
-    invariant walk.graph == between and has_spread(flags, old flags, between, walk.is_taken)
-    invariant every at, edge in between.edges { walk.is_taken[at] == (edge.from < group) }
-
     while walk.next(group) is some(at) {
       decreases walk.edges_left()
       invariant walk.graph == between and has_spread(flags, old flags, between, walk.is_taken)

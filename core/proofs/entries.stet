@@ -45,17 +45,6 @@ proof fn agree_on_link<T: Owned>(
   claim agree(ledger, was.contents_after(:link(owner, slot, target)))
 }
 
-proof fn agree_on_mark<T: Owned>(
-  ledger: Ledger<T>,
-  earlier: Ledger<T>,
-  contents: Contents<Int>,
-  id: Int,
-  mark: Bool,
-) {
-  require agree(earlier, contents), ledger.has_set_mark(earlier, id, mark)
-  claim agree(ledger, contents)
-}
-
 // The plain heap returns the id of each object that it has lost, once.
 proof fn names_the_freed<T: Owned>(
   ledger: Ledger<T>,
@@ -127,15 +116,6 @@ proof fn OrderedHeap.inserted(self, earlier: OrderedHeap<T>, new: Handle<T>, val
   require @ledger.has_entered(earlier.ledger, new, value, slots)
   require not earlier.plain.contents().has(new.id)
   claim @has_newest(earlier, new, value)
-
-  @finds()
-  earlier.finds()
-}
-
-proof fn OrderedHeap.marked(self, earlier: OrderedHeap<T>, object: Handle<T>, mark: Bool) {
-  require identical(@plain, earlier.plain), @has(object)
-  require @ledger.has_set_mark(earlier.ledger, Int(object.id), mark)
-  claim @has_marked(earlier, object, mark)
 
   @finds()
   earlier.finds()

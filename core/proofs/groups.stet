@@ -53,13 +53,6 @@ internal spec fn Ledger.has_written(
     and every other: Int { other == owner or @keeps(earlier, other) }
 }
 
-internal spec fn Ledger.has_set_mark(self, earlier: Ledger<T>, id: Int, mark: Bool) -> Bool {
-  0 <= id < earlier.marks.size
-    and @marks == earlier.marks.with_item_at(id, mark)
-    and identical(@members, earlier.members)
-    and @records == earlier.records
-}
-
 internal spec fn Ledger.has_each_once(self, ids: [Int]) -> Bool {
   every id: Int { ids.count_of(id) <= Int(@has(id)) }
 }
@@ -203,8 +196,6 @@ proof fn seats_next<T: Owned>(
   } else {
     ledger.has_seated(ids, order, groups, pass, node + 1)
   }
-
-  prove node_of(ids, ids[node]) == node
 }
 
 proof fn ends_pass<T: Owned>(
@@ -309,10 +300,6 @@ proof fn Ledger.follow_edges(
     (from, to) = (node_of(ids, owner.id()), node_of(ids, target.id()))
     prove graph.has_edge(from, to)
   }
-
-  prove every edge in graph.edges {
-    @group_links(groups[order.groups[edge.from]], groups[order.groups[edge.to]])
-  }
 }
 
 // A lower node is a newer object.
@@ -323,9 +310,6 @@ proof fn Ledger.follow_nodes(self, ids: [Int], order: Partition, groups: [Group<
     every b, second in order.leaders {
       if first < second { @holds_newest(groups[a], groups[b]) }
     }
-  } by {
-    prove holds(groups[a], ids[first])
-    prove every other in groups[b] { @birth(ids[first]) > @birth(other.id()) }
   }
 }
 
@@ -413,9 +397,6 @@ internal proof fn Ledger.ignores_link(
   }
 
   prove earlier.are_sorted(groups)
-  prove every stages: List<Stage> {
-    if written.have_stages(groups, stages) { earlier.have_stages(groups, stages) }
-  }
 
   prove every stages: List<Stage> {
     if written.follow_stages(groups, stages) { earlier.follow_stages(groups, stages) }

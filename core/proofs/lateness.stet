@@ -83,12 +83,11 @@ proof fn linked_groups_lead(call: Freeing, from: Object, from_turn: Int, to: Obj
     }
   } by {
     just_the_freed_objects_come_back(call, owner.handle)
-    just_the_freed_objects_come_back(call, target.handle)
     led_by_link(call, owner.handle, target.handle)
     members_lead(call, from, owner.handle, from_turn)
     members_lead(call, target.handle, to, to_turn)
     led_through(call, from, owner.handle, target.handle)
-    led_through(call, from, target.handle, to)
+    led_through(call, from, target.handle, to)  // The path ends inside the second group.
   }
 }
 

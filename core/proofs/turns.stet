@@ -188,13 +188,6 @@ proof fn scheduled(
   claim any by_turn: List<Stage> { is_schedule(order, by_turn, graph, is_late) }
 
   by_turn = order.leaders.map(leader => stages.get(rings.groups.get(leader) else -1) else :early)
-  prove every group, turn in turns { by_turn[turn] == stages[group] }
-  prove every group, turn in turns {
-    every mark: Bool {
-      has_mark(order, is_late, turn, mark) == has_mark(rings, is_late, group, mark)
-    }
-  }
 
   prove are_stages(by_turn, graph, order, is_late)
-  prove is_schedule(order, by_turn, graph, is_late)
 }
