@@ -63,13 +63,43 @@ It has the same calls and refusals, and frees the same objects in the same calls
 
 1. Freed objects that all lead to one another by links are one group. Any other is a group by itself.
 2. A group comes after every other group that links to it.
-3. Of the groups that could come next, the one with the newest member does. The newest is the one that was inserted last.
+3. Of the groups that could come next, the one with the newest member does. The newest is the one that was inserted last. [Marks](#late-objects) count ahead of age, here and within a group.
 4. A group's members come newest first. No order is safe within a ring, so you may want to flush them all before you close any.
 5. Each member has its `value`, and the `handle` that it had, which you can drop from your own tables.
 
 A `Group<T>` is a `List<Freed<T>>`. To move out values that can't be copied, loop over `take groups` and `take group`. If values have their own `cleanup`, dropping the groups runs those in order. Dropping the heap itself promises no order, so `clear` it first.
 
 demo/ordered/main.stet also has a ring, and shuts down with `clear`. Try it with `stet run demo/ordered/main.stet`.
+
+### Late objects
+If every cleanup uses one object, such as a log, you needn't link them all to it. Mark it as late, and it comes back after the others that the same call frees.
+
+```stet
+import local/cyclefree { OrderedHeap }
+
+fn main() {
+  var heap = OrderedHeap<Text>.new()
+  _ = heap.insert("job", slots: 0)
+  log = heap.insert("log", slots: 0)
+  heap.mark_late(log)  // Without this, the log would be first, since it's the newest.
+  for group in heap.clear() {
+    for member in group { Console.print("closing the {member.value}") }  // The job is first.
+  }
+}
+```
+
+| Call | What it does |
+|-|-|
+| `mark_late(object)` | Marks an object. Marking it twice is the same as marking it once. |
+| `unmark_late(object)` | Takes its mark off, if it has one. |
+| `is_late(object)` | Says whether it has a mark. A new object doesn't. |
+
+Each is refused with `:freed` if the object has been freed. None frees anything, starts a search or changes an age. Links and ages settle the order among late objects, as they do among the others. A plain heap has no marks.
+
+- **A mark keeps nothing alive.** Keep a root on the log for as long as later calls' cleanups need it.
+- **Links outrank marks.** If a late log links to an unmarked file, the log still comes before the file. It waits for every unmarked object that no late one leads to.
+- A ring with both kinds of member waits in the same way, and is still one group. Its late members come last.
+- A late object that leads to none of the call's unmarked ones comes after them all, and so after such a log or ring too, whatever their ages.
 
 ## How it works
 Each object is supported by a root or by one link, whose owner is its parent. A parent ranks below its child, so a chain of parents can't loop (core/forest.stet). Only the loss of a support starts a repair:
@@ -85,7 +115,7 @@ A large heap mostly waits for memory, so the rest of the design is about touchin
 - A handle is checked against one byte, in a list that stays in the cache (core/registry.stet).
 - The newest objects don't tell old ones about their links. If they lose their last root while they're young, they all go at once (core/nursery.stet). So does the whole heap, when its last root goes.
 
-An ordered heap has a plain one inside it, which decides what's freed (core/ordered.stet). A ledger keeps each object's value, its age and a copy of its links (core/ledger.stet). From those it finds the rings among the freed objects (core/rings.stet), and gives each group its turn (core/schedule.stet).
+An ordered heap has a plain one inside it, which decides what's freed (core/ordered.stet). A ledger keeps each object's value, its age, its mark and a copy of its links (core/ledger.stet). From those it finds the rings among the freed objects (core/rings.stet), works out how late each group may come (core/stages.stet), and gives each group its turn (core/schedule.stet).
 
 ## What it costs
 All times are from a shared machine, where they vary by a quarter or more.
@@ -140,6 +170,8 @@ These are for objects with an Int and two slots, in a heap of a million. Run the
 
 Ordering n freed objects takes time in proportion to n log n and their slots, however many survive. `work()` doesn't count it. While it runs, it needs about 65 more bytes for each, which includes the groups that it returns, and 40 for each link between them.
 
+Marks take one byte for each object. The times above were taken before they were added. With none in use, they add about 3% to the busy load, and 7% to making and freeing a writer and its file.
+
 ## What's proved
 These hold for every heap that the calls can make, plain or ordered, of any size, and whether or not it has been cleared. The claims are on the calls in core/heap.stet and core/ordered.stet, and core/laws.stet and core/ordered_laws.stet draw the rules from them.
 
@@ -156,7 +188,10 @@ These hold for every heap that the calls can make, plain or ordered, of any size
 Of an ordered heap, these are proved too:
 
 - **No object comes back before one that leads to it, unless each leads to the other.** Then they're in the same group, and only then.
-- **Age settles the rest of the order.** A group's members come newest first, and a group is only ahead of one with a newer member if that one still had to wait for another. A new object is newer than all the others, and no call changes a survivor's age.
+- **Late objects come back after the others, unless links forbid it.** A late object is only ahead of an unmarked one, or in its group, if it leads to some unmarked object, and some late object leads to that unmarked one. Only objects that the call freed count.
+- **Marks and age settle the rest of the order.** Of the groups that don't have to wait for another, those with no late member go first, then those that have or lead to an unmarked object, and among equals the one with the newest member. A group has its unmarked members and then its late ones, each newest first. A new object is newer than all the others, and no call changes a survivor's age.
+- **A mark keeps nothing alive.** What a call frees depends only on roots and links. Marking and unmarking leave every value, age, link and root alone, and `work()` too.
+- **An object's mark changes only when you mark or unmark that object.** A new object has none, and `is_late` reports it. The three calls are refused exactly when the object is gone.
 - **The groups have just the objects that the call freed,** once each, with the handle that each had and the value that `get` would have found.
 
 Where the proofs stop:
@@ -174,7 +209,7 @@ Inside, bags are proved to be multisets, and the graph to keep each object's slo
 |-|-|
 | Ordinary edits touch few objects. | bench/workloads.tests limits each workload's mean steps. test/large.stet does so on a million objects. tests/cursors.tests does so for a cursor on generated rings and lists. |
 | No call panics, and `each` visits every object once. | tests/model.tests compares both kinds of heap with a simple tracing one, on generated calls, random graphs, wide objects, long mixed sessions, and every graph of three young or old objects with two slots. core/forest.tests crowds the ranks, and takes them to their limits. test/busy.stet runs a million objects. |
-| Ordering copes with long chains and rings, and takes no time for survivors. `clear` is cheap in a heap that was once large. | test/ordered.stet times those with a million objects, and core/heap.tests limits `clear`'s steps. |
+| Ordering copes with long chains, rings and many late objects, and takes no time for survivors. `clear` is cheap in a heap that was once large. | test/ordered.stet times those with a million objects, and core/heap.tests limits `clear`'s steps. |
 | A change that you make in place is in the value that comes back. Values needn't be copyable, and their cleanups run in order. | tests/ordered.tests. |
 | Freed objects' cells, slots and bags are reused. | core/heap.tests, core/graph.tests and core/bags.tests. |
 | Another package can compare handles and use them as keys, and has nothing to prove. | test/importer.sh. slow/importer-claims.sh, which is run by hand, tries one that has a claim of its own. |

@@ -16,7 +16,7 @@ pub type ObjectHeap<T: Owned> = heap.ObjectHeap<T>
 
 // Has the same calls as an ObjectHeap, but returns freed objects as groups, in an order that's safe
 // for cleanup. A group comes after every other that links to it. Of those that could come next, the
-// one with the newest member does.
+// one with the newest member does. `mark_late` holds an object back for as long as its links allow.
 pub type OrderedHeap<T: Owned> = ordered.OrderedHeap<T>
 
 // Freed objects that all led to one another, newest first, or else one that was in no ring.
