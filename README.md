@@ -175,21 +175,22 @@ Marks take one byte for each object. The times above were taken before they were
 ## What's proved
 These hold for every heap that the calls can make, plain or ordered, of any size, and whether or not it has been cleared. The claims are on the calls in core/heap.stet and core/ordered.stet, and core/laws.stet and core/ordered_laws.stet draw the rules from them.
 
-- **The heap holds exactly what its roots reach.** After every call, a path of links leads from a root to each object. No call frees an object that a root would still reach. That covers the repair, the nursery, and both short cuts that free with no search.
+- **The heap holds exactly what its roots reach.** After every call, a path of links leads from a root to each object. No call frees an object that a root would still reach.
 - **Each freed value comes back once,** from the call that freed it, and `size` falls by that many.
 - **No object is adopted by its own descendant.** Following supporters never loops, and ends at an object with a root. A supporter has exactly one supporting link to its child, and `is_supporting` is true of just those links.
-- **Removing or replacing a link that isn't a supporting one frees nothing.** Every handle finds what it did before, the repair isn't called, and `work()` gains no search and no step.
+- **Removing or replacing a link that isn't a supporting one frees nothing.** Every handle finds what it did before, no repair starts, and `work()` gains no search and no step.
 - **A call does what it says, and no more.** After `link` or `unlink`, the slot holds what was asked for. `root` and `unroot` change one count by one, and `clear` leaves no object. `insert` gives a new object its value, empty slots and one root. Every other object that survives keeps its value, links and roots.
 - **A freed object's handle never finds anything again,** and `insert` never returns the same handle twice. `has` is true just when `get` finds a value.
 - **A call that's refused changes nothing.** `link`, `unlink`, `root` and `unroot` are refused exactly when an object is gone, the slot doesn't exist, or the count of roots would leave its range. Every call's `Refusal` gives a reason that's true.
-- **`insert` is refused only when the 2^32 numbers may run out.** A new heap has used one. An object takes at most one more, or twice its count of slots if that's over five, and no other call takes any. One with up to five slots is refused only if no freed object's id can be reused either.
+- **`insert` is refused only when the heap's 2^32 numbers may run out.** A new heap has used one, and only `insert` uses more. An object with up to five slots takes at most one, and is refused only if no freed object's number can be reused. A wider one takes at most two for each slot.
 - **Every call that edits the heap ends,** and so every repair does.
 
 Of an ordered heap, these are proved too:
 
 - **No object comes back before one that leads to it, unless each leads to the other.** Then they're in the same group, and only then.
-- **Late objects come back after the others, unless links forbid it.** A late object is only ahead of an unmarked one, or in its group, if it leads to some unmarked object, and some late object leads to that unmarked one. Only objects that the call freed count.
-- **Marks and age settle the rest of the order.** Of the groups that don't have to wait for another, those with no late member go first, then those that have or lead to an unmarked object, and among equals the one with the newest member. A group has its unmarked members and then its late ones, each newest first. A new object is newer than all the others, and no call changes a survivor's age.
+- **A late object that leads to no unmarked one comes back after all the unmarked ones.** An unmarked object that no late one leads to comes back before all the late ones. Only objects that the call freed count. Where neither rule applies, a late object may come before an unmarked one, even one that it doesn't lead to.
+- **Marks and age settle the rest of the order.** Of the groups that links allow to come next, one with no late member is chosen. Failing that, it's one that has or leads to an unmarked object, and failing that, any other. Among equals, it's the one with the newest member.
+- **A group has its unmarked members and then its late ones,** each newest first. A new object is newer than all the others, and no call changes a survivor's age.
 - **A mark keeps nothing alive.** What a call frees depends only on roots and links. Marking and unmarking leave every value, age, link and root alone, and `work()` too.
 - **An object's mark changes only when you mark or unmark that object.** A new object has none, and `is_late` reports it. The three calls are refused exactly when the object is gone.
 - **The groups have just the objects that the call freed,** once each, with the handle that each had and the value that `get` would have found.
@@ -198,6 +199,7 @@ Where the proofs stop:
 
 - They're about calls that return, and a call that panics counts as ending. It isn't proved that none panics. Indexes, sums and ranks that the compiler can't prove safe are checked at run time, and so are a few facts such as that an id is live.
 - They're checked for heaps of Int, and for the calls that the demos make on heaps of Text.
+- They're about one heap at a time. Nothing stops a handle, even a freed object's, from finding an object in another heap.
 - They say nothing of time or memory.
 
 Importing the package costs you no proofs. If a claim of your own rests on one of these, `stet prove` proves them again for your type of value, which takes about a minute the first time.
