@@ -1,0 +1,55 @@
+// Moves freed values out as README.md shows, and checks the order in which they're closed.
+
+import cyclefree { Group, OrderedHeap }
+
+port Closer {
+  close(name: Str)
+}
+
+type FakeCloser { closed: List<Text> = [] }
+
+FakeCloser is Closer {
+  fn close(edit self, name: Str) { @closed.push(name) }
+}
+
+with Closer = FakeCloser {}
+
+unique type Resource { name: Text } cleanup Closer.close(name)
+
+type Exit = failing | breaking | returning
+
+data FlushFailed {}
+
+// Takes each value and drops it, until it leaves the loop with the one named `last` in hand.
+fn move_out(take groups: List<Group<Resource>>, last: Str, exit: Exit) {
+  for group in take groups {
+    for member in take group {
+      resource = take member.value
+      if resource.name != last { continue }
+      match exit {
+        :failing => fail FlushFailed {}
+        :breaking => break
+        :returning => return
+      }
+    }
+  }
+}
+
+test "the rest close in order, whichever value the loop stops on" {
+  var heap = OrderedHeap<Resource>.new()
+  objects = ["writer", "file", "job", "log"].map(name => heap.insert(Resource { name }, 1))
+  _ = heap.link(objects[0], 0, objects[1])
+  heap.mark_late(objects[3])
+  last = each("job", "writer", "file", "log", "none of them")
+  move_out(heap.clear(), last, each(Exit.all)) catch _ {}
+  expect Closer.closed == ["job", "writer", "file", "log"]
+}
+
+test "the rest close in order if the loop stops partway through a ring" {
+  var heap = OrderedHeap<Resource>.new()
+  objects = ["a", "b", "c", "log"].map(name => heap.insert(Resource { name }, 1))
+  for at in 0..3 { _ = heap.link(objects[at], 0, objects[(at + 1) % 3]) }
+  heap.mark_late(objects[3])
+  move_out(heap.clear(), "c", each(Exit.all)) catch _ {}
+  expect Closer.closed == ["c", "b", "a", "log"]
+}
