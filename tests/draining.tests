@@ -53,3 +53,23 @@ test "the rest close in order if the loop stops partway through a ring" {
   move_out(heap.clear(), "c", each(Exit.all)) catch _ {}
   expect Closer.closed == ["c", "b", "a", "log"]
 }
+
+type Sketch { target: u8, is_late: Bool }
+
+test "each value closes once, in the heap's order, however and wherever the loop ends" (
+  sketches: List<Sketch>,
+  last: u8,
+  exit: Exit,
+) {
+  var heap = OrderedHeap<Resource>.new()
+  objects = List.filled_by(sketches.size, at => heap.insert(Resource { name: "{at}" }, 1))
+  for at, sketch in sketches {
+    _ = heap.link(objects[at], 0, objects[Int(sketch.target) % objects.size])
+    if sketch.is_late { heap.mark_late(objects[at]) }
+  }
+
+  groups = heap.clear()
+  expected = groups.flat_map(group => group.map(member => member.value.name))
+  move_out(groups, "{Int(last) % (objects.size + 1)}", exit) catch _ {}
+  expect Closer.closed == expected
+}
