@@ -21,6 +21,7 @@ The first eight hold of plain and ordered heaps, and still do after a heap has b
 9. An ordered heap never hands an object back before one that links to it, unless each leads to the other. Then they come in the same group, and only then.
 10. A mark keeps nothing alive. Each call frees the same objects as it would with no marks.
 11. An object's mark changes only when I mark or unmark that object.
+12. If I move freed values out with a `Drain`, and fail or stop at any point, each one that I haven't taken is cleaned up exactly once, in the order that the heap gave.
 
 ## Other rules
 - Decided: an object has a fixed number of slots, chosen when it's inserted, and each slot holds one link or none. An object that has to grow is replaced by a larger one.
@@ -33,6 +34,7 @@ The first eight hold of plain and ordered heaps, and still do after a heap has b
 - A group's unmarked members come first and then its late ones, each newest first.
 - Only an ordered heap has marks. A new object isn't late, marks aren't counted, and marking or unmarking starts no search. Marking, unmarking or asking about a freed object is refused with `:freed`.
 - Each member of a group has its latest value and the handle that it had.
+- Rule 12 covers a failure, a `break`, a `return` and dropping the drain. After a panic, Stet itself chooses the order, and README.md has to warn of that.
 - `clear` empties either kind of heap. It removes every root, returns everything as one freeing, and is never refused.
 - A refused `insert` drops the value that it was given.
 - `:full` is only about the heap's 32-bit numbers. No call is refused for lack of memory.

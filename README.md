@@ -67,9 +67,49 @@ It has the same calls and refusals, and frees the same objects in the same calls
 4. A group's members come newest first. No order is safe within a ring, so you may want to flush them all before you close any.
 5. Each member has its `value`, and the `handle` that it had, which you can drop from your own tables.
 
-A `Group<T>` is a `List<Freed<T>>`. To move out values that can't be copied, loop over `take groups` and `take group`. If values have their own `cleanup`, dropping the groups runs those in order. Dropping the heap itself promises no order, so `clear` it first.
+A `Group<T>` is a `List<Freed<T>>`. If values have their own `cleanup`, dropping the groups runs those in order. Dropping the heap itself promises no order, so `clear` it first.
 
 demo/ordered/main.stet also has a ring, and shuts down with `clear`. Try it with `stet run demo/ordered/main.stet`.
+
+### Moving values out
+To take values that can't be copied, give the groups to a `Drain`. It hands out one member at a time, with its `value`, its `handle`, and `ends_group`, which is true of the last member of each group. If you fail, break or return, the values that you haven't taken are cleaned up in the heap's order.
+
+```stet
+import local/cyclefree { Drain, OrderedHeap }
+
+unique type Resource { name: Text } cleanup Console.print("closing the {name}")
+
+data FlushFailed {}
+
+fn flush(take resource: Resource) {
+  if resource.name == "writer" { fail FlushFailed {} }
+}
+
+fn shut_down(edit heap: OrderedHeap<Resource>) {
+  for member in Drain(heap.clear()) {
+    flush(take member.value)
+    if member.ends_group { Console.print("that group is done") }
+  }
+}
+
+fn main() {
+  var heap = OrderedHeap<Resource>.new()
+  writer = heap.insert(Resource { name: "writer" }, slots: 1)
+  file = heap.insert(Resource { name: "file" }, slots: 0)
+  _ = heap.insert(Resource { name: "job" }, slots: 0)
+  log = heap.insert(Resource { name: "log" }, slots: 0)
+  _ = heap.link(writer, 0, file)
+  heap.mark_late(log)
+
+  // The writer's flush fails, and they still close as job, writer, file, log.
+  shut_down(edit heap) catch _ { Console.print("a flush failed") }
+}
+```
+
+You can also keep a drain in a `var`, and call its `next()`. A value that you've taken is yours, so drop it before you take the next or drop the drain.
+
+- **Don't move values out with `for group in take groups` or `for member in take group`.** If such a loop ends early, Stet promises no order for the rest, and closes them backwards today. A loop that calls `pop` or `swap_remove` loses the order too.
+- **A panic doesn't keep the order,** even in a drain. If a panic or a limit stops an isolated task, Stet runs its cleanups newest first. If it ends the program, none run.
 
 ### Late objects
 If every cleanup uses one object, such as a log, you needn't link them all to it. Mark it as late, and it comes back after the others that the same call frees.
@@ -194,6 +234,7 @@ Of an ordered heap, these are proved too:
 - **A mark keeps nothing alive.** What a call frees depends only on roots and links. Marking and unmarking leave every value, age, link and root alone, and `work()` too.
 - **An object's mark changes only when you mark or unmark that object.** A new object has none, and `is_late` reports it. The three calls are refused exactly when the object is gone.
 - **The groups have just the objects that the call freed,** once each, with the handle that each had and the value that `get` would have found.
+- **A `Drain` hands out each member of its groups once, in their order,** with its value and its handle. `ends_group` is true of just the last of each group. The drain holds just those that it has yet to hand out.
 
 Where the proofs stop:
 
@@ -213,5 +254,6 @@ Inside, bags are proved to be multisets, and the graph to keep each object's slo
 | No call panics, and `each` visits every object once. | tests/model.tests compares both kinds of heap with a simple tracing one, on generated calls, random graphs, wide objects, long mixed sessions, and every graph of three young or old objects with two slots. core/forest.tests crowds the ranks, and takes them to their limits. test/busy.stet runs a million objects. |
 | Ordering copes with long chains, rings and many late objects, and takes no time for survivors. `clear` is cheap in a heap that was once large. | test/ordered.stet times those with a million objects, and core/heap.tests limits `clear`'s steps. |
 | A change that you make in place is in the value that comes back. Values needn't be copyable, and their cleanups run in order. | tests/ordered.tests. |
+| If you stop partway through a `Drain`, the rest are cleaned up once each, in order. | tests/draining.tests does so on generated heaps, and test/draining.stet on a million objects. test/readme.sh runs the example above. |
 | Freed objects' cells, slots and bags are reused. | core/heap.tests, core/graph.tests and core/bags.tests. |
 | Another package can compare handles and use them as keys, and has nothing to prove. | test/importer.sh. slow/importer-claims.sh, which is run by hand, tries one that has a claim of its own. |

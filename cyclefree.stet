@@ -6,6 +6,7 @@
 
 pub module
 
+import ./core/drain
 import ./core/forest
 import ./core/heap
 import ./core/ledger
@@ -24,6 +25,13 @@ pub type Group<T: Owned> = ledger.Group<T>
 
 // A freed object's `value`, and the `handle` that it had, which no longer finds anything.
 pub type Freed<T: Owned> = ledger.Freed<T>
+
+// Moves freed objects out of their groups one at a time, as in `for member in Drain(heap.clear())`.
+// Whenever it's dropped, the values that haven't been taken are cleaned up in order.
+pub type Drain<T: Owned> = drain.Drain<T>
+
+// A freed object's `value` and `handle`, and `ends_group`, which is true of a group's last member.
+pub type Drained<T: Owned> = drain.Drained<T>
 
 // Names an object, but doesn't keep it alive. Once the object is freed, the handle finds nothing.
 // Nothing ties a handle to one heap, so use it only with the heap that it came from.

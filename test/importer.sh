@@ -10,7 +10,7 @@ stet new . tool empty
 stet add "$package" local/cyclefree
 rm -f src/*.tests
 cat > src/main.stet <<'END'
-import local/cyclefree { Handle, ObjectHeap, OrderedHeap }
+import local/cyclefree { Drain, Handle, ObjectHeap, OrderedHeap }
 
 unique type File { number: Int }
 
@@ -22,11 +22,9 @@ fn cleans_up_in_order() -> Bool {
   open.extend(files)
   _ = heap.link(files[0], 0, files[2])
   if edit heap.get(files[1]) is some(file) { file.number = 7 }
-  for group in take heap.clear() {
-    for member in take group {
-      open.swap_remove(member.handle)
-      closed.push(member.value.close())
-    }
+  for member in Drain(heap.clear()) {
+    open.swap_remove(member.handle)
+    closed.push(member.value.close())
   }
 
   closed == [7, 0, 2] and open.is_empty() and heap.size == 0

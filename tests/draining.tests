@@ -1,6 +1,6 @@
 // Moves freed values out as README.md shows, and checks the order in which they're closed.
 
-import cyclefree { Group, OrderedHeap }
+import cyclefree { Drain, Group, OrderedHeap }
 
 port Closer {
   close(name: Str)
@@ -22,15 +22,13 @@ data FlushFailed {}
 
 // Takes each value and drops it, until it leaves the loop with the one named `last` in hand.
 fn move_out(take groups: List<Group<Resource>>, last: Str, exit: Exit) {
-  for group in take groups {
-    for member in take group {
-      resource = take member.value
-      if resource.name != last { continue }
-      match exit {
-        :failing => fail FlushFailed {}
-        :breaking => break
-        :returning => return
-      }
+  for member in Drain(groups) {
+    resource = take member.value
+    if resource.name != last { continue }
+    match exit {
+      :failing => fail FlushFailed {}
+      :breaking => break
+      :returning => return
     }
   }
 }
@@ -72,4 +70,34 @@ test "each value closes once, in the heap's order, however and wherever the loop
   expected = groups.flat_map(group => group.map(member => member.value.name))
   move_out(groups, "{Int(last) % (objects.size + 1)}", exit) catch _ {}
   expect Closer.closed == expected
+}
+
+test "a member has its handle, and says whether it ends its group" {
+  var heap = OrderedHeap<Resource>.new()
+  objects = ["a", "b", "c", "log"].map(name => heap.insert(Resource { name }, 1))
+  for at in 0..3 { _ = heap.link(objects[at], 0, objects[(at + 1) % 3]) }
+  heap.mark_late(objects[3])
+  expect Drain(heap.clear()).map(member => (member.handle, member.ends_group))
+    == [(objects[2], false), (objects[1], false), (objects[0], true), (objects[3], true)]
+  expect Drain(heap.clear()).count() == 0
+}
+
+test "a value that's left in its member closes before those that come after it" {
+  var heap = OrderedHeap<Resource>.new()
+  for name in ["c", "b", "a"] { _ = heap.insert(Resource { name }, 0) }
+  for member in Drain(heap.clear()) {
+    if member.value.name == "a" { break }
+  }
+
+  expect Closer.closed == ["a", "b", "c"]
+}
+
+test "a drain can be kept between values, and closes none of the rest until it's dropped" {
+  var heap = OrderedHeap<Resource>.new()
+  for name in ["c", "b", "a"] { _ = heap.insert(Resource { name }, 0) }
+  var drain = Drain(heap.clear())
+  _ = drain.next()
+  expect Closer.closed == ["a"]
+  _ = take drain
+  expect Closer.closed == ["a", "b", "c"]
 }
