@@ -2,6 +2,7 @@
 
 import ../bench/handover { Handover }
 import ../bench/meter { Kind, Outcome, is_cheap }
+import ../bench/tabs { Tabs }
 
 const time_limit = 10s
 
@@ -38,4 +39,14 @@ fn check_handovers() {
   }
 }
 
-fn main() { check_handovers() }
+fn check_tabs() {
+  for (tabs, items_per_turn, objects_left) in [(8, 5, 500_009), (20, 2, 200_021)] {
+    case = Case { name: "moving one of {tabs} tabs", small: 1000, large: 100_000, objects_left }
+    case.check((turns, kind) => Tabs { turns, tabs, items_per_turn }.run(kind))
+  }
+}
+
+fn main() {
+  check_tabs()
+  check_handovers()
+}
