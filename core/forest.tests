@@ -232,6 +232,17 @@ test "a very deep referrer adopts a short chain without a long climb" {
   rig.expect_sound()
 }
 
+test "referrers that are too deep to climb from don't starve one that's near a root" {
+  var rig = Rig.new()
+  long = rig.chain(5000)
+  short = rig.chain(8)
+  rig.forest.promote()
+  for id in long.last_items(8) + [short[7]] + long[4000..4004] { rig.set(id, 1, long[0]) }
+  rig.forest.work = Work {}
+  _ = rig.remove_root(long[0])
+  expect rig.forest.parent(long[0]) == short[7] and rig.forest.work.steps < 10_000
+}
+
 test "ranks are spread out again when insertions have used up a gap" {
   var rig = Rig.new(spacing: 4)
   ids = rig.chain(100)

@@ -12,8 +12,21 @@ part of forest
 // new object or two.
 const max_detour_length = 3
 
-// Spends up to `fuel` steps on the suspects that are still cut off. Each may use half of what's
-// left, so that one hopeless case doesn't starve the others.
+// Shares the steps up to `end` among a series of attempts, any of which may be hopeless.
+type Ration { end: Int, share_end: Int = Int.max_value(), overruns: Size = 0 }
+
+// Returns the steps that the next attempt may take, if any are left. That's half of them at first,
+// and a smaller part whenever an attempt uses up its share. If it were always half, each hopeless
+// attempt would double the cost of reaching those after it.
+inline fn Ration.next_share(edit self, work: Work) -> Int? {
+  if work.steps >= @end { return none }
+  @overruns += Int(work.steps >= @share_end)
+  share = (@end - work.steps).ceil_div(2 + 4 * @overruns)
+  @share_end = work.steps + share
+  share
+}
+
+// Spends about `fuel` steps on the suspects that are still cut off.
 fn Forest.rescue(edit self, fuel: Int) {
   proved require @is_searching() and @view().departures.is_empty()
   claim @is_searching() and @rearranged(old self)
@@ -31,14 +44,13 @@ fn Forest.rescue(edit self, fuel: Int) {
     if @is_cut_off(id) { floor = min(floor, @graph.object(id).rank) }
   }
 
-  end = @work.steps + fuel
+  var ration = Ration { end: @work.steps + fuel }
   for at in 0..@suspects.size {
     invariant @is_searching() and @rearranged(old self) and @view().has_floor(floor)
 
     id = @suspects[at]
-    share = (end - @work.steps) / 2
-    if share <= 0 { break }
     if not @is_cut_off(id) { continue }
+    share = ration.next_share(@work) else break
     referrer = @rooted_referrer(id, floor, share) else continue
     if @is_loose(id) {
       @rescue_loose(id, referrer, floor, share)
@@ -97,9 +109,8 @@ fn Forest.rooted_referrer(edit self, id: ObjectId, floor: Int, fuel: Int) -> Ref
 
   claim terminates
 
-  end = @work.steps + fuel
-  var position: Size = 0
-  while @work.steps < end {
+  var ration = Ration { end: @work.steps + fuel }, position: Size = 0
+  while ration.next_share(@work) is some(share) {
     decreases max(max_position - position, 0)
     invariant @is_searching() and @graph.relisted(old @graph, id, no_referrer, 0)
 
@@ -107,9 +118,7 @@ fn Forest.rooted_referrer(edit self, id: ObjectId, floor: Int, fuel: Int) -> Ref
     proof @view().relisted(view)
     proof @kept_standing(old self)
     if referrer == no_referrer { break }
-    if @climbs_to_root(@graph.owner(referrer), floor, (end - @work.steps).ceil_div(2)) {
-      return referrer
-    }
+    if @climbs_to_root(@graph.owner(referrer), floor, share) { return referrer }
   }
 
   none
