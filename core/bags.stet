@@ -45,7 +45,7 @@ fn max_count(class: Class) -> Size {
   if class < first_hashed_class { capacity(class) } else { capacity(class) * 5 / 8 }
 }
 
-fn Bags.count(self, bag: BagId) -> u32 { @words[start_of(bag)] }
+internal fn Bags.count(self, bag: BagId) -> u32 { @words[start_of(bag)] }
 
 fn Bags.class(self, bag: BagId) -> Class { @words[start_of(bag) + 1] }
 

@@ -210,6 +210,27 @@ test "the forest stays sound through a long run of edits" (seed: u32) {
   for _ in 0..200 { rig.edit_at_random(edit rng) }
 }
 
+// A hint outlives its link, and its ids and wide slots may since have gone to other objects.
+test "the forest stays sound while a crowded object changes hands among other edits" (seed: u32) {
+  set_time_limit(120s)
+  var rng = random.new(seed), rig = Rig.new(spacing: [1, 2, 16, 1 << 24][seed % 4])
+  ids = rig.chain(50)
+  for id in ids { rig.set(id, 1, ids[0]) }
+  for _ in 0..30 {
+    live = rig.live()
+    target = if live.has(ids[0]) and rng.below(2) == 0 { some(ids[0]) } else { rng.choice(live) }
+    holder = rig.insert(rng.between(1, 9))
+    rig.checked_set(holder, rng.below(rig.forest.slot_count(holder)), target)
+    for id in live {
+      if rig.forest.graph.ids.is_live(id) and rig.forest.root_count(id) > 0 and rng.below(4) > 0 {
+        rig.checked_remove_root(id)
+      }
+    }
+
+    if rng.below(3) == 0 { rig.edit_at_random(edit rng) }
+  }
+}
+
 test "a referrer of higher rank adopts a long chain, which stays as it is" {
   var rig = Rig.new()
   short = rig.chain(4)

@@ -4,7 +4,13 @@
 // are in one record, which is one cache line if the value takes 8 bytes, and changing a link only
 // touches the objects at its ends.
 
-part referrers, proofs/projections, proofs/cells, proofs/slots, proofs/listings, proofs/lifetimes
+part referrers
+part arrivals
+part proofs/projections
+part proofs/cells
+part proofs/slots
+part proofs/listings
+part proofs/lifetimes
 
 import ./bags { BagId, Bags, empty_bag }
 import ./registry { Generation, ObjectId, Registry, Young, nobody }
@@ -59,6 +65,7 @@ pub type Graph<T: Owned> {
   departures: List<Departure> = [],
   bags: Bags = Bags.new(),
   bag_changes: List<BagChange> = [],
+  arrivals: Map<ObjectId, List<Referrer>> = Map(),
 }
 
 internal fn Graph.new() -> Graph<T> {
@@ -356,7 +363,7 @@ internal fn Graph.remove_all(edit self, count: Size, edit steps: Int) -> List<T>
 
   @ids.clear_nursery()
   (@wide_slots, @vacant_blocks, @departures) = ([], [], [])
-  (@bags, @bag_changes) = (Bags.new(), [])
+  (@bags, @bag_changes, @arrivals) = (Bags.new(), [], Map())
   prove every at in 0..@cells.size { @cells[at] is :vacant(_, _) }
   proof @holds_nothing()
   prove @contents().generations == was.generations and was.values[0] is none

@@ -132,3 +132,31 @@ test "objects and wide slots use up the same numbers" {
   // The unused first cell, two objects, and a block of eight slots.
   expect graph.numbers_left() == (1 << 32) - 1 - 2 - 8
 }
+
+test "a crowded object keeps only its latest arrivals, and none once the crowd has gone" {
+  var graph = Graph<Int>.new()
+  (wide, id) = (graph.add(0, 200, rank: 0), graph.add(0, 0, rank: 0))
+  referrers = List.filled_by(200, slot => graph.write(wide, slot, id, false).referrer)
+  for referrer in referrers { graph.list(id, referrer) }
+  for at in 0..1000 {
+    graph.unlist(id, referrers[at % 200])
+    graph.list(id, referrers[at % 200])
+  }
+
+  for age in 0..50 { expect graph.arrival(id, age) == referrers[199 - age] }
+  expect graph.arrival(id, 200) is none
+
+  match each("unlisted", "removed", "cleared") {
+    "unlisted" => {
+      for referrer in referrers { graph.unlist(id, referrer) }
+      graph.update_bags()
+    }
+    "removed" => _ = graph.remove(id)
+    else => {
+      var steps = 0
+      _ = graph.remove_all(2, edit steps)
+    }
+  }
+
+  expect graph.arrivals.is_empty()
+}

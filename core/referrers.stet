@@ -55,6 +55,7 @@ internal inline fn Graph.list(edit self, target: ObjectId, referrer: Referrer) {
     @change_bag(BagChange { target, referrer: last, is_added: true })
   }
 
+  if @is_crowded(target) { @note_arrival(target, referrer) }
   proof @listings().has_pushed(shifted, (old self).listings(), target, referrer)
 }
 
@@ -214,6 +215,8 @@ fn Graph.apply(edit self, change: BagChange) {
   }
 
   (bag, item) = (@object(change.target).older, u32(change.referrer))
+  if change.is_added and @bags.count(bag) == crowd_size - 1 { @arrivals[change.target] = [] }
+  if not change.is_added and @bags.count(bag) == crowd_size { @arrivals.swap_remove(change.target) }
   changed = if change.is_added { @bags.add(bag, item) } else { @bags.remove(bag, item) }
   @object(change.target).older = changed
   proof @edited(old self, change.target)
@@ -251,6 +254,7 @@ fn Graph.discard_bag(edit self, id: ObjectId) {
   claim @listings().without(id).is_valid() and @listings().without(id).keeps_others(was, id)
 
   @update_bags()
+  @arrivals.swap_remove(id)
   spec updated = @listings()
   if @object(id).older != empty_bag { @bags.discard(@object(id).older) }
   proof @listings().without(id).dropped(updated, id)

@@ -46,17 +46,60 @@ fn Forest.rescue(edit self, fuel: Int) {
 
   var ration = Ration { end: @work.steps + fuel }
   for at in 0..@suspects.size {
-    invariant @is_searching() and @rearranged(old self) and @view().has_floor(floor)
+    invariant @is_rescuing(floor) and @rearranged(old self)
 
     id = @suspects[at]
     if not @is_cut_off(id) { continue }
     share = ration.next_share(@work) else break
-    referrer = @rooted_referrer(id, floor, share) else continue
-    if @is_loose(id) {
-      @rescue_loose(id, referrer, floor, share)
-    } else {
-      @rescue_orphan(id, referrer, share)
-    }
+    if @graph.is_crowded(id) and @asks_arrivals(id, floor, share * 3 / 4) { continue }
+    referrer = @rooted_referrer(id, floor, ration.share_end - @work.steps) else continue
+    @rescue_by(id, referrer, floor, share)
+  }
+}
+
+// Offers an object to its latest referrers, and returns true if one of them leads to a root.
+fn Forest.asks_arrivals(edit self, id: ObjectId, floor: Int, fuel: Int) -> Bool {
+  proved require @is_rescuing(floor) and @view().is_cut_off(id)
+  claim @is_rescuing(floor) and @rearranged(old self) and (result or @view().is_cut_off(id))
+
+  @graph.trim_arrivals(id)
+  var ration = Ration { end: @work.steps + fuel }
+  for age in 0..fuel {
+    invariant @is_rescuing(floor) and @rearranged(old self) and @view().is_cut_off(id)
+
+    share = ration.next_share(@work) else break
+    referrer = @graph.arrival(id, age) else break
+    if @asks(id, referrer, floor, share) { return true }
+  }
+
+  false
+}
+
+// Offers an object to a referrer, which may be out of date. Returns true if the link is there, and
+// its owner leads to a root.
+fn Forest.asks(edit self, id: ObjectId, referrer: Referrer, floor: Int, fuel: Int) -> Bool {
+  proved require @is_rescuing(floor) and @view().is_cut_off(id)
+  claim @is_rescuing(floor) and @rearranged(old self) and (result or identical(@graph, old @graph))
+
+  @work.steps += 1
+  if not @graph.has_spare_link(referrer, id) { return false }
+  prove @view().listed(id, referrer) > 0
+  if not @climbs_to_root(@graph.owner(referrer), floor, fuel) { return false }
+  @rescue_by(id, referrer, floor, fuel)
+  true
+}
+
+// The object stays cut off if making room among the ranks would take more than `fuel`.
+fn Forest.rescue_by(edit self, id: ObjectId, referrer: Referrer, floor: Int, fuel: Int) {
+  spec view = (old self).view()
+  proved require @is_rescuing(floor) and view.is_cut_off(id)
+  proved require view.listed(id, referrer) > 0 and view.is_anchored(view.links.owner(referrer))
+  claim @is_rescuing(floor) and @rearranged(old self)
+
+  if @is_loose(id) {
+    @rescue_loose(id, referrer, floor, fuel)
+  } else {
+    @rescue_orphan(id, referrer, fuel)
   }
 }
 

@@ -49,6 +49,11 @@ spec fn Forest.is_searching_from(self, first_orphan: Int) -> Bool {
     and @view().tracks_orphans(@suspects[first_orphan..])
 }
 
+// This holds between the attempts of a rescue.
+spec fn Forest.is_rescuing(self, floor: Int) -> Bool {
+  @is_searching() and @view().has_floor(floor) and @view().departures.is_empty()
+}
+
 spec fn Forest.has_same_search(self, earlier: Forest<T>) -> Bool {
   @suspects == earlier.suspects
     and @queue == earlier.queue
