@@ -2,6 +2,7 @@
 
 import ../bench/handover { Handover }
 import ../bench/meter { Kind, Outcome, is_cheap }
+import ../bench/selection { Grip, Selection }
 import ../bench/tabs { Tabs }
 
 const time_limit = 10s
@@ -46,7 +47,15 @@ fn check_tabs() {
   }
 }
 
+fn check_selections() {
+  for grip in Grip.all {
+    case = Case { name: "selecting a node by {grip}", small: 1000, large: 100_000 }
+    case.check((nodes, kind) => Selection { moves: 10_000, nodes, grip }.run(kind))
+  }
+}
+
 fn main() {
+  check_selections()
   check_tabs()
   check_handovers()
 }
