@@ -5,6 +5,7 @@ import random
 import ../bench/container { Layout }
 import ../bench/handover { Handover, Leaver }
 import ../bench/meter { Kind, is_cheap }
+import ../bench/selection { Grip, Selection }
 import ../bench/tabs { Filling, Pick, Tabs }
 
 const small = 250
@@ -45,4 +46,27 @@ test "moving a container to the front is about as cheap, however much it holds" 
   }
 
   expect is_cheap(tabs.run(kind), Tabs { ..tabs, first_items: large }.run(kind))
+}
+
+test "selecting another node is about as cheap, however many nodes or items a tree has" (
+  seed: u32,
+) {
+  set_time_limit(120s)
+  var rng = random.new(seed)
+  kind = one_of(Kind.all, edit rng)
+  links_siblings = rng.below(4) == 0
+  selection = Selection {
+    moves: 40,
+    nodes: 2 * small,
+    trees: one_of([1, 1, 3], edit rng),
+    fanout: rng.between(2, if links_siblings { 3 } else { 9 }),
+    links_siblings,
+    grip: one_of(Grip.all, edit rng),
+    glances: rng.between(0, 10),
+    makes_garbage: rng.below(4) == 0,
+  }
+
+  expect is_cheap(selection.run(kind), Selection { ..selection, nodes: 2 * large }.run(kind))
+  filled = Selection { ..selection, nodes: 7, items_per_node: small }
+  expect is_cheap(filled.run(kind), Selection { ..filled, items_per_node: large }.run(kind))
 }
