@@ -147,7 +147,8 @@ Each object is supported by a root or by one link, whose owner is its parent. A 
 1. A referrer that ranks below the orphan can't be its descendant, and adopts it with its whole subtree. Changing one rank is often enough to get one (core/adoption.stet).
 2. Otherwise the orphan is loosened, and its children look for adopters in turn (core/repair.stet).
 3. Between turns of loosening, the repair climbs from referrers of higher rank (core/rescue.stet). One that leads to a root adopts, once the ranks above it have been lowered to make room (core/ranks.stet). An object on the way that has a root, or a recent link from near one, leaves its parent for that. An object with many referrers asks the latest of them first (core/arrivals.stet).
-4. Loose objects that can still be reached from the forest are reattached, and the rest are freed.
+4. A search that goes on also climbs from the heap's latest roots and links. If one of those is beneath an orphan, just the path down to it is loosened, and is then reattached from the bottom (core/leads.stet).
+5. Loose objects that can still be reached from the forest are reattached, and the rest are freed.
 
 A large heap mostly waits for memory, so the rest of the design is about touching less of it:
 

@@ -4,11 +4,12 @@
 // rank is always lower than its child's, so a chain of parents can't loop, and has to end at a
 // root. Only the loss of a support can make garbage, and that starts a repair.
 
-part nursery, repair, adoption, rescue, ranks, proofs/states, proofs/roots
+part nursery, repair, adoption, rescue, leads, ranks, proofs/states, proofs/roots
 
 import ./graph {
   Contents, Departure, Graph, Link, has_bit, id_at, with_at, NarrowCount, NarrowSlot, Object,
   Referrer, max_narrow_slots, max_position, narrow_referrer, no_referrer, pop_slot, recent_count,
+  remember,
 }
 import ./registry { Generation, ObjectId, nobody, nursery_size }
 import ./view { Reattachment, View, gives_room, room_needed }
@@ -40,6 +41,12 @@ pub type Forest<T: Owned> {
   // The totals of all the objects' roots, and of the young ones'.
   all_roots: Int = 0,
   young_roots: Int = 0,
+
+  // The latest roots and spare links that old objects were given.
+  leads: List<Lead> = [],
+
+  // Whether leads have settled a search since loose objects were last freed.
+  trusts_leads: Bool = false,
 
   // The rest only matter during a repair. The lists are kept so that their memory is reused.
   suspects: List<ObjectId> = [],
@@ -109,8 +116,14 @@ internal inline fn Forest.add_root(edit self, id: ObjectId) {
 
   @all_roots += 1
 
-  // An old object is often rooted so that it can be moved, which involves its neighbors.
-  if @graph.ids.is_young(id) { @young_roots += 1 } else { @graph.prefetch_targets(id) }
+  if @graph.ids.is_young(id) {
+    @young_roots += 1
+  } else {
+    // An old object is often rooted so that it can be moved, which involves its neighbors.
+    @graph.prefetch_targets(id)
+    @note_lead(id, no_referrer)
+  }
+
   roots = @graph.object(id).roots
   proof @graph.describes(id)
   if roots < u8.max_value() { @graph.set_roots(id, roots + 1) } else { @add_extra_root(id) }
@@ -253,6 +266,7 @@ inline fn Forest.set_old_link(
   proof @view().knows_slot(owner, slot)
   @graph.write(owner, slot, target, is_supporting)
   if target != nobody { @graph.introduce(target, lost.referrer, is_supporting) }
+  if target != nobody and not is_supporting { @note_lead(target, lost.referrer) }
   prove @has_put(old self, owner, slot, target)
   spec filled = @view()
   if not lost.is_supporting {

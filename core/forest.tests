@@ -210,6 +210,35 @@ test "the forest stays sound through a long run of edits" (seed: u32) {
   for _ in 0..200 { rig.edit_at_random(edit rng) }
 }
 
+// A heap this small would seldom have a search that's long enough to try them otherwise.
+test "the forest stays sound when every search follows its leads" (seed: u32) {
+  set_time_limit(120s)
+  var rng = random.new(seed), rig = Rig.new(spacing: [1, 2, 16, 1 << 24][seed % 4])
+  ids = rig.chain(40)
+  for at in 1..ids.size {
+    if rng.below(8) > 0 { rig.set(ids[at], 1, ids[max(at - rng.between(1, 3), 0)]) }
+  }
+
+  for _ in 0..40 {
+    live = rig.live()
+    if rng.choice(live.filter(id => rig.forest.root_count(id) > 0)) is some(rooted) {
+      rig.forest.add_root(live[rng.below(live.size)])
+      rig.forest.trusts_leads = true
+      rig.checked_remove_root(rooted)
+    }
+
+    rig.forest.trusts_leads = true
+    rig.edit_at_random(edit rng)
+  }
+}
+
+test "leads don't pile up" {
+  var rig = Rig.new()
+  id = rig.insert(6)
+  for _ in 0..1000 { rig.forest.add_root(id) }
+  expect rig.forest.leads.size <= 32
+}
+
 // A hint outlives its link, and its ids and wide slots may since have gone to other objects.
 test "the forest stays sound while a crowded object changes hands among other edits" (seed: u32) {
   set_time_limit(120s)
@@ -219,6 +248,7 @@ test "the forest stays sound while a crowded object changes hands among other ed
   for _ in 0..30 {
     live = rig.live()
     target = if live.has(ids[0]) and rng.below(2) == 0 { some(ids[0]) } else { rng.choice(live) }
+    rig.forest.trusts_leads = rng.below(2) == 0
     holder = rig.insert(rng.between(1, 9))
     rig.checked_set(holder, rng.below(rig.forest.slot_count(holder)), target)
     for id in live {

@@ -189,7 +189,11 @@ inline fn Forest.list_old_targets(edit self, owner: ObjectId) {
     proof view.holds(owner, slot)
     spec before = @view()
     target = @graph.object(owner).targets[slot]
-    if @graph.ids.is_old(target) { @graph.list(target, narrow_referrer(owner)) }
+    if @graph.ids.is_old(target) {
+      @graph.list(target, narrow_referrer(owner))
+      @note_lead(target, narrow_referrer(owner))
+    }
+
     proof @view().told_of_slot(before, view, owner, slot)
   }
 }

@@ -80,6 +80,7 @@ fn Forest.search(edit self, cut: ObjectId) -> List<T> {
 
   if @loosened > 0 {
     @reattach_loose()
+    if @loose_count > 0 { @trusts_leads = false }
     spec (before, had) = (@graph.contents(), values)
     @free_loose(edit values)
     proof @graph.contents().lost_in_all(before, contents, had, values)
@@ -191,6 +192,7 @@ fn Forest.loosen(edit self, id: ObjectId) {
   spec view = (old self).view()
   proved require @is_searching() and view.is_orphan(id) and @suspects.get(@first_orphan) == id
   claim @is_searching_from(@first_orphan + 1) and @rearranged(old self)
+  claim @view().keeps_floors(view)
   claim @weight() == (old self).weight() - 1 - view.links.of(id).size and @weight() >= 0
 
   @orphan_children(id)

@@ -26,7 +26,7 @@ inline fn Ration.next_share(edit self, work: Work) -> Int? {
   share
 }
 
-// Spends about `fuel` steps on the suspects that are still cut off.
+// Spends about `fuel` steps on the suspects that are still cut off, and then some on leads.
 fn Forest.rescue(edit self, fuel: Int) {
   proved require @is_searching() and @view().departures.is_empty()
   claim @is_searching() and @rearranged(old self)
@@ -55,6 +55,8 @@ fn Forest.rescue(edit self, fuel: Int) {
     referrer = @rooted_referrer(id, floor, ration.share_end - @work.steps) else continue
     @rescue_by(id, referrer, floor, share)
   }
+
+  @follow_leads(floor, fuel)
 }
 
 // Offers an object to its latest referrers, and returns true if one of them leads to a root.

@@ -31,6 +31,12 @@ internal spec fn View.has_floor(self, floor: Int) -> Bool {
   }
 }
 
+internal spec fn View.keeps_floors(self, earlier: View) -> Bool {
+  every floor: Int {
+    if earlier.has_floor(floor) { @has_floor(floor) }
+  }
+}
+
 internal proof fn View.finds_floor(self, orphans: [ObjectId], floor: Int) {
   require @tracks_orphans(orphans), floor < loose_rank
   require every id in orphans {
@@ -149,6 +155,7 @@ internal proof fn View.loosened(self, earlier: View, id: ObjectId) {
     == View { ..earlier, ranks: with_at(earlier.ranks, id, loose_rank), supports: @supports }
   require @has_orphaned_children(earlier, id)
   claim @is_forest() and @is_of_one_age() and @loose_count() == earlier.loose_count() + 1
+  claim @keeps_floors(earlier)
 
   @stays_linked(earlier)
   earlier.has_children_of_its_age(id)

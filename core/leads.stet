@@ -1,0 +1,166 @@
+// Finds the root or link that still holds an orphan's subtree, however far down that is.
+//
+// When a selection moves across a tree, loosening would visit most of the tree before it came to
+// the new one. But a program takes its new hold shortly before it lets go of the old. So the forest
+// keeps its latest roots and spare links as leads, and a repair climbs from those. If a climb meets
+// an orphan, just that path is loosened, and it's reattached from the bottom up.
+//
+// Like arrivals, leads are only hints. Which objects are freed never depends on them.
+
+part of forest
+
+// A link to an object, or with `no_referrer`, a root on it.
+data Lead { target: ObjectId, referrer: Referrer }
+
+// A larger heap keeps more, since there's more to search once a lead has been forgotten.
+inline fn Forest.note_lead(edit self, target: ObjectId, referrer: Referrer) {
+  remember(edit @leads, Lead { target, referrer }, 16 + @graph.cells.size / 16)
+}
+
+// Most searches end in garbage, where no lead can help. So leads wait for a turn with this much
+// fuel, and get little more from later turns, unless they're trusted.
+const lead_fuel = 1024
+
+// Ends a turn of rescuing, which had `fuel`.
+fn Forest.follow_leads(edit self, floor: Int, fuel: Int) {
+  proved require @is_rescuing(floor)
+  claim @is_rescuing(floor) and @rearranged(old self)
+
+  // Leads are to old objects, which a repair in the nursery never meets.
+  if @loose_count == 0 or @graph.ids.young_count > 0 { return }
+  if fuel < lead_fuel and not @trusts_leads { return }
+  spared = if @trusts_leads { fuel } else { lead_fuel + fuel / 16 }
+  @follow_latest(floor, spared)
+  @follow_lost_children(floor, spared)
+  if @loose_count == 0 { @trusts_leads = true }
+}
+
+fn Forest.follow_latest(edit self, floor: Int, fuel: Int) {
+  proved require @is_rescuing(floor)
+  claim @is_rescuing(floor) and @rearranged(old self)
+  claim terminates
+
+  while @leads.last() is some(latest) and not @is_current(latest) {
+    decreases @leads.size
+
+    _ = @leads.pop()
+  }
+
+  var ration = Ration { end: @work.steps + fuel }
+  for at in reverse 0..@leads.size {
+    invariant @is_rescuing(floor) and @rearranged(old self)
+
+    share = ration.next_share(@work) else break
+    @work.steps += 1
+    if @is_current(@leads[at]) { @follow(@leads[at], floor, share) }
+    if @loose_count == 0 { break }
+  }
+}
+
+fn Forest.is_current(self, lead: Lead) -> Bool {
+  proved require @graph.is_valid()
+
+  if lead.referrer != no_referrer { return @graph.has_spare_link(lead.referrer, lead.target) }
+  @graph.ids.is_live(lead.target) and @graph.object(lead.target).roots > 0
+}
+
+// Loosens the path down to a lead that holds, and starts reattaching there. An object that has more
+// slots than `fuel` is left for a later turn.
+fn Forest.follow(edit self, lead: Lead, floor: Int, fuel: Int) {
+  proved require @is_rescuing(floor)
+  claim @is_rescuing(floor) and @rearranged(old self)
+
+  path = @path_to_orphan(lead.target, floor, fuel) else return
+  is_link = lead.referrer != no_referrer
+  if is_link and not @climbs_to_root(@graph.owner(lead.referrer), floor, fuel) { return }
+  for id in reverse path {
+    invariant @is_rescuing(floor) and @rearranged(old self)
+
+    if @slot_count(id) > max(fuel, max_narrow_slots) { break }
+    if @is_cut_off(id) and not @is_loose(id) { @loosen_out_of_turn(id) }
+  }
+
+  if not @is_cut_off(lead.target) {
+    @offer_links(lead.target, floor, fuel)
+  } else if is_link {
+    _ = @asks(lead.target, lead.referrer, floor, fuel)
+  }
+}
+
+// Returns an object and its ancestors, if there are at most `fuel` and the last is cut off.
+fn Forest.path_to_orphan(edit self, start: ObjectId, floor: Int, fuel: Int) -> List<ObjectId>? {
+  proved require @graph.is_valid()
+  claim identical(self, Forest { ..old self, work: @work })
+
+  var path = List<ObjectId>(), id = start
+  for _ in 0..fuel {
+    if id == nobody or @graph.object(id).rank < floor { break }
+    @work.steps += 1
+    path.push(id)
+    if @is_cut_off(id) { return path }
+    id = @parent(id)
+  }
+
+  none
+}
+
+fn Forest.loosen_out_of_turn(edit self, id: ObjectId) {
+  spec view = (old self).view()
+  proved require @is_searching() and view.is_orphan(id)
+  claim @is_searching() and @rearranged(old self) and @view().keeps_floors(view)
+
+  position = @suspects[@first_orphan..].find_last_where(suspect => suspect == id)
+  at = @first_orphan + (position else panic("every orphan is a suspect"))
+  @work.steps += @suspects.size - at
+  @suspects.swap(at, @first_orphan)
+  proof @swapped_orphans(old self, at)
+  @loosen(id)
+  @first_orphan += 1
+}
+
+// A loose object's child that has a root, or has found another parent, often links back to it. That
+// link may be too old to find among a crowd of referrers, so this looks for it from the child.
+fn Forest.follow_lost_children(edit self, floor: Int, fuel: Int) {
+  proved require @is_rescuing(floor)
+  claim @is_rescuing(floor) and @rearranged(old self)
+
+  var ration = Ration { end: @work.steps + fuel }
+  for at in reverse max(@loosened - fuel, 0)..@loosened {
+    invariant @is_rescuing(floor) and @rearranged(old self)
+
+    id = @suspects[at]
+    if not @graph.is_crowded(id) { continue }
+    proof @kept_slots(old self)
+    for slot in 0..@slot_count(id) {
+      invariant @is_rescuing(floor) and @rearranged(old self)
+
+      if not @is_loose(id) { break }
+      share = ration.next_share(@work) else return
+      @work.steps += 1
+      proof @kept_slots(old self)
+      link = @graph.link(id, slot)
+      if link.is_supporting and not @is_cut_off(link.target) {
+        @offer_links(link.target, floor, share)
+      }
+    }
+  }
+}
+
+// Has an object that may lead to a root rescue the loose ones that it links to.
+fn Forest.offer_links(edit self, owner: ObjectId, floor: Int, fuel: Int) {
+  proved require @is_rescuing(floor)
+  claim @is_rescuing(floor) and @rearranged(old self)
+
+  end = @work.steps + fuel
+  for slot in 0..@slot_count(owner) {
+    invariant @is_rescuing(floor) and @rearranged(old self)
+
+    if @work.steps >= end { break }
+    @work.steps += 1
+    proof @kept_slots(old self)
+    link = @graph.link(owner, slot)
+    if link.target != nobody and @is_loose(link.target) {
+      _ = @asks(link.target, link.referrer, floor, fuel)
+    }
+  }
+}
