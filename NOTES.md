@@ -27,7 +27,7 @@ The first eight hold of plain and ordered heaps, and still do after a heap has b
 - Decided: an object has a fixed number of slots, chosen when it's inserted, and each slot holds one link or none. An object that has to grow is replaced by a larger one.
 - Decided: the call that cut the link hands the dead objects' values back to its caller, who does the cleanup. The heap runs no finalizers.
 - Decided: "very few objects" means that on lists, queues, rings and trees, the average work for an edit barely grows with the size of the structure. A single edit may still cost more.
-- Decided: the three costly edits aren't ordinary. README.md has to warn of them.
+- Decided: the five costly edits in README.md aren't ordinary, and it has to warn of them. They include emptying a list item's own slots before joining its neighbors, and moving a long list's only root to a distant item.
 - Decided: using another heap's handle is the caller's mistake. A heap doesn't refuse one, and may edit or free one of its own objects instead. README.md has to warn of that.
 - A plain heap returns the values that one call frees in no promised order.
 - An ordered heap returns groups. Of those that rule 9 lets come next, one with no late member goes first, or else one that has or leads to an unmarked object that the same call freed. Among equals, it's the one with the newest member. Only inserting an object sets its age.

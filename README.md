@@ -182,6 +182,17 @@ These edits cost about as much as the whole structure, each time that they're ma
 - Moving a cursor among the children of a wide object, if only their links back to it keep it alive. The repair has to ask them one by one. Give that object a root, and the moves are cheap.
 - Cutting a long list far from both ends, and joining the parts the other way round.
 - Letting go of one end of a doubly linked list, if that end supported it and only the far end is still held.
+- Moving a long list's only root to a distant item. The repair turns round every support in between. Keep a root on one end from the start, and the moves are cheap.
+- Deleting from a doubly linked list, if you empty the item's own slots first. That leaves the list cut in two for a moment, and takes about 17,000 steps in a list of 10,000.
+
+To delete an item in a few steps, join its neighbors first:
+
+```stet
+_ = heap.link(previous, 0, next)
+_ = heap.link(next, 1, previous)  // This frees the item, so its own slots needn't be emptied.
+```
+
+If you do want them empty, root the item, join its neighbors, empty its slots, and then remove that root.
 
 `clear` may take time for as many objects as the heap has held at once since it was last cleared.
 

@@ -1,5 +1,6 @@
 // Makes the same edits to a small structure and a large one, on both kinds of heap.
 
+import ../bench/deletion { Deletion, Emptying }
 import ../bench/handover { Handover }
 import ../bench/meter { Kind, Outcome, is_cheap }
 import ../bench/selection { Grip, Selection }
@@ -54,8 +55,22 @@ fn check_selections() {
   }
 }
 
+fn check_deletions() {
+  for emptying in [Emptying.not_at_all, :after_joining] {
+    case = Case {
+      name: "deleting, emptied {emptying}",
+      small: 1000,
+      large: 100_000,
+      objects_left: 2,
+    }
+
+    case.check((items, kind) => Deletion { items, emptying }.run(kind))
+  }
+}
+
 fn main() {
-  check_selections()
-  check_tabs()
   check_handovers()
+  check_tabs()
+  check_selections()
+  check_deletions()
 }

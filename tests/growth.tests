@@ -3,6 +3,7 @@
 
 import random
 import ../bench/container { Layout }
+import ../bench/deletion { Deletion, Emptying }
 import ../bench/handover { Handover, Leaver }
 import ../bench/meter { Kind, is_cheap }
 import ../bench/selection { Grip, Selection }
@@ -69,4 +70,8 @@ test "selecting another node is about as cheap, however many nodes or items a tr
   expect is_cheap(selection.run(kind), Selection { ..selection, nodes: 2 * large }.run(kind))
   filled = Selection { ..selection, nodes: 7, items_per_node: small }
   expect is_cheap(filled.run(kind), Selection { ..filled, items_per_node: large }.run(kind))
+}
+
+test "each way of deleting from a list frees just that item, even the costly one" {
+  expect Deletion { items: small, emptying: each(Emptying.all) }.run(each(Kind.all)).objects == 2
 }
