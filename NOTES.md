@@ -1,11 +1,7 @@
 # Notes
 
 ## Open questions
-**What if a late object leads to an unmarked one,** as a log may to its own file? Late objects are to come back after the others, but rule 9 puts the log before its file, and keeps a ring in one group. The ticket on marks doesn't mention rule 9, so it stands, and marks give way as follows. Is that what you want?
-
-- The log waits for every unmarked object that no late one leads to. Then it comes back, ahead of its file.
-- A ring with both kinds of member waits in the same way, and stays one group, with its late members last.
-- A late object that leads to no unmarked one still comes after all of those. So it also comes after that log, even if it's the newer of the two.
+None.
 
 ## Rules that must always hold
 The first eight hold of plain and ordered heaps, and still do after a heap has been emptied.
@@ -29,6 +25,9 @@ The first eight hold of plain and ordered heaps, and still do after a heap has b
 - Decided: "very few objects" means that on lists, queues, rings and trees, the average work for an edit barely grows with the size of the structure. A single edit may still cost more.
 - Decided: the five costly edits in README.md aren't ordinary, and it has to warn of them. They include emptying a list item's own slots before joining its neighbors, and moving a long list's only root to a distant item.
 - Decided: using another heap's handle is the caller's mistake. A heap doesn't refuse one, and may edit or free one of its own objects instead. README.md has to warn of that.
+- Decided: rule 9 outranks marks. A late object that leads to an unmarked one, as a log may to its file, waits for every unmarked object that no late one leads to. Then it comes back, ahead of its file.
+- Decided: a ring with both kinds of member waits in the same way, and stays one group, with its late members last.
+- Decided: a late object that leads to no unmarked one comes after all the unmarked ones. So it also comes after such a log, even if it's the newer of the two. README.md has to advise marking whatever a late object needs.
 - A plain heap returns the values that one call frees in no promised order.
 - An ordered heap returns groups. Of those that rule 9 lets come next, one with no late member goes first, or else one that has or leads to an unmarked object that the same call freed. Among equals, it's the one with the newest member. Only inserting an object sets its age.
 - A group's unmarked members come first and then its late ones, each newest first.

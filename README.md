@@ -137,6 +137,7 @@ fn main() {
 Each is refused with `:freed` if the object has been freed. None frees anything, starts a search or changes an age. Links and ages settle the order among late objects, as they do among the others. A plain heap has no marks.
 
 - **A mark keeps nothing alive.** Keep a root on the log for as long as later calls' cleanups need it.
+- **Mark whatever a late object needs, too,** such as a log's file, and link to it. Otherwise the log and its file may be closed before another late object that still writes to the log.
 - **Links outrank marks.** If a late log links to an unmarked file, the log still comes before the file. It waits for every unmarked object that no late one leads to.
 - A ring with both kinds of member waits in the same way, and is still one group. Its late members come last.
 - A late object that leads to none of the call's unmarked ones comes after them all, and so after such a log or ring too, whatever their ages.

@@ -205,6 +205,13 @@ test "a late object that leads to no unmarked one comes after them all" {
   expect cleared("job audit log", "job>audit audit>job", late: "audit log") == "[job, audit] [log]"
 }
 
+// README.md gives this advice.
+test "marking a log's file too keeps the log open for a newer late object" {
+  names = "job file log metrics"
+  expect cleared(names, "log>file", late: "log metrics") == "[job] [log] [file] [metrics]"
+  expect cleared(names, "log>file", late: "log metrics file") == "[job] [metrics] [log] [file]"
+}
+
 test "of late objects that lead to unmarked ones, the newest goes first" {
   expect cleared("x y a b", "a>y b>x", late: "a b") == "[b] [x] [a] [y]"
   expect cleared("x y a b", "a>y y>a b>x x>b", late: "a b") == "[x, b] [y, a]"
