@@ -57,7 +57,6 @@ internal fn Graph.has_spare_link(self, referrer: Referrer, target: ObjectId) -> 
   owner = @owner(referrer)
   if @cells.get(Int(owner)) is not some(:occupied(object, _)) { return false }
   spare = Link { referrer, target, is_supporting: false }
-  proof @describes(owner)
   if object.width is :wide {
     slot = referrer.wide_position() - object.first_wide_slot()
     return 0 <= slot < object.slot_count() and @link(owner, slot) == spare

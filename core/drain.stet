@@ -19,6 +19,7 @@ pub fn Drain.new(take groups: List<Group<T>>) -> Drain<T> {
 
   var members = List<Drained<T>?>()
   for done, group in take groups {
+    // The members so far are those of the groups that are done.
     invariant identical(members, lined_up((old groups)[..done]))
 
     spec (earlier, whole) = (members, group)

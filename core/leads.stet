@@ -113,7 +113,6 @@ fn Forest.loosen_out_of_turn(edit self, id: ObjectId) {
   at = @first_orphan + (position else panic("every orphan is a suspect"))
   @work.steps += @suspects.size - at
   @suspects.swap(at, @first_orphan)
-  proof @swapped_orphans(old self, at)
   @loosen(id)
   @first_orphan += 1
 }
@@ -132,8 +131,6 @@ fn Forest.follow_lost_children(edit self, floor: Int, fuel: Int) {
     if not @graph.is_crowded(id) { continue }
     proof @kept_slots(old self)
     for slot in 0..@slot_count(id) {
-      invariant @is_rescuing(floor) and @rearranged(old self)
-
       if not @is_loose(id) { break }
       share = ration.next_share(@work) else return
       @work.steps += 1

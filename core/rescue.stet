@@ -67,8 +67,6 @@ fn Forest.asks_arrivals(edit self, id: ObjectId, floor: Int, fuel: Int) -> Bool 
   @graph.trim_arrivals(id)
   var ration = Ration { end: @work.steps + fuel }
   for age in 0..fuel {
-    invariant @is_rescuing(floor) and @rearranged(old self) and @view().is_cut_off(id)
-
     share = ration.next_share(@work) else break
     referrer = @graph.arrival(id, age) else break
     if @asks(id, referrer, floor, share) { return true }

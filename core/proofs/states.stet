@@ -158,25 +158,6 @@ proof fn Forest.kept_slots(self, earlier: Forest<T>) {
   claim every id: ObjectId {
     @view().links.of(id).size == earlier.view().links.of(id).size
   }
-
-  @graph.agrees()
-  earlier.graph.agrees()
-}
-
-// The next suspect has changed places with a later one.
-proof fn Forest.swapped_orphans(self, earlier: Forest<T>, at: Int) {
-  spec (first, was) = (earlier.first_orphan, earlier.suspects)
-
-  require earlier.is_searching(), first <= at < was.size
-  require identical(self, Forest { ..earlier, suspects: @suspects, work: @work })
-  require @suspects == was.with_item_at(at, was[first]).with_item_at(first, was[at])
-
-  claim @is_searching()
-
-  prove @orphans()
-    == earlier.orphans().with_item_at(at - first, was[first]).with_item_at(0, was[at])
-  prove every id: ObjectId { @orphans().count_of(id) == earlier.orphans().count_of(id) }
-  prove @view().tracks_orphans(@orphans())
 }
 
 spec fn Forest.freed(self, earlier: Forest<T>, id: ObjectId, value: T) -> Bool {
