@@ -1,7 +1,7 @@
 # Notes
 
 ## Open questions
-None.
+**Does a tree with very wide nodes count as balanced, for rule 13?** A selection pays for every slot of the nodes that it passes, and more if they keep their children in long lists of siblings. I took those for the costly edits that you've accepted, of moving among a wide object's children and moving a long list's only root. Is that right?
 
 ## Rules that must always hold
 The first eight hold of plain and ordered heaps, and still do after a heap has been emptied.
@@ -18,6 +18,7 @@ The first eight hold of plain and ordered heaps, and still do after a heap has b
 10. A mark keeps nothing alive. Each call frees the same objects as it would with no marks.
 11. An object's mark changes only when I mark or unmark that object.
 12. If I move freed values out with a `Drain`, and fail or stop at any point, each one that I haven't taken is cleaned up exactly once, in the order that the heap gave.
+13. On either kind of heap, handing over a container, moving it to the front of a list, and selecting another node of a balanced tree take, on average, work that barely grows with how much they hold.
 
 ## Other rules
 - Decided: an object has a fixed number of slots, chosen when it's inserted, and each slot holds one link or none. An object that has to grow is replaced by a larger one.

@@ -39,7 +39,7 @@ An object has a value, a count of roots, and a fixed number of slots, each of wh
 - **A handle keeps nothing alive,** even inside another object's value. Only roots and links do. To move an object, make the new link first, or root it until you're done.
 - Use a handle only with the heap that it came from. Another heap may take it for one of its own, and edit or free the wrong object.
 - A call fails with a `Refusal` if an object was `:freed`, has `:no_such_slot` or is `:not_rooted`, or if the heap is `:full`. Ids are 32 bits, so there's room for about four billion objects. The slots of objects that have more than five count toward that too.
-- An object with an Int and up to five slots takes 65 bytes, and 32 or more extra if over five links lead to it. A wider object takes 12 more for each slot, with their count rounded up to a power of two. Values are stored beside the links, so put a large one in a Box. Freed objects' memory is kept for later ones.
+- An object with an Int and up to five slots takes 65 bytes, and 32 or more extra if over five links lead to it. A wider object takes 12 more for each slot, with their count rounded up to a power of two. Values are stored beside the links, so put a large one in a Box. Freed objects' memory is kept for later ones. Remembering the latest links takes a byte or two for each object, and up to 8 for each link to one that about twenty or more lead to.
 
 ## Ordered cleanup
 An `ObjectHeap` is a plain heap, which returns freed values in no promised order. If the order matters, make an `OrderedHeap`, and link each object to the ones that it needs.
@@ -172,15 +172,26 @@ These are means over a million edits, each of one or more calls. A step is one l
 | Move a ring's only root to the next item | 7 | 7 | 40 | 40 |
 | Move a random item to the front of a doubly linked list | 5 | 5 | 70 | 520 |
 | Rotate a random node of a tree with parent links | 22 | 26 | 140 | 870 |
-| Redirect a link in a random graph | 2 | 4 | 20 | 300 |
+| Redirect a link in a random graph | 2 | 9 | 20 | 550 |
 
 For all the workloads, run `stet build bench/main.stet -o tmp/bench && tmp/bench 1000000 1000000`.
+
+These edits are cheap too, on either kind of heap, even if a container's items link back to it. Run them with `stet build test/growth.stet -o tmp/growth && tmp/growth`.
+
+| Edit | Steps, small | Steps, large |
+|-|-:|-:|
+| Hand a list to the next job, which adds four items, over 1,000 or 25,000 jobs | 45 | 45 |
+| Hand a folder of 1,000 or 200,000 children among jobs that come ten at a time | 2 | 2 |
+| Move one of eight tabs to the front and add five items, over 1,000 or 100,000 turns | 21 | 22 |
+| Move the only root of a tree with parent links to any of its 1,000 or 100,000 nodes | 172 | 287 |
+
+The heap finds a new holder or selection by looking back through the latest links and roots. So it's cheapest to let go of the old one soon after you take the new one. A handover costs more for each item that's added in between, and a selection for each link or root that's made in between. The first selection after a ring has been freed may take a few thousand steps.
 
 **One call can still take a long time.** It visits all that it frees. It can also visit much that survives, if it cuts off a large subtree whose other ways to a root are all far from the cut or very deep. One edit of a random graph of 300,000 objects took two million steps. Every rank is renumbered once in about 70 billion insertions, or sooner if repairs move ranks too.
 
 These edits cost about as much as the whole structure, each time that they're made:
 
-- Moving a cursor among the children of a wide object, if only their links back to it keep it alive. The repair has to ask them one by one. Give that object a root, and the moves are cheap.
+- Moving a cursor among the children of a wide object, if only their links back to it keep it alive. The repair has to go through them one by one. Give that object a root, and the moves are cheap. In the same way, a selection in a tree pays for every slot of the nodes between the old one and the new, and more if they keep their children in long lists of siblings.
 - Cutting a long list far from both ends, and joining the parts the other way round.
 - Letting go of one end of a doubly linked list, if that end supported it and only the far end is still held.
 - Moving a long list's only root to a distant item. The repair turns round every support in between. Keep a root on one end from the start, and the moves are cheap.
@@ -263,8 +274,8 @@ Inside, bags are proved to be multisets, and the graph to keep each object's slo
 ## What's only tested
 | Rule | Tests |
 |-|-|
-| Ordinary edits touch few objects. | bench/workloads.tests limits each workload's mean steps. test/large.stet does so on a million objects. tests/cursors.tests does so for a cursor on generated rings and lists. |
-| No call panics, and `each` visits every object once. | tests/model.tests compares both kinds of heap with a simple tracing one, on generated calls, random graphs, wide objects, long mixed sessions, and every graph of three young or old objects with two slots. core/forest.tests crowds the ranks, and takes them to their limits. test/busy.stet runs a million objects. |
+| Ordinary edits touch few objects. | bench/workloads.tests limits each workload's mean steps. test/large.stet does so on a million objects. tests/cursors.tests does so for a cursor on generated rings and lists. tests/growth.tests compares generated handovers, moves to the front and selections at two sizes, and test/growth.stet times large ones, and deletions from a list. |
+| No call panics, and `each` visits every object once. | tests/model.tests compares both kinds of heap with a simple tracing one, on generated calls, random graphs, wide objects, long mixed sessions, and every graph of three young or old objects with two slots. core/forest.tests crowds the ranks, takes them to their limits, and has repairs follow hints that are out of date. test/busy.stet runs a million objects. |
 | Ordering copes with long chains, rings and many late objects, and takes no time for survivors. `clear` is cheap in a heap that was once large. | test/ordered.stet times those with a million objects, and core/heap.tests limits `clear`'s steps. |
 | A change that you make in place is in the value that comes back. Values needn't be copyable, and their cleanups run in order. | tests/ordered.tests. |
 | If you stop partway through a `Drain`, the rest are cleaned up once each, in order. | tests/draining.tests does so on generated heaps, and test/draining.stet on a million objects. test/readme.sh runs the example above. |
