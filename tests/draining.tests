@@ -1,20 +1,9 @@
 // Moves freed values out as README.md shows, and checks the order in which they're closed.
 
 import cyclefree { Drain, Group, OrderedHeap }
-
-port Closer {
-  close(name: Str)
-}
-
-type FakeCloser { closed: List<Text> = [] }
-
-FakeCloser is Closer {
-  fn close(edit self, name: Str) { @closed.push(name) }
-}
+import ./closing { Closer, FakeCloser, Resource }
 
 with Closer = FakeCloser {}
-
-unique type Resource { name: Text } cleanup Closer.close(name)
 
 type Exit = failing | breaking | returning
 
@@ -35,7 +24,7 @@ fn move_out(take groups: List<Group<Resource>>, last: Str, exit: Exit) {
 
 test "the rest close in order, whichever value the loop stops on" {
   var heap = OrderedHeap<Resource>.new()
-  objects = ["writer", "file", "job", "log"].map(name => heap.insert(Resource { name }, 1))
+  objects = ["writer", "file", "job", "log"].map(name => heap.insert(Resource(name), 1))
   _ = heap.link(objects[0], 0, objects[1])
   heap.mark_late(objects[3])
   last = each("job", "writer", "file", "log", "none of them")
@@ -45,7 +34,7 @@ test "the rest close in order, whichever value the loop stops on" {
 
 test "the rest close in order if the loop stops partway through a ring" {
   var heap = OrderedHeap<Resource>.new()
-  objects = ["a", "b", "c", "log"].map(name => heap.insert(Resource { name }, 1))
+  objects = ["a", "b", "c", "log"].map(name => heap.insert(Resource(name), 1))
   for at in 0..3 { _ = heap.link(objects[at], 0, objects[(at + 1) % 3]) }
   heap.mark_late(objects[3])
   move_out(heap.clear(), "c", each(Exit.all)) catch _ {}
@@ -60,7 +49,7 @@ test "each value closes once, in the heap's order, however and wherever the loop
   exit: Exit,
 ) {
   var heap = OrderedHeap<Resource>.new()
-  objects = List.filled_by(sketches.size, at => heap.insert(Resource { name: "{at}" }, 1))
+  objects = List.filled_by(sketches.size, at => heap.insert(Resource("{at}"), 1))
   for at, sketch in sketches {
     _ = heap.link(objects[at], 0, objects[Int(sketch.target) % objects.size])
     if sketch.is_late { heap.mark_late(objects[at]) }
@@ -74,7 +63,7 @@ test "each value closes once, in the heap's order, however and wherever the loop
 
 test "a member has its handle, and says whether it ends its group" {
   var heap = OrderedHeap<Resource>.new()
-  objects = ["a", "b", "c", "log"].map(name => heap.insert(Resource { name }, 1))
+  objects = ["a", "b", "c", "log"].map(name => heap.insert(Resource(name), 1))
   for at in 0..3 { _ = heap.link(objects[at], 0, objects[(at + 1) % 3]) }
   heap.mark_late(objects[3])
   expect Drain(heap.clear()).map(member => (member.handle, member.ends_group))
@@ -84,7 +73,7 @@ test "a member has its handle, and says whether it ends its group" {
 
 test "a value that's left in its member closes before those that come after it" {
   var heap = OrderedHeap<Resource>.new()
-  for name in ["c", "b", "a"] { _ = heap.insert(Resource { name }, 0) }
+  for name in ["c", "b", "a"] { _ = heap.insert(Resource(name), 0) }
   for member in Drain(heap.clear()) {
     if member.value.name == "a" { break }
   }
@@ -94,7 +83,7 @@ test "a value that's left in its member closes before those that come after it" 
 
 test "a drain can be kept between values, and closes none of the rest until it's dropped" {
   var heap = OrderedHeap<Resource>.new()
-  for name in ["c", "b", "a"] { _ = heap.insert(Resource { name }, 0) }
+  for name in ["c", "b", "a"] { _ = heap.insert(Resource(name), 0) }
   var drain = Drain(heap.clear())
   _ = drain.next()
   expect Closer.closed == ["a"]

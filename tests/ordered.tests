@@ -1,6 +1,7 @@
 // Examples of the order of cleanup.
 
 import cyclefree { Freed, Group, Handle, OrderedHeap }
+import ./closing { Closer, FakeCloser, Resource }
 
 // An object's value starts as its name.
 type Scene { heap: OrderedHeap<Text> = OrderedHeap.new(), handles: Map<Text, Handle<Text>> = Map() }
@@ -257,23 +258,11 @@ test "an insert that's refused adds nothing, and each stops at its closure's fir
   expect heap.each((_, value) => if value > 5 { fail Found { value } }) fails Found { value: 8 }
 }
 
-port Closer {
-  close(number: Int)
-}
-
-type FakeCloser { closed: List<Int> = [] }
-
-FakeCloser is Closer {
-  fn close(edit self, number: Int) { @closed.push(number) }
-}
-
-unique type File { number: Int } cleanup Closer.close(number)
-
 test "dropping the groups runs their values' own cleanups in order" with Closer = FakeCloser {} {
-  var heap = OrderedHeap<File>.new()
-  files = List.filled_by(3, number => heap.insert(File { number }, 1))
+  var heap = OrderedHeap<Resource>.new()
+  files = ["a", "b", "c"].map(name => heap.insert(Resource(name), 1))
   _ = heap.link(files[0], 0, files[2])
   expect Closer.closed.is_empty()
   _ = heap.clear()
-  expect Closer.closed == [1, 0, 2]
+  expect Closer.closed == ["b", "a", "c"]
 }
