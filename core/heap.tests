@@ -58,6 +58,13 @@ test "a refused call leaves the links and roots as they were" {
   expect heap.size == 2 and heap.target(objects[0], 0) == objects[1]
 }
 
+test "a refusal gives its reason as text" {
+  expect "{Refusal.freed}" == "the object has been freed"
+  expect "{Refusal.no_such_slot}" == "the object has no slot with that number"
+  expect "{Refusal.not_rooted}" == "the object has no root to remove"
+  expect "{Refusal.full}" == "the heap has no room for more objects, slots or roots"
+}
+
 test "a set of handles tells a walk when it has come round a ring" {
   var heap = ObjectHeap<Ticket>.new()
   ring = List.filled_by(3, number => heap.insert(Ticket { number }, 1))

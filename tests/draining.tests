@@ -90,3 +90,35 @@ test "a drain can be kept between values, and closes none of the rest until it's
   _ = take drain
   expect Closer.closed == ["a", "b", "c"]
 }
+
+test "draining what a cut freed closes just those, with the late one last" {
+  var heap = OrderedHeap<Resource>.new()
+  app = heap.insert(Resource("app"), 1)
+  session = heap.insert(Resource("session"), 2)
+  (cache, log) = (heap.insert(Resource("cache"), 0), heap.insert(Resource("log"), 0))
+  _ = heap.link(app, 0, session)
+  for slot, target in [cache, log] { _ = heap.link(session, slot, target) }
+  heap.mark_late(log)
+  for object in [session, cache, log] { _ = heap.unroot(object) }
+
+  groups = heap.unlink(app, 0)
+  move_out(groups, "session", each(Exit.all)) catch _ {}
+  expect Closer.closed == ["session", "cache", "log"]
+  expect heap.size == 1 and heap.has(app)
+}
+
+test "a drain that's kept has nothing to do with the heap's later objects" {
+  var heap = OrderedHeap<Resource>.new()
+  (a, b) = (heap.insert(Resource("a"), 0), heap.insert(Resource("b"), 0))
+  var drain = Drain(heap.clear())
+  c = heap.insert(Resource("c"), 0)
+  for (name, handle) in [("b", b), ("a", a)] {
+    member = drain.next() else panic("the drain has two members")
+    expect member.value.name == name and member.handle == handle and member.ends_group
+    expect heap.get(member.handle) is none and member.handle != c
+  }
+
+  for _ in 0..2 { expect drain.next() is none }
+  expect Closer.closed == ["b", "a"]
+  expect heap.size == 1 and heap.get(c)?.name == "c"
+}

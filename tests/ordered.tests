@@ -218,6 +218,13 @@ test "of late objects that lead to unmarked ones, the newest goes first" {
   expect cleared("x y a b", "a>y y>a b>x x>b", late: "a b") == "[x, b] [y, a]"
 }
 
+// The links would allow [metrics] [socket] [log] [config].
+test "a late object isn't always held back as far as its links allow" {
+  links = "log>config metrics>config metrics>socket"
+  expect cleared("config socket metrics log", links, late: "log metrics")
+    == "[log] [metrics] [socket] [config]"
+}
+
 test "a survivor's mark, or a link to a survivor, has no bearing on the order" {
   var scene = Scene.new("file top audit log", "top>audit top>log audit>file", roots: "top file")
   scene.mark(each("audit log", "audit log file"))
