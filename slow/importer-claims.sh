@@ -2,13 +2,7 @@
 # Proves a program whose own claim rests on the package's, with its own type of value, and which
 # changes a value in place. That proves the package again for that type. Run it from the top folder.
 set -e
-package=$PWD
-project=$(mktemp -d)
-trap 'rm -rf "$project"' EXIT
-cd "$project"
-stet new . tool empty
-stet add "$package" local/cyclefree
-rm -f src/*.tests
+. test/enter-project.sh
 cat > src/main.stet <<'END'
 import local/cyclefree { Handle, ObjectHeap, OrderedHeap }
 

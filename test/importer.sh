@@ -2,13 +2,7 @@
 # Uses the package from another project. Its own tests can compare handles whatever it exports, so
 # only this shows that its users can. It also shows that they don't have to prove its claims again.
 set -e
-package=$PWD
-project=$(mktemp -d)
-trap 'rm -rf "$project"' EXIT
-cd "$project"
-stet new . tool empty
-stet add "$package" local/cyclefree
-rm -f src/*.tests
+. test/enter-project.sh
 cat > src/main.stet <<'END'
 import local/cyclefree { Drain, Handle, ObjectHeap, OrderedHeap }
 

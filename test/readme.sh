@@ -1,13 +1,7 @@
 #!/bin/sh
 # Runs README.md's example of moving values out, just as it's printed there.
 set -e
-package=$PWD
-project=$(mktemp -d)
-trap 'rm -rf "$project"' EXIT
-cd "$project"
-stet new . tool empty
-stet add "$package" local/cyclefree
-rm -f src/*.tests
+. test/enter-project.sh
 sed -n '/^### Moving values out/,/^```$/p' "$package/README.md" | sed '1,/^```stet/d;$d' > src/main.stet
 stet run src/main.stet > printed
 diff - printed <<'END'
