@@ -1,20 +1,20 @@
-// Compares both kinds of heap with a plain heap that traces from its roots after every operation.
+// Compares both kinds of heap with a model that traces from its roots after every operation.
 
 import cyclefree { Freed, Group, Handle, ObjectHeap, OrderedHeap }
 import random
 
 // An object's number is its position in the list, and also its value. Numbers aren't reused.
-type PlainObject {
+type ModelObject {
   targets: List<Int?>,
   roots: Int = 1,
   is_live: Bool = true,
   is_late: Bool = false,
 }
 
-type PlainHeap { objects: List<PlainObject> = [] }
+type Model { objects: List<ModelObject> = [] }
 
 // Frees what the roots can't reach, and returns those objects' numbers in order.
-fn PlainHeap.collect(edit self) -> List<Int> {
+fn Model.collect(edit self) -> List<Int> {
   var is_marked = List.filled(@objects.size, false), stack = List<Int>(), dead = List<Int>()
   for number, object in @objects {
     if object.roots > 0 { stack.push(number) }
@@ -36,7 +36,7 @@ fn PlainHeap.collect(edit self) -> List<Int> {
 }
 
 // A freed object keeps its links here. No survivor leads back to one.
-fn PlainHeap.freed_from(self, start: Int) -> Set<Int> {
+fn Model.freed_from(self, start: Int) -> Set<Int> {
   var seen = Set<Int>(), stack: List<Int> = [start]
   while stack.pop() is some(number) {
     if seen.has(number) or @objects[number].is_live { continue }
@@ -48,7 +48,7 @@ fn PlainHeap.freed_from(self, start: Int) -> Set<Int> {
 }
 
 // Puts what `collect` returned in the order for cleanup.
-fn PlainHeap.in_order(self, dead: [Int]) -> List<List<Int>> {
+fn Model.in_order(self, dead: [Int]) -> List<List<Int>> {
   reach = Map.of(dead, number => (number, @freed_from(number)))
   unmarked = dead.filter(number => not @objects[number].is_late)
   var left = dead.reversed(), groups = List<List<Int>>()
@@ -76,85 +76,85 @@ fn leads(reach: Map<Int, Set<Int>>, from: Int, to: Int) -> Bool {
 
 // Makes each call on the model and on both kinds of heap, and expects the same outcome. Given the
 // same calls, the two kinds happen to issue the same handles.
-type Pair {
-  heap: ObjectHeap<Int> = ObjectHeap.new(),
+type Trio {
+  plain: ObjectHeap<Int> = ObjectHeap.new(),
   ordered: OrderedHeap<Int> = OrderedHeap.new(),
-  plain: PlainHeap = PlainHeap {},
+  model: Model = Model {},
   handles: List<Handle<Int>> = [],
 }
 
-fn Pair.is_live(self, number: Int) -> Bool { @plain.objects[number].is_live }
+fn Trio.is_live(self, number: Int) -> Bool { @model.objects[number].is_live }
 
-fn Pair.expect_freed(edit self, values: [Int], groups: [Group<Int>]) {
-  dead = @plain.collect()
+fn Trio.expect_freed(edit self, values: [Int], groups: [Group<Int>]) {
+  dead = @model.collect()
   expect values.sorted() == dead
-  expect groups == @plain.in_order(dead).map(group => {
+  expect groups == @model.in_order(dead).map(group => {
     group.map(number => Freed { handle: @handles[number], value: number })
   })
 }
 
-fn Pair.insert(edit self, slots: Size) {
-  handle = @heap.insert(@handles.size, slots)
+fn Trio.insert(edit self, slots: Size) {
+  handle = @plain.insert(@handles.size, slots)
   expect not @handles.has(handle)
   expect @ordered.insert(@handles.size, slots) == handle
   @handles.push(handle)
-  @plain.objects.push(PlainObject { targets: List<Int?>.filled(slots, none) })
+  @model.objects.push(ModelObject { targets: List<Int?>.filled(slots, none) })
 }
 
-fn Pair.root(edit self, number: Int) {
+fn Trio.root(edit self, number: Int) {
   if @is_live(number) {
-    @heap.root(@handles[number])
+    @plain.root(@handles[number])
     @ordered.root(@handles[number])
-    @plain.objects[number].roots += 1
+    @model.objects[number].roots += 1
   } else {
-    expect @heap.root(@handles[number]) fails :freed
+    expect @plain.root(@handles[number]) fails :freed
     expect @ordered.root(@handles[number]) fails :freed
   }
 }
 
-fn Pair.unroot(edit self, number: Int) {
+fn Trio.unroot(edit self, number: Int) {
   if not @is_live(number) {
-    expect @heap.unroot(@handles[number]) fails :freed
+    expect @plain.unroot(@handles[number]) fails :freed
     expect @ordered.unroot(@handles[number]) fails :freed
-  } else if @plain.objects[number].roots == 0 {
-    expect @heap.unroot(@handles[number]) fails :not_rooted
+  } else if @model.objects[number].roots == 0 {
+    expect @plain.unroot(@handles[number]) fails :not_rooted
     expect @ordered.unroot(@handles[number]) fails :not_rooted
   } else {
-    @plain.objects[number].roots -= 1
-    (values, groups) = (@heap.unroot(@handles[number]), @ordered.unroot(@handles[number]))
+    @model.objects[number].roots -= 1
+    (values, groups) = (@plain.unroot(@handles[number]), @ordered.unroot(@handles[number]))
     @expect_freed(values, groups)
   }
 }
 
-fn Pair.link(edit self, number: Int, slot: Int, target_number: Int?) {
+fn Trio.link(edit self, number: Int, slot: Int, target_number: Int?) {
   owner = @handles[number]
   target = target_number.map(other => @handles[other])
   if not @is_live(number) {
-    expect @heap.link(owner, slot, target) fails :freed
+    expect @plain.link(owner, slot, target) fails :freed
     expect @ordered.link(owner, slot, target) fails :freed
-  } else if slot >= @plain.objects[number].targets.size {
-    expect @heap.link(owner, slot, target) fails :no_such_slot
+  } else if slot >= @model.objects[number].targets.size {
+    expect @plain.link(owner, slot, target) fails :no_such_slot
     expect @ordered.link(owner, slot, target) fails :no_such_slot
   } else if target_number is some(other) and not @is_live(other) {
-    expect @heap.link(owner, slot, target) fails :freed
+    expect @plain.link(owner, slot, target) fails :freed
     expect @ordered.link(owner, slot, target) fails :freed
   } else {
-    was_supporting = @heap.is_supporting(owner, slot)
-    work = @heap.work()
-    freed = @heap.link(owner, slot, target)
+    was_supporting = @plain.is_supporting(owner, slot)
+    work = @plain.work()
+    freed = @plain.link(owner, slot, target)
     groups = @ordered.link(owner, slot, target)
-    @plain.objects[number].targets[slot] = target_number
+    @model.objects[number].targets[slot] = target_number
     @expect_freed(freed, groups)
-    if not was_supporting { expect freed.is_empty() and @heap.work() == work }
+    if not was_supporting { expect freed.is_empty() and @plain.work() == work }
   }
 }
 
-// The plain kind has no marks, and the ordered one still has to match what it frees and its work.
-fn Pair.set_mark(edit self, number: Int, is_late: Bool) {
+// The plain heap has no marks, and the ordered one still has to match what it frees and its work.
+fn Trio.set_mark(edit self, number: Int, is_late: Bool) {
   handle = @handles[number]
   if @is_live(number) {
     if is_late { @ordered.mark_late(handle) } else { @ordered.unmark_late(handle) }
-    @plain.objects[number].is_late = is_late
+    @model.objects[number].is_late = is_late
   } else if is_late {
     expect @ordered.mark_late(handle) fails :freed
   } else {
@@ -162,68 +162,68 @@ fn Pair.set_mark(edit self, number: Int, is_late: Bool) {
   }
 }
 
-fn Pair.clear(edit self) {
-  for edit object in @plain.objects { object.roots = 0 }
-  (values, groups) = (@heap.clear(), @ordered.clear())
+fn Trio.clear(edit self) {
+  for edit object in @model.objects { object.roots = 0 }
+  (values, groups) = (@plain.clear(), @ordered.clear())
   @expect_freed(values, groups)
 }
 
 // The heap treats its newest objects differently, until an old object links to one of them. A wide
 // object is old from the start.
-fn Pair.age(edit self) {
-  (wide, newest) = (@heap.insert(-1, 8), @heap.insert(-2, 0))
-  _ = @heap.link(wide, 0, newest)
-  expect @heap.unroot(wide) == [-1] and @heap.unroot(newest) == [-2]
+fn Trio.age(edit self) {
+  (wide, newest) = (@plain.insert(-1, 8), @plain.insert(-2, 0))
+  _ = @plain.link(wide, 0, newest)
+  expect @plain.unroot(wide) == [-1] and @plain.unroot(newest) == [-2]
   expect @ordered.insert(-1, 8) == wide and @ordered.insert(-2, 0) == newest
   _ = @ordered.link(wide, 0, newest)
   expect @ordered.unroot(wide).size == 1 and @ordered.unroot(newest).size == 1
 }
 
-fn Pair.expect_kinds_agree(self) {
-  expect @ordered.size == @heap.size and @ordered.work() == @heap.work()
-  expect @handles.all(handle => @ordered.get(handle) == @heap.get(handle))
+fn Trio.expect_kinds_agree(self) {
+  expect @ordered.size == @plain.size and @ordered.work() == @plain.work()
+  expect @handles.all(handle => @ordered.get(handle) == @plain.get(handle))
   var visited = 0
   @ordered.each((handle, number) => {
     visited += 1
-    expect @heap.get(handle) == number
-    expect @ordered.root_count(handle) == @heap.root_count(handle)
-    expect @ordered.slot_count(handle) == @heap.slot_count(handle)
-    expect @ordered.supporter(handle) == @heap.supporter(handle)
-    for slot in 0..@heap.slot_count(handle) {
-      expect @ordered.target(handle, slot) == @heap.target(handle, slot)
-      expect @ordered.is_supporting(handle, slot) == @heap.is_supporting(handle, slot)
+    expect @plain.get(handle) == number
+    expect @ordered.root_count(handle) == @plain.root_count(handle)
+    expect @ordered.slot_count(handle) == @plain.slot_count(handle)
+    expect @ordered.supporter(handle) == @plain.supporter(handle)
+    for slot in 0..@plain.slot_count(handle) {
+      expect @ordered.target(handle, slot) == @plain.target(handle, slot)
+      expect @ordered.is_supporting(handle, slot) == @plain.is_supporting(handle, slot)
     }
   })
 
-  expect visited == @heap.size
+  expect visited == @plain.size
 }
 
-fn Pair.expect_agreement(self) {
+fn Trio.expect_agreement(self) {
   @expect_kinds_agree()
   var visited = 0
-  @heap.each((handle, number) => {
+  @plain.each((handle, number) => {
     expect @handles[number] == handle and @is_live(number)
     visited += 1
   })
 
-  expect @heap.size == visited and visited == @plain.objects.count(object => object.is_live)
+  expect @plain.size == visited and visited == @model.objects.count(object => object.is_live)
   var supports = List.filled(@handles.size, 0)
-  for number, object in @plain.objects {
+  for number, object in @model.objects {
     handle = @handles[number]
-    expect @heap.get(handle) == if object.is_live { some(number) } else { none }
+    expect @plain.get(handle) == if object.is_live { some(number) } else { none }
     if not object.is_live {
       expect @ordered.is_late(handle) fails :freed
       continue
     }
 
     expect @ordered.is_late(handle) == object.is_late
-    expect @heap.root_count(handle) == object.roots
-    expect @heap.slot_count(handle) == object.targets.size
+    expect @plain.root_count(handle) == object.roots
+    expect @plain.slot_count(handle) == object.targets.size
     for slot, target in object.targets {
-      expect @heap.target(handle, slot) == target.map(other => @handles[other])
-      if @heap.is_supporting(handle, slot) {
+      expect @plain.target(handle, slot) == target.map(other => @handles[other])
+      if @plain.is_supporting(handle, slot) {
         child = target else panic("an empty slot supports nothing")
-        expect @heap.supporter(@handles[child]) == handle
+        expect @plain.supporter(@handles[child]) == handle
         supports[child] += 1
       }
     }
@@ -233,21 +233,21 @@ fn Pair.expect_agreement(self) {
 
   for number, handle in @handles {
     if @is_live(number) {
-      expect supports[number] == Int(@heap.supporter(handle) is not none)
+      expect supports[number] == Int(@plain.supporter(handle) is not none)
     }
   }
 }
 
 // A path longer than the heap would have a loop in it, where a descendant adopted its ancestor.
-fn Pair.expect_path_to_root(self, start: Handle<Int>) {
+fn Trio.expect_path_to_root(self, start: Handle<Int>) {
   var handle = start, length = 0
-  while @heap.supporter(handle) is some(parent) {
+  while @plain.supporter(handle) is some(parent) {
     handle = parent
     length += 1
-    expect length < @heap.size
+    expect length < @plain.size
   }
 
-  expect @heap.root_count(handle) > 0
+  expect @plain.root_count(handle) > 0
 }
 
 // A pick counts back from the newest object, whether or not that's still alive.
@@ -263,33 +263,33 @@ type Step =
   | age
   | clear
 
-fn Pair.picked(self, pick: Pick) -> Int { @handles.size - 1 - pick }
+fn Trio.picked(self, pick: Pick) -> Int { @handles.size - 1 - pick }
 
-test "any calls have the same outcome as in a plain heap" (steps: List<Step>) {
-  var pair = Pair {}
-  for _ in 0..6 { pair.insert(2) }
+test "any calls have the same outcome as in the model" (steps: List<Step>) {
+  var trio = Trio {}
+  for _ in 0..6 { trio.insert(2) }
   for step in steps {
     match step {
-      :insert(slots) => pair.insert(slots)
-      :age => pair.age()
-      :clear => pair.clear()
-      :set_mark(pick, is_late) => pair.set_mark(pair.picked(pick), is_late)
-      :root(pick) => pair.root(pair.picked(pick))
-      :unroot(pick) => pair.unroot(pair.picked(pick))
+      :insert(slots) => trio.insert(slots)
+      :age => trio.age()
+      :clear => trio.clear()
+      :set_mark(pick, is_late) => trio.set_mark(trio.picked(pick), is_late)
+      :root(pick) => trio.root(trio.picked(pick))
+      :unroot(pick) => trio.unroot(trio.picked(pick))
       :link(pick, slot, target) => {
-        pair.link(pair.picked(pick), slot, target.map(other => pair.picked(other)))
+        trio.link(trio.picked(pick), slot, target.map(other => trio.picked(other)))
       }
     }
 
-    pair.expect_agreement()
+    trio.expect_agreement()
   }
 }
 
-test "a random graph comes apart as it does in a plain heap" (seed: u32) {
+test "a random graph comes apart as it does in the model" (seed: u32) {
   set_time_limit(120s)
-  var rng = random.new(seed), pair = Pair {}
+  var rng = random.new(seed), trio = Trio {}
   size = rng.between(2, 50)
-  for _ in 0..size { pair.insert(3) }
+  for _ in 0..size { trio.insert(3) }
 
   // A short reach makes long chains with local cycles, and a long one makes a tangle.
   reach = rng.between(1, size)
@@ -297,7 +297,7 @@ test "a random graph comes apart as it does in a plain heap" (seed: u32) {
   for number in 0..size {
     cuts.push((number, none))
     for slot in 0..3 {
-      pair.link(number, slot, (number + rng.between(-reach, reach)).floor_mod(size))
+      trio.link(number, slot, (number + rng.between(-reach, reach)).floor_mod(size))
       cuts.push((number, slot))
     }
   }
@@ -307,62 +307,62 @@ test "a random graph comes apart as it does in a plain heap" (seed: u32) {
   last_rooted = rng.below(min(size, 3))
   cuts.sort_by(((number, slot)) => slot is not none or number <= last_rooted)
   for (number, cut) in cuts {
-    if cut is some(slot) { pair.link(number, slot, none) } else { pair.unroot(number) }
-    pair.expect_agreement()
+    if cut is some(slot) { trio.link(number, slot, none) } else { trio.unroot(number) }
+    trio.expect_agreement()
   }
 
-  expect pair.heap.size == 0
+  expect trio.plain.size == 0
 }
 
 // With about one link for each object, there are many small rings, and many groups to choose from.
 test "a sparse graph in reused cells comes back in the model's order" (seed: u32) {
   set_time_limit(120s)
-  var rng = random.new(seed), pair = Pair {}
+  var rng = random.new(seed), trio = Trio {}
   size = rng.between(2, 30)
   var earlier = List.filled_by(size, number => number)
   rng.shuffle(edit earlier)
-  for _ in earlier { pair.insert(0) }
-  top = pair.handles.size
-  pair.insert(size)
-  for number in earlier { pair.unroot(number) }
+  for _ in earlier { trio.insert(0) }
+  top = trio.handles.size
+  trio.insert(size)
+  for number in earlier { trio.unroot(number) }
 
-  first = pair.handles.size
-  for _ in 0..size { pair.insert(rng.between(2, 7)) }
+  first = trio.handles.size
+  for _ in 0..size { trio.insert(rng.between(2, 7)) }
   for _ in 0..rng.below(2 * size) {
     (owner, target) = (first + rng.below(size), first + rng.below(size))
-    pair.link(owner, rng.below(2), target)
-    if rng.below(4) == 0 { pair.link(target, rng.below(2), owner) }
+    trio.link(owner, rng.below(2), target)
+    if rng.below(4) == 0 { trio.link(target, rng.below(2), owner) }
   }
 
   late_quarters = each(0, 1, 3)
   for slot in 0..size {
-    if rng.below(4) < late_quarters { pair.set_mark(first + slot, true) }
-    pair.link(top, slot, first + slot)
-    if rng.below(10) > 0 { pair.unroot(first + slot) }
+    if rng.below(4) < late_quarters { trio.set_mark(first + slot, true) }
+    trio.link(top, slot, first + slot)
+    if rng.below(10) > 0 { trio.unroot(first + slot) }
   }
 
-  pair.unroot(top)
-  pair.clear()
+  trio.unroot(top)
+  trio.clear()
 }
 
 // A hub has more slots than a repair's first turn may loosen, and more referrers than an orphan
 // asks. Hubs of different sizes also take over each other's memory.
-test "hubs that come and go have the same outcome as in a plain heap" (seed: u32) {
+test "hubs that come and go have the same outcome as in the model" (seed: u32) {
   set_time_limit(120s)
-  var rng = random.new(seed), pair = Pair {}, hubs = List<Int>()
+  var rng = random.new(seed), trio = Trio {}, hubs = List<Int>()
   for _ in 0..8 {
-    hubs.push(pair.insert_hub(edit rng))
-    if hubs.size > 2 { pair.unroot(hubs[hubs.size - 3]) }
-    for _ in 0..4 { pair.link(rng.below(pair.handles.size), rng.below(2), none) }
-    pair.expect_agreement()
+    hubs.push(trio.insert_hub(edit rng))
+    if hubs.size > 2 { trio.unroot(hubs[hubs.size - 3]) }
+    for _ in 0..4 { trio.link(rng.below(trio.handles.size), rng.below(2), none) }
+    trio.expect_agreement()
   }
 
-  for hub in hubs.last_items(2) { pair.unroot(hub) }
-  expect pair.heap.size == 0
+  for hub in hubs.last_items(2) { trio.unroot(hub) }
+  expect trio.plain.size == 0
 }
 
 // Returns a rooted object whose children all link back to it. A few of them also link elsewhere.
-fn Pair.insert_hub(edit self, edit rng: random.Rng) -> Int {
+fn Trio.insert_hub(edit self, edit rng: random.Rng) -> Int {
   hub = @handles.size
   width = rng.between(7, 20)
   @insert(width)
@@ -381,50 +381,48 @@ fn Pair.insert_hub(edit self, edit rng: random.Rng) -> Int {
 // A phase may end by removing every root, and the next one then reuses the whole heap. Links favor
 // the newest objects and the oldest one, to mix young with old, and to give that one many
 // referrers.
-test "a long session with objects of every width has the same outcome as in a plain heap" (
-  seed: u32,
-) {
+test "a long session with objects of every width has the same outcome as in the model" (seed: u32) {
   set_time_limit(120s)
-  var rng = random.new(seed), pair = Pair {}
+  var rng = random.new(seed), trio = Trio {}
   for _ in 0..3 {
-    for _ in 0..150 { pair.edit_at_random(edit rng) }
-    pair.expect_agreement()
+    for _ in 0..150 { trio.edit_at_random(edit rng) }
+    trio.expect_agreement()
     if rng.below(2) == 0 { continue }
-    for number in reverse 0..pair.handles.size {
-      while pair.plain.objects[number].roots > 0 { pair.unroot(number) }
+    for number in reverse 0..trio.handles.size {
+      while trio.model.objects[number].roots > 0 { trio.unroot(number) }
     }
   }
 
-  pair.expect_agreement()
+  trio.expect_agreement()
 }
 
 // The first phase leaves far more cells than most of the later ones use.
-test "a heap that's cleared now and then has the same outcome as a plain heap" (seed: u32) {
+test "a heap that's cleared now and then has the same outcome as in the model" (seed: u32) {
   set_time_limit(120s)
-  var rng = random.new(seed), pair = Pair {}
-  for _ in 0..rng.below(80) { pair.insert(1) }
+  var rng = random.new(seed), trio = Trio {}
+  for _ in 0..rng.below(80) { trio.insert(1) }
   for _ in 0..6 {
-    for _ in 0..rng.below(4 * pair.heap.size + 1) { pair.unroot(rng.below(pair.handles.size)) }
-    for _ in 0..rng.below(80) { pair.edit_at_random(edit rng) }
-    pair.expect_agreement()
-    pair.clear()
-    pair.expect_agreement()
+    for _ in 0..rng.below(4 * trio.plain.size + 1) { trio.unroot(rng.below(trio.handles.size)) }
+    for _ in 0..rng.below(80) { trio.edit_at_random(edit rng) }
+    trio.expect_agreement()
+    trio.clear()
+    trio.expect_agreement()
   }
 }
 
-fn Pair.edit_at_random(edit self, edit rng: random.Rng) {
+fn Trio.edit_at_random(edit self, edit rng: random.Rng) {
   live = List.filled_by(@handles.size, number => number).filter(number => @is_live(number))
   if live.is_empty() or rng.below(7) == 0 { return @insert(rng.below(8)) }
   nearby = live.last_items([3, 8, 100][rng.below(3)])
   number = nearby[rng.below(nearby.size)]
-  slot = rng.below(max(@plain.objects[number].targets.size, 1))
+  slot = rng.below(max(@model.objects[number].targets.size, 1))
   if rng.below(10) == 0 { @set_mark(number, rng.below(3) > 0) }
   match rng.below(20) {
     0..=9 => @link(number, slot, rng.choice(nearby))
     10..=13 => @link(number, slot, live[0])
     14 => @link(number, slot, none)
     15 => @root(number)
-    else => @unroot(rng.choice(nearby.filter(other => @plain.objects[other].roots > 0)) else number)
+    else => @unroot(rng.choice(nearby.filter(other => @model.objects[other].roots > 0)) else number)
   }
 }
 
@@ -434,27 +432,27 @@ test "every graph of three objects with two slots survives every cut correctly" 
   set_time_limit(120s)
   old_count = each(0..=3)
   for shape in 0..4.pow(6) {
-    var pair = Pair {}
+    var trio = Trio {}
     for number in 0..3 {
-      pair.insert(2)
-      if number < old_count { pair.age() }
+      trio.insert(2)
+      if number < old_count { trio.age() }
     }
 
-    pair.insert(0)  // This keeps its root until the end, so that every cut needs a repair.
+    trio.insert(0)  // This keeps its root until the end, so that every cut needs a repair.
     for at in 0..6 {
       choice = shape / 4.pow(at) % 4
-      if choice < 3 { pair.link(at / 2, at % 2, choice) }
+      if choice < 3 { trio.link(at / 2, at % 2, choice) }
     }
 
-    pair.unroot(2)
-    pair.unroot(1)
+    trio.unroot(2)
+    trio.unroot(1)
     for at in 0..6 {
-      var cut = copy pair
+      var cut = copy trio
       cut.link(at / 2, at % 2, none)
       cut.expect_agreement()
       cut.unroot(0)
       cut.unroot(3)
-      expect cut.heap.size == 0
+      expect cut.plain.size == 0
     }
   }
 }
@@ -462,16 +460,16 @@ test "every graph of three objects with two slots survives every cut correctly" 
 test "every graph of three objects comes back in the model's order, whichever are late" {
   late_bits = each(0..8)
   for link_bits in 0..512 {
-    var pair = Pair {}
+    var trio = Trio {}
     for number in 0..3 {
-      pair.insert(3)
-      pair.set_mark(number, ((late_bits >> number) & 1) == 1)
+      trio.insert(3)
+      trio.set_mark(number, ((late_bits >> number) & 1) == 1)
     }
 
     for at in 0..9 {
-      if ((link_bits >> at) & 1) == 1 { pair.link(at / 3, at % 3, at % 3) }
+      if ((link_bits >> at) & 1) == 1 { trio.link(at / 3, at % 3, at % 3) }
     }
 
-    pair.clear()
+    trio.clear()
   }
 }
