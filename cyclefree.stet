@@ -16,11 +16,13 @@ import ./core/ordered
 pub type ObjectHeap<T: Owned> = heap.ObjectHeap<T>
 
 // Has the same calls as an ObjectHeap, but returns freed objects as groups, in an order that's safe
-// for cleanup. A group comes after every other that links to it. Of those that could come next, the
-// one with the newest member does. `mark_late` holds an object back for as long as its links allow.
+// for cleanup. A group comes after every other that links to it. Of those that could come next, one
+// with no late member goes first, or else one that has or leads to an unmarked object that the call
+// freed. Among equals, it's the one with the newest member. `mark_late` makes an object late.
 pub type OrderedHeap<T: Owned> = ordered.OrderedHeap<T>
 
-// Freed objects that all led to one another, newest first, or else one that was in no ring.
+// Freed objects that all led to one another, or else one that was in no ring. The unmarked members
+// come first and then the late ones, each newest first.
 pub type Group<T: Owned> = ledger.Group<T>
 
 // A freed object's `value`, and the `handle` that it had, which no longer finds anything.

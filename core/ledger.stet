@@ -12,7 +12,8 @@ import ./stages as staging { Stage, are_stages, has_mark }
 // The handle is the one that the object had, and no longer finds anything.
 pub data Freed<T: Owned> { handle: Handle<T>, value: T }
 
-// Freed objects that all led to one another, newest first, or else one that was in no ring.
+// Freed objects that all led to one another, or else one that was in no ring. The unmarked members
+// come first and then the late ones, each newest first.
 pub type Group<T: Owned> = List<Freed<T>>
 
 // An object's birth is the number of those that were inserted before it.

@@ -169,8 +169,9 @@ pub fn OrderedHeap.clear(edit self) -> List<Group<T>> {
   groups
 }
 
-// Marks an object as late, so that it comes back after the others that are freed with it. It still
-// comes before any that it leads to, or with them if they form a ring. Marks aren't counted.
+// Marks an object as late. Of the objects that are freed with it, it comes after every unmarked one
+// that no late one leads to. It still comes before any that it leads to, or with them if they form
+// a ring. Marks aren't counted.
 pub fn OrderedHeap.mark_late(edit self, object: Handle<T>) fails Refusal {
   claim succeeds == (old self).has(object)
   claim if fails { fails :freed and identical(self, old self) }

@@ -7,7 +7,7 @@ const size = 1_000_000
 const repeats = 100_000
 const time_limit = 10s
 
-type Case = chain | ring | fan | among_survivors | after_clearing | late_evens | late_chain
+type Case = chain | ring | fan | among_survivors | after_clearing | late_odds | late_chain
 
 // Each object's value is its position. The first has the only root.
 fn add_chain(edit heap: OrderedHeap<Int>, length: Size) -> List<Freed<Int>> {
@@ -56,15 +56,14 @@ fn is_right(case: Case) -> Bool {
 
       heap.size == 0
     }
-    :late_evens => {
+    :late_odds => {
       for member in chain[1..] { heap.root(member.handle) }
       for member in chain { _ = heap.unlink(member.handle, 0) }
 
-      // The first object counts as odd.
-      odds = chain.filter(member => member.value % 2 == 0)
-      evens = chain.filter(member => member.value % 2 == 1)
-      for member in evens { heap.mark_late(member.handle) }
-      heap.clear() == singly(odds.reversed() + evens.reversed())
+      evens = chain.filter(member => member.value % 2 == 0)
+      odds = chain.filter(member => member.value % 2 == 1)
+      for member in odds { heap.mark_late(member.handle) }
+      heap.clear() == singly(evens.reversed() + odds.reversed())
     }
     :late_chain => {
       // The whole chain leads to its unmarked end, which the log has to wait for.
