@@ -1,6 +1,7 @@
 // An object that holds any number of items, each of which links back to it.
 
-import ./meter { Meter, Node }
+import ./any_heap { Node }
+import ./meter { Meter }
 
 // Where a new item goes. That's before the first, after the last, at the bottom of a balanced tree,
 // or in a slot of the container itself.

@@ -1,7 +1,8 @@
 // Deletes every item of a doubly linked list, in random order. Only its two ends have roots.
 
 import random
-import ./meter { Kind, Meter, Outcome }
+import ./any_heap { Kind }
+import ./meter { Meter, Outcome }
 
 const next = 0
 const previous = 1

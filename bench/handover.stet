@@ -1,8 +1,9 @@
 // Containers that are handed from job to job, and that nothing else keeps alive.
 
 import random
+import ./any_heap { Kind, Node }
 import ./container { Container, Layout }
-import ./meter { Kind, Meter, Node, Outcome }
+import ./meter { Meter, Outcome }
 
 // Which of a container's holders lets go next.
 pub type Leaver = oldest | newest | any

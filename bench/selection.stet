@@ -1,8 +1,9 @@
 // Balanced trees whose nodes link to their parents, and that only a selection keeps alive.
 
 import random
+import ./any_heap { Kind, Node }
 import ./container { Container }
-import ./meter { Kind, Meter, Node, Outcome }
+import ./meter { Meter, Outcome }
 
 // A node's slots. If siblings link to each other, it links to just its first and last child.
 const parent = 0

@@ -1,8 +1,9 @@
 // Containers in a doubly linked ring, which are moved to its front. Only its head has a root.
 
 import random
+import ./any_heap { Kind }
 import ./container { Container, Layout }
-import ./meter { Kind, Meter, Outcome }
+import ./meter { Meter, Outcome }
 
 const next = 0
 const previous = 1

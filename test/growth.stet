@@ -1,8 +1,9 @@
 // Makes the same edits to a small structure and a large one, on both kinds of heap.
 
+import ../bench/any_heap { Kind }
 import ../bench/deletion { Deletion, Emptying }
 import ../bench/handover { Handover }
-import ../bench/meter { Kind, Outcome, is_cheap }
+import ../bench/meter { Outcome, is_cheap }
 import ../bench/selection { Grip, Selection }
 import ../bench/tabs { Tabs }
 

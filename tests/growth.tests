@@ -2,10 +2,11 @@
 // pattern of edits, and make it on a small structure and on one that's many times as large.
 
 import random
+import ../bench/any_heap { Kind }
 import ../bench/container { Layout }
 import ../bench/deletion { Deletion, Emptying }
 import ../bench/handover { Handover, Leaver }
-import ../bench/meter { Kind, is_cheap }
+import ../bench/meter { is_cheap }
 import ../bench/selection { Grip, Selection }
 import ../bench/tabs { Filling, Pick, Tabs }
 
