@@ -3,6 +3,7 @@
 import random
 import ./any_heap { Kind, Node }
 import ./container { Container }
+import ./cursor { Cursor, Grip }
 import ./meter { Meter, Outcome }
 
 // A node's slots. If siblings link to each other, it links to just its first and last child.
@@ -12,9 +13,8 @@ const previous = 2
 const first_child = 3
 const last_child = 4
 
-// What holds the selected node. That's its own root, the same slot of a holder, each of that
-// holder's two slots in turn, or a short chain of new objects.
-pub type Grip = root | slot | alternate_slots | new_cursor
+// The ways to hold a selection that are measured. A chain has from one to five objects.
+pub const selection_grips: [Grip] = [:root, :slot, :alternate_slots, :rooted_chain]
 
 // On each move, every tree gets a new selection at random. Then each loses its old one.
 pub data Selection {
@@ -36,14 +36,14 @@ pub data Selection {
 pub fn Selection.run(self, kind: Kind) -> Outcome {
   var heap = Meter.new(kind), rng = random.new(1)
   trees = List.filled_by(@trees, _ => @build(edit heap))
-  holders = trees.map(_ => heap.add(2))
-  var holds = List.filled_by(@trees, at => @select(edit heap, holders[at], trees[at][0], 0))
+  var cursors = trees.map(_ => Cursor.new(edit heap, @grip))
+  for at, edit cursor in cursors { cursor.move_to(edit heap, trees[at][0]) }
   for nodes in trees { heap.release(nodes[0]) }
 
   start = heap.steps()
   for move in 1..=@moves {
-    new_holds = List.filled_by(@trees, at => {
-      @select(edit heap, holders[at], trees[at][rng.below(@nodes)], move)
+    old_holds = List.filled_by(@trees, at => {
+      cursors[at].take_hold(edit heap, trees[at][rng.below(@nodes)], chain_length: 1 + move % 5)
     })
 
     for _ in 0..@glances {
@@ -60,40 +60,10 @@ pub fn Selection.run(self, kind: Kind) -> Outcome {
       heap.release(ring[0], dying: ring)
     }
 
-    for hold in replace(edit holds, new_holds) { hold.let_go(edit heap) }
+    for hold in old_holds { hold.let_go(edit heap) }
   }
 
   heap.outcome(start, @moves * @trees)
-}
-
-// What's left to undo once the next node has been selected.
-type Hold = nothing | root(Node) | slot(Node, Int) | cursor(List<Node>)
-
-fn Selection.select(self, edit heap: Meter, holder: Node, node: Node, move: Int) -> Hold {
-  match @grip {
-    :root => {
-      heap.root(node)
-      :root(node)
-    }
-    :slot => {
-      heap.set(holder, 0, node)
-      :nothing
-    }
-    :alternate_slots => {
-      heap.set(holder, move % 2, node)
-      :slot(holder, move % 2)
-    }
-    :new_cursor => :cursor(heap.add_holders(1 + move % 5, node))
-  }
-}
-
-fn Hold.let_go(self, edit heap: Meter) {
-  match self {
-    :nothing => {}
-    :root(node) => heap.release(node)
-    :slot(holder, slot) => heap.set(holder, slot, none)
-    :cursor(chain) => heap.release(chain[0], dying: chain)
-  }
 }
 
 // Returns the nodes level by level. Only the top has a root.

@@ -4,7 +4,7 @@ import ../bench/any_heap { Kind }
 import ../bench/deletion { Deletion, Emptying }
 import ../bench/handover { Handover }
 import ../bench/meter { Outcome, is_cheap }
-import ../bench/selection { Grip, Selection }
+import ../bench/selection { Selection, selection_grips }
 import ../bench/tabs { Tabs }
 
 const time_limit = 10s
@@ -50,7 +50,7 @@ fn check_tabs() {
 }
 
 fn check_selections() {
-  for grip in Grip.all {
+  for grip in selection_grips {
     case = Case { name: "selecting a node by {grip}", small: 1000, large: 100_000 }
     case.check((nodes, kind) => Selection { moves: 10_000, nodes, grip }.run(kind))
   }

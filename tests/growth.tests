@@ -7,7 +7,7 @@ import ../bench/container { Layout }
 import ../bench/deletion { Deletion, Emptying }
 import ../bench/handover { Handover, Leaver }
 import ../bench/meter { is_cheap }
-import ../bench/selection { Grip, Selection }
+import ../bench/selection { Selection, selection_grips }
 import ../bench/tabs { Filling, Pick, Tabs }
 
 const small = 250
@@ -63,7 +63,7 @@ test "selecting another node is about as cheap, however many nodes or items a tr
     trees: one_of([1, 1, 3], edit rng),
     fanout: rng.between(2, if links_siblings { 3 } else { 9 }),
     links_siblings,
-    grip: one_of(Grip.all, edit rng),
+    grip: one_of(selection_grips, edit rng),
     glances: rng.between(0, 10),
     makes_garbage: rng.below(4) == 0,
   }
