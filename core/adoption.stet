@@ -1,11 +1,14 @@
 // Finds an adopter for an orphan in a few steps, as most repairs can.
+//
+// Here and in the rest of a repair, a function whose name starts with `try_` may rearrange the
+// forest, and returns true if it found what it was looking for.
 
 part of forest
 
 // Offers an orphan to its recent referrers, and returns true if one adopts it. Those that rank
 // below it can't be its descendants. It doesn't ask the older ones, or an object that thousands
 // share could ask them all each time that its parent died.
-inline fn Forest.is_adopted(edit self, id: ObjectId) -> Bool {
+inline fn Forest.try_adoption(edit self, id: ObjectId) -> Bool {
   spec view = (old self).view()
   proved require @is_forest() and view.is_orphan(id) and view.departures.is_empty()
   proved require @loosened > 0 or view.has_no_loose()
@@ -26,7 +29,8 @@ inline fn Forest.is_adopted(edit self, id: ObjectId) -> Bool {
 
     // The latest link is often the one that an edit means to keep the object by. Once something is
     // loose, it's more likely to be garbage.
-    if @graph.object(owner).rank < rank or (at == 0 and @loosened == 0 and @reorders(owner, id)) {
+    if @graph.object(owner).rank < rank
+        or (at == 0 and @loosened == 0 and @try_reorder(owner, id)) {
       prove @view().is_orphan(id) and @view().keeps_standing(view, nobody)
       @adopt(id, referrer)
       return true
@@ -69,7 +73,7 @@ inline fn Forest.leave_parent(edit self, id: ObjectId) {
 
 // Tries to rank a referrer below an orphan, by changing the rank of just one of them. The ranks
 // stay in order, so this can't succeed while the referrer is beneath the orphan.
-fn Forest.reorders(edit self, owner: ObjectId, orphan: ObjectId) -> Bool {
+fn Forest.try_reorder(edit self, owner: ObjectId, orphan: ObjectId) -> Bool {
   spec view = (old self).view()
   proved require @is_forest() and view.has_no_loose() and view.is_orphan(orphan)
   proved require view.rank(orphan) <= view.rank(owner)
@@ -79,11 +83,11 @@ fn Forest.reorders(edit self, owner: ObjectId, orphan: ObjectId) -> Bool {
 
   if owner == orphan { return false }
   @work.steps += 1
-  @lowers(owner, @graph.object(orphan).rank) or @raises(orphan, @graph.object(owner).rank)
+  @try_lower(owner, @graph.object(orphan).rank) or @try_raise(orphan, @graph.object(owner).rank)
 }
 
 // Tries to rank an object between its parent and `ceiling`. One with a root can leave its parent.
-inline fn Forest.lowers(edit self, id: ObjectId, ceiling: Int) -> Bool {
+inline fn Forest.try_lower(edit self, id: ObjectId, ceiling: Int) -> Bool {
   spec view = (old self).view()
   proved require @is_forest() and view.has_no_loose() and ceiling <= view.rank(id)
   claim @is_forest() and @rearranged(old self) and @view().keeps_standing(view, nobody)
@@ -115,7 +119,7 @@ inline fn Forest.lowers(edit self, id: ObjectId, ceiling: Int) -> Bool {
 }
 
 // Tries to rank an orphan between `floor` and its children.
-inline fn Forest.raises(edit self, id: ObjectId, floor: Int) -> Bool {
+inline fn Forest.try_raise(edit self, id: ObjectId, floor: Int) -> Bool {
   spec view = (old self).view()
   proved require @is_forest() and view.has_no_loose() and view.is_orphan(id)
   claim @is_forest() and @rearranged(old self) and @view().keeps_standing(view, nobody)

@@ -22,7 +22,7 @@ inline fn Forest.note_lead(edit self, target: ObjectId, referrer: Referrer) {
 const lead_fuel = 1024
 
 // Ends a turn of rescuing, which had `fuel`.
-fn Forest.follow_leads(edit self, floor: Int, fuel: Int) {
+fn Forest.rescue_from_below(edit self, floor: Int, fuel: Int) {
   proved require @is_rescuing(floor)
   claim @is_rescuing(floor) and @rearranged(old self)
 
@@ -30,12 +30,12 @@ fn Forest.follow_leads(edit self, floor: Int, fuel: Int) {
   if @loose_count == 0 or @graph.ids.young_count > 0 { return }
   if fuel < lead_fuel and not @trusts_leads { return }
   spared = if @trusts_leads { fuel } else { lead_fuel + fuel / 16 }
-  @follow_latest(floor, spared)
-  @follow_lost_children(floor, spared)
+  @scan_leads(floor, spared)
+  @rescue_by_lost_children(floor, spared)
   if @loose_count == 0 { @trusts_leads = true }
 }
 
-fn Forest.follow_latest(edit self, floor: Int, fuel: Int) {
+fn Forest.scan_leads(edit self, floor: Int, fuel: Int) {
   proved require @is_rescuing(floor)
   claim @is_rescuing(floor) and @rearranged(old self)
   claim terminates
@@ -52,7 +52,7 @@ fn Forest.follow_latest(edit self, floor: Int, fuel: Int) {
 
     share = ration.next_share(@work) else break
     @work.steps += 1
-    if @is_current(@leads[at]) { @follow(@leads[at], floor, share) }
+    if @is_current(@leads[at]) { @rescue_along_lead(@leads[at], floor, share) }
     if @loose_count == 0 { break }
   }
 }
@@ -66,13 +66,13 @@ fn Forest.is_current(self, lead: Lead) -> Bool {
 
 // Loosens the path down to a lead that holds, and starts reattaching there. An object that has more
 // slots than `fuel` is left for a later turn.
-fn Forest.follow(edit self, lead: Lead, floor: Int, fuel: Int) {
+fn Forest.rescue_along_lead(edit self, lead: Lead, floor: Int, fuel: Int) {
   proved require @is_rescuing(floor)
   claim @is_rescuing(floor) and @rearranged(old self)
 
   path = @path_to_orphan(lead.target, floor, fuel) else return
   is_link = lead.referrer != no_referrer
-  if is_link and not @climbs_to_root(@graph.owner(lead.referrer), floor, fuel) { return }
+  if is_link and not @try_climb_to_root(@graph.owner(lead.referrer), floor, fuel) { return }
   for id in reverse path {
     invariant @is_rescuing(floor) and @rearranged(old self)
 
@@ -83,7 +83,7 @@ fn Forest.follow(edit self, lead: Lead, floor: Int, fuel: Int) {
   if not @is_cut_off(lead.target) {
     @offer_links(lead.target, floor, fuel)
   } else if is_link {
-    _ = @asks(lead.target, lead.referrer, floor, fuel)
+    _ = @try_referrer(lead.target, lead.referrer, floor, fuel)
   }
 }
 
@@ -119,7 +119,7 @@ fn Forest.loosen_out_of_turn(edit self, id: ObjectId) {
 
 // A loose object's child that has a root, or has found another parent, often links back to it. That
 // link may be too old to find among a crowd of referrers, so this looks for it from the child.
-fn Forest.follow_lost_children(edit self, floor: Int, fuel: Int) {
+fn Forest.rescue_by_lost_children(edit self, floor: Int, fuel: Int) {
   proved require @is_rescuing(floor)
   claim @is_rescuing(floor) and @rearranged(old self)
 
@@ -157,7 +157,7 @@ fn Forest.offer_links(edit self, owner: ObjectId, floor: Int, fuel: Int) {
     proof @kept_slots(old self)
     link = @graph.link(owner, slot)
     if link.target != nobody and @is_loose(link.target) {
-      _ = @asks(link.target, link.referrer, floor, fuel)
+      _ = @try_referrer(link.target, link.referrer, floor, fuel)
     }
   }
 }

@@ -37,7 +37,7 @@ fn Forest.repair(edit self, cut: ObjectId) -> List<T> {
   @graph.finish_unlisting()
   proof @view().relisted(before.view())
   prove @has_one_orphan(cut)
-  if @graph.object(cut).may_have_referrers() and @is_adopted(cut) {
+  if @graph.object(cut).may_have_referrers() and @try_adoption(cut) {
     prove @is_spanning()
     if @needs_renumbering { @renumber() }
     proof @kept_roots(before)
@@ -123,7 +123,7 @@ fn Forest.loosen_orphans(edit self, cut: ObjectId, budget: Int, edit values: Lis
       value = @free_orphan(id)
       proof @graph.contents().hands_over(before, contents, old values, values, [value])
       values.push(value)
-    } else if id == cut or not @is_next_adopted(id) {
+    } else if id == cut or not @try_next_adoption(id) {
       left -= 1 + @slot_count(id)
       proof @weighs(id)
       if left < 0 { return false }
@@ -147,8 +147,8 @@ inline fn Forest.settle(edit self) {
   proof @view().goes_on_tracking((old self).view(), @orphans())
 }
 
-// The same as `is_adopted`, with what that means for the list of orphans.
-inline fn Forest.is_next_adopted(edit self, id: ObjectId) -> Bool {
+// The same as `try_adoption`, with what that means for the list of orphans.
+inline fn Forest.try_next_adoption(edit self, id: ObjectId) -> Bool {
   spec view = (old self).view()
   proved require @is_searching() and view.is_orphan(id) and @suspects.get(@first_orphan) == id
   proved require view.departures.is_empty()
@@ -159,7 +159,7 @@ inline fn Forest.is_next_adopted(edit self, id: ObjectId) -> Bool {
     @is_searching() and @view().is_orphan(id)
   }
 
-  is_adopted = @is_adopted(id)
+  is_adopted = @try_adoption(id)
   proof if is_adopted { @passes_over(old self) } else { @kept_standing(old self) }
   proof @kept_weight(old self)
   is_adopted

@@ -51,16 +51,16 @@ fn Forest.rescue(edit self, fuel: Int) {
     id = @suspects[at]
     if not @is_cut_off(id) { continue }
     share = ration.next_share(@work) else break
-    if @graph.is_crowded(id) and @asks_arrivals(id, floor, share * 3 / 4) { continue }
-    referrer = @rooted_referrer(id, floor, ration.share_end - @work.steps) else continue
+    if @graph.is_crowded(id) and @try_arrivals(id, floor, share * 3 / 4) { continue }
+    referrer = @climb_from_referrers(id, floor, ration.share_end - @work.steps) else continue
     @rescue_by(id, referrer, floor, share)
   }
 
-  @follow_leads(floor, fuel)
+  @rescue_from_below(floor, fuel)
 }
 
 // Offers an object to its latest referrers, and returns true if one of them leads to a root.
-fn Forest.asks_arrivals(edit self, id: ObjectId, floor: Int, fuel: Int) -> Bool {
+fn Forest.try_arrivals(edit self, id: ObjectId, floor: Int, fuel: Int) -> Bool {
   proved require @is_rescuing(floor) and @view().is_cut_off(id)
   claim @is_rescuing(floor) and @rearranged(old self) and (result or @view().is_cut_off(id))
 
@@ -69,7 +69,7 @@ fn Forest.asks_arrivals(edit self, id: ObjectId, floor: Int, fuel: Int) -> Bool 
   for age in 0..fuel {
     share = ration.next_share(@work) else break
     referrer = @graph.arrival(id, age) else break
-    if @asks(id, referrer, floor, share) { return true }
+    if @try_referrer(id, referrer, floor, share) { return true }
   }
 
   false
@@ -77,14 +77,14 @@ fn Forest.asks_arrivals(edit self, id: ObjectId, floor: Int, fuel: Int) -> Bool 
 
 // Offers an object to a referrer, which may be out of date. Returns true if the link is there, and
 // its owner leads to a root.
-fn Forest.asks(edit self, id: ObjectId, referrer: Referrer, floor: Int, fuel: Int) -> Bool {
+fn Forest.try_referrer(edit self, id: ObjectId, referrer: Referrer, floor: Int, fuel: Int) -> Bool {
   proved require @is_rescuing(floor) and @view().is_cut_off(id)
   claim @is_rescuing(floor) and @rearranged(old self) and (result or identical(@graph, old @graph))
 
   @work.steps += 1
   if not @graph.has_spare_link(referrer, id) { return false }
   prove @view().listed(id, referrer) > 0
-  if not @climbs_to_root(@graph.owner(referrer), floor, fuel) { return false }
+  if not @try_climb_to_root(@graph.owner(referrer), floor, fuel) { return false }
   @rescue_by(id, referrer, floor, fuel)
   true
 }
@@ -141,7 +141,8 @@ inline fn Forest.rescue_orphan(edit self, id: ObjectId, referrer: Referrer, fuel
 }
 
 // Returns a link to an object from one that leads to a root, if `fuel` steps are enough to find it.
-fn Forest.rooted_referrer(edit self, id: ObjectId, floor: Int, fuel: Int) -> Referrer? {
+// The climb that finds it may change supports and ranks on its way.
+fn Forest.climb_from_referrers(edit self, id: ObjectId, floor: Int, fuel: Int) -> Referrer? {
   spec view = (old self).view()
   proved require @is_searching() and view.has_floor(floor) and view.departures.is_empty()
   proved require view.is_cut_off(id)
@@ -161,7 +162,7 @@ fn Forest.rooted_referrer(edit self, id: ObjectId, floor: Int, fuel: Int) -> Ref
     proof @view().relisted(view)
     proof @kept_standing(old self)
     if referrer == no_referrer { break }
-    if @climbs_to_root(@graph.owner(referrer), floor, share) { return referrer }
+    if @try_climb_to_root(@graph.owner(referrer), floor, share) { return referrer }
   }
 
   none
@@ -171,7 +172,7 @@ fn Forest.rooted_referrer(edit self, id: ObjectId, floor: Int, fuel: Int) -> Ref
 // an orphan never does, since the climb runs into that orphan. If it first meets an object with a
 // root of its own, or another way to one, that object leaves its parent, and so is no longer a
 // descendant.
-fn Forest.climbs_to_root(edit self, start: ObjectId, floor: Int, fuel: Int) -> Bool {
+fn Forest.try_climb_to_root(edit self, start: ObjectId, floor: Int, fuel: Int) -> Bool {
   spec view = (old self).view()
   proved require @is_searching() and view.has_floor(floor) and view.departures.is_empty()
   claim @is_searching() and @rearranged(old self) and @view().keeps_the_cut_off(view)
@@ -206,7 +207,7 @@ fn Forest.climbs_to_root(edit self, start: ObjectId, floor: Int, fuel: Int) -> B
 
     // Half the fuel is kept for plain climbing, which gets several times as far.
     left = end - @work.steps
-    if left > fuel / 2 and @takes_detour(id, floor, left) {
+    if left > fuel / 2 and @try_detour(id, floor, left) {
       proof @view().anchors_path(view, start, id)
       return true
     }
@@ -221,7 +222,7 @@ fn Forest.climbs_to_root(edit self, start: ObjectId, floor: Int, fuel: Int) -> B
 // Tries to move an object from its parent to a recent referrer that's close to a root. When a
 // cursor steps back round a ring, its new item is at the very bottom of the orphan's subtree, and
 // without this, the whole ring would be loosened to get there.
-fn Forest.takes_detour(edit self, id: ObjectId, floor: Int, fuel: Int) -> Bool {
+fn Forest.try_detour(edit self, id: ObjectId, floor: Int, fuel: Int) -> Bool {
   spec view = (old self).view()
   proved require @is_searching() and view.has_floor(floor) and view.departures.is_empty()
   proved require view.support(id) != no_referrer
