@@ -17,10 +17,6 @@ inline fn Forest.note_lead(edit self, target: ObjectId, referrer: Referrer) {
   remember(edit @leads, Lead { target, referrer }, 16 + @graph.cells.size / 16)
 }
 
-// Most searches end in garbage, where no lead can help. So leads wait for a turn with this much
-// fuel, and get little more from later turns, unless they're trusted.
-const lead_fuel = 1024
-
 // Ends a turn of rescuing, which had `fuel`.
 fn Forest.rescue_from_below(edit self, floor: Int, fuel: Int) {
   proved require @is_rescuing(floor)
@@ -28,8 +24,8 @@ fn Forest.rescue_from_below(edit self, floor: Int, fuel: Int) {
 
   // Leads are to old objects, which a repair in the nursery never meets.
   if @loose_count == 0 or @graph.ids.young_count > 0 { return }
-  if fuel < lead_fuel and not @trusts_leads { return }
-  spared = if @trusts_leads { fuel } else { lead_fuel + fuel / 16 }
+  if fuel < min_fuel_for_leads and not @trusts_leads { return }
+  spared = if @trusts_leads { fuel } else { fuel_for_untrusted_leads(fuel) }
   @scan_leads(floor, spared)
   @rescue_by_lost_children(floor, spared)
   if @loose_count == 0 { @trusts_leads = true }

@@ -12,20 +12,6 @@ part of forest
 // new object or two.
 const max_detour_length = 3
 
-// Shares the steps up to `end` among a series of attempts, any of which may be hopeless.
-type Ration { end: Int, share_end: Int = Int.max_value(), overruns: Size = 0 }
-
-// Returns the steps that the next attempt may take, if any are left. That's half of them at first,
-// and a smaller part whenever an attempt uses up its share. If it were always half, each hopeless
-// attempt would double the cost of reaching those after it.
-inline fn Ration.next_share(edit self, work: Work) -> Int? {
-  if work.steps >= @end { return none }
-  @overruns += Int(work.steps >= @share_end)
-  share = (@end - work.steps).ceil_div(2 + 4 * @overruns)
-  @share_end = work.steps + share
-  share
-}
-
 // Spends about `fuel` steps on the suspects that are still cut off, and then some on leads.
 fn Forest.rescue(edit self, fuel: Int) {
   proved require @is_searching() and @view().departures.is_empty()
@@ -51,7 +37,7 @@ fn Forest.rescue(edit self, fuel: Int) {
     id = @suspects[at]
     if not @is_cut_off(id) { continue }
     share = ration.next_share(@work) else break
-    if @graph.is_crowded(id) and @try_arrivals(id, floor, share * 3 / 4) { continue }
+    if @graph.is_crowded(id) and @try_arrivals(id, floor, fuel_for_arrivals(share)) { continue }
     referrer = @climb_from_referrers(id, floor, ration.share_end - @work.steps) else continue
     @rescue_by(id, referrer, floor, share)
   }
@@ -205,9 +191,8 @@ fn Forest.try_climb_to_root(edit self, start: ObjectId, floor: Int, fuel: Int) -
       return true
     }
 
-    // Half the fuel is kept for plain climbing, which gets several times as far.
     left = end - @work.steps
-    if left > fuel / 2 and @try_detour(id, floor, left) {
+    if left > fuel_kept_from_detours(fuel) and @try_detour(id, floor, left) {
       proof @view().anchors_path(view, start, id)
       return true
     }
