@@ -9,11 +9,14 @@ part of graph
 // A bag with fewer referrers is quick to read in full, and its object has no entry in `arrivals`.
 const crowd_size = 16
 
-// Adds to a list that keeps its last `count` items, and up to twice as many.
-internal inline fn remember<Item: Plain>(edit items: List<Item>, item: Item, count: Size) {
-  if items.size >= 2 * count { items.remove_range(0, items.size - count) }
-  items.push(item)
+// Called just before an object's bag, which has `count` referrers, gains or loses one. The object
+// is crowded while its bag has at least `crowd_size`.
+inline fn Graph.update_crowding(edit self, change: BagChange, count: Int) {
+  if change.is_added and count == crowd_size - 1 { @arrivals[change.target] = [] }
+  if not change.is_added and count == crowd_size { @end_crowding(change.target) }
 }
+
+inline fn Graph.end_crowding(edit self, id: ObjectId) { @arrivals.swap_remove(id) }
 
 // By the time that a link is forgotten, enough others have been made to pay for reading the bag.
 fn Graph.note_arrival(edit self, target: ObjectId, referrer: Referrer) {

@@ -9,8 +9,8 @@ part nursery, repair, adoption, rescue, fuel, leads, ranks, proofs/states, proof
 import ./graph {
   Contents, Departure, Graph, Link, has_bit, id_at, with_at, NarrowCount, NarrowSlot, Object,
   Referrer, max_narrow_slots, max_position, narrow_referrer, no_referrer, pop_slot, recent_count,
-  remember,
 }
+import ./hints { remember }
 import ./registry { Generation, ObjectId, nobody, nursery_size }
 import ./view { Reattachment, View, gives_room, room_needed }
 
@@ -45,7 +45,7 @@ pub type Forest<T: Owned> {
   // The latest roots and spare links that old objects were given.
   leads: List<Lead> = [],
 
-  // Whether leads have settled a search since loose objects were last freed.
+  // Whether leads have settled a search since loose objects were last freed (leads.stet).
   trusts_leads: Bool = false,
 
   // The rest only matter during a repair. The lists are kept so that their memory is reused.

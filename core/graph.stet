@@ -13,6 +13,7 @@ part proofs/listings
 part proofs/lifetimes
 
 import ./bags { BagId, Bags, empty_bag }
+import ./hints { remember }
 import ./registry { Generation, ObjectId, Registry, Young, nobody }
 import ./view { View }
 

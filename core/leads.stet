@@ -17,20 +17,39 @@ inline fn Forest.note_lead(edit self, target: ObjectId, referrer: Referrer) {
   remember(edit @leads, Lead { target, referrer }, 16 + @graph.cells.size / 16)
 }
 
-// Ends a turn of rescuing, which had `fuel`.
+// Called once leads have had their turn. If nothing is still loose, the next search is likely to be
+// one that they can settle too, so they get all of its fuel from the start.
+inline fn Forest.trust_leads_if_settled(edit self) {
+  if @loose_count == 0 { @trusts_leads = true }
+}
+
+// Called once a search has reattached all that it can. What's still loose is garbage, which no lead
+// could have saved.
+inline fn Forest.distrust_leads_if_garbage(edit self) {
+  if @loose_count > 0 { @trusts_leads = false }
+}
+
+// Returns what a turn with `fuel` may spend on leads, or none if they aren't worth trying.
+inline fn Forest.fuel_for_leads(self, fuel: Int) -> Int? {
+  // Leads are to old objects, which a repair in the nursery never meets.
+  if @graph.ids.young_count > 0 { return none }
+  if @trusts_leads { return fuel }
+  if fuel < min_fuel_for_leads { none } else { fuel_for_untrusted_leads(fuel) }
+}
+
+// Ends a turn of rescuing, which had `fuel`, by looking for holds beneath the loose objects.
 fn Forest.rescue_from_below(edit self, floor: Int, fuel: Int) {
   proved require @is_rescuing(floor)
   claim @is_rescuing(floor) and @rearranged(old self)
 
-  // Leads are to old objects, which a repair in the nursery never meets.
-  if @loose_count == 0 or @graph.ids.young_count > 0 { return }
-  if fuel < min_fuel_for_leads and not @trusts_leads { return }
-  spared = if @trusts_leads { fuel } else { fuel_for_untrusted_leads(fuel) }
+  if @loose_count == 0 { return }
+  spared = @fuel_for_leads(fuel) else return
   @scan_leads(floor, spared)
   @rescue_by_lost_children(floor, spared)
-  if @loose_count == 0 { @trusts_leads = true }
+  @trust_leads_if_settled()
 }
 
+// Tries each lead that's still current, latest first, until nothing is loose.
 fn Forest.scan_leads(edit self, floor: Int, fuel: Int) {
   proved require @is_rescuing(floor)
   claim @is_rescuing(floor) and @rearranged(old self)

@@ -215,8 +215,7 @@ fn Graph.apply(edit self, change: BagChange) {
   }
 
   (bag, item) = (@object(change.target).older, u32(change.referrer))
-  if change.is_added and @bags.count(bag) == crowd_size - 1 { @arrivals[change.target] = [] }
-  if not change.is_added and @bags.count(bag) == crowd_size { @arrivals.swap_remove(change.target) }
+  @update_crowding(change, @bags.count(bag))
   changed = if change.is_added { @bags.add(bag, item) } else { @bags.remove(bag, item) }
   @object(change.target).older = changed
   proof @edited(old self, change.target)
@@ -254,7 +253,7 @@ fn Graph.discard_bag(edit self, id: ObjectId) {
   claim @listings().without(id).is_valid() and @listings().without(id).keeps_others(was, id)
 
   @update_bags()
-  @arrivals.swap_remove(id)
+  @end_crowding(id)
   spec updated = @listings()
   if @object(id).older != empty_bag { @bags.discard(@object(id).older) }
   proof @listings().without(id).dropped(updated, id)

@@ -80,7 +80,7 @@ fn Forest.search(edit self, cut: ObjectId) -> List<T> {
 
   if @loosened > 0 {
     @reattach_loose()
-    if @loose_count > 0 { @trusts_leads = false }
+    @distrust_leads_if_garbage()
     spec (before, had) = (@graph.contents(), values)
     @free_loose(edit values)
     proof @graph.contents().lost_in_all(before, contents, had, values)
