@@ -4,7 +4,7 @@
 // rank is always lower than its child's, so a chain of parents can't loop, and has to end at a
 // root. Only the loss of a support can make garbage, and that starts a repair.
 
-part nursery, repair, adoption, rescue, fuel, leads, ranks, proofs/states, proofs/roots
+part nursery, repair, adoption, rescue, climbing, fuel, leads, ranks, proofs/states, proofs/roots
 
 import ./graph {
   Contents, Departure, Graph, Link, has_bit, id_at, with_at, NarrowCount, NarrowSlot, Object,

@@ -37,18 +37,6 @@ inline fn Forest.fuel_for_leads(self, fuel: Int) -> Int? {
   if fuel < min_fuel_for_leads { none } else { fuel_for_untrusted_leads(fuel) }
 }
 
-// Ends a turn of rescuing, which had `fuel`, by looking for holds beneath the loose objects.
-fn Forest.rescue_from_below(edit self, floor: Int, fuel: Int) {
-  proved require @is_rescuing(floor)
-  claim @is_rescuing(floor) and @rearranged(old self)
-
-  if @loose_count == 0 { return }
-  spared = @fuel_for_leads(fuel) else return
-  @scan_leads(floor, spared)
-  @rescue_by_lost_children(floor, spared)
-  @trust_leads_if_settled()
-}
-
 // Tries each lead that's still current, latest first, until nothing is loose.
 fn Forest.scan_leads(edit self, floor: Int, fuel: Int) {
   proved require @is_rescuing(floor)
@@ -130,49 +118,4 @@ fn Forest.loosen_out_of_turn(edit self, id: ObjectId) {
   @suspects.swap(at, @first_orphan)
   @loosen(id)
   @first_orphan += 1
-}
-
-// A loose object's child that has a root, or has found another parent, often links back to it. That
-// link may be too old to find among a crowd of referrers, so this looks for it from the child.
-fn Forest.rescue_by_lost_children(edit self, floor: Int, fuel: Int) {
-  proved require @is_rescuing(floor)
-  claim @is_rescuing(floor) and @rearranged(old self)
-
-  var ration = Ration { end: @work.steps + fuel }
-  for at in reverse max(@loosened - fuel, 0)..@loosened {
-    invariant @is_rescuing(floor) and @rearranged(old self)
-
-    id = @suspects[at]
-    if not @graph.is_crowded(id) { continue }
-    proof @kept_slots(old self)
-    for slot in 0..@slot_count(id) {
-      if not @is_loose(id) { break }
-      share = ration.next_share(@work) else return
-      @work.steps += 1
-      proof @kept_slots(old self)
-      link = @graph.link(id, slot)
-      if link.is_supporting and not @is_cut_off(link.target) {
-        @offer_links(link.target, floor, share)
-      }
-    }
-  }
-}
-
-// Has an object that may lead to a root rescue the loose ones that it links to.
-fn Forest.offer_links(edit self, owner: ObjectId, floor: Int, fuel: Int) {
-  proved require @is_rescuing(floor)
-  claim @is_rescuing(floor) and @rearranged(old self)
-
-  end = @work.steps + fuel
-  for slot in 0..@slot_count(owner) {
-    invariant @is_rescuing(floor) and @rearranged(old self)
-
-    if @work.steps >= end { break }
-    @work.steps += 1
-    proof @kept_slots(old self)
-    link = @graph.link(owner, slot)
-    if link.target != nobody and @is_loose(link.target) {
-      _ = @try_referrer(link.target, link.referrer, floor, fuel)
-    }
-  }
 }
