@@ -1,5 +1,10 @@
 // The package's calls, which check a user's handles and then edit the forest.
 //
+// What a call promises its users is claimed in terms of handles, by `has_gained` and `made`. A
+// claim whose name ends in `_by_id` describes the same edit in terms of ids. That's no promise to
+// users, and is there for the ordered heap, which has to keep a ledger by id in step with this
+// heap.
+//
 // This is in core/ so that what it calls can be `internal`. A `proved require` on a `pub` function
 // would have every program that imports the package prove all of it again. test/importer.sh checks.
 
@@ -53,28 +58,8 @@ pub fn ObjectHeap.insert(edit self, take value: T, slots: Size) -> Handle<T> fai
     fails :full and identical(self, old self) and @is_full(slots)
   }
 
-  claim if succeeds {
-    identical(@get(result), some(old value))
-      and @roots_of(result) == 1
-      and @slots_of(result) == slots
-  }
-
-  claim if succeeds {
-    every slot in 0..slots { @links_to(result, slot, none) }
-  }
-
-  claim if succeeds {
-    not (old self).has_issued(result) and @keeps_all_but(old self, result)
-  }
-
-  claim if succeeds {
-    @size == old @size + 1 and @numbers_used() <= (old self).numbers_used() + numbers_needed(slots)
-  }
-
-  claim if succeeds {
-    @contents().gained((old self).contents(), result.id, old value, slots)
-  }
-
+  claim if succeeds { @has_gained(old self, result, old value, slots) }
+  claim if succeeds { @has_gained_by_id(old self, result, old value, slots) }
   claim terminates
 
   if not @forest.graph.has_room_for(slots) { fail :full }
@@ -82,22 +67,6 @@ pub fn ObjectHeap.insert(edit self, take value: T, slots: Size) -> Handle<T> fai
   @size += 1
   proof @inserted(old self, Handle { id, generation }, old value, slots)
   Handle { id, generation }
-}
-
-// Adds an object whose value is its own id, so that the call that frees it will name it.
-internal fn insert_own_id(edit heap: ObjectHeap<Int>, slots: Size) -> Handle<Int> fails Refusal {
-  claim if fails {
-    fails :full and identical(heap, old heap) and heap.is_full(slots)
-  }
-
-  claim if succeeds { heap.has_gained(old heap, result, Int(result.id), slots) }
-  claim terminates
-
-  object = heap.insert(0, slots)
-  spec unnamed = heap
-  if edit heap.get(object) is some(value) { value = Int(object.id) }
-  proof heap.revalued(unnamed, old heap, object, 0, Int(object.id), slots)
-  object
 }
 
 // Returns the value itself and not a copy, so "if edit heap.get(handle) is some(value)" can change
@@ -206,7 +175,8 @@ pub fn ObjectHeap.unlink(edit self, owner: Handle<T>, slot: Int) -> List<T> fail
 // again, and no earlier handle will find anything in it.
 pub fn ObjectHeap.clear(edit self) -> List<T> {
   claim @size == 0 and every object: Handle<T> { not @has(object) }
-  claim @made(old self, :clear, result) and @made_by_id(old self, :clear, result)
+  claim @made(old self, :clear, result)
+  claim @made_by_id(old self, :clear, result)
   claim terminates
 
   freed = @forest.remove_all_roots(@size)
@@ -381,6 +351,26 @@ internal spec fn ObjectHeap.is_full(self, slots: Int) -> Bool {
   @numbers_used() + numbers_needed(slots) > 1 << 32
     and (slots > max_narrow_slots
       or every id: ObjectId { Int(id) >= contents.values.size or contents.is_taken(id) })
+}
+
+// An object has been inserted, with its value, empty slots, one root and a handle that has never
+// been issued. The others are as they were.
+internal spec fn ObjectHeap.has_gained(
+  self,
+  earlier: ObjectHeap<T>,
+  new: Handle<T>,
+  value: T,
+  slots: Int,
+) -> Bool {
+  identical(@get(new), some(value))
+    and @roots_of(new) == 1
+    and @slots_of(new) == slots
+    and (every slot in 0..slots { @links_to(new, slot, none) })
+    and not earlier.has_issued(new)
+    and @keeps_all_but(earlier, new)
+    and @revives_nothing(earlier)
+    and @size == earlier.size + 1
+    and @numbers_used() <= earlier.numbers_used() + numbers_needed(slots)
 }
 
 spec fn ObjectHeap.keeps_all_but(self, earlier: ObjectHeap<T>, new: Handle<T>) -> Bool {

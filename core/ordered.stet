@@ -8,7 +8,7 @@ part proofs/entries
 
 import ./forest { Work }
 import ./graph { Contents, id_at }
-import ./heap { Edit, Handle, ObjectHeap, Refusal, insert_own_id }
+import ./heap { Edit, Handle, ObjectHeap, Refusal }
 import ./ledger { Group, Ledger }
 import ./registry { ObjectId, nobody }
 
@@ -36,6 +36,7 @@ pub fn OrderedHeap.insert(edit self, take value: T, slots: Size) -> Handle<T> fa
 
   claim if succeeds {
     @plain.has_gained(old @plain, inner(result), Int(result.id), slots)
+      and @plain.has_gained_by_id(old @plain, inner(result), Int(result.id), slots)
   }
 
   claim if succeeds { @has_newest(old self, result, old value) }
@@ -258,6 +259,26 @@ pub fn OrderedHeap.is_supporting(self, owner: Handle<T>, slot: Int) -> Bool fail
 
 // Returns the work that repairs have done, as a plain heap does. Ordering isn't counted.
 pub fn OrderedHeap.work(self) -> Work { @plain.work() }
+
+// Adds an object whose value is its own id, so that the call that frees it will name it.
+fn insert_own_id(edit heap: ObjectHeap<Int>, slots: Size) -> Handle<Int> fails Refusal {
+  claim if fails {
+    fails :full and identical(heap, old heap) and heap.is_full(slots)
+  }
+
+  claim if succeeds { heap.has_gained(old heap, result, Int(result.id), slots) }
+  claim if succeeds {
+    heap.has_gained_by_id(old heap, result, Int(result.id), slots)
+  }
+
+  claim terminates
+
+  object = heap.insert(0, slots)
+  spec unnamed = heap
+  if edit heap.get(object) is some(value) { value = Int(object.id) }
+  proof heap.revalued(unnamed, old heap, object, 0, Int(object.id), slots)
+  object
+}
 
 fn OrderedHeap.live_id(self, object: Handle<T>) -> ObjectId fails Refusal {
   if not @has(object) { fail :freed }

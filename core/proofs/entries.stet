@@ -26,6 +26,7 @@ proof fn agree_on_entry<T: Owned>(
   slots: Int,
 ) {
   require agree(earlier, was.contents()), plain.has_gained(was, inner(new), Int(new.id), slots)
+  require plain.has_gained_by_id(was, inner(new), Int(new.id), slots)
   require ledger.has_entered(earlier, new, value, slots)
   claim agree(ledger, plain.contents())
 

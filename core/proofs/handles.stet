@@ -63,27 +63,19 @@ proof fn ObjectHeap.inserted(self, earlier: ObjectHeap<T>, new: Handle<T>, value
   prove every object: Handle<T> { object == new or @has(object) == earlier.has(object) }
 }
 
-// All that `insert` claims of a call that succeeds.
-internal spec fn ObjectHeap.has_gained(
+// `has_gained`, in terms of ids.
+internal spec fn ObjectHeap.has_gained_by_id(
   self,
   earlier: ObjectHeap<T>,
   new: Handle<T>,
   value: T,
   slots: Int,
 ) -> Bool {
-  identical(@get(new), some(value))
-    and @roots_of(new) == 1
-    and @slots_of(new) == slots
-    and (every slot in 0..slots { @links_to(new, slot, none) })
-    and not earlier.has_issued(new)
-    and @keeps_all_but(earlier, new)
-    and @revives_nothing(earlier)
-    and @size == earlier.size + 1
-    and @contents().gained(earlier.contents(), new.id, value, slots)
+  @contents().gained(earlier.contents(), new.id, value, slots)
 }
 
 // Changing a new object's value is as good as inserting it with that value.
-proof fn ObjectHeap.revalued(
+internal proof fn ObjectHeap.revalued(
   self,
   middle: ObjectHeap<T>,
   earlier: ObjectHeap<T>,
@@ -93,8 +85,9 @@ proof fn ObjectHeap.revalued(
   slots: Int,
 ) {
   require middle.has_gained(earlier, new, first, slots), @size == middle.size
+  require middle.has_gained_by_id(earlier, new, first, slots)
   require @forest.has_revalued(middle.forest, new.id, value)
-  claim @has_gained(earlier, new, value, slots)
+  claim @has_gained(earlier, new, value, slots) and @has_gained_by_id(earlier, new, value, slots)
 
   @forest.graph.revalued(middle.forest.graph, new.id, value)
   @finds()
@@ -105,6 +98,7 @@ spec fn ObjectHeap.id_or_nobody(self, handle: Handle<T>?) -> ObjectId {
   if handle is some(object) { object.id } else { nobody }
 }
 
+// An edit as the forest made it, in terms of ids. `changed` shows that `made` follows from it.
 internal spec fn ObjectHeap.made_by_id(
   self,
   earlier: ObjectHeap<T>,
