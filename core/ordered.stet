@@ -304,6 +304,11 @@ internal spec fn OrderedHeap.mark_of(self, object: Handle<T>) -> Bool {
   @ledger.is_late(Int(object.id))
 }
 
+// No call reads an age, but `insert` claims that its object is newer than every other.
+internal spec fn OrderedHeap.is_newer(self, a: Handle<T>, b: Handle<T>) -> Bool {
+  @ledger.is_newer(a, b)
+}
+
 spec fn OrderedHeap.has_slot(self, owner: Handle<T>, slot: Int) -> Bool {
   @plain.has_slot(inner(owner), slot)
 }
@@ -333,7 +338,7 @@ spec fn OrderedHeap.keeps_value_and_age(self, earlier: OrderedHeap<T>, object: H
 
 spec fn OrderedHeap.has_newest(self, earlier: OrderedHeap<T>, new: Handle<T>, value: T) -> Bool {
   identical(@get(new), some(value)) and not @mark_of(new) and every object: Handle<T> {
-    if earlier.has(object) { @keeps(earlier, object) and @ledger.is_newer(new, object) }
+    if earlier.has(object) { @keeps(earlier, object) and @is_newer(new, object) }
   }
 }
 

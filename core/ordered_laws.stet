@@ -1,7 +1,7 @@
-// An ordered heap's rules, in terms of the calls that read it and not of its ledger. This file is
-// only here for its proofs. `unroot`, `link`, `unlink` and `clear` each claim `made`.
+// An ordered heap's rules, in terms of its objects' links, marks and ages, and not of its ledger.
+// This file is only here for its proofs. `unroot`, `link`, `unlink` and `clear` each claim `made`.
 
-part proofs/lateness
+part proofs/lateness, proofs/paths
 
 import ./heap as heaps { Edit, Handle }
 import ./ledger { Group, Trail }
@@ -33,6 +33,12 @@ spec fn Freeing.linked(self, owner: Object, target: Object) -> Bool {
   any slot in 0..@before.slots_of(owner) { @before.links_to(owner, slot, target) }
 }
 
+spec fn Freeing.group_linked(self, from: Int, to: Int) -> Bool {
+  0 <= from < @groups.size and 0 <= to < @groups.size and any owner in @groups[from] {
+    any target in @groups[to] { @linked(owner.handle, target.handle) }
+  }
+}
+
 // No survivor leads to a freed object, so a path between two of them has only freed ones.
 spec fn Freeing.is_path(self, path: [Object], from: Object, to: Object) -> Bool {
   path.first() == from
@@ -44,6 +50,8 @@ spec fn Freeing.is_path(self, path: [Object], from: Object, to: Object) -> Bool 
 spec fn Freeing.led(self, from: Object, to: Object) -> Bool {
   any trail: Trail<Int> { @is_path(trail.objects, from, to) }
 }
+
+spec fn Freeing.was_newer(self, a: Object, b: Object) -> Bool { @before.is_newer(a, b) }
 
 spec fn Freeing.was_late(self, object: Object) -> Bool { @before.mark_of(object) }
 
@@ -139,71 +147,25 @@ pub proof fn late_objects_come_after_the_others(
 
 // Age alone settles the order within a group that has no late member, and between two of them.
 pub proof fn unmarked_groups_go_by_age(call: Freeing, turn: Int, later: Int) {
-  spec (groups, ledger) = (call.groups, call.before.ledger)
+  spec groups = call.groups
 
   require call.happened(), 0 <= turn <= later < groups.size
-  require not ledger.holds_mark(groups[turn], true), not ledger.holds_mark(groups[later], true)
+  require every member in groups[turn] { not call.was_late(member.handle) }
+  require every member in groups[later] { not call.was_late(member.handle) }
 
   claim every at, member in groups[turn] {
     every next in at + 1..groups[turn].size {
-      ledger.is_newer(member.handle, groups[turn][next].handle)
+      call.was_newer(member.handle, groups[turn][next].handle)
     }
   }
 
   claim turn == later
-    or ledger.is_newer(groups[turn][0].handle, groups[later][0].handle)
-    or any between in turn..later { ledger.group_links(groups[between], groups[later]) }
-}
+    or call.was_newer(groups[turn][0].handle, groups[later][0].handle)
+    or any between in turn..later { call.group_linked(between, later) }
 
-proof fn turns_rise_along(
-  call: Freeing,
-  path: [Object],
-  from: Object,
-  first_turn: Int,
-  to: Object,
-  last_turn: Int,
-) {
-  require call.happened(), call.is_path(path, from, to)
-  require call.gave(from, first_turn), call.gave(to, last_turn)
-  decreases path.size
-  claim first_turn <= last_turn
-
-  if path.size > 1 {
-    owner = path[path.size - 2]
-    just_the_freed_objects_come_back(call, owner)
-    call.before.finds_link(owner, to)
-    prove every turn in 0..call.groups.size {
-      if call.gave(owner, turn) { first_turn <= turn <= last_turn }
-    } by {
-      turns_rise_along(call, path[..path.size - 1], from, first_turn, owner, turn)
-    }
-  }
-}
-
-proof fn members_lead(call: Freeing, from: Object, to: Object, turn: Int) {
-  require call.happened(), call.gave(from, turn), call.gave(to, turn)
-  claim call.led(from, to)
-
-  (before, after) = (call.before.ledger, call.after.ledger)
-  prove after.led(before, from, to)
-  prove every object: Object {
-    if after.has_lost(before, object) { call.freed(object) }
+  prove every between in turn..later {
+    call.group_linked(between, later) == call.turn_linked(between, later)
   } by {
-    call.before.finds()
-    call.after.finds()
-  }
-
-  prove every trail: Trail<Int> {
-    if after.is_trail(before, trail)
-        and trail.objects.first() == from
-        and trail.objects.last() == to {
-      call.is_path(trail.objects, from, to)
-    }
-  } by {
-    prove every at in 1..trail.objects.size {
-      call.linked(trail.objects[at - 1], trail.objects[at])
-    } by {
-      call.before.finds_link(trail.objects[at - 1], trail.objects[at])
-    }
+    groups_link_as_in_the_ledger(call, between, later)
   }
 }
