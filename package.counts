@@ -47,13 +47,7 @@
 =remove_hashed#5635619d ad0e37c1 512 585b80d5818110dd7f000001585b7f585b80a3b8831216821b7482cdcb810001821b747ccdcb7b00017c000282000180585b82000080
 =start_of#4c8dc290 58e779a9 8388608 755b80
 @./core/forest
-=Forest_asks#0ab25574 9f105af2 8192 57aa80ff837f1b747f00010100017f3e807f2a327300007f00007b
-=Forest_asks_arrivals#9d43f479 de1bfcea 1024 630e801b7486cb108600017cc2748635be86cb1086cb1086baff861b7401a0d001dbd301bb348610dd86abc3863e8086000079bb3486000001000080
-=Forest_climbs_to_root#8f591c3e 5d30fca1 2097152 81eb801b748173308110dd81c7c6801b747f0000761b747f2a325f75a17f3e807e000074cad97fff837f1b747f00017200017f00017f000001000001000079
-=Forest_follow#06711a2c 3be8d448 16384 abc380a3b879ff83791b74790001010001793e80790000790001691b746e70176e10dd6ec93b6ec93b0114006ecad96e10dd6e253e6e00010100026ecad96e10dd6e585b6e00000100016e0000010000016e576910dd69253e69000101000269000269585b69000169585b01000069000001000080
-=Forest_follow_latest#4a50b171 8894af4e 128 0001801b7482c06d821b7480f0808000010100018081eb801b749270f692000180ebff92cb1092cb1092baff921b7401a0d001dbd301bb349210dd922acb92585b8e10dd92000080
-=Forest_follow_leads#dbe90c82 5b932f94 131072 10dd801b747f00007c1b747f00027f00007f00026ae5a66a82516a00010100006a
-=Forest_follow_lost_children#0e695cc3 d4f88acb 128 c19f801b7496b7c696a3b8965c2590000195000296cad98210dd82c93b82c93b010001821b7487cad98610dd86cb1086000101c2748635be86cb1086cb1086baff861b7401a0d001dbd301bb348610dd860ca28610dd862082017b5c860002866e578410dd84253e8400017a000284585b7a000001bb3486000001000001000001000001000001000196000001000080
+=Forest_climb_from_referrers#07592d9f 4b19c684 1048576 81eb80cb1082000174c2748235be82cb1082cb1082baff821b7401a0d001dbd301bb348210dd821b74826e578210dd82bb3480a3b8820001800000016e578110dd8100017f585b7d10dd82ff83811b74810001560001813e8081000078000001000080000001
 =Forest_free_all_young#74b33b0d bbd4bc24 1048576 495b801b748470178410dd84585b01cad984a3b884585b0128be84585b84647984000184000001000001000001000001000080
 =Forest_free_loose#aca71c1f 7236e355 262144 0001801b7486345085d6ba810001811b74862bdd85000181000165000181e84d8510dd85cad98410dd84c93b84c93b019b5f84585b011b7488cad98710dd872082017b5c87000287a3b886514c85585b77000185bb3487000001909d841b74841b7484c93b841b740156e101403901000101cad98410dd84585b01cad984a3b884585b7b28be84585b84647984000184000184000001000001000001000001000001bb34850000010001801b748428be83bb348310dd8000017dbb347f1b748293c28100017f000080
 =Forest_is_current#19578079 ed167a37 65536 a3b8802a328028be7a6e5778c7c678000001000078
@@ -66,19 +60,25 @@
 =Forest_promote#10713066 408bce49 1048576 0001801b74836e57823058821b748725c187bb34820000011b74836e578210dd82c93b82c93b010001821b7486cad985cd64856e5781a3b881585b7acad981a3b8815c257e000180000281585b6dcea78154c865000165000165000181000001000001bb3485000001bb34820000010001801b7483909d821b74821b7482c93b011b748256e1824039010001011b7482fc6e82585b01bb3482000080
 =Forest_reattach#13c3a30c 1af4fd55 131072 6e5780c3a080000280000280000280000180585b77cad980ff83801b74800001016e57800001801b74855ada85e8b880cad980ff83801b74800001010001806e5780158380cb10841b7484345083d6ba700001701b74752bdd7500017000010100017073308310dd83c93b83c93b0181eb831b7488cad98810dd882082017b5c88a3b8886e578710dd87000282cad97ec3a07e00027e00027e00027e00017e585b7800017ecad98210dd8241a301988c82cad98210dd82278901cad982ebcb82cad982cad982ff83821b74820001010001826e5782158382000001000001000001000001000001000001000001000001000287cad98210dd82253e80000180000282cad980000180000001000001000287cad98010dd80000101000180cad98010dd80278901cad980ebcb80cad980a3b880585b75cad980a3b8805c257c00017f000280585b6e000180000001000001000001000001000001000187000187bb3488000001000001871c80000001000001000001000001000001
 =Forest_reattach_loose#b4c66ca9 0a958b09 262144 0001801b7486345085d6ba810001811b74862bdd85000181000101000181e84d8510dd850001851b7486cad98610dd86bb3483a3b886000183000001cad98510dd85000184585b8010dd860001857993841b74840001010001846e578410dd8400017ba3b885585b7b000185000001000001bb3485000001000080
-=Forest_reorders#cdcd3105 96ba1c38 1048576 10dd80000001e32f806e5780ff83801b748000016e000180a3b8806e577e23267eca9678000178000001cad97d10dd7d00017d585b7900000100000197797f000280cad97dcad97d10dd7d00010195b87da3b87fa8ee7ddef77d0000011b747d00017c2cfe7100017d000080000001000001000001000001
 =Forest_repair#55f45c62 aefd4431 2097152 1b74805de078585b0110dd80585b7e6e5780a3b8804e747b000280cad97f00017f1b7480cad98010dd807993801b74800001560001806e57801b748010dd7d10dd7d3e807dcad97fc3a07f00027f00027f00027f00017f585b01cad97fff837f1b747f000156cad97f00017f1b74845ada84e8b87f00017f000001000001000001bb347b00000100000100017900027f00027f585b0100007f0000012a327d000001
 =Forest_replace_young_link#0990e2a8 56fa002b 131072 6e578010dd80208201181a8010dd800000015de0806e578010dd80cad980cad9807d9780000001000001000101000180000001cad980d2fc80000280cad980000180000001cad901a3b801585b01cad901a3b8015c2501000101000201585b01000101000180000001000001000280e32f80cad9801b7480000101585b800000800000010000015de0016e5701c3a001000201000201000201000101585b01000101000001000001000001000001
 =Forest_rescue#c6d323a5 4b42d06d 131072 cb1080cb108075698000017a0001801b74836e578210dd82253e82000166000282cad982103082000001bb348200000181eb801b74866e578610dd86253e86000180000286cb108600016cebff86cb1086cb1086baff861b7401a0d001dbd301bb348610dd86cad986a3b8865c2580000185000286409f71e7d086585b7e000001bb34860000012a3280000001000001
+=Forest_rescue_along_lead#5a40dcd4 3be8d448 16384 abc380a3b879ff83791b74790001010001793e80790000790001691b746e70176e10dd6ec93b6ec93b0114006ecad96e10dd6e253e6e00010100026ecad96e10dd6e585b6e00000100016e0000010000016e576910dd69253e69000101000269000269585b69000169585b01000069000001000080
 =Forest_rescue_by#e0d0d68a eec5cb76 65536 6e578010dd80ff837f1b747f00010100017fabc37f585b7f00010100017fff837b1b747b00015f00017bcad97babc37b000101cad97bc3a07b00027b00027b00027b00017b585b74cad97bff837b1b747b00015f6e577b00017b1b74805ada80e8b87b00017b00017b000080000001000001000001000001000001
-=Forest_rooted_referrer#a5b4f31b 4b19c684 1048576 81eb80cb1082000174c2748235be82cb1082cb1082baff821b7401a0d001dbd301bb348210dd821b74826e578210dd82bb3480a3b8820001800000016e578110dd8100017f585b7d10dd82ff83811b74810001560001813e8081000078000001000080000001
+=Forest_rescue_by_lost_children#59eab62e d4f88acb 128 c19f801b7496b7c696a3b8965c2590000195000296cad98210dd82c93b82c93b010001821b7487cad98610dd86cb1086000101c2748635be86cb1086cb1086baff861b7401a0d001dbd301bb348610dd860ca28610dd862082017b5c860002866e578410dd84253e8400017a000284585b7a000001bb3486000001000001000001000001000001000196000001000080
+=Forest_rescue_from_below#6bc5396a 78d42397 131072 10dd8000007c1b747f00010100027f0001011b747f00017fe5a66a10dd7f82516a00010100006a00007f
+=Forest_scan_leads#27c3565d 8894af4e 128 0001801b7482c06d821b7480f0808000010100018081eb801b749270f692000180ebff92cb1092cb1092baff921b7401a0d001dbd301bb349210dd922acb92585b8e10dd92000080
 =Forest_search#6f9d5355 b7fe3e60 1048576 6e57809e0e803e80811b748012167d00017b585b7d000280585b01000080a6137c000001
 =Forest_set_rank#aead4ef8 6c3b866d 1048576 6e5780b50080cb1080000101000080000001
 =Forest_set_rarer_link#16f731e7 75b7a586 1048576 6e578010dd80e1267d6ef07d0000017b5c7fffcf80585b8010dd8000010100028000028010dd7f6e577f10dd7fcad97fcad97f7d977f00000100000100010100017f000001cad98010dd8041a37d988c7fcad98010dd8027897dcad97febcb7fa3b880000280cad97f00017f0000016e577ca3b87c585b74cad97ca3b87c5c257400017c00027c585b0100017c000180000001000001a3b880000280cea77c54c85e00015e00015e00017c000280e32f7dcad97d1b747d000101585b7d10dd7dcad97d00017d1b74822bdd8100017d00010100017d00017d000001000001a3b87f514c7c585b0100017c00017f000080000001000001000001000001
-=Forest_takes_detour#08d87deb 5a180bea 1048576 0001801b74826e578210dd82ff83801b748000016d0001800001801b7483e32f8310dd837d977e1b7482000172cad982ff83821b7482000175000182bb348200000100000100017e000280000176bb348000000100018010dd80ff83761b747600016d000175cad976abc3760000016e5776cad9761b7476011475c3a075000275000275000275000175585b65cad975ff83751b747500016dcad9750001751b747a5ada7ae8b875000175000001000001000001000076000001000001000001000080
+=Forest_try_arrivals#80bf8711 de1bfcea 1024 630e801b7486cb108600017cc2748635be86cb1086cb1086baff861b7401a0d001dbd301bb348610dd86abc3863e8086000079bb3486000001000080
+=Forest_try_climb_to_root#c9168a9b 5d30fca1 2097152 81eb801b748173308110dd81c7c6801b747f0000761b747f2a325f75a17f3e807e000074cad97fff837f1b747f00017200017f00017f000001000001000079
+=Forest_try_detour#e1d68499 5a180bea 1048576 0001801b74826e578210dd82ff83801b748000016d0001800001801b7483e32f8310dd837d977e1b7482000172cad982ff83821b7482000175000182bb348200000100000100017e000280000176bb348000000100018010dd80ff83761b747600016d000175cad976abc3760000016e5776cad9761b7476011475c3a075000275000275000275000175585b65cad975ff83751b747500016dcad9750001751b747a5ada7ae8b875000175000001000001000001000076000001000001000001000080
+=Forest_try_referrer#2e7433f3 9f105af2 8192 57aa80ff837f1b747f00010100017f3e807f2a327300007f00007b
+=Forest_try_reorder#0762a16b 96ba1c38 1048576 10dd80000001e32f806e5780ff83801b748000016e000180a3b8806e577e23267eca9678000178000001cad97d10dd7d00017d585b7900000100000197797f000280cad97dcad97d10dd7d00010195b87da3b87fa8ee7ddef77d0000011b747d00017c2cfe7100017d000080000001000001000001000001
 @./core/graph
 =Graph_add_cell#c42b7b22 1b2db70f 262144 e81c80
-=Graph_apply#22a58b58 f5fbf35a 524288 6e5780000280abc37f585b6d000280abc37d585b6c00028092977f585b7dcad980000080000001000001
+=Graph_apply#22a58b58 510adf5a 524288 6e578044708010dd7f585b6d00028010dd7d585b6c00028092977f585b7dcad980000080000001000001
 =Graph_arrival#ef9ab2d5 3b0d8f8a 8192 abc380f11f801b7480000080000079000001
 =Graph_change_bag#8277e5b4 6313707e 524288 6e578010dd80585b7b82517f43af7100017f00017f000080000001
 =Graph_discard_bag#a19fc74a ca1fa2cf 65536 decc80a3b880cad980585b80000001000080000001
