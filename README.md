@@ -17,7 +17,7 @@ fn main() {
 }
 ```
 
-demo/main.stet is a longer example, which also asks the heap why an object is still alive. Try it with `stet build demo/main.stet -o tmp/demo && tmp/demo`.
+demo/main.stet is a longer example, which also asks the heap why an object is still alive. Try it with `stet build demo/main.stet -o tmp/demo && tmp/demo`. If you want to change the package itself, [DESIGN.md](DESIGN.md) says how it works.
 
 ## Calls
 An object has a value, a count of roots, and a fixed number of slots, each of which is empty or links to an object. A `Handle<T>` names an object, and can be copied, compared and used as a key.
@@ -142,23 +142,6 @@ Each is refused with `:freed` if the object has been freed. None frees anything,
 - A ring with both kinds of member waits in the same way, and is still one group. Its late members come last.
 - A late object that leads to none of the call's unmarked ones comes after them all, and so after such a log or ring too, whatever their ages.
 
-## How it works
-Each object is supported by a root or by one link, whose owner is its parent. A parent ranks below its child, so a chain of parents can't loop (core/forest.stet). Only the loss of a support starts a repair:
-
-1. A referrer that ranks below the orphan can't be its descendant, and adopts it with its whole subtree. Changing one rank is often enough to get one (core/adoption.stet).
-2. Otherwise the orphan is loosened, and its children look for adopters in turn (core/repair.stet).
-3. Between turns of loosening, the repair climbs from referrers of higher rank (core/rescue.stet). One that leads to a root adopts, once the ranks above it have been lowered to make room (core/ranks.stet). An object on the way that has a root, or a recent link from near one, leaves its parent for that. An object with many referrers asks the latest of them first (core/arrivals.stet).
-4. A search that goes on also climbs from the heap's latest roots and links. If one of those is beneath an orphan, just the path down to it is loosened, and is then reattached from the bottom (core/leads.stet).
-5. Loose objects that can still be reached from the forest are reattached, and the rest are freed.
-
-A large heap mostly waits for memory, so the rest of the design is about touching less of it:
-
-- An object's value, slots and latest referrers share one cache line (core/graph.stet). Further referrers go in a bag (core/bags.stet).
-- A handle is checked against one byte, in a list that stays in the cache (core/registry.stet).
-- The newest objects don't tell old ones about their links. If they lose their last root while they're young, they all go at once (core/nursery.stet). So does the whole heap, when its last root goes.
-
-An ordered heap has a plain one inside it, which decides what's freed (core/ordered.stet). A ledger keeps each object's value, its age, its mark and a copy of its links (core/ledger.stet). From those it finds the rings among the freed objects (core/rings.stet), works out how late each group may come (core/stages.stet), and gives each group its turn (core/schedule.stet).
-
 ## What it costs
 All times are from a shared machine, where they vary by a quarter or more.
 
@@ -210,8 +193,6 @@ If you do want them empty, root the item, join its neighbors, empty its slots, a
 
 An id that has been reused over 220 times outgrows its byte, and is slower to check. If every id has, the busy load takes 30% longer, and 4 more bytes for each object.
 
-package.counts tells the compiler which branches are common. After a large change to core/, take it again with `stet build bench/busy/main.stet -o tmp/busy --profile --for-package -- tmp/busy 300000 3000000 1`.
-
 ### An ordered heap
 On a mixed load, expect about twice a plain heap's time, and two to three times its memory. With its heap swapped for an ordered one, the busy load took twice as long, and 245 MB at its peak. A plain heap pays nothing for this.
 
@@ -237,7 +218,7 @@ Ordering n freed objects takes time in proportion to n log n and their slots, ho
 Marks take one byte for each object. The times above were taken before they were added. With none in use, they add about 3% to the busy load, and 7% to making and freeing a writer and its file.
 
 ## What's proved
-These hold for every heap that the calls can make, plain or ordered, of any size, and whether or not it has been cleared. The claims are on the calls in core/heap.stet and core/ordered.stet, and core/laws.stet and core/ordered_laws.stet draw the rules from them.
+These hold for every heap that the calls can make, plain or ordered, of any size, and whether or not it has been cleared.
 
 - **The heap holds exactly what its roots reach.** After every call, a path of links leads from a root to each object. No call frees an object that a root would still reach.
 - **Each freed value comes back once,** from the call that freed it, and `size` falls by that many.
@@ -269,7 +250,7 @@ Where the proofs stop:
 
 Importing the package costs you no proofs. If a claim of your own rests on one of these, `stet prove` proves them again for your type of value, which takes about a minute the first time.
 
-Inside, bags are proved to be multisets, and the graph to keep each object's slots, referrers and bag apart from the others'. The forest's proofs use only a plain view of the graph (core/view.stet). Lemmas are in core/proofs/, and `stet doc core/repair.stet --code` prints a file without its proofs.
+Inside, bags are proved to be multisets, and the graph to keep each object's slots, referrers and bag apart from the others'.
 
 ## What's only tested
 | Rule | Tests |
