@@ -1,5 +1,5 @@
 # cyclefree
-A Stet package for programs that need cleanup at a predictable moment, even when their objects form rings. Its heap frees an object as soon as no root can reach it, and the call that cut the last path returns the dead objects' values. There's no collector to run.
+This is a Stet package for programs that need cleanup at a predictable moment, even when their objects form rings. You put objects in a heap, link them to one another, and keep a *root* on each one that your program holds directly. The heap frees an object as soon as no root can reach it, and the call that cut the last path returns the freed values for you to clean up. There's no collector to run.
 
 Add it to your project with `stet add PATH/TO/cyclefree local/cyclefree`.
 
@@ -16,6 +16,8 @@ fn main() {
   for name in heap.unroot(window) { Console.print("closing the {name}") }  // This frees both.
 }
 ```
+
+This prints "closing the button" and "closing the window". An `ObjectHeap`, also called a plain heap, promises no order for them. If the order matters, use an [ordered heap](#cleaning-up-in-order).
 
 demo/main.stet is a longer example, which also asks the heap why an object is still alive. Try it with `stet build demo/main.stet -o tmp/demo && tmp/demo`. If you want to change the package itself, [DESIGN.md](DESIGN.md) says how it works.
 
@@ -41,8 +43,8 @@ An object has a value, a count of roots, and a fixed number of slots, each of wh
 - A call fails with a `Refusal` if an object was `:freed`, has `:no_such_slot` or is `:not_rooted`, or if the heap is `:full`. Ids are 32 bits, so there's room for about four billion objects. The slots of objects that have more than five count toward that too.
 - An object with an Int and up to five slots takes 65 bytes, and 32 or more extra if over five links lead to it. A wider object takes 12 more for each slot, with their count rounded up to a power of two. Values are stored beside the links, so put a large one in a Box. Freed objects' memory is kept for later ones. Remembering the latest links takes a byte or two for each object, and up to 8 for each link to one that about twenty or more lead to.
 
-## Ordered cleanup
-An `ObjectHeap` is a plain heap, which returns freed values in no promised order. If the order matters, make an `OrderedHeap`, and link each object to the ones that it needs.
+## Cleaning up in order
+Make an `OrderedHeap`, and link each object to the ones that it needs. If every cleanup uses one object, such as a log, you can mark it as *late* instead of linking them all to it.
 
 ```stet
 import local/cyclefree { OrderedHeap }
@@ -51,25 +53,36 @@ fn main() {
   var heap = OrderedHeap<Text>.new()
   writer = heap.insert("writer", slots: 1)
   file = heap.insert("file", slots: 0)
+  log = heap.insert("log", slots: 0)
   _ = heap.link(writer, 0, file)
-  _ = heap.unroot(file)  // This frees nothing, since the writer leads to the file.
-  for group in heap.unroot(writer) {
-    for member in group { Console.print("closing the {member.value}") }  // The writer is first.
+  heap.mark_late(log)  // Without this, the log would be first, since it's the newest.
+  for group in heap.clear() {
+    for member in group { Console.print("closing the {member.value}") }
   }
 }
 ```
 
-It has the same calls and refusals, and frees the same objects in the same calls. But `link`, `unlink`, `unroot` and `clear` return a list of groups, which is empty if nothing was freed.
+This closes the writer, then the file, and then the log. `stet run demo/ordered/main.stet` runs a longer example, which has a ring.
 
-1. Freed objects that all lead to one another by links are one group. Any other is a group by itself.
-2. A group comes after every other group that links to it.
-3. Of the groups that could come next, the one with the newest member does. The newest is the one that was inserted last. [Marks](#late-objects) count ahead of age, here and within a group.
-4. A group's members come newest first. No order is safe within a ring, so you may want to flush them all before you close any.
-5. Each member has its `value`, and the `handle` that it had, which you can drop from your own tables.
+An ordered heap has a plain heap's calls and refusals, and frees the same objects in the same calls. But `link`, `unlink`, `unroot` and `clear` return a list of groups, which is empty if nothing was freed. A `Group<T>` is a `List<Freed<T>>`. Each member has its latest `value`, and the `handle` that it had, which you can drop from your own tables.
 
-A `Group<T>` is a `List<Freed<T>>`. If values have their own `cleanup`, dropping the groups runs those in order. Dropping the heap itself promises no order, so `clear` it first.
+Only an ordered heap has marks. `mark_late(object)` puts one on, `unmark_late(object)` takes off any that's there, and `is_late(object)` says whether there is one. A new object is unmarked, and marking it twice is the same as marking it once. These calls free nothing and start no search, and they're refused with `:freed` if the object has been freed.
 
-demo/ordered/main.stet also has a ring, and shuts down with `clear`. Try it with `stet run demo/ordered/main.stet`.
+### The order
+These rules are about just the objects that one call frees.
+
+1. Objects that all lead to one another by links are one group. Any other is a group by itself.
+2. A group comes after every other group that links to it, whatever their marks.
+3. Of the groups that could come next, one with no late member goes first. Failing that, it's one that has or leads to an unmarked object, and failing that, any other.
+4. Among equals, it's the group with the newest member. The newest is the one that was inserted last, and no call changes an object's age.
+5. Within a group, the unmarked members come first and then the late ones, each newest first.
+
+So a late object that leads to no unmarked one comes after all the unmarked ones. A late log that does link to an unmarked file comes before that file, and is only sure to wait for the unmarked objects that no late one leads to.
+
+- **Mark whatever a late object needs, too,** such as a log's file, and link to it. Otherwise the log and its file may be closed before another late object that still writes to the log.
+- **A mark keeps nothing alive.** Keep a root on the log for as long as later calls' cleanups need it.
+- **No order is safe within a ring,** so you may want to flush all its members before you close any.
+- **Call `clear` before you drop a heap.** If values have their own `cleanup`, dropping the groups runs those in order, but dropping the heap itself promises no order.
 
 ### Moving values out
 To take values that can't be copied, give the groups to a `Drain`. It hands out one member at a time, with its `value`, its `handle`, and `ends_group`, which is true of the last member of each group. If you fail, break or return, the values that you haven't taken are cleaned up in the heap's order.
@@ -110,37 +123,6 @@ You can also keep a drain in a `var`, and call its `next()`. A value that you've
 
 - **Don't move values out with `for group in take groups` or `for member in take group`.** If such a loop ends early, Stet promises no order for the rest, and closes them backwards today. A loop that calls `pop` or `swap_remove` loses the order too.
 - **A panic doesn't keep the order,** even in a drain. If a panic or a limit stops an isolated task, Stet runs its cleanups newest first. If it ends the program, none run.
-
-### Late objects
-If every cleanup uses one object, such as a log, you needn't link them all to it. Mark it as late, and it comes back after the others that the same call frees.
-
-```stet
-import local/cyclefree { OrderedHeap }
-
-fn main() {
-  var heap = OrderedHeap<Text>.new()
-  _ = heap.insert("job", slots: 0)
-  log = heap.insert("log", slots: 0)
-  heap.mark_late(log)  // Without this, the log would be first, since it's the newest.
-  for group in heap.clear() {
-    for member in group { Console.print("closing the {member.value}") }  // The job is first.
-  }
-}
-```
-
-| Call | What it does |
-|-|-|
-| `mark_late(object)` | Marks an object. Marking it twice is the same as marking it once. |
-| `unmark_late(object)` | Takes its mark off, if it has one. |
-| `is_late(object)` | Says whether it has a mark. A new object doesn't. |
-
-Each is refused with `:freed` if the object has been freed. None frees anything, starts a search or changes an age. Links and ages settle the order among late objects, as they do among the others. A plain heap has no marks.
-
-- **A mark keeps nothing alive.** Keep a root on the log for as long as later calls' cleanups need it.
-- **Mark whatever a late object needs, too,** such as a log's file, and link to it. Otherwise the log and its file may be closed before another late object that still writes to the log.
-- **Links outrank marks.** If a late log links to an unmarked file, the log still comes before the file. It waits for every unmarked object that no late one leads to.
-- A ring with both kinds of member waits in the same way, and is still one group. Its late members come last.
-- A late object that leads to none of the call's unmarked ones comes after them all, and so after such a log or ring too, whatever their ages.
 
 ## What it costs
 All times are from a shared machine, where they vary by a quarter or more.
@@ -232,10 +214,7 @@ These hold for every heap that the calls can make, plain or ordered, of any size
 
 Of an ordered heap, these are proved too:
 
-- **No object comes back before one that leads to it, unless each leads to the other.** Then they're in the same group, and only then.
-- **A late object that leads to no unmarked one comes back after all the unmarked ones.** An unmarked object that no late one leads to comes back before all the late ones. Only objects that the call freed count. Where neither rule applies, a late object may come before an unmarked one, even one that it doesn't lead to.
-- **Marks and age settle the rest of the order.** Of the groups that links allow to come next, one with no late member is chosen. Failing that, it's one that has or leads to an unmarked object, and failing that, any other. Among equals, it's the one with the newest member.
-- **A group has its unmarked members and then its late ones,** each newest first. A new object is newer than all the others, and no call changes a survivor's age.
+- **The groups follow the five rules of [the order](#the-order),** and what's said just below those about when a late object comes. In particular, no object comes back before one that leads to it, unless they're in the same ring.
 - **A mark keeps nothing alive.** What a call frees depends only on roots and links. Marking and unmarking leave every value, age, link and root alone, and `work()` too.
 - **An object's mark changes only when you mark or unmark that object.** A new object has none, and `is_late` reports it. The three calls are refused exactly when the object is gone.
 - **The groups have just the objects that the call freed,** once each, with the handle that each had and the value that `get` would have found.

@@ -26,6 +26,7 @@ run_next_program
 diff - printed <<'END'
 closing the writer
 closing the file
+closing the log
 END
 
 run_next_program
@@ -36,12 +37,6 @@ closing the writer
 closing the file
 closing the log
 a flush failed
-END
-
-run_next_program
-diff - printed <<'END'
-closing the job
-closing the log
 END
 
 if [ "$(grep -c 'fn main(' "$package/README.md")" -ne $count ]; then
