@@ -35,13 +35,12 @@ An object has a value, a count of roots, and a fixed number of slots, each of wh
 | `get(object)`, `has(object)` | Find an object's value, which you can change in place, unless it has been freed. |
 | `target(owner, slot)`, `slot_count(object)`, `root_count(object)` | Read the graph. |
 | `size`, `each(visit)` | Count or visit the objects. `each` takes time for as many as the heap has ever held at once. |
-| `supporter(object)`, `is_supporting(owner, slot)` | Read the forest, to see what keeps an object alive. |
+| `supporter(object)`, `is_supporting(owner, slot)` | Show what keeps an object alive. The heap picks a root or one link to *support* each object, and that link's owner is its supporter. |
 | `work()` | Counts the searches so far, and their steps. |
 
 - **A handle keeps nothing alive,** even inside another object's value. Only roots and links do. To move an object, make the new link first, or root it until you're done.
 - Use a handle only with the heap that it came from. Another heap may take it for one of its own, and edit or free the wrong object.
 - A call fails with a `Refusal` if an object was `:freed`, has `:no_such_slot` or is `:not_rooted`, or if the heap is `:full`. Ids are 32 bits, so there's room for about four billion objects. The slots of objects that have more than five count toward that too.
-- An object with an Int and up to five slots takes 65 bytes, and 32 or more extra if over five links lead to it. A wider object takes 12 more for each slot, with their count rounded up to a power of two. Values are stored beside the links, so put a large one in a Box. Freed objects' memory is kept for later ones. Remembering the latest links takes a byte or two for each object, and up to 8 for each link to one that about twenty or more lead to.
 
 ## Cleaning up in order
 Make an `OrderedHeap`, and link each object to the ones that it needs. If every cleanup uses one object, such as a log, you can mark it as *late* instead of linking them all to it.
@@ -124,42 +123,19 @@ You can also keep a drain in a `var`, and call its `next()`. A value that you've
 - **Don't move values out with `for group in take groups` or `for member in take group`.** If such a loop ends early, Stet promises no order for the rest, and closes them backwards today. A loop that calls `pop` or `swap_remove` loses the order too.
 - **A panic doesn't keep the order,** even in a drain. If a panic or a limit stops an isolated task, Stet runs its cleanups newest first. If it ends the program, none run.
 
-## What it costs
-All times are from a shared machine, where they vary by a quarter or more.
+## Cheap and costly edits
+An ordinary edit to a list, queue, ring or tree takes, on average, work that barely grows with its size. That includes handing a container to a new holder, moving it to the front of a list and selecting another node of a balanced tree, even if the items link back to what holds them.
 
-bench/busy/ is the heap of a busy interpreter or editor. It builds a million objects, makes ten million edits of about fifteen calls each, and lets everything go. That takes about 5 s and 95 MB, and a third of the time is the caller's own picking of objects. Run it with `stet build bench/busy/main.stet -o tmp/busy && tmp/busy 1000000 10000000 1`.
+**Let go of an old holder or selection soon after you take the new one.** A handover costs more for each item that's added in between, and a selection for each link or root that's made in between. Work is counted in steps, each of which is one look at an object or a link. The first selection after a ring has been freed may take a few thousand.
 
-These are means over a million edits, each of one or more calls. A step is one look at an object or a link during a repair.
-
-| Edit | Steps, 1,000 objects | Steps, 1,000,000 | ns, 1,000 | ns, 1,000,000 |
-|-|-:|-:|-:|-:|
-| Take from a queue and add to it | 4 | 4 | 60 | 60 |
-| Move a ring's only root to the next item | 7 | 7 | 40 | 40 |
-| Move a random item to the front of a doubly linked list | 5 | 5 | 70 | 520 |
-| Rotate a random node of a tree with parent links | 22 | 26 | 140 | 870 |
-| Redirect a link in a random graph | 2 | 9 | 20 | 550 |
-
-For all the workloads, run `stet build bench/main.stet -o tmp/bench && tmp/bench 1000000 1000000`.
-
-These edits are cheap too, on either kind of heap, even if a container's items link back to it. Run them with `stet build test/growth.stet -o tmp/growth && tmp/growth`.
-
-| Edit | Steps, small | Steps, large |
-|-|-:|-:|
-| Hand a list to the next job, which adds four items, over 1,000 or 25,000 jobs | 45 | 45 |
-| Hand a folder of 1,000 or 200,000 children among jobs that come ten at a time | 2 | 2 |
-| Move one of eight tabs to the front and add five items, over 1,000 or 100,000 turns | 21 | 22 |
-| Move the only root of a tree with parent links to any of its 1,000 or 100,000 nodes | 172 | 287 |
-
-The heap finds a new holder or selection by looking back through the latest links and roots. So it's cheapest to let go of the old one soon after you take the new one. A handover costs more for each item that's added in between, and a selection for each link or root that's made in between. The first selection after a ring has been freed may take a few thousand steps.
-
-**One call can still take a long time.** It visits all that it frees. It can also visit much that survives, if it cuts off a large subtree whose other ways to a root are all far from the cut or very deep. One edit of a random graph of 300,000 objects took two million steps. Every rank is renumbered once in about 70 billion insertions, or sooner if repairs move ranks too.
+**One call can still take a long time.** It visits all that it frees. It can also visit much that survives, if it cuts off a large subtree whose other ways to a root are all far from the cut or very deep. One edit of a random graph of a million objects takes 2.5 million steps. The heap also visits every object once in about 70 billion insertions, or sooner if there are other edits too.
 
 These edits cost about as much as the whole structure, each time that they're made:
 
-- Moving a cursor among the children of a wide object, if only their links back to it keep it alive. The repair has to go through them one by one. Give that object a root, and the moves are cheap. In the same way, a selection in a tree pays for every slot of the nodes between the old one and the new, and more if they keep their children in long lists of siblings.
+- Moving a cursor among the children of a wide object, if only their links back to it keep it alive. The heap has to go through them one by one. Give that object a root, and the moves are cheap. In the same way, a selection in a tree pays for every slot of the nodes between the old one and the new, and more if they keep their children in long lists of siblings.
 - Cutting a long list far from both ends, and joining the parts the other way round.
 - Letting go of one end of a doubly linked list, if that end supported it and only the far end is still held.
-- Moving a long list's only root to a distant item. The repair turns round every support in between. Keep a root on one end from the start, and the moves are cheap.
+- Moving a long list's only root to a distant item. The heap visits every item in between. Keep a root on one end from the start, and the moves are cheap.
 - Deleting from a doubly linked list, if you empty the item's own slots first. That leaves the list cut in two for a moment, and takes about 17,000 steps in a list of 10,000.
 
 To delete an item in a few steps, join its neighbors first:
@@ -171,23 +147,38 @@ _ = heap.link(next, 1, previous)  // This frees the item, so its own slots needn
 
 If you do want them empty, root the item, join its neighbors, empty its slots, and then remove that root.
 
-`clear` may take time for as many objects as the heap has held at once since it was last cleared.
+**One `clear` may take time for as many objects as the heap has ever held at once,** even if it has been cleared since. Say that you insert a million objects, unroot them in order, and clear. If you then insert one and clear again, that takes a million steps. Doing so again takes one step each time.
 
-An id that has been reused over 220 times outgrows its byte, and is slower to check. If every id has, the busy load takes 30% longer, and 4 more bytes for each object.
+## Time and memory
+These times are from a shared machine, where they vary by a factor of two or more, so use them only to compare one job with another.
 
-### An ordered heap
-On a mixed load, expect about twice a plain heap's time, and two to three times its memory. With its heap swapped for an ordered one, the busy load took twice as long, and 245 MB at its peak. A plain heap pays nothing for this.
+A load like that of a busy interpreter or editor builds a million objects, makes ten million edits of about fifteen calls each, and lets everything go. It takes about 11 s and 95 MB on a plain heap, and 21 s and 240 MB on an ordered one.
 
-These are for objects with an Int and two slots, in a heap of a million. Run them with `stet build bench/ordered/main.stet -o tmp/ordered && tmp/ordered`.
+These are a plain heap's means over a million edits, each of one or more calls:
 
-| Job | ns, plain | ns, ordered |
+| Edit | Steps, 1,000 objects | Steps, 1,000,000 | ns, 1,000 | ns, 1,000,000 |
+|-|-:|-:|-:|-:|
+| Take from a queue and add to it | 4 | 4 | 260 | 250 |
+| Move a ring's only root to the next item | 7 | 7 | 160 | 160 |
+| Move a random item to the front of a doubly linked list | 5 | 5 | 250 | 750 |
+| Rotate a random node of a tree with parent links | 22 | 26 | 580 | 1,300 |
+| Redirect a link in a random graph | 2 | 9 | 120 | 680 |
+
+| Edit, on either kind of heap | Steps, small | Steps, large |
 |-|-:|-:|
-| Add an object to a chain | 35 | 85 |
-| Redirect a spare link at random | 140 | 160 |
-| Make and free one object | 16 | 40 |
-| Make and free a writer and its file | 35 | 250 |
-| Free a chain of a million, for each object | 15 | 170 |
-| Free a ring of a million, for each object | 35 | 90 |
+| Hand a list to the next job, which adds four items, over 1,000 or 25,000 jobs | 45 | 45 |
+| Hand a folder of 1,000 or 200,000 children among jobs that come ten at a time | 2 | 2 |
+| Move one of eight tabs to the front and add five items, over 1,000 or 100,000 turns | 21 | 22 |
+| Move the only root of a tree with parent links to any of its 1,000 or 100,000 nodes | 172 | 287 |
+
+| Job, among a million objects with an Int and two slots | ns, plain | ns, ordered |
+|-|-:|-:|
+| Add an object to a chain | 90 | 180 |
+| Redirect a spare link at random | 210 | 240 |
+| Make and free one object | 45 | 110 |
+| Make and free a writer and its file | 95 | 820 |
+| Free a chain of a million, for each object | 40 | 210 |
+| Free a ring of a million, for each object | 120 | 220 |
 
 | An object with an Int and | Bytes, plain | Bytes, ordered |
 |-|-:|-:|
@@ -195,9 +186,19 @@ These are for objects with an Int and two slots, in a heap of a million. Run the
 | 5 slots | 65 | 150 |
 | 16 slots | 210 | 330 |
 
-Ordering n freed objects takes time in proportion to n log n and their slots, however many survive. `work()` doesn't count it. While it runs, it needs about 65 more bytes for each, which includes the groups that it returns, and 40 for each link between them.
+- Values are stored beside the links, so put a large one in a Box. Freed objects' memory is kept for later ones.
+- An object with over five slots takes 12 more bytes for each, with their count rounded up to a power of two. One that over five links lead to takes 32 or more extra, and up to 8 more for each link if there are about twenty or more. Remembering the latest links takes a byte or two for each object.
+- An id that has been reused over 220 times is slower to check, and takes 4 more bytes.
+- Ordering n freed objects takes time in proportion to n log n and their slots, however many survive, and `work()` doesn't count it. While it runs, it needs about 65 more bytes for each, which includes the groups that it returns, and 40 for each link between them.
 
-Marks take one byte for each object. The times above were taken before they were added. With none in use, they add about 3% to the busy load, and 7% to making and freeing a writer and its file.
+To time the busy load and the first three tables yourself, run these:
+
+```sh
+stet build bench/busy/main.stet -o tmp/busy && tmp/busy 1000000 10000000 1
+stet build bench/main.stet -o tmp/bench && tmp/bench 1000000 1000000
+stet build test/growth.stet -o tmp/growth && tmp/growth
+stet build bench/ordered/main.stet -o tmp/ordered && tmp/ordered
+```
 
 ## What's proved
 These hold for every heap that the calls can make, plain or ordered, of any size, and whether or not it has been cleared.
@@ -235,9 +236,11 @@ Inside, bags are proved to be multisets, and the graph to keep each object's slo
 | Rule | Tests |
 |-|-|
 | Ordinary edits touch few objects. | bench/workloads.tests limits each workload's mean steps. test/large.stet does so on a million objects. tests/cursors.tests does so for a cursor on generated rings and lists. tests/growth.tests compares generated handovers, moves to the front and selections at two sizes, and test/growth.stet times large ones, and deletions from a list. |
-| No call panics, and `each` visits every object once. | tests/model.tests compares both kinds of heap with a simple tracing one, on generated calls, random graphs, wide objects, long mixed sessions, and every graph of three young or old objects with two slots. core/forest.tests crowds the ranks, takes them to their limits, and has repairs follow hints that are out of date. test/busy.stet runs a million objects. |
-| Ordering copes with long chains, rings and many late objects, and takes no time for survivors. `clear` is cheap in a heap that was once large. | test/ordered.stet times those with a million objects, and core/heap.tests limits `clear`'s steps. |
+| No call panics, and `each` visits every object once. | tests/model.tests compares both kinds of heap with a simple tracing model, on generated calls, random graphs, wide objects, long mixed sessions, and every graph of three young or old objects with two slots. core/forest.tests crowds the ranks, takes them to their limits, and has repairs follow hints that are out of date. test/busy.stet runs a million objects. |
+| Ordering copes with long chains, rings and many late objects, and takes no time for survivors. Clearing a heap that was once large, again and again, is cheap on average. | test/ordered.stet times those with a million objects, and core/heap.tests limits `clear`'s steps. |
 | A change that you make in place is in the value that comes back. Values needn't be copyable, and their cleanups run in order. | tests/ordered.tests. |
-| If you stop partway through a `Drain`, the rest are cleaned up once each, in order. | tests/draining.tests does so on generated heaps, and test/draining.stet on a million objects. test/readme.sh runs the example above. |
+| If you stop partway through a `Drain`, the rest are cleaned up once each, in order. | tests/draining.tests does so on generated heaps, and test/draining.stet on a million objects. |
+| A refused `insert` cleans up its value, and dropping a heap cleans up those that it holds, once each. | tests/dropping.tests. |
+| Each whole program on this page runs as it's printed. | test/readme.sh. |
 | Freed objects' cells, slots and bags are reused. | core/heap.tests, core/graph.tests and core/bags.tests. |
 | Another package can compare handles and use them as keys, and has nothing to prove. | test/importer.sh. slow/importer-claims.sh, which is run by hand, tries one that has a claim of its own. |
