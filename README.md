@@ -36,7 +36,7 @@ An object has a value, a count of roots, and a fixed number of slots, each of wh
 | `target(owner, slot)`, `slot_count(object)`, `root_count(object)` | Read the graph. |
 | `size`, `each(visit)` | Count or visit the objects. `each` takes time for as many as the heap has ever held at once. |
 | `supporter(object)`, `is_supporting(owner, slot)` | Show what keeps an object alive. The heap picks a root or one link to *support* each object, and that link's owner is its supporter. |
-| `work()` | Counts the searches so far, and their steps. |
+| `work()` | Counts the searches for a new support so far, and their steps. |
 
 - **A handle keeps nothing alive,** even inside another object's value. Only roots and links do. To move an object, make the new link first, or root it until you're done.
 - Use a handle only with the heap that it came from. Another heap may take it for one of its own, and edit or free the wrong object.
@@ -206,16 +206,16 @@ These hold for every heap that the calls can make, plain or ordered, of any size
 - **The heap holds exactly what its roots reach.** After every call, a path of links leads from a root to each object. No call frees an object that a root would still reach.
 - **Each freed value comes back once,** from the call that freed it, and `size` falls by that many.
 - **No object is adopted by its own descendant.** Following supporters never loops, and ends at an object with a root. A supporter has exactly one supporting link to its child, and `is_supporting` is true of just those links.
-- **Removing or replacing a link that isn't a supporting one frees nothing.** Every handle finds what it did before, no repair starts, and `work()` gains no search and no step.
+- **Removing or replacing a link that isn't a supporting one frees nothing.** Every handle finds what it did before, no search starts, and `work()` stays the same.
 - **A call does what it says, and no more.** After `link` or `unlink`, the slot holds what was asked for. `root` and `unroot` change one count by one, and `clear` leaves no object. `insert` gives a new object its value, empty slots and one root. Every other object that survives keeps its value, links and roots.
 - **A freed object's handle never finds anything again,** and `insert` never returns the same handle twice. `has` is true just when `get` finds a value.
 - **A call that's refused changes nothing.** `link`, `unlink`, `root` and `unroot` are refused exactly when an object is gone, the slot doesn't exist, or the count of roots would leave its range. Every call's `Refusal` gives a reason that's true.
 - **`insert` is refused only when the heap's 2^32 numbers may run out.** A new heap has used one, and only `insert` uses more. An object with up to five slots takes at most one, and is refused only if no freed object's number can be reused. A wider one takes at most two for each slot.
-- **Every call that edits the heap ends,** and so every repair does.
+- **Every call that edits the heap ends,** and so every search does.
 
 Of an ordered heap, these are proved too:
 
-- **The groups follow the five rules of [the order](#the-order),** and what's said just below those about when a late object comes. In particular, no object comes back before one that leads to it, unless they're in the same ring.
+- **The groups follow the five rules of [the order](#the-order).** So no object comes back before one that leads to it, unless they're in the same ring, and a late object waits as that section says.
 - **A mark keeps nothing alive.** What a call frees depends only on roots and links. Marking and unmarking leave every value, age, link and root alone, and `work()` too.
 - **An object's mark changes only when you mark or unmark that object.** A new object has none, and `is_late` reports it. The three calls are refused exactly when the object is gone.
 - **The groups have just the objects that the call freed,** once each, with the handle that each had and the value that `get` would have found.
@@ -230,13 +230,11 @@ Where the proofs stop:
 
 Importing the package costs you no proofs. If a claim of your own rests on one of these, `stet prove` proves them again for your type of value, which takes about a minute the first time.
 
-Inside, bags are proved to be multisets, and the graph to keep each object's slots, referrers and bag apart from the others'.
-
 ## What's only tested
 | Rule | Tests |
 |-|-|
 | Ordinary edits touch few objects. | bench/workloads.tests limits each workload's mean steps. test/large.stet does so on a million objects. tests/cursors.tests does so for a cursor on generated rings and lists. tests/growth.tests compares generated handovers, moves to the front and selections at two sizes, and test/growth.stet times large ones, and deletions from a list. |
-| No call panics, and `each` visits every object once. | tests/model.tests compares both kinds of heap with a simple tracing model, on generated calls, random graphs, wide objects, long mixed sessions, and every graph of three young or old objects with two slots. core/forest.tests crowds the ranks, takes them to their limits, and has repairs follow hints that are out of date. test/busy.stet runs a million objects. |
+| No call panics, and `each` visits every object once. | tests/model.tests compares both kinds of heap with a simple tracing model, on generated calls, random graphs, wide objects, long mixed sessions, and every graph of three objects with two slots. core/forest.tests takes the heap's internal numbers to their limits, and has searches follow hints that are out of date. test/busy.stet runs a million objects. |
 | Ordering copes with long chains, rings and many late objects, and takes no time for survivors. Clearing a heap that was once large, again and again, is cheap on average. | test/ordered.stet times those with a million objects, and core/heap.tests limits `clear`'s steps. |
 | A change that you make in place is in the value that comes back. Values needn't be copyable, and their cleanups run in order. | tests/ordered.tests. |
 | If you stop partway through a `Drain`, the rest are cleaned up once each, in order. | tests/draining.tests does so on generated heaps, and test/draining.stet on a million objects. |
