@@ -23,7 +23,6 @@ inline fn Forest.try_adoption(edit self, id: ObjectId) -> Bool {
     referrer = @graph.object(id).recent[at]
     if referrer == no_referrer { break }
     proof @graph.describes_referrers(id)
-    proof view.finds_listed(id, referrer)
     @work.steps += 1
     owner = @graph.owner(referrer)
 

@@ -84,8 +84,6 @@ pub proof fn supporters_never_loop(heap: IntHeap, chain: [Object]) {
 pub proof fn a_supporting_link_is_from_the_supporter(heap: IntHeap, owner: Object, slot: Int) {
   require heap.is_supporting(owner, slot) returns true
   claim heap.target(owner, slot) is some(target) and heap.supporter(target) == owner
-
-  heap.finds_support(owner, slot)
 }
 
 // Of all a supporter's links to an object, exactly one supports it.

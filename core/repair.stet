@@ -60,7 +60,6 @@ fn Forest.search(edit self, cut: ObjectId) -> List<T> {
   prove @view() == view and @orphans() == [cut]
   proof view.starts_tracking(cut)
   var values = List<T>(), budget = first_budget
-  proof contents.lost_nothing()
   loop {
     // A turn succeeds at the latest when its budget covers the whole heap.
     decreases max(weight_of(contents, []) - budget, 0)

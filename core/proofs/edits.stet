@@ -276,8 +276,6 @@ internal proof fn View.promoted(self, told: View, start: View) {
   require self == View { ..start, ids: @ids, listings: told.listings }
   require every id: ObjectId { @has(id) == start.has(id) and not @ids.has_young(id) }
   claim @is_forest()
-
-  prove @lists_links()
 }
 
 internal proof fn View.keeps_ages(self, earlier: View) {

@@ -303,8 +303,6 @@ proof fn Slots.released(self, earlier: Slots, id: ObjectId) {
   }
 
   claim @is_valid()
-
-  prove @has_separate_vacant_blocks()
 }
 
 // Only the ages of the objects have changed, or their order in the nursery.
