@@ -228,7 +228,7 @@ Where the proofs stop:
 - They're about one heap at a time. Nothing stops a handle, even a freed object's, from finding an object in another heap.
 - They say nothing of time or memory.
 
-Importing the package costs you no proofs. If a claim of your own rests on one of these, `stet prove` proves them again for your type of value, which takes about a minute the first time.
+Importing the package costs you no proofs. If a claim of your own rests on one of these, `stet prove` proves them again for your type of value, which takes a minute or two the first time.
 
 ## What's only tested
 | Rule | Tests |
